@@ -1,0 +1,3 @@
+# midstream
+
+Moves branching email courses, and their readers, to straight sequences.
