@@ -16,6 +16,10 @@ pub type Question = interest(Name) | clicked(Name)
 pub type StepId = Size  // A position in an automation's steps.
 pub data Branch { question: Question, yes: StepId, no: StepId }
 
+pub fn Branch.side(self, is_yes: Bool) -> StepId {
+  if is_yes { @yes } else { @no }
+}
+
 pub type Step =
   | send(email: Name, next: StepId)
   | wait(length: Duration, next: StepId)

@@ -1,0 +1,107 @@
+// Unfolds an automation into the straight routes that a new reader can take through it.
+import ./automations { Automation, Branch, Name, Question, StepId }
+
+// An email, and the wait that comes before it.
+pub data Drip { wait: Duration, email: Name }
+
+pub data Answer { question: Question, is_yes: Bool }
+
+// When the old service looked for a click: this long after it sent that email.
+pub data ClickDeadline { wait: Duration, after: Name }
+
+// A sequence can't wait for a click, so a route ends at such a branch, and new ones start there.
+pub data Route {
+  answers: List<Answer> = [],
+  starts_at: ClickDeadline? = none,
+  drips: List<Drip> = [],
+  ends_at_click_on: Name? = none,
+}
+
+pub fn unfold(automation: Automation) -> List<Route> {
+  unfold_from(automation, automation.start, Past {})
+}
+
+// What has happened on the way to a step. `waited` is the time since the last email.
+data Past { answers: Map<Question, Bool> = Map(), emails: List<Name> = [], waited: Duration = 0s }
+
+// Returns the answer that every reader who came this way must give, if there is one.
+fn Past.settled_answer(self, question: Question) -> Bool? {
+  if question is :clicked(email) and not @emails.has(email) { return false }
+  @answers.get(question)
+}
+
+fn unfold_from(automation: Automation, start: StepId, take past: Past) -> List<Route> {
+  var at = start, drips = List<Drip>()
+  loop {
+    match automation.steps[at] {
+      :send(email, next) => {
+        // A repeat is left out, and its wait passes to the next email.
+        if not past.emails.has(email) {
+          drips.push(Drip { wait: replace(edit past.waited, 0s), email })
+          past.emails.push(email)
+        }
+
+        at = next
+      }
+      :wait(length, next) => {
+        past.waited += length
+        at = next
+      }
+      :branch(branch) => {
+        var routes = unfold_branch(automation, branch, past)
+        for edit route in routes {
+          if route.starts_at is none { route.drips = drips + route.drips }
+        }
+
+        return routes
+      }
+      :end => return [Route { drips }]
+    }
+  }
+}
+
+fn unfold_branch(automation: Automation, branch: Branch, past: Past) -> List<Route> {
+  if past.settled_answer(branch.question) is some(is_yes) {
+    return unfold_side(automation, branch, is_yes, past)
+  }
+
+  yes = unfold_side(automation, branch, true, past)
+  no = unfold_side(automation, branch, false, past)
+  if yes == no { return yes }
+
+  var routes = with_answer(yes, Answer { question: branch.question, is_yes: true })
+    + with_answer(no, Answer { question: branch.question, is_yes: false })
+
+  if branch.question is :clicked(email) {
+    after = past.emails.last() else panic("a click is only in doubt once its email is sent")
+    for edit route in routes {
+      if route.starts_at is none { route.start_at(ClickDeadline { wait: past.waited, after }) }
+    }
+
+    routes.insert(0, Route { ends_at_click_on: email })
+  }
+
+  routes
+}
+
+fn unfold_side(
+  automation: Automation,
+  branch: Branch,
+  is_yes: Bool,
+  take past: Past,
+) -> List<Route> {
+  // A reader who hasn't clicked yet may do so before the next branch asks.
+  if is_yes or branch.question is :interest(_) { past.answers[branch.question] = is_yes }
+  unfold_from(automation, branch.side(is_yes), past)
+}
+
+fn with_answer(take routes: List<Route>, answer: Answer) -> List<Route> {
+  for edit route in routes { route.answers.insert(0, answer) }
+  routes
+}
+
+// The part of the first wait that comes before the deadline is over by the time the route starts.
+fn Route.start_at(edit self, deadline: ClickDeadline) {
+  if not @drips.is_empty() { @drips[0].wait -= deadline.wait }
+  @starts_at = deadline
+}

@@ -1,0 +1,63 @@
+import ./fixtures { if_clicked, if_interest, send, stop, wait }
+
+// Shows a route as its answers, its start, each email after its days of waiting, and its end.
+fn shown(route: Route) -> Text {
+  var words = route.answers.map(answer => {
+    sign = if answer.is_yes { "+" } else { "-" }
+    match answer.question {
+      :interest(name) => "{sign}{name}"
+      :clicked(name) => "{sign}click:{name}"
+    }
+  })
+
+  if route.starts_at is some(start) { words.push("from:{start.after}+{start.wait / 24h}") }
+  for drip in route.drips { words.push("{drip.wait / 24h}{drip.email}") }
+  if route.ends_at_click_on is some(email) { words.push("until:{email}") }
+  words.join(" ")
+}
+
+fn unfolded(steps: [Text]) -> List<Text> { unfold(fixtures.automation("c", steps)).map(shown) }
+
+test "each side of a branch is a route, with the waits on its way added up" {
+  expect unfolded([send("a"), wait(1), if_interest("x", [wait(2), send("b")]), wait(4), send("c")])
+    == ["+x 0a 3b 4c", "-x 0a 5c"]
+  expect unfolded([if_interest("x", [stop()]), send("a")]) == ["+x", "-x 0a"]
+}
+
+test "an interest that's asked about twice gets the same answer" {
+  expect unfolded([if_interest("x", [send("a")]), if_interest("x", [send("b")], [send("c")])])
+    == ["+x 0a 0b", "-x 0c"]
+}
+
+test "a branch that makes no difference disappears" {
+  expect unfolded([if_interest("x", [send("a")], [send("a")])]) == ["0a"]
+  expect unfolded([send("a"), if_clicked("a", [send("b")], [send("b")])]) == ["0a 0b"]
+}
+
+test "a repeated email is left out, and its wait is kept" {
+  expect unfolded([send("a"), wait(1), if_clicked("a", [], [send("a")]), wait(2), send("b")])
+    == ["0a 3b"]
+}
+
+test "a route ends at a click, and each side starts its own" {
+  steps = [send("a"), send("b"), wait(2), if_clicked("a", [send("c")]), wait(1), send("d")]
+  expect unfolded(steps) == ["0a 0b until:a", "+click:a from:b+2 0c 1d", "-click:a from:b+2 1d"]
+}
+
+test "a reader can click late, but can't take a click back" {
+  steps = [send("a"), wait(1), if_clicked("a", [send("b")]), wait(2), if_clicked("a", [send("c")])]
+  expect unfolded(steps) == [
+    "0a until:a",
+    "+click:a from:a+1 0b 2c",
+    "-click:a from:a+1 until:a",
+    "-click:a +click:a from:a+3 0c",
+    "-click:a -click:a from:a+3",
+  ]
+}
+
+test "nobody clicks on an email that their route didn't send" {
+  expect unfolded([
+    if_interest("x", [send("a"), stop()]),
+    if_clicked("a", [send("b")], [send("c")]),
+  ]) == ["+x 0a", "-x 0c"]
+}
