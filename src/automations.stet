@@ -12,6 +12,14 @@ pub fn read_name(text: Str) -> Name? {
   if name.is_empty() { none } else { name }
 }
 
+const interest_separators = ascii_set(";,")
+
+// Reads a subscriber's list of interests. A blank one isn't known, and "none" is known to be empty.
+pub fn read_interests(text: Str) -> Set<Name>? {
+  names = text.split_in(interest_separators).filter_map(read_name)
+  if names.is_empty() { none } else { Set.of(names.filter(name => name != "none")) }
+}
+
 pub type Question = interest(Name) | clicked(Name)
 pub type StepId = Size  // A position in an automation's steps.
 pub data Branch { question: Question, yes: StepId, no: StepId }
@@ -118,10 +126,16 @@ fn link_steps(edit steps: List<Step>, written: [WrittenStep], after: StepId) -> 
 
 fn read_question(branch: WrittenBranch) -> Question {
   match (branch.interest, branch.clicked) {
-    (some(interest), none) => :interest(required_name(interest, "an interest"))
+    (some(interest), none) => :interest(read_interest(interest))
     (none, some(email)) => :clicked(required_name(email, "an email"))
     else => fail invalid(`a branch needs either "interest" or "clicked"`)
   }
+}
+
+fn read_interest(text: Str) -> Name {
+  name = required_name(text, "an interest")
+  if read_interests(text) is some(listed) and listed.has(name) { return name }
+  fail invalid("no subscriber can list an interest named \"{name}\"")
 }
 
 fn read_wait(text: Str) -> Duration {

@@ -57,3 +57,9 @@ test "a mistake in a branch is refused" {
     == `in "c", a branch needs either "interest" or "clicked"`
   expect step_refusal(`{"if":{"interest":"x","els":[]}}`).contains("els")
 }
+
+test "an interest that no subscriber could have is refused" {
+  name = each("none", "a;b", "a, b")
+  expect step_refusal(if_interest(name, []))
+    == "in \"c\", no subscriber can list an interest named \"{name}\""
+}

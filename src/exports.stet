@@ -1,0 +1,99 @@
+// Reads the old service's two CSV files: its subscribers and its sending history.
+import csv
+import time
+import unicode
+import ./automations { Automation, Name, read_name }
+import ./readers { Action, Event, Roster }
+
+pub data InvalidExport { message: Text }
+data InvalidRow { message: Text }
+
+data SubscriberRow { address: Text, status: Text, interests: Text }
+data HistoryRow { address: Text, event: Text, automation: Text, email: Text, at: Text }
+
+SubscriberRow is csv.Csv
+HistoryRow is csv.Csv
+
+pub fn add_subscribers(edit roster: Roster, text: Str) {
+  for_each_row<SubscriberRow>(text, row => {
+    address = read_address(row.address)
+    match row.status.trim().lower_ascii() {
+      "active" => roster.subscribe(address, automations.read_interests(row.interests))
+      "unsubscribed" | "bounced" | "complained" => roster.unsubscribe(address)
+      else => fail invalid("the status must be active, unsubscribed, bounced or complained")
+    }
+  })
+}
+
+pub fn add_history(edit roster: Roster, text: Str, known: [Automation], cutover: Moment) {
+  for_each_row<HistoryRow>(text, row => {
+    address = read_address(row.address)
+    action: Action = match row.event.trim().lower_ascii() {
+      "entered" => :entered
+      "sent" => :sent(read_email(row.email))
+      "clicked" => :clicked(read_email(row.email))
+      "unsubscribed" => return roster.unsubscribe(address)
+      else => fail invalid("the event must be entered, sent, clicked or unsubscribed")
+    }
+
+    at = time.parse(row.at.trim()) else fail invalid("the time must look like 2027-01-31T09:00:00Z")
+    event = Event { action, automation: read_name(row.automation), at }
+    check_event(event, known, cutover)
+    roster.record(address, event)
+  })
+}
+
+fn check_event(event: Event, known: [Automation], cutover: Moment) {
+  name = event.automation else {
+    if event.action is :entered { fail invalid("the automation is blank") }
+    return
+  }
+
+  if not known.any(automation => automation.name == name) {
+    fail invalid("there's no automation named \"{name}\"")
+  }
+
+  // If the old service is still sending, any plan made from this export would repeat its emails.
+  if event.action is :sent(_) and event.at > cutover {
+    fail invalid("\"{name}\" was still sending after the cutover")
+  }
+}
+
+fn invalid(message: Str) -> InvalidRow { InvalidRow { message } }
+
+fn read_email(cell: Str) -> Name { read_name(cell) else fail invalid("the email is blank") }
+
+// Refuses forms such as "Ann <ann@example.com>", which would pass for a second reader.
+fn read_address(cell: Str) -> Str {
+  address = unicode.trim(cell)
+  parts = address.split('@').list()
+  is_bare = not address.chars.any(c => {
+    c.is_space() or c.is_unsafe_to_print() or c is '<' | '>' | '"' | ',' | ';' | ':'
+  })
+
+  if not is_bare or parts.size != 2 or parts.has("") {
+    fail invalid("the address must look like ann@example.com")
+  }
+
+  address
+}
+
+fn for_each_row<Row: csv.Csv + Owned>(text: Str, handle: fn(Row) fails InvalidRow) {
+  var rows = csv.named_reader(text, ',') catch e { fail InvalidExport { message: "{e}" } }
+
+  // Without this, an empty file would pass for a history in which nothing was sent.
+  for column in csv.column_names<Row>() {
+    if not rows.names.has(column) {
+      fail InvalidExport { message: "there's no column named \"{column}\"" }
+    }
+  }
+
+  loop {
+    has_row = rows.next() catch e { fail InvalidExport { message: "{e}" } }
+    if not has_row { return }
+    row = rows.decode<Row>() catch e { fail InvalidExport { message: "{e}" } }
+    handle(row) catch e {
+      fail InvalidExport { message: "line {rows.line}: {e.message}" }
+    }
+  }
+}

@@ -1,0 +1,77 @@
+import ./fixtures
+import ./readers { Reader }
+
+fn load(subscribers: [Str], history: [Str] = []) -> List<Reader> {
+  var roster = Roster.new()
+  add_subscribers(edit roster, "address,status,interests\n{subscribers.join("\n")}")
+  add_history(
+    edit roster,
+    "address,event,automation,email,at\n{history.join("\n")}",
+    [fixtures.automation("c", [])],
+    Moment.epoch() + 24h,
+  )
+  roster.into_readers()
+}
+
+fn refusal(subscribers: [Str], history: [Str] = []) -> Text {
+  _ = load(subscribers, history) catch e { return e.message }
+  "accepted"
+}
+
+test "an unsubscribe wins in any order, under any spelling and from either file" {
+  active = "ann@x.org,active,a"
+  gone = " ANN@X.org\u{a0},{each("Unsubscribed", "bounced", "complained")},"
+  for found in [
+    load([active, gone]),
+    load([gone, active]),
+    load([active], ["Ann@x.org,unsubscribed,,,"]),
+  ] {
+    expect found.map(reader => reader.status) == [:unsubscribed]
+  }
+}
+
+test "interests are unknown if they're blank, or if two rows disagree" {
+  expect load([`a@x,active,"Poetry; b,c"`])[0].interests?.keys() == ["poetry", "b", "c"]
+  expect load(["a@x,active,none"])[0].interests?.size == 0
+  expect load(["a@x,active, "])[0].interests is none
+  expect load(["a@x,active,a;b", "a@x,active,b;a"])[0].interests?.size == 2
+  expect load(["a@x,active,a", "a@x,active,b", "a@x,active,b"])[0].interests is none
+}
+
+test "an email was received if it was sent or clicked, even in a broadcast after the cutover" {
+  reader = load([], ["a@x,{each("sent", "clicked")},,Hello,1970-01-03T01:00:00+01:00"])[0]
+  expect reader.status is :unlisted
+  expect reader.events[0].at == Moment.epoch() + 48h
+  expect reader.has_received("hello") and not reader.has_received("other")
+}
+
+test "a wrong subscriber row is refused with its line" {
+  expect refusal(["a@x,active,", "b@x,{each("", "paused")},"])
+    == "line 3: the status must be active, unsubscribed, bounced or complained"
+  expect refusal(["{each("", "ann", "@x", "a@", "a@b@c", "Ann <a@x>", "mailto:a@x")},active,"])
+    == "line 2: the address must look like ann@example.com"
+}
+
+test "a wrong history row is refused with its line" {
+  at = "1970-01-02T00:00:00Z"
+  expect refusal([], ["a@x,sent,c,a,{at}"]) == "accepted"
+  expect refusal([], ["a@x,sent,c,a,1970-01-02T00:00:01Z"])
+    == `line 2: "c" was still sending after the cutover`
+  expect refusal([], ["a@x,sent,d,a,{at}"]) == `line 2: there's no automation named "d"`
+  expect refusal([], ["a@x,sent,c,,{at}"]) == "line 2: the email is blank"
+  expect refusal([], ["a@x,entered,,,{at}"]) == "line 2: the automation is blank"
+  expect refusal([], ["a@x,opened,c,a,{at}"])
+    == "line 2: the event must be entered, sent, clicked or unsubscribed"
+  expect refusal([], ["a@x,sent,c,a,{each("", "1970-01-01", "1970-01-01T00:00:00")}"])
+    == "line 2: the time must look like 2027-01-31T09:00:00Z"
+}
+
+test "columns are found by name, and a file without them is refused" {
+  var roster = Roster.new()
+  add_subscribers(edit roster, "\u{feff}name,interests,status,address\r\nAnn,,active,a@x\r\n")
+  expect add_subscribers(edit roster, "") fails InvalidExport {
+    message: `there's no column named "address"`,
+  }
+
+  expect roster.into_readers() == [Reader { address: "a@x", status: :active }]
+}
