@@ -1,5 +1,6 @@
-// Short ways for tests to write automations.
+// Short ways for tests to write automations and readers.
 import ./automations { Automation }
+import ./readers { Event, Reader }
 
 pub fn send(email: Str) -> Text { "\{\"send\":\"{email}\"}" }
 pub fn wait(days: Int) -> Text { "\{\"wait\":\"{days}d\"}" }
@@ -26,4 +27,27 @@ pub fn file_of(written: [Text]) -> Text { "\{\"automations\":[{written.join(",")
 pub fn automation(name: Str, steps: [Text]) -> Automation {
   parsed = automations.parse(file_of([named(name, steps)])) catch e { panic("{e.message}") }
   parsed[0]
+}
+
+pub fn day(number: Int) -> Moment { Moment.epoch() + 24h * number }
+
+pub fn entered(on_day: Int, name: Text = "c") -> Event {
+  Event { action: :entered, automation: name, at: day(on_day) }
+}
+
+pub fn sent(email: Str, on_day: Int, name: Text? = "c") -> Event {
+  Event { action: :sent(email), automation: name, at: day(on_day) }
+}
+
+pub fn clicked(email: Str, on_day: Int, name: Text? = "c") -> Event {
+  Event { action: :clicked(email), automation: name, at: day(on_day) }
+}
+
+pub fn subscriber(interests: Str, events: [Event]) -> Reader {
+  Reader {
+    address: "a@x",
+    status: :active,
+    interests: automations.read_interests(interests),
+    events,
+  }
 }

@@ -1,0 +1,218 @@
+// Finds a reader's place in one automation, and works out what the old service would send next.
+import time
+import ./automations { Automation, Name, Question, StepId }
+import ./readers { Event, Reader }
+
+pub data Delivery { email: Name, at: Moment }
+
+pub type Doubt =
+  | undetermined(List<Question>)  // What's left depends on at least one of these.
+  | off_route(email: Name)        // No route sends this email where the history has it.
+  | unsent_click(email: Name)     // The history has a click on this email, but didn't send it.
+  | restarted                     // The reader entered the automation when already in it.
+  | overdue(email: Name)          // This never went out, which another branch would explain.
+  | beyond_calendar               // An email is due too late for its time to be written.
+
+pub type Forecast = certain(List<Delivery>) | doubtful(Doubt)
+
+// Lists the emails that are still to come and that the reader hasn't had, in order.
+pub fn forecast(automation: Automation, reader: Reader, cutover: Moment) -> Forecast {
+  claim if result is :certain(deliveries) {
+    every due in deliveries { due.at >= cutover }
+  }
+
+  journey = Journey { automation, reader, cutover }
+  deliveries = journey.remaining() catch doubt { return :doubtful(doubt) }
+  :certain(deliveries)
+}
+
+data Journey { automation: read Automation, reader: read Reader, cutover: Moment }
+
+// A step, and when the reader gets to it. Where an answer isn't known, a reader has several.
+data Position { step: StepId, at: Moment }
+
+fn Journey.remaining(self) -> List<Delivery> {
+  claim if succeeds {
+    every due in result { due.at >= @cutover }
+  }
+
+  events = @reader.events.filter(event => event.automation == @automation.name)
+  first = events.min_by(event => event.at) else return []
+  if events.any(event => event.action is :entered and event.at > first.at) { fail Doubt.restarted }
+
+  start = Position { step: @automation.start, at: first.at }
+  sent = sent_emails(events)
+
+  // Interests change, so where they contradict the history, the history is believed.
+  current = @locate(start, sent, is_answered: true) catch _ {
+    @locate(start, sent, is_answered: false)
+  }
+
+  deliveries = @look_ahead(current)
+  last = deliveries.last() else return []
+  if last.at > Moment.from_ms(time.max_millis) { fail Doubt.beyond_calendar }
+
+  // The old service may just have been late with an email. But if another branch had nothing due,
+  // the reader may be on that one, where their next email would come later or never.
+  missed = @next_stops(current, is_answered: true).filter_map(stop => @overdue_email(stop))
+  if missed.first() is some(email) {
+    anywhere = @next_stops(@locate(start, sent, is_answered: false), is_answered: false)
+    if anywhere.any(stop => @overdue_email(stop) is none) { fail Doubt.overdue(email) }
+  }
+
+  deliveries
+}
+
+// Returns what was sent, oldest first. A row that was exported twice counts once.
+fn sent_emails(events: [Event]) -> List<Delivery> {
+  var sent = List<Delivery>()
+  for event in events {
+    if event.action is :sent(email) { sent.push_unique(Delivery { email, at: event.at }) }
+  }
+
+  for event in events {
+    if event.action is :clicked(email) and not sent.any(delivery => delivery.email == email) {
+      fail Doubt.unsent_click(email)
+    }
+  }
+
+  sent.sort_by(delivery => delivery.at)
+  sent
+}
+
+// Returns every position at which the reader could be just after these emails. Unless branches
+// are answered, both sides of each are tried.
+fn Journey.locate(self, start: Position, sent: [Delivery], is_answered: Bool) -> List<Position> {
+  var positions: List<Position> = [start]
+  for batch in sent.chunks_by(delivery => delivery.at) {
+    positions = @after_batch(positions, batch, is_answered)
+    if positions.is_empty() { fail Doubt.off_route(batch[0].email) }
+  }
+
+  positions
+}
+
+// Emails with the same time could have been sent in any order.
+fn Journey.after_batch(
+  self,
+  before: [Position],
+  batch: [Delivery],
+  is_answered: Bool,
+) -> List<Position> {
+  if before.is_empty() or batch.is_empty() { return before }
+
+  stops = @next_stops(before, is_answered)
+  var positions = List<Position>()
+  for index, delivery in batch {
+    others = batch[..index] + batch[index + 1..]
+    positions += @after_batch(@after_sending(stops, delivery), others, is_answered)
+  }
+
+  positions
+}
+
+// Follows every route that the reader might take, for as long as they all send the same.
+fn Journey.look_ahead(self, current: [Position]) -> List<Delivery> {
+  claim if succeeds {
+    every due in result { due.at >= @cutover }
+  }
+
+  var positions = copy current, deliveries = List<Delivery>(), open = Set<Question>()
+  loop {
+    stops = @walk(
+      positions,
+      (question, at) => {
+        answer = @answer(question, at, deliveries)
+        if answer is none { open.add(question) }
+        answer
+      },
+      email => @will_have(email, deliveries),
+    )
+
+    next = @delivery_at(stops[0])
+    if stops.any(stop => @delivery_at(stop) != next) { fail Doubt.undetermined(open.keys()) }
+
+    delivery = next else return deliveries
+    positions = @after_sending(stops, delivery)
+    deliveries.push(delivery)
+
+    // The routes have met, so those branches didn't matter.
+    if positions.size == 1 { open = Set() }
+  }
+}
+
+// Returns how the reader answers a branch that they reach at this time, or none if it isn't known.
+fn Journey.answer(self, question: Question, at: Moment, upcoming: [Delivery]) -> Bool? {
+  match question {
+    :interest(interest) => @reader.interests?.has(interest)
+    :clicked(email) if @has_clicked(email, at) => true
+    :clicked(email) if at >= @cutover and @will_have(email, upcoming) => none
+    :clicked(_) => false
+  }
+}
+
+fn Journey.has_clicked(self, email: Name, deadline: Moment) -> Bool {
+  @reader.events.any(event => {
+    event.action is :clicked(name)
+      and name == email
+      and event.automation == @automation.name
+      and event.at <= deadline
+  })
+}
+
+fn Journey.will_have(self, email: Name, upcoming: [Delivery]) -> Bool {
+  @reader.has_received(email) or upcoming.any(delivery => delivery.email == email)
+}
+
+fn Journey.next_stops(self, positions: [Position], is_answered: Bool) -> List<Position> {
+  @walk(
+    positions,
+    (question, at) => if is_answered { @answer(question, at, []) } else { none },
+    _ => false,
+  )
+}
+
+// Moves each position on to a stop: the end, or the next email that isn't skipped.
+fn Journey.walk(
+  self,
+  positions: [Position],
+  answer: fn(Question, Moment) -> Bool?,
+  is_skipped: fn(Name) -> Bool,
+) -> List<Position> {
+  var pending = copy positions, seen = Set<Position>(), stops = List<Position>()
+  while pending.pop() is some(position) {
+    if not seen.add(position) { continue }
+    at = position.at
+    match @automation.steps[position.step] {
+      :wait(length, next) => pending.push(Position { step: next, at: at + length })
+      :branch(branch) => {
+        is_yes = answer(branch.question, at)
+        if is_yes != false { pending.push(Position { step: branch.yes, at }) }
+        if is_yes != true { pending.push(Position { step: branch.no, at }) }
+      }
+      :send(email, next) if is_skipped(email) =>
+        pending.push(Position { step: next, at: max(at, @cutover) })
+      :send(_, _) | :end => stops.push(position)
+    }
+  }
+
+  stops
+}
+
+// An email that's overdue goes out at the cutover, and the waits after it count from then.
+fn Journey.delivery_at(self, stop: Position) -> Delivery? {
+  :send(email, _) = @automation.steps[stop.step] else return none
+  Delivery { email, at: max(stop.at, @cutover) }
+}
+
+fn Journey.overdue_email(self, stop: Position) -> Name? {
+  if stop.at < @cutover { @delivery_at(stop)?.email } else { none }
+}
+
+// Keeps the stops that send this email, and moves them past it.
+fn Journey.after_sending(self, stops: [Position], delivery: Delivery) -> List<Position> {
+  stops.filter_map(stop => {
+    :send(email, next) = @automation.steps[stop.step] else return none
+    if email == delivery.email { Position { step: next, at: delivery.at } } else { none }
+  })
+}

@@ -1,0 +1,93 @@
+import ./fixtures { clicked, day, entered, if_clicked, if_interest, send, sent, wait }
+
+// The cutover is on day 10.
+fn outlook(steps: [Text], interests: Str, events: [Event]) -> Forecast {
+  forecast(fixtures.automation("c", steps), fixtures.subscriber(interests, events), day(10))
+}
+
+fn coming(emails: [(Str, Int)]) -> Forecast {
+  :certain(emails.map(((email, on_day)) => Delivery { email, at: day(on_day) }))
+}
+
+fn straight() -> List<Text> { [wait(2), send("a"), wait(3), send("b"), wait(4), send("c")] }
+
+fn by_interest() -> List<Text> {
+  [
+    send("a"),
+    wait(2),
+    if_interest("x", [send("x1"), wait(3), send("x2")], [send("y")]),
+    wait(5),
+    send("z"),
+  ]
+}
+
+fn by_click() -> List<Text> {
+  [send("a"), wait(2), if_clicked("a", [wait(4), send("yes")], [wait(5), send("no")])]
+}
+
+test "the remaining wait counts from the last email, or else from entering" {
+  expect outlook(straight(), "", [entered(9)]) == coming([("a", 11), ("b", 14), ("c", 18)])
+  expect outlook(straight(), "", [entered(1), sent("a", 9)]) == coming([("b", 12), ("c", 16)])
+  expect outlook(straight(), "", [sent("b", 8), sent("a", 5), sent("b", 8)]) == coming([("c", 12)])
+}
+
+test "nothing is left for a reader who finished or never began" {
+  expect outlook(straight(), "", [sent("a", 1), sent("b", 4), sent("c", 8)]) == coming([])
+  expect outlook(straight(), "", [entered(9, "other")]) == coming([])
+}
+
+test "overdue emails resume at the cutover, and keep their spacing" {
+  expect outlook(straight(), "", [sent("a", 0)]) == coming([("b", 10), ("c", 14)])
+}
+
+test "an email that came from elsewhere is skipped, and its wait is kept" {
+  expect outlook(straight(), "", [sent("b", 1, none), sent("a", 9)]) == coming([("c", 16)])
+}
+
+test "emails sent at the same time match in any order" {
+  steps = [send("a"), send("b"), wait(2), send("c")]
+  expect outlook(steps, "", [sent("b", 9), sent("a", 9), entered(9)]) == coming([("c", 11)])
+}
+
+test "interests decide a branch that's ahead" {
+  expect outlook(by_interest(), "x", [sent("a", 9)]) == coming([("x1", 11), ("x2", 14), ("z", 19)])
+  expect outlook(by_interest(), "none", [sent("a", 9)]) == coming([("y", 11), ("z", 16)])
+  expect outlook(by_interest(), "", [entered(10)]) == :doubtful(:undetermined([:interest("x")]))
+}
+
+test "the history decides a branch that's behind, whatever the interests are now" {
+  expect outlook(by_interest(), each("x", "none", ""), [sent("a", 7), sent("x1", 9)])
+    == coming([("x2", 12), ("z", 17)])
+}
+
+test "an unknown answer only matters if it changes an email or its time" {
+  expect outlook([if_interest("x", [send("a")], [send("a")])], "", [entered(10)])
+    == coming([("a", 10)])
+  expect outlook([if_interest("x", [wait(1)]), send("a")], "", [entered(10)])
+    == :doubtful(:undetermined([:interest("x")]))
+}
+
+test "a click counts up to its deadline, and is in doubt until that has passed" {
+  expect outlook(by_click(), "", [sent("a", 9), clicked("a", 9)]) == coming([("yes", 15)])
+  expect outlook(by_click(), "", [sent("a", 6), clicked("a", 8)]) == coming([("yes", 12)])
+  expect outlook(by_click(), "", [sent("a", 6), clicked("a", 9)]) == coming([("no", 13)])
+  expect outlook(by_click(), "", [sent("a", 7), clicked("a", 8, none)]) == coming([("no", 14)])
+  expect outlook(by_click(), "", [each(sent("a", 8), sent("a", 9), entered(1))])
+    == :doubtful(:undetermined([:clicked("a")]))
+}
+
+test "an interest gained after its branch doesn't bring the next email forward" {
+  steps = [send("a"), wait(1), if_interest("x", [send("b")]), wait(9), send("c")]
+  expect outlook(steps, "x", [sent("a", 5)]) == :doubtful(:overdue("b"))
+}
+
+test "a history that the automation can't have made is doubted" {
+  expect outlook(straight(), "", [sent("a", 1), sent("c", 8)]) == :doubtful(:off_route("c"))
+  expect outlook(straight(), "", [sent("a", 1), sent("a", 8)]) == :doubtful(:off_route("a"))
+  expect outlook(straight(), "", [clicked("a", 8)]) == :doubtful(:unsent_click("a"))
+  expect outlook(straight(), "", [sent("a", 1), entered(8)]) == :doubtful(:restarted)
+}
+
+test "a time after the year 9999 isn't rounded down" {
+  expect outlook([wait(3_000_000), send("a")], "", [entered(1)]) == :doubtful(:beyond_calendar)
+}
