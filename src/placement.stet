@@ -1,0 +1,87 @@
+// Decides what happens to one reader, across all the automations that they're in.
+import ./automations { Automation, Name }
+import ./forecast { Delivery, Doubt }
+import ./readers { Reader }
+
+pub data Booking { automation: Name, delivery: Delivery }
+pub type Hold = unlisted | doubt(automation: Name, doubt: Doubt)
+
+// A reader with no bookings has finished. Bookings are in order of automation, and then of time.
+pub type Placement = unsubscribed | held(List<Hold>) | booked(List<Booking>)
+
+pub fn place(reader: Reader, courses: [Automation], cutover: Moment) -> Placement {
+  // Anyone who unsubscribed stays unsubscribed, and nobody else is taken for it.
+  claim (result is :unsubscribed) == (reader.status is :unsubscribed)
+
+  // Just those subscribers are booked whose way through every automation is certain.
+  claim (result is :booked(_))
+    == (reader.status is :active
+      and every course in courses { forecast.forecast(course, reader, cutover) is :certain(_) })
+
+  claim if result is :booked(bookings) { has_no_repeats(bookings, reader) }
+
+  // Each email is booked for exactly the time that was forecast, and not before the cutover.
+  claim if result is :booked(bookings) {
+    every booking in bookings {
+      booking.delivery.at >= cutover and any course in courses {
+        forecast.forecast(course, reader, cutover) is :certain(due) and due.has(booking.delivery)
+      }
+    }
+  }
+
+  // An email that was forecast is only left out if it would be a repeat.
+  claim if result is :booked(bookings) {
+    every course in courses {
+      if forecast.forecast(course, reader, cutover) is :certain(due) {
+        every delivery in due { is_covered(delivery.email, bookings, reader) }
+      }
+    }
+  }
+
+  match reader.status {
+    :unsubscribed => return :unsubscribed
+    :unlisted => return :held([:unlisted])
+    :active => {}
+  }
+
+  var wanted = List<Booking>(), holds = List<Hold>()
+  for course in courses {
+    match forecast.forecast(course, reader, cutover) {
+      :certain(due) => wanted += due.map(delivery => Booking { automation: course.name, delivery })
+      :doubtful(doubt) => holds.push(:doubt(course.name, doubt))
+    }
+  }
+
+  if holds.is_empty() { :booked(without_repeats(wanted, reader)) } else { :held(holds) }
+}
+
+pub spec fn has_no_repeats(bookings: [Booking], reader: Reader) -> Bool {
+  every index, booking in bookings {
+    not reader.has_received(booking.delivery.email)
+      and every earlier in 0..index { bookings[earlier].delivery.email != booking.delivery.email }
+  }
+}
+
+spec fn is_covered(email: Name, bookings: [Booking], reader: Reader) -> Bool {
+  reader.has_received(email) or any booking in bookings { booking.delivery.email == email }
+}
+
+// Where two automations would send the same email, the one that would send it first keeps it.
+fn without_repeats(wanted: [Booking], reader: Reader) -> List<Booking> {
+  claim has_no_repeats(result, reader)
+  claim every booking in result { wanted.has(booking) }
+  claim every booking in wanted { is_covered(booking.delivery.email, result, reader) }
+
+  var kept = List<Booking>()
+  for booking in wanted {
+    if reader.has_received(booking.delivery.email) { continue }
+    if kept.find_where(other => other.delivery.email == booking.delivery.email) is some(rival) {
+      if kept[rival].delivery.at <= booking.delivery.at { continue }
+      _ = kept.remove(rival)
+    }
+
+    kept.push(booking)
+  }
+
+  kept
+}
