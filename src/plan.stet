@@ -1,0 +1,141 @@
+// The whole move: the new service's sequences, the ways into them, and where each reader goes.
+import ./automations { Automation, Name }
+import ./forecast { Delivery }
+import ./placement { Booking, Hold, Placement }
+import ./readers { Reader }
+import ./routes { Drip, Route }
+import ./sequences { Catalog, Place, Sequence, SequenceId }
+
+// A route for new readers. It has no sequence if it sends nothing.
+pub data Entry { automation: Name, route: Route, sequence: SequenceId? }
+
+// The new service sends the email at `place` at this time, and carries on from there.
+pub data Enrollment { automation: Name, place: Place, at: Moment }
+
+pub type Outcome = enrolled(List<Enrollment>) | held(List<Hold>) | finished | unsubscribed
+pub data Decision { address: Text, outcome: Outcome }
+
+pub data Plan {
+  cutover: Moment,
+  sequences: List<Sequence>,
+  entries: List<Entry>,
+  decisions: List<Decision>,
+}
+
+pub fn make(courses: [Automation], everyone: [Reader], cutover: Moment, can_chain: Bool) -> Plan {
+  // Each reader gets one decision, which carries out their placement.
+  claim result.decisions.size == everyone.size
+  claim every index, reader in everyone {
+    result.decisions[index].address == reader.address
+      and carries_out(
+        result.decisions[index].outcome,
+        placement.place(reader, courses, cutover),
+        result.sequences,
+      )
+  }
+
+  // The sequences send an enrolled reader nothing that they've had, and nothing if they've left.
+  claim every index, reader in everyone {
+    if result.decisions[index].outcome is :enrolled(enrollments) {
+      reader.status is :active
+        and placement.has_no_repeats(play(enrollments, result.sequences), reader)
+    }
+  }
+
+  unfolded = courses.flat_map(course => routes.unfold(course).map(route => (course.name, route)))
+  var catalog = Catalog.new(unfolded.map(((name, route)) => (name, route.drips)), can_chain)
+  entries = unfolded.map(((automation, route)) => {
+    Entry { automation, route, sequence: catalog.start_of(route.drips) }
+  })
+
+  placements = everyone.map(reader => placement.place(reader, courses, cutover))
+  catalog.add_catch_ups(needed_runs(placements))
+
+  var decisions = List<Decision>()
+  for index, reader in everyone {
+    decisions.push(Decision {
+      address: reader.address,
+      outcome: carry_out(placements[index], catalog),
+    })
+  }
+
+  Plan { cutover, sequences: catalog.sequences, entries, decisions }
+}
+
+spec fn carries_out(outcome: Outcome, placed: Placement, all: [Sequence]) -> Bool {
+  match outcome {
+    :enrolled(enrollments) => placed is :booked(bookings) and play(enrollments, all) == bookings
+    :held(holds) => placed == :held(holds)
+    :finished => placed == :booked([])
+    :unsubscribed => placed is :unsubscribed
+  }
+}
+
+fn carry_out(placed: Placement, catalog: Catalog) -> Outcome {
+  claim carries_out(result, placed, catalog.sequences)
+
+  bookings = match placed {
+    :unsubscribed => return :unsubscribed
+    :held(holds) => return :held(holds)
+    :booked(booked) => booked
+  }
+
+  if bookings.is_empty() { return :finished }
+  enrollments = by_automation(bookings).map(run => {
+    place = catalog.place_of(drips_of(run)) else panic("every run was given a place")
+    Enrollment { automation: run[0].automation, place, at: run[0].delivery.at }
+  })
+
+  // The catalog isn't proved, so its answer is checked.
+  if play(enrollments, catalog.sequences) != bookings {
+    panic("a sequence doesn't send what was booked")
+  }
+
+  :enrolled(enrollments)
+}
+
+// Lists what the new service will send for these enrollments.
+fn play(enrollments: [Enrollment], all: [Sequence]) -> List<Booking> {
+  var bookings = List<Booking>()
+  for enrollment in enrollments {
+    var at = enrollment.at
+    for index, drip in drips_from(enrollment.place, all) {
+      if index > 0 { at += drip.wait }
+      delivery = Delivery { email: drip.email, at }
+      bookings.push(Booking { automation: enrollment.automation, delivery })
+    }
+  }
+
+  bookings
+}
+
+fn drips_from(place: Place, all: [Sequence]) -> List<Drip> {
+  var id = place.sequence
+  var drips = copy all[id].drips[place.position..]
+  loop {
+    id = all[id].next else return drips
+    drips.extend(all[id].drips)
+  }
+}
+
+fn needed_runs(placements: [Placement]) -> List<List<Drip>> {
+  var needed = Set<List<Drip>>()
+  for placed in placements {
+    :booked(bookings) = placed else continue
+    for run in by_automation(bookings) { needed.add(drips_of(run)) }
+  }
+
+  needed.keys()
+}
+
+fn by_automation(bookings: [Booking]) -> List<[Booking]> {
+  bookings.chunks_by(booking => booking.automation)
+}
+
+fn drips_of(run: [Booking]) -> List<Drip> {
+  List.filled_by(run.size, index => {
+    delivery = run[index].delivery
+    wait = if index == 0 { 0s } else { delivery.at - run[index - 1].delivery.at }
+    Drip { wait, email: delivery.email }
+  })
+}
