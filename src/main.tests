@@ -1,0 +1,94 @@
+// These tests run the real main on a simulated machine, with the files in example/.
+import server/scenarios { CommandResult, check_all_or_nothing, read_file, run_command, write_file }
+
+const example_automations: Str = embed "../example/automations.json"
+const example_subscribers: Str = embed "../example/subscribers.csv"
+const example_history: Str = embed "../example/history.csv"
+const example_report: Str = embed "../example/report.md"
+const command = "a.json s.csv h.csv --cutover 2027-01-10T00:00:00Z --out plan"
+
+fn with_example(scene: fn()) {
+  scenarios.run(
+    main,
+    autostart: false,
+    files: [
+      ("a.json", example_automations),
+      ("s.csv", example_subscribers),
+      ("h.csv", example_history),
+    ],
+    scene,
+  )
+}
+
+fn lines_of(name: Str) -> List<Text> {
+  contents = read_file("plan/{name}") else panic("the plan has no {name}")
+  contents.lines().map(line => Text(line))
+}
+
+test "every reader of the example is in one file" with scenarios {
+  with_example(() => {
+    expect run_command(command).exit_code == 0
+    expect lines_of("enrollments.csv") == [
+      "address,automation,sequence,step,email,send_at,remaining_wait",
+      "ann@example.com,welcome,welcome-1,3,dialogue,2027-01-11T09:00:00.000Z,1d9h",
+      "bo@example.com,welcome,welcome-3,2,essays,2027-01-11T18:00:00.000Z,1d18h",
+      "bo@example.com,editing,editing-2,1,workshop,2027-01-11T12:00:00.000Z,1d12h",
+      "dee@example.com,welcome,catch-up-1,1,plot,2027-01-11T08:00:00.000Z,1d8h",
+    ]
+    expect lines_of("held.csv") == [
+      "address,automation,reason",
+      `"cy@example.com","welcome","their branch isn't known: it depends on an interest in fiction"`,
+      `"fay@example.com","editing","their branch isn't known: it depends on a click on checklist"`,
+    ]
+    expect lines_of("finished.csv") == ["address", "gus@example.com"]
+    expect lines_of("unsubscribed.csv") == ["address", "eli@example.com"]
+  })
+}
+
+test "the report gives the entry tags, the click branches and the holds" with scenarios {
+  with_example(() => {
+    expect run_command(command).stdout.lines() == [
+      "- Sequences: 7",
+      "- Routes that stop at a future click: 1",
+      "- Readers: 3 enrolled, 2 held, 1 finished, 1 unsubscribed",
+    ]
+    expect read_file("plan/report.md") == example_report
+  })
+}
+
+test "only --no-chaining keeps sequences from adding tags" with scenarios {
+  (flag, handovers) = each(("", 2), (" --no-chaining", 0))
+  with_example(() => {
+    expect run_command(command + flag).exit_code == 0
+    expect lines_of("sequences.json").count(line => line.contains("then_add_tag")) == handovers
+  })
+}
+
+test "bad input is named, and nothing is written" with scenarios {
+  with_example(() => {
+    expect run_command(command.replace("s.csv", "x"))
+      == CommandResult { exit_code: 2, stderr: "midstream: x: no such file or folder\n" }
+    expect run_command(command.replace("01-10", "01-09")) == CommandResult {
+      exit_code: 1,
+      stderr: "midstream: h.csv: line 5: \"welcome\" was still sending after the cutover\n",
+    }
+
+    expect run_command(command.replace("a.json", "s.csv")).exit_code == 1
+    expect run_command(command.replace("s.csv", "h.csv")).exit_code == 1
+    expect run_command(command.replace("T00:00:00Z", "")).exit_code == 2
+    expect read_file("plan/sequences.json") is none
+  })
+}
+
+test "a folder that's in use is left alone" with scenarios {
+  with_example(() => {
+    write_file("plan/held.csv", "my decisions")
+    expect run_command(command)
+      == CommandResult { exit_code: 3, stderr: "midstream: plan: it already exists\n" }
+    expect lines_of("held.csv") == ["my decisions"]
+  })
+}
+
+test "whatever fails, the plan is whole or missing" with scenarios {
+  with_example(() => check_all_or_nothing(command))
+}

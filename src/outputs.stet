@@ -1,0 +1,89 @@
+// The files that a plan is written to.
+import csv
+import json { Json }
+import time
+import ./plan { Outcome, Plan }
+import ./report
+import ./wording
+
+pub data File { name: Text, contents: Text }
+
+pub fn files(move: Plan) -> List<File> {
+  [
+    File { name: "report.md", contents: report.markdown(move) },
+    File { name: "sequences.json", contents: sequences_json(move) },
+    File { name: "enrollments.csv", contents: enrollments_csv(move) },
+    File { name: "held.csv", contents: held_csv(move) },
+    File { name: "finished.csv", contents: addresses_csv(move, :finished) },
+    File { name: "unsubscribed.csv", contents: addresses_csv(move, :unsubscribed) },
+  ]
+}
+
+data WrittenFile { sequences: List<WrittenSequence> }
+data WrittenSequence { name: Text, entry_tag: Text, steps: List<WrittenStep>, then_add_tag: Text? }
+data WrittenStep { wait: Text, send: Text }
+
+WrittenFile is Json
+
+fn sequences_json(move: Plan) -> Text {
+  sequences = move.sequences.map(sequence => WrittenSequence {
+    name: sequence.name,
+    entry_tag: sequence.entry_tag(),
+    steps: sequence.drips.map(drip => WrittenStep {
+      wait: wording.wait(drip.wait),
+      send: drip.email,
+    }),
+    then_add_tag: sequence.next.map(next => move.sequences[next].entry_tag()),
+  })
+
+  "{json.pretty(json.encode(WrittenFile { sequences }))}\n"
+}
+
+fn enrollments_csv(move: Plan) -> Text {
+  var rows = csv.Writer.for_programs(',', line_ending: :lf)
+  rows.write_row([
+    "address", "automation", "sequence", "step", "email", "send_at", "remaining_wait",
+  ])
+  for decision in move.decisions {
+    :enrolled(enrollments) = decision.outcome else continue
+    for enrollment in enrollments {
+      sequence = move.sequences[enrollment.place.sequence]
+      rows.write_row([
+        decision.address,
+        enrollment.automation,
+        sequence.name,
+        "{enrollment.place.position + 1}",
+        sequence.drips[enrollment.place.position].email,
+        time.format(enrollment.at),
+        wording.wait(enrollment.at - move.cutover),
+      ])
+    }
+  }
+
+  rows.take_text()
+}
+
+// The writer works through this one in a spreadsheet, which mustn't run an address as a formula.
+fn held_csv(move: Plan) -> Text {
+  var rows = csv.Writer.for_people(',', line_ending: :lf)
+  rows.write_row(["address", "automation", "reason"])
+  for decision in move.decisions {
+    :held(holds) = decision.outcome else continue
+    for hold in holds {
+      automation = if hold is :doubt(name, _) { name } else { "" }
+      rows.write_row([decision.address, automation, wording.hold(hold)])
+    }
+  }
+
+  rows.take_text()
+}
+
+fn addresses_csv(move: Plan, outcome: Outcome) -> Text {
+  var rows = csv.Writer.for_programs(',', line_ending: :lf)
+  rows.write_row(["address"])
+  for decision in move.decisions {
+    if decision.outcome == outcome { rows.write_row([decision.address]) }
+  }
+
+  rows.take_text()
+}

@@ -1,0 +1,106 @@
+// The report for the writer: what to set up, and what the new service can't do by itself.
+import ./plan { Entry, Plan }
+import ./routes { Answer }
+import ./wording
+
+pub fn summary(move: Plan) -> Text {
+  enrolled = move.decisions.count(decision => decision.outcome is :enrolled(_))
+  held = move.decisions.count(decision => decision.outcome is :held(_))
+  finished = move.decisions.count(decision => decision.outcome is :finished)
+  unsubscribed = move.decisions.count(decision => decision.outcome is :unsubscribed)
+  stopped = move.entries.count(entry => entry.route.ends_at_click_on is not none)
+  """
+    - Sequences: {move.sequences.size}
+    - Routes that stop at a future click: {stopped}
+    - Readers: {enrolled} enrolled, {held} held, {finished} finished, {unsubscribed} unsubscribed
+    """
+}
+
+pub fn markdown(move: Plan) -> Text {
+  """
+    # The move at {move.cutover}
+
+    {summary(move)}
+
+    ## What to do
+
+    1. Keep the old service paused.
+    2. Import unsubscribed.csv as the new service's suppression list.
+    3. Set up the sequences in sequences.json.
+    4. Start each reader in enrollments.csv at their step and time. Don't give them an entry tag,
+       which would start them from the top.
+    5. Decide about each reader in held.csv.
+
+    ## Entry tags for new readers
+
+    {bullets(move.entries.filter_map(entry => signup_line(entry, move)))}
+
+    ## Branches that depend on future clicks
+
+    A sequence can't wait for a click, so a new reader stops there until you tag them.
+
+    {bullets(move.entries.filter_map(entry => click_line(entry, move)))}
+
+    ## Readers who need a manual decision
+
+    They aren't enrolled in anything, and held.csv names them.
+
+    {bullets(hold_lines(move))}
+
+    """
+}
+
+fn bullets(lines: [Text]) -> Text {
+  if lines.is_empty() { "None." } else { lines.map(line => "- {line}").join("\n") }
+}
+
+fn signup_line(entry: Entry, move: Plan) -> Text? {
+  if entry.route.starts_at is not none { return none }
+  "{audience(entry)}: {instruction(entry, move)}"
+}
+
+fn click_line(entry: Entry, move: Plan) -> Text? {
+  deadline = try entry.route.starts_at
+  when = "{wording.wait(deadline.wait)} after {deadline.after}"
+  "{audience(entry)}: {when}, {instruction(entry, move)}"
+}
+
+fn audience(entry: Entry) -> Text {
+  conditions = entry.route.answers.map(condition).join(", ")
+  "{entry.automation} ({if conditions.is_empty() { "everyone" } else { conditions }})"
+}
+
+fn condition(answer: Answer) -> Text {
+  match (answer.question, answer.is_yes) {
+    (:interest(interest), true) => "interested in {interest}"
+    (:interest(interest), false) => "not interested in {interest}"
+    (:clicked(email), true) => "clicked on {email}"
+    (:clicked(email), false) => "hadn't clicked on {email}"
+  }
+}
+
+fn instruction(entry: Entry, move: Plan) -> Text {
+  var text = match entry.sequence {
+    some(id) => "add the tag `{move.sequences[id].entry_tag()}`"
+    none => "add no tag"
+  }
+
+  if entry.route.ends_at_click_on is some(email) {
+    text.add(". What follows depends on a click on {email}")
+  }
+
+  "{text}."
+}
+
+fn hold_lines(move: Plan) -> List<Text> {
+  var counts = Map<Text, Int>()
+  for decision in move.decisions {
+    :held(holds) = decision.outcome else continue
+    for hold in holds {
+      place = if hold is :doubt(automation, _) { " in {automation}" } else { "" }
+      counts.increment("{place}: {wording.hold(hold)}")
+    }
+  }
+
+  counts.map((reason, count) => "{count.with_noun("reader", "readers")}{reason}.")
+}

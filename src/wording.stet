@@ -1,0 +1,43 @@
+// How waits, branches and holds are put to the writer.
+import ./automations { Question }
+import ./forecast { Doubt }
+import ./placement { Hold }
+
+// Writes a wait as an automations file does, such as 2d12h. Part of a second is rounded up.
+pub fn wait(length: Duration) -> Text {
+  require length >= 0s
+
+  var left = length.micros().ceil_div(1_000_000), text = ""
+  for (unit, seconds) in [("d", 86_400), ("h", 3600), ("m", 60), ("s", 1)] {
+    if left >= seconds { text.add("{left / seconds}{unit}") }
+    left %= seconds
+  }
+
+  if text.is_empty() { "0s" } else { text }
+}
+
+pub fn question(asked: Question) -> Text {
+  match asked {
+    :interest(interest) => "an interest in {interest}"
+    :clicked(email) => "a click on {email}"
+  }
+}
+
+pub fn hold(cause: Hold) -> Text {
+  match cause {
+    :unlisted => "they aren't in the subscribers file"
+    :doubt(_, reason) => doubt(reason)
+  }
+}
+
+fn doubt(cause: Doubt) -> Text {
+  match cause {
+    :undetermined(open) =>
+      "their branch isn't known: it depends on {open.map(question).join(" or ")}"
+    :off_route(email) => "no route sends {email} at that point in their history"
+    :unsent_click(email) => "they clicked on {email}, but the history never sends it"
+    :restarted => "they entered the automation more than once"
+    :overdue(email) => "{email} was due but never sent, so they may be on another branch"
+    :beyond_calendar => "an email is due after the year 9999"
+  }
+}
