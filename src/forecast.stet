@@ -63,11 +63,11 @@ fn Journey.remaining(self) -> List<Delivery> {
   deliveries
 }
 
-// Returns what was sent, oldest first. A row that was exported twice counts once.
+// Returns what was sent, oldest first.
 fn sent_emails(events: [Event]) -> List<Delivery> {
   var sent = List<Delivery>()
   for event in events {
-    if event.action is :sent(email) { sent.push_unique(Delivery { email, at: event.at }) }
+    if event.action is :sent(email) { sent.push(Delivery { email, at: event.at }) }
   }
 
   for event in events {
@@ -85,27 +85,35 @@ fn sent_emails(events: [Event]) -> List<Delivery> {
 fn Journey.locate(self, start: Position, sent: [Delivery], is_answered: Bool) -> List<Position> {
   var positions: List<Position> = [start]
   for batch in sent.chunks_by(delivery => delivery.at) {
-    positions = @after_batch(positions, batch, is_answered)
+    stops = @next_stops(positions, is_answered)
+    positions = @after_batch(stops, batch, is_answered)
+
+    // Equal rows that the automation can't have sent are one email that was exported twice.
+    if positions.is_empty() {
+      positions = @after_batch(stops, Set.of(batch).keys(), is_answered)
+    }
+
     if positions.is_empty() { fail Doubt.off_route(batch[0].email) }
   }
 
   positions
 }
 
-// Emails with the same time could have been sent in any order.
+// Emails with the same time could have been sent in any order, but with no wait between them.
 fn Journey.after_batch(
   self,
-  before: [Position],
+  stops: [Position],
   batch: [Delivery],
   is_answered: Bool,
 ) -> List<Position> {
-  if before.is_empty() or batch.is_empty() { return before }
+  if batch is [only] { return @after_sending(stops, only) }
 
-  stops = @next_stops(before, is_answered)
   var positions = List<Position>()
   for index, delivery in batch {
-    others = batch[..index] + batch[index + 1..]
-    positions += @after_batch(@after_sending(stops, delivery), others, is_answered)
+    after = @after_sending(stops, delivery)
+    if after.is_empty() or batch[..index].has(delivery) { continue }
+    at_once = @next_stops(after, is_answered).filter(stop => stop.at == delivery.at)
+    positions += @after_batch(at_once, batch[..index] + batch[index + 1..], is_answered)
   }
 
   positions

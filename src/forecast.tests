@@ -91,3 +91,21 @@ test "a history that the automation can't have made is doubted" {
 test "a time after the year 9999 isn't rounded down" {
   expect outlook([wait(3_000_000), send("a")], "", [entered(1)]) == :doubtful(:beyond_calendar)
 }
+
+test "two branches that sent the same email at once are both passed" {
+  steps = [
+    if_interest("x", [send("a")]),
+    if_interest("y", [send("a")]),
+    wait(2),
+    send("b"),
+    wait(2),
+    send("c"),
+  ]
+  expect outlook(steps, "x;y", [sent("a", 9), sent("a", 9)]) == coming([("b", 11), ("c", 13)])
+  expect outlook(steps, "x;y", [sent("a", 7), sent("a", 7), sent("b", 9)]) == coming([("c", 11)])
+}
+
+test "a row that was exported twice doesn't pass for a later resend" {
+  steps = [send("a"), wait(3), send("a"), wait(2), send("b")]
+  expect outlook(steps, "", [sent("a", 9), sent("a", 9)]) == coming([("b", 14)])
+}

@@ -1,0 +1,126 @@
+// A model of the old service, which runs made-up automations for made-up people. It knows their
+// real interests and their future clicks, and calls nothing of the program's. Times are in hours.
+import random { Rng }
+import ./fixtures
+
+pub const cutover_hour = 120
+const emails: List<Text> = ["a", "b", "c", "d", "e", "f", "g", "h"]
+const topics: List<Text> = ["x", "y"]
+
+pub type Node =
+  | email(Text)
+  | pause(days: Int)
+  | on_interest(Text, List<Node>, List<Node>)
+  | on_click(List<Node>, List<Node>)  // This asks about the automation's opening email.
+  | halt
+
+pub data Course { name: Text, opener: Text, nodes: List<Node> }
+
+fn pick(edit rng: Rng, names: [Text]) -> Text { names[rng.below(names.size)] }
+
+pub fn random_course(edit rng: Rng, name: Str) -> Course {
+  opener = pick(edit rng, emails)
+  opening: List<Node> = [:pause(rng.below(2)), :email(opener)]
+  Course { name, opener, nodes: opening + random_nodes(edit rng, 9) }
+}
+
+fn random_nodes(edit rng: Rng, count: Int) -> List<Node> {
+  var nodes = List<Node>()
+  for _ in 0..count {
+    nodes.push(match rng.below(20) {
+      0..=7 => :email(pick(edit rng, emails))
+      8..=13 => :pause(rng.below(4))
+      14..=17 => :on_interest(
+        pick(edit rng, topics),
+        random_side(edit rng, count),
+        random_side(edit rng, count),
+      )
+      18 => :on_click(random_side(edit rng, count), random_side(edit rng, count))
+      else => :halt
+    })
+  }
+
+  nodes
+}
+
+fn random_side(edit rng: Rng, outer_count: Int) -> List<Node> {
+  count = rng.below(min(outer_count, 4))
+  random_nodes(edit rng, count)
+}
+
+pub fn Course.written(self) -> Text { fixtures.named(@name, @written_steps(@nodes)) }
+
+fn Course.written_steps(self, nodes: [Node]) -> List<Text> {
+  nodes.map(node => match node {
+    :email(email) => fixtures.send(email)
+    :pause(days) => fixtures.wait(days)
+    :on_interest(topic, yes, no) =>
+      fixtures.if_interest(topic, @written_steps(yes), @written_steps(no))
+    :on_click(yes, no) => fixtures.if_clicked(@opener, @written_steps(yes), @written_steps(no))
+    :halt => fixtures.stop()
+  })
+}
+
+pub data Person {
+  address: Text,
+  has_left: Bool,
+  interests: List<Text>,
+  are_interests_exported: Bool,
+  broadcasts: List<Text>,
+  clicks_after: Int?,
+  stalls_at: Int,  // From this hour, their emails are stuck until the cutover.
+}
+
+pub fn random_person(edit rng: Rng, address: Str) -> Person {
+  Person {
+    address,
+    has_left: rng.chance(0.1),
+    interests: topics.filter(_ => rng.chance(0.5)),
+    are_interests_exported: rng.chance(0.7),
+    broadcasts: emails.filter(_ => rng.chance(0.1)),
+    clicks_after: if rng.chance(0.6) { 1 + 24 * rng.below(4) } else { none },
+    stalls_at: if rng.chance(0.2) { 72 } else { cutover_hour },
+  }
+}
+
+// One person's whole way through one automation, as if it had never been moved.
+pub data Trip {
+  hour: Int,
+  sent: List<(Int, Text)> = [],
+  clicked_at: Int? = none,
+  has_future_click_branch: Bool = false,
+  was_stalled: Bool = false,
+  has_halted: Bool = false,
+}
+
+pub fn Course.trip(self, person: Person, entry_hour: Int) -> Trip {
+  var trip = Trip { hour: entry_hour }
+  trip.follow(@nodes, person)
+  trip
+}
+
+fn Trip.follow(edit self, nodes: [Node], person: Person) {
+  for node in nodes {
+    if @has_halted { return }
+    match node {
+      :email(email) => {
+        if person.stalls_at <= @hour < cutover_hour {
+          @hour = cutover_hour
+          @was_stalled = true
+        }
+
+        if @sent.is_empty() and person.clicks_after is some(delay) { @clicked_at = @hour + delay }
+        @sent.push((@hour, email))
+      }
+      :pause(days) => @hour += 24 * days
+      :on_interest(topic, yes, no) =>
+        @follow(if person.interests.has(topic) { yes } else { no }, person)
+      :on_click(yes, no) => {
+        if @hour >= cutover_hour { @has_future_click_branch = true }
+        has_clicked = @clicked_at is some(at) and at <= @hour
+        @follow(if has_clicked { yes } else { no }, person)
+      }
+      :halt => @has_halted = true
+    }
+  }
+}

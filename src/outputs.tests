@@ -1,0 +1,170 @@
+// Exports the model of the old service midstream, and plays the written files as the new service
+// would. Every reader has to get just what the old service had left for them, at the same times.
+import random
+import ./automations
+import ./exports
+import ./fixtures
+import ./old_service { Course, Person, Trip, cutover_hour, random_course, random_person }
+import ./readers { Roster }
+
+type Sends = List<(Int, Text)>  // Each is an hour and an email.
+
+fn moment(hour: Int) -> Moment { Moment.epoch() + 1h * hour }
+
+fn convert(courses: [Course], subscribers: [Text], history: [Text], can_chain: Bool) -> Plan {
+  parsed = automations.parse(fixtures.file_of(courses.map(course => course.written())))
+  var roster = Roster.new()
+  exports.add_subscribers(edit roster, "address,status,interests\n{subscribers.join("\n")}")
+  text = "address,event,automation,email,at\n{history.join("\n")}"
+  exports.add_history(edit roster, text, parsed, moment(cutover_hour))
+  plan.make(parsed, roster.into_readers(), moment(cutover_hour), can_chain)
+}
+
+fn subscriber_rows(person: Person) -> List<Text> {
+  listed = if person.interests.is_empty() { "none" } else { person.interests.join(";") }
+  row = "{person.address},active,{if person.are_interests_exported { listed } else { "" }}"
+  if person.has_left { [row, "{person.address.upper_ascii()},unsubscribed,"] } else { [row] }
+}
+
+fn history_rows(person: Person, course: Course, entry_hour: Int, trip: Trip) -> List<Text> {
+  var rows: List<Text> = ["{person.address},entered,{course.name},,{moment(entry_hour)}"]
+  for (hour, email) in trip.sent {
+    if hour < cutover_hour {
+      rows.push("{person.address},sent,{course.name},{email},{moment(hour)}")
+    }
+  }
+
+  if trip.clicked_at is some(hour) and hour < cutover_hour {
+    rows.push("{person.address},clicked,{course.name},{course.opener},{moment(hour)}")
+  }
+
+  rows
+}
+
+// Returns the first sending of each email, if that's still to come.
+fn still_owed(sent: Sends, had: [Text]) -> Sends {
+  var seen = Set.of(had)
+  sent.sorted().filter(((hour, email)) => seen.add(email) and hour >= cutover_hour)
+}
+
+data NewService { sequences: List<WrittenSequence>, tables: Map<Text, List<List<Text>>> }
+
+fn NewService.new(move: Plan) -> NewService {
+  var service = NewService { sequences: [], tables: Map() }
+  for file in files(move) {
+    if file.name.ends_with(".csv") { service.tables[file.name] = csv.rows(file.contents, ',') }
+    if file.name == "sequences.json" {
+      service.sequences = json.decode<WrittenFile>(file.contents).sequences
+    }
+  }
+
+  service
+}
+
+fn NewService.sends_for_tag(self, tag: Str, hour: Int) -> Sends {
+  [sequence] = @sequences.filter(other => other.entry_tag == tag) else panic("one has the tag")
+  @sends(sequence, 0, hour + hours_of(sequence.steps[0]))
+}
+
+fn NewService.sends(self, sequence: WrittenSequence, step: Int, hour: Int) -> Sends {
+  first: Sends = [(hour, sequence.steps[step].send)]
+  if sequence.steps.get(step + 1) is some(next) {
+    return first + @sends(sequence, step + 1, hour + hours_of(next))
+  }
+
+  if sequence.then_add_tag is some(tag) { first + @sends_for_tag(tag, hour) } else { first }
+}
+
+fn hours_of(step: WrittenStep) -> Int {
+  (time.parse_duration(step.wait) else panic("it's a wait")) / 1h
+}
+
+fn NewService.rows_about(self, person: Person, file: Str) -> List<List<Text>> {
+  rows = @tables.get(file) else panic("{file} is written")
+  rows.filter(row => row[0].lower_ascii() == person.address)
+}
+
+fn NewService.sends_to(self, person: Person) -> Sends {
+  @rows_about(person, "enrollments.csv").flat_map(row => {
+    sequence = @sequences.first_where(other => other.name == row[2]) else panic("it's a sequence")
+    step = row[3].to_int() else panic("it's a number")
+    at = time.parse(row[5]) else panic("it's a time")
+    @sends(sequence, step - 1, (at - Moment.epoch()) / 1h)
+  })
+}
+
+test "readers get what the old service had left for them, or are held for a reason" (
+  seed: u64,
+  can_chain: Bool,
+) {
+  var rng = random.new(seed)
+  courses = [random_course(edit rng, "one"), random_course(edit rng, "two")]
+  var people = List<(Person, List<Trip>)>(), subscribers = List<Text>(), history = List<Text>()
+  for number in 0..12 {
+    person = random_person(edit rng, "p{number}@x")
+    subscribers += subscriber_rows(person)
+    history += person.broadcasts.map(email => "{person.address},sent,,{email},{moment(0)}")
+
+    var trips = List<Trip>()
+    for course in courses {
+      if rng.chance(0.3) { continue }
+      entry_hour = 24 * rng.below(6)
+      trip = course.trip(person, entry_hour)
+      history += history_rows(person, course, entry_hour, trip)
+      trips.push(trip)
+    }
+
+    people.push((person, trips))
+  }
+
+  rng.shuffle(edit subscribers)
+  rng.shuffle(edit history)
+  service = NewService(convert(courses, subscribers, history, can_chain))
+
+  for (person, trips) in people {
+    listed_in = service.tables.keys().filter(file => service.rows_about(person, file).size > 0)
+    owed = still_owed(trips.flat_map(trip => trip.sent), person.broadcasts)
+    if person.has_left {
+      expect listed_in == ["unsubscribed.csv"]
+    } else if listed_in == ["held.csv"] {
+      expect trips.any(
+        trip => not person.are_interests_exported
+          or trip.has_future_click_branch
+          or trip.was_stalled
+      )
+    } else {
+      expect listed_in == [if owed.is_empty() { "finished.csv" } else { "enrollments.csv" }]
+      expect service.sends_to(person).sorted() == owed
+    }
+  }
+}
+
+test "a new reader has one entry, which sends what the old service did up to a click" (
+  seed: u64,
+  can_chain: Bool,
+) {
+  var rng = random.new(seed)
+  course = random_course(edit rng, "one")
+  person = random_person(edit rng, "p@x")
+  move = convert([course], [], [], can_chain)
+  fitting = move.entries.filter(entry => {
+    entry.route.starts_at is none and entry.route.answers.all(answer => {
+      answer.question is :interest(topic) and person.interests.has(topic) == answer.is_yes
+    })
+  })
+
+  expect fitting.size == 1
+  sent: Sends = match fitting[0].sequence {
+    some(id) => NewService(move).sends_for_tag(move.sequences[id].entry_tag(), cutover_hour)
+    none => []
+  }
+
+  trip = course.trip(person, cutover_hour)
+  var seen = Set<Text>()
+  owed = trip.sent.filter(((_, email)) => seen.add(email))
+  if fitting[0].route.ends_at_click_on is none {
+    expect sent == owed
+  } else {
+    expect trip.has_future_click_branch and sent == owed[..sent.size]
+  }
+}
