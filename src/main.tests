@@ -1,5 +1,7 @@
 // These tests run the real main on a simulated machine, with the files in example/.
-import server/scenarios { CommandResult, check_all_or_nothing, read_file, run_command, write_file }
+import server/scenarios {
+  CommandResult, check_all_or_nothing, check_concurrent, read_file, run_command, write_file,
+}
 
 const example_automations: Str = embed "../example/automations.json"
 const example_subscribers: Str = embed "../example/subscribers.csv"
@@ -91,4 +93,32 @@ test "a folder that's in use is left alone" with scenarios {
 
 test "whatever fails, the plan is whole or missing" with scenarios {
   with_example(() => check_all_or_nothing(command))
+}
+
+table Input   | file: Str | contents: Str {
+  automations | "a.json"  | example_automations
+  subscribers | "s.csv"   | example_subscribers
+  history     | "h.csv"   | example_history
+}
+
+// Changes one byte of a file, or cuts the file there.
+test "a damaged file gives a plan or a message that names a file" (
+  input: Input,
+  position: u16,
+  new_byte: u8?,
+) with scenarios {
+  var bytes = copy input.contents.bytes
+  index = Int(position) % bytes.size
+  if new_byte is some(byte) { bytes[index] = byte } else { bytes.truncate(index) }
+  with_example(() => {
+    write_file(input.file, bytes)
+    result = run_command(command)
+    expect (result.exit_code == 0) == (read_file("plan/enrollments.csv") is not none)
+    expect result.exit_code == 0
+      or Input.all.any(named => result.stderr.starts_with("midstream: {named.file}: "))
+  })
+}
+
+test "of two runs into one folder, only one writes it" with scenarios {
+  with_example(() => check_concurrent(command, command + " --no-chaining", busy: ["busy"]))
 }
