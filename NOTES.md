@@ -1,8 +1,10 @@
 # Notes
 
 ## Open questions about the spec
-- **Can the new service add a tag when a sequence ends?** Writing a shared ending once needs that, so it's assumed.
+- **Can the new service add a tag when a sequence ends?** Writing a shared ending once needs that, so it's assumed. `--no-chaining` does without.
+- **Can it start a reader partway through a sequence, at a given time?** Enrollments assume so.
 - **Should a reader get the emails that come before a branch that can't be determined?** The spec says "held without being enrolled", so they get nothing, in any automation, until the writer decides.
+- **What if a reader's interests changed after they passed a branch?** The exports don't date interests. Where the history can't show which side they took, today's interests are believed, and rule 3 rests on that.
 - **Which services are these?** The spec names none, so the files have formats of their own.
 
 ## Rules that must always hold
@@ -12,3 +14,19 @@
 4. A reader whose branch can't be determined is held, and isn't enrolled in anything.
 5. An enrolled reader gets every email that was still to come and that they haven't had, and no other.
 6. Nobody is lost: every reader is enrolled, held, finished or unsubscribed, and only one of those.
+
+## Other rules
+- Addresses and names ignore case and outer spaces. `ann+news@` and `ann@` are different readers. Names are written in lower case, and an address as it was first spelled.
+- An unsubscribe in either file wins over any other row, even a later one. Bounced and complained count as unsubscribed.
+- Two active rows for one reader that list different interests make those interests unknown.
+- A click shows that its email was received. It answers a branch only if it's in the same automation, and no later than the moment that the reader reaches the branch.
+- An unknown answer doesn't hold a reader if both sides send them the same emails at the same times.
+- An unknown interest isn't guessed from the side that the reader took at an earlier branch.
+- A skipped repeat keeps its wait, so the emails after it stay where they were.
+- If two of a reader's automations would send the same email, the earlier sending is kept, or in a tie the first automation's.
+- A new reader's route never repeats an email, but one who is later tagged into two automations gets what both send.
+- An overdue email is sent at the cutover, however late it is, and later waits count from then.
+- Rows can be in any order. Equal `sent` rows count once, unless the automation sends that email twice with no wait between.
+- A history has to fit its automation as it's written now, so readers of an older version are held.
+- The routes' sequences and their names depend only on the automations file and `--no-chaining`. A catch-up is named by its emails and waits.
+- Only their owner can read the written files, since they hold addresses.

@@ -1,3 +1,64 @@
 # midstream
 
-Moves branching email courses, and their readers, to straight sequences.
+Moves branching email courses to a service that has only straight sequences and entry tags. It unfolds the branches, writes shared endings once, and uses each reader's history to find their place and their remaining wait. It sends nothing itself.
+
+Pause the old service, export from it, and give the time of the pause as the cutover:
+
+    stet build
+    tmp/main example/automations.json example/subscribers.csv example/history.csv \
+      --cutover 2027-01-10T00:00:00Z --out tmp/plan
+
+That prints:
+
+    - Sequences: 7
+    - Routes that stop at a future click: 1
+    - Readers: 3 enrolled, 2 held, 1 finished, 1 unsubscribed
+
+If the new service can't add a tag when a sequence ends, add `--no-chaining`, which copies shared endings.
+
+The exit code is 0 for a plan, even with held readers, 1 for a mistake in a file, 2 for a wrong option or an unreadable file, and 3 if the plan couldn't be written.
+
+## What it reads
+[example/](example) has one of each file.
+
+**Automations** are JSON. Each has a `name` and `steps`. An email has the same name wherever it's sent.
+
+| Step | Meaning |
+|-|-|
+| `{"send": "hello"}` | Send that email. |
+| `{"wait": "2d"}` | Wait, as in `1w`, `36h` or `1h30m`. A day is 24 hours. |
+| `{"if": {"interest": "fiction", "then": […], "else": […]}}` | Branch, and then go on with the next step. Either side can be left out. |
+| `{"if": {"clicked": "hello", "then": […], "else": […]}}` | The same, on whether that email has been clicked by now. |
+| `"stop"` | Leave the automation. |
+
+**Subscribers** are CSV with the columns `address`, `status` (active, unsubscribed, bounced or complained) and `interests` (separated by `;` or `,`). Blank interests are unknown, so write `none` for a reader who has none.
+
+**The history** is CSV with the columns `address`, `event` (entered, sent, clicked or unsubscribed), `automation`, `email` and `at` (a time with its zone, as in the cutover). Leave `automation` blank for an email from a broadcast or a retired automation. An `entered` row is only needed until the reader's first email. An automation that sent after the cutover is refused, since the export may be out of date.
+
+## What it writes
+The `--out` folder has to be new or empty, and appears whole or not at all.
+
+| File | Contents |
+|-|-|
+| report.md | What to set up, the entry tags for new readers, the branches that depend on future clicks, and why readers are held ([example](example/report.md)). |
+| sequences.json | Each sequence's entry tag, its waits and emails, and any tag to add at its end. A *catch-up* sequence is for readers who have to skip an email that they've had. |
+| enrollments.csv | For each reader and automation: the sequence, the step (from 1), and when to send it. That time replaces the step's own wait. |
+| held.csv | Readers who need a manual decision, and why. |
+| finished.csv | Active readers with nothing left to get. |
+| unsubscribed.csv | Addresses to suppress. |
+
+A reader is held if what's left depends on an unknown interest or a future click, if their history doesn't fit the automation or leaves their branch in doubt, or if they aren't in the subscribers file. Once you've corrected their rows, run it again into another folder, and import only those readers, since the others will have moved on.
+
+100,000 readers with 1.5 million rows of history take about 2 seconds and 400 MB. Each independent interest can double the number of sequences, and the time and memory that they take: 16 in one automation made 131,071.
+
+## How sure it is
+**Proved** of the plan, once the files have been read:
+- No reader is booked for an email that their history shows they got, or for one email twice.
+- No later row undoes an unsubscribe, and an unsubscribed reader comes out as unsubscribed and is never enrolled.
+- Each email is booked for exactly the time that was forecast for it, and never before the cutover. A forecast email is only left out if it would be a repeat.
+- An active reader is held, with no enrollment, exactly when one of their forecasts is in doubt.
+- Each reader gets exactly one outcome.
+
+**Checked on every run,** before anything is written: each reader's enrollments, played through the sequences, send exactly what was booked, at the booked times.
+
+**Only tested:** the forecast itself, which says what the old service would have sent, when, and whether that's in doubt. So "never earlier" and "held if the branch is unknown" are proved only as far as the forecast is right. The tests compare the written files with a separate model of the old service, on generated automations and readers. Reading the files, matching addresses and names, the routes for new readers and writing the folder are also only tested.

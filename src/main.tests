@@ -35,7 +35,7 @@ test "every reader of the example is in one file" with scenarios {
       "ann@example.com,welcome,welcome-1,3,dialogue,2027-01-11T09:00:00.000Z,1d9h",
       "bo@example.com,welcome,welcome-3,2,essays,2027-01-11T18:00:00.000Z,1d18h",
       "bo@example.com,editing,editing-2,1,workshop,2027-01-11T12:00:00.000Z,1d12h",
-      "dee@example.com,welcome,catch-up-1,1,plot,2027-01-11T08:00:00.000Z,1d8h",
+      "dee@example.com,welcome,catch-up-ef40873de2-1,1,plot,2027-01-11T08:00:00.000Z,1d8h",
     ]
     expect lines_of("held.csv") == [
       "address,automation,reason",

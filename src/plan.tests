@@ -37,7 +37,7 @@ test "readers who had a later email share a catch-up that leaves it out" {
   ])
 
   drips: List<Drip> = [Drip { wait: 0s, email: "x1" }, Drip { wait: 24h * 6, email: "z" }]
-  expect result.sequences[3..] == [Sequence { name: "catch-up-1", drips }]
+  expect result.sequences[3..] == [Sequence { name: "catch-up-61cecbfc80-1", drips }]
   expect result.decisions.map(decision => decision.outcome)
     == [enrolled(3, 0, 11), enrolled(3, 0, 10)]
 }

@@ -1,5 +1,7 @@
 // Turns routes into the new service's sequences. Routes that end alike share that ending. They
 // can't share a beginning, since a sequence sends everyone on to the same next one.
+import codec
+import sha256
 import ./automations { Name }
 import ./routes { Drip }
 
@@ -63,9 +65,16 @@ pub fn Catalog.add_catch_ups(edit self, needed: [List<Drip>]) {
   // The longest come first, since shorter ones may fit inside them.
   for drips in needed.sorted_by(drips => -drips.size) {
     if @place_of(drips) is none and @store(drips) is some(run) {
-      _ = @sequence_for(run, "catch-up")
+      _ = @sequence_for(run, catch_up_name(drips))
     }
   }
+}
+
+// A catch-up is named by what it sends. If they were just numbered, a second run with other readers
+// could give the name of one that's already set up to one with different emails.
+fn catch_up_name(drips: [Drip]) -> Name {
+  contents = drips.map(drip => "{drip.wait.micros()} {drip.email}").join("\n")
+  "catch-up-{codec.hex(sha256.sha256(contents)[..5])}"
 }
 
 fn Catalog.id_of(self, drips: [Drip]) -> RunId? {

@@ -37,8 +37,16 @@ test "without chaining, each sequence runs to the end" {
 test "a catch-up is only added where no sequence fits, and rejoins a shared ending" {
   var catalog = catalog_of(["0a 1b 1c 1d 2z", "0e 2z"])
   catalog.add_catch_ups(["0c 1d 2z", "0b 2d 2z", "0a 1b 2d 2z"].map(drips_of))
-  expect catalog.shown()[3..] == ["catch-up-1: 0a 1b 2d > c-2"]
+  expect catalog.shown()[3..] == ["catch-up-fb398a031b-1: 0a 1b 2d > c-2"]
   expect catalog.place_of(drips_of("0b 2d 2z")) == Place { sequence: 3, position: 1 }
+}
+
+test "a catch-up keeps its name when a later run needs more of them" {
+  var first = catalog_of([]), second = catalog_of([])
+  first.add_catch_ups([drips_of("0a 2c")])
+  second.add_catch_ups([drips_of("0a 1b 2d"), drips_of("0a 2c")])
+  expect second.sequences[1] == first.sequences[0]
+  expect second.sequences[0].name != first.sequences[0].name
 }
 
 table Sample | text: Str {
