@@ -1,7 +1,8 @@
-// These tests run the real main on a simulated machine, with the files in example/.
+// These tests run the real main on a simulated machine, mostly with the files in example/.
 import server/scenarios {
   CommandResult, check_all_or_nothing, check_concurrent, read_file, run_command, write_file,
 }
+import ./fixtures { send, wait }
 
 const example_automations: Str = embed "../example/automations.json"
 const example_subscribers: Str = embed "../example/subscribers.csv"
@@ -121,4 +122,110 @@ test "a damaged file gives a plan or a message that names a file" (
 
 test "of two runs into one folder, only one writes it" with scenarios {
   with_example(() => check_concurrent(command, command + " --no-chaining", busy: ["busy"]))
+}
+
+// Runs the command on an automation named welcome, and returns its line that counts the readers.
+fn move_welcome(steps: [Text], subscribers: [Text], history: [Text]) -> Text {
+  write_file("a.json", fixtures.file_of([fixtures.named("welcome", steps)]))
+  write_file("s.csv", "address,status,interests\n{subscribers.join("\n")}\n")
+  write_file("h.csv", "address,event,automation,email,at\n{history.join("\n")}\n")
+  result = run_command(command)
+  expect result.exit_code == 0
+  result.stdout.lines()[2]
+}
+
+// Returns the address, email and time of each enrollment.
+fn first_sends() -> List<Text> {
+  rows = lines_of("enrollments.csv")
+  rows[1..].map(row => {
+    cells = row.split(',').list()
+    "{cells[0]} {cells[4]} {cells[5]}"
+  })
+}
+
+fn expect_only_hold(address: Str, reason: Str) {
+  expect lines_of("held.csv")[1..] == ["\"{address}\",\"welcome\",\"{reason}\""]
+  expect lines_of("report.md").has("- 1 reader in welcome: {reason}.")
+}
+
+fn extended_course() -> List<Text> {
+  [send("hello"), wait(2), send("tips"), wait(2), send("archive"), wait(2), send("bye")]
+}
+
+const ann_and_bo: List<Text> = ["ann@example.com,active,none", "bo@example.com,active,none"]
+
+test "a reader who finished before the course was extended is held" with scenarios {
+  with_example(() => {
+    counts = move_welcome(extended_course(), ann_and_bo, [
+      "ann@example.com,sent,welcome,hello,2025-01-01T09:00:00Z",
+      "ann@example.com,sent,welcome,tips,2025-01-03T09:00:00Z",
+      "bo@example.com,sent,welcome,hello,2027-01-09T09:00:00Z",
+    ])
+
+    expect counts == "- Readers: 1 enrolled, 1 held, 0 finished, 0 unsubscribed"
+    expect_only_hold("ann@example.com", "archive was due more than 14 days before the cutover")
+    expect first_sends() == ["bo@example.com tips 2027-01-11T09:00:00.000Z"]
+  })
+}
+
+test "an email that's 14 days late goes out, and one second more holds the reader" with scenarios {
+  with_example(() => {
+    counts = move_welcome(extended_course(), ann_and_bo, [
+      "ann@example.com,sent,welcome,hello,2026-12-23T00:00:00Z",
+      "ann@example.com,sent,welcome,tips,2026-12-25T00:00:00Z",
+      "bo@example.com,sent,welcome,hello,2026-12-22T23:59:59Z",
+      "bo@example.com,sent,welcome,tips,2026-12-24T23:59:59Z",
+    ])
+
+    expect counts == "- Readers: 1 enrolled, 1 held, 0 finished, 0 unsubscribed"
+    expect_only_hold("bo@example.com", "archive was due more than 14 days before the cutover")
+    expect first_sends() == ["ann@example.com archive 2027-01-10T00:00:00.000Z"]
+  })
+}
+
+test "a late email that came by broadcast holds a reader who has more to get" with scenarios {
+  with_example(() => {
+    counts = move_welcome(extended_course(), ann_and_bo + ["cy@example.com,unsubscribed,none"], [
+      "ann@example.com,sent,welcome,hello,2025-01-01T09:00:00Z",
+      "ann@example.com,sent,welcome,tips,2025-01-03T09:00:00Z",
+      "bo@example.com,sent,welcome,hello,2025-01-01T09:00:00Z",
+      "bo@example.com,sent,welcome,tips,2025-01-03T09:00:00Z",
+      "cy@example.com,sent,welcome,hello,2025-01-01T09:00:00Z",
+      "cy@example.com,sent,welcome,tips,2025-01-03T09:00:00Z",
+      "ann@example.com,sent,,archive,2026-06-01T09:00:00Z",
+      "bo@example.com,sent,,archive,2026-06-01T09:00:00Z",
+      "bo@example.com,sent,,bye,2026-07-01T09:00:00Z",
+    ])
+
+    expect counts == "- Readers: 0 enrolled, 1 held, 1 finished, 1 unsubscribed"
+    expect_only_hold("ann@example.com", "archive was due more than 14 days before the cutover")
+    expect lines_of("finished.csv") == ["address", "bo@example.com"]
+    expect lines_of("unsubscribed.csv") == ["address", "cy@example.com"]
+  })
+}
+
+test "a reader who entered long ago and was never sent anything is held" with scenarios {
+  with_example(() => {
+    counts = move_welcome(extended_course(), ann_and_bo, [
+      "ann@example.com,entered,welcome,,2026-11-01T09:00:00Z",
+      "bo@example.com,entered,welcome,,2027-01-02T09:00:00Z",
+    ])
+
+    expect counts == "- Readers: 1 enrolled, 1 held, 0 finished, 0 unsubscribed"
+    expect_only_hold("ann@example.com", "hello was due more than 14 days before the cutover")
+    expect first_sends() == ["bo@example.com hello 2027-01-10T00:00:00.000Z"]
+  })
+}
+
+test "lateness counts from when an email was due, and not from the one before" with scenarios {
+  with_example(() => {
+    counts = move_welcome([send("hello"), wait(60), send("check-in")], ann_and_bo, [
+      "ann@example.com,sent,welcome,hello,2026-11-20T09:00:00Z",
+      "bo@example.com,sent,welcome,hello,2026-10-20T09:00:00Z",
+    ])
+
+    expect counts == "- Readers: 1 enrolled, 1 held, 0 finished, 0 unsubscribed"
+    expect_only_hold("bo@example.com", "check-in was due more than 14 days before the cutover")
+    expect first_sends() == ["ann@example.com check-in 2027-01-19T09:00:00.000Z"]
+  })
 }
