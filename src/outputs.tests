@@ -1,10 +1,11 @@
 // Exports the model of the old service midstream, and plays the written files as the new service
 // would. Every reader has to get just what the old service had left for them, at the same times.
-import random
+import random { Rng }
 import ./automations
 import ./exports
 import ./fixtures
 import ./old_service { Course, Person, Trip, cutover_hour, random_course, random_person }
+import ./possible_routes { Evidence }
 import ./readers { Roster }
 
 type Sends = List<(Int, Text)>  // Each is an hour and an email.
@@ -167,4 +168,75 @@ test "a new reader has one entry, which sends what the old service did up to a c
   } else {
     expect trip.has_future_click_branch and sent == owed[..sent.size]
   }
+}
+
+// Returns someone who entered up to a month ago, and whose emails may have stopped on any day
+// since. The exports can't tell that from a course that was extended after they finished it.
+fn random_old_reader(edit rng: Rng, address: Str, course: Course) -> (Person, Trip, Evidence) {
+  days_ago = rng.below(30)
+  entry_hour = cutover_hour - 24 * days_ago - rng.below(2)
+  stalls_at = entry_hour + 24 * rng.below(days_ago + 1)
+  var person = Person { ..random_person(edit rng, address), has_left: false, stalls_at }
+  trip = course.trip(person, entry_hour)
+  sent = trip.sent.filter(((hour, _)) => hour < cutover_hour)
+
+  // Their interests may have changed since. Equal rows could then pass for a row exported twice,
+  // which the model doesn't know of.
+  if rng.chance(0.3) and Set.of(sent).size == sent.size {
+    person.interests = random_person(edit rng, address).interests
+  }
+
+  evidence = Evidence {
+    interests: if person.are_interests_exported { person.interests } else { none },
+    broadcasts: person.broadcasts,
+    entry_hour,
+    sent,
+    clicked_at: if trip.clicked_at is some(hour) and hour < cutover_hour { hour } else { none },
+  }
+
+  (person, trip, evidence)
+}
+
+fn expect_right_outcome(service: NewService, person: Person, evidence: Evidence, course: Course) {
+  reasons = service.rows_about(person, "held.csv").map(row => row[2])
+  routes = evidence.believed_routes(course)
+  owed = routes[0].owed
+  overdue = routes.filter_map(route => route.late_email(0))
+  long_overdue = routes.filter_map(route => route.late_email(14 * 24))
+
+  if routes.any(route => route.owed != owed) {
+    expect reasons is [reason] and reason.starts_with("their branch isn't known")
+  } else if owed.is_empty() {
+    expect service.rows_about(person, "finished.csv").size == 1
+  } else if not overdue.is_empty()
+      and evidence.routes(course, :nowhere).any(route => route.late_email(0) is none) {
+    expect overdue.any(email => {
+      reasons == ["{email} was due but never sent, so they may be on another branch"]
+    })
+  } else if not long_overdue.is_empty() {
+    expect long_overdue.any(email => {
+      reasons == ["{email} was due more than 14 days before the cutover"]
+    })
+  } else {
+    expect reasons.is_empty() and service.sends_to(person) == owed
+  }
+
+  if not reasons.is_empty() { expect service.sends_to(person).is_empty() }
+}
+
+test "readers of any age are enrolled or held as their possible routes say" (seed: u64) {
+  var rng = random.new(seed)
+  course = random_course(edit rng, "one")
+  var people = List<(Person, Evidence)>(), subscribers = List<Text>(), history = List<Text>()
+  for number in 0..24 {
+    (person, trip, evidence) = random_old_reader(edit rng, "p{number}@x", course)
+    subscribers += subscriber_rows(person)
+    history += person.broadcasts.map(email => "{person.address},sent,,{email},{moment(0)}")
+    history += history_rows(person, course, evidence.entry_hour, trip)
+    people.push((person, evidence))
+  }
+
+  rng.shuffle(edit history)
+  service = NewService(convert([course], subscribers, history, can_chain: true))
+  for (person, evidence) in people { expect_right_outcome(service, person, evidence, course) }
 }

@@ -1,0 +1,107 @@
+// A slow model that lists, one by one, every route that a reader's exported rows allow. It calls
+// nothing of the program's. Times are in hours.
+import ./old_service { Course, Node, cutover_hour }
+
+// What the exports say of one reader in one automation.
+pub data Evidence {
+  interests: List<Text>?,
+  broadcasts: List<Text>,
+  entry_hour: Int,
+  sent: List<(Int, Text)>,
+  clicked_at: Int?,
+}
+
+// The branches at which the exported interests and clicks are believed.
+pub type Trust = everywhere | after_last_email | nowhere
+
+pub data PossibleRoute {
+  hour: Int,
+  unmatched: List<(Int, Text)>,  // These were sent, and the route hasn't come to them yet.
+  last_sent_at: Int? = none,
+  next_due: (Int, Text)? = none,  // This is the first email after the history, even if a repeat.
+  owed: List<(Int, Text)> = [],
+}
+
+pub fn Evidence.routes(self, course: Course, trust: Trust) -> List<PossibleRoute> {
+  @follow(course.nodes, PossibleRoute { hour: @entry_hour, unmatched: @sent }, trust)
+}
+
+// Interests and clicks are believed, unless no route then fits the history.
+pub fn Evidence.believed_routes(self, course: Course) -> List<PossibleRoute> {
+  routes = @routes(course, :everywhere)
+  if routes.is_empty() { @routes(course, :after_last_email) } else { routes }
+}
+
+fn Evidence.follow(
+  self,
+  nodes: [Node],
+  take route: PossibleRoute,
+  trust: Trust,
+) -> List<PossibleRoute> {
+  for index, node in nodes {
+    rest = nodes[index + 1..]
+    match node {
+      :email(email) if route.unmatched.is_empty() => route.owe(email, @has_had(email))
+      :email(email) => if not route.match_history(email) { return [] }
+      :pause(days) => route.hour += 24 * days
+      :on_interest(topic, yes, no) =>
+        return @fork(@interests?.has(topic), yes + rest, no + rest, route, trust)
+      :on_click(yes, no) =>
+        return @fork(@has_clicked_by(route.hour), yes + rest, no + rest, route, trust)
+      :halt => break
+    }
+  }
+
+  if route.unmatched.is_empty() { [route] } else { [] }
+}
+
+fn Evidence.fork(
+  self,
+  answer: Bool?,
+  yes: [Node],
+  no: [Node],
+  route: PossibleRoute,
+  trust: Trust,
+) -> List<PossibleRoute> {
+  is_believed = trust is :everywhere or (trust is :after_last_email and route.unmatched.is_empty())
+  var routes = List<PossibleRoute>()
+  for is_yes in [true, false] {
+    if is_believed and answer is some(known) and known != is_yes { continue }
+    routes += @follow(if is_yes { yes } else { no }, route, trust)
+  }
+
+  routes
+}
+
+fn Evidence.has_had(self, email: Text) -> Bool {
+  @broadcasts.has(email) or @sent.any(((_, other)) => other == email)
+}
+
+fn Evidence.has_clicked_by(self, hour: Int) -> Bool? {
+  if @clicked_at is some(at) and at <= hour { return true }
+  if hour < cutover_hour { false } else { none }
+}
+
+// Emails with the same time can be in any order, but have no wait between them.
+fn PossibleRoute.match_history(edit self, email: Text) -> Bool {
+  sent_at = @unmatched[0].0
+  index = @unmatched.find((sent_at, email)) else return false
+  if @last_sent_at == sent_at and @hour != sent_at { return false }
+
+  _ = @unmatched.remove(index)
+  @hour = sent_at
+  @last_sent_at = sent_at
+  true
+}
+
+fn PossibleRoute.owe(edit self, email: Text, is_had: Bool) {
+  if @next_due is none { @next_due = (@hour, email) }
+  @hour = max(@hour, cutover_hour)
+  if not is_had and @owed.all(((_, other)) => other != email) { @owed.push((@hour, email)) }
+}
+
+// Returns the next email, if it was due more than this many hours before the cutover.
+pub fn PossibleRoute.late_email(self, hours: Int) -> Text? {
+  (due_hour, email) = try @next_due
+  if cutover_hour - due_hour > hours { email } else { none }
+}
