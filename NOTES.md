@@ -14,6 +14,7 @@
 4. A reader whose branch can't be determined is held, and isn't enrolled in anything.
 5. An enrolled reader gets every email that was still to come and that they haven't had, and no other.
 6. Nobody is lost: every reader is enrolled, held, finished or unsubscribed, and only one of those.
+7. Nobody is enrolled whose next email was due more than 14 days before the cutover.
 
 ## Other rules
 - Addresses and names ignore case and outer spaces. `ann+news@` and `ann@` are different readers. Names are written in lower case, and an address as it was first spelled.
@@ -25,8 +26,10 @@
 - A skipped repeat keeps its wait, so the emails after it stay where they were.
 - If two of a reader's automations would send the same email, the earlier sending is kept, or in a tie the first automation's.
 - A new reader's route never repeats an email, but one who is later tagged into two automations gets what both send.
-- An overdue email is sent at the cutover, however late it is, and later waits count from then.
+- When an overdue email is sent at the cutover, later waits count from then.
+- Lateness is only given as the reason if that automation has no other. If several routes are too late, the email that was due first is named.
+- An email that another automation has yet to send still counts as left to get in the late one, so the reader is held.
 - Rows can be in any order. Equal `sent` rows count once, unless the automation sends that email twice with no wait between.
-- A history has to fit its automation as it's written now, so readers of an older version are held.
+- A history has to fit its automation as it's written now. A reader of an older version is held if it doesn't fit, or by rule 7.
 - The routes' sequences and their names depend only on the automations file and `--no-chaining`. A catch-up is named by its emails and waits.
 - Only their owner can read the written files, since they hold addresses.

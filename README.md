@@ -47,7 +47,9 @@ The `--out` folder has to be new or empty, and appears whole or not at all.
 | finished.csv | Active readers with nothing left to get. |
 | unsubscribed.csv | Addresses to suppress. |
 
-A reader is held if what's left depends on an unknown interest or a future click, if their history doesn't fit the automation or leaves their branch in doubt, or if they aren't in the subscribers file. Once you've corrected their rows, run it again into another folder, and import only those readers, since the others will have moved on.
+A reader is held if what's left depends on an unknown interest or a future click, if their history doesn't fit the automation or leaves their branch in doubt, if their next email is too late, or if they aren't in the subscribers file. Once you've corrected their rows, run it again into another folder, and import only those readers, since the others will have moved on.
+
+**Too late means more than 14 days.** The exports can't tell a late email from one that was added after the reader finished. So a reader is held if the next email on any route that they may be on was due more than 14 days before the cutover. That counts even if it's their first email, or one that they'd skip, but not if they have nothing left to get in that automation. At 14 days or less it goes out at the cutover, so someone who finished just before you extended a course can still get the new emails.
 
 100,000 readers with 1.5 million rows of history take about 2 seconds and 400 MB. Each independent interest can double the number of sequences, and the time and memory that they take: 16 in one automation made 131,071.
 
@@ -61,4 +63,4 @@ A reader is held if what's left depends on an unknown interest or a future click
 
 **Checked on every run,** before anything is written: each reader's enrollments, played through the sequences, send exactly what was booked, at the booked times.
 
-**Only tested:** the forecast itself, which says what the old service would have sent, when, and whether that's in doubt. So "never earlier" and "held if the branch is unknown" are proved only as far as the forecast is right. The tests compare the written files with a separate model of the old service, on generated automations and readers. Reading the files, matching addresses and names, the routes for new readers and writing the folder are also only tested.
+**Only tested:** the forecast itself, which says what the old service would have sent, when, and whether that's in doubt. So "never earlier", "held if the branch is unknown" and "held if over 14 days late" are proved only as far as the forecast is right. The tests compare the written files with a separate model of the old service, on generated automations and readers. Reading the files, matching addresses and names, the routes for new readers and writing the folder are also only tested.

@@ -3,6 +3,9 @@ import time
 import ./automations { Automation, Name, Question, StepId }
 import ./readers { Event, Reader }
 
+// An email that's later than this may have been added after the reader finished.
+pub const max_days_late = 14
+
 pub data Delivery { email: Name, at: Moment }
 
 pub type Doubt =
@@ -11,6 +14,7 @@ pub type Doubt =
   | unsent_click(email: Name)     // The history has a click on this email, but didn't send it.
   | restarted                     // The reader entered the automation when already in it.
   | overdue(email: Name)          // This never went out, which another branch would explain.
+  | long_overdue(email: Name)     // This was due more than `max_days_late` before the cutover.
   | beyond_calendar               // An email is due too late for its time to be written.
 
 pub type Forecast = certain(List<Delivery>) | doubtful(Doubt)
@@ -54,10 +58,16 @@ fn Journey.remaining(self) -> List<Delivery> {
 
   // The old service may just have been late with an email. But if another branch had nothing due,
   // the reader may be on that one, where their next email would come later or never.
-  missed = @next_stops(current, is_answered: true).filter_map(stop => @overdue_email(stop))
+  stops = @next_stops(current, is_answered: true)
+  missed = stops.filter_map(stop => @overdue_email(stop))
   if missed.first() is some(email) {
     anywhere = @next_stops(@locate(start, sent, is_answered: false), is_answered: false)
     if anywhere.any(stop => @overdue_email(stop) is none) { fail Doubt.overdue(email) }
+  }
+
+  too_late = stops.filter(stop => @cutover - stop.at > 24h * max_days_late)
+  for stop in too_late.sorted_by(stop => stop.at) {
+    if @overdue_email(stop) is some(email) { fail Doubt.long_overdue(email) }
   }
 
   deliveries

@@ -81,6 +81,26 @@ test "an interest gained after its branch doesn't bring the next email forward" 
   expect outlook(steps, "x", [sent("a", 5)]) == :doubtful(:overdue("b"))
 }
 
+test "one route that's too late is enough, and the email that was due first is named" {
+  steps = [send("a"), if_interest("x", [wait(1)], [wait(9)]), send("b")]
+  expect outlook(steps, each("x", ""), [sent("a", -6)]) == :doubtful(:long_overdue("b"))
+  expect outlook(steps, "none", [sent("a", -6)]) == coming([("b", 10)])
+
+  first = [wait(1), send("p")]
+  second = [wait(2), send("q")]
+  sides = each(if_interest("x", first, second), if_interest("x", second, first))
+  had = [sent("p", -50, none), sent("q", -50, none), entered(-30)]
+  expect outlook([sides, send("b")], "", had) == :doubtful(:long_overdue("p"))
+}
+
+test "any other doubt comes before lateness" {
+  expect outlook(by_interest(), "", [sent("a", -30)]) == :doubtful(:undetermined([:interest("x")]))
+  expect outlook([send("a"), if_interest("x", [send("b")])], "x", [sent("a", -30)])
+    == :doubtful(:overdue("b"))
+  expect outlook([send("a"), wait(3_000_000), send("b")], "", [entered(-30)])
+    == :doubtful(:beyond_calendar)
+}
+
 test "a history that the automation can't have made is doubted" {
   expect outlook(straight(), "", [sent("a", 1), sent("c", 8)]) == :doubtful(:off_route("c"))
   expect outlook(straight(), "", [sent("a", 1), sent("a", 8)]) == :doubtful(:off_route("a"))

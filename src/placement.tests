@@ -28,6 +28,11 @@ test "a doubt in one automation holds the reader in all of them" {
     == :held([:doubt("d", :undetermined([:interest("x")]))])
 }
 
+test "a long overdue email holds the reader, even if another automation would send it" {
+  expect placed(subscriber("x", [sent("a", -30), entered(9, "d")]))
+    == :held([:doubt("c", :long_overdue("shared"))])
+}
+
 test "only an active subscriber is booked" {
   reader = subscriber("x", [sent("a", 9)])
   expect placed(Reader { ..reader, status: :unsubscribed }) == :unsubscribed

@@ -38,6 +38,8 @@ fn doubt(cause: Doubt) -> Text {
     :unsent_click(email) => "they clicked on {email}, but the history never sends it"
     :restarted => "they entered the automation more than once"
     :overdue(email) => "{email} was due but never sent, so they may be on another branch"
+    :long_overdue(email) =>
+      "{email} was due more than {forecast.max_days_late} days before the cutover"
     :beyond_calendar => "an email is due after the year 9999"
   }
 }
