@@ -129,3 +129,56 @@ test "a row that was exported twice doesn't pass for a later resend" {
   steps = [send("a"), wait(3), send("a"), wait(2), send("b")]
   expect outlook(steps, "", [sent("a", 9), sent("a", 9)]) == coming([("b", 14)])
 }
+
+// Both sides open with "intro", and differ two days later.
+fn opens_alike(interest: Str) -> Text {
+  if_interest(interest, [send("intro"), wait(2), send("p")], [send("intro"), wait(2), send("q")])
+}
+
+fn depends_on(interests: [Str]) -> Forecast {
+  :doubtful(:undetermined(interests.map(interest => Question.interest(interest))))
+}
+
+test "an earlier branch isn't named if the history settled it, or if its sides met" {
+  earlier = if_interest("w", [send("a")], [send(each("a", "b"))])
+  expect outlook([earlier, wait(1), opens_alike("x")], "", [sent("a", 8), sent("intro", 9)])
+    == depends_on(["x"])
+}
+
+test "a branch ahead isn't blamed for one behind" {
+  harmless = if_interest("y", [wait(1)], [wait(1)])
+  steps = [if_interest("x", [send("a"), harmless, send("p")], [send("a"), harmless, send("q")])]
+  expect outlook(steps, "", [sent("a", 9)]) == depends_on(["x"])
+}
+
+test "a branch behind is only named if it changes what's left" {
+  sides = [send("a"), wait(2), send("b")]
+  steps = [if_interest("x", sides, sides), wait(1), if_interest("y", [send("c")])]
+  expect outlook(steps, "", [sent("a", 9)]) == depends_on(["y"])
+}
+
+test "each branch that matters is named, whether it's behind or ahead" {
+  steps = [if_interest("x", [send("intro"), wait(2), send("r")], [opens_alike("y")])]
+  expect outlook(steps, "", [sent("intro", 9)]) == depends_on(["x", "y"])
+
+  ahead = [if_interest("x", [send("a"), wait(2)], [send("a")]), if_interest("y", [send("b")])]
+  expect outlook(ahead, "", [sent("a", 9)]) is :doubtful(:undetermined(open))
+    and Set.of(open) == Set.of([Question.interest("x"), :interest("y")])
+}
+
+test "a branch is named even where two unknown answers can cancel out" {
+  slow_if_yes = if_interest("y", [send("a"), wait(1)], [send("a")])
+  slow_if_no = if_interest("y", [send("a")], [send("a"), wait(1)])
+  steps = [if_interest("x", [slow_if_yes], [slow_if_no]), send("b")]
+  expect outlook(steps, "", [sent("a", 10)]) == depends_on(["y"])
+}
+
+test "once the history contradicts the interests, a known answer can be the one in doubt" {
+  contradicted = if_interest("w", [send("a")], [send("b")])
+  history = [sent("a", 7), sent("intro", 9)]
+  expect outlook([contradicted, wait(2), opens_alike("x")], "x", history) == depends_on(["x"])
+
+  on_click = if_clicked("a", [send("intro"), wait(2), send("p")], [send("intro")])
+  expect outlook([contradicted, wait(2), on_click], "x", history)
+    == :doubtful(:undetermined([:clicked("a")]))
+}

@@ -2,7 +2,7 @@
 import server/scenarios {
   CommandResult, check_all_or_nothing, check_concurrent, read_file, run_command, write_file,
 }
-import ./fixtures { send, wait }
+import ./fixtures { if_interest, send, wait }
 
 const example_automations: Str = embed "../example/automations.json"
 const example_subscribers: Str = embed "../example/subscribers.csv"
@@ -227,5 +227,30 @@ test "lateness counts from when an email was due, and not from the one before" w
     expect counts == "- Readers: 1 enrolled, 1 held, 0 finished, 0 unsubscribed"
     expect_only_hold("bo@example.com", "check-in was due more than 14 days before the cutover")
     expect first_sends() == ["ann@example.com check-in 2027-01-19T09:00:00.000Z"]
+  })
+}
+
+test "a reason names the interest of a branch that's behind the reader" with scenarios {
+  fiction = [send("intro"), wait(2), send("plot")]
+  other = [send("intro"), wait(2), send("essays")]
+  steps = [send("hello"), wait(1), if_interest("fiction", fiction, other)]
+  with_example(() => {
+    counts = move_welcome(
+      steps,
+      ["cy@example.com,active,", "dee@example.com,active,fiction"],
+      [
+        "cy@example.com,sent,welcome,hello,2027-01-08T09:00:00Z",
+        "cy@example.com,sent,welcome,intro,2027-01-09T09:00:00Z",
+        "dee@example.com,sent,welcome,hello,2027-01-08T09:00:00Z",
+        "dee@example.com,sent,welcome,intro,2027-01-09T09:00:00Z",
+      ],
+    )
+
+    expect counts == "- Readers: 1 enrolled, 1 held, 0 finished, 0 unsubscribed"
+    expect_only_hold(
+      "cy@example.com",
+      "their branch isn't known: it depends on an interest in fiction",
+    )
+    expect first_sends() == ["dee@example.com plot 2027-01-11T09:00:00.000Z"]
   })
 }
