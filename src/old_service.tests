@@ -48,6 +48,22 @@ fn random_side(edit rng: Rng, outer_count: Int) -> List<Node> {
   random_nodes(edit rng, count)
 }
 
+// Has both sides of each branch open with the same email, so a history can stop before they differ.
+pub fn with_alike_openings(edit rng: Rng, nodes: [Node]) -> List<Node> {
+  nodes.map(node => {
+    opening: List<Node> = [:email(pick(edit rng, emails)), :pause(rng.below(3))]
+    match node {
+      :on_interest(topic, yes, no) => :on_interest(
+        topic,
+        opening + with_alike_openings(edit rng, yes),
+        opening + with_alike_openings(edit rng, no),
+      )
+      :on_click(yes, no) => :on_click(opening + yes, opening + no)
+      else => node
+    }
+  })
+}
+
 pub fn Course.written(self) -> Text { fixtures.named(@name, @written_steps(@nodes)) }
 
 fn Course.written_steps(self, nodes: [Node]) -> List<Text> {

@@ -5,7 +5,7 @@ import ./automations
 import ./exports
 import ./fixtures
 import ./old_service { Course, Person, Trip, cutover_hour, random_course, random_person }
-import ./possible_routes { Evidence }
+import ./possible_routes { Evidence, PossibleRoute }
 import ./readers { Roster }
 
 type Sends = List<(Int, Text)>  // Each is an hour and an email.
@@ -191,10 +191,26 @@ fn random_old_reader(edit rng: Rng, address: Str, course: Course) -> (Person, Tr
     broadcasts: person.broadcasts,
     entry_hour,
     sent,
+    opener: course.opener,
     clicked_at: if trip.clicked_at is some(hour) and hour < cutover_hour { hour } else { none },
   }
 
   (person, trip, evidence)
+}
+
+// A reason names a question that decides what's left. Any other that it names is still ahead.
+fn expect_helpful_reason(reason: Str, routes: [PossibleRoute]) {
+  list = reason.strip_prefix("their branch isn't known: it depends on ") else panic("{reason}")
+  named = list.split_text(" or ").map(question => Text(question))
+  deciding = possible_routes.deciding_questions(routes)
+  ahead = routes.flat_map(route => route.turns.filter(turn => turn.is_ahead))
+
+  expect named.any(question => deciding.has(question))
+  expect named.all(question => {
+    deciding.has(question) or ahead.any(turn => turn.question == question)
+  })
+
+  expect Set.of(named).size == named.size
 }
 
 fn expect_right_outcome(service: NewService, person: Person, evidence: Evidence, course: Course) {
@@ -205,7 +221,8 @@ fn expect_right_outcome(service: NewService, person: Person, evidence: Evidence,
   long_overdue = routes.filter_map(route => route.late_email(14 * 24))
 
   if routes.any(route => route.owed != owed) {
-    expect reasons is [reason] and reason.starts_with("their branch isn't known")
+    expect reasons.size == 1
+    expect_helpful_reason(reasons[0], routes)
   } else if owed.is_empty() {
     expect service.rows_about(person, "finished.csv").size == 1
   } else if not overdue.is_empty()
@@ -224,9 +241,16 @@ fn expect_right_outcome(service: NewService, person: Person, evidence: Evidence,
   if not reasons.is_empty() { expect service.sends_to(person).is_empty() }
 }
 
-test "readers of any age are enrolled or held as their possible routes say" (seed: u64) {
+test "readers of any age are enrolled or held as their possible routes say" (
+  seed: u64,
+  do_sides_open_alike: Bool,
+) {
   var rng = random.new(seed)
-  course = random_course(edit rng, "one")
+  var course = random_course(edit rng, "one")
+  if do_sides_open_alike {
+    course.nodes = old_service.with_alike_openings(edit rng, course.nodes)
+  }
+
   var people = List<(Person, Evidence)>(), subscribers = List<Text>(), history = List<Text>()
   for number in 0..24 {
     (person, trip, evidence) = random_old_reader(edit rng, "p{number}@x", course)

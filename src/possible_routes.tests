@@ -8,6 +8,7 @@ pub data Evidence {
   broadcasts: List<Text>,
   entry_hour: Int,
   sent: List<(Int, Text)>,
+  opener: Text,  // This is the email that they may have clicked.
   clicked_at: Int?,
 }
 
@@ -20,7 +21,11 @@ pub data PossibleRoute {
   last_sent_at: Int? = none,
   next_due: (Int, Text)? = none,  // This is the first email after the history, even if a repeat.
   owed: List<(Int, Text)> = [],
+  turns: List<Turn> = [],
 }
+
+// The side that a route takes at one branch. The question is worded as in a reason.
+pub data Turn { question: Text, is_yes: Bool, is_ahead: Bool }
 
 pub fn Evidence.routes(self, course: Course, trust: Trust) -> List<PossibleRoute> {
   @follow(course.nodes, PossibleRoute { hour: @entry_hour, unmatched: @sent }, trust)
@@ -44,10 +49,14 @@ fn Evidence.follow(
       :email(email) if route.unmatched.is_empty() => route.owe(email, @has_had(email))
       :email(email) => if not route.match_history(email) { return [] }
       :pause(days) => route.hour += 24 * days
-      :on_interest(topic, yes, no) =>
-        return @fork(@interests?.has(topic), yes + rest, no + rest, route, trust)
-      :on_click(yes, no) =>
-        return @fork(@has_clicked_by(route.hour), yes + rest, no + rest, route, trust)
+      :on_interest(topic, yes, no) => {
+        asked = ("an interest in {topic}", @interests?.has(topic))
+        return @fork(asked, yes + rest, no + rest, route, trust)
+      }
+      :on_click(yes, no) => {
+        asked = ("a click on {@opener}", @has_clicked_by(route.hour))
+        return @fork(asked, yes + rest, no + rest, route, trust)
+      }
       :halt => break
     }
   }
@@ -57,17 +66,20 @@ fn Evidence.follow(
 
 fn Evidence.fork(
   self,
-  answer: Bool?,
+  asked: (Text, Bool?),
   yes: [Node],
   no: [Node],
   route: PossibleRoute,
   trust: Trust,
 ) -> List<PossibleRoute> {
-  is_believed = trust is :everywhere or (trust is :after_last_email and route.unmatched.is_empty())
+  (question, answer) = asked
+  is_ahead = route.unmatched.is_empty()
+  is_believed = trust is :everywhere or (trust is :after_last_email and is_ahead)
   var routes = List<PossibleRoute>()
   for is_yes in [true, false] {
     if is_believed and answer is some(known) and known != is_yes { continue }
-    routes += @follow(if is_yes { yes } else { no }, route, trust)
+    turned = PossibleRoute { ..route, turns: route.turns + [Turn { question, is_yes, is_ahead }] }
+    routes += @follow(if is_yes { yes } else { no }, turned, trust)
   }
 
   routes
@@ -104,4 +116,22 @@ fn PossibleRoute.owe(edit self, email: Text, is_had: Bool) {
 pub fn PossibleRoute.late_email(self, hours: Int) -> Text? {
   (due_hour, email) = try @next_due
   if cutover_hour - due_hour > hours { email } else { none }
+}
+
+// Lists the question of each branch that routes leave by both sides, with different emails or times
+// to come. These routes all share their first `depth` turns.
+pub fn deciding_questions(routes: [PossibleRoute], depth: Int = 0) -> List<Text> {
+  if routes.size < 2 { return [] }
+  yes = routes.filter(route => route.turns[depth].is_yes)
+  no = routes.filter(route => not route.turns[depth].is_yes)
+  var questions = deciding_questions(yes, depth + 1) + deciding_questions(no, depth + 1)
+  if not yes.is_empty() and not no.is_empty() and futures(yes) != futures(no) {
+    questions.push(routes[0].turns[depth].question)
+  }
+
+  questions
+}
+
+fn futures(routes: [PossibleRoute]) -> Set<List<(Int, Text)>> {
+  Set.of(routes.map(route => route.owed))
 }
