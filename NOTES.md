@@ -15,6 +15,7 @@
 5. An enrolled reader gets every email that was still to come and that they haven't had, and no other.
 6. Nobody is lost: every reader is enrolled, held, finished or unsubscribed, and only one of those.
 7. Nobody is enrolled whose next email was due more than 14 days before the cutover.
+8. When a reader is held for an unknown branch, the reason names an interest or click that it depends on.
 
 ## Other rules
 - Addresses and names ignore case and outer spaces. `ann+news@` and `ann@` are different readers. Names are written in lower case, and an address as it was first spelled.
@@ -22,6 +23,7 @@
 - Two active rows for one reader that list different interests make those interests unknown.
 - A click shows that its email was received. It answers a branch only if it's in the same automation, and no later than the moment that the reader reaches the branch.
 - An unknown answer doesn't hold a reader if both sides send them the same emails at the same times.
+- A reason for an unknown branch is about the first email on which the reader's routes differ. It names every branch that decides that email, behind or ahead. If those are all ahead, it may also name other unknown branches on the way there.
 - An unknown interest isn't guessed from the side that the reader took at an earlier branch.
 - A skipped repeat keeps its wait, so the emails after it stay where they were.
 - If two of a reader's automations would send the same email, the earlier sending is kept, or in a tie the first automation's.

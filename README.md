@@ -63,4 +63,4 @@ A reader is held if what's left depends on an unknown interest or a future click
 
 **Checked on every run,** before anything is written: each reader's enrollments, played through the sequences, send exactly what was booked, at the booked times.
 
-**Only tested:** the forecast itself, which says what the old service would have sent, when, and whether that's in doubt. So "never earlier", "held if the branch is unknown" and "held if over 14 days late" are proved only as far as the forecast is right. The tests compare the written files with a separate model of the old service, on generated automations and readers. Reading the files, matching addresses and names, the routes for new readers and writing the folder are also only tested.
+**Only tested:** the forecast itself, which says what the old service would have sent, when, whether that's in doubt, and the reason. So "never earlier", "held if the branch is unknown" and "held if over 14 days late" are proved only as far as the forecast is right. The tests compare the written files with a separate model of the old service, and with one that lists every route that a reader may be on, using generated automations and readers. Reading the files, matching addresses and names, the routes for new readers and writing the folder are also only tested.

@@ -2,6 +2,7 @@
 import time
 import ./automations { Automation, Name, Question, StepId }
 import ./readers { Event, Reader }
+import ./trails { LegId, Trail }
 
 // An email that's later than this may have been added after the reader finished.
 pub const max_days_late = 14
@@ -33,7 +34,7 @@ pub fn forecast(automation: Automation, reader: Reader, cutover: Moment) -> Fore
 data Journey { automation: read Automation, reader: read Reader, cutover: Moment }
 
 // A step, and when the reader gets to it. Where an answer isn't known, a reader has several.
-data Position { step: StepId, at: Moment }
+data Position { step: StepId, at: Moment, leg: LegId }
 
 fn Journey.remaining(self) -> List<Delivery> {
   claim if succeeds {
@@ -44,24 +45,26 @@ fn Journey.remaining(self) -> List<Delivery> {
   first = events.min_by(event => event.at) else return []
   if events.any(event => event.action is :entered and event.at > first.at) { fail Doubt.restarted }
 
-  start = Position { step: @automation.start, at: first.at }
+  start = Position { step: @automation.start, at: first.at, leg: trails.first_leg }
   sent = sent_emails(events)
 
   // Interests change, so where they contradict the history, the history is believed.
-  current = @locate(start, sent, is_answered: true) catch _ {
-    @locate(start, sent, is_answered: false)
+  var trail = Trail.new()
+  current = @locate(start, sent, edit trail, is_answered: true) catch _ {
+    @locate(start, sent, edit trail, is_answered: false)
   }
 
-  deliveries = @look_ahead(current)
+  deliveries = @look_ahead(current, edit trail)
   last = deliveries.last() else return []
   if last.at > Moment.from_ms(time.max_millis) { fail Doubt.beyond_calendar }
 
   // The old service may just have been late with an email. But if another branch had nothing due,
   // the reader may be on that one, where their next email would come later or never.
-  stops = @next_stops(current, is_answered: true)
+  stops = @next_stops(current, edit trail, is_answered: true)
   missed = stops.filter_map(stop => @overdue_email(stop))
   if missed.first() is some(email) {
-    anywhere = @next_stops(@locate(start, sent, is_answered: false), is_answered: false)
+    possible = @locate(start, sent, edit trail, is_answered: false)
+    anywhere = @next_stops(possible, edit trail, is_answered: false)
     if anywhere.any(stop => @overdue_email(stop) is none) { fail Doubt.overdue(email) }
   }
 
@@ -92,15 +95,23 @@ fn sent_emails(events: [Event]) -> List<Delivery> {
 
 // Returns every position at which the reader could be just after these emails. Unless branches
 // are answered, both sides of each are tried.
-fn Journey.locate(self, start: Position, sent: [Delivery], is_answered: Bool) -> List<Position> {
+fn Journey.locate(
+  self,
+  start: Position,
+  sent: [Delivery],
+  edit trail: Trail,
+  is_answered: Bool,
+) -> List<Position> {
+  trail.reopen(start.leg)
   var positions: List<Position> = [start]
   for batch in sent.chunks_by(delivery => delivery.at) {
-    stops = @next_stops(positions, is_answered)
-    positions = @after_batch(stops, batch, is_answered)
+    stops = @next_stops(positions, edit trail, is_answered)
+    positions = @after_batch(stops, batch, edit trail, is_answered)
 
     // Equal rows that the automation can't have sent are one email that was exported twice.
     if positions.is_empty() {
-      positions = @after_batch(stops, Set.of(batch).keys(), is_answered)
+      for stop in stops { trail.reopen(stop.leg) }
+      positions = @after_batch(stops, Set.of(batch).keys(), edit trail, is_answered)
     }
 
     if positions.is_empty() { fail Doubt.off_route(batch[0].email) }
@@ -114,6 +125,7 @@ fn Journey.after_batch(
   self,
   stops: [Position],
   batch: [Delivery],
+  edit trail: Trail,
   is_answered: Bool,
 ) -> List<Position> {
   if batch is [only] { return @after_sending(stops, only) }
@@ -122,15 +134,15 @@ fn Journey.after_batch(
   for index, delivery in batch {
     after = @after_sending(stops, delivery)
     if after.is_empty() or batch[..index].has(delivery) { continue }
-    at_once = @next_stops(after, is_answered).filter(stop => stop.at == delivery.at)
-    positions += @after_batch(at_once, batch[..index] + batch[index + 1..], is_answered)
+    at_once = @next_stops(after, edit trail, is_answered).filter(stop => stop.at == delivery.at)
+    positions += @after_batch(at_once, batch[..index] + batch[index + 1..], edit trail, is_answered)
   }
 
   positions
 }
 
 // Follows every route that the reader might take, for as long as they all send the same.
-fn Journey.look_ahead(self, current: [Position]) -> List<Delivery> {
+fn Journey.look_ahead(self, current: [Position], edit trail: Trail) -> List<Delivery> {
   claim if succeeds {
     every due in result { due.at >= @cutover }
   }
@@ -139,6 +151,7 @@ fn Journey.look_ahead(self, current: [Position]) -> List<Delivery> {
   loop {
     stops = @walk(
       positions,
+      edit trail,
       (question, at) => {
         answer = @answer(question, at, deliveries)
         if answer is none { open.add(question) }
@@ -148,7 +161,12 @@ fn Journey.look_ahead(self, current: [Position]) -> List<Delivery> {
     )
 
     next = @delivery_at(stops[0])
-    if stops.any(stop => @delivery_at(stop) != next) { fail Doubt.undetermined(open.keys()) }
+    if stops.any(stop => @delivery_at(stop) != next) {
+      // The unknown branches ahead explain the doubt, unless the routes parted behind the reader.
+      deciding = trail.deciding_questions(Map.of(stops, stop => (stop.leg, @delivery_at(stop))))
+      is_ahead = deciding.all(question => open.has(question))
+      fail Doubt.undetermined(if is_ahead { open.keys() } else { deciding })
+    }
 
     delivery = next else return deliveries
     positions = @after_sending(stops, delivery)
@@ -182,9 +200,15 @@ fn Journey.will_have(self, email: Name, upcoming: [Delivery]) -> Bool {
   @reader.has_received(email) or upcoming.any(delivery => delivery.email == email)
 }
 
-fn Journey.next_stops(self, positions: [Position], is_answered: Bool) -> List<Position> {
+fn Journey.next_stops(
+  self,
+  positions: [Position],
+  edit trail: Trail,
+  is_answered: Bool,
+) -> List<Position> {
   @walk(
     positions,
+    edit trail,
     (question, at) => if is_answered { @answer(question, at, []) } else { none },
     _ => false,
   )
@@ -194,22 +218,31 @@ fn Journey.next_stops(self, positions: [Position], is_answered: Bool) -> List<Po
 fn Journey.walk(
   self,
   positions: [Position],
+  edit trail: Trail,
   answer: fn(Question, Moment) -> Bool?,
   is_skipped: fn(Name) -> Bool,
 ) -> List<Position> {
-  var pending = copy positions, seen = Set<Position>(), stops = List<Position>()
+  var pending = copy positions, stops = List<Position>()
+  var seen = Map<(StepId, Moment), LegId>()
   while pending.pop() is some(position) {
-    if not seen.add(position) { continue }
-    at = position.at
-    match @automation.steps[position.step] {
-      :wait(length, next) => pending.push(Position { step: next, at: at + length })
-      :branch(branch) => {
-        is_yes = answer(branch.question, at)
-        if is_yes != false { pending.push(Position { step: branch.yes, at }) }
-        if is_yes != true { pending.push(Position { step: branch.no, at }) }
+    Position { step, at, leg } = position
+    first_here = seen.get_or_insert((step, at), leg)
+    if first_here != leg {
+      trail.join(leg, first_here)
+      continue
+    }
+
+    match @automation.steps[step] {
+      :wait(length, next) => pending.push(Position { step: next, at: at + length, leg })
+      :branch(branch) => if answer(branch.question, at) is some(is_yes) {
+        pending.push(Position { step: branch.side(is_yes), at, leg })
+      } else {
+        (yes, no) = trail.split(leg, branch.question)
+        pending.push(Position { step: branch.yes, at, leg: yes })
+        pending.push(Position { step: branch.no, at, leg: no })
       }
       :send(email, next) if is_skipped(email) =>
-        pending.push(Position { step: next, at: max(at, @cutover) })
+        pending.push(Position { step: next, at: max(at, @cutover), leg })
       :send(_, _) | :end => stops.push(position)
     }
   }
@@ -231,6 +264,7 @@ fn Journey.overdue_email(self, stop: Position) -> Name? {
 fn Journey.after_sending(self, stops: [Position], delivery: Delivery) -> List<Position> {
   stops.filter_map(stop => {
     :send(email, next) = @automation.steps[stop.step] else return none
-    if email == delivery.email { Position { step: next, at: delivery.at } } else { none }
+    if email != delivery.email { return none }
+    Position { step: next, at: delivery.at, leg: stop.leg }
   })
 }

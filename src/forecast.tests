@@ -166,6 +166,17 @@ test "each branch that matters is named, whether it's behind or ahead" {
     and Set.of(open) == Set.of([Question.interest("x"), :interest("y")])
 }
 
+test "a branch is named even if one side can end as the other does" {
+  steps = [if_interest("x", [send("a")], [if_interest("y", [send("a")], [send("a"), send("b")])])]
+  expect outlook(steps, "", [sent("a", 10)]) == depends_on(["x", "y"])
+}
+
+test "a row that was exported twice doesn't change the reason" {
+  steps = [if_interest("w", [send("a")], [send("a")]), send("b"), wait(1), opens_alike("x")]
+  history = [sent("a", 8), sent("b", 8), sent("intro", 9)]
+  expect outlook(steps, "", history + [history[each(0..3)]]) == depends_on(["x"])
+}
+
 test "a branch is named even where two unknown answers can cancel out" {
   slow_if_yes = if_interest("y", [send("a"), wait(1)], [send("a")])
   slow_if_no = if_interest("y", [send("a")], [send("a"), wait(1)])
