@@ -1,16 +1,12 @@
 # Notes
 
 ## Open questions about the spec
-- **Can the new service add a tag when a sequence ends?** Writing a shared ending once needs that, so it's assumed. `--no-chaining` does without.
-- **Can it start a reader partway through a sequence, at a given time?** Enrollments assume so.
-- **Should a reader get the emails that come before a branch that can't be determined?** The spec says "held without being enrolled", so they get nothing, in any automation, until the writer decides.
-- **What if a reader's interests changed after they passed a branch?** The exports don't date interests. Where the history can't show which side they took, today's interests are believed, and rule 3 rests on that.
-- **Which services are these?** The spec names none, so the files have formats of their own.
+- **If the history contradicts a reader's interests at one branch, should they still be believed at the others that the reader has passed?** They aren't, and nor are clicks there. So such a reader can be held for an interest that their row gives.
 
 ## Rules that must always hold
 1. Nobody is scheduled to receive an email they already got, or the same email twice.
 2. Anyone who unsubscribed stays unsubscribed.
-3. No reader's next email comes earlier than it would have, and nor does any later one.
+3. No reader's next email comes earlier than it would have, and nor does any later one. Where the history can't show which side they took, that goes by today's interests.
 4. A reader whose branch can't be determined is held, and isn't enrolled in anything.
 5. An enrolled reader gets every email that was still to come and that they haven't had, and no other.
 6. Nobody is lost: every reader is enrolled, held, finished or unsubscribed, and only one of those.

@@ -14,7 +14,7 @@ That prints:
     - Routes that stop at a future click: 1
     - Readers: 3 enrolled, 2 held, 1 finished, 1 unsubscribed
 
-If the new service can't add a tag when a sequence ends, add `--no-chaining`, which copies shared endings.
+The plan starts each reader at a given step and time, and reaches a shared ending by adding a tag when a sequence ends. To copy shared endings instead, add `--no-chaining`.
 
 The exit code is 0 for a plan, even with held readers, 1 for a mistake in a file, 2 for a wrong option or an unreadable file, and 3 if the plan couldn't be written.
 
@@ -47,9 +47,11 @@ The `--out` folder has to be new or empty, and appears whole or not at all.
 | finished.csv | Active readers with nothing left to get. |
 | unsubscribed.csv | Addresses to suppress. |
 
-A reader is held if what's left depends on an unknown interest or a future click, if their history doesn't fit the automation or leaves their branch in doubt, if their next email is too late, or if they aren't in the subscribers file. Once you've corrected their rows, run it again into another folder, and import only those readers, since the others will have moved on.
+A reader is held if what's left depends on an unknown interest or a future click, if their history doesn't fit the automation or leaves their branch in doubt, if their next email is too late, or if they aren't in the subscribers file. A held reader is enrolled in nothing, in any automation. Once you've corrected their rows, run it again into another folder, and import only those readers, since the others will have moved on.
 
 **Too late means more than 14 days.** The exports can't tell a late email from one that was added after the reader finished. So a reader is held if the next email on any route that they may be on was due more than 14 days before the cutover. That counts even if it's their first email, or one that they'd skip, but not if they have nothing left to get in that automation. At 14 days or less it goes out at the cutover, so someone who finished just before you extended a course can still get the new emails.
+
+**Interests have no dates.** Where the history can't show which side of a branch a reader took, today's interests are believed, unless the history contradicts them. So someone whose interests changed after that branch can get the other side's emails, at that side's times.
 
 100,000 readers with 1.5 million rows of history take about 2 seconds and 400 MB. Each independent interest can double the number of sequences, and the time and memory that they take: 16 in one automation made 131,071.
 
