@@ -4,8 +4,7 @@ import ./automations { Automation, Name, Question, StepId }
 import ./readers { Event, Reader }
 import ./trails { LegId, Trail }
 
-// An email that's later than this may have been added after the reader finished.
-pub const max_days_late = 14
+pub const max_days_late = 14  // The owner chose this limit, which README.md gives.
 
 pub data Delivery { email: Name, at: Moment }
 
@@ -33,7 +32,8 @@ pub fn forecast(automation: Automation, reader: Reader, cutover: Moment) -> Fore
 
 data Journey { automation: read Automation, reader: read Reader, cutover: Moment }
 
-// A step, and when the reader gets to it. Where an answer isn't known, a reader has several.
+// A step, and when the reader gets to it. Where an answer isn't known, a reader has several, each
+// on its own leg of their trail.
 data Position { step: StepId, at: Moment, leg: LegId }
 
 fn Journey.remaining(self) -> List<Delivery> {
@@ -68,6 +68,7 @@ fn Journey.remaining(self) -> List<Delivery> {
     if anywhere.any(stop => @overdue_email(stop) is none) { fail Doubt.overdue(email) }
   }
 
+  // If that email is much later still, the course may have been extended after they finished it.
   too_late = stops.filter(stop => @cutover - stop.at > 24h * max_days_late)
   for stop in too_late.sorted_by(stop => stop.at) {
     if @overdue_email(stop) is some(email) { fail Doubt.long_overdue(email) }
