@@ -15,33 +15,82 @@ SubscriberRow is csv.Csv
 HistoryRow is csv.Csv
 
 pub fn add_subscribers(edit roster: Roster, text: Str) {
-  for_each_row<SubscriberRow>(text, row => {
-    address = read_address(row.address)
-    match row.status.trim().lower_ascii() {
-      "active" => roster.subscribe(address, automations.read_interests(row.interests))
-      "unsubscribed" | "bounced" | "complained" => roster.unsubscribe(address)
-      else => fail invalid("the status must be active, unsubscribed, bounced or complained")
-    }
-  })
+  for_each_row<SubscriberRow>(text, row => add_subscriber(edit roster, row))
 }
 
 pub fn add_history(edit roster: Roster, text: Str, known: [Automation], cutover: Moment) {
-  for_each_row<HistoryRow>(text, row => {
-    address = read_address(row.address)
-    action: Action = match row.event.trim().lower_ascii() {
-      "entered" => :entered
-      "sent" => :sent(read_email(row.email))
-      "clicked" => :clicked(read_email(row.email))
-      "unsubscribed" => return roster.unsubscribe(address)
-      else => fail invalid("the event must be entered, sent, clicked or unsubscribed")
-    }
-
-    at = time.parse(row.at.trim()) else fail invalid("the time must look like 2027-01-31T09:00:00Z")
-    event = Event { action, automation: read_name(row.automation), at }
-    check_event(event, known, cutover)
-    roster.record(address, event)
-  })
+  for_each_row<HistoryRow>(text, row => add_event(edit roster, row, known, cutover))
 }
+
+fn add_subscriber(edit roster: Roster, row: SubscriberRow) {
+  // A row is either refused or kept, and any status but active unsubscribes its reader.
+  claim if succeeds {
+    address = unicode.trim(row.address)
+    status = roster.reader(address).status
+    roster.has(address)
+      and if keyword(row.status) == "active" {
+        status is not :unlisted
+      } else {
+        status is :unsubscribed
+      }
+  }
+
+  // A reader's first active row gives their interests.
+  claim if succeeds and keyword(row.status) == "active" {
+    address = unicode.trim(row.address)
+    (old roster).reader(address).status is not :unlisted
+      or identical(roster.reader(address).interests, automations.read_interests(row.interests))
+  }
+
+  address = read_address(row.address)
+  match keyword(row.status) {
+    "active" => roster.subscribe(address, automations.read_interests(row.interests))
+    "unsubscribed" | "bounced" | "complained" => roster.unsubscribe(address)
+    else => fail invalid("the status must be active, unsubscribed, bounced or complained")
+  }
+}
+
+fn add_event(edit roster: Roster, row: HistoryRow, known: [Automation], cutover: Moment) {
+  // A row is either refused or kept.
+  claim if succeeds {
+    address = unicode.trim(row.address)
+    reader = roster.reader(address)
+    roster.has(address)
+      and if keyword(row.event) == "unsubscribed" {
+        reader.status is :unsubscribed
+      } else {
+        reader.events.last() is some(event)
+          and reader.events == (old roster).reader(address).events + [event]
+          and row.describes(event)
+      }
+  }
+
+  address = read_address(row.address)
+  action: Action = match keyword(row.event) {
+    "entered" => :entered
+    "sent" => :sent(read_email(row.email))
+    "clicked" => :clicked(read_email(row.email))
+    "unsubscribed" => return roster.unsubscribe(address)
+    else => fail invalid("the event must be entered, sent, clicked or unsubscribed")
+  }
+
+  at = time.parse(row.at.trim()) else fail invalid("the time must look like 2027-01-31T09:00:00Z")
+  event = Event { action, automation: read_name(row.automation), at }
+  check_event(event, known, cutover)
+  roster.record(address, event)
+}
+
+spec fn HistoryRow.describes(self, event: Event) -> Bool {
+  time.parse(@at.trim()) == event.at
+    and read_name(@automation) == event.automation
+    and match event.action {
+      :entered => keyword(@event) == "entered"
+      :sent(email) => keyword(@event) == "sent" and read_name(@email) == email
+      :clicked(email) => keyword(@event) == "clicked" and read_name(@email) == email
+    }
+}
+
+fn keyword(cell: Str) -> Text { cell.trim().lower_ascii() }
 
 fn check_event(event: Event, known: [Automation], cutover: Moment) {
   name = event.automation else {

@@ -1,7 +1,7 @@
 import ./fixtures
 import ./readers { Reader }
 
-fn load(subscribers: [Str], history: [Str] = []) -> List<Reader> {
+fn load(subscribers: [Text], history: [Text] = []) -> List<Reader> {
   var roster = Roster.new()
   add_subscribers(edit roster, "address,status,interests\n{subscribers.join("\n")}")
   add_history(
@@ -13,7 +13,7 @@ fn load(subscribers: [Str], history: [Str] = []) -> List<Reader> {
   roster.into_readers()
 }
 
-fn refusal(subscribers: [Str], history: [Str] = []) -> Text {
+fn refusal(subscribers: [Text], history: [Text] = []) -> Text {
   _ = load(subscribers, history) catch e { return e.message }
   "accepted"
 }
@@ -74,4 +74,67 @@ test "columns are found by name, and a file without them is refused" {
   }
 
   expect roster.into_readers() == [Reader { address: "a@x", status: :active }]
+}
+
+table Spelling | address: Str | owner: Str {
+  ann          | "ann@x"      | "ann"
+  loud_ann     | "ANN@X"      | "ann"
+  tagged_ann   | "ann+news@x" | "ann+news"
+  bo           | "bo@x"       | "bo"
+}
+
+table Listing | cells: Str {
+  likes_a     | "active,a"
+  likes_b     | "active,b"
+  blank       | "active,"
+  bounced     | "bounced,a"
+}
+
+table Happening | cells: Str       | action: Action? {
+  entry         | "entered,c,"     | :entered
+  sending       | "sent,c,a"       | :sent("a")
+  broadcast     | "sent,,b"        | :sent("b")
+  click         | "clicked,c,a"    | :clicked("a")
+  leaving       | "unsubscribed,," | none
+}
+
+test "each reader comes out once, with all of their rows and nobody else's" (
+  listings: List<(Spelling, Listing)>,
+  happenings: List<(Spelling, Happening, u8)>,
+) {
+  found = load(
+    listings.map(((who, listing)) => "{who.address},{listing.cells}"),
+    happenings.map(((who, what, minute)) => {
+      "{who.address},{what.cells},{Moment.epoch() + 1m * minute}"
+    }),
+  )
+
+  var firsts = Map<Text, Spelling>()
+  for who in listings.map(row => row.0) + happenings.map(row => row.0) {
+    _ = firsts.get_or_insert(who.owner, who)
+  }
+
+  expect found.map(reader => reader.address) == firsts.values().map(who => Text(who.address))
+  for index, owner in firsts.keys() {
+    reader = found[index]
+    listed = Set.of(listings.filter(row => row.0.owner == owner).map(row => row.1))
+    history = happenings.filter(row => row.0.owner == owner)
+    expect reader.events == history.filter_map(((_, what, minute)) => Event {
+      action: try what.action,
+      automation: if what is :broadcast { none } else { "c" },
+      at: Moment.epoch() + 1m * minute,
+    })
+
+    if listed.has(:bounced) or history.any(row => row.1 is :leaving) {
+      expect reader.status is :unsubscribed
+      continue
+    }
+
+    expect reader.status == if listed.is_empty() { :unlisted } else { :active }
+    expect reader.interests?.keys() == match listed.keys() {
+      [:likes_a] => ["a"]
+      [:likes_b] => ["b"]
+      else => none
+    }
+  }
 }
