@@ -1,9 +1,10 @@
 // A model of the old service, which runs made-up automations for made-up people. It knows their
-// real interests and their future clicks, and calls nothing of the program's. Times are in hours.
+// real interests and their future clicks, and calls nothing of the program's. Times are in minutes.
 import random { Rng }
 import ./fixtures
 
-pub const cutover_hour = 120
+pub const day = 24 * 60
+pub const cutover = 5 * day
 const emails: List<Text> = ["a", "b", "c", "d", "e", "f", "g", "h"]
 const topics: List<Text> = ["x", "y"]
 
@@ -84,7 +85,8 @@ pub data Person {
   are_interests_exported: Bool,
   broadcasts: List<Text>,
   clicks_after: Int?,
-  stalls_at: Int,  // From this hour, their emails are stuck until the cutover.
+  stalls_at: Int,     // From this minute, their emails are stuck until the cutover.
+  delays: List<Int>,  // Before the cutover, their emails go out this late, in turn.
 }
 
 pub fn random_person(edit rng: Rng, address: Str) -> Person {
@@ -94,14 +96,20 @@ pub fn random_person(edit rng: Rng, address: Str) -> Person {
     interests: topics.filter(_ => rng.chance(0.5)),
     are_interests_exported: rng.chance(0.7),
     broadcasts: emails.filter(_ => rng.chance(0.1)),
-    clicks_after: if rng.chance(0.6) { 1 + 24 * rng.below(4) } else { none },
-    stalls_at: if rng.chance(0.2) { 72 } else { cutover_hour },
+    clicks_after: if rng.chance(0.6) { 60 + day * rng.below(4) } else { none },
+    stalls_at: if rng.chance(0.2) { 3 * day } else { cutover },
+    delays: if rng.chance(0.5) { [0] } else { List.filled_by(5, _ => 3 * rng.below(3)) },
   }
+}
+
+// Some enter just before the cutover's time of day, so that a short delay carries an email past it.
+pub fn random_entry(edit rng: Rng, days_ago: Int) -> Int {
+  cutover - day * days_ago - [0, 0, 4, 60][rng.below(4)]
 }
 
 // One person's whole way through one automation, as if it had never been moved.
 pub data Trip {
-  hour: Int,
+  minute: Int,
   sent: List<(Int, Text)> = [],
   clicked_at: Int? = none,
   has_future_click_branch: Bool = false,
@@ -109,8 +117,8 @@ pub data Trip {
   has_halted: Bool = false,
 }
 
-pub fn Course.trip(self, person: Person, entry_hour: Int) -> Trip {
-  var trip = Trip { hour: entry_hour }
+pub fn Course.trip(self, person: Person, entry_minute: Int) -> Trip {
+  var trip = Trip { minute: entry_minute }
   trip.follow(@nodes, person)
   trip
 }
@@ -119,24 +127,30 @@ fn Trip.follow(edit self, nodes: [Node], person: Person) {
   for node in nodes {
     if @has_halted { return }
     match node {
-      :email(email) => {
-        if person.stalls_at <= @hour < cutover_hour {
-          @hour = cutover_hour
-          @was_stalled = true
-        }
-
-        if @sent.is_empty() and person.clicks_after is some(delay) { @clicked_at = @hour + delay }
-        @sent.push((@hour, email))
-      }
-      :pause(days) => @hour += 24 * days
+      :email(email) => @send(email, person)
+      :pause(days) => @minute += day * days
       :on_interest(topic, yes, no) =>
         @follow(if person.interests.has(topic) { yes } else { no }, person)
       :on_click(yes, no) => {
-        if @hour >= cutover_hour { @has_future_click_branch = true }
-        has_clicked = @clicked_at is some(at) and at <= @hour
+        if @minute >= cutover { @has_future_click_branch = true }
+        has_clicked = @clicked_at is some(at) and at <= @minute
         @follow(if has_clicked { yes } else { no }, person)
       }
       :halt => @has_halted = true
     }
   }
+}
+
+// The next wait counts from when the email really goes out.
+fn Trip.send(edit self, email: Text, person: Person) {
+  if @minute < cutover {
+    @minute += person.delays[@sent.size % person.delays.size]
+    if @minute >= min(person.stalls_at, cutover) {
+      @minute = cutover
+      @was_stalled = true
+    }
+  }
+
+  if @sent.is_empty() and person.clicks_after is some(delay) { @clicked_at = @minute + delay }
+  @sent.push((@minute, email))
 }

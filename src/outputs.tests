@@ -4,21 +4,23 @@ import random { Rng }
 import ./automations
 import ./exports
 import ./fixtures
-import ./old_service { Course, Person, Trip, cutover_hour, random_course, random_person }
+import ./old_service {
+  Course, Person, Trip, cutover, day, random_course, random_entry, random_person,
+}
 import ./possible_routes { Evidence, PossibleRoute }
 import ./readers { Roster }
 
-type Sends = List<(Int, Text)>  // Each is an hour and an email.
+type Sends = List<(Int, Text)>  // Each is a minute and an email.
 
-fn moment(hour: Int) -> Moment { Moment.epoch() + 1h * hour }
+fn moment(minute: Int) -> Moment { Moment.epoch() + 1m * minute }
 
 fn convert(courses: [Course], subscribers: [Text], history: [Text], can_chain: Bool) -> Plan {
   parsed = automations.parse(fixtures.file_of(courses.map(course => course.written())))
   var roster = Roster.new()
   exports.add_subscribers(edit roster, "address,status,interests\n{subscribers.join("\n")}")
   text = "address,event,automation,email,at\n{history.join("\n")}"
-  exports.add_history(edit roster, text, parsed, moment(cutover_hour))
-  plan.make(parsed, roster.into_readers(), moment(cutover_hour), can_chain)
+  exports.add_history(edit roster, text, parsed, moment(cutover))
+  plan.make(parsed, roster.into_readers(), moment(cutover), can_chain)
 }
 
 fn subscriber_rows(person: Person) -> List<Text> {
@@ -27,16 +29,16 @@ fn subscriber_rows(person: Person) -> List<Text> {
   if person.has_left { [row, "{person.address.upper_ascii()},unsubscribed,"] } else { [row] }
 }
 
-fn history_rows(person: Person, course: Course, entry_hour: Int, trip: Trip) -> List<Text> {
-  var rows: List<Text> = ["{person.address},entered,{course.name},,{moment(entry_hour)}"]
-  for (hour, email) in trip.sent {
-    if hour < cutover_hour {
-      rows.push("{person.address},sent,{course.name},{email},{moment(hour)}")
+fn history_rows(person: Person, course: Course, entry_minute: Int, trip: Trip) -> List<Text> {
+  var rows: List<Text> = ["{person.address},entered,{course.name},,{moment(entry_minute)}"]
+  for (minute, email) in trip.sent {
+    if minute < cutover {
+      rows.push("{person.address},sent,{course.name},{email},{moment(minute)}")
     }
   }
 
-  if trip.clicked_at is some(hour) and hour < cutover_hour {
-    rows.push("{person.address},clicked,{course.name},{course.opener},{moment(hour)}")
+  if trip.clicked_at is some(minute) and minute < cutover {
+    rows.push("{person.address},clicked,{course.name},{course.opener},{moment(minute)}")
   }
 
   rows
@@ -45,7 +47,7 @@ fn history_rows(person: Person, course: Course, entry_hour: Int, trip: Trip) -> 
 // Returns the first sending of each email, if that's still to come.
 fn still_owed(sent: Sends, had: [Text]) -> Sends {
   var seen = Set.of(had)
-  sent.sorted().filter(((hour, email)) => seen.add(email) and hour >= cutover_hour)
+  sent.sorted().filter(((minute, email)) => seen.add(email) and minute >= cutover)
 }
 
 data NewService { sequences: List<WrittenSequence>, tables: Map<Text, List<List<Text>>> }
@@ -62,22 +64,22 @@ fn NewService.new(move: Plan) -> NewService {
   service
 }
 
-fn NewService.sends_for_tag(self, tag: Str, hour: Int) -> Sends {
+fn NewService.sends_for_tag(self, tag: Str, minute: Int) -> Sends {
   [sequence] = @sequences.filter(other => other.entry_tag == tag) else panic("one has the tag")
-  @sends(sequence, 0, hour + hours_of(sequence.steps[0]))
+  @sends(sequence, 0, minute + minutes_of(sequence.steps[0]))
 }
 
-fn NewService.sends(self, sequence: WrittenSequence, step: Int, hour: Int) -> Sends {
-  first: Sends = [(hour, sequence.steps[step].send)]
+fn NewService.sends(self, sequence: WrittenSequence, step: Int, minute: Int) -> Sends {
+  first: Sends = [(minute, sequence.steps[step].send)]
   if sequence.steps.get(step + 1) is some(next) {
-    return first + @sends(sequence, step + 1, hour + hours_of(next))
+    return first + @sends(sequence, step + 1, minute + minutes_of(next))
   }
 
-  if sequence.then_add_tag is some(tag) { first + @sends_for_tag(tag, hour) } else { first }
+  if sequence.then_add_tag is some(tag) { first + @sends_for_tag(tag, minute) } else { first }
 }
 
-fn hours_of(step: WrittenStep) -> Int {
-  (time.parse_duration(step.wait) else panic("it's a wait")) / 1h
+fn minutes_of(step: WrittenStep) -> Int {
+  (time.parse_duration(step.wait) else panic("it's a wait")) / 1m
 }
 
 fn NewService.rows_about(self, person: Person, file: Str) -> List<List<Text>> {
@@ -90,7 +92,7 @@ fn NewService.sends_to(self, person: Person) -> Sends {
     sequence = @sequences.first_where(other => other.name == row[2]) else panic("it's a sequence")
     step = row[3].to_int() else panic("it's a number")
     at = time.parse(row[5]) else panic("it's a time")
-    @sends(sequence, step - 1, (at - Moment.epoch()) / 1h)
+    @sends(sequence, step - 1, (at - Moment.epoch()) / 1m)
   })
 }
 
@@ -109,9 +111,10 @@ test "readers get what the old service had left for them, or are held for a reas
     var trips = List<Trip>()
     for course in courses {
       if rng.chance(0.3) { continue }
-      entry_hour = 24 * rng.below(6)
-      trip = course.trip(person, entry_hour)
-      history += history_rows(person, course, entry_hour, trip)
+      days_ago = rng.below(6)
+      entry_minute = random_entry(edit rng, days_ago)
+      trip = course.trip(person, entry_minute)
+      history += history_rows(person, course, entry_minute, trip)
       trips.push(trip)
     }
 
@@ -156,11 +159,11 @@ test "a new reader has one entry, which sends what the old service did up to a c
 
   expect fitting.size == 1
   sent: Sends = match fitting[0].sequence {
-    some(id) => NewService(move).sends_for_tag(move.sequences[id].entry_tag(), cutover_hour)
+    some(id) => NewService(move).sends_for_tag(move.sequences[id].entry_tag(), cutover)
     none => []
   }
 
-  trip = course.trip(person, cutover_hour)
+  trip = course.trip(person, cutover)
   var seen = Set<Text>()
   owed = trip.sent.filter(((_, email)) => seen.add(email))
   if fitting[0].route.ends_at_click_on is none {
@@ -174,11 +177,11 @@ test "a new reader has one entry, which sends what the old service did up to a c
 // since. The exports can't tell that from a course that was extended after they finished it.
 fn random_old_reader(edit rng: Rng, address: Str, course: Course) -> (Person, Trip, Evidence) {
   days_ago = rng.below(30)
-  entry_hour = cutover_hour - 24 * days_ago - rng.below(2)
-  stalls_at = entry_hour + 24 * rng.below(days_ago + 1)
+  entry_minute = random_entry(edit rng, days_ago)
+  stalls_at = entry_minute + day * rng.below(days_ago + 1)
   var person = Person { ..random_person(edit rng, address), has_left: false, stalls_at }
-  trip = course.trip(person, entry_hour)
-  sent = trip.sent.filter(((hour, _)) => hour < cutover_hour)
+  trip = course.trip(person, entry_minute)
+  sent = trip.sent.filter(((minute, _)) => minute < cutover)
 
   // Their interests may have changed since. Equal rows could then pass for a row exported twice,
   // which the model doesn't know of.
@@ -189,10 +192,10 @@ fn random_old_reader(edit rng: Rng, address: Str, course: Course) -> (Person, Tr
   evidence = Evidence {
     interests: if person.are_interests_exported { person.interests } else { none },
     broadcasts: person.broadcasts,
-    entry_hour,
+    entry_minute,
     sent,
     opener: course.opener,
-    clicked_at: if trip.clicked_at is some(hour) and hour < cutover_hour { hour } else { none },
+    clicked_at: if trip.clicked_at is some(minute) and minute < cutover { minute } else { none },
   }
 
   (person, trip, evidence)
@@ -218,7 +221,7 @@ fn expect_right_outcome(service: NewService, person: Person, evidence: Evidence,
   routes = evidence.believed_routes(course)
   owed = routes[0].owed
   overdue = routes.filter_map(route => route.late_email(0))
-  long_overdue = routes.filter_map(route => route.late_email(14 * 24))
+  long_overdue = routes.filter_map(route => route.late_email(14 * day))
 
   if routes.any(route => route.owed != owed) {
     expect reasons.size == 1
@@ -256,7 +259,7 @@ test "readers of any age are enrolled or held as their possible routes say" (
     (person, trip, evidence) = random_old_reader(edit rng, "p{number}@x", course)
     subscribers += subscriber_rows(person)
     history += person.broadcasts.map(email => "{person.address},sent,,{email},{moment(0)}")
-    history += history_rows(person, course, evidence.entry_hour, trip)
+    history += history_rows(person, course, evidence.entry_minute, trip)
     people.push((person, evidence))
   }
 

@@ -1,12 +1,12 @@
 // A slow model that lists, one by one, every route that a reader's exported rows allow. It calls
-// nothing of the program's. Times are in hours.
-import ./old_service { Course, Node, cutover_hour }
+// nothing of the program's. Times are in minutes.
+import ./old_service { Course, Node, cutover, day }
 
 // What the exports say of one reader in one automation.
 pub data Evidence {
   interests: List<Text>?,
   broadcasts: List<Text>,
-  entry_hour: Int,
+  entry_minute: Int,
   sent: List<(Int, Text)>,
   opener: Text,  // This is the email that they may have clicked.
   clicked_at: Int?,
@@ -16,7 +16,7 @@ pub data Evidence {
 pub type Trust = everywhere | after_last_email | nowhere
 
 pub data PossibleRoute {
-  hour: Int,
+  minute: Int,
   unmatched: List<(Int, Text)>,  // These were sent, and the route hasn't come to them yet.
   last_sent_at: Int? = none,
   next_due: (Int, Text)? = none,  // This is the first email after the history, even if a repeat.
@@ -28,7 +28,7 @@ pub data PossibleRoute {
 pub data Turn { question: Text, is_yes: Bool, is_ahead: Bool }
 
 pub fn Evidence.routes(self, course: Course, trust: Trust) -> List<PossibleRoute> {
-  @follow(course.nodes, PossibleRoute { hour: @entry_hour, unmatched: @sent }, trust)
+  @follow(course.nodes, PossibleRoute { minute: @entry_minute, unmatched: @sent }, trust)
 }
 
 // Interests and clicks are believed, unless no route then fits the history.
@@ -48,13 +48,13 @@ fn Evidence.follow(
     match node {
       :email(email) if route.unmatched.is_empty() => route.owe(email, @has_had(email))
       :email(email) => if not route.match_history(email) { return [] }
-      :pause(days) => route.hour += 24 * days
+      :pause(days) => route.minute += day * days
       :on_interest(topic, yes, no) => {
         asked = ("an interest in {topic}", @interests?.has(topic))
         return @fork(asked, yes + rest, no + rest, route, trust)
       }
       :on_click(yes, no) => {
-        asked = ("a click on {@opener}", @has_clicked_by(route.hour))
+        asked = ("a click on {@opener}", @has_clicked_by(route.minute))
         return @fork(asked, yes + rest, no + rest, route, trust)
       }
       :halt => break
@@ -89,33 +89,33 @@ fn Evidence.has_had(self, email: Text) -> Bool {
   @broadcasts.has(email) or @sent.any(((_, other)) => other == email)
 }
 
-fn Evidence.has_clicked_by(self, hour: Int) -> Bool? {
-  if @clicked_at is some(at) and at <= hour { return true }
-  if hour < cutover_hour { false } else { none }
+fn Evidence.has_clicked_by(self, minute: Int) -> Bool? {
+  if @clicked_at is some(at) and at <= minute { return true }
+  if minute < cutover { false } else { none }
 }
 
 // Emails with the same time can be in any order, but have no wait between them.
 fn PossibleRoute.match_history(edit self, email: Text) -> Bool {
   sent_at = @unmatched[0].0
   index = @unmatched.find((sent_at, email)) else return false
-  if @last_sent_at == sent_at and @hour != sent_at { return false }
+  if @last_sent_at == sent_at and @minute != sent_at { return false }
 
   _ = @unmatched.remove(index)
-  @hour = sent_at
+  @minute = sent_at
   @last_sent_at = sent_at
   true
 }
 
 fn PossibleRoute.owe(edit self, email: Text, is_had: Bool) {
-  if @next_due is none { @next_due = (@hour, email) }
-  @hour = max(@hour, cutover_hour)
-  if not is_had and @owed.all(((_, other)) => other != email) { @owed.push((@hour, email)) }
+  if @next_due is none { @next_due = (@minute, email) }
+  @minute = max(@minute, cutover)
+  if not is_had and @owed.all(((_, other)) => other != email) { @owed.push((@minute, email)) }
 }
 
-// Returns the next email, if it was due more than this many hours before the cutover.
-pub fn PossibleRoute.late_email(self, hours: Int) -> Text? {
-  (due_hour, email) = try @next_due
-  if cutover_hour - due_hour > hours { email } else { none }
+// Returns the next email, if it was due more than this many minutes before the cutover.
+pub fn PossibleRoute.late_email(self, minutes: Int) -> Text? {
+  (due_minute, email) = try @next_due
+  if cutover - due_minute > minutes { email } else { none }
 }
 
 // Lists the question of each branch that routes leave by both sides, with different emails or times
