@@ -12,31 +12,41 @@ pub type Node =
   | email(Text)
   | pause(days: Int)
   | on_interest(Text, List<Node>, List<Node>)
-  | on_click(List<Node>, List<Node>)  // This asks about the automation's opening email.
+  | on_click(Text, List<Node>, List<Node>)
   | halt
 
-pub data Course { name: Text, opener: Text, nodes: List<Node> }
+pub data Course { name: Text, nodes: List<Node> }
 
 fn pick(edit rng: Rng, names: [Text]) -> Text { names[rng.below(names.size)] }
 
 pub fn random_course(edit rng: Rng, name: Str) -> Course {
   opener = pick(edit rng, emails)
+  var drawn: List<Text> = [opener]
   opening: List<Node> = [:pause(rng.below(2)), :email(opener)]
-  Course { name, opener, nodes: opening + random_nodes(edit rng, 9) }
+  Course { name, nodes: opening + random_nodes(edit rng, 9, edit drawn) }
 }
 
-fn random_nodes(edit rng: Rng, count: Int) -> List<Node> {
+// A branch can ask about a click on any email that's been drawn, even on a side that it isn't on.
+fn random_nodes(edit rng: Rng, count: Int, edit drawn: List<Text>) -> List<Node> {
   var nodes = List<Node>()
   for _ in 0..count {
-    nodes.push(match rng.below(20) {
-      0..=7 => :email(pick(edit rng, emails))
+    nodes.push(match rng.below(22) {
+      0..=7 => {
+        email = pick(edit rng, emails)
+        drawn.push(email)
+        :email(email)
+      }
       8..=13 => :pause(rng.below(4))
       14..=17 => :on_interest(
         pick(edit rng, topics),
-        random_side(edit rng, count),
-        random_side(edit rng, count),
+        random_side(edit rng, count, edit drawn),
+        random_side(edit rng, count, edit drawn),
       )
-      18 => :on_click(random_side(edit rng, count), random_side(edit rng, count))
+      18..=20 => {
+        yes = random_side(edit rng, count, edit drawn)
+        no = random_side(edit rng, count, edit drawn)
+        :on_click(pick(edit rng, drawn), yes, no)
+      }
       else => :halt
     })
   }
@@ -44,9 +54,9 @@ fn random_nodes(edit rng: Rng, count: Int) -> List<Node> {
   nodes
 }
 
-fn random_side(edit rng: Rng, outer_count: Int) -> List<Node> {
+fn random_side(edit rng: Rng, outer_count: Int, edit drawn: List<Text>) -> List<Node> {
   count = rng.below(min(outer_count, 4))
-  random_nodes(edit rng, count)
+  random_nodes(edit rng, count, edit drawn)
 }
 
 // Has both sides of each branch open with the same email, so a history can stop before they differ.
@@ -59,7 +69,7 @@ pub fn with_alike_openings(edit rng: Rng, nodes: [Node]) -> List<Node> {
         opening + with_alike_openings(edit rng, yes),
         opening + with_alike_openings(edit rng, no),
       )
-      :on_click(yes, no) => :on_click(opening + yes, opening + no)
+      :on_click(email, yes, no) => :on_click(email, opening + yes, opening + no)
       else => node
     }
   })
@@ -73,7 +83,7 @@ fn Course.written_steps(self, nodes: [Node]) -> List<Text> {
     :pause(days) => fixtures.wait(days)
     :on_interest(topic, yes, no) =>
       fixtures.if_interest(topic, @written_steps(yes), @written_steps(no))
-    :on_click(yes, no) => fixtures.if_clicked(@opener, @written_steps(yes), @written_steps(no))
+    :on_click(email, yes, no) => fixtures.if_clicked(email, @written_steps(yes), @written_steps(no))
     :halt => fixtures.stop()
   })
 }
@@ -84,19 +94,23 @@ pub data Person {
   interests: List<Text>,
   are_interests_exported: Bool,
   broadcasts: List<Text>,
-  clicks_after: Int?,
-  stalls_at: Int,     // From this minute, their emails are stuck until the cutover.
-  delays: List<Int>,  // Before the cutover, their emails go out this late, in turn.
+  clicks_after: Map<Text, Int>,  // They click these emails, this long after first getting each.
+  stalls_at: Int,                // From this minute, their emails are stuck until the cutover.
+  delays: List<Int>,             // Before the cutover, their emails go out this late, in turn.
 }
 
 pub fn random_person(edit rng: Rng, address: Str) -> Person {
+  clicked = emails.filter(_ => rng.chance(0.6))
   Person {
     address,
     has_left: rng.chance(0.1),
     interests: topics.filter(_ => rng.chance(0.5)),
     are_interests_exported: rng.chance(0.7),
     broadcasts: emails.filter(_ => rng.chance(0.1)),
-    clicks_after: if rng.chance(0.6) { 60 + day * rng.below(4) } else { none },
+    clicks_after: Map.of(
+      clicked,
+      email => (email, [1, 60, day][rng.below(3)] + day * rng.below(3)),
+    ),
     stalls_at: if rng.chance(0.2) { 3 * day } else { cutover },
     delays: if rng.chance(0.5) { [0] } else { List.filled_by(5, _ => 3 * rng.below(3)) },
   }
@@ -111,7 +125,7 @@ pub fn random_entry(edit rng: Rng, days_ago: Int) -> Int {
 pub data Trip {
   minute: Int,
   sent: List<(Int, Text)> = [],
-  clicked_at: Int? = none,
+  clicks: Map<Text, Int> = Map(),
   has_future_click_branch: Bool = false,
   was_stalled: Bool = false,
   has_halted: Bool = false,
@@ -131,9 +145,9 @@ fn Trip.follow(edit self, nodes: [Node], person: Person) {
       :pause(days) => @minute += day * days
       :on_interest(topic, yes, no) =>
         @follow(if person.interests.has(topic) { yes } else { no }, person)
-      :on_click(yes, no) => {
+      :on_click(email, yes, no) => {
         if @minute >= cutover { @has_future_click_branch = true }
-        has_clicked = @clicked_at is some(at) and at <= @minute
+        has_clicked = @clicks.get(email) is some(at) and at <= @minute
         @follow(if has_clicked { yes } else { no }, person)
       }
       :halt => @has_halted = true
@@ -151,6 +165,9 @@ fn Trip.send(edit self, email: Text, person: Person) {
     }
   }
 
-  if @sent.is_empty() and person.clicks_after is some(delay) { @clicked_at = @minute + delay }
+  if person.clicks_after.get(email) is some(delay) {
+    _ = @clicks.get_or_insert(email, @minute + delay)
+  }
+
   @sent.push((@minute, email))
 }

@@ -37,8 +37,10 @@ fn history_rows(person: Person, course: Course, entry_minute: Int, trip: Trip) -
     }
   }
 
-  if trip.clicked_at is some(minute) and minute < cutover {
-    rows.push("{person.address},clicked,{course.name},{course.opener},{moment(minute)}")
+  for email, minute in trip.clicks {
+    if minute < cutover {
+      rows.push("{person.address},clicked,{course.name},{email},{moment(minute)}")
+    }
   }
 
   rows
@@ -194,8 +196,7 @@ fn random_old_reader(edit rng: Rng, address: Str, course: Course) -> (Person, Tr
     broadcasts: person.broadcasts,
     entry_minute,
     sent,
-    opener: course.opener,
-    clicked_at: if trip.clicked_at is some(minute) and minute < cutover { minute } else { none },
+    clicks: trip.clicks.map((email, minute) => (minute, email)).filter(click => click.0 < cutover),
   }
 
   (person, trip, evidence)

@@ -8,8 +8,7 @@ pub data Evidence {
   broadcasts: List<Text>,
   entry_minute: Int,
   sent: List<(Int, Text)>,
-  opener: Text,  // This is the email that they may have clicked.
-  clicked_at: Int?,
+  clicks: List<(Int, Text)>,
 }
 
 // The branches at which the exported interests and clicks are believed.
@@ -53,8 +52,8 @@ fn Evidence.follow(
         asked = ("an interest in {topic}", @interests?.has(topic))
         return @fork(asked, yes + rest, no + rest, route, trust)
       }
-      :on_click(yes, no) => {
-        asked = ("a click on {@opener}", @has_clicked_by(route.minute))
+      :on_click(email, yes, no) => {
+        asked = ("a click on {email}", @has_clicked(email, route))
         return @fork(asked, yes + rest, no + rest, route, trust)
       }
       :halt => break
@@ -89,9 +88,11 @@ fn Evidence.has_had(self, email: Text) -> Bool {
   @broadcasts.has(email) or @sent.any(((_, other)) => other == email)
 }
 
-fn Evidence.has_clicked_by(self, minute: Int) -> Bool? {
-  if @clicked_at is some(at) and at <= minute { return true }
-  if minute < cutover { false } else { none }
+// After the cutover, they may yet click on any email that they've had or are owed.
+fn Evidence.has_clicked(self, email: Text, route: PossibleRoute) -> Bool? {
+  if @clicks.any(((at, clicked)) => clicked == email and at <= route.minute) { return true }
+  has_email = @has_had(email) or route.owed.any(((_, other)) => other == email)
+  if has_email and route.minute >= cutover { none } else { false }
 }
 
 // Emails with the same time can be in any order, but have no wait between them.
