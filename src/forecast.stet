@@ -5,6 +5,7 @@ import ./readers { Event, Reader }
 import ./trails { LegId, Trail }
 
 pub const max_days_late = 14  // The owner chose this limit, which README.md gives.
+const long_ago = Moment.from_seconds(-500_000_000_000)  // This is far before any time in a file.
 
 pub data Delivery { email: Name, at: Moment }
 
@@ -45,7 +46,9 @@ fn Journey.remaining(self) -> List<Delivery> {
   first = events.min_by(event => event.at) else return []
   if events.any(event => event.action is :entered and event.at > first.at) { fail Doubt.restarted }
 
-  start = Position { step: @automation.start, at: first.at, leg: trails.first_leg }
+  // Without a row for it, all that's known of their entry is that it came before any click.
+  entered_at = if events.any(event => event.action is :entered) { first.at } else { long_ago }
+  start = Position { step: @automation.start, at: entered_at, leg: trails.first_leg }
   sent = sent_emails(events)
 
   // Interests change, so where they contradict the history, the history is believed.

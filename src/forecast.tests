@@ -76,6 +76,15 @@ test "a click counts up to its deadline, and is in doubt until that has passed" 
     == :doubtful(:undetermined([:clicked("a")]))
 }
 
+test "a click doesn't answer a branch before the first email, even with no row for entering" {
+  reminder = if_clicked("a", [wait(5), send("b")], [send("a"), wait(9), send("c")])
+  steps = [if_interest("x", [send("a")]), wait(3), reminder]
+  rows = [entered(3), sent("a", 6), clicked("a", 7)]
+  history = rows[each(0, 1)..]
+  expect outlook(steps, "", history) == :doubtful(:undetermined([:interest("x")]))
+  expect outlook(steps, "none", history) == coming([("c", 15)])
+}
+
 test "an interest gained after its branch doesn't bring the next email forward" {
   steps = [send("a"), wait(1), if_interest("x", [send("b")]), wait(9), send("c")]
   expect outlook(steps, "x", [sent("a", 5)]) == :doubtful(:overdue("b"))

@@ -19,33 +19,39 @@ pub data Course { name: Text, nodes: List<Node> }
 
 fn pick(edit rng: Rng, names: [Text]) -> Text { names[rng.below(names.size)] }
 
+// Some courses choose among just a few emails, so that their routes often look alike.
+data Palette { emails: List<Text>, drawn: List<Text> = [] }
+
+fn Palette.draw(edit self, edit rng: Rng) -> Node {
+  email = pick(edit rng, @emails)
+  @drawn.push(email)
+  :email(email)
+}
+
 pub fn random_course(edit rng: Rng, name: Str) -> Course {
-  opener = pick(edit rng, emails)
-  var drawn: List<Text> = [opener]
-  opening: List<Node> = [:pause(rng.below(2)), :email(opener)]
-  Course { name, nodes: opening + random_nodes(edit rng, 9, edit drawn) }
+  var palette = Palette { emails: emails[..if rng.chance(0.3) { 3 } else { emails.size }] }
+  var opening: List<Node> = [:pause(rng.below(2))]
+  if rng.chance(0.5) { opening.push(palette.draw(edit rng)) }
+  Course { name, nodes: opening + random_nodes(edit rng, 9, edit palette) }
 }
 
 // A branch can ask about a click on any email that's been drawn, even on a side that it isn't on.
-fn random_nodes(edit rng: Rng, count: Int, edit drawn: List<Text>) -> List<Node> {
+fn random_nodes(edit rng: Rng, count: Int, edit palette: Palette) -> List<Node> {
   var nodes = List<Node>()
   for _ in 0..count {
     nodes.push(match rng.below(22) {
-      0..=7 => {
-        email = pick(edit rng, emails)
-        drawn.push(email)
-        :email(email)
-      }
+      0..=7 => palette.draw(edit rng)
       8..=13 => :pause(rng.below(4))
       14..=17 => :on_interest(
         pick(edit rng, topics),
-        random_side(edit rng, count, edit drawn),
-        random_side(edit rng, count, edit drawn),
+        random_side(edit rng, count, edit palette),
+        random_side(edit rng, count, edit palette),
       )
       18..=20 => {
-        yes = random_side(edit rng, count, edit drawn)
-        no = random_side(edit rng, count, edit drawn)
-        :on_click(pick(edit rng, drawn), yes, no)
+        yes = random_side(edit rng, count, edit palette)
+        no = random_side(edit rng, count, edit palette)
+        if palette.drawn.is_empty() { continue }
+        :on_click(pick(edit rng, palette.drawn), yes, no)
       }
       else => :halt
     })
@@ -54,9 +60,9 @@ fn random_nodes(edit rng: Rng, count: Int, edit drawn: List<Text>) -> List<Node>
   nodes
 }
 
-fn random_side(edit rng: Rng, outer_count: Int, edit drawn: List<Text>) -> List<Node> {
+fn random_side(edit rng: Rng, outer_count: Int, edit palette: Palette) -> List<Node> {
   count = rng.below(min(outer_count, 4))
-  random_nodes(edit rng, count, edit drawn)
+  random_nodes(edit rng, count, edit palette)
 }
 
 // Has both sides of each branch open with the same email, so a history can stop before they differ.
@@ -93,6 +99,7 @@ pub data Person {
   has_left: Bool,
   interests: List<Text>,
   are_interests_exported: Bool,
+  keeps_entry_rows: Bool,  // If not, the export drops such a row once an email has been sent.
   broadcasts: List<Text>,
   clicks_after: Map<Text, Int>,  // They click these emails, this long after first getting each.
   stalls_at: Int,                // From this minute, their emails are stuck until the cutover.
@@ -106,6 +113,7 @@ pub fn random_person(edit rng: Rng, address: Str) -> Person {
     has_left: rng.chance(0.1),
     interests: topics.filter(_ => rng.chance(0.5)),
     are_interests_exported: rng.chance(0.7),
+    keeps_entry_rows: rng.chance(0.5),
     broadcasts: emails.filter(_ => rng.chance(0.1)),
     clicks_after: Map.of(
       clicked,

@@ -29,18 +29,31 @@ fn subscriber_rows(person: Person) -> List<Text> {
   if person.has_left { [row, "{person.address.upper_ascii()},unsubscribed,"] } else { [row] }
 }
 
-fn history_rows(person: Person, course: Course, entry_minute: Int, trip: Trip) -> List<Text> {
-  var rows: List<Text> = ["{person.address},entered,{course.name},,{moment(entry_minute)}"]
-  for (minute, email) in trip.sent {
-    if minute < cutover {
-      rows.push("{person.address},sent,{course.name},{email},{moment(minute)}")
-    }
+// Returns what the exports will say about one trip.
+fn evidence_of(person: Person, entry_minute: Int, trip: Trip) -> Evidence {
+  sent = trip.sent.filter(((minute, _)) => minute < cutover)
+  clicks = trip.clicks.map((email, minute) => (minute, email))
+  Evidence {
+    interests: if person.are_interests_exported { person.interests } else { none },
+    broadcasts: person.broadcasts,
+    entry_minute: if person.keeps_entry_rows or sent.is_empty() { entry_minute } else { none },
+    sent,
+    clicks: clicks.filter(((minute, _)) => minute < cutover),
+  }
+}
+
+fn history_rows(person: Person, course: Course, evidence: Evidence) -> List<Text> {
+  var rows = List<Text>()
+  if evidence.entry_minute is some(minute) {
+    rows.push("{person.address},entered,{course.name},,{moment(minute)}")
   }
 
-  for email, minute in trip.clicks {
-    if minute < cutover {
-      rows.push("{person.address},clicked,{course.name},{email},{moment(minute)}")
-    }
+  for (minute, email) in evidence.sent {
+    rows.push("{person.address},sent,{course.name},{email},{moment(minute)}")
+  }
+
+  for (minute, email) in evidence.clicks {
+    rows.push("{person.address},clicked,{course.name},{email},{moment(minute)}")
   }
 
   rows
@@ -116,7 +129,7 @@ test "readers get what the old service had left for them, or are held for a reas
       days_ago = rng.below(6)
       entry_minute = random_entry(edit rng, days_ago)
       trip = course.trip(person, entry_minute)
-      history += history_rows(person, course, entry_minute, trip)
+      history += history_rows(person, course, evidence_of(person, entry_minute, trip))
       trips.push(trip)
     }
 
@@ -177,7 +190,7 @@ test "a new reader has one entry, which sends what the old service did up to a c
 
 // Returns someone who entered up to a month ago, and whose emails may have stopped on any day
 // since. The exports can't tell that from a course that was extended after they finished it.
-fn random_old_reader(edit rng: Rng, address: Str, course: Course) -> (Person, Trip, Evidence) {
+fn random_old_reader(edit rng: Rng, address: Str, course: Course) -> (Person, Evidence) {
   days_ago = rng.below(30)
   entry_minute = random_entry(edit rng, days_ago)
   stalls_at = entry_minute + day * rng.below(days_ago + 1)
@@ -191,15 +204,7 @@ fn random_old_reader(edit rng: Rng, address: Str, course: Course) -> (Person, Tr
     person.interests = random_person(edit rng, address).interests
   }
 
-  evidence = Evidence {
-    interests: if person.are_interests_exported { person.interests } else { none },
-    broadcasts: person.broadcasts,
-    entry_minute,
-    sent,
-    clicks: trip.clicks.map((email, minute) => (minute, email)).filter(click => click.0 < cutover),
-  }
-
-  (person, trip, evidence)
+  (person, evidence_of(person, entry_minute, trip))
 }
 
 // A reason names a question that decides what's left. Any other that it names is still ahead.
@@ -257,10 +262,10 @@ test "readers of any age are enrolled or held as their possible routes say" (
 
   var people = List<(Person, Evidence)>(), subscribers = List<Text>(), history = List<Text>()
   for number in 0..24 {
-    (person, trip, evidence) = random_old_reader(edit rng, "p{number}@x", course)
+    (person, evidence) = random_old_reader(edit rng, "p{number}@x", course)
     subscribers += subscriber_rows(person)
     history += person.broadcasts.map(email => "{person.address},sent,,{email},{moment(0)}")
-    history += history_rows(person, course, evidence.entry_minute, trip)
+    history += history_rows(person, course, evidence)
     people.push((person, evidence))
   }
 

@@ -6,7 +6,7 @@ import ./old_service { Course, Node, cutover, day }
 pub data Evidence {
   interests: List<Text>?,
   broadcasts: List<Text>,
-  entry_minute: Int,
+  entry_minute: Int?,
   sent: List<(Int, Text)>,
   clicks: List<(Int, Text)>,
 }
@@ -27,7 +27,9 @@ pub data PossibleRoute {
 pub data Turn { question: Text, is_yes: Bool, is_ahead: Bool }
 
 pub fn Evidence.routes(self, course: Course, trust: Trust) -> List<PossibleRoute> {
-  @follow(course.nodes, PossibleRoute { minute: @entry_minute, unmatched: @sent }, trust)
+  // With no row for their entry, it may have been any time before.
+  minute = @entry_minute else (-1000 * day)
+  @follow(course.nodes, PossibleRoute { minute, unmatched: @sent }, trust)
 }
 
 // Interests and clicks are believed, unless no route then fits the history.
