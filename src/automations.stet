@@ -37,6 +37,21 @@ pub type Step =
 // A step only leads to steps with lower ids, so every walk reaches the end.
 pub data Automation { name: Name, steps: List<Step>, start: StepId }
 
+// Returns the most times that any route sends this email with no wait between.
+pub fn Automation.most_at_once(self, email: Name) -> Size {
+  var counts = List<Size>()  // This has the count from each step on.
+  for step in @steps {
+    counts.push(match step {
+      :send(sent, next) => if sent == email { counts[next] + 1 } else { counts[next] }
+      :wait(length, next) => if length == 0s { counts[next] } else { 0 }
+      :branch(branch) => max(counts[branch.yes], counts[branch.no])
+      :end => 0
+    })
+  }
+
+  counts.max() else 0
+}
+
 pub data InvalidAutomations { message: Text }
 
 // In the file, steps are nested, and a branch's two sides meet again at the step after it.

@@ -113,15 +113,32 @@ fn Journey.locate(
     positions = @after_batch(stops, batch, edit trail, is_answered)
 
     // Equal rows that the automation can't have sent are one email that was exported twice.
-    if positions.is_empty() {
-      for stop in stops { trail.reopen(stop.leg) }
-      positions = @after_batch(stops, Set.of(batch).keys(), edit trail, is_answered)
+    if positions.is_empty() and Set.of(batch).size < batch.size {
+      for reading in @readings(batch) {
+        for stop in stops { trail.reopen(stop.leg) }
+        positions = @after_batch(stops, reading, edit trail, is_answered)
+        if not positions.is_empty() { break }
+      }
     }
 
     if positions.is_empty() { fail Doubt.off_route(batch[0].email) }
   }
 
   positions
+}
+
+// Lists what may have been sent, if any of a batch's equal rows can be copies. Fuller ones are
+// first.
+fn Journey.readings(self, batch: [Delivery]) -> List<List<Delivery>> {
+  var readings: List<List<Delivery>> = [[]]
+  for row in Set.of(batch) {
+    most = min(batch.count(other => other == row), @automation.most_at_once(row.email))
+    readings = readings.flat_map(reading => {
+      List.filled_by(most, dropped => reading + List.filled(most - dropped, row))
+    })
+  }
+
+  readings
 }
 
 // Emails with the same time could have been sent in any order, but with no wait between them.

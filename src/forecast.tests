@@ -139,6 +139,12 @@ test "a row that was exported twice doesn't pass for a later resend" {
   expect outlook(steps, "", [sent("a", 9), sent("a", 9)]) == coming([("b", 14)])
 }
 
+test "a row that was exported twice can stand beside an email that was sent twice" {
+  steps = [send("a"), send("a"), send("b"), wait(2), send("c")]
+  history = [sent("a", 9), sent("a", 9), sent("b", 9)]
+  expect outlook(steps, "", history + [history[each(0..3)]]) == coming([("c", 11)])
+}
+
 // Both sides open with "intro", and differ two days later.
 fn opens_alike(interest: Str) -> Text {
   if_interest(interest, [send("intro"), wait(2), send("p")], [send("intro"), wait(2), send("q")])

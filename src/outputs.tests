@@ -29,27 +29,18 @@ fn subscriber_rows(person: Person) -> List<Text> {
   if person.has_left { [row, "{person.address.upper_ascii()},unsubscribed,"] } else { [row] }
 }
 
-// Returns what the exports will say about one trip.
-fn evidence_of(person: Person, entry_minute: Int, trip: Trip) -> Evidence {
-  sent = trip.sent.filter(((minute, _)) => minute < cutover)
-  clicks = trip.clicks.map((email, minute) => (minute, email))
-  Evidence {
-    interests: if person.are_interests_exported { person.interests } else { none },
-    broadcasts: person.broadcasts,
-    entry_minute: if person.keeps_entry_rows or sent.is_empty() { entry_minute } else { none },
-    sent,
-    clicks: clicks.filter(((minute, _)) => minute < cutover),
-  }
-}
-
-fn history_rows(person: Person, course: Course, evidence: Evidence) -> List<Text> {
+fn history_rows(edit rng: Rng, person: Person, course: Course, evidence: Evidence) -> List<Text> {
   var rows = List<Text>()
   if evidence.entry_minute is some(minute) {
     rows.push("{person.address},entered,{course.name},,{moment(minute)}")
   }
 
   for (minute, email) in evidence.sent {
-    rows.push("{person.address},sent,{course.name},{email},{moment(minute)}")
+    row = "{person.address},sent,{course.name},{email},{moment(minute)}"
+    rows.push(row)
+
+    // A row can be exported twice. That's only told from two sendings if just one step sends it.
+    if rng.chance(0.05) and course.written().count(fixtures.send(email)) == 1 { rows.push(row) }
   }
 
   for (minute, email) in evidence.clicks {
@@ -111,51 +102,194 @@ fn NewService.sends_to(self, person: Person) -> Sends {
   })
 }
 
-test "readers get what the old service had left for them, or are held for a reason" (
-  seed: u64,
-  can_chain: Bool,
-) {
-  var rng = random.new(seed)
-  courses = [random_course(edit rng, "one"), random_course(edit rng, "two")]
-  var people = List<(Person, List<Trip>)>(), subscribers = List<Text>(), history = List<Text>()
-  for number in 0..12 {
-    person = random_person(edit rng, "p{number}@x")
+// Someone on the list, and their time in each automation that they entered.
+data Member { person: Person, stays: List<Stay> = [] }
+data Stay { course: Course, entry_minute: Int, trip: Trip }
+
+fn Member.enter(edit self, course: Course, entry_minute: Int) {
+  @stays.push(Stay { course, entry_minute, trip: course.trip(@person, entry_minute) })
+}
+
+// Returns what the exports say about one stay.
+fn Member.evidence(self, stay: Stay) -> Evidence {
+  sent = before_cutover(stay.trip.sent)
+  all_sent = @stays.flat_map(other => before_cutover(other.trip.sent))
+  has_entry_row = @person.keeps_entry_rows or sent.is_empty()
+  Evidence {
+    interests: if @person.are_interests_exported { @person.interests } else { none },
+    had: @person.broadcasts + all_sent.map(((_, email)) => email),
+    entry_minute: if has_entry_row { stay.entry_minute } else { none },
+    sent,
+    clicks: before_cutover(stay.trip.clicks.map((email, minute) => (minute, email))),
+  }
+}
+
+fn before_cutover(events: Sends) -> Sends { events.filter(((minute, _)) => minute < cutover) }
+
+fn migrate(edit rng: Rng, courses: [Course], members: [Member], can_chain: Bool) -> NewService {
+  var subscribers = List<Text>(), history = List<Text>()
+  for member in members {
+    person = member.person
     subscribers += subscriber_rows(person)
     history += person.broadcasts.map(email => "{person.address},sent,,{email},{moment(0)}")
-
-    var trips = List<Trip>()
-    for course in courses {
-      if rng.chance(0.3) { continue }
-      days_ago = rng.below(6)
-      entry_minute = random_entry(edit rng, days_ago)
-      trip = course.trip(person, entry_minute)
-      history += history_rows(person, course, evidence_of(person, entry_minute, trip))
-      trips.push(trip)
+    for stay in member.stays {
+      history += history_rows(edit rng, person, stay.course, member.evidence(stay))
     }
-
-    people.push((person, trips))
   }
 
   rng.shuffle(edit subscribers)
   rng.shuffle(edit history)
-  service = NewService(convert(courses, subscribers, history, can_chain))
+  NewService(convert(courses, subscribers, history, can_chain))
+}
 
-  for (person, trips) in people {
-    listed_in = service.tables.keys().filter(file => service.rows_about(person, file).size > 0)
-    owed = still_owed(trips.flat_map(trip => trip.sent), person.broadcasts)
+fn NewService.files_naming(self, person: Person) -> List<Text> {
+  @tables.keys().filter(file => @rows_about(person, file).size > 0)
+}
+
+fn expect_to_get(service: NewService, person: Person, owed: Sends) {
+  file = if owed.is_empty() { "finished.csv" } else { "enrollments.csv" }
+  expect service.files_naming(person) == [file]
+  expect service.sends_to(person).sorted() == owed
+}
+
+// A reason names a question that decides what's left. Any other that it names is still ahead.
+fn expect_helpful_reason(reason: Str, routes: [PossibleRoute]) {
+  list = reason.strip_prefix("their branch isn't known: it depends on ") else panic("{reason}")
+  named = list.split_text(" or ").map(question => Text(question))
+  deciding = possible_routes.deciding_questions(routes)
+  ahead = routes.flat_map(route => route.turns.filter(turn => turn.is_ahead))
+
+  expect named.any(question => deciding.has(question))
+  expect named.all(question => {
+    deciding.has(question) or ahead.any(turn => turn.question == question)
+  })
+
+  expect Set.of(named).size == named.size
+}
+
+// Checks one automation's reasons for holding a reader. Returns what it owes them, if it has none.
+fn expect_right_reasons(reasons: [Text], evidence: Evidence, course: Course) -> Sends {
+  routes = evidence.believed_routes(course)
+  owed = routes[0].owed
+  overdue = routes.filter_map(route => route.late_email(0))
+  long_overdue = routes.filter_map(route => route.late_email(14 * day))
+
+  if routes.any(route => route.owed != owed) {
+    expect reasons.size == 1
+    expect_helpful_reason(reasons[0], routes)
+  } else if owed.is_empty() {
+    expect reasons.is_empty()
+  } else if not overdue.is_empty()
+      and evidence.routes(course, :nowhere).any(route => route.late_email(0) is none) {
+    expect overdue.any(email => {
+      reasons == ["{email} was due but never sent, so they may be on another branch"]
+    })
+  } else if not long_overdue.is_empty() {
+    expect long_overdue.any(email => {
+      reasons == ["{email} was due more than 14 days before the cutover"]
+    })
+  } else {
+    expect reasons.is_empty()
+  }
+
+  owed
+}
+
+// A reader is held by just those automations whose possible routes call for it.
+fn expect_right_outcome(service: NewService, member: Member) {
+  holds = service.rows_about(member.person, "held.csv")
+  expect holds.all(row => member.stays.any(stay => stay.course.name == row[1]))
+
+  var owed = Sends()
+  for stay in member.stays {
+    reasons = holds.filter(row => row[1] == stay.course.name).map(row => row[2])
+    owed += expect_right_reasons(reasons, member.evidence(stay), stay.course)
+  }
+
+  if holds.is_empty() {
+    expect_to_get(service, member.person, still_owed(owed, []))
+  } else {
+    expect service.files_naming(member.person) == ["held.csv"]
+  }
+}
+
+test "readers get what the old service had left for them, or are held for a reason" (
+  seed: u64,
+  can_chain: Bool,
+) {
+  var rng = random.new(seed), members = List<Member>()
+  courses = [random_course(edit rng, "one"), random_course(edit rng, "two")]
+  for number in 0..12 {
+    var member = Member { person: random_person(edit rng, "p{number}@x") }
+    for course in courses {
+      days_ago = rng.below(6)
+      if rng.chance(0.7) { member.enter(course, random_entry(edit rng, days_ago)) }
+    }
+
+    members.push(member)
+  }
+
+  service = migrate(edit rng, courses, members, can_chain)
+  for member in members {
+    person = member.person
     if person.has_left {
-      expect listed_in == ["unsubscribed.csv"]
-    } else if listed_in == ["held.csv"] {
+      expect service.files_naming(person) == ["unsubscribed.csv"]
+      continue
+    }
+
+    expect_right_outcome(service, member)
+    trips = member.stays.map(stay => stay.trip)
+    if service.files_naming(person) == ["held.csv"] {
       expect trips.any(
         trip => not person.are_interests_exported
           or trip.has_future_click_branch
           or trip.was_stalled
       )
     } else {
-      expect listed_in == [if owed.is_empty() { "finished.csv" } else { "enrollments.csv" }]
-      expect service.sends_to(person).sorted() == owed
+      really_sent = trips.flat_map(trip => trip.sent)
+      expect_to_get(service, person, still_owed(really_sent, person.broadcasts))
     }
   }
+}
+
+// Returns someone who entered up to a month ago, and whose emails may have stopped on any day
+// since. The exports can't tell that from a course that was extended after they finished it.
+fn random_old_reader(edit rng: Rng, address: Str, courses: [Course]) -> Member {
+  var member = Member { person: Person { ..random_person(edit rng, address), has_left: false } }
+  for course in courses {
+    if rng.chance(0.3) { continue }
+    days_ago = rng.below(30)
+    entry_minute = random_entry(edit rng, days_ago)
+    member.person.stalls_at = entry_minute + day * rng.below(days_ago + 1)
+    member.enter(course, entry_minute)
+  }
+
+  // Their interests may have changed since. Equal rows could then pass for a row exported twice,
+  // which the model doesn't know of.
+  histories = member.stays.map(stay => before_cutover(stay.trip.sent))
+  if rng.chance(0.3) and histories.all(sent => Set.of(sent).size == sent.size) {
+    member.person.interests = random_person(edit rng, address).interests
+  }
+
+  member
+}
+
+test "readers of any age are enrolled or held as their possible routes say" (
+  seed: u64,
+  do_sides_open_alike: Bool,
+  can_chain: Bool,
+) {
+  var rng = random.new(seed)
+  var courses = [random_course(edit rng, "one"), random_course(edit rng, "two")]
+  if do_sides_open_alike {
+    for edit course in courses {
+      course.nodes = old_service.with_alike_openings(edit rng, course.nodes)
+    }
+  }
+
+  members = List.filled_by(24, number => random_old_reader(edit rng, "p{number}@x", courses))
+  service = migrate(edit rng, courses, members, can_chain)
+  for member in members { expect_right_outcome(service, member) }
 }
 
 test "a new reader has one entry, which sends what the old service did up to a click" (
@@ -186,90 +320,4 @@ test "a new reader has one entry, which sends what the old service did up to a c
   } else {
     expect trip.has_future_click_branch and sent == owed[..sent.size]
   }
-}
-
-// Returns someone who entered up to a month ago, and whose emails may have stopped on any day
-// since. The exports can't tell that from a course that was extended after they finished it.
-fn random_old_reader(edit rng: Rng, address: Str, course: Course) -> (Person, Evidence) {
-  days_ago = rng.below(30)
-  entry_minute = random_entry(edit rng, days_ago)
-  stalls_at = entry_minute + day * rng.below(days_ago + 1)
-  var person = Person { ..random_person(edit rng, address), has_left: false, stalls_at }
-  trip = course.trip(person, entry_minute)
-  sent = trip.sent.filter(((minute, _)) => minute < cutover)
-
-  // Their interests may have changed since. Equal rows could then pass for a row exported twice,
-  // which the model doesn't know of.
-  if rng.chance(0.3) and Set.of(sent).size == sent.size {
-    person.interests = random_person(edit rng, address).interests
-  }
-
-  (person, evidence_of(person, entry_minute, trip))
-}
-
-// A reason names a question that decides what's left. Any other that it names is still ahead.
-fn expect_helpful_reason(reason: Str, routes: [PossibleRoute]) {
-  list = reason.strip_prefix("their branch isn't known: it depends on ") else panic("{reason}")
-  named = list.split_text(" or ").map(question => Text(question))
-  deciding = possible_routes.deciding_questions(routes)
-  ahead = routes.flat_map(route => route.turns.filter(turn => turn.is_ahead))
-
-  expect named.any(question => deciding.has(question))
-  expect named.all(question => {
-    deciding.has(question) or ahead.any(turn => turn.question == question)
-  })
-
-  expect Set.of(named).size == named.size
-}
-
-fn expect_right_outcome(service: NewService, person: Person, evidence: Evidence, course: Course) {
-  reasons = service.rows_about(person, "held.csv").map(row => row[2])
-  routes = evidence.believed_routes(course)
-  owed = routes[0].owed
-  overdue = routes.filter_map(route => route.late_email(0))
-  long_overdue = routes.filter_map(route => route.late_email(14 * day))
-
-  if routes.any(route => route.owed != owed) {
-    expect reasons.size == 1
-    expect_helpful_reason(reasons[0], routes)
-  } else if owed.is_empty() {
-    expect service.rows_about(person, "finished.csv").size == 1
-  } else if not overdue.is_empty()
-      and evidence.routes(course, :nowhere).any(route => route.late_email(0) is none) {
-    expect overdue.any(email => {
-      reasons == ["{email} was due but never sent, so they may be on another branch"]
-    })
-  } else if not long_overdue.is_empty() {
-    expect long_overdue.any(email => {
-      reasons == ["{email} was due more than 14 days before the cutover"]
-    })
-  } else {
-    expect reasons.is_empty() and service.sends_to(person) == owed
-  }
-
-  if not reasons.is_empty() { expect service.sends_to(person).is_empty() }
-}
-
-test "readers of any age are enrolled or held as their possible routes say" (
-  seed: u64,
-  do_sides_open_alike: Bool,
-) {
-  var rng = random.new(seed)
-  var course = random_course(edit rng, "one")
-  if do_sides_open_alike {
-    course.nodes = old_service.with_alike_openings(edit rng, course.nodes)
-  }
-
-  var people = List<(Person, Evidence)>(), subscribers = List<Text>(), history = List<Text>()
-  for number in 0..24 {
-    (person, evidence) = random_old_reader(edit rng, "p{number}@x", course)
-    subscribers += subscriber_rows(person)
-    history += person.broadcasts.map(email => "{person.address},sent,,{email},{moment(0)}")
-    history += history_rows(person, course, evidence)
-    people.push((person, evidence))
-  }
-
-  rng.shuffle(edit history)
-  service = NewService(convert([course], subscribers, history, can_chain: true))
-  for (person, evidence) in people { expect_right_outcome(service, person, evidence, course) }
 }

@@ -5,7 +5,7 @@ import ./old_service { Course, Node, cutover, day }
 // What the exports say of one reader in one automation.
 pub data Evidence {
   interests: List<Text>?,
-  broadcasts: List<Text>,
+  had: List<Text>,  // These came from any automation or broadcast.
   entry_minute: Int?,
   sent: List<(Int, Text)>,
   clicks: List<(Int, Text)>,
@@ -47,7 +47,7 @@ fn Evidence.follow(
   for index, node in nodes {
     rest = nodes[index + 1..]
     match node {
-      :email(email) if route.unmatched.is_empty() => route.owe(email, @has_had(email))
+      :email(email) if route.unmatched.is_empty() => route.owe(email, @had.has(email))
       :email(email) => if not route.match_history(email) { return [] }
       :pause(days) => route.minute += day * days
       :on_interest(topic, yes, no) => {
@@ -86,14 +86,10 @@ fn Evidence.fork(
   routes
 }
 
-fn Evidence.has_had(self, email: Text) -> Bool {
-  @broadcasts.has(email) or @sent.any(((_, other)) => other == email)
-}
-
 // After the cutover, they may yet click on any email that they've had or are owed.
 fn Evidence.has_clicked(self, email: Text, route: PossibleRoute) -> Bool? {
   if @clicks.any(((at, clicked)) => clicked == email and at <= route.minute) { return true }
-  has_email = @has_had(email) or route.owed.any(((_, other)) => other == email)
+  has_email = @had.has(email) or route.owed.any(((_, other)) => other == email)
   if has_email and route.minute >= cutover { none } else { false }
 }
 
