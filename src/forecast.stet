@@ -51,12 +51,8 @@ fn Journey.remaining(self) -> List<Delivery> {
   start = Position { step: @automation.start, at: entered_at, leg: trails.first_leg }
   sent = sent_emails(events)
 
-  // Interests change, so where they contradict the history, the history is believed.
   var trail = Trail.new()
-  current = @locate(start, sent, edit trail, is_answered: true) catch _ {
-    @locate(start, sent, edit trail, is_answered: false)
-  }
-
+  current = @best_fit(start, sent, edit trail)
   deliveries = @look_ahead(current, edit trail)
   last = deliveries.last() else return []
   if last.at > Moment.from_ms(time.max_millis) { fail Doubt.beyond_calendar }
@@ -66,7 +62,7 @@ fn Journey.remaining(self) -> List<Delivery> {
   stops = @next_stops(current, edit trail, is_answered: true)
   missed = stops.filter_map(stop => @overdue_email(stop))
   if missed.first() is some(email) {
-    possible = @locate(start, sent, edit trail, is_answered: false)
+    possible = @locate(start, sent, edit trail, is_answered: false, is_timed: false)
     anywhere = @next_stops(possible, edit trail, is_answered: false)
     if anywhere.any(stop => @overdue_email(stop) is none) { fail Doubt.overdue(email) }
   }
@@ -97,19 +93,35 @@ fn sent_emails(events: [Event]) -> List<Delivery> {
   sent
 }
 
+// Interests change, so where they contradict the history, the history is believed. An email that
+// came too soon contradicts them too, unless no other side would explain it.
+fn Journey.best_fit(self, start: Position, sent: [Delivery], edit trail: Trail) -> List<Position> {
+  for (is_answered, is_timed) in [(true, true), (false, true), (true, false)] {
+    return @locate(start, sent, edit trail, is_answered, is_timed) catch _ { continue }
+  }
+
+  @locate(start, sent, edit trail, is_answered: false, is_timed: false)
+}
+
 // Returns every position at which the reader could be just after these emails. Unless branches
-// are answered, both sides of each are tried.
+// are answered, both sides of each are tried. If it's timed, each email has to have been due on
+// some route. The routes on which it wasn't are still kept, since a wait may have been edited.
 fn Journey.locate(
   self,
   start: Position,
   sent: [Delivery],
   edit trail: Trail,
   is_answered: Bool,
+  is_timed: Bool,
 ) -> List<Position> {
   trail.reopen(start.leg)
   var positions: List<Position> = [start]
   for batch in sent.chunks_by(delivery => delivery.at) {
     stops = @next_stops(positions, edit trail, is_answered)
+    if is_timed and not stops.any(stop => @is_due(stop, batch)) {
+      fail Doubt.off_route(batch[0].email)
+    }
+
     positions = @after_batch(stops, batch, edit trail, is_answered)
 
     // Equal rows that the automation can't have sent are one email that was exported twice.
@@ -125,6 +137,12 @@ fn Journey.locate(
   }
 
   positions
+}
+
+// Says whether a stop's email is in this batch, and its wait was over by then.
+fn Journey.is_due(self, stop: Position, batch: [Delivery]) -> Bool {
+  @automation.steps[stop.step] is :send(email, _)
+    and batch.any(delivery => delivery.email == email and stop.at <= delivery.at)
 }
 
 // Lists what may have been sent, if any of a batch's equal rows can be copies. Fuller ones are

@@ -90,6 +90,20 @@ test "an interest gained after its branch doesn't bring the next email forward" 
   expect outlook(steps, "x", [sent("a", 5)]) == :doubtful(:overdue("b"))
 }
 
+test "an email that came too soon for today's interests shows that they changed" {
+  slow = [wait(5), send("b"), wait(1), send("c")]
+  quick = [wait(1), send("b"), wait(9), send("c")]
+  steps = [send("a"), if_interest("x", slow, quick)]
+  expect outlook(steps, "x", [sent("a", 8), sent("b", 9)]) == depends_on(["x"])
+  expect outlook(steps, "x", [sent("a", 4), sent("b", 9)]) == coming([("c", 10)])
+
+  // A late email shows nothing, and nor does one that was too soon for every route.
+  expect outlook(steps, "none", [sent("a", 4), sent("b", 9)]) == coming([("c", 18)])
+  expect outlook(steps, "", [sent("a", 8), sent("b", 9)]) == depends_on(["x"])
+  expect outlook([wait(3)] + steps, "x", [entered(3), sent("a", 4), sent("b", 9)])
+    == coming([("c", 10)])
+}
+
 test "one route that's too late is enough, and the email that was due first is named" {
   steps = [send("a"), if_interest("x", [wait(1)], [wait(9)]), send("b")]
   expect outlook(steps, each("x", ""), [sent("a", -6)]) == :doubtful(:long_overdue("b"))
@@ -143,6 +157,12 @@ test "a row that was exported twice can stand beside an email that was sent twic
   steps = [send("a"), send("a"), send("b"), wait(2), send("c")]
   history = [sent("a", 9), sent("a", 9), sent("b", 9)]
   expect outlook(steps, "", history + [history[each(0..3)]]) == coming([("c", 11)])
+}
+
+test "equal rows don't contradict today's interests, since one may be a copy" {
+  steps = [send("a"), if_interest("x", [wait(3)], [send("a"), wait(5)]), send("b")]
+  expect outlook(steps, "x", [sent("a", 9), sent("a", 9)]) == coming([("b", 12)])
+  expect outlook(steps, each("none", ""), [sent("a", 9), sent("a", 9)]) == coming([("b", 14)])
 }
 
 // Both sides open with "intro", and differ two days later.

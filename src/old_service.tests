@@ -70,15 +70,20 @@ pub fn with_alike_openings(edit rng: Rng, nodes: [Node]) -> List<Node> {
   nodes.map(node => {
     opening: List<Node> = [:email(pick(edit rng, emails)), :pause(rng.below(3))]
     match node {
-      :on_interest(topic, yes, no) => :on_interest(
-        topic,
-        opening + with_alike_openings(edit rng, yes),
-        opening + with_alike_openings(edit rng, no),
-      )
+      :on_interest(topic, yes, no) => {
+        yes_side = random_lead(edit rng) + opening + with_alike_openings(edit rng, yes)
+        no_side = random_lead(edit rng) + opening + with_alike_openings(edit rng, no)
+        :on_interest(topic, yes_side, no_side)
+      }
       :on_click(email, yes, no) => :on_click(email, opening + yes, opening + no)
       else => node
     }
   })
+}
+
+// One side may wait before that email, so that only its time tells the two apart.
+fn random_lead(edit rng: Rng) -> List<Node> {
+  if rng.chance(0.25) { [:pause(1)] } else { [] }
 }
 
 pub fn Course.written(self) -> Text { fixtures.named(@name, @written_steps(@nodes)) }
@@ -98,6 +103,8 @@ pub data Person {
   address: Text,
   has_left: Bool,
   interests: List<Text>,
+  former_interests: List<Text> = [],
+  changed_at: Int? = none,  // They had their former interests until this minute.
   are_interests_exported: Bool,
   keeps_entry_rows: Bool,  // If not, the export drops such a row once an email has been sent.
   broadcasts: List<Text>,
@@ -136,6 +143,8 @@ pub data Trip {
   clicks: Map<Text, Int> = Map(),
   has_future_click_branch: Bool = false,
   was_stalled: Bool = false,
+  // This many emails were sent before the last branch where today's interests give the other side.
+  last_outdated_turn: Int? = none,
   has_halted: Bool = false,
 }
 
@@ -151,8 +160,13 @@ fn Trip.follow(edit self, nodes: [Node], person: Person) {
     match node {
       :email(email) => @send(email, person)
       :pause(days) => @minute += day * days
-      :on_interest(topic, yes, no) =>
-        @follow(if person.interests.has(topic) { yes } else { no }, person)
+      :on_interest(topic, yes, no) => {
+        is_former = person.changed_at is some(at) and @minute < at
+        interests = if is_former { person.former_interests } else { person.interests }
+        is_yes = interests.has(topic)
+        if is_yes != person.interests.has(topic) { @last_outdated_turn = @sent.size }
+        @follow(if is_yes { yes } else { no }, person)
+      }
       :on_click(email, yes, no) => {
         if @minute >= cutover { @has_future_click_branch = true }
         has_clicked = @clicks.get(email) is some(at) and at <= @minute

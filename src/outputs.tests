@@ -292,6 +292,57 @@ test "readers of any age are enrolled or held as their possible routes say" (
   for member in members { expect_right_outcome(service, member) }
 }
 
+// Lists what may have been sent, if any row that equals an earlier one can be a copy of it.
+fn without_copies(rows: [(Int, Text)]) -> List<Sends> {
+  last = rows.last() else return [[]]
+  earlier = rows[..rows.size - 1]
+  shorter = without_copies(earlier)
+  longer = shorter.map(sent => sent + [last])
+  if earlier.has(last) { longer + shorter } else { longer }
+}
+
+// Says whether the exports look just as they might if this reader had always had today's interests.
+fn could_be_unchanged(evidence: Evidence, stay: Stay) -> Bool {
+  sent_count = evidence.sent.size
+  has_turned_since = stay.trip.last_outdated_turn is some(count) and count >= sent_count
+  routes = without_copies(evidence.sent)
+    .flat_map(sent => Evidence { ..evidence, sent }.routes(stay.course, :everywhere))
+    .filter(route => not route.is_too_slow)
+  (has_turned_since and routes.is_empty()) or routes.any(route => {
+    stay.trip.was_stalled or route.late_email(0) is none or route.owed.is_empty()
+  })
+}
+
+test "a reader whose interests changed gets what was really left, if the history can show it" (
+  seed: u64,
+) {
+  var rng = random.new(seed), members = List<Member>()
+  var course = random_course(edit rng, "one")
+  course.nodes = old_service.with_alike_openings(edit rng, course.nodes)
+  for number in 0..24 {
+    var member = Member { person: random_person(edit rng, "p{number}@x") }
+    days_ago = rng.below(10)
+    member.person.has_left = false
+    member.person.former_interests = random_person(edit rng, "").interests
+    member.person.changed_at = cutover - day * rng.below(days_ago + 1)
+    member.enter(course, random_entry(edit rng, days_ago))
+    members.push(member)
+  }
+
+  service = migrate(edit rng, [course], members, can_chain: true)
+  for member in members {
+    Member { person, stays } = member
+    evidence = member.evidence(stays[0])
+
+    // The model of possible routes takes equal rows as they stand, so it can't judge those.
+    if Set.of(evidence.sent).size == evidence.sent.size { expect_right_outcome(service, member) }
+    if service.files_naming(person) == ["held.csv"] { continue }
+    if evidence.interests is none or not could_be_unchanged(evidence, stays[0]) {
+      expect_to_get(service, person, still_owed(stays[0].trip.sent, person.broadcasts))
+    }
+  }
+}
+
 test "a new reader has one entry, which sends what the old service did up to a click" (
   seed: u64,
   can_chain: Bool,

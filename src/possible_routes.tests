@@ -18,6 +18,7 @@ pub data PossibleRoute {
   minute: Int,
   unmatched: List<(Int, Text)>,  // These were sent, and the route hasn't come to them yet.
   last_sent_at: Int? = none,
+  is_too_slow: Bool = false,      // An email went out before this route's waits were over.
   next_due: (Int, Text)? = none,  // This is the first email after the history, even if a repeat.
   owed: List<(Int, Text)> = [],
   turns: List<Turn> = [],
@@ -32,10 +33,10 @@ pub fn Evidence.routes(self, course: Course, trust: Trust) -> List<PossibleRoute
   @follow(course.nodes, PossibleRoute { minute, unmatched: @sent }, trust)
 }
 
-// Interests and clicks are believed, unless no route then fits the history.
+// Interests and clicks are believed, unless no route then fits the history and its times.
 pub fn Evidence.believed_routes(self, course: Course) -> List<PossibleRoute> {
   routes = @routes(course, :everywhere)
-  if routes.is_empty() { @routes(course, :after_last_email) } else { routes }
+  if routes.all(route => route.is_too_slow) { @routes(course, :after_last_email) } else { routes }
 }
 
 fn Evidence.follow(
@@ -100,6 +101,7 @@ fn PossibleRoute.match_history(edit self, email: Text) -> Bool {
   if @last_sent_at == sent_at and @minute != sent_at { return false }
 
   _ = @unmatched.remove(index)
+  if sent_at < @minute { @is_too_slow = true }
   @minute = sent_at
   @last_sent_at = sent_at
   true
