@@ -4,6 +4,7 @@ import random { Rng }
 import ./automations
 import ./exports
 import ./fixtures
+import ./instructions
 import ./old_service {
   Course, Person, Trip, cutover, day, random_course, random_entry, random_person,
 }
@@ -56,12 +57,17 @@ fn still_owed(sent: Sends, had: [Text]) -> Sends {
   sent.sorted().filter(((minute, email)) => seen.add(email) and minute >= cutover)
 }
 
-data NewService { sequences: List<WrittenSequence>, tables: Map<Text, List<List<Text>>> }
+data NewService {
+  sequences: List<WrittenSequence> = [],
+  tables: Map<Text, List<List<Text>>> = Map(),
+  report: Text = "",
+}
 
 fn NewService.new(move: Plan) -> NewService {
-  var service = NewService { sequences: [], tables: Map() }
+  var service = NewService {}
   for file in files(move) {
     if file.name.ends_with(".csv") { service.tables[file.name] = csv.rows(file.contents, ',') }
+    if file.name == "report.md" { service.report = file.contents }
     if file.name == "sequences.json" {
       service.sequences = json.decode<WrittenFile>(file.contents).sequences
     }
@@ -370,5 +376,58 @@ test "a new reader has one entry, which sends what the old service did up to a c
     expect sent == owed
   } else {
     expect trip.has_future_click_branch and sent == owed[..sent.size]
+  }
+}
+
+// Follows report.md for someone who signs up at the cutover, and returns what they're sent.
+fn NewService.sends_to_new_reader(self, person: Person, automation: Str) -> Sends {
+  var lines = instructions.under(@report, "Entry tags for new readers")
+  var sent = Sends(), clicks = List<(Text, Bool)>()
+  lines.retain(line => line.automation == automation and line.suits(person.interests))
+  expect lines.size == 1 and lines[0].clicks.is_empty() and lines[0].deadline is none
+
+  var line = lines[0], minute = cutover
+  loop {
+    if line.tag is some(tag) { sent += @sends_for_tag(tag, minute) }
+    email = line.stops_at_click_on else return sent
+
+    // The report has a line for each answer, and both say when to look.
+    sides = instructions.under(@report, "Branches that depend on future clicks").filter(side => {
+      side.automation == automation
+        and side.suits(person.interests)
+        and (side.clicks == clicks + [(email, true)] or side.clicks == clicks + [(email, false)])
+    })
+
+    expect sides.size == 2 and sides[0].clicks != sides[1].clicks
+    expect sides[0].deadline == sides[1].deadline
+    (wait, after) = sides[0].deadline else panic("it says when to look")
+    minute = sent_at(sent, after) + wait
+    expect sent.all(((at, _)) => at <= minute)
+
+    has_clicked =
+      person.clicks_after.get(email) is some(delay) and sent_at(sent, email) + delay <= minute
+    clicks.push((email, has_clicked))
+    line = if sides[0].clicks == clicks { sides[0] } else { sides[1] }
+  }
+}
+
+fn sent_at(sent: Sends, email: Str) -> Int {
+  (sent.first_where(((_, other)) => other == email) else panic("they were sent {email}")).0
+}
+
+test "a new reader who's tagged as the report says gets all that the old service sent" (
+  seed: u64,
+  can_chain: Bool,
+) {
+  var rng = random.new(seed)
+  courses = [random_course(edit rng, "one"), random_course(edit rng, "two")]
+  service = NewService(convert(courses, [], [], can_chain))
+  for _ in 0..4 {
+    person = random_person(edit rng, "p@x")
+    for course in courses {
+      var seen = Set<Text>()
+      owed = course.trip(person, cutover).sent.filter(((_, email)) => seen.add(email))
+      expect service.sends_to_new_reader(person, course.name) == owed
+    }
   }
 }
