@@ -34,8 +34,24 @@ pub type Step =
   | branch(Branch)
   | end
 
-// A step only leads to steps with lower ids, so every walk reaches the end.
-pub data Automation { name: Name, steps: List<Step>, start: StepId }
+pub type Automation {
+  pub readonly name: Name,
+  pub readonly steps: List<Step>,
+  pub readonly start: StepId,
+}
+  claim @start < @steps.size and only_goes_on(@steps)
+
+// A step only leads to steps with lower ids, so every walk reaches the end. No wait is negative.
+spec fn only_goes_on(steps: [Step]) -> Bool {
+  every id, step in steps {
+    match step {
+      :send(_, next) => next < id
+      :wait(length, next) => next < id and length >= 0s
+      :branch(branch) => branch.yes < id and branch.no < id
+      :end => true
+    }
+  }
+}
 
 // Returns the most times that any route sends this email with no wait between.
 pub fn Automation.most_at_once(self, email: Name) -> Size {
@@ -119,6 +135,11 @@ fn Automation.sends(self, email: Name) -> Bool {
 
 // Adds steps that lead to `after`, last one first, and returns where they start.
 fn link_steps(edit steps: List<Step>, written: [WrittenStep], after: StepId) -> StepId {
+  proved require after < steps.size and only_goes_on(steps)
+  claim if succeeds {
+    result < steps.size and steps.size >= old steps.size and only_goes_on(steps)
+  }
+
   var next = after
   for _, step in reverse written {
     linked: Step = match step {
