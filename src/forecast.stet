@@ -1,6 +1,8 @@
 // Finds a reader's place in one automation, and works out what the old service would send next.
+part route_rules, proofs/forecast
+
 import time
-import ./automations { Automation, Name, Question, StepId }
+import ./automations { Automation, Branch, Name, Question, StepId }
 import ./readers { Event, Reader }
 import ./trails { LegId, Trail }
 
@@ -33,9 +35,19 @@ pub fn forecast(automation: Automation, reader: Reader, cutover: Moment) -> Fore
 
 data Journey { automation: read Automation, reader: read Reader, cutover: Moment }
 
-// A step, and when the reader gets to it. Where an answer isn't known, a reader has several, each
-// on its own leg of their trail.
+// A step, and when the reader gets to it.
+data Point { step: StepId, at: Moment }
+
+// Where an answer isn't known, a reader has several positions, each on its own leg of their trail.
 data Position { step: StepId, at: Moment, leg: LegId }
+
+fn Position.point(self) -> Point { Point { step: @step, at: @at } }
+
+// How a walk treats branches and repeats.
+type View =
+  | unanswered         // Both sides of every branch are tried.
+  | answered           // The reader's interests and clicks are believed.
+  | ahead([Delivery])  // So they are here, and an email is skipped if it's been had or is listed.
 
 fn Journey.remaining(self) -> List<Delivery> {
   claim if succeeds {
@@ -59,11 +71,11 @@ fn Journey.remaining(self) -> List<Delivery> {
 
   // The old service may just have been late with an email. But if another branch had nothing due,
   // the reader may be on that one, where their next email would come later or never.
-  stops = @next_stops(current, edit trail, is_answered: true)
+  stops = @next_stops(current, edit trail, :answered)
   missed = stops.filter_map(stop => @overdue_email(stop))
   if missed.first() is some(email) {
-    possible = @locate(start, sent, edit trail, is_answered: false, is_timed: false)
-    anywhere = @next_stops(possible, edit trail, is_answered: false)
+    possible = @locate(start, sent, edit trail, :unanswered, is_timed: false)
+    anywhere = @next_stops(possible, edit trail, :unanswered)
     if anywhere.any(stop => @overdue_email(stop) is none) { fail Doubt.overdue(email) }
   }
 
@@ -96,39 +108,39 @@ fn sent_emails(events: [Event]) -> List<Delivery> {
 // Interests change, so where they contradict the history, the history is believed. An email that
 // came too soon contradicts them too, unless no other side would explain it.
 fn Journey.best_fit(self, start: Position, sent: [Delivery], edit trail: Trail) -> List<Position> {
-  for (is_answered, is_timed) in [(true, true), (false, true), (true, false)] {
-    return @locate(start, sent, edit trail, is_answered, is_timed) catch _ { continue }
+  for (view, is_timed) in [(View.answered, true), (View.unanswered, true), (View.answered, false)] {
+    return @locate(start, sent, edit trail, view, is_timed) catch _ { continue }
   }
 
-  @locate(start, sent, edit trail, is_answered: false, is_timed: false)
+  @locate(start, sent, edit trail, :unanswered, is_timed: false)
 }
 
-// Returns every position at which the reader could be just after these emails. Unless branches
-// are answered, both sides of each are tried. If it's timed, each email has to have been due on
-// some route. The routes on which it wasn't are still kept, since a wait may have been edited.
+// Returns every position at which the reader could be just after these emails. If it's timed,
+// each email has to have been due on some route. The routes on which it wasn't are still kept,
+// since a wait may have been edited.
 fn Journey.locate(
   self,
   start: Position,
   sent: [Delivery],
   edit trail: Trail,
-  is_answered: Bool,
+  view: View,
   is_timed: Bool,
 ) -> List<Position> {
   trail.reopen(start.leg)
   var positions: List<Position> = [start]
   for batch in sent.chunks_by(delivery => delivery.at) {
-    stops = @next_stops(positions, edit trail, is_answered)
+    stops = @next_stops(positions, edit trail, view)
     if is_timed and not stops.any(stop => @is_due(stop, batch)) {
       fail Doubt.off_route(batch[0].email)
     }
 
-    positions = @after_batch(stops, batch, edit trail, is_answered)
+    positions = @after_batch(stops, batch, edit trail, view)
 
     // Equal rows that the automation can't have sent are one email that was exported twice.
     if positions.is_empty() and Set.of(batch).size < batch.size {
       for reading in @readings(batch) {
         for stop in stops { trail.reopen(stop.leg) }
-        positions = @after_batch(stops, reading, edit trail, is_answered)
+        positions = @after_batch(stops, reading, edit trail, view)
         if not positions.is_empty() { break }
       }
     }
@@ -165,7 +177,7 @@ fn Journey.after_batch(
   stops: [Position],
   batch: [Delivery],
   edit trail: Trail,
-  is_answered: Bool,
+  view: View,
 ) -> List<Position> {
   if batch is [only] { return @after_sending(stops, only) }
 
@@ -173,8 +185,8 @@ fn Journey.after_batch(
   for index, delivery in batch {
     after = @after_sending(stops, delivery)
     if after.is_empty() or batch[..index].has(delivery) { continue }
-    at_once = @next_stops(after, edit trail, is_answered).filter(stop => stop.at == delivery.at)
-    positions += @after_batch(at_once, batch[..index] + batch[index + 1..], edit trail, is_answered)
+    at_once = @next_stops(after, edit trail, view).filter(stop => stop.at == delivery.at)
+    positions += @after_batch(at_once, batch[..index] + batch[index + 1..], edit trail, view)
   }
 
   positions
@@ -182,23 +194,20 @@ fn Journey.after_batch(
 
 // Follows every route that the reader might take, for as long as they all send the same.
 fn Journey.look_ahead(self, current: [Position], edit trail: Trail) -> List<Delivery> {
+  claim if succeeds { @all_send_just(current, result, 0) }
   claim if succeeds {
     every due in result { due.at >= @cutover }
   }
 
   var positions = copy current, deliveries = List<Delivery>(), open = Set<Question>()
   loop {
-    stops = @walk(
-      positions,
-      edit trail,
-      (question, at) => {
-        answer = @answer(question, at, deliveries)
-        if answer is none { open.add(question) }
-        answer
-      },
-      email => @will_have(email, deliveries),
-    )
+    invariant every due: List<Delivery> {
+      if deliveries.is_prefix_of(due) and @all_send_just(positions, due, deliveries.size) {
+        @all_send_just(current, due, 0)
+      }
+    }
 
+    stops = @walk(positions, edit trail, :ahead(deliveries), edit open)
     next = @delivery_at(stops[0])
     if stops.any(stop => @delivery_at(stop) != next) {
       // The unknown branches ahead explain the doubt, unless the routes parted behind the reader.
@@ -217,11 +226,15 @@ fn Journey.look_ahead(self, current: [Position], edit trail: Trail) -> List<Deli
 }
 
 // Returns how the reader answers a branch that they reach at this time, or none if it isn't known.
-fn Journey.answer(self, question: Question, at: Moment, upcoming: [Delivery]) -> Bool? {
+fn Journey.answer(self, question: Question, at: Moment, view: View) -> Bool? {
+  claim (result != false) == @may_answer(view, question, at, true)
+  claim (result != true) == @may_answer(view, question, at, false)
+
   match question {
+    _ if view is :unanswered => none
     :interest(interest) => @reader.interests?.has(interest)
     :clicked(email) if @has_clicked(email, at) => true
-    :clicked(email) if at >= @cutover and @will_have(email, upcoming) => none
+    :clicked(email) if at >= @cutover and @will_have(email, view) => none
     :clicked(_) => false
   }
 }
@@ -235,37 +248,48 @@ fn Journey.has_clicked(self, email: Name, deadline: Moment) -> Bool {
   })
 }
 
-fn Journey.will_have(self, email: Name, upcoming: [Delivery]) -> Bool {
-  @reader.has_received(email) or upcoming.any(delivery => delivery.email == email)
+fn Journey.will_have(self, email: Name, view: View) -> Bool {
+  claim result == @has_email(view, email)
+
+  @reader.has_received(email)
+    or (view is :ahead(upcoming) and upcoming.any(delivery => delivery.email == email))
 }
 
 fn Journey.next_stops(
   self,
   positions: [Position],
   edit trail: Trail,
-  is_answered: Bool,
+  view: View,
 ) -> List<Position> {
-  @walk(
-    positions,
-    edit trail,
-    (question, at) => if is_answered { @answer(question, at, []) } else { none },
-    _ => false,
-  )
+  var open = Set<Question>()
+  @walk(positions, edit trail, view, edit open)
 }
 
-// Moves each position on to a stop: the end, or the next email that isn't skipped.
+// Moves each position on to a stop: the end, or the next email that isn't skipped. Looking ahead,
+// it adds the questions that it can't answer to `open`.
 fn Journey.walk(
   self,
   positions: [Position],
   edit trail: Trail,
-  answer: fn(Question, Moment) -> Bool?,
-  is_skipped: fn(Name) -> Bool,
+  view: View,
+  edit open: Set<Question>,
 ) -> List<Position> {
+  claim every point: Point {
+    is_among(point, result) == @is_next_stop(view, positions, point)
+  }
+
   var pending = copy positions, stops = List<Position>()
-  var seen = Map<(StepId, Moment), LegId>()
+  var seen = Map<Point, LegId>()
   while pending.pop() is some(position) {
+    invariant every start in positions { is_met(start.point(), seen, pending) }
+    invariant @is_explored(view, seen, pending, stops)
+    invariant every stop in stops { @is_next_stop(view, positions, stop.point()) }
+    invariant every waiting in pending {
+      every stop in @stops_from(view, waiting.point()) { @is_next_stop(view, positions, stop) }
+    }
+
     Position { step, at, leg } = position
-    first_here = seen.get_or_insert((step, at), leg)
+    first_here = seen.get_or_insert(position.point(), leg)
     if first_here != leg {
       trail.join(leg, first_here)
       continue
@@ -273,17 +297,24 @@ fn Journey.walk(
 
     match @automation.steps[step] {
       :wait(length, next) => pending.push(Position { step: next, at: at + length, leg })
-      :branch(branch) => if answer(branch.question, at) is some(is_yes) {
+      :branch(branch) => if @answer(branch.question, at, view) is some(is_yes) {
         pending.push(Position { step: branch.side(is_yes), at, leg })
       } else {
+        if view is :ahead(_) { open.add(branch.question) }
         (yes, no) = trail.split(leg, branch.question)
         pending.push(Position { step: branch.yes, at, leg: yes })
         pending.push(Position { step: branch.no, at, leg: no })
       }
-      :send(email, next) if is_skipped(email) =>
+      :send(email, next) if view is :ahead(_) and @will_have(email, view) =>
         pending.push(Position { step: next, at: max(at, @cutover), leg })
       :send(_, _) | :end => stops.push(position)
     }
+  }
+
+  prove every start in positions {
+    every stop in @stops_from(view, start.point()) { is_among(stop, stops) }
+  } by {
+    finds_every_stop(self, view, seen, stops, start.point())
   }
 
   stops
