@@ -28,6 +28,12 @@ pub fn forecast(automation: Automation, reader: Reader, cutover: Moment) -> Fore
     every due in deliveries { due.at >= cutover }
   }
 
+  // No email comes earlier than it would have, on any route that the reader may be on. So if two
+  // of those routes differ in an email or its time, the forecast is doubtful.
+  claim if result is :certain(due) {
+    Journey { automation, reader, cutover }.is_all_that_is_left(due)
+  }
+
   journey = Journey { automation, reader, cutover }
   deliveries = journey.remaining() catch doubt { return :doubtful(doubt) }
   :certain(deliveries)
@@ -50,6 +56,7 @@ type View =
   | ahead([Delivery])  // So they are here, and an email is skipped if it's been had or is listed.
 
 fn Journey.remaining(self) -> List<Delivery> {
+  claim if succeeds { @is_all_that_is_left(result) }
   claim if succeeds {
     every due in result { due.at >= @cutover }
   }
@@ -90,10 +97,11 @@ fn Journey.remaining(self) -> List<Delivery> {
 
 // Returns what was sent, oldest first.
 fn sent_emails(events: [Event]) -> List<Delivery> {
-  var sent = List<Delivery>()
-  for event in events {
-    if event.action is :sent(email) { sent.push(Delivery { email, at: event.at }) }
-  }
+  claim if succeeds { result == oldest_first(sent_rows(events)) }
+
+  sent = events.filter_map(event => {
+    if event.action is :sent(email) { Delivery { email, at: event.at } } else { none }
+  })
 
   for event in events {
     if event.action is :clicked(email) and not sent.any(delivery => delivery.email == email) {
@@ -101,13 +109,24 @@ fn sent_emails(events: [Event]) -> List<Delivery> {
     }
   }
 
-  sent.sort_by(delivery => delivery.at)
-  sent
+  oldest_first(sent)
+}
+
+fn oldest_first(take rows: List<Delivery>) -> List<Delivery> {
+  claim is_permutation(result, old rows)
+  claim every index in 1..result.size { result[index - 1].at <= result[index].at }
+
+  rows.sort_by(row => row.at)
+  rows
 }
 
 // Interests change, so where they contradict the history, the history is believed. An email that
 // came too soon contradicts them too, unless no other side would explain it.
 fn Journey.best_fit(self, start: Position, sent: [Delivery], edit trail: Trail) -> List<Position> {
+  proved require start.point() == @entry() and sent.chunks_by(row => row.at) == @history()
+  claim if succeeds { result.size > 0 and @is_located(result) }
+
+  proof unanswered_reaches_more(self, @history())
   for (view, is_timed) in [(View.answered, true), (View.unanswered, true), (View.answered, false)] {
     return @locate(start, sent, edit trail, view, is_timed) catch _ { continue }
   }
@@ -126,25 +145,24 @@ fn Journey.locate(
   view: View,
   is_timed: Bool,
 ) -> List<Position> {
+  proved require start.point() == @entry()
+  spec history = sent.chunks_by(row => row.at)
+  claim if succeeds { result.size > 0 and @are_all_places(view, history, result) }
+  claim if succeeds and has_no_equal_rows(history) { @are_only_places(view, history, result) }
+
   trail.reopen(start.leg)
   var positions: List<Position> = [start]
-  for batch in sent.chunks_by(delivery => delivery.at) {
+  for done, batch in sent.chunks_by(delivery => delivery.at) {
+    invariant positions.size > 0 and @are_all_places(view, history[..done], positions)
+    invariant if has_no_equal_rows(history) { @are_only_places(view, history[..done], positions) }
+
     stops = @next_stops(positions, edit trail, view)
     if is_timed and not stops.any(stop => @is_due(stop, batch)) {
       fail Doubt.off_route(batch[0].email)
     }
 
-    positions = @after_batch(stops, batch, edit trail, view)
-
-    // Equal rows that the automation can't have sent are one email that was exported twice.
-    if positions.is_empty() and Set.of(batch).size < batch.size {
-      for reading in @readings(batch) {
-        for stop in stops { trail.reopen(stop.leg) }
-        positions = @after_batch(stops, reading, edit trail, view)
-        if not positions.is_empty() { break }
-      }
-    }
-
+    proof reaches_next_batch(self, view, history, done, positions, stops)
+    positions = @after_rows(stops, batch, edit trail, view)
     if positions.is_empty() { fail Doubt.off_route(batch[0].email) }
   }
 
@@ -157,9 +175,42 @@ fn Journey.is_due(self, stop: Position, batch: [Delivery]) -> Bool {
     and batch.any(delivery => delivery.email == email and stop.at <= delivery.at)
 }
 
+// Equal rows that the automation can't have sent are one email that was exported twice.
+fn Journey.after_rows(
+  self,
+  stops: [Position],
+  batch: [Delivery],
+  edit trail: Trail,
+  view: View,
+) -> List<Position> {
+  proved require every row in batch { row.at == batch[0].at }
+  claim every place: Point {
+    if @sends_batch(view, stops, batch, place) { is_among(place, result) }
+  }
+
+  claim if batch.all_distinct(row => row) {
+    every position in result { @sends_batch(view, stops, batch, position.point()) }
+  }
+
+  positions = @after_batch(stops, batch, edit trail, view)
+  if not positions.is_empty() or Set.of(batch).size == batch.size { return positions }
+
+  for reading in @readings(batch) {
+    for stop in stops { trail.reopen(stop.leg) }
+    found = @after_batch(stops, reading, edit trail, view)
+    if not found.is_empty() { return found }
+  }
+
+  []
+}
+
 // Lists what may have been sent, if any of a batch's equal rows can be copies. Fuller ones are
 // first.
 fn Journey.readings(self, batch: [Delivery]) -> List<List<Delivery>> {
+  claim every reading in result {
+    every row in reading { batch.has(row) }
+  }
+
   var readings: List<List<Delivery>> = [[]]
   for row in Set.of(batch) {
     most = min(batch.count(other => other == row), @automation.most_at_once(row.email))
@@ -179,14 +230,33 @@ fn Journey.after_batch(
   edit trail: Trail,
   view: View,
 ) -> List<Position> {
+  proved require every row in batch { row.at == batch[0].at }
+  claim every place: Point {
+    is_among(place, result) == @sends_batch(view, stops, batch, place)
+  }
+
   if batch is [only] { return @after_sending(stops, only) }
 
   var positions = List<Position>()
   for index, delivery in batch {
+    invariant every position in positions { @sends_batch(view, stops, batch, position.point()) }
+    invariant every place: Point {
+      every row in batch[..index] {
+        if @sends_first(view, stops, batch, row.email, place) { is_among(place, positions) }
+      }
+    }
+
     after = @after_sending(stops, delivery)
     if after.is_empty() or batch[..index].has(delivery) { continue }
     at_once = @next_stops(after, edit trail, view).filter(stop => stop.at == delivery.at)
-    positions += @after_batch(at_once, batch[..index] + batch[index + 1..], edit trail, view)
+    rest = batch[..index] + batch[index + 1..]
+    prove rest == batch.without(index)
+    prove every point: Point {
+      is_among(point, at_once) == (point.at == delivery.at and @is_next_stop(view, after, point))
+    }
+
+    proof sends_one_then_rest(self, view, stops, batch, index, after, at_once)
+    positions += @after_batch(at_once, rest, edit trail, view)
   }
 
   positions
@@ -261,6 +331,10 @@ fn Journey.next_stops(
   edit trail: Trail,
   view: View,
 ) -> List<Position> {
+  claim every point: Point {
+    is_among(point, result) == @is_next_stop(view, positions, point)
+  }
+
   var open = Set<Question>()
   @walk(positions, edit trail, view, edit open)
 }
@@ -332,6 +406,8 @@ fn Journey.overdue_email(self, stop: Position) -> Name? {
 
 // Keeps the stops that send this email, and moves them past it.
 fn Journey.after_sending(self, stops: [Position], delivery: Delivery) -> List<Position> {
+  claim every point: Point { is_among(point, result) == @is_after(stops, delivery, point) }
+
   stops.filter_map(stop => {
     :send(email, next) = @automation.steps[stop.step] else return none
     if email != delivery.email { return none }

@@ -1,5 +1,6 @@
 // What the old service does, one route at a time, for the forecast's claims to be measured against.
-// None of this runs, and it calls none of the forecast's code.
+// None of this runs. It shares only `has_received` and `oldest_first` with the code, and those have
+// claims of their own.
 part of forecast
 
 spec fn Journey.has_email(self, view: View, email: Name) -> Bool {
@@ -59,5 +60,71 @@ spec fn Journey.sends_just(self, from: Point, due: [Delivery], done: Int) -> Boo
     } else {
       done == due.size
     }
+  }
+}
+
+spec fn Journey.own_events(self) -> [Event] {
+  @reader.events.filter(event => event.automation == @automation.name)
+}
+
+spec fn sent_rows(events: [Event]) -> [Delivery] {
+  events.filter_map(event => {
+    if event.action is :sent(email) { Delivery { email, at: event.at } } else { none }
+  })
+}
+
+// Lists what this automation sent, oldest first, with the emails that have the same time together.
+spec fn Journey.history(self) -> [[Delivery]] {
+  oldest_first(sent_rows(@own_events())).chunks_by(row => row.at)
+}
+
+// Equal rows may be copies, so the claims that need a history to be exact leave those out.
+spec fn has_no_equal_rows(history: [[Delivery]]) -> Bool {
+  every batch in history { batch.all_distinct(row => row) }
+}
+
+spec fn Journey.entry(self) -> Point {
+  row = @own_events().first_where(event => event.action is :entered)
+  Point { step: @automation.start, at: row?.at else long_ago }
+}
+
+// Says whether a route from this stop sends a whole batch, in any order but with no wait, and is
+// then at `place`. Its next wait counts from when the batch really went out.
+spec fn Journey.can_send(self, view: View, stop: Point, batch: [Delivery], place: Point) -> Bool {
+  decreases batch.size
+
+  some(:send(email, next)) = @automation.steps.get(stop.step) else return false
+  index = batch.find_where(row => row.email == email) else return false
+  after = Point { step: next, at: batch[index].at }
+  if batch.size == 1 { return place == after }
+  any later in @stops_from(view, after) {
+    later.at == after.at and @can_send(view, later, batch.without(index), place)
+  }
+}
+
+// Says whether a route from the entry sends just this history, and is then at `place`.
+spec fn Journey.can_reach(self, view: View, history: [[Delivery]], place: Point) -> Bool {
+  batch = history.last() else return place == @entry()
+  any earlier: Point {
+    @can_reach(view, history[..history.size - 1], earlier)
+      and any stop in @stops_from(view, earlier) { @can_send(view, stop, batch, place) }
+  }
+}
+
+// Says whether the reader may be at this place. Their interests and clicks are believed, unless no
+// route then fits the history.
+spec fn Journey.may_be_at(self, place: Point) -> Bool {
+  history = @history()
+  is_contradicted = has_no_equal_rows(history)
+    and every other: Point { not @can_reach(:answered, history, other) }
+  @can_reach(if is_contradicted { :unanswered } else { :answered }, history, place)
+}
+
+// Says that the reader has a place, and that every route from any such place sends just `due`.
+spec fn Journey.is_all_that_is_left(self, due: [Delivery]) -> Bool {
+  if @own_events().is_empty() { return due.is_empty() }
+  has_place = any place: Point { @may_be_at(place) }
+  (has_place or not has_no_equal_rows(@history())) and every place: Point {
+    if @may_be_at(place) { @sends_just(place, due, 0) }
   }
 }

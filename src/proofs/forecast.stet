@@ -50,3 +50,194 @@ proof fn finds_every_stop(
   require journey.is_explored(view, seen, [], stops) and seen.has(from)
   claim every stop in journey.stops_from(view, from) { is_among(stop, stops) }
 }
+
+// Says that the positions include every place that the history can lead to.
+spec fn Journey.are_all_places(
+  self,
+  view: View,
+  history: [[Delivery]],
+  positions: [Position],
+) -> Bool {
+  every place: Point {
+    if @can_reach(view, history, place) { is_among(place, positions) }
+  }
+}
+
+// Says that the history can lead to each of the positions.
+spec fn Journey.are_only_places(
+  self,
+  view: View,
+  history: [[Delivery]],
+  positions: [Position],
+) -> Bool {
+  every position in positions { @can_reach(view, history, position.point()) }
+}
+
+spec fn Journey.is_located(self, positions: [Position]) -> Bool {
+  has_place = any place: Point { @may_be_at(place) }
+  (has_place or not has_no_equal_rows(@history())) and every place: Point {
+    if @may_be_at(place) { is_among(place, positions) }
+  }
+}
+
+// Says whether one of these stops sends that email, and is then at this point.
+spec fn Journey.is_after(self, stops: [Position], delivery: Delivery, point: Point) -> Bool {
+  point.at == delivery.at and any stop in stops {
+    @automation.steps.get(stop.step) == :send(delivery.email, point.step)
+  }
+}
+
+spec fn Journey.sends_batch(
+  self,
+  view: View,
+  stops: [Position],
+  batch: [Delivery],
+  place: Point,
+) -> Bool {
+  any stop in stops { @can_send(view, stop.point(), batch, place) }
+}
+
+// The same, of the routes that send this email first.
+spec fn Journey.sends_first(
+  self,
+  view: View,
+  stops: [Position],
+  batch: [Delivery],
+  email: Name,
+  place: Point,
+) -> Bool {
+  any stop in stops {
+    @automation.steps.get(stop.step) is some(:send(first, _))
+      and first == email
+      and @can_send(view, stop.point(), batch, place)
+  }
+}
+
+proof fn sends_one_then_rest(
+  journey: Journey,
+  view: View,
+  stops: [Position],
+  batch: [Delivery],
+  index: Int,
+  after: [Position],
+  at_once: [Position],
+) {
+  require 0 <= index < batch.size and batch.size > 1
+  require batch.find_where(row => row.email == batch[index].email) == index
+  require every point: Point {
+    is_among(point, after) == journey.is_after(stops, batch[index], point)
+  }
+
+  require every point: Point {
+    is_among(point, at_once)
+      == (point.at == batch[index].at and journey.is_next_stop(view, after, point))
+  }
+
+  claim every place: Point {
+    journey.sends_first(view, stops, batch, batch[index].email, place)
+      == journey.sends_batch(view, at_once, batch.without(index), place)
+  }
+
+  prove every position in after { is_among(position.point(), after) }
+  prove every position in at_once { is_among(position.point(), at_once) }
+  prove every stop in stops {
+    if journey.automation.steps.get(stop.step) is some(:send(email, next))
+        and email == batch[index].email {
+      is_among(Point { step: next, at: batch[index].at }, after)
+        and every later in journey.stops_from(view, Point { step: next, at: batch[index].at }) {
+          later.at != batch[index].at or is_among(later, at_once)
+        }
+    }
+  }
+}
+
+proof fn reaches_next_batch(
+  journey: Journey,
+  view: View,
+  history: [[Delivery]],
+  done: Int,
+  positions: [Position],
+  stops: [Position],
+) {
+  require 0 <= done < history.size and journey.are_all_places(view, history[..done], positions)
+  require every point: Point {
+    is_among(point, stops) == journey.is_next_stop(view, positions, point)
+  }
+
+  claim every place: Point {
+    if journey.can_reach(view, history[..done + 1], place) {
+      journey.sends_batch(view, stops, history[done], place)
+    }
+  }
+
+  claim if journey.are_only_places(view, history[..done], positions) {
+    every place: Point {
+      if journey.sends_batch(view, stops, history[done], place) {
+        journey.can_reach(view, history[..done + 1], place)
+      }
+    }
+  }
+
+  prove history[..done + 1][..done] == history[..done]
+  prove every stop in stops { is_among(stop.point(), stops) }
+  prove every earlier: Point {
+    if journey.can_reach(view, history[..done], earlier) {
+      every stop in journey.stops_from(view, earlier) { is_among(stop, stops) }
+    }
+  }
+}
+
+proof fn unanswered_stops_more(journey: Journey, from: Point) {
+  claim every stop in journey.stops_from(:answered, from) {
+    journey.stops_from(:unanswered, from).has(stop)
+  }
+}
+
+proof fn unanswered_sends_more(journey: Journey, stop: Point, batch: [Delivery], place: Point) {
+  claim if journey.can_send(:answered, stop, batch, place) {
+    journey.can_send(:unanswered, stop, batch, place)
+  }
+
+  decreases batch.size
+
+  some(:send(email, next)) = journey.automation.steps.get(stop.step) else return
+  index = batch.find_where(row => row.email == email) else return
+  unanswered_stops_more(journey, Point { step: next, at: batch[index].at })
+  prove every later: Point {
+    if journey.can_send(:answered, later, batch.without(index), place) {
+      journey.can_send(:unanswered, later, batch.without(index), place)
+    }
+  } by {
+    unanswered_sends_more(journey, later, batch.without(index), place)
+  }
+}
+
+proof fn unanswered_reaches_more(journey: Journey, history: [[Delivery]]) {
+  claim every place: Point {
+    if journey.can_reach(:answered, history, place) {
+      journey.can_reach(:unanswered, history, place)
+    }
+  }
+
+  decreases history.size
+
+  batch = history.last() else return
+  unanswered_reaches_more(journey, history[..history.size - 1])
+  prove every from: Point {
+    every stop in journey.stops_from(:answered, from) {
+      journey.stops_from(:unanswered, from).has(stop)
+    }
+  } by {
+    unanswered_stops_more(journey, from)
+  }
+
+  prove every stop: Point {
+    every place: Point {
+      if journey.can_send(:answered, stop, batch, place) {
+        journey.can_send(:unanswered, stop, batch, place)
+      }
+    }
+  } by {
+    unanswered_sends_more(journey, stop, batch, place)
+  }
+}
