@@ -34,6 +34,12 @@ pub fn forecast(automation: Automation, reader: Reader, cutover: Moment) -> Fore
     Journey { automation, reader, cutover }.is_all_that_is_left(due)
   }
 
+  // Nobody carries on whose next email is over 14 days late. Nor do they if it's late at all, and
+  // another branch would explain why it never came.
+  claim if result is :certain(due) and not due.is_empty() {
+    Journey { automation, reader, cutover }.may_resume()
+  }
+
   journey = Journey { automation, reader, cutover }
   deliveries = journey.remaining() catch doubt { return :doubtful(doubt) }
   :certain(deliveries)
@@ -57,6 +63,7 @@ type View =
 
 fn Journey.remaining(self) -> List<Delivery> {
   claim if succeeds { @is_all_that_is_left(result) }
+  claim if succeeds and not result.is_empty() { @may_resume() }
   claim if succeeds {
     every due in result { due.at >= @cutover }
   }
@@ -76,23 +83,47 @@ fn Journey.remaining(self) -> List<Delivery> {
   last = deliveries.last() else return []
   if last.at > Moment.from_ms(time.max_millis) { fail Doubt.beyond_calendar }
 
+  stops = @next_stops(current, edit trail, :answered)
+  prove every place: Point {
+    if @may_be_at(place) {
+      every stop in @stops_from(:answered, place) { is_among(stop, stops) }
+    }
+  }
+
   // The old service may just have been late with an email. But if another branch had nothing due,
   // the reader may be on that one, where their next email would come later or never.
-  stops = @next_stops(current, edit trail, :answered)
-  missed = stops.filter_map(stop => @overdue_email(stop))
-  if missed.first() is some(email) {
-    possible = @locate(start, sent, edit trail, :unanswered, is_timed: false)
-    anywhere = @next_stops(possible, edit trail, :unanswered)
-    if anywhere.any(stop => @overdue_email(stop) is none) { fail Doubt.overdue(email) }
+  if @most_overdue(stops, 0s) is some(email) and not @is_always_late(start, sent, edit trail) {
+    fail Doubt.overdue(email)
   }
 
   // If that email is much later still, the course may have been extended after they finished it.
-  too_late = stops.filter(stop => @cutover - stop.at > 24h * max_days_late)
-  for stop in too_late.sorted_by(stop => stop.at) {
-    if @overdue_email(stop) is some(email) { fail Doubt.long_overdue(email) }
-  }
+  if @most_overdue(stops, 24h * max_days_late) is some(email) { fail Doubt.long_overdue(email) }
 
   deliveries
+}
+
+// Of the emails that were due more than `length` before the cutover, returns the first.
+fn Journey.most_overdue(self, stops: [Position], length: Duration) -> Name? {
+  claim (result is none) == every stop in stops { not @is_late(stop.point(), length) }
+
+  late = stops.filter(stop => @cutover - stop.at > length and @delivery_at(stop) is not none)
+  @delivery_at(try late.min_by(stop => stop.at))?.email
+}
+
+// Says whether an email is overdue on every route that fits the history, whatever the answers.
+fn Journey.is_always_late(self, start: Position, sent: [Delivery], edit trail: Trail) -> Bool {
+  proved require start.point() == @entry() and sent.chunks_by(row => row.at) == @history()
+  claim if succeeds and result { @is_late_on_every_route() }
+
+  possible = @locate(start, sent, edit trail, :unanswered, is_timed: false)
+  stops = @next_stops(possible, edit trail, :unanswered)
+  prove every place: Point {
+    if @can_reach(:unanswered, @history(), place) {
+      every stop in @stops_from(:unanswered, place) { is_among(stop, stops) }
+    }
+  }
+
+  stops.all(stop => stop.at < @cutover and @delivery_at(stop) is not none)
 }
 
 // Returns what was sent, oldest first.
@@ -398,10 +429,6 @@ fn Journey.walk(
 fn Journey.delivery_at(self, stop: Position) -> Delivery? {
   :send(email, _) = @automation.steps[stop.step] else return none
   Delivery { email, at: max(stop.at, @cutover) }
-}
-
-fn Journey.overdue_email(self, stop: Position) -> Name? {
-  if stop.at < @cutover { @delivery_at(stop)?.email } else { none }
 }
 
 // Keeps the stops that send this email, and moves them past it.

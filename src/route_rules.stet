@@ -128,3 +128,25 @@ spec fn Journey.is_all_that_is_left(self, due: [Delivery]) -> Bool {
     if @may_be_at(place) { @sends_just(place, due, 0) }
   }
 }
+
+// Says whether the email at this stop was due more than `length` before the cutover.
+spec fn Journey.is_late(self, stop: Point, length: Duration) -> Bool {
+  @automation.steps.get(stop.step) is some(:send(_, _)) and @cutover - stop.at > length
+}
+
+// Says that the reader's next email isn't over 14 days late, on any route that they may be on. If
+// it's late at all, there's no route that would explain why nothing came.
+spec fn Journey.may_resume(self) -> Bool {
+  every place: Point {
+    not @may_be_at(place) or every stop in @stops_from(:answered, place) {
+      not @is_late(stop, 24h * 14) and (not @is_late(stop, 0s) or @is_late_on_every_route())
+    }
+  }
+}
+
+spec fn Journey.is_late_on_every_route(self) -> Bool {
+  every place: Point {
+    not @can_reach(:unanswered, @history(), place)
+      or every stop in @stops_from(:unanswered, place) { @is_late(stop, 0s) }
+  }
+}
