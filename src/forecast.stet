@@ -40,6 +40,9 @@ pub fn forecast(automation: Automation, reader: Reader, cutover: Moment) -> Fore
     Journey { automation, reader, cutover }.may_resume()
   }
 
+  // Nobody is held without cause: the reason that's given is true of their rows.
+  claim if result is :doubtful(doubt) { Journey { automation, reader, cutover }.has_cause(doubt) }
+
   journey = Journey { automation, reader, cutover }
   deliveries = journey.remaining() catch doubt { return :doubtful(doubt) }
   :certain(deliveries)
@@ -64,6 +67,7 @@ type View =
 fn Journey.remaining(self) -> List<Delivery> {
   claim if succeeds { @is_all_that_is_left(result) }
   claim if succeeds and not result.is_empty() { @may_resume() }
+  claim if fails doubt { @has_cause(doubt) }
   claim if succeeds {
     every due in result { due.at >= @cutover }
   }
@@ -104,7 +108,13 @@ fn Journey.remaining(self) -> List<Delivery> {
 
 // Of the emails that were due more than `length` before the cutover, returns the first.
 fn Journey.most_overdue(self, stops: [Position], length: Duration) -> Name? {
-  claim (result is none) == every stop in stops { not @is_late(stop.point(), length) }
+  claim if result is some(email) {
+    any stop in stops {
+      @is_late(stop.point(), length) and @sends(stop.point(), email)
+    }
+  } else {
+    every stop in stops { not @is_late(stop.point(), length) }
+  }
 
   late = stops.filter(stop => @cutover - stop.at > length and @delivery_at(stop) is not none)
   @delivery_at(try late.min_by(stop => stop.at))?.email
@@ -114,6 +124,11 @@ fn Journey.most_overdue(self, stops: [Position], length: Duration) -> Name? {
 fn Journey.is_always_late(self, start: Position, sent: [Delivery], edit trail: Trail) -> Bool {
   proved require start.point() == @entry() and sent.chunks_by(row => row.at) == @history()
   claim if succeeds and result { @is_late_on_every_route() }
+  claim if succeeds and not result and has_no_equal_rows(@history()) {
+    not @is_late_on_every_route()
+  }
+
+  claim if fails doubt { @has_cause(doubt) }
 
   possible = @locate(start, sent, edit trail, :unanswered, is_timed: false)
   stops = @next_stops(possible, edit trail, :unanswered)
@@ -129,6 +144,9 @@ fn Journey.is_always_late(self, start: Position, sent: [Delivery], edit trail: T
 // Returns what was sent, oldest first.
 fn sent_emails(events: [Event]) -> List<Delivery> {
   claim if succeeds { result == oldest_first(sent_rows(events)) }
+  claim if fails doubt {
+    doubt is :unsent_click(email) and has_unsent_click(events, email)
+  }
 
   sent = events.filter_map(event => {
     if event.action is :sent(email) { Delivery { email, at: event.at } } else { none }
@@ -156,6 +174,11 @@ fn oldest_first(take rows: List<Delivery>) -> List<Delivery> {
 fn Journey.best_fit(self, start: Position, sent: [Delivery], edit trail: Trail) -> List<Position> {
   proved require start.point() == @entry() and sent.chunks_by(row => row.at) == @history()
   claim if succeeds { result.size > 0 and @is_located(result) }
+  claim if succeeds and has_no_equal_rows(@history()) {
+    @are_only_places(:unanswered, @history(), result)
+  }
+
+  claim if fails doubt { @has_cause(doubt) }
 
   proof unanswered_reaches_more(self, @history())
   for (view, is_timed) in [(View.answered, true), (View.unanswered, true), (View.answered, false)] {
@@ -180,6 +203,9 @@ fn Journey.locate(
   spec history = sent.chunks_by(row => row.at)
   claim if succeeds { result.size > 0 and @are_all_places(view, history, result) }
   claim if succeeds and has_no_equal_rows(history) { @are_only_places(view, history, result) }
+  claim if fails doubt and not is_timed {
+    doubt is :off_route(email) and @leaves_every_route(view, history, email)
+  }
 
   trail.reopen(start.leg)
   var positions: List<Position> = [start]
@@ -296,6 +322,10 @@ fn Journey.after_batch(
 // Follows every route that the reader might take, for as long as they all send the same.
 fn Journey.look_ahead(self, current: [Position], edit trail: Trail) -> List<Delivery> {
   claim if succeeds { @all_send_just(current, result, 0) }
+  claim if fails doubt {
+    doubt is :undetermined(_) and every due: List<Delivery> { not @all_send_just(current, due, 0) }
+  }
+
   claim if succeeds {
     every due in result { due.at >= @cutover }
   }
@@ -305,6 +335,12 @@ fn Journey.look_ahead(self, current: [Position], edit trail: Trail) -> List<Deli
     invariant every due: List<Delivery> {
       if deliveries.is_prefix_of(due) and @all_send_just(positions, due, deliveries.size) {
         @all_send_just(current, due, 0)
+      }
+    }
+
+    invariant every due: List<Delivery> {
+      if @all_send_just(current, due, 0) {
+        deliveries.is_prefix_of(due) and @all_send_just(positions, due, deliveries.size)
       }
     }
 

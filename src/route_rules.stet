@@ -146,7 +146,58 @@ spec fn Journey.may_resume(self) -> Bool {
 
 spec fn Journey.is_late_on_every_route(self) -> Bool {
   every place: Point {
-    not @can_reach(:unanswered, @history(), place)
-      or every stop in @stops_from(:unanswered, place) { @is_late(stop, 0s) }
+    not @fits(place) or every stop in @stops_from(:unanswered, place) { @is_late(stop, 0s) }
+  }
+}
+
+// Says whether a reason for holding the reader is true. Here they may be at any place that fits
+// their history, since their interests may have changed. If it may have copied rows, less is said.
+spec fn Journey.has_cause(self, doubt: Doubt) -> Bool {
+  events = @own_events()
+  may_have_copies = not has_no_equal_rows(@history())
+  match doubt {
+    :restarted => any entry in events {
+      entry.action is :entered and any event in events { event.at < entry.at }
+    }
+    :unsent_click(email) => has_unsent_click(events, email)
+    :off_route(email) => @leaves_every_route(:unanswered, @history(), email)
+    :undetermined(_) => may_have_copies or every due: List<Delivery> {
+      any place: Point { @fits(place) and not @sends_just(place, due, 0) }
+    }
+    :overdue(email) => may_have_copies or (@may_await(email, 0s) and not @is_late_on_every_route())
+    :long_overdue(email) => may_have_copies or @may_await(email, 24h * 14)
+    :beyond_calendar => may_have_copies or any due: List<Delivery> {
+      due.last() is some(last)
+        and last.at > Moment.from_ms(time.max_millis)
+        and any place: Point { @fits(place) and @sends_just(place, due, 0) }
+    }
+  }
+}
+
+spec fn Journey.fits(self, place: Point) -> Bool { @can_reach(:unanswered, @history(), place) }
+
+spec fn Journey.sends(self, stop: Point, email: Name) -> Bool {
+  @automation.steps.get(stop.step) is some(:send(sent, _)) and sent == email
+}
+
+// Says whether this may be the reader's next email, and late by more than `length`.
+spec fn Journey.may_await(self, email: Name, length: Duration) -> Bool {
+  any place: Point {
+    @fits(place) and any stop in @stops_from(:answered, place) {
+      @sends(stop, email) and @is_late(stop, length)
+    }
+  }
+}
+
+spec fn has_unsent_click(events: [Event], email: Name) -> Bool {
+  (any event in events { event.action == :clicked(email) })
+    and every event in events { event.action != :sent(email) }
+}
+
+// Says that no route sends the history up to and including a batch that starts with this email.
+spec fn Journey.leaves_every_route(self, view: View, history: [[Delivery]], email: Name) -> Bool {
+  any index, batch in history {
+    batch.first()?.email == email
+      and every place: Point { not @can_reach(view, history[..index + 1], place) }
   }
 }
