@@ -43,6 +43,9 @@ pub fn forecast(automation: Automation, reader: Reader, cutover: Moment) -> Fore
   // Nobody is held without cause: the reason that's given is true of their rows.
   claim if result is :doubtful(doubt) { Journey { automation, reader, cutover }.has_cause(doubt) }
 
+  // A reason for an unknown branch is never blank, and only names what this automation asks.
+  claim if result is :doubtful(:undetermined(questions)) { names_branches(automation, questions) }
+
   journey = Journey { automation, reader, cutover }
   deliveries = journey.remaining() catch doubt { return :doubtful(doubt) }
   :certain(deliveries)
@@ -68,6 +71,7 @@ fn Journey.remaining(self) -> List<Delivery> {
   claim if succeeds { @is_all_that_is_left(result) }
   claim if succeeds and not result.is_empty() { @may_resume() }
   claim if fails doubt { @has_cause(doubt) }
+  claim if fails Doubt.undetermined(questions) { names_branches(@automation, questions) }
   claim if succeeds {
     every due in result { due.at >= @cutover }
   }
@@ -83,7 +87,7 @@ fn Journey.remaining(self) -> List<Delivery> {
 
   var trail = Trail.new()
   current = @best_fit(start, sent, edit trail)
-  deliveries = @look_ahead(current, edit trail)
+  deliveries = @look_ahead(current, copy trail)
   last = deliveries.last() else return []
   if last.at > Moment.from_ms(time.max_millis) { fail Doubt.beyond_calendar }
 
@@ -122,13 +126,15 @@ fn Journey.most_overdue(self, stops: [Position], length: Duration) -> Name? {
 
 // Says whether an email is overdue on every route that fits the history, whatever the answers.
 fn Journey.is_always_late(self, start: Position, sent: [Delivery], edit trail: Trail) -> Bool {
-  proved require start.point() == @entry() and sent.chunks_by(row => row.at) == @history()
+  proved require start.point() == @entry()
+    and start.leg == trails.first_leg
+    and sent.chunks_by(row => row.at) == @history()
   claim if succeeds and result { @is_late_on_every_route() }
   claim if succeeds and not result and has_no_equal_rows(@history()) {
     not @is_late_on_every_route()
   }
 
-  claim if fails doubt { @has_cause(doubt) }
+  claim if fails doubt { doubt is :off_route(_) and @has_cause(doubt) }
 
   possible = @locate(start, sent, edit trail, :unanswered, is_timed: false)
   stops = @next_stops(possible, edit trail, :unanswered)
@@ -138,6 +144,7 @@ fn Journey.is_always_late(self, start: Position, sent: [Delivery], edit trail: T
     }
   }
 
+  prove every stop in stops { is_among(stop.point(), stops) }
   stops.all(stop => stop.at < @cutover and @delivery_at(stop) is not none)
 }
 
@@ -172,13 +179,16 @@ fn oldest_first(take rows: List<Delivery>) -> List<Delivery> {
 // Interests change, so where they contradict the history, the history is believed. An email that
 // came too soon contradicts them too, unless no other side would explain it.
 fn Journey.best_fit(self, start: Position, sent: [Delivery], edit trail: Trail) -> List<Position> {
-  proved require start.point() == @entry() and sent.chunks_by(row => row.at) == @history()
+  proved require start.point() == @entry()
+    and start.leg == trails.first_leg
+    and sent.chunks_by(row => row.at) == @history()
   claim if succeeds { result.size > 0 and @is_located(result) }
   claim if succeeds and has_no_equal_rows(@history()) {
     @are_only_places(:unanswered, @history(), result)
   }
 
-  claim if fails doubt { @has_cause(doubt) }
+  claim if succeeds { @is_tracked(result, trail) }
+  claim if fails doubt { doubt is :off_route(_) and @has_cause(doubt) }
 
   proof unanswered_reaches_more(self, @history())
   for (view, is_timed) in [(View.answered, true), (View.unanswered, true), (View.answered, false)] {
@@ -199,17 +209,19 @@ fn Journey.locate(
   view: View,
   is_timed: Bool,
 ) -> List<Position> {
-  proved require start.point() == @entry()
+  proved require start.point() == @entry() and start.leg == trails.first_leg
   spec history = sent.chunks_by(row => row.at)
   claim if succeeds { result.size > 0 and @are_all_places(view, history, result) }
   claim if succeeds and has_no_equal_rows(history) { @are_only_places(view, history, result) }
+  claim if succeeds { @is_tracked(result, trail) }
   claim if fails doubt and not is_timed {
     doubt is :off_route(email) and @leaves_every_route(view, history, email)
   }
 
-  trail.reopen(start.leg)
+  trail = Trail.new()
   var positions: List<Position> = [start]
   for done, batch in sent.chunks_by(delivery => delivery.at) {
+    invariant @is_tracked(positions, trail)
     invariant positions.size > 0 and @are_all_places(view, history[..done], positions)
     invariant if has_no_equal_rows(history) { @are_only_places(view, history[..done], positions) }
 
@@ -241,6 +253,8 @@ fn Journey.after_rows(
   view: View,
 ) -> List<Position> {
   proved require every row in batch { row.at == batch[0].at }
+  proved require @is_tracked(stops, trail)
+  claim @is_tracked(result, trail) and spares_other_legs(stops, old trail, result, trail)
   claim every place: Point {
     if @sends_batch(view, stops, batch, place) { is_among(place, result) }
   }
@@ -249,11 +263,14 @@ fn Journey.after_rows(
     every position in result { @sends_batch(view, stops, batch, position.point()) }
   }
 
+  if batch.size == 1 { return @after_batch(stops, batch, edit trail, view) }
+
+  before = copy trail
   positions = @after_batch(stops, batch, edit trail, view)
   if not positions.is_empty() or Set.of(batch).size == batch.size { return positions }
 
   for reading in @readings(batch) {
-    for stop in stops { trail.reopen(stop.leg) }
+    trail = copy before
     found = @after_batch(stops, reading, edit trail, view)
     if not found.is_empty() { return found }
   }
@@ -288,6 +305,8 @@ fn Journey.after_batch(
   view: View,
 ) -> List<Position> {
   proved require every row in batch { row.at == batch[0].at }
+  proved require @is_tracked(stops, trail)
+  claim @is_tracked(result, trail) and spares_other_legs(stops, old trail, result, trail)
   claim every place: Point {
     is_among(place, result) == @sends_batch(view, stops, batch, place)
   }
@@ -296,6 +315,13 @@ fn Journey.after_batch(
 
   var positions = List<Position>()
   for index, delivery in batch {
+    invariant @is_tracked(positions, trail)
+      and spares_other_legs(stops, old trail, positions, trail)
+    invariant every stop in stops {
+      (any row in batch[..index] { @sends(stop.point(), row.email) })
+        or (trail.is_open(stop.leg) and not is_on(stop.leg, positions))
+    }
+
     invariant every position in positions { @sends_batch(view, stops, batch, position.point()) }
     invariant every place: Point {
       every row in batch[..index] {
@@ -313,15 +339,19 @@ fn Journey.after_batch(
     }
 
     proof sends_one_then_rest(self, view, stops, batch, index, after, at_once)
-    positions += @after_batch(at_once, rest, edit trail, view)
+    found = @after_batch(at_once, rest, edit trail, view)
+    prove every position in positions { not is_on(position.leg, found) }
+    positions += found
   }
 
   positions
 }
 
 // Follows every route that the reader might take, for as long as they all send the same.
-fn Journey.look_ahead(self, current: [Position], edit trail: Trail) -> List<Delivery> {
+fn Journey.look_ahead(self, current: [Position], take trail: Trail) -> List<Delivery> {
+  proved require @is_tracked(current, trail)
   claim if succeeds { @all_send_just(current, result, 0) }
+  claim if fails Doubt.undetermined(questions) { names_branches(@automation, questions) }
   claim if fails doubt {
     doubt is :undetermined(_) and every due: List<Delivery> { not @all_send_just(current, due, 0) }
   }
@@ -332,34 +362,45 @@ fn Journey.look_ahead(self, current: [Position], edit trail: Trail) -> List<Deli
 
   var positions = copy current, deliveries = List<Delivery>(), open = Set<Question>()
   loop {
+    invariant @is_tracked(positions, trail)
+      and every question in open { asks(@automation, question) }
     invariant every due: List<Delivery> {
-      if deliveries.is_prefix_of(due) and @all_send_just(positions, due, deliveries.size) {
-        @all_send_just(current, due, 0)
-      }
-    }
-
-    invariant every due: List<Delivery> {
-      if @all_send_just(current, due, 0) {
-        deliveries.is_prefix_of(due) and @all_send_just(positions, due, deliveries.size)
-      }
+      @all_send_just(current, due, 0) == @all_send_rest(positions, due, deliveries)
     }
 
     stops = @walk(positions, edit trail, :ahead(deliveries), edit open)
+    proof stops_send_next(self, positions, deliveries, stops)
     next = @delivery_at(stops[0])
     if stops.any(stop => @delivery_at(stop) != next) {
-      // The unknown branches ahead explain the doubt, unless the routes parted behind the reader.
-      deciding = trail.deciding_questions(Map.of(stops, stop => (stop.leg, @delivery_at(stop))))
-      is_ahead = deciding.all(question => open.has(question))
-      fail Doubt.undetermined(if is_ahead { open.keys() } else { deciding })
+      fail Doubt.undetermined(@questions_to_blame(stops, trail, open))
     }
 
+    prove if next is none { @all_send_rest(positions, deliveries, deliveries) }
     delivery = next else return deliveries
+    spec before = positions
     positions = @after_sending(stops, delivery)
+    proof sends_next_then_rest(self, before, deliveries, stops, delivery, positions)
     deliveries.push(delivery)
 
     // The routes have met, so those branches didn't matter.
     if positions.size == 1 { open = Set() }
   }
+}
+
+// The unknown branches ahead explain a doubt, unless the routes parted behind the reader.
+fn Journey.questions_to_blame(
+  self,
+  stops: [Position],
+  trail: Trail,
+  open: Set<Question>,
+) -> List<Question> {
+  proved require @is_tracked(stops, trail)
+  proved require any stop in stops { @delivery_at(stop) != @delivery_at(stops[0]) }
+  proved require every question in open { asks(@automation, question) }
+  claim names_branches(@automation, result)
+
+  deciding = trail.deciding_questions(Map.of(stops, stop => (stop.leg, @delivery_at(stop))))
+  if deciding.all(question => open.has(question)) { open.keys() } else { deciding }
 }
 
 // Returns how the reader answers a branch that they reach at this time, or none if it isn't known.
@@ -398,6 +439,8 @@ fn Journey.next_stops(
   edit trail: Trail,
   view: View,
 ) -> List<Position> {
+  proved require @is_tracked(positions, trail)
+  claim @is_tracked(result, trail) and spares_other_legs(positions, old trail, result, trail)
   claim every point: Point {
     is_among(point, result) == @is_next_stop(view, positions, point)
   }
@@ -415,13 +458,21 @@ fn Journey.walk(
   view: View,
   edit open: Set<Question>,
 ) -> List<Position> {
+  proved require @is_tracked(positions, trail)
+  claim @is_tracked(result, trail) and spares_other_legs(positions, old trail, result, trail)
   claim every point: Point {
     is_among(point, result) == @is_next_stop(view, positions, point)
   }
 
+  claim every question in open { (old open).has(question) or asks(@automation, question) }
+
   var pending = copy positions, stops = List<Position>()
   var seen = Map<Point, LegId>()
   while pending.pop() is some(position) {
+    invariant @is_tracked(pending, trail)
+      and spares_other_legs(positions, old trail, pending, trail)
+    invariant @is_tracked(stops, trail) and spares_other_legs(positions, old trail, stops, trail)
+    invariant every stop in stops { not is_on(stop.leg, pending) }
     invariant every start in positions { is_met(start.point(), seen, pending) }
     invariant @is_explored(view, seen, pending, stops)
     invariant every stop in stops { @is_next_stop(view, positions, stop.point()) }
@@ -470,6 +521,12 @@ fn Journey.delivery_at(self, stop: Position) -> Delivery? {
 // Keeps the stops that send this email, and moves them past it.
 fn Journey.after_sending(self, stops: [Position], delivery: Delivery) -> List<Position> {
   claim every point: Point { is_among(point, result) == @is_after(stops, delivery, point) }
+  claim if stops.all_distinct(stop => stop.leg) { result.all_distinct(position => position.leg) }
+  claim every position in result {
+    any stop in stops {
+      stop.leg == position.leg and @sends(stop.point(), delivery.email)
+    }
+  }
 
   stops.filter_map(stop => {
     :send(email, next) = @automation.steps[stop.step] else return none

@@ -18,6 +18,17 @@ pub fn place(reader: Reader, courses: [Automation], cutover: Moment) -> Placemen
     == (reader.status is :active
       and every course in courses { forecast.forecast(course, reader, cutover) is :certain(_) })
 
+  // A subscriber who is held has the reason of each doubtful forecast, and no other.
+  claim if result is :held(holds) and reader.status is :active {
+    holds == courses.filter_map(course => {
+      if forecast.forecast(course, reader, cutover) is :doubtful(doubt) {
+        Hold.doubt(course.name, doubt)
+      } else {
+        none
+      }
+    })
+  }
+
   claim if result is :booked(bookings) { has_no_repeats(bookings, reader) }
 
   // Each email is booked for exactly the time that was forecast, and not before the cutover.

@@ -201,3 +201,11 @@ spec fn Journey.leaves_every_route(self, view: View, history: [[Delivery]], emai
       and every place: Point { not @can_reach(view, history[..index + 1], place) }
   }
 }
+
+spec fn asks(automation: Automation, question: Question) -> Bool {
+  any step in automation.steps { step is :branch(branch) and branch.question == question }
+}
+
+spec fn names_branches(automation: Automation, questions: [Question]) -> Bool {
+  not questions.is_empty() and every question in questions { asks(automation, question) }
+}

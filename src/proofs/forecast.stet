@@ -13,6 +13,65 @@ spec fn Journey.all_send_just(self, positions: [Position], due: [Delivery], done
   every position in positions { @sends_just(position.point(), due, done) }
 }
 
+// Says that `due` starts with `so_far`, and that the positions send just the rest of it.
+spec fn Journey.all_send_rest(
+  self,
+  positions: [Position],
+  due: [Delivery],
+  so_far: [Delivery],
+) -> Bool {
+  so_far.is_prefix_of(due) and @all_send_just(positions, due, so_far.size)
+}
+
+proof fn stops_send_next(
+  journey: Journey,
+  positions: [Position],
+  so_far: [Delivery],
+  stops: [Position],
+) {
+  require every point: Point {
+    is_among(point, stops) == journey.is_next_stop(:ahead(so_far), positions, point)
+  }
+
+  claim every due: List<Delivery> {
+    if journey.all_send_rest(positions, due, so_far) {
+      every stop in stops {
+        stop.step >= journey.automation.steps.size
+          or journey.delivery_at(stop) == due.get(so_far.size)
+      }
+    }
+  }
+
+  prove every stop in stops { is_among(stop.point(), stops) }
+}
+
+proof fn sends_next_then_rest(
+  journey: Journey,
+  positions: [Position],
+  so_far: [Delivery],
+  stops: [Position],
+  delivery: Delivery,
+  after: [Position],
+) {
+  require every point: Point {
+    is_among(point, stops) == journey.is_next_stop(:ahead(so_far), positions, point)
+  }
+
+  require stops.size > 0 and every stop in stops { journey.delivery_at(stop) == delivery }
+  require every point: Point {
+    is_among(point, after) == journey.is_after(stops, delivery, point)
+  }
+
+  claim every due: List<Delivery> {
+    journey.all_send_rest(positions, due, so_far)
+      == journey.all_send_rest(after, due, so_far + [delivery])
+  }
+
+  stops_send_next(journey, positions, so_far, stops)
+  prove every stop in stops { is_among(stop.point(), stops) }
+  prove every position in after { is_among(position.point(), after) }
+}
+
 spec fn is_met(point: Point, seen: Map<Point, LegId>, pending: [Position]) -> Bool {
   seen.has(point) or is_among(point, pending)
 }
@@ -239,5 +298,23 @@ proof fn unanswered_reaches_more(journey: Journey, history: [[Delivery]]) {
     }
   } by {
     unanswered_sends_more(journey, stop, batch, place)
+  }
+}
+
+spec fn is_on(leg: LegId, positions: [Position]) -> Bool {
+  any position in positions { position.leg == leg }
+}
+
+// Says that each position has an open leg to itself, on a trail through this automation.
+spec fn Journey.is_tracked(self, positions: [Position], trail: Trail) -> Bool {
+  positions.all_distinct(position => position.leg)
+    and (every position in positions { trail.is_open(position.leg) })
+    and every question: Question { not trail.asks(question) or asks(@automation, question) }
+}
+
+// Says that moving some positions on has left every other open leg alone.
+spec fn spares_other_legs(from: [Position], before: Trail, to: [Position], after: Trail) -> Bool {
+  every leg: LegId {
+    if before.is_open(leg) and not is_on(leg, from) { after.is_open(leg) and not is_on(leg, to) }
   }
 }
