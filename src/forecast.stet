@@ -92,11 +92,6 @@ fn Journey.remaining(self) -> List<Delivery> {
   if last.at > Moment.from_ms(time.max_millis) { fail Doubt.beyond_calendar }
 
   stops = @next_stops(current, edit trail, :answered)
-  prove every place: Point {
-    if @may_be_at(place) {
-      every stop in @stops_from(:answered, place) { is_among(stop, stops) }
-    }
-  }
 
   // The old service may just have been late with an email. But if another branch had nothing due,
   // the reader may be on that one, where their next email would come later or never.
@@ -138,12 +133,6 @@ fn Journey.is_always_late(self, start: Position, sent: [Delivery], edit trail: T
 
   possible = @locate(start, sent, edit trail, :unanswered, is_timed: false)
   stops = @next_stops(possible, edit trail, :unanswered)
-  prove every place: Point {
-    if @can_reach(:unanswered, @history(), place) {
-      every stop in @stops_from(:unanswered, place) { is_among(stop, stops) }
-    }
-  }
-
   prove every stop in stops { is_among(stop.point(), stops) }
   stops.all(stop => stop.at < @cutover and @delivery_at(stop) is not none)
 }
@@ -334,10 +323,6 @@ fn Journey.after_batch(
     at_once = @next_stops(after, edit trail, view).filter(stop => stop.at == delivery.at)
     rest = batch[..index] + batch[index + 1..]
     prove rest == batch.without(index)
-    prove every point: Point {
-      is_among(point, at_once) == (point.at == delivery.at and @is_next_stop(view, after, point))
-    }
-
     proof sends_one_then_rest(self, view, stops, batch, index, after, at_once)
     found = @after_batch(at_once, rest, edit trail, view)
     prove every position in positions { not is_on(position.leg, found) }

@@ -67,7 +67,6 @@ proof fn sends_next_then_rest(
       == journey.all_send_rest(after, due, so_far + [delivery])
   }
 
-  stops_send_next(journey, positions, so_far, stops)
   prove every stop in stops { is_among(stop.point(), stops) }
   prove every position in after { is_among(position.point(), after) }
 }
@@ -237,7 +236,6 @@ proof fn reaches_next_batch(
     }
   }
 
-  prove history[..done + 1][..done] == history[..done]
   prove every stop in stops { is_among(stop.point(), stops) }
   prove every earlier: Point {
     if journey.can_reach(view, history[..done], earlier) {
