@@ -2,6 +2,7 @@
 
 ## Open questions about the spec
 - **If the history contradicts a reader's interests at one branch, should they still be believed at the others that the reader has passed?** They aren't, and nor are clicks there. So such a reader can be held for an interest that their row gives.
+- **Does the old service ever look at a click branch late?** It's taken to look just when the wait ends. If it looks a few minutes later, a click in between isn't counted here, so that reader can get the other side's emails.
 
 ## Rules that must always hold
 1. Nobody is scheduled to receive an email they already got, or the same email twice.
@@ -18,16 +19,19 @@
 - An unsubscribe in either file wins over any other row, even a later one. Bounced and complained count as unsubscribed.
 - Two active rows for one reader that list different interests make those interests unknown.
 - A click shows that its email was received. It answers a branch only if it's in the same automation, and no later than the moment that the reader reaches the branch.
+- With no `entered` row, no click answers a branch that comes before the reader's first email.
+- At a branch from the cutover on, a click that hasn't been made is unknown if the reader will have had that email by then, from anywhere. Otherwise the answer is no.
+- An email that came too soon only counts against a reader's interests if some other route had it due. Times never rule a route out, since a wait may have been edited.
 - An unknown answer doesn't hold a reader if both sides send them the same emails at the same times.
 - A reason for an unknown branch is about the first email on which the reader's routes differ. It names every branch that decides that email, behind or ahead. If those are all ahead, it may also name other unknown branches on the way there.
 - An unknown interest isn't guessed from the side that the reader took at an earlier branch.
 - A skipped repeat keeps its wait, so the emails after it stay where they were.
 - If two of a reader's automations would send the same email, the earlier sending is kept, or in a tie the first automation's.
 - A new reader's route never repeats an email, but one who is later tagged into two automations gets what both send.
-- When an overdue email is sent at the cutover, later waits count from then.
+- A wait counts from when the email before it really went out, even if that was late. For an overdue email, that's the cutover.
 - Lateness is only given as the reason if that automation has no other. If several routes are too late, the email that was due first is named.
 - An email that another automation has yet to send still counts as left to get in the late one, so the reader is held.
-- Rows can be in any order. Equal `sent` rows count once, unless the automation sends that email twice with no wait between.
+- Rows can be in any order. Equal `sent` rows count once, unless the automation sends that email twice with no wait between. That's decided for each email. Since they may be copies, they don't contradict a reader's interests.
 - A history has to fit its automation as it's written now. A reader of an older version is held if it doesn't fit, or by rule 7.
 - The routes' sequences and their names depend only on the automations file and `--no-chaining`. A catch-up is named by its emails and waits.
 - Only their owner can read the written files, since they hold addresses.

@@ -51,18 +51,38 @@ A reader is held if what's left depends on an unknown interest or a future click
 
 **Too late means more than 14 days.** The exports can't tell a late email from one that was added after the reader finished. So a reader is held if the next email on any route that they may be on was due more than 14 days before the cutover. That counts even if it's their first email, or one that they'd skip, but not if they have nothing left to get in that automation. At 14 days or less it goes out at the cutover, so someone who finished just before you extended a course can still get the new emails.
 
-**Interests have no dates.** Where the history can't show which side of a branch a reader took, today's interests are believed, unless the history contradicts them. So someone whose interests changed after that branch can get the other side's emails, at that side's times.
+**Interests have no dates.** Where the history can't show which side of a branch a reader took, today's interests are believed, unless the history contradicts them. It does if it has an email that their side doesn't send, or one that came too soon for that side. A late email shows nothing. So someone whose interests changed after that branch can still get the other side's emails, at that side's times.
 
 100,000 readers with 1.5 million rows of history take about 2 seconds and 400 MB. Each independent interest can double the number of sequences, and the time and memory that they take: 16 in one automation made 131,071.
 
 ## How sure it is
-**Proved** of the plan, once the files have been read:
+The proofs cover runs that finish. They don't show that a run can't crash or go on forever.
+
+**Proved of the rows,** once they've been parsed:
+- A history row that's accepted is kept, and a subscriber row that's accepted lists its reader. No later row drops a reader or an event, or undoes an unsubscribe.
+- Every reader comes out of the rows once, with all that was recorded for them.
+
+**Proved of the forecast,** which says what one automation had left for one reader. It's measured against [src/route_rules.stet](src/route_rules.stet), which describes the old service one route at a time.
+- A forecast has just the emails that are left, apart from repeats, at just their times, on every route that the reader may be on. An overdue email goes out at the cutover, and the rest count from then. So none comes earlier than it would have, and if two of those routes differ, the forecast is in doubt.
+- A reader with emails left is in doubt if the next one is over 14 days late on any of those routes. They are also in doubt if it's late at all and another branch had nothing due.
+- A doubt's reason is true of the reader's rows. For example, a branch is only called unknown if routes that fit the history really differ.
+- A reason for an unknown branch names at least one interest or click, and only ones that the automation asks about.
+
+**Proved of the plan:**
 - No reader is booked for an email that their history shows they got, or for one email twice.
-- No later row undoes an unsubscribe, and an unsubscribed reader comes out as unsubscribed and is never enrolled.
+- An unsubscribed reader comes out as unsubscribed and is never enrolled.
 - Each email is booked for exactly the time that was forecast for it, and never before the cutover. A forecast email is only left out if it would be a repeat.
-- An active reader is held, with no enrollment, exactly when one of their forecasts is in doubt.
+- An active reader is held, with no enrollment, exactly when one of their forecasts is in doubt, and with each such forecast's reason.
 - Each reader gets exactly one outcome.
 
 **Checked on every run,** before anything is written: each reader's enrollments, played through the sequences, send exactly what was booked, at the booked times.
 
-**Only tested:** the forecast itself, which says what the old service would have sent, when, whether that's in doubt, and the reason. So "never earlier", "held if the branch is unknown" and "held if over 14 days late" are proved only as far as the forecast is right. The tests compare the written files with a separate model of the old service, and with one that lists every route that a reader may be on, using generated automations and readers. Reading the files, matching addresses and names, the routes for new readers and writing the folder are also only tested.
+**Where the proofs stop.** These are only tested:
+- **Changed interests.** The routes that a reader "may be on" go by today's interests, unless no such route sends the emails in their history. Holding a reader because an email came too soon for those interests isn't proved.
+- **Needless holds.** The proof of a reason counts every route that fits the history, even one that the reader's interests or clicks ruled out at a branch behind them. So it doesn't show that those are used to avoid a hold.
+- **Which question a reason names.** That it's one on which the reader's emails depend isn't proved.
+- **Equal `sent` rows.** The forecast's promises then cover only the routes that send every one of them, and there may be none. Taking some for copies isn't proved, and nor is a reason of an unknown branch, a late email or a far-off date. No repeats, and the rest of the plan's promises, still hold.
+- **The files.** That covers parsing them, handing on every row, turning the JSON's nested steps into routes, telling which spellings are the same address or name, wording the reasons, and writing the folder.
+- **New readers.** Nothing is proved of their routes or entry tags.
+
+The tests compare the written files with a separate model of the old service, and with one that lists every route that a reader may be on. They generate up to two automations, and readers with late emails, clicks on any email, missing `entered` rows, copied rows and changed interests. New readers are tagged as report.md says, through each click to the end.

@@ -1,6 +1,6 @@
 // What the old service does, one route at a time, for the forecast's claims to be measured against.
-// None of this runs. It shares only `has_received` and `oldest_first` with the code, and those have
-// claims of their own.
+// None of this runs. The only functions that it shares with the code are `has_received` and
+// `oldest_first`, and those have claims of their own.
 part of forecast
 
 spec fn Journey.has_email(self, view: View, email: Name) -> Bool {
