@@ -30,6 +30,18 @@ test "an unsubscribe wins in any order, under any spelling and from either file"
   }
 }
 
+test "an unsubscribe isn't missed for an invisible character, or a domain's other spelling" {
+  expect refusal(["ann@x.org,active,a", "ann@x.org\u{200b},unsubscribed,"])
+    == "line 3: the address has an invisible character"
+  expect load(["ann@bücher.de,active,a", "ann@xn--bcher-kva.de,unsubscribed,"])
+      .map(reader => reader.status)
+    == [:unsubscribed]
+}
+
+test "an address with ß isn't the one with ss" {
+  expect load(["ann@straße.de,active,a", "ann@strasse.de,active,a"]).size == 2
+}
+
 test "interests are unknown if they're blank, or if two rows disagree" {
   expect load([`a@x,active,"Poetry; b,c"`])[0].interests?.keys() == ["poetry", "b", "c"]
   expect load(["a@x,active,none"])[0].interests?.size == 0
