@@ -150,3 +150,55 @@ test "each reader comes out once, with all of their rows and nobody else's" (
     }
   }
 }
+
+// Each list has the spellings of one name, or of one domain.
+const local_parts: List<List<Text>> = [
+  ["ann", "ANN"],
+  ["ann+news"],
+  ["o'neil", "O'Neil"],
+  ["zoë", "ZOË", "zoe\u{308}"],
+  ["zoe"],
+  ["weiß", "Weiß"],
+  ["weiss", "WEISS"],
+]
+
+const domains: List<List<Text>> = [
+  ["x.org", "X.ORG", "\u{ff58}.org"],
+  ["bücher.de", "BU\u{308}CHER.de", "xn--bcher-kva.de", "XN--BCHER-KVA.DE"],
+  ["bucher.de"],
+  ["straße.de", "xn--strae-oqa.de"],
+  ["strasse.de"],
+]
+
+fn pick<T: Copy>(choices: [T], number: u8) -> T { choices[Int(number) % choices.size] }
+
+test "rows are about one reader just when they're about one mailbox" (
+  rows: List<(u8, u8, u8, u8)>,
+) {
+  var mailboxes = Set<(Text, Text)>(), subscribers = List<Text>()
+  for (name, host, name_spelling, host_spelling) in rows {
+    (names, hosts) = (pick(local_parts, name), pick(domains, host))
+    mailboxes.add((names[0], hosts[0]))
+    subscribers.push("{pick(names, name_spelling)}@{pick(hosts, host_spelling)},active,")
+    expect load(subscribers).size == mailboxes.size
+  }
+}
+
+test "an address that only looks like another, or that mail would take for it, is refused" {
+  plain = "ann@x.org"
+  invisible = each("\u{ad}", "\u{200b}", "\u{200d}", "\u{2060}", "\u{fe0f}", "\u{feff}")
+  hidden = List.filled_by(plain.size + 1, at => "{plain[..at]}{invisible}{plain[at..]}")
+  dressed: List<Text> = [
+    "ann@x.org.",
+    "ann@x\u{3002}org",
+    "'ann@x.org'",
+    "[ann@x.org]",
+    "ann@x.org(Ann)",
+    "(Ann)ann@x.org",
+  ]
+
+  for address in hidden + dressed {
+    expect refusal(["{address},unsubscribed,"]).starts_with("line 2: the address ")
+    expect refusal([], ["{address},unsubscribed,,,"]).starts_with("line 2: the address ")
+  }
+}
