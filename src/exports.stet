@@ -2,6 +2,7 @@
 import csv
 import time
 import unicode
+import ./addresses
 import ./automations { Automation, Name, read_name }
 import ./readers { Action, Event, Roster }
 
@@ -115,15 +116,11 @@ fn read_email(cell: Str) -> Name { read_name(cell) else fail invalid("the email 
 // Refuses forms such as "Ann <ann@example.com>", which would pass for a second reader.
 fn read_address(cell: Str) -> Str {
   address = unicode.trim(cell)
-  parts = address.split('@').list()
-  is_bare = not address.chars.any(c => {
-    c.is_space() or c.is_unsafe_to_print() or c is '<' | '>' | '"' | ',' | ';' | ':'
-  })
-
-  if not is_bare or parts.size != 2 or parts.has("") {
-    fail invalid("the address must look like ann@example.com")
+  if address.chars.any(unicode.is_default_ignorable) {
+    fail invalid("the address has an invisible character")
   }
 
+  if not addresses.is_bare(address) { fail invalid("the address must look like ann@example.com") }
   address
 }
 

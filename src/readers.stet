@@ -1,5 +1,5 @@
 // What's known about each reader, gathered from rows that can come in any order.
-import unicode
+import ./addresses { key_of }
 import ./automations { Name }
 
 // A reader is unlisted if only the history mentions them.
@@ -27,8 +27,6 @@ pub fn Reader.has_received(self, email: Name) -> Bool {
 }
 
 // Rows whose addresses have the same key are about the same reader.
-fn key_of(address: Str) -> Text { unicode.name_key(address) }
-
 pub type Roster { readers: Map<Text, Reader> = Map() }
   claim every key, reader in @readers { key_of(reader.address) == key }
 

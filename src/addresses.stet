@@ -1,0 +1,27 @@
+// Which spellings of an email address reach the same mailbox.
+import smtp
+import unicode
+
+// Two addresses have the same key if they differ only in case, in how an accent is typed, or in
+// the form of their domain. `unicode.name_key` won't do, since it also takes ß for ss.
+pub fn key_of(address: Str) -> Text {
+  if address.is_ascii() { return address.lower_ascii() }
+  (name, some(domain)) = address.cut('@') else panic("an address has an @")
+  host = ascii_domain(domain) else panic("an address has a domain")
+  "{unicode.fold_simple(unicode.nfd(name))}@{host.lower_ascii()}"
+}
+
+// Says that this is just an address, with no name, comment, quotes or full stop around it.
+pub fn is_bare(address: Str) -> Bool {
+  (name, some(domain)) = address.cut('@') else return false
+  not name.is_empty() and ascii_domain(domain) is not none and not address.chars.any(c => {
+    c.is_space() or c.is_unsafe_to_print() or c is '<' | '>' | '(' | ')' | '"' | ',' | ';' | ':'
+  })
+}
+
+// Returns the domain as mail spells it, or none if it isn't one. The library only converts the
+// domain of an address whose name is ASCII, so it's given such a name.
+fn ascii_domain(domain: Str) -> Text? {
+  address = try smtp.Address.parse_international("a@{unicode.nfkc(domain)}")
+  Text(address.with_ascii_domain().as_str().trim_prefix("a@"))
+}
