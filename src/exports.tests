@@ -57,6 +57,10 @@ test "an email was received if it was sent or clicked, even in a broadcast after
   expect reader.has_received("hello") and not reader.has_received("other")
 }
 
+test "an email was received even if its name has an invisible character" {
+  expect load([], ["a@x,sent,,tips\u{200b},1970-01-01T00:00:00Z"])[0].has_received("tips")
+}
+
 test "a wrong subscriber row is refused with its line" {
   expect refusal(["a@x,active,", "b@x,{each("", "paused")},"])
     == "line 3: the status must be active, unsubscribed, bounced or complained"
