@@ -44,6 +44,16 @@ test "names ignore case and outer spaces" {
   expect step_refusal(send("")) == `in "c", an email has a blank name`
 }
 
+test "an invisible character changes no name or list of interests, wherever it is" {
+  text = each("tips", " Tips ", "a; b", "none", "", " ")
+  invisible = each("\u{ad}", "\u{200b}", "\u{200e}", "\u{2060}", "\u{fe0f}", "\u{feff}")
+  for at in 0..=text.size {
+    pasted = "{text[..at]}{invisible}{text[at..]}"
+    expect read_name(pasted) == read_name(text)
+    expect read_interests(pasted) == read_interests(text)
+  }
+}
+
 test "a wait is a whole number of seconds, and not negative" {
   text = each("-1d", "1.5s", "3", "soon", "")
   expect step_refusal("\{\"wait\":\"{text}\"}")
