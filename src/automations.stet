@@ -6,9 +6,15 @@ import unicode
 // The name of an automation, an email or an interest, as `read_name` spells it.
 pub type Name = Text
 
-// Ignores case and outer spaces, so that "Hello " in the history is the email "hello".
+// Ignores case, outer spaces and invisible characters, so that "Hello " in the history is the email
+// "hello".
 pub fn read_name(text: Str) -> Name? {
-  name = unicode.name_key(text)
+  var visible = ""
+  for c in text.chars {
+    if not unicode.is_default_ignorable(c) { visible.push_char(c) }
+  }
+
+  name = unicode.name_key(visible)
   if name.is_empty() { none } else { name }
 }
 
