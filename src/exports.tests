@@ -82,6 +82,11 @@ test "a wrong history row is refused with its line" {
     == "line 2: the time must look like 2027-01-31T09:00:00Z"
 }
 
+test "two stray quotes don't swallow the unsubscribe between them" {
+  expect refusal(["a@x,active,x", `b@x,active,"x`, "a@x,unsubscribed,", `c@x,active,y"`])
+    == "line 3: a cell runs on to the next line, so look for a stray quote"
+}
+
 test "columns are found by name, and a file without them is refused" {
   var roster = Roster.new()
   add_subscribers(edit roster, "\u{feff}name,interests,status,address\r\nAnn,,active,a@x\r\n")
