@@ -87,6 +87,55 @@ test "two stray quotes don't swallow the unsubscribe between them" {
     == "line 3: a cell runs on to the next line, so look for a stray quote"
 }
 
+// Returns how many readers a file of either kind has, or none if it's refused.
+fn reader_count(rows: [List<Text>]) -> Size? {
+  text = rows.map(row => row.join(",")).join("\n")
+  var roster = Roster.new()
+  if rows[0].has("status") {
+    add_subscribers(edit roster, text) catch _ { return none }
+  } else {
+    add_history(edit roster, text, [], Moment.epoch()) catch _ { return none }
+  }
+
+  roster.into_readers().size
+}
+
+fn files_with_notes() -> List<List<List<Text>>> {
+  [
+    ("status,interests", "active,a"),
+    ("event,automation,email,at", "unsubscribed,,,"),
+    ("event,automation,email,at", "sent,,a,1970-01-01T00:00:00Z"),
+  ].map(((names, cells)) => {
+    lines = ["address,{names},note"] + List.filled_by(3, number => "p{number}@x,{cells},hi")
+    lines.map(line => line.split(',').map(cell => Text(cell)))
+  })
+}
+
+test "no row is lost to a quote that opens in one row and closes in another" {
+  for file in files_with_notes() {
+    for opening in 0..file[0].size {
+      for closing in 0..file[0].size {
+        for last_row in 2..=3 {
+          var rows = copy file
+          rows[1][opening].insert(0, "\"")
+          rows[last_row][closing].push('"')
+          expect reader_count(rows) is none
+        }
+      }
+    }
+  }
+}
+
+test "only a column that isn't read may have several lines" {
+  var rows = copy files_with_notes()[each(0..3)]
+  note = rows[0].size - 1
+  rows[1][note] = "\"Met at the fair,\nand is @ann there\""
+  expect reader_count(rows) == 3
+
+  rows[1][note - 1] = "\"a\nb\""
+  expect reader_count(rows) is none
+}
+
 test "columns are found by name, and a file without them is refused" {
   var roster = Roster.new()
   add_subscribers(edit roster, "\u{feff}name,interests,status,address\r\nAnn,,active,a@x\r\n")
