@@ -18,6 +18,7 @@
 - Addresses ignore case, outer spaces and the form of a domain (`bücher.de` is `xn--bcher-kva.de`). `ann+news@` and `ann@` are different readers, and so are `weiß@` and `weiss@`. An address is written as it was first spelled.
 - An address is refused if it has an invisible character, a malformed domain, or anything around it, such as a name, quotes or a full stop.
 - Names ignore case, outer spaces and invisible characters. They're written without those and in lower case, with ss for ß.
+- A CSV cell with a line break is refused, since stray quotes could hide rows in it. In a column that isn't read, that's only if it has a whole row's worth of commas.
 - An unsubscribe in either file wins over any other row, even a later one. Bounced and complained count as unsubscribed.
 - Two active rows for one reader that list different interests make those interests unknown.
 - A click shows that its email was received. It answers a branch only if it's in the same automation, and no later than the moment that the reader reaches the branch.

@@ -128,7 +128,8 @@ fn for_each_row<Row: csv.Csv + Owned>(text: Str, handle: fn(Row) fails InvalidRo
   var rows = csv.named_reader(text, ',') catch e { fail InvalidExport { message: "{e}" } }
 
   // Without this, an empty file would pass for a history in which nothing was sent.
-  for column in csv.column_names<Row>() {
+  columns = csv.column_names<Row>()
+  for column in columns {
     if not rows.names.has(column) {
       fail InvalidExport { message: "there's no column named \"{column}\"" }
     }
@@ -138,8 +139,22 @@ fn for_each_row<Row: csv.Csv + Owned>(text: Str, handle: fn(Row) fails InvalidRo
     has_row = rows.next() catch e { fail InvalidExport { message: "{e}" } }
     if not has_row { return }
     row = rows.decode<Row>() catch e { fail InvalidExport { message: "{e}" } }
-    handle(row) catch e {
+    {
+      check_line_breaks(rows, columns)
+      handle(row)
+    } catch e {
       fail InvalidExport { message: "line {rows.line}: {e.message}" }
+    }
+  }
+}
+
+// Two stray quotes make one cell of all that's between them, which may include an unsubscribe. A
+// column that isn't read may have several lines, unless they have a row's worth of commas.
+fn check_line_breaks(rows: csv.Reader, read_columns: [Text]) {
+  for index, cell in rows.row {
+    if not cell.has('\n') { continue }
+    if read_columns.has(rows.names[index]) or cell.count(",") >= rows.names.size - 1 {
+      fail invalid("a cell runs on to the next line, so look for a stray quote")
     }
   }
 }
