@@ -162,7 +162,12 @@ test "a row that was exported twice can stand beside an email that was sent twic
 test "equal rows don't contradict today's interests, since one may be a copy" {
   steps = [send("a"), if_interest("x", [wait(3)], [send("a"), wait(5)]), send("b")]
   expect outlook(steps, "x", [sent("a", 9), sent("a", 9)]) == coming([("b", 12)])
-  expect outlook(steps, each("none", ""), [sent("a", 9), sent("a", 9)]) == coming([("b", 14)])
+  expect outlook(steps, "none", [sent("a", 9), sent("a", 9)]) == coming([("b", 14)])
+}
+
+test "equal rows don't show which side a reader took, since one may be a copy" {
+  steps = [send("a"), if_interest("x", [wait(5)], [send("a"), wait(2)]), send("b")]
+  expect outlook(steps, "", [sent("a", 9), sent("a", 9)]) == depends_on(["x"])
 }
 
 // Both sides open with "intro", and differ two days later.
