@@ -107,6 +107,7 @@ pub data Person {
   changed_at: Int? = none,  // They had their former interests until this minute.
   are_interests_exported: Bool,
   keeps_entry_rows: Bool,  // If not, the export drops such a row once an email has been sent.
+  copied: List<Text>,      // The export has two rows for the last sending of each of these.
   broadcasts: List<Text>,
   clicks_after: Map<Text, Int>,  // They click these emails, this long after first getting each.
   stalls_at: Int,                // From this minute, their emails are stuck until the cutover.
@@ -121,6 +122,7 @@ pub fn random_person(edit rng: Rng, address: Str) -> Person {
     interests: topics.filter(_ => rng.chance(0.5)),
     are_interests_exported: rng.chance(0.7),
     keeps_entry_rows: rng.chance(0.5),
+    copied: emails.filter(_ => rng.chance(0.15)),
     broadcasts: emails.filter(_ => rng.chance(0.1)),
     clicks_after: Map.of(
       clicked,

@@ -30,18 +30,14 @@ fn subscriber_rows(person: Person) -> List<Text> {
   if person.has_left { [row, "{person.address.upper_ascii()},unsubscribed,"] } else { [row] }
 }
 
-fn history_rows(edit rng: Rng, person: Person, course: Course, evidence: Evidence) -> List<Text> {
+fn history_rows(person: Person, course: Course, evidence: Evidence) -> List<Text> {
   var rows = List<Text>()
   if evidence.entry_minute is some(minute) {
     rows.push("{person.address},entered,{course.name},,{moment(minute)}")
   }
 
   for (minute, email) in evidence.sent {
-    row = "{person.address},sent,{course.name},{email},{moment(minute)}"
-    rows.push(row)
-
-    // A row can be exported twice. That's only told from two sendings if just one step sends it.
-    if rng.chance(0.05) and course.written().count(fixtures.send(email)) == 1 { rows.push(row) }
+    rows.push("{person.address},sent,{course.name},{email},{moment(minute)}")
   }
 
   for (minute, email) in evidence.clicks {
@@ -118,7 +114,8 @@ fn Member.enter(edit self, course: Course, entry_minute: Int) {
 
 // Returns what the exports say about one stay.
 fn Member.evidence(self, stay: Stay) -> Evidence {
-  sent = before_cutover(stay.trip.sent)
+  copies = @person.copied.filter_map(email => copy stay.trip.sent.last_where(row => row.1 == email))
+  sent = before_cutover(stay.trip.sent + copies).sorted()
   all_sent = @stays.flat_map(other => before_cutover(other.trip.sent))
   has_entry_row = @person.keeps_entry_rows or sent.is_empty()
   Evidence {
@@ -139,7 +136,7 @@ fn migrate(edit rng: Rng, courses: [Course], members: [Member], can_chain: Bool)
     subscribers += subscriber_rows(person)
     history += person.broadcasts.map(email => "{person.address},sent,,{email},{moment(0)}")
     for stay in member.stays {
-      history += history_rows(edit rng, person, stay.course, member.evidence(stay))
+      history += history_rows(person, stay.course, member.evidence(stay))
     }
   }
 
@@ -270,10 +267,8 @@ fn random_old_reader(edit rng: Rng, address: Str, courses: [Course]) -> Member {
     member.enter(course, entry_minute)
   }
 
-  // Their interests may have changed since. Equal rows could then pass for a row exported twice,
-  // which the model doesn't know of.
-  histories = member.stays.map(stay => before_cutover(stay.trip.sent))
-  if rng.chance(0.3) and histories.all(sent => Set.of(sent).size == sent.size) {
+  // Their interests may have changed since.
+  if rng.chance(0.3) {
     member.person.interests = random_person(edit rng, address).interests
   }
 
@@ -298,22 +293,11 @@ test "readers of any age are enrolled or held as their possible routes say" (
   for member in members { expect_right_outcome(service, member) }
 }
 
-// Lists what may have been sent, if any row that equals an earlier one can be a copy of it.
-fn without_copies(rows: [(Int, Text)]) -> List<Sends> {
-  last = rows.last() else return [[]]
-  earlier = rows[..rows.size - 1]
-  shorter = without_copies(earlier)
-  longer = shorter.map(sent => sent + [last])
-  if earlier.has(last) { longer + shorter } else { longer }
-}
-
 // Says whether the exports look just as they might if this reader had always had today's interests.
 fn could_be_unchanged(evidence: Evidence, stay: Stay) -> Bool {
-  sent_count = evidence.sent.size
+  sent_count = before_cutover(stay.trip.sent).size
   has_turned_since = stay.trip.last_outdated_turn is some(count) and count >= sent_count
-  routes = without_copies(evidence.sent)
-    .flat_map(sent => Evidence { ..evidence, sent }.routes(stay.course, :everywhere))
-    .filter(route => not route.is_too_slow)
+  routes = evidence.routes(stay.course, :everywhere).filter(route => not route.is_too_slow)
   (has_turned_since and routes.is_empty()) or routes.any(route => {
     stay.trip.was_stalled or route.late_email(0) is none or route.owed.is_empty()
   })
@@ -339,9 +323,7 @@ test "a reader whose interests changed gets what was really left, if the history
   for member in members {
     Member { person, stays } = member
     evidence = member.evidence(stays[0])
-
-    // The model of possible routes takes equal rows as they stand, so it can't judge those.
-    if Set.of(evidence.sent).size == evidence.sent.size { expect_right_outcome(service, member) }
+    expect_right_outcome(service, member)
     if service.files_naming(person) == ["held.csv"] { continue }
     if evidence.interests is none or not could_be_unchanged(evidence, stays[0]) {
       expect_to_get(service, person, still_owed(stays[0].trip.sent, person.broadcasts))

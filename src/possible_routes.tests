@@ -17,7 +17,7 @@ pub type Trust = everywhere | after_last_email | nowhere
 pub data PossibleRoute {
   minute: Int,
   unmatched: List<(Int, Text)>,  // These were sent, and the route hasn't come to them yet.
-  last_sent_at: Int? = none,
+  matched: List<(Int, Text)> = [],
   is_too_slow: Bool = false,      // An email went out before this route's waits were over.
   next_due: (Int, Text)? = none,  // This is the first email after the history, even if a repeat.
   owed: List<(Int, Text)> = [],
@@ -30,7 +30,26 @@ pub data Turn { question: Text, is_yes: Bool, is_ahead: Bool }
 pub fn Evidence.routes(self, course: Course, trust: Trust) -> List<PossibleRoute> {
   // With no row for their entry, it may have been any time before.
   minute = @entry_minute else (-1000 * day)
-  @follow(course.nodes, PossibleRoute { minute, unmatched: @sent }, trust)
+  var unmatched = List<(Int, Text)>()
+  for row in @sent {
+    count = unmatched.count(other => other == row)
+    if count == 0 or count < most_at_once(course.nodes, row.1, 0) { unmatched.push(row) }
+  }
+
+  @follow(course.nodes, PossibleRoute { minute, unmatched }, trust)
+}
+
+// Returns the most times that an email is sent with no wait between, if it just was `count` times.
+fn most_at_once(nodes: [Node], email: Text, count: Int) -> Int {
+  node = nodes.first() else return count
+  rest = nodes[1..]
+  match node {
+    :email(sent) if sent == email => most_at_once(rest, email, count + 1)
+    :email(_) | :pause(0) => most_at_once(rest, email, count)
+    :pause(_) | :halt => max(count, most_at_once(rest, email, 0))
+    :on_interest(_, yes, no) | :on_click(_, yes, no) =>
+      max(most_at_once(yes + rest, email, count), most_at_once(no + rest, email, count))
+  }
 }
 
 // Interests and clicks are believed, unless no route then fits the history and its times.
@@ -48,8 +67,14 @@ fn Evidence.follow(
   for index, node in nodes {
     rest = nodes[index + 1..]
     match node {
-      :email(email) if route.unmatched.is_empty() => route.owe(email, @had.has(email))
-      :email(email) => if not route.match_history(email) { return [] }
+      :email(email) => if not route.match_history(email) {
+        route.drop_copies()
+        if route.unmatched.is_empty() {
+          route.owe(email, @had.has(email))
+        } else if not route.match_history(email) {
+          return []
+        }
+      }
       :pause(days) => route.minute += day * days
       :on_interest(topic, yes, no) => {
         asked = ("an interest in {topic}", @interests?.has(topic))
@@ -63,6 +88,7 @@ fn Evidence.follow(
     }
   }
 
+  route.drop_copies()
   if route.unmatched.is_empty() { [route] } else { [] }
 }
 
@@ -96,15 +122,19 @@ fn Evidence.has_clicked(self, email: Text, route: PossibleRoute) -> Bool? {
 
 // Emails with the same time can be in any order, but have no wait between them.
 fn PossibleRoute.match_history(edit self, email: Text) -> Bool {
-  sent_at = @unmatched[0].0
+  sent_at = (@unmatched.first() else return false).0
   index = @unmatched.find((sent_at, email)) else return false
-  if @last_sent_at == sent_at and @minute != sent_at { return false }
+  if @matched.any(row => row.0 == sent_at) and @minute != sent_at { return false }
 
-  _ = @unmatched.remove(index)
+  @matched.push(@unmatched.remove(index))
   if sent_at < @minute { @is_too_slow = true }
   @minute = sent_at
-  @last_sent_at = sent_at
   true
+}
+
+// A row that equals one that the route has sent is a copy, if the route doesn't send it next.
+fn PossibleRoute.drop_copies(edit self) {
+  @unmatched = @unmatched.filter(row => not @matched.has(row))
 }
 
 fn PossibleRoute.owe(edit self, email: Text, is_had: Bool) {
