@@ -34,7 +34,7 @@
 - A wait counts from when the email before it really went out, even if that was late. For an overdue email, that's the cutover.
 - Lateness is only given as the reason if that automation has no other. If several routes are too late, the email that was due first is named.
 - An email that another automation has yet to send still counts as left to get in the late one, so the reader is held.
-- Rows can be in any order. Equal `sent` rows count once, unless the automation sends that email twice with no wait between. That's decided for each email. Since they may be copies, they don't contradict a reader's interests.
+- Rows can be in any order. Equal `sent` rows count once, except on a route that sends that email twice with no wait between. So they never show which side a reader took.
 - A history has to fit its automation as it's written now. A reader of an older version is held if it doesn't fit, or by rule 7.
 - The routes' sequences and their names depend only on the automations file and `--no-chaining`. A catch-up is named by its emails and waits.
 - Only their owner can read the written files, since they hold addresses.

@@ -81,7 +81,7 @@ The proofs cover runs that finish. They don't show that a run can't crash or go 
 - **Changed interests.** The routes that a reader "may be on" go by today's interests, unless no such route sends the emails in their history. Holding a reader because an email came too soon for those interests isn't proved.
 - **Needless holds.** The proof of a reason counts every route that fits the history, even one that the reader's interests or clicks ruled out at a branch behind them. So it doesn't show that those are used to avoid a hold.
 - **Which question a reason names.** That it's one on which the reader's emails depend isn't proved.
-- **Equal `sent` rows.** The forecast's promises then cover only the routes that send every one of them, and there may be none. Taking some for copies isn't proved, and nor is a reason of an unknown branch, a late email or a far-off date. No repeats, and the rest of the plan's promises, still hold.
+- **Equal `sent` rows.** The proofs cover them, apart from counting how many times an automation can send one email at once.
 - **The files.** That covers parsing them, handing on every row, turning the JSON's nested steps into routes, telling which spellings are the same address or name, wording the reasons, and writing the folder.
 - **New readers.** Nothing is proved of their routes or entry tags.
 

@@ -83,7 +83,7 @@ fn Journey.remaining(self) -> List<Delivery> {
   // Without a row for it, all that's known of their entry is that it came before any click.
   entered_at = if events.any(event => event.action is :entered) { first.at } else { long_ago }
   start = Position { step: @automation.start, at: entered_at, leg: trails.first_leg }
-  sent = sent_emails(events)
+  sent = @sent_emails(events)
 
   var trail = Trail.new()
   current = @best_fit(start, sent, edit trail)
@@ -124,11 +124,7 @@ fn Journey.is_always_late(self, start: Position, sent: [Delivery], edit trail: T
   proved require start.point() == @entry()
     and start.leg == trails.first_leg
     and sent.chunks_by(row => row.at) == @history()
-  claim if succeeds and result { @is_late_on_every_route() }
-  claim if succeeds and not result and has_no_equal_rows(@history()) {
-    not @is_late_on_every_route()
-  }
-
+  claim if succeeds { result == @is_late_on_every_route() }
   claim if fails doubt { doubt is :off_route(_) and @has_cause(doubt) }
 
   possible = @locate(start, sent, edit trail, :unanswered, is_timed: false)
@@ -138,8 +134,8 @@ fn Journey.is_always_late(self, start: Position, sent: [Delivery], edit trail: T
 }
 
 // Returns what was sent, oldest first.
-fn sent_emails(events: [Event]) -> List<Delivery> {
-  claim if succeeds { result == oldest_first(sent_rows(events)) }
+fn Journey.sent_emails(self, events: [Event]) -> List<Delivery> {
+  claim if succeeds { result == oldest_first(@without_copies(sent_rows(events))) }
   claim if fails doubt {
     doubt is :unsent_click(email) and has_unsent_click(events, email)
   }
@@ -154,7 +150,27 @@ fn sent_emails(events: [Event]) -> List<Delivery> {
     }
   }
 
-  oldest_first(sent)
+  oldest_first(@without_copies(sent))
+}
+
+// Equal rows that no route can have sent are one email that was exported twice.
+fn Journey.without_copies(self, rows: [Delivery]) -> List<Delivery> {
+  claim every row: Delivery { result.has(row) == rows.has(row) }
+  claim if rows.all_distinct(row => row) { result == rows }
+
+  var kept = List<Delivery>(), counts = Map<Delivery, Int>()
+  for index, row in rows {
+    invariant every other, _ in counts { kept.has(other) }
+    invariant every other: Delivery { kept.has(other) == rows[..index].has(other) }
+    invariant if rows.all_distinct(other => other) { kept == rows[..index] }
+
+    count = counts.get(row) else 0
+    if count > 0 and count >= @automation.most_at_once(row.email) { continue }
+    counts[row] = count + 1
+    kept.push(row)
+  }
+
+  kept
 }
 
 fn oldest_first(take rows: List<Delivery>) -> List<Delivery> {
@@ -172,10 +188,7 @@ fn Journey.best_fit(self, start: Position, sent: [Delivery], edit trail: Trail) 
     and start.leg == trails.first_leg
     and sent.chunks_by(row => row.at) == @history()
   claim if succeeds { result.size > 0 and @is_located(result) }
-  claim if succeeds and has_no_equal_rows(@history()) {
-    @are_only_places(:unanswered, @history(), result)
-  }
-
+  claim if succeeds { @are_only_places(:unanswered, @history(), result) }
   claim if succeeds { @is_tracked(result, trail) }
   claim if fails doubt { doubt is :off_route(_) and @has_cause(doubt) }
 
@@ -201,7 +214,7 @@ fn Journey.locate(
   proved require start.point() == @entry() and start.leg == trails.first_leg
   spec history = sent.chunks_by(row => row.at)
   claim if succeeds { result.size > 0 and @are_all_places(view, history, result) }
-  claim if succeeds and has_no_equal_rows(history) { @are_only_places(view, history, result) }
+  claim if succeeds { @are_only_places(view, history, result) }
   claim if succeeds { @is_tracked(result, trail) }
   claim if fails doubt and not is_timed {
     doubt is :off_route(email) and @leaves_every_route(view, history, email)
@@ -212,7 +225,7 @@ fn Journey.locate(
   for done, batch in sent.chunks_by(delivery => delivery.at) {
     invariant @is_tracked(positions, trail)
     invariant positions.size > 0 and @are_all_places(view, history[..done], positions)
-    invariant if has_no_equal_rows(history) { @are_only_places(view, history[..done], positions) }
+    invariant @are_only_places(view, history[..done], positions)
 
     stops = @next_stops(positions, edit trail, view)
     if is_timed and not stops.any(stop => @is_due(stop, batch)) {
@@ -220,7 +233,7 @@ fn Journey.locate(
     }
 
     proof reaches_next_batch(self, view, history, done, positions, stops)
-    positions = @after_rows(stops, batch, edit trail, view)
+    positions = @after_batch(stops, batch, [], edit trail, view)
     if positions.is_empty() { fail Doubt.off_route(batch[0].email) }
   }
 
@@ -233,63 +246,13 @@ fn Journey.is_due(self, stop: Position, batch: [Delivery]) -> Bool {
     and batch.any(delivery => delivery.email == email and stop.at <= delivery.at)
 }
 
-// Equal rows that the automation can't have sent are one email that was exported twice.
-fn Journey.after_rows(
-  self,
-  stops: [Position],
-  batch: [Delivery],
-  edit trail: Trail,
-  view: View,
-) -> List<Position> {
-  proved require every row in batch { row.at == batch[0].at }
-  proved require @is_tracked(stops, trail)
-  claim @is_tracked(result, trail) and spares_other_legs(stops, old trail, result, trail)
-  claim every place: Point {
-    if @sends_batch(view, stops, batch, place) { is_among(place, result) }
-  }
-
-  claim if batch.all_distinct(row => row) {
-    every position in result { @sends_batch(view, stops, batch, position.point()) }
-  }
-
-  if batch.size == 1 { return @after_batch(stops, batch, edit trail, view) }
-
-  before = copy trail
-  positions = @after_batch(stops, batch, edit trail, view)
-  if not positions.is_empty() or Set.of(batch).size == batch.size { return positions }
-
-  for reading in @readings(batch) {
-    trail = copy before
-    found = @after_batch(stops, reading, edit trail, view)
-    if not found.is_empty() { return found }
-  }
-
-  []
-}
-
-// Lists what may have been sent, if any of a batch's equal rows can be copies. Fuller ones are
-// first.
-fn Journey.readings(self, batch: [Delivery]) -> List<List<Delivery>> {
-  claim every reading in result {
-    every row in reading { batch.has(row) }
-  }
-
-  var readings: List<List<Delivery>> = [[]]
-  for row in Set.of(batch) {
-    most = min(batch.count(other => other == row), @automation.most_at_once(row.email))
-    readings = readings.flat_map(reading => {
-      List.filled_by(most, dropped => reading + List.filled(most - dropped, row))
-    })
-  }
-
-  readings
-}
-
 // Emails with the same time could have been sent in any order, but with no wait between them.
+// `matched` has the rows with that time that these routes have already sent.
 fn Journey.after_batch(
   self,
   stops: [Position],
   batch: [Delivery],
+  matched: [Delivery],
   edit trail: Trail,
   view: View,
 ) -> List<Position> {
@@ -297,7 +260,7 @@ fn Journey.after_batch(
   proved require @is_tracked(stops, trail)
   claim @is_tracked(result, trail) and spares_other_legs(stops, old trail, result, trail)
   claim every place: Point {
-    is_among(place, result) == @sends_batch(view, stops, batch, place)
+    is_among(place, result) == @sends_batch(view, stops, batch, matched, place)
   }
 
   if batch is [only] { return @after_sending(stops, only) }
@@ -311,25 +274,60 @@ fn Journey.after_batch(
         or (trail.is_open(stop.leg) and not is_on(stop.leg, positions))
     }
 
-    invariant every position in positions { @sends_batch(view, stops, batch, position.point()) }
+    invariant every position in positions {
+      @sends_batch(view, stops, batch, matched, position.point())
+    }
+
     invariant every place: Point {
       every row in batch[..index] {
-        if @sends_first(view, stops, batch, row.email, place) { is_among(place, positions) }
+        if @sends_first(view, stops, batch, matched, row.email, place) {
+          is_among(place, positions)
+        }
       }
     }
 
     after = @after_sending(stops, delivery)
     if after.is_empty() or batch[..index].has(delivery) { continue }
-    at_once = @next_stops(after, edit trail, view).filter(stop => stop.at == delivery.at)
+    later = @next_stops(after, edit trail, view)
     rest = batch[..index] + batch[index + 1..]
     prove rest == batch.without(index)
-    proof sends_one_then_rest(self, view, stops, batch, index, after, at_once)
-    found = @after_batch(at_once, rest, edit trail, view)
+    proof sends_one_then_rest(self, view, stops, batch, matched, index, after, later)
+    found = @after_rest(later, rest, matched + [delivery], edit trail, view)
     prove every position in positions { not is_on(position.leg, found) }
     positions += found
   }
 
   positions
+}
+
+// A route that doesn't go on with a batch still fits, if the rest of its rows may be copies.
+fn Journey.after_rest(
+  self,
+  stops: [Position],
+  rest: [Delivery],
+  matched: [Delivery],
+  edit trail: Trail,
+  view: View,
+) -> List<Position> {
+  proved require every row in rest { row.at == rest[0].at }
+  proved require @is_tracked(stops, trail)
+  claim @is_tracked(result, trail) and spares_other_legs(stops, old trail, result, trail)
+  claim every place: Point {
+    is_among(place, result) == @sends_rest(view, stops, rest, matched, place)
+  }
+
+  sending = stops.filter(stop => @sends_on_time(stop.point(), rest))
+  others = stops.filter(stop => not @sends_on_time(stop.point(), rest))
+  found = @after_batch(sending, rest, matched, edit trail, view)
+  prove every other in others { not is_on(other.leg, sending) }
+  prove every other in others { trail.is_open(other.leg) and not is_on(other.leg, found) }
+  if rest.all(row => matched.has(row)) { found + others } else { found }
+}
+
+fn Journey.sends_on_time(self, stop: Point, rows: [Delivery]) -> Bool {
+  claim result == @is_row_of(stop, rows)
+
+  @automation.steps[stop.step] is :send(email, _) and rows.has(Delivery { email, at: stop.at })
 }
 
 // Follows every route that the reader might take, for as long as they all send the same.

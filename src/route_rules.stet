@@ -1,6 +1,6 @@
 // What the old service does, one route at a time, for the forecast's claims to be measured against.
-// None of this runs. The only functions that it shares with the code are `has_received` and
-// `oldest_first`, and those have claims of their own.
+// None of this runs. The only functions that it shares with the code are `has_received`,
+// `without_copies` and `oldest_first`, and those have claims of their own.
 part of forecast
 
 spec fn Journey.has_email(self, view: View, email: Name) -> Bool {
@@ -75,12 +75,7 @@ spec fn sent_rows(events: [Event]) -> [Delivery] {
 
 // Lists what this automation sent, oldest first, with the emails that have the same time together.
 spec fn Journey.history(self) -> [[Delivery]] {
-  oldest_first(sent_rows(@own_events())).chunks_by(row => row.at)
-}
-
-// Equal rows may be copies, so the claims that need a history to be exact leave those out.
-spec fn has_no_equal_rows(history: [[Delivery]]) -> Bool {
-  every batch in history { batch.all_distinct(row => row) }
+  oldest_first(@without_copies(sent_rows(@own_events()))).chunks_by(row => row.at)
 }
 
 spec fn Journey.entry(self) -> Point {
@@ -90,16 +85,36 @@ spec fn Journey.entry(self) -> Point {
 
 // Says whether a route from this stop sends a whole batch, in any order but with no wait, and is
 // then at `place`. Its next wait counts from when the batch really went out.
-spec fn Journey.can_send(self, view: View, stop: Point, batch: [Delivery], place: Point) -> Bool {
+spec fn Journey.can_send(
+  self,
+  view: View,
+  stop: Point,
+  batch: [Delivery],
+  matched: [Delivery],
+  place: Point,
+) -> Bool {
   decreases batch.size
 
   some(:send(email, next)) = @automation.steps.get(stop.step) else return false
   index = batch.find_where(row => row.email == email) else return false
   after = Point { step: next, at: batch[index].at }
   if batch.size == 1 { return place == after }
+
+  // A row that the route doesn't go on to send has to be a copy of one that it did.
+  rest = batch.without(index)
+  sent = matched + [batch[index]]
   any later in @stops_from(view, after) {
-    later.at == after.at and @can_send(view, later, batch.without(index), place)
+    if @is_row_of(later, rest) {
+      @can_send(view, later, rest, sent, place)
+    } else {
+      place == later and every row in rest { sent.has(row) }
+    }
   }
+}
+
+// Says whether one of the rows has this stop's email, at just this stop's time.
+spec fn Journey.is_row_of(self, stop: Point, rows: [Delivery]) -> Bool {
+  any row in rows { @sends(stop, row.email) and row.at == stop.at }
 }
 
 // Says whether a route from the entry sends just this history, and is then at `place`.
@@ -107,7 +122,7 @@ spec fn Journey.can_reach(self, view: View, history: [[Delivery]], place: Point)
   batch = history.last() else return place == @entry()
   any earlier: Point {
     @can_reach(view, history[..history.size - 1], earlier)
-      and any stop in @stops_from(view, earlier) { @can_send(view, stop, batch, place) }
+      and any stop in @stops_from(view, earlier) { @can_send(view, stop, batch, [], place) }
   }
 }
 
@@ -115,8 +130,7 @@ spec fn Journey.can_reach(self, view: View, history: [[Delivery]], place: Point)
 // route then fits the history.
 spec fn Journey.may_be_at(self, place: Point) -> Bool {
   history = @history()
-  is_contradicted = has_no_equal_rows(history)
-    and every other: Point { not @can_reach(:answered, history, other) }
+  is_contradicted = every other: Point { not @can_reach(:answered, history, other) }
   @can_reach(if is_contradicted { :unanswered } else { :answered }, history, place)
 }
 
@@ -124,7 +138,7 @@ spec fn Journey.may_be_at(self, place: Point) -> Bool {
 spec fn Journey.is_all_that_is_left(self, due: [Delivery]) -> Bool {
   if @own_events().is_empty() { return due.is_empty() }
   has_place = any place: Point { @may_be_at(place) }
-  (has_place or not has_no_equal_rows(@history())) and every place: Point {
+  has_place and every place: Point {
     if @may_be_at(place) { @sends_just(place, due, 0) }
   }
 }
@@ -151,22 +165,21 @@ spec fn Journey.is_late_on_every_route(self) -> Bool {
 }
 
 // Says whether a reason for holding the reader is true. Here they may be at any place that fits
-// their history, since their interests may have changed. If it may have copied rows, less is said.
+// their history, since their interests may have changed.
 spec fn Journey.has_cause(self, doubt: Doubt) -> Bool {
   events = @own_events()
-  may_have_copies = not has_no_equal_rows(@history())
   match doubt {
     :restarted => any entry in events {
       entry.action is :entered and any event in events { event.at < entry.at }
     }
     :unsent_click(email) => has_unsent_click(events, email)
     :off_route(email) => @leaves_every_route(:unanswered, @history(), email)
-    :undetermined(_) => may_have_copies or every due: List<Delivery> {
+    :undetermined(_) => every due: List<Delivery> {
       any place: Point { @fits(place) and not @sends_just(place, due, 0) }
     }
-    :overdue(email) => may_have_copies or (@may_await(email, 0s) and not @is_late_on_every_route())
-    :long_overdue(email) => may_have_copies or @may_await(email, 24h * 14)
-    :beyond_calendar => may_have_copies or any due: List<Delivery> {
+    :overdue(email) => @may_await(email, 0s) and not @is_late_on_every_route()
+    :long_overdue(email) => @may_await(email, 24h * 14)
+    :beyond_calendar => any due: List<Delivery> {
       due.last() is some(last)
         and last.at > Moment.from_ms(time.max_millis)
         and any place: Point { @fits(place) and @sends_just(place, due, 0) }

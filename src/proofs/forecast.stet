@@ -133,7 +133,7 @@ spec fn Journey.are_only_places(
 
 spec fn Journey.is_located(self, positions: [Position]) -> Bool {
   has_place = any place: Point { @may_be_at(place) }
-  (has_place or not has_no_equal_rows(@history())) and every place: Point {
+  has_place and every place: Point {
     if @may_be_at(place) { is_among(place, positions) }
   }
 }
@@ -150,9 +150,10 @@ spec fn Journey.sends_batch(
   view: View,
   stops: [Position],
   batch: [Delivery],
+  matched: [Delivery],
   place: Point,
 ) -> Bool {
-  any stop in stops { @can_send(view, stop.point(), batch, place) }
+  any stop in stops { @can_send(view, stop.point(), batch, matched, place) }
 }
 
 // The same, of the routes that send this email first.
@@ -161,13 +162,41 @@ spec fn Journey.sends_first(
   view: View,
   stops: [Position],
   batch: [Delivery],
+  matched: [Delivery],
   email: Name,
   place: Point,
 ) -> Bool {
   any stop in stops {
     @automation.steps.get(stop.step) is some(:send(first, _))
       and first == email
-      and @can_send(view, stop.point(), batch, place)
+      and @can_send(view, stop.point(), batch, matched, place)
+  }
+}
+
+// Says whether one of these stops ends a batch at `place`, by sending the rest or leaving copies.
+spec fn Journey.sends_rest(
+  self,
+  view: View,
+  stops: [Position],
+  rest: [Delivery],
+  matched: [Delivery],
+  place: Point,
+) -> Bool {
+  any stop in stops { @ends_batch(view, stop.point(), rest, matched, place) }
+}
+
+spec fn Journey.ends_batch(
+  self,
+  view: View,
+  stop: Point,
+  rest: [Delivery],
+  matched: [Delivery],
+  place: Point,
+) -> Bool {
+  if @is_row_of(stop, rest) {
+    @can_send(view, stop, rest, matched, place)
+  } else {
+    place == stop and every row in rest { matched.has(row) }
   }
 }
 
@@ -176,9 +205,10 @@ proof fn sends_one_then_rest(
   view: View,
   stops: [Position],
   batch: [Delivery],
+  matched: [Delivery],
   index: Int,
   after: [Position],
-  at_once: [Position],
+  next_stops: [Position],
 ) {
   require 0 <= index < batch.size and batch.size > 1
   require batch.find_where(row => row.email == batch[index].email) == index
@@ -187,23 +217,22 @@ proof fn sends_one_then_rest(
   }
 
   require every point: Point {
-    is_among(point, at_once)
-      == (point.at == batch[index].at and journey.is_next_stop(view, after, point))
+    is_among(point, next_stops) == journey.is_next_stop(view, after, point)
   }
 
   claim every place: Point {
-    journey.sends_first(view, stops, batch, batch[index].email, place)
-      == journey.sends_batch(view, at_once, batch.without(index), place)
+    journey.sends_first(view, stops, batch, matched, batch[index].email, place)
+      == journey.sends_rest(view, next_stops, batch.without(index), matched + [batch[index]], place)
   }
 
   prove every position in after { is_among(position.point(), after) }
-  prove every position in at_once { is_among(position.point(), at_once) }
+  prove every position in next_stops { is_among(position.point(), next_stops) }
   prove every stop in stops {
     if journey.automation.steps.get(stop.step) is some(:send(email, next))
         and email == batch[index].email {
       is_among(Point { step: next, at: batch[index].at }, after)
         and every later in journey.stops_from(view, Point { step: next, at: batch[index].at }) {
-          later.at != batch[index].at or is_among(later, at_once)
+          is_among(later, next_stops)
         }
     }
   }
@@ -224,13 +253,13 @@ proof fn reaches_next_batch(
 
   claim every place: Point {
     if journey.can_reach(view, history[..done + 1], place) {
-      journey.sends_batch(view, stops, history[done], place)
+      journey.sends_batch(view, stops, history[done], [], place)
     }
   }
 
   claim if journey.are_only_places(view, history[..done], positions) {
     every place: Point {
-      if journey.sends_batch(view, stops, history[done], place) {
+      if journey.sends_batch(view, stops, history[done], [], place) {
         journey.can_reach(view, history[..done + 1], place)
       }
     }
@@ -250,9 +279,15 @@ proof fn unanswered_stops_more(journey: Journey, from: Point) {
   }
 }
 
-proof fn unanswered_sends_more(journey: Journey, stop: Point, batch: [Delivery], place: Point) {
-  claim if journey.can_send(:answered, stop, batch, place) {
-    journey.can_send(:unanswered, stop, batch, place)
+proof fn unanswered_sends_more(
+  journey: Journey,
+  stop: Point,
+  batch: [Delivery],
+  matched: [Delivery],
+  place: Point,
+) {
+  claim if journey.can_send(:answered, stop, batch, matched, place) {
+    journey.can_send(:unanswered, stop, batch, matched, place)
   }
 
   decreases batch.size
@@ -261,11 +296,11 @@ proof fn unanswered_sends_more(journey: Journey, stop: Point, batch: [Delivery],
   index = batch.find_where(row => row.email == email) else return
   unanswered_stops_more(journey, Point { step: next, at: batch[index].at })
   prove every later: Point {
-    if journey.can_send(:answered, later, batch.without(index), place) {
-      journey.can_send(:unanswered, later, batch.without(index), place)
+    if journey.can_send(:answered, later, batch.without(index), matched + [batch[index]], place) {
+      journey.can_send(:unanswered, later, batch.without(index), matched + [batch[index]], place)
     }
   } by {
-    unanswered_sends_more(journey, later, batch.without(index), place)
+    unanswered_sends_more(journey, later, batch.without(index), matched + [batch[index]], place)
   }
 }
 
@@ -290,12 +325,12 @@ proof fn unanswered_reaches_more(journey: Journey, history: [[Delivery]]) {
 
   prove every stop: Point {
     every place: Point {
-      if journey.can_send(:answered, stop, batch, place) {
-        journey.can_send(:unanswered, stop, batch, place)
+      if journey.can_send(:answered, stop, batch, [], place) {
+        journey.can_send(:unanswered, stop, batch, [], place)
       }
     }
   } by {
-    unanswered_sends_more(journey, stop, batch, place)
+    unanswered_sends_more(journey, stop, batch, [], place)
   }
 }
 
