@@ -104,6 +104,13 @@ test "an email that came too soon for today's interests shows that they changed"
     == coming([("c", 10)])
 }
 
+test "an email that was too soon for every route doesn't hide one that shows a change" {
+  slow = [wait(5), send("b"), wait(1), send("c")]
+  quick = [wait(1), send("b"), wait(9), send("c")]
+  steps = [wait(3), send("a"), if_interest("x", slow, quick)]
+  expect outlook(steps, "x", [entered(7), sent("a", 8), sent("b", 9)]) == depends_on(["x"])
+}
+
 test "one route that's too late is enough, and the email that was due first is named" {
   steps = [send("a"), if_interest("x", [wait(1)], [wait(9)]), send("b")]
   expect outlook(steps, each("x", ""), [sent("a", -6)]) == :doubtful(:long_overdue("b"))
