@@ -179,10 +179,11 @@ fn Trip.follow(edit self, nodes: [Node], person: Person) {
   }
 }
 
-// The next wait counts from when the email really goes out.
+// The next wait counts from when the email really goes out. A negative delay cuts a wait short.
 fn Trip.send(edit self, email: Text, person: Person) {
   if @minute < cutover {
-    @minute += person.delays[@sent.size % person.delays.size]
+    delay = person.delays[@sent.size % person.delays.size]
+    @minute = max(@minute + delay, @sent.last()?.0 else @minute)
     if @minute >= min(person.stalls_at, cutover) {
       @minute = cutover
       @was_stalled = true

@@ -297,8 +297,8 @@ test "readers of any age are enrolled or held as their possible routes say" (
 fn could_be_unchanged(evidence: Evidence, stay: Stay) -> Bool {
   sent_count = before_cutover(stay.trip.sent).size
   has_turned_since = stay.trip.last_outdated_turn is some(count) and count >= sent_count
-  routes = evidence.routes(stay.course, :everywhere).filter(route => not route.is_too_slow)
-  (has_turned_since and routes.is_empty()) or routes.any(route => {
+  if evidence.contradicts(stay.course, :everywhere) { return has_turned_since }
+  evidence.routes(stay.course, :everywhere).any(route => {
     stay.trip.was_stalled or route.late_email(0) is none or route.owed.is_empty()
   })
 }
@@ -314,6 +314,7 @@ test "a reader whose interests changed gets what was really left, if the history
     days_ago = rng.below(10)
     member.person.has_left = false
     member.person.former_interests = random_person(edit rng, "").interests
+    if rng.chance(0.3) { member.person.delays = [-1] }
     member.person.changed_at = cutover - day * rng.below(days_ago + 1)
     member.enter(course, random_entry(edit rng, days_ago))
     members.push(member)

@@ -18,7 +18,7 @@ pub data PossibleRoute {
   minute: Int,
   unmatched: List<(Int, Text)>,  // These were sent, and the route hasn't come to them yet.
   matched: List<(Int, Text)> = [],
-  is_too_slow: Bool = false,      // An email went out before this route's waits were over.
+  too_soon: List<Int> = [],       // Emails went out at these times, before their waits were over.
   next_due: (Int, Text)? = none,  // This is the first email after the history, even if a repeat.
   owed: List<(Int, Text)> = [],
   turns: List<Turn> = [],
@@ -52,10 +52,25 @@ fn most_at_once(nodes: [Node], email: Text, count: Int) -> Int {
   }
 }
 
-// Interests and clicks are believed, unless no route then fits the history and its times.
 pub fn Evidence.believed_routes(self, course: Course) -> List<PossibleRoute> {
-  routes = @routes(course, :everywhere)
-  if routes.all(route => route.is_too_slow) { @routes(course, :after_last_email) } else { routes }
+  @routes(course, if @contradicts(course, :everywhere) { :after_last_email } else { :everywhere })
+}
+
+// Says that no trusted route fits the history, or that an email was only due on other routes.
+pub fn Evidence.contradicts(self, course: Course, trust: Trust) -> Bool {
+  routes = @routes(course, trust)
+  routes.is_empty() or routes[0].too_soon.any(minute => {
+    not @was_due(course, trust, minute) and @was_due(course, :nowhere, minute)
+  })
+}
+
+// Says whether a route that sent the earlier emails had one of this minute's due.
+fn Evidence.was_due(self, course: Course, trust: Trust, minute: Int) -> Bool {
+  earlier = @sent.filter(row => row.0 < minute)
+  @sent.filter(row => row.0 == minute).any(row => {
+    so_far = Evidence { ..self, sent: earlier + [row] }
+    so_far.routes(course, trust).any(route => not route.too_soon.has(minute))
+  })
 }
 
 fn Evidence.follow(
@@ -127,7 +142,7 @@ fn PossibleRoute.match_history(edit self, email: Text) -> Bool {
   if @matched.any(row => row.0 == sent_at) and @minute != sent_at { return false }
 
   @matched.push(@unmatched.remove(index))
-  if sent_at < @minute { @is_too_slow = true }
+  if sent_at < @minute { @too_soon.push(sent_at) }
   @minute = sent_at
   true
 }
