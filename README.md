@@ -62,10 +62,10 @@ The proofs cover runs that finish. They don't show that a run can't crash or go 
 - A history row that's accepted is kept, and a subscriber row that's accepted lists its reader. No later row drops a reader or an event, or undoes an unsubscribe.
 - Every reader comes out of the rows once, with all that was recorded for them.
 
-**Proved of the forecast,** which says what one automation had left for one reader. It's measured against [src/route_rules.stet](src/route_rules.stet), which describes the old service one route at a time.
+**Proved of the forecast,** which says what one automation had left for one reader. It's measured against [src/route_rules.stet](src/route_rules.stet), which describes the old service one route at a time. The routes that a reader "may be on" are those that fit their history, and go by their interests as described above.
 - A forecast has just the emails that are left, apart from repeats, at just their times, on every route that the reader may be on. An overdue email goes out at the cutover, and the rest count from then. So none comes earlier than it would have, and if two of those routes differ, the forecast is in doubt.
 - A reader with emails left is in doubt if the next one is over 14 days late on any of those routes. They are also in doubt if it's late at all and another branch had nothing due.
-- A doubt's reason is true of the reader's rows. For example, a branch is only called unknown if routes that fit the history really differ.
+- A doubt's reason is true of the reader's rows. For example, a branch is only called unknown if routes that they may be on really differ.
 - A reason for an unknown branch names at least one interest or click, and only ones that the automation asks about.
 
 **Proved of the plan:**
@@ -78,8 +78,6 @@ The proofs cover runs that finish. They don't show that a run can't crash or go 
 **Checked on every run,** before anything is written: each reader's enrollments, played through the sequences, send exactly what was booked, at the booked times.
 
 **Where the proofs stop.** These are only tested:
-- **Changed interests.** The routes that a reader "may be on" go by today's interests, unless no such route sends the emails in their history. Holding a reader because an email came too soon for those interests isn't proved.
-- **Needless holds.** The proof of a reason counts every route that fits the history, even one that the reader's interests or clicks ruled out at a branch behind them. So it doesn't show that those are used to avoid a hold.
 - **Which question a reason names.** That it's one on which the reader's emails depend isn't proved.
 - **Equal `sent` rows.** The proofs cover them, apart from counting how many times an automation can send one email at once.
 - **The files.** That covers parsing them, handing on every row, turning the JSON's nested steps into routes, telling which spellings are the same address or name, wording the reasons, and writing the folder.

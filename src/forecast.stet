@@ -87,6 +87,7 @@ fn Journey.remaining(self) -> List<Delivery> {
 
   var trail = Trail.new()
   current = @best_fit(start, sent, edit trail)
+  prove @may_be_at(current[0].point())
   deliveries = @look_ahead(current, copy trail)
   last = deliveries.last() else return []
   if last.at > Moment.from_ms(time.max_millis) { fail Doubt.beyond_calendar }
@@ -121,13 +122,11 @@ fn Journey.most_overdue(self, stops: [Position], length: Duration) -> Name? {
 
 // Says whether an email is overdue on every route that fits the history, whatever the answers.
 fn Journey.is_always_late(self, start: Position, sent: [Delivery], edit trail: Trail) -> Bool {
-  proved require start.point() == @entry()
-    and start.leg == trails.first_leg
-    and sent.chunks_by(row => row.at) == @history()
+  proved require @is_history(start, sent)
   claim if succeeds { result == @is_late_on_every_route() }
   claim if fails doubt { doubt is :off_route(_) and @has_cause(doubt) }
 
-  possible = @locate(start, sent, edit trail, :unanswered, is_timed: false)
+  possible = @locate(start, sent, edit trail, :unanswered).positions
   stops = @next_stops(possible, edit trail, :unanswered)
   prove every stop in stops { is_among(stop.point(), stops) }
   stops.all(stop => stop.at < @cutover and @delivery_at(stop) is not none)
@@ -181,67 +180,86 @@ fn oldest_first(take rows: List<Delivery>) -> List<Delivery> {
   rows
 }
 
-// Interests change, so where they contradict the history, the history is believed. An email that
-// came too soon contradicts them too, unless no other side would explain it.
+// Interests change, so where they contradict the history, the history is believed.
 fn Journey.best_fit(self, start: Position, sent: [Delivery], edit trail: Trail) -> List<Position> {
-  proved require start.point() == @entry()
-    and start.leg == trails.first_leg
-    and sent.chunks_by(row => row.at) == @history()
-  claim if succeeds { result.size > 0 and @is_located(result) }
-  claim if succeeds { @are_only_places(:unanswered, @history(), result) }
-  claim if succeeds { @is_tracked(result, trail) }
-  claim if fails doubt { doubt is :off_route(_) and @has_cause(doubt) }
-
-  proof unanswered_reaches_more(self, @history())
-  for (view, is_timed) in [(View.answered, true), (View.unanswered, true), (View.answered, false)] {
-    return @locate(start, sent, edit trail, view, is_timed) catch _ { continue }
+  proved require @is_history(start, sent)
+  claim if succeeds {
+    result.size > 0 and @is_located(result) and @is_tracked(result, trail)
   }
 
-  @locate(start, sent, edit trail, :unanswered, is_timed: false)
+  claim if fails doubt { doubt is :off_route(_) and @has_cause(doubt) }
+
+  view: View = if @contradicts(start, sent, :answered) { :unanswered } else { :answered }
+  @locate(start, sent, edit trail, view).positions
 }
 
-// Returns every position at which the reader could be just after these emails. If it's timed,
-// each email has to have been due on some route. The routes on which it wasn't are still kept,
-// since a wait may have been edited.
-fn Journey.locate(
-  self,
-  start: Position,
-  sent: [Delivery],
-  edit trail: Trail,
-  view: View,
-  is_timed: Bool,
-) -> List<Position> {
-  proved require start.point() == @entry() and start.leg == trails.first_leg
-  spec history = sent.chunks_by(row => row.at)
-  claim if succeeds { result.size > 0 and @are_all_places(view, history, result) }
-  claim if succeeds { @are_only_places(view, history, result) }
-  claim if succeeds { @is_tracked(result, trail) }
-  claim if fails doubt and not is_timed {
+// Says whether the history has an email that this view doesn't send, or that came too soon for it.
+fn Journey.contradicts(self, start: Position, sent: [Delivery], view: View) -> Bool {
+  proved require @is_history(start, sent)
+  claim if succeeds { result == @is_contradicted(view) }
+  claim if fails doubt { doubt is :off_route(_) and @has_cause(doubt) }
+
+  var trail = Trail.new()
+  believed = @locate(start, sent, edit trail, view) catch _ { return true }
+  prove @can_reach(view, @history(), believed.positions[0].point())
+  if believed.too_soon.is_empty() { return false }
+  possible = @locate(start, sent, edit trail, :unanswered)
+  believed.too_soon.any(batch => not possible.too_soon.has(batch))
+}
+
+data Fit {
+  positions: List<Position>,
+  too_soon: List<Int>,  // These batches of the history, counted from 0, weren't yet due.
+}
+
+// Finds every position at which the reader could be just after these emails. A route is kept even
+// if an email came too soon for it, since a wait may have been edited.
+fn Journey.locate(self, start: Position, sent: [Delivery], edit trail: Trail, view: View) -> Fit {
+  proved require @is_history(start, sent)
+  spec history = @history()
+  claim if succeeds {
+    result.positions.size > 0
+      and @are_all_places(view, history, result.positions)
+      and @are_only_places(view, history, result.positions)
+      and @is_tracked(result.positions, trail)
+      and @are_too_soon(view, history.size, result.too_soon)
+  }
+
+  claim if fails doubt {
     doubt is :off_route(email) and @leaves_every_route(view, history, email)
   }
 
+  claim if fails {
+    every place: Point { not @can_reach(view, history, place) }
+  }
+
   trail = Trail.new()
-  var positions: List<Position> = [start]
+  var positions: List<Position> = [start], too_soon = List<Int>()
   for done, batch in sent.chunks_by(delivery => delivery.at) {
     invariant @is_tracked(positions, trail)
     invariant positions.size > 0 and @are_all_places(view, history[..done], positions)
     invariant @are_only_places(view, history[..done], positions)
+    invariant @are_too_soon(view, done, too_soon)
 
     stops = @next_stops(positions, edit trail, view)
-    if is_timed and not stops.any(stop => @is_due(stop, batch)) {
-      fail Doubt.off_route(batch[0].email)
-    }
+    proof is_due_at_a_stop(self, view, done, positions, stops)
+    if not stops.any(stop => @is_due(stop, batch)) { too_soon.push(done) }
 
     proof reaches_next_batch(self, view, history, done, positions, stops)
     positions = @after_batch(stops, batch, [], edit trail, view)
-    if positions.is_empty() { fail Doubt.off_route(batch[0].email) }
+    if positions.is_empty() {
+      proof stays_off_route(self, view, history, done + 1)
+      fail Doubt.off_route(batch[0].email)
+    }
   }
 
-  positions
+  Fit { positions, too_soon }
 }
 
 // Says whether a stop's email is in this batch, and its wait was over by then.
 fn Journey.is_due(self, stop: Position, batch: [Delivery]) -> Bool {
+  claim result == @has_due(stop.point(), batch)
+
   @automation.steps[stop.step] is :send(email, _)
     and batch.any(delivery => delivery.email == email and stop.at <= delivery.at)
 }

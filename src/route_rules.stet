@@ -126,12 +126,29 @@ spec fn Journey.can_reach(self, view: View, history: [[Delivery]], place: Point)
   }
 }
 
-// Says whether the reader may be at this place. Their interests and clicks are believed, unless no
-// route then fits the history.
-spec fn Journey.may_be_at(self, place: Point) -> Bool {
+spec fn Journey.has_due(self, stop: Point, batch: [Delivery]) -> Bool {
+  any row in batch { @sends(stop, row.email) and stop.at <= row.at }
+}
+
+// Says whether a route that sent the history's earlier batches had this one due.
+spec fn Journey.was_due(self, view: View, index: Int) -> Bool {
   history = @history()
-  is_contradicted = every other: Point { not @can_reach(:answered, history, other) }
-  @can_reach(if is_contradicted { :unanswered } else { :answered }, history, place)
+  0 <= index < history.size and any place: Point {
+    @can_reach(view, history[..index], place)
+      and any stop in @stops_from(view, place) { @has_due(stop, history[index]) }
+  }
+}
+
+// Says that none of this view's routes sends the history, or that an email was only due on others.
+spec fn Journey.is_contradicted(self, view: View) -> Bool {
+  (every place: Point { not @can_reach(view, @history(), place) })
+    or any index: Int { @was_due(:unanswered, index) and not @was_due(view, index) }
+}
+
+// Says whether the reader may be at this place. Their interests and clicks are believed, unless the
+// history contradicts them.
+spec fn Journey.may_be_at(self, place: Point) -> Bool {
+  @can_reach(if @is_contradicted(:answered) { :unanswered } else { :answered }, @history(), place)
 }
 
 // Says that the reader has a place, and that every route from any such place sends just `due`.
@@ -164,8 +181,7 @@ spec fn Journey.is_late_on_every_route(self) -> Bool {
   }
 }
 
-// Says whether a reason for holding the reader is true. Here they may be at any place that fits
-// their history, since their interests may have changed.
+// Says whether a reason for holding the reader is true.
 spec fn Journey.has_cause(self, doubt: Doubt) -> Bool {
   events = @own_events()
   match doubt {
@@ -175,14 +191,14 @@ spec fn Journey.has_cause(self, doubt: Doubt) -> Bool {
     :unsent_click(email) => has_unsent_click(events, email)
     :off_route(email) => @leaves_every_route(:unanswered, @history(), email)
     :undetermined(_) => every due: List<Delivery> {
-      any place: Point { @fits(place) and not @sends_just(place, due, 0) }
+      any place: Point { @may_be_at(place) and not @sends_just(place, due, 0) }
     }
     :overdue(email) => @may_await(email, 0s) and not @is_late_on_every_route()
     :long_overdue(email) => @may_await(email, 24h * 14)
     :beyond_calendar => any due: List<Delivery> {
       due.last() is some(last)
         and last.at > Moment.from_ms(time.max_millis)
-        and any place: Point { @fits(place) and @sends_just(place, due, 0) }
+        and any place: Point { @may_be_at(place) and @sends_just(place, due, 0) }
     }
   }
 }
@@ -196,7 +212,7 @@ spec fn Journey.sends(self, stop: Point, email: Name) -> Bool {
 // Says whether this may be the reader's next email, and late by more than `length`.
 spec fn Journey.may_await(self, email: Name, length: Duration) -> Bool {
   any place: Point {
-    @fits(place) and any stop in @stops_from(:answered, place) {
+    @may_be_at(place) and any stop in @stops_from(:answered, place) {
       @sends(stop, email) and @is_late(stop, length)
     }
   }

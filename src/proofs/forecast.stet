@@ -132,10 +132,16 @@ spec fn Journey.are_only_places(
 }
 
 spec fn Journey.is_located(self, positions: [Position]) -> Bool {
-  has_place = any place: Point { @may_be_at(place) }
-  has_place and every place: Point {
+  (every position in positions { @may_be_at(position.point()) }) and every place: Point {
     if @may_be_at(place) { is_among(place, positions) }
   }
+}
+
+// Says that this is where the reader entered, and what they were sent.
+spec fn Journey.is_history(self, start: Position, sent: [Delivery]) -> Bool {
+  start.point() == @entry()
+    and start.leg == trails.first_leg
+    and sent.chunks_by(row => row.at) == @history()
 }
 
 // Says whether one of these stops sends that email, and is then at this point.
@@ -273,65 +279,40 @@ proof fn reaches_next_batch(
   }
 }
 
-proof fn unanswered_stops_more(journey: Journey, from: Point) {
-  claim every stop in journey.stops_from(:answered, from) {
-    journey.stops_from(:unanswered, from).has(stop)
+proof fn stays_off_route(journey: Journey, view: View, history: [[Delivery]], done: Int) {
+  require 0 <= done <= history.size
+  require every place: Point { not journey.can_reach(view, history[..done], place) }
+  claim every place: Point { not journey.can_reach(view, history, place) }
+  decreases history.size - done
+
+  if done < history.size { stays_off_route(journey, view, history, done + 1) }
+}
+
+// Says that these are just the batches, of the first `done`, that weren't due.
+spec fn Journey.are_too_soon(self, view: View, done: Int, batches: [Int]) -> Bool {
+  every index: Int {
+    batches.has(index) == (0 <= index < done and not @was_due(view, index))
   }
 }
 
-proof fn unanswered_sends_more(
+proof fn is_due_at_a_stop(
   journey: Journey,
-  stop: Point,
-  batch: [Delivery],
-  matched: [Delivery],
-  place: Point,
+  view: View,
+  done: Int,
+  positions: [Position],
+  stops: [Position],
 ) {
-  claim if journey.can_send(:answered, stop, batch, matched, place) {
-    journey.can_send(:unanswered, stop, batch, matched, place)
+  require 0 <= done < journey.history().size
+  require journey.are_all_places(view, journey.history()[..done], positions)
+  require journey.are_only_places(view, journey.history()[..done], positions)
+  require every point: Point {
+    is_among(point, stops) == journey.is_next_stop(view, positions, point)
   }
 
-  decreases batch.size
+  claim journey.was_due(view, done)
+    == any stop in stops { journey.has_due(stop.point(), journey.history()[done]) }
 
-  some(:send(email, next)) = journey.automation.steps.get(stop.step) else return
-  index = batch.find_where(row => row.email == email) else return
-  unanswered_stops_more(journey, Point { step: next, at: batch[index].at })
-  prove every later: Point {
-    if journey.can_send(:answered, later, batch.without(index), matched + [batch[index]], place) {
-      journey.can_send(:unanswered, later, batch.without(index), matched + [batch[index]], place)
-    }
-  } by {
-    unanswered_sends_more(journey, later, batch.without(index), matched + [batch[index]], place)
-  }
-}
-
-proof fn unanswered_reaches_more(journey: Journey, history: [[Delivery]]) {
-  claim every place: Point {
-    if journey.can_reach(:answered, history, place) {
-      journey.can_reach(:unanswered, history, place)
-    }
-  }
-
-  decreases history.size
-
-  batch = history.last() else return
-  unanswered_reaches_more(journey, history[..history.size - 1])
-  prove every from: Point {
-    every stop in journey.stops_from(:answered, from) {
-      journey.stops_from(:unanswered, from).has(stop)
-    }
-  } by {
-    unanswered_stops_more(journey, from)
-  }
-
-  prove every stop: Point {
-    every place: Point {
-      if journey.can_send(:answered, stop, batch, [], place) {
-        journey.can_send(:unanswered, stop, batch, [], place)
-      }
-    }
-  } by {
-    unanswered_sends_more(journey, stop, batch, [], place)
-  }
+  prove every stop in stops { is_among(stop.point(), stops) }
 }
 
 spec fn is_on(leg: LegId, positions: [Position]) -> Bool {
