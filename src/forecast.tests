@@ -111,6 +111,31 @@ test "an email that was too soon for every route doesn't hide one that shows a c
   expect outlook(steps, "x", [entered(7), sent("a", 8), sent("b", 9)]) == depends_on(["x"])
 }
 
+test "an answer that the history disproves isn't believed at a branch since the last email" {
+  steps = [
+    if_interest("x", [send("a")], [send("b")]),
+    if_interest("x", [wait(2)], [wait(9)]),
+    send("c"),
+  ]
+  expect outlook(steps, "x", [sent("b", 9)]) == depends_on(["x"])
+
+  on_click = [
+    send("a"),
+    wait(1),
+    if_clicked("a", [send("b")]),
+    if_clicked("a", [wait(9)], [wait(2)]),
+    send("c"),
+  ]
+  expect outlook(on_click, "", [sent("a", 8), sent("b", 9)])
+    == :doubtful(:undetermined([:clicked("a")]))
+}
+
+test "a disproved interest is believed from the cutover on, and another one is before that" {
+  second: List<Text> = each([wait(1), if_interest("x", [wait(2)])], [if_interest("y", [wait(3)])])
+  steps = [if_interest("x", [send("a")], [send("b")])] + second + [send("c")]
+  expect outlook(steps, "x;y", [sent("b", 9)]) == coming([("c", 12)])
+}
+
 test "one route that's too late is enough, and the email that was due first is named" {
   steps = [send("a"), if_interest("x", [wait(1)], [wait(9)]), send("b")]
   expect outlook(steps, each("x", ""), [sent("a", -6)]) == :doubtful(:long_overdue("b"))
