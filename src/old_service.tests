@@ -145,8 +145,9 @@ pub data Trip {
   clicks: Map<Text, Int> = Map(),
   has_future_click_branch: Bool = false,
   was_stalled: Bool = false,
-  // This many emails were sent before the last branch where today's interests give the other side.
-  last_outdated_turn: Int? = none,
+  // At these branches, today's interests give the other side. Each has the count of emails that
+  // were sent before it, and its topic.
+  outdated_turns: List<(Int, Text)> = [],
   has_halted: Bool = false,
 }
 
@@ -166,7 +167,7 @@ fn Trip.follow(edit self, nodes: [Node], person: Person) {
         is_former = person.changed_at is some(at) and @minute < at
         interests = if is_former { person.former_interests } else { person.interests }
         is_yes = interests.has(topic)
-        if is_yes != person.interests.has(topic) { @last_outdated_turn = @sent.size }
+        if is_yes != person.interests.has(topic) { @outdated_turns.push((@sent.size, topic)) }
         @follow(if is_yes { yes } else { no }, person)
       }
       :on_click(email, yes, no) => {

@@ -293,11 +293,16 @@ test "readers of any age are enrolled or held as their possible routes say" (
   for member in members { expect_right_outcome(service, member) }
 }
 
-// Says whether the exports look just as they might if this reader had always had today's interests.
+// Says whether the exports look just as they might if this reader had always had today's interests,
+// or at least the one that a branch has asked about since their last email.
 fn could_be_unchanged(evidence: Evidence, stay: Stay) -> Bool {
-  sent_count = before_cutover(stay.trip.sent).size
-  has_turned_since = stay.trip.last_outdated_turn is some(count) and count >= sent_count
-  if evidence.contradicts(stay.course, :everywhere) { return has_turned_since }
+  if evidence.contradicts(stay.course, :everywhere) {
+    return stay.trip.outdated_turns.any(((count, topic)) => {
+      count >= before_cutover(stay.trip.sent).size
+        and not evidence.contradicts(stay.course, :about("an interest in {topic}"))
+    })
+  }
+
   evidence.routes(stay.course, :everywhere).any(route => {
     stay.trip.was_stalled or route.late_email(0) is none or route.owed.is_empty()
   })

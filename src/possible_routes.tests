@@ -9,10 +9,11 @@ pub data Evidence {
   entry_minute: Int?,
   sent: List<(Int, Text)>,
   clicks: List<(Int, Text)>,
+  disproved: List<Text> = [],  // Before the cutover, the answers to these are never believed.
 }
 
 // The branches at which the exported interests and clicks are believed.
-pub type Trust = everywhere | after_last_email | nowhere
+pub type Trust = everywhere | after_last_email | about(question: Text) | nowhere
 
 pub data PossibleRoute {
   minute: Int,
@@ -53,7 +54,18 @@ fn most_at_once(nodes: [Node], email: Text, count: Int) -> Int {
 }
 
 pub fn Evidence.believed_routes(self, course: Course) -> List<PossibleRoute> {
-  @routes(course, if @contradicts(course, :everywhere) { :after_last_email } else { :everywhere })
+  if not @contradicts(course, :everywhere) { return @routes(course, :everywhere) }
+  asked = Set.of(questions_in(course.nodes)).keys()
+  disproved = asked.filter(question => @contradicts(course, :about(question)))
+  Evidence { ..self, disproved }.routes(course, :after_last_email)
+}
+
+fn questions_in(nodes: [Node]) -> List<Text> {
+  nodes.flat_map(node => match node {
+    :on_interest(topic, yes, no) => questions_in(yes + no) + ["an interest in {topic}"]
+    :on_click(email, yes, no) => questions_in(yes + no) + ["a click on {email}"]
+    else => []
+  })
 }
 
 // Says that no trusted route fits the history, or that an email was only due on other routes.
@@ -117,7 +129,9 @@ fn Evidence.fork(
 ) -> List<PossibleRoute> {
   (question, answer) = asked
   is_ahead = route.unmatched.is_empty()
-  is_believed = trust is :everywhere or (trust is :after_last_email and is_ahead)
+  is_trusted =
+    trust is :everywhere or trust == :about(question) or (trust is :after_last_email and is_ahead)
+  is_believed = is_trusted and not (route.minute < cutover and @disproved.has(question))
   var routes = List<PossibleRoute>()
   for is_yes in [true, false] {
     if is_believed and answer is some(known) and known != is_yes { continue }
