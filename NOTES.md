@@ -1,7 +1,7 @@
 # Notes
 
 ## Open questions about the spec
-- **If the history contradicts a reader's interests at one branch, should they still be believed at the others that the reader has passed?** They aren't, and nor are clicks there. So such a reader can be held for an interest that their row gives.
+- **If the history contradicts one of a reader's interests, should the others still be believed at the branches that the reader has passed?** Before their last email they aren't, and nor are clicks, so such a reader can be held for an interest that their row gives. Since that email they are, so one who changed two interests at once can get the other side's emails.
 - **Does the old service ever look at a click branch late?** It's taken to look just when the wait ends. If it looks a few minutes later, a click in between isn't counted here, so that reader can get the other side's emails.
 
 ## Rules that must always hold
@@ -25,6 +25,7 @@
 - With no `entered` row, no click answers a branch that comes before the reader's first email.
 - At a branch from the cutover on, a click that hasn't been made is unknown if the reader will have had that email by then, from anywhere. Otherwise the answer is no.
 - An email that came too soon only counts against a reader's interests if some other route had it due. Times never rule a route out, since a wait may have been edited.
+- An interest or click is disproved if the history contradicts it whatever the other answers were. It's then unknown at every branch before the cutover, and believed from the cutover on.
 - An unknown answer doesn't hold a reader if both sides send them the same emails at the same times.
 - A reason for an unknown branch is about the first email on which the reader's routes differ. It names every branch that decides that email, behind or ahead. If those are all ahead, it may also name other unknown branches on the way there.
 - An unknown interest isn't guessed from the side that the reader took at an earlier branch.

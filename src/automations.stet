@@ -59,6 +59,21 @@ spec fn only_goes_on(steps: [Step]) -> Bool {
   }
 }
 
+// Lists what its branches ask, with each question once.
+pub fn Automation.questions(self) -> List<Question> {
+  claim every question: Question {
+    result.has(question)
+      == any step in @steps { step is :branch(branch) and branch.question == question }
+  }
+
+  var questions = List<Question>()
+  for step in @steps {
+    if step is :branch(branch) { questions.push_unique(branch.question) }
+  }
+
+  questions
+}
+
 // Returns the most times that any route sends this email with no wait between.
 pub fn Automation.most_at_once(self, email: Name) -> Size {
   var counts = List<Size>()  // This has the count from each step on.

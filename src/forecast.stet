@@ -31,27 +31,69 @@ pub fn forecast(automation: Automation, reader: Reader, cutover: Moment) -> Fore
   // No email comes earlier than it would have, on any route that the reader may be on. So if two
   // of those routes differ in an email or its time, the forecast is doubtful.
   claim if result is :certain(due) {
-    Journey { automation, reader, cutover }.is_all_that_is_left(due)
+    Journey(automation, reader, cutover).is_all_that_is_left(due)
   }
 
   // Nobody carries on whose next email is over 14 days late. Nor do they if it's late at all, and
   // another branch would explain why it never came.
   claim if result is :certain(due) and not due.is_empty() {
-    Journey { automation, reader, cutover }.may_resume()
+    Journey(automation, reader, cutover).may_resume()
   }
 
   // Nobody is held without cause: the reason that's given is true of their rows.
-  claim if result is :doubtful(doubt) { Journey { automation, reader, cutover }.has_cause(doubt) }
+  claim if result is :doubtful(doubt) { Journey(automation, reader, cutover).has_cause(doubt) }
 
   // A reason for an unknown branch is never blank, and only names what this automation asks.
   claim if result is :doubtful(:undetermined(questions)) { names_branches(automation, questions) }
 
-  journey = Journey { automation, reader, cutover }
+  journey = Journey(automation, reader, cutover)
   deliveries = journey.remaining() catch doubt { return :doubtful(doubt) }
   :certain(deliveries)
 }
 
-data Journey { automation: read Automation, reader: read Reader, cutover: Moment }
+data Journey {
+  automation: read Automation,
+  reader: read Reader,
+  cutover: Moment,
+  has_changed: Bool = false,       // The history contradicts the reader's interests or clicks.
+  disproved: List<Question> = [],  // It contradicts each of these answers by itself.
+}
+
+// Finds which of the reader's answers can be believed.
+fn Journey.new(automation: Automation, reader: Reader, cutover: Moment) -> Journey {
+  spec believed = Journey { automation, reader, cutover }
+  claim identical(result, Journey {
+    ..believed,
+    has_changed: result.has_changed,
+    disproved: result.disproved,
+  })
+
+  claim result.has_changed == believed.is_contradicted(:answered)
+  claim every question: Question {
+    result.disproved.has(question)
+      == (result.has_changed
+        and asks(automation, question)
+        and believed.is_contradicted(:only(question)))
+  }
+
+  journey = Journey { automation, reader, cutover }
+  events = journey.events()
+  (start, sent) = (journey.start(events), journey.sent_emails(events))
+  if not journey.contradicts(start, sent, :answered) { return journey }
+
+  questions = automation.questions()
+  var disproved = List<Question>()
+  for done, question in questions {
+    invariant every other: Question {
+      disproved.has(other)
+        == (questions[..done].has(other) and journey.is_contradicted(:only(other)))
+    }
+
+    if journey.contradicts(start, sent, :only(question)) { disproved.push(question) }
+  }
+
+  Journey { ..journey, has_changed: true, disproved }
+}
 
 // A step, and when the reader gets to it.
 data Point { step: StepId, at: Moment }
@@ -64,10 +106,12 @@ fn Position.point(self) -> Point { Point { step: @step, at: @at } }
 // How a walk treats branches and repeats.
 type View =
   | unanswered         // Both sides of every branch are tried.
+  | only(Question)     // So they are here, except at the branches that ask this.
   | answered           // The reader's interests and clicks are believed.
   | ahead([Delivery])  // So they are here, and an email is skipped if it's been had or is listed.
 
 fn Journey.remaining(self) -> List<Delivery> {
+  proved require @has_changed or not @is_contradicted(:answered)
   claim if succeeds { @is_all_that_is_left(result) }
   claim if succeeds and not result.is_empty() { @may_resume() }
   claim if fails doubt { @has_cause(doubt) }
@@ -76,15 +120,12 @@ fn Journey.remaining(self) -> List<Delivery> {
     every due in result { due.at >= @cutover }
   }
 
-  events = @reader.events.filter(event => event.automation == @automation.name)
+  events = @events()
   first = events.min_by(event => event.at) else return []
   if events.any(event => event.action is :entered and event.at > first.at) { fail Doubt.restarted }
+  if unsent_click(events) is some(email) { fail Doubt.unsent_click(email) }
 
-  // Without a row for it, all that's known of their entry is that it came before any click.
-  entered_at = if events.any(event => event.action is :entered) { first.at } else { long_ago }
-  start = Position { step: @automation.start, at: entered_at, leg: trails.first_leg }
-  sent = @sent_emails(events)
-
+  (start, sent) = (@start(events), @sent_emails(events))
   var trail = Trail.new()
   current = @best_fit(start, sent, edit trail)
   prove @may_be_at(current[0].point())
@@ -132,22 +173,38 @@ fn Journey.is_always_late(self, start: Position, sent: [Delivery], edit trail: T
   stops.all(stop => stop.at < @cutover and @delivery_at(stop) is not none)
 }
 
+fn Journey.events(self) -> List<Event> {
+  claim result == @own_events()
+
+  @reader.events.filter(event => event.automation == @automation.name)
+}
+
+// Without a row for it, all that's known of their entry is that it came before any click.
+fn Journey.start(self, events: [Event]) -> Position {
+  entry = events.first_where(event => event.action is :entered)
+  Position { step: @automation.start, at: entry?.at else long_ago, leg: trails.first_leg }
+}
+
+// Returns an email that was clicked on but never sent, if there is one.
+fn unsent_click(events: [Event]) -> Name? {
+  claim if result is some(email) { has_unsent_click(events, email) }
+
+  sent = events.filter(event => event.action is :sent(_))
+  for event in events {
+    :clicked(email) = event.action else continue
+    if not sent.any(other => other.action == :sent(email)) { return email }
+  }
+
+  none
+}
+
 // Returns what was sent, oldest first.
 fn Journey.sent_emails(self, events: [Event]) -> List<Delivery> {
-  claim if succeeds { result == oldest_first(@without_copies(sent_rows(events))) }
-  claim if fails doubt {
-    doubt is :unsent_click(email) and has_unsent_click(events, email)
-  }
+  claim result == oldest_first(@without_copies(sent_rows(events)))
 
   sent = events.filter_map(event => {
     if event.action is :sent(email) { Delivery { email, at: event.at } } else { none }
   })
-
-  for event in events {
-    if event.action is :clicked(email) and not sent.any(delivery => delivery.email == email) {
-      fail Doubt.unsent_click(email)
-    }
-  }
 
   oldest_first(@without_copies(sent))
 }
@@ -183,27 +240,31 @@ fn oldest_first(take rows: List<Delivery>) -> List<Delivery> {
 // Interests change, so where they contradict the history, the history is believed.
 fn Journey.best_fit(self, start: Position, sent: [Delivery], edit trail: Trail) -> List<Position> {
   proved require @is_history(start, sent)
+  proved require @has_changed or not @is_contradicted(:answered)
   claim if succeeds {
     result.size > 0 and @is_located(result) and @is_tracked(result, trail)
   }
 
   claim if fails doubt { doubt is :off_route(_) and @has_cause(doubt) }
 
-  view: View = if @contradicts(start, sent, :answered) { :unanswered } else { :answered }
+  prove @has_changed or any place: Point { @can_reach(:answered, @history(), place) }
+  view: View = if @has_changed { :unanswered } else { :answered }
   @locate(start, sent, edit trail, view).positions
 }
 
 // Says whether the history has an email that this view doesn't send, or that came too soon for it.
 fn Journey.contradicts(self, start: Position, sent: [Delivery], view: View) -> Bool {
   proved require @is_history(start, sent)
-  claim if succeeds { result == @is_contradicted(view) }
-  claim if fails doubt { doubt is :off_route(_) and @has_cause(doubt) }
+  claim result == @is_contradicted(view)
 
   var trail = Trail.new()
   believed = @locate(start, sent, edit trail, view) catch _ { return true }
   prove @can_reach(view, @history(), believed.positions[0].point())
   if believed.too_soon.is_empty() { return false }
-  possible = @locate(start, sent, edit trail, :unanswered)
+  possible = @locate(start, sent, edit trail, :unanswered) catch _ {
+    panic("a route that fits still does with its answers unknown")
+  }
+
   believed.too_soon.any(batch => not possible.too_soon.has(batch))
 }
 
@@ -411,6 +472,8 @@ fn Journey.answer(self, question: Question, at: Moment, view: View) -> Bool? {
 
   match question {
     _ if view is :unanswered => none
+    _ if view is :only(believed) and believed != question => none
+    _ if at < @cutover and @disproved.has(question) => none
     :interest(interest) => @reader.interests?.has(interest)
     :clicked(email) if @has_clicked(email, at) => true
     :clicked(email) if at >= @cutover and @will_have(email, view) => none

@@ -1,6 +1,6 @@
 // What the old service does, one route at a time, for the forecast's claims to be measured against.
 // None of this runs. The only functions that it shares with the code are `has_received`,
-// `without_copies` and `oldest_first`, and those have claims of their own.
+// `without_copies`, `oldest_first` and `Journey.new`, and those have claims of their own.
 part of forecast
 
 spec fn Journey.has_email(self, view: View, email: Name) -> Bool {
@@ -10,7 +10,10 @@ spec fn Journey.has_email(self, view: View, email: Name) -> Bool {
 
 // Says whether the exports allow this answer, at a branch that's reached at this time.
 spec fn Journey.may_answer(self, view: View, question: Question, at: Moment, is_yes: Bool) -> Bool {
-  view is :unanswered or match question {
+  is_open = view is :unanswered
+    or (view is :only(believed) and believed != question)
+    or (at < @cutover and @disproved.has(question))
+  is_open or match question {
     :interest(interest) => if @reader.interests is some(listed) {
       listed.has(interest) == is_yes
     } else {
@@ -148,7 +151,7 @@ spec fn Journey.is_contradicted(self, view: View) -> Bool {
 // Says whether the reader may be at this place. Their interests and clicks are believed, unless the
 // history contradicts them.
 spec fn Journey.may_be_at(self, place: Point) -> Bool {
-  @can_reach(if @is_contradicted(:answered) { :unanswered } else { :answered }, @history(), place)
+  @can_reach(if @has_changed { :unanswered } else { :answered }, @history(), place)
 }
 
 // Says that the reader has a place, and that every route from any such place sends just `due`.
