@@ -61,3 +61,11 @@ test "nobody clicks on an email that their route didn't send" {
     if_clicked("a", [send("b")], [send("c")]),
   ]) == ["+x 0a", "-x 0c"]
 }
+
+test "a long course that resends each lesson to those who didn't click is one route" {
+  steps = List.filled_by(40, number => "l{number}").flat_map(lesson => {
+    [send(lesson), wait(2), if_clicked(lesson, [], [send(lesson)])]
+  })
+
+  expect unfolded(steps).size == 1
+}
