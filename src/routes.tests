@@ -69,3 +69,26 @@ test "a long course that resends each lesson to those who didn't click is one ro
 
   expect unfolded(steps).size == 1
 }
+
+type IdleBranch = empty | same_sides | resend | resend_twice | nested_resend
+
+fn IdleBranch.after(self, lesson: Str) -> List<Text> {
+  resend = if_clicked(lesson, [], [send(lesson)])
+  match self {
+    :empty => [if_interest(lesson, [])]
+    :same_sides => [if_interest(lesson, [send("{lesson}+")], [send("{lesson}+")])]
+    :resend => [resend]
+    :resend_twice => [resend, wait(1), resend]
+    :nested_resend => [if_clicked(lesson, [wait(1)], [send(lesson), wait(1), resend])]
+  }
+}
+
+test "branches that make no difference don't multiply the work" (kinds: [IdleBranch; 40]) {
+  var steps = List<Text>()
+  for number, kind in kinds {
+    steps.extend([send("l{number}"), wait(2)])
+    steps += kind.after("l{number}")
+  }
+
+  expect unfolded(steps + [if_interest("x", [send("extra")])]).size == 2
+}
