@@ -18,7 +18,18 @@ pub data Route {
 }
 
 pub fn unfold(automation: Automation) -> List<Route> {
-  unfold_from(automation, automation.start, Past {})
+  var unfolding = Unfolding { automation }
+  for id, step in automation.steps {
+    if step is :branch(branch) { _ = unfolding.last_asked.get_or_insert(branch.question, id) }
+  }
+
+  unfolding.routes_from(automation.start, Past {})
+}
+
+data Unfolding {
+  automation: read Automation,
+  last_asked: Map<Question, StepId> = Map(),         // No step with a lower id asks that question.
+  latest: Map<StepId, (Past, List<Route>)> = Map(),  // This is how each branch last came out.
 }
 
 // What has happened on the way to a step. `waited` is the time since the last email.
@@ -30,10 +41,10 @@ fn Past.settled_answer(self, question: Question) -> Bool? {
   @answers.get(question)
 }
 
-fn unfold_from(automation: Automation, start: StepId, take past: Past) -> List<Route> {
+fn Unfolding.routes_from(edit self, start: StepId, take past: Past) -> List<Route> {
   var at = start, drips = List<Drip>()
   loop {
-    match automation.steps[at] {
+    match @automation.steps[at] {
       :send(email, next) => {
         // A repeat is left out, and its wait passes to the next email.
         if not past.emails.has(email) {
@@ -48,7 +59,7 @@ fn unfold_from(automation: Automation, start: StepId, take past: Past) -> List<R
         at = next
       }
       :branch(branch) => {
-        var routes = unfold_branch(automation, branch, past)
+        var routes = @recall_branch(at, branch, past)
         for edit route in routes {
           if route.starts_at is none { route.drips = drips + route.drips }
         }
@@ -60,13 +71,25 @@ fn unfold_from(automation: Automation, start: StepId, take past: Past) -> List<R
   }
 }
 
-fn unfold_branch(automation: Automation, branch: Branch, past: Past) -> List<Route> {
+// After a branch that makes no difference, both sides come to the next one with the same past,
+// apart from answers that are never needed again. Unfolding it twice would double the work each
+// time.
+fn Unfolding.recall_branch(edit self, id: StepId, branch: Branch, take past: Past) -> List<Route> {
+  past.answers.retain((question, _) => @last_asked.get(question) is some(last) and last <= id)
+  if @latest.get(id) is some((earlier, known)) and earlier == past { return known }
+
+  routes = @unfold_branch(branch, past)
+  @latest[id] = (past, routes)
+  routes
+}
+
+fn Unfolding.unfold_branch(edit self, branch: Branch, past: Past) -> List<Route> {
   if past.settled_answer(branch.question) is some(is_yes) {
-    return unfold_side(automation, branch, is_yes, past)
+    return @unfold_side(branch, is_yes, past)
   }
 
-  yes = unfold_side(automation, branch, true, past)
-  no = unfold_side(automation, branch, false, past)
+  yes = @unfold_side(branch, true, past)
+  no = @unfold_side(branch, false, past)
   if yes == no { return yes }
 
   var routes = with_answer(yes, Answer { question: branch.question, is_yes: true })
@@ -84,15 +107,10 @@ fn unfold_branch(automation: Automation, branch: Branch, past: Past) -> List<Rou
   routes
 }
 
-fn unfold_side(
-  automation: Automation,
-  branch: Branch,
-  is_yes: Bool,
-  take past: Past,
-) -> List<Route> {
+fn Unfolding.unfold_side(edit self, branch: Branch, is_yes: Bool, take past: Past) -> List<Route> {
   // A reader who hasn't clicked yet may do so before the next branch asks.
   if is_yes or branch.question is :interest(_) { past.answers[branch.question] = is_yes }
-  unfold_from(automation, branch.side(is_yes), past)
+  @routes_from(branch.side(is_yes), past)
 }
 
 fn with_answer(take routes: List<Route>, answer: Answer) -> List<Route> {
