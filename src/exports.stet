@@ -24,16 +24,14 @@ pub fn add_history(edit roster: Roster, text: Str, known: [Automation], cutover:
 }
 
 fn add_subscriber(edit roster: Roster, row: SubscriberRow) {
-  // A row is either refused or kept, and any status but active unsubscribes its reader.
+  // A row is either refused or kept, and its reader stays active just while all of their rows say
+  // so.
   claim if succeeds {
     address = unicode.trim(row.address)
-    status = roster.reader(address).status
+    is_active =
+      keyword(row.status) == "active" and (old roster).reader(address).status is not :unsubscribed
     roster.has(address)
-      and if keyword(row.status) == "active" {
-        status is not :unlisted
-      } else {
-        status is :unsubscribed
-      }
+      and roster.reader(address).status == if is_active { :active } else { :unsubscribed }
   }
 
   // A reader's first active row gives their interests.
@@ -64,6 +62,19 @@ fn add_event(edit roster: Roster, row: HistoryRow, known: [Automation], cutover:
           and reader.events == (old roster).reader(address).events + [event]
           and row.describes(event)
       }
+  }
+
+  // Only an unsubscribe changes a reader's status, and no row changes their interests.
+  claim if succeeds {
+    address = unicode.trim(row.address)
+    (was, now) = ((old roster).reader(address), roster.reader(address))
+    identical(now.interests, was.interests)
+      and (keyword(row.event) == "unsubscribed" or now.status == was.status)
+  }
+
+  // An automation's email from after the cutover is refused.
+  claim if succeeds and keyword(row.event) == "sent" and read_name(row.automation) is not none {
+    time.parse(row.at.trim()) is some(at) and at <= cutover
   }
 
   address = read_address(row.address)

@@ -31,11 +31,14 @@ pub fn place(reader: Reader, courses: [Automation], cutover: Moment) -> Placemen
 
   claim if result is :booked(bookings) { has_no_repeats(bookings, reader) }
 
-  // Each email is booked for exactly the time that was forecast, and not before the cutover.
+  // Each email is booked for exactly the time that its automation forecast, and not before the
+  // cutover.
   claim if result is :booked(bookings) {
     every booking in bookings {
       booking.delivery.at >= cutover and any course in courses {
-        forecast.forecast(course, reader, cutover) is :certain(due) and due.has(booking.delivery)
+        course.name == booking.automation
+          and forecast.forecast(course, reader, cutover) is :certain(due)
+          and due.has(booking.delivery)
       }
     }
   }
