@@ -3,6 +3,9 @@
 ## Open questions about the spec
 - **If the history contradicts one of a reader's interests, should the others still be believed at the branches that the reader has passed?** Before their last email they aren't, and nor are clicks, so such a reader can be held for an interest that their row gives. Since that email they are, so one who changed two interests at once can get the other side's emails.
 - **Does the old service ever look at a click branch late?** It's taken to look just when the wait ends. If it looks a few minutes later, a click in between isn't counted here, so that reader can get the other side's emails.
+- **Are the old service's times exact?** They're taken to be. So an `entered` row that's a second later than the first email holds the reader as having entered twice. And an email that's a second too soon even for a branch's quicker side shows nothing, so today's interests are believed.
+- **Should a new reader who's tagged into two automations be kept from getting an email that both send?** They aren't, since a tag can't know their history. The report could list the emails that automations share.
+- **Should the report's lines about a click leave out earlier clicks that no longer matter?** They list them all, so a reminder after each of 10 lessons takes 2,046 lines where 20 would do, and a much longer course runs out of memory. That would also change the count of routes that stop at a click.
 
 ## Rules that must always hold
 1. Nobody is scheduled to receive an email they already got, or the same email twice.
@@ -23,7 +26,7 @@
 - Two active rows for one reader that list different interests make those interests unknown.
 - A click shows that its email was received. It answers a branch only if it's in the same automation, and no later than the moment that the reader reaches the branch.
 - With no `entered` row, no click answers a branch that comes before the reader's first email.
-- At a branch from the cutover on, a click that hasn't been made is unknown if the reader will have had that email by then, from anywhere. Otherwise the answer is no.
+- At a branch from the cutover on, a click that hasn't been made is unknown if the reader has had that email from anywhere, or this automation will have sent it by then. Otherwise the answer is no.
 - An email that came too soon only counts against a reader's interests if some other route had it due. Times never rule a route out, since a wait may have been edited.
 - An interest or click is disproved if the history contradicts it whatever the other answers were. It's then unknown at every branch before the cutover, and believed from the cutover on.
 - An unknown answer doesn't hold a reader if both sides send them the same emails at the same times.
@@ -31,7 +34,7 @@
 - An unknown interest isn't guessed from the side that the reader took at an earlier branch.
 - A skipped repeat keeps its wait, so the emails after it stay where they were.
 - If two of a reader's automations would send the same email, the earlier sending is kept, or in a tie the first automation's.
-- A new reader's route never repeats an email, but one who is later tagged into two automations gets what both send.
+- A new reader's route never repeats an email.
 - A wait counts from when the email before it really went out, even if that was late. For an overdue email, that's the cutover.
 - Lateness is only given as the reason if that automation has no other. If several routes are too late, the email that was due first is named.
 - An email that another automation has yet to send still counts as left to get in the late one, so the reader is held.

@@ -16,7 +16,7 @@ That prints:
 
 The plan starts each reader at a given step and time, and reaches a shared ending by adding a tag when a sequence ends. To copy shared endings instead, add `--no-chaining`.
 
-The exit code is 0 for a plan, even with held readers, 1 for a mistake in a file, 2 for a wrong option or an unreadable file, and 3 if the plan couldn't be written.
+The exit code is 0 for a plan, even with held readers, 1 for a mistake in a file, 2 for a wrong option or an unreadable file, and 3 if the plan couldn't be written. If only the summary couldn't be printed, it's 101, or 141 for a closed pipe, and the plan is whole.
 
 ## What it reads
 [example/](example) has one of each file.
@@ -53,19 +53,20 @@ A reader is held if what's left depends on an unknown interest or a future click
 
 **Interests have no dates.** Where the history can't show which side of a branch a reader took, today's interests are believed, unless the history contradicts them. It does if it has an email that their side doesn't send, or one that came too soon for that side. A late email shows nothing. At a branch since the reader's last email, it has to contradict the very interest that's asked about. So someone whose interests changed after that branch can still get the other side's emails, at that side's times.
 
-100,000 readers with 1.5 million rows of history take about 2 seconds and 400 MB. Each independent interest can double the number of sequences, and the time and memory that they take: 16 in one automation made 131,071.
+100,000 readers with 1.5 million rows of history take about 2 seconds and 400 MB. Each independent interest can double the number of sequences, and the time and memory that they take: 16 in one automation made 131,071. Each click branch whose sides differ doubles the report in the same way: a reminder after each of 10 lessons made 2,046 lines about clicks, and 17 made 96 MB.
 
 ## How sure it is
 The proofs cover runs that finish. They don't show that a run can't crash or go on forever.
 
 **Proved of the rows,** once they've been parsed:
 - A history row that's accepted is kept, and a subscriber row that's accepted lists its reader. No later row drops a reader or an event, or undoes an unsubscribe.
+- An active row never unsubscribes its reader, and an automation's email from after the cutover is never accepted.
 - Every reader comes out of the rows once, with all that was recorded for them.
 
 **Proved of the forecast,** which says what one automation had left for one reader. It's measured against [src/route_rules.stet](src/route_rules.stet), which describes the old service one route at a time. The routes that a reader "may be on" are those that fit their history, and go by their interests as described above.
 - A forecast has just the emails that are left, apart from repeats, at just their times, on every route that the reader may be on. An overdue email goes out at the cutover, and the rest count from then. So none comes earlier than it would have, and if two of those routes differ, the forecast is in doubt.
 - A reader with emails left is in doubt if the next one is over 14 days late on any of those routes. They are also in doubt if it's late at all and another branch had nothing due.
-- A doubt's reason is true of the reader's rows. For example, a branch is only called unknown if routes that they may be on really differ.
+- A doubt's reason is true of the reader's rows. For example, a branch is only called unknown if routes that they may be on really differ. "Entered more than once" means just that an `entered` row is later than another of their rows.
 - A reason for an unknown branch names at least one interest or click, and only ones that the automation asks about.
 
 **Proved of the plan:**
@@ -79,8 +80,9 @@ The proofs cover runs that finish. They don't show that a run can't crash or go 
 
 **Where the proofs stop.** These are only tested:
 - **Which question a reason names.** That it's one on which the reader's emails depend isn't proved.
-- **Equal `sent` rows.** The proofs cover them, apart from counting how many times an automation can send one email at once.
-- **The files.** That covers parsing them, handing on every row, turning the JSON's nested steps into routes, telling which spellings are the same address or name, wording the reasons, and writing the folder.
+- **Which equal `sent` rows can only be copies.** Those are dropped first, and the proofs cover the rest.
+- **Which automation keeps an email** that two of them would send.
+- **The files.** That covers parsing them, accepting and handing on every valid row, turning the JSON's nested steps into routes, telling which spellings are the same address or name, wording the reasons, and writing the folder.
 - **New readers.** Nothing is proved of their routes or entry tags.
 
 The tests compare the written files with a separate model of the old service, and with one that lists every route that a reader may be on. They generate up to two automations, and readers with late emails, clicks on any email, missing `entered` rows, copied rows and changed interests. New readers are tagged as report.md says, through each click to the end.
