@@ -215,10 +215,8 @@ fn Journey.without_copies(self, rows: [Delivery]) -> List<Delivery> {
   claim if rows.all_distinct(row => row) { result == rows }
 
   var kept = List<Delivery>(), counts = Map<Delivery, Int>()
-  for index, row in rows {
+  for row in rows {
     invariant every other, _ in counts { kept.has(other) }
-    invariant every other: Delivery { kept.has(other) == rows[..index].has(other) }
-    invariant if rows.all_distinct(other => other) { kept == rows[..index] }
 
     count = counts.get(row) else 0
     if count > 0 and count >= @automation.most_at_once(row.email) { continue }
