@@ -51,7 +51,7 @@ A reader is held if what's left depends on an unknown interest or a future click
 
 **Too late means more than 14 days.** The exports can't tell a late email from one that was added after the reader finished. So a reader is held if the next email on any route that they may be on was due more than 14 days before the cutover. That counts even if it's their first email, or one that they'd skip, but not if they have nothing left to get in that automation. At 14 days or less it goes out at the cutover, so someone who finished just before you extended a course can still get the new emails.
 
-**Interests have no dates.** Where the history can't show which side of a branch a reader took, today's interests are believed, unless the history contradicts them. It does if it has an email that their side doesn't send, or one that came too soon for that side. A late email shows nothing. At a branch since the reader's last email, it has to contradict the very interest that's asked about. So someone whose interests changed after that branch can still get the other side's emails, at that side's times.
+**Interests have no dates.** Where the history can't show which side of a branch a reader took, today's interests are believed, unless the history contradicts them. It does if it has an email that their side doesn't send, or one that came too soon for that side. A late email shows nothing. At a branch since the reader's last email, only a contradiction of that branch's own interest counts. So someone whose interests changed after a branch can still get the other side's emails, at that side's times.
 
 100,000 readers with 1.5 million rows of history take about 2 seconds and 400 MB. Each independent interest can double the number of sequences, and the time and memory that they take: 16 in one automation made 131,071. Each click branch whose sides differ doubles the report in the same way: a reminder after each of 10 lessons made 2,046 lines about clicks, and 17 made 96 MB.
 

@@ -106,8 +106,8 @@ fn Position.point(self) -> Point { Point { step: @step, at: @at } }
 // How a walk treats branches and repeats.
 type View =
   | unanswered         // Both sides of every branch are tried.
-  | only(Question)     // So they are here, except at the branches that ask this.
-  | answered           // The reader's interests and clicks are believed.
+  | only(Question)     // Just the reader's answer to this question is believed.
+  | answered           // The reader's interests and clicks are believed, unless they're disproved.
   | ahead([Delivery])  // So they are here, and an email is skipped if it's been had or is listed.
 
 fn Journey.remaining(self) -> List<Delivery> {
@@ -266,6 +266,7 @@ fn Journey.contradicts(self, start: Position, sent: [Delivery], view: View) -> B
   believed.too_soon.any(batch => not possible.too_soon.has(batch))
 }
 
+// How a history fits an automation. A batch is the emails that were sent at one time.
 data Fit {
   positions: List<Position>,
   too_soon: List<Int>,  // These batches of the history, counted from 0, weren't yet due.
