@@ -179,11 +179,11 @@ pub fn PossibleRoute.late_email(self, minutes: Int) -> Text? {
 }
 
 // Lists the question of each branch that routes leave by both sides, with different emails or times
-// to come. These routes all share their first `depth` turns.
+// to come. These routes all share their first `depth` turns, and `fork` lists a yes before a no.
 pub fn deciding_questions(routes: [PossibleRoute], depth: Int = 0) -> List<Text> {
   if routes.size < 2 { return [] }
-  yes = routes.filter(route => route.turns[depth].is_yes)
-  no = routes.filter(route => not route.turns[depth].is_yes)
+  yes_count = routes.count(route => route.turns[depth].is_yes)
+  (yes, no) = (routes[..yes_count], routes[yes_count..])
   var questions = deciding_questions(yes, depth + 1) + deciding_questions(no, depth + 1)
   if not yes.is_empty() and not no.is_empty() and futures(yes) != futures(no) {
     questions.push(routes[0].turns[depth].question)
