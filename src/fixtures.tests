@@ -4,6 +4,7 @@ import ./readers { Event, Reader }
 
 pub fn send(email: Str) -> Text { "\{\"send\":\"{email}\"}" }
 pub fn wait(days: Int) -> Text { "\{\"wait\":\"{days}d\"}" }
+pub fn wait_minutes(minutes: Int) -> Text { "\{\"wait\":\"{minutes}m\"}" }
 pub fn stop() -> Text { `"stop"` }
 
 pub fn if_interest(interest: Str, yes: [Text], no: [Text] = []) -> Text {

@@ -1,4 +1,4 @@
-import ./fixtures { clicked, day, entered, if_clicked, if_interest, send, sent, wait }
+import ./fixtures { clicked, day, entered, if_clicked, if_interest, send, sent, wait, wait_minutes }
 
 // The cutover is on day 10.
 fn outlook(steps: [Text], interests: Str, events: [Event]) -> Forecast {
@@ -109,6 +109,28 @@ test "an email that was too soon for every route doesn't hide one that shows a c
   quick = [wait(1), send("b"), wait(9), send("c")]
   steps = [wait(3), send("a"), if_interest("x", slow, quick)]
   expect outlook(steps, "x", [entered(7), sent("a", 8), sent("b", 9)]) == depends_on(["x"])
+}
+
+test "an email that's up to 2 hours early can have the same time as the one before" {
+  (minutes, expected) = each((120, coming([("c", 11)])), (121, Forecast.doubtful(:off_route("a"))))
+  steps = [send("a"), wait_minutes(minutes), send("b"), wait(2), send("c")]
+  expect outlook(steps, "", [sent("a", 9), sent("b", 9)]) == expected
+}
+
+test "a row that was exported twice doesn't pass for a resend that came early" {
+  resend = if_interest("x", [wait_minutes(60), send("a"), wait_minutes(23 * 60)], [send("a")])
+  expect outlook([send("a"), resend, send("b")], "x", [sent("a", 10), sent("a", 10)])
+    == coming([("b", 11)])
+}
+
+fn Event.later_by(self, length: Duration) -> Event { Event { ..self, at: @at + length } }
+
+test "the 2 hours move neither a click's deadline nor the moment when an email is overdue" {
+  expect outlook(by_click(), "", [sent("a", 6), clicked("a", 8).later_by(1s)])
+    == coming([("no", 13)])
+
+  steps = [send("a"), wait(1), if_interest("x", [send("b")])]
+  expect outlook(steps, "x", [sent("a", 9).later_by(-1s)]) == :doubtful(:overdue("b"))
 }
 
 test "an answer that the history disproves isn't believed at a branch since the last email" {

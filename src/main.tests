@@ -254,3 +254,54 @@ test "a reason names the interest of a branch that's behind the reader" with sce
     expect first_sends() == ["dee@example.com plot 2027-01-11T09:00:00.000Z"]
   })
 }
+
+fn daily_or_weekly() -> List<Text> {
+  daily = [wait(1), send("l1"), wait(1), send("l2"), wait(1), send("l3")]
+  weekly = [wait(7), send("l1"), wait(7), send("l2"), wait(7), send("l3")]
+  [send("hello"), if_interest("daily", daily, weekly)]
+}
+
+test "a lesson may be 2 hours early, and one second more holds the reader" with scenarios {
+  with_example(() => {
+    counts = move_welcome(daily_or_weekly(), ann_and_bo + ["cy@example.com,active,none"], [
+      "ann@example.com,sent,welcome,hello,2027-01-02T09:02:00Z",
+      "ann@example.com,sent,welcome,l1,2027-01-09T09:00:00Z",
+      "bo@example.com,sent,welcome,hello,2027-01-02T11:00:00Z",
+      "bo@example.com,sent,welcome,l1,2027-01-09T09:00:00Z",
+      "cy@example.com,sent,welcome,hello,2027-01-02T11:00:01Z",
+      "cy@example.com,sent,welcome,l1,2027-01-09T09:00:00Z",
+    ])
+
+    expect counts == "- Readers: 2 enrolled, 1 held, 0 finished, 0 unsubscribed"
+    expect_only_hold(
+      "cy@example.com",
+      "their branch isn't known: it depends on an interest in daily",
+    )
+    expect first_sends() == [
+      "ann@example.com l2 2027-01-16T09:00:00.000Z",
+      "bo@example.com l2 2027-01-16T09:00:00.000Z",
+    ]
+  })
+}
+
+test "a weekly reader is held if a lesson came a minute early for the daily side" with scenarios {
+  with_example(() => {
+    counts = move_welcome(
+      daily_or_weekly(),
+      [ann_and_bo[0], "bo@example.com,active,daily"],
+      [
+        "ann@example.com,sent,welcome,hello,2027-01-08T09:01:00Z",
+        "ann@example.com,sent,welcome,l1,2027-01-09T09:00:00Z",
+        "bo@example.com,sent,welcome,hello,2027-01-08T09:01:00Z",
+        "bo@example.com,sent,welcome,l1,2027-01-09T09:00:00Z",
+      ],
+    )
+
+    expect counts == "- Readers: 1 enrolled, 1 held, 0 finished, 0 unsubscribed"
+    expect_only_hold(
+      "ann@example.com",
+      "their branch isn't known: it depends on an interest in daily",
+    )
+    expect first_sends() == ["bo@example.com l2 2027-01-10T09:00:00.000Z"]
+  })
+}
