@@ -403,7 +403,7 @@ fn Journey.after_rest(
 }
 
 fn Journey.sends_on_time(self, stop: Point, rows: [Delivery]) -> Bool {
-  claim result == @is_row_of(stop, rows)
+  claim result == @is_row_of(stop, rows, [])
 
   @automation.steps[stop.step] is :send(email, _) and rows.has(Delivery { email, at: stop.at })
 }

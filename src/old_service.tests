@@ -10,7 +10,7 @@ const topics: List<Text> = ["x", "y"]
 
 pub type Node =
   | email(Text)
-  | pause(days: Int)
+  | pause(minutes: Int)
   | on_interest(Text, List<Node>, List<Node>)
   | on_click(Text, List<Node>, List<Node>)
   | halt
@@ -30,7 +30,7 @@ fn Palette.draw(edit self, edit rng: Rng) -> Node {
 
 pub fn random_course(edit rng: Rng, name: Str) -> Course {
   var palette = Palette { emails: emails[..if rng.chance(0.3) { 3 } else { emails.size }] }
-  var opening: List<Node> = [:pause(rng.below(2))]
+  var opening: List<Node> = [:pause(day * rng.below(2))]
   if rng.chance(0.5) { opening.push(palette.draw(edit rng)) }
   Course { name, nodes: opening + random_nodes(edit rng, 9, edit palette) }
 }
@@ -41,7 +41,7 @@ fn random_nodes(edit rng: Rng, count: Int, edit palette: Palette) -> List<Node> 
   for _ in 0..count {
     nodes.push(match rng.below(22) {
       0..=7 => palette.draw(edit rng)
-      8..=13 => :pause(rng.below(4))
+      8..=13 => :pause([0, 120, day, 2 * day, 3 * day][rng.below(5)])
       14..=17 => :on_interest(
         pick(edit rng, topics),
         random_side(edit rng, count, edit palette),
@@ -68,7 +68,7 @@ fn random_side(edit rng: Rng, outer_count: Int, edit palette: Palette) -> List<N
 // Has both sides of each branch open with the same email, so a history can stop before they differ.
 pub fn with_alike_openings(edit rng: Rng, nodes: [Node]) -> List<Node> {
   nodes.map(node => {
-    opening: List<Node> = [:email(pick(edit rng, emails)), :pause(rng.below(3))]
+    opening: List<Node> = [:email(pick(edit rng, emails)), :pause(day * rng.below(3))]
     match node {
       :on_interest(topic, yes, no) => {
         yes_side = random_lead(edit rng) + opening + with_alike_openings(edit rng, yes)
@@ -83,7 +83,7 @@ pub fn with_alike_openings(edit rng: Rng, nodes: [Node]) -> List<Node> {
 
 // One side may wait before that email, so that only its time tells the two apart.
 fn random_lead(edit rng: Rng) -> List<Node> {
-  if rng.chance(0.25) { [:pause(1)] } else { [] }
+  if rng.chance(0.25) { [:pause(day)] } else { [] }
 }
 
 pub fn Course.written(self) -> Text { fixtures.named(@name, @written_steps(@nodes)) }
@@ -91,7 +91,7 @@ pub fn Course.written(self) -> Text { fixtures.named(@name, @written_steps(@node
 fn Course.written_steps(self, nodes: [Node]) -> List<Text> {
   nodes.map(node => match node {
     :email(email) => fixtures.send(email)
-    :pause(days) => fixtures.wait(days)
+    :pause(minutes) => fixtures.wait_minutes(minutes)
     :on_interest(topic, yes, no) =>
       fixtures.if_interest(topic, @written_steps(yes), @written_steps(no))
     :on_click(email, yes, no) => fixtures.if_clicked(email, @written_steps(yes), @written_steps(no))
@@ -129,9 +129,11 @@ pub fn random_person(edit rng: Rng, address: Str) -> Person {
       email => (email, [1, 60, day][rng.below(3)] + day * rng.below(3)),
     ),
     stalls_at: if rng.chance(0.2) { 3 * day } else { cutover },
-    delays: if rng.chance(0.5) { [0] } else { List.filled_by(5, _ => 3 * rng.below(3)) },
+    delays: if rng.chance(0.5) { [0] } else { List.filled_by(5, _ => random_delay(edit rng)) },
   }
 }
+
+fn random_delay(edit rng: Rng) -> Int { [0, 3, 6, -2, -120][rng.below(5)] }
 
 // Some enter just before the cutover's time of day, so that a short delay carries an email past it.
 pub fn random_entry(edit rng: Rng, days_ago: Int) -> Int {
@@ -162,7 +164,7 @@ fn Trip.follow(edit self, nodes: [Node], person: Person) {
     if @has_halted { return }
     match node {
       :email(email) => @send(email, person)
-      :pause(days) => @minute += day * days
+      :pause(minutes) => @minute += minutes
       :on_interest(topic, yes, no) => {
         is_former = person.changed_at is some(at) and @minute < at
         interests = if is_former { person.former_interests } else { person.interests }

@@ -319,7 +319,7 @@ test "a reader whose interests changed gets what was really left, if the history
     days_ago = rng.below(10)
     member.person.has_left = false
     member.person.former_interests = random_person(edit rng, "").interests
-    if rng.chance(0.3) { member.person.delays = [-1] }
+    if rng.chance(0.3) { member.person.delays = [[-1, -120, -121][rng.below(3)]] }
     member.person.changed_at = cutover - day * rng.below(days_ago + 1)
     member.enter(course, random_entry(edit rng, days_ago))
     members.push(member)

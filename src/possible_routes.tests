@@ -19,7 +19,7 @@ pub data PossibleRoute {
   minute: Int,
   unmatched: List<(Int, Text)>,  // These were sent, and the route hasn't come to them yet.
   matched: List<(Int, Text)> = [],
-  too_soon: List<Int> = [],       // Emails went out at these times, before their waits were over.
+  too_soon: List<Int> = [],       // Emails went out at these times, over 2 hours early.
   next_due: (Int, Text)? = none,  // This is the first email after the history, even if a repeat.
   owed: List<(Int, Text)> = [],
   turns: List<Turn> = [],
@@ -102,7 +102,7 @@ fn Evidence.follow(
           return []
         }
       }
-      :pause(days) => route.minute += day * days
+      :pause(minutes) => route.minute += minutes
       :on_interest(topic, yes, no) => {
         asked = ("an interest in {topic}", @interests?.has(topic))
         return @fork(asked, yes + rest, no + rest, route, trust)
@@ -149,14 +149,17 @@ fn Evidence.has_clicked(self, email: Text, route: PossibleRoute) -> Bool? {
   if has_email and route.minute >= cutover { none } else { false }
 }
 
-// Emails with the same time can be in any order, but have no wait between them.
+// Emails with the same time can be in any order, but only the first can be too soon. Equal rows
+// have no wait at all between them.
 fn PossibleRoute.match_history(edit self, email: Text) -> Bool {
   sent_at = (@unmatched.first() else return false).0
   index = @unmatched.find((sent_at, email)) else return false
-  if @matched.any(row => row.0 == sent_at) and @minute != sent_at { return false }
+  is_too_soon = sent_at < @minute - 120
+  if is_too_soon and @matched.any(row => row.0 == sent_at) { return false }
+  if @matched.has((sent_at, email)) and @minute != sent_at { return false }
 
   @matched.push(@unmatched.remove(index))
-  if sent_at < @minute { @too_soon.push(sent_at) }
+  if is_too_soon { @too_soon.push(sent_at) }
   @minute = sent_at
   true
 }

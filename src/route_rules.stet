@@ -86,8 +86,8 @@ spec fn Journey.entry(self) -> Point {
   Point { step: @automation.start, at: row?.at else long_ago }
 }
 
-// Says whether a route from this stop sends a whole batch, in any order but with no wait, and is
-// then at `place`. Its next wait counts from when the batch really went out.
+// Says whether a route from this stop sends a whole batch, in any order but with none too soon after
+// the first, and is then at `place`. Its next wait counts from when the batch really went out.
 spec fn Journey.can_send(
   self,
   view: View,
@@ -107,7 +107,7 @@ spec fn Journey.can_send(
   rest = batch.without(index)
   sent = matched + [batch[index]]
   any later in @stops_from(view, after) {
-    if @is_row_of(later, rest) {
+    if @is_row_of(later, rest, sent) {
       @can_send(view, later, rest, sent, place)
     } else {
       place == later and every row in rest { sent.has(row) }
@@ -115,9 +115,9 @@ spec fn Journey.can_send(
   }
 }
 
-// Says whether one of the rows has this stop's email, at just this stop's time.
-spec fn Journey.is_row_of(self, stop: Point, rows: [Delivery]) -> Bool {
-  any row in rows { @sends(stop, row.email) and row.at == stop.at }
+// Says whether this stop had one of the rows due. One that may be a copy has to be just on time.
+spec fn Journey.is_row_of(self, stop: Point, rows: [Delivery], matched: [Delivery]) -> Bool {
+  any row in rows { @has_row_due(stop, row) and (row.at == stop.at or not matched.has(row)) }
 }
 
 // Says whether a route from the entry sends just this history, and is then at `place`.
@@ -129,8 +129,13 @@ spec fn Journey.can_reach(self, view: View, history: [[Delivery]], place: Point)
   }
 }
 
+// An email only came too soon for a route if it was more than 2 hours early.
+spec fn Journey.has_row_due(self, stop: Point, row: Delivery) -> Bool {
+  @sends(stop, row.email) and stop.at - row.at <= 2h
+}
+
 spec fn Journey.has_due(self, stop: Point, batch: [Delivery]) -> Bool {
-  any row in batch { @sends(stop, row.email) and stop.at <= row.at }
+  any row in batch { @has_row_due(stop, row) }
 }
 
 // Says whether a route that sent the history's earlier batches had this one due.

@@ -199,7 +199,7 @@ spec fn Journey.ends_batch(
   matched: [Delivery],
   place: Point,
 ) -> Bool {
-  if @is_row_of(stop, rest) {
+  if @is_row_of(stop, rest, matched) {
     @can_send(view, stop, rest, matched, place)
   } else {
     place == stop and every row in rest { matched.has(row) }
