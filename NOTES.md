@@ -2,8 +2,7 @@
 
 ## Open questions about the spec
 - **If the history contradicts one of a reader's interests, should the others still be believed at the branches that the reader has passed?** Before their last email they aren't, and nor are clicks, so such a reader can be held for an interest that their row gives. Since that email they are, so one who changed two interests at once can get the other side's emails.
-- **Does the old service ever look at a click branch late?** It's taken to look just when the wait ends. If it looks a few minutes later, a click in between isn't counted here, so that reader can get the other side's emails.
-- **Are the old service's times exact?** They're taken to be. So an `entered` row that's a second later than the first email holds the reader as having entered twice. And an email that's a second too soon even for a branch's quicker side shows nothing, so today's interests are believed.
+- **Is an `entered` row's time exact?** It's taken to be. So an `entered` row that's a second later than the first email holds the reader as having entered twice.
 - **Should a new reader who's tagged into two automations be kept from getting an email that both send?** They aren't, since a tag can't know their history. The report could list the emails that automations share.
 - **Should the report's lines about a click leave out earlier clicks that no longer matter?** They list them all, so a reminder after each of 10 lessons takes 2,046 lines where 20 would do, and a much longer course runs out of memory. That would also change the count of routes that stop at a click.
 
@@ -27,7 +26,8 @@
 - A click shows that its email was received. It answers a branch only if it's in the same automation, and no later than the moment that the reader reaches the branch.
 - With no `entered` row, no click answers a branch that comes before the reader's first email.
 - At a branch from the cutover on, a click that hasn't been made is unknown if the reader has had that email from anywhere, or this automation will have sent it by then. Otherwise the answer is no.
-- An email that came too soon only counts against a reader's interests if some other route had it due. Times never rule a route out, since a wait may have been edited.
+- An email that came too soon only counts against a reader's interests if some other route had it due. It doesn't rule a route out, since a wait may have been edited.
+- Emails with the same time can have gone out in any order, but only on a route that waits 2 hours or less from each to the next.
 - An interest or click is disproved if the history contradicts it whatever the other answers were. It's then unknown at every branch before the cutover, and believed from the cutover on.
 - An unknown answer doesn't hold a reader if both sides send them the same emails at the same times.
 - A reason for an unknown branch is about the first email on which the reader's routes differ. It names every branch that decides that email, behind or ahead. If those are all ahead, it may also name other unknown branches on the way there.

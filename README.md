@@ -53,6 +53,10 @@ A reader is held if what's left depends on an unknown interest or a future click
 
 **Interests have no dates.** Where the history can't show which side of a branch a reader took, today's interests are believed, unless the history contradicts them. It does if it has an email that their side doesn't send, or one that came too soon for that side. A late email shows nothing. At a branch since the reader's last email, only a contradiction of that branch's own interest counts. So someone whose interests changed after a branch can still get the other side's emails, at that side's times.
 
+**Times may be off by 2 hours.** An email came too soon for a route only if it was more than 2 hours early, counting from the email before it or the `entered` row. Otherwise that route had it due. So times can't tell apart two sides whose waits are within 2 hours of each other, and an email that's over 2 hours early for every side shows nothing. The allowance moves no booked time, no click's deadline and no limit on lateness: the next wait counts from the time in the history, even if that time is off.
+
+**A click is looked for just when the wait ends.** If the old service really looked later, a click in between isn't counted, and if it looked sooner, one in between is. That reader can get the other side's emails, at that side's times.
+
 100,000 readers with 1.5 million rows of history take about 2 seconds and 400 MB. Each independent interest can double the number of sequences, and the time and memory that they take: 16 in one automation made 131,071. Each click branch whose sides differ doubles the report in the same way: a reminder after each of 10 lessons made 2,046 lines about clicks, and 17 made 96 MB.
 
 ## How sure it is

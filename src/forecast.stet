@@ -7,6 +7,7 @@ import ./readers { Event, Reader }
 import ./trails { LegId, Trail }
 
 pub const max_days_late = 14  // The owner chose this limit, which README.md gives.
+const max_time_error = 2h  // The owner takes the old service's times to be right to within this.
 const long_ago = Moment.from_seconds(-500_000_000_000)  // This is far before any time in a file.
 
 pub data Delivery { email: Name, at: Moment }
@@ -316,15 +317,22 @@ fn Journey.locate(self, start: Position, sent: [Delivery], edit trail: Trail, vi
   Fit { positions, too_soon }
 }
 
-// Says whether a stop's email is in this batch, and its wait was over by then.
+// Says whether a stop's email is in this batch, and didn't come too soon.
 fn Journey.is_due(self, stop: Position, batch: [Delivery]) -> Bool {
   claim result == @has_due(stop.point(), batch)
 
-  @automation.steps[stop.step] is :send(email, _)
-    and batch.any(delivery => delivery.email == email and stop.at <= delivery.at)
+  batch.any(row => @is_row_due(stop.point(), row))
 }
 
-// Emails with the same time could have been sent in any order, but with no wait between them.
+fn Journey.is_row_due(self, stop: Point, row: Delivery) -> Bool {
+  claim result == @has_row_due(stop, row)
+
+  @automation.steps[stop.step] is :send(email, _)
+    and email == row.email
+    and stop.at - row.at <= max_time_error
+}
+
+// Emails with the same time could have been sent in any order, but only the first too soon.
 // `matched` has the rows with that time that these routes have already sent.
 fn Journey.after_batch(
   self,
@@ -394,18 +402,19 @@ fn Journey.after_rest(
     is_among(place, result) == @sends_rest(view, stops, rest, matched, place)
   }
 
-  sending = stops.filter(stop => @sends_on_time(stop.point(), rest))
-  others = stops.filter(stop => not @sends_on_time(stop.point(), rest))
+  sending = stops.filter(stop => @sends_on_time(stop.point(), rest, matched))
+  others = stops.filter(stop => not @sends_on_time(stop.point(), rest, matched))
   found = @after_batch(sending, rest, matched, edit trail, view)
   prove every other in others { not is_on(other.leg, sending) }
   prove every other in others { trail.is_open(other.leg) and not is_on(other.leg, found) }
   if rest.all(row => matched.has(row)) { found + others } else { found }
 }
 
-fn Journey.sends_on_time(self, stop: Point, rows: [Delivery]) -> Bool {
-  claim result == @is_row_of(stop, rows, [])
+// A row that may be a copy gets no allowance, or it would pass for a resend that's still to come.
+fn Journey.sends_on_time(self, stop: Point, rows: [Delivery], matched: [Delivery]) -> Bool {
+  claim result == @is_row_of(stop, rows, matched)
 
-  @automation.steps[stop.step] is :send(email, _) and rows.has(Delivery { email, at: stop.at })
+  rows.any(row => @is_row_due(stop, row) and (row.at == stop.at or not matched.has(row)))
 }
 
 // Follows every route that the reader might take, for as long as they all send the same.

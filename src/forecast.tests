@@ -121,6 +121,10 @@ test "a row that was exported twice doesn't pass for a resend that came early" {
   resend = if_interest("x", [wait_minutes(60), send("a"), wait_minutes(23 * 60)], [send("a")])
   expect outlook([send("a"), resend, send("b")], "x", [sent("a", 10), sent("a", 10)])
     == coming([("b", 11)])
+
+  steps = [send("a"), wait_minutes(120), send("a"), send("b")]
+  expect outlook(steps, "", [sent("a", 9), sent("a", 9), sent("b", 9)])
+    == :doubtful(:off_route("a"))
 }
 
 fn Event.later_by(self, length: Duration) -> Event { Event { ..self, at: @at + length } }

@@ -144,6 +144,7 @@ pub fn random_entry(edit rng: Rng, days_ago: Int) -> Int {
 pub data Trip {
   minute: Int,
   sent: List<(Int, Text)> = [],
+  sent_before_wait: Size = 0,  // This many of those came before the latest wait.
   clicks: Map<Text, Int> = Map(),
   has_future_click_branch: Bool = false,
   was_stalled: Bool = false,
@@ -164,7 +165,10 @@ fn Trip.follow(edit self, nodes: [Node], person: Person) {
     if @has_halted { return }
     match node {
       :email(email) => @send(email, person)
-      :pause(minutes) => @minute += minutes
+      :pause(minutes) => {
+        @minute += minutes
+        if minutes > 0 { @sent_before_wait = @sent.size }
+      }
       :on_interest(topic, yes, no) => {
         is_former = person.changed_at is some(at) and @minute < at
         interests = if is_former { person.former_interests } else { person.interests }
@@ -187,6 +191,9 @@ fn Trip.send(edit self, email: Text, person: Person) {
   if @minute < cutover {
     delay = person.delays[@sent.size % person.delays.size]
     @minute = max(@minute + delay, @sent.last()?.0 else @minute)
+
+    // A resend is never so early that its row equals the first, since that reads as a copy.
+    if @sent[..@sent_before_wait].has((@minute, email)) { @minute += 1 }
     if @minute >= min(person.stalls_at, cutover) {
       @minute = cutover
       @was_stalled = true

@@ -86,8 +86,9 @@ spec fn Journey.entry(self) -> Point {
   Point { step: @automation.start, at: row?.at else long_ago }
 }
 
-// Says whether a route from this stop sends a whole batch, in any order but with none too soon after
-// the first, and is then at `place`. Its next wait counts from when the batch really went out.
+// Says whether a route from this stop sends a whole batch, in any order but with none too soon
+// after the first, and is then at `place`. Its next wait counts from when the batch really went
+// out.
 spec fn Journey.can_send(
   self,
   view: View,
@@ -117,7 +118,9 @@ spec fn Journey.can_send(
 
 // Says whether this stop had one of the rows due. One that may be a copy has to be just on time.
 spec fn Journey.is_row_of(self, stop: Point, rows: [Delivery], matched: [Delivery]) -> Bool {
-  any row in rows { @has_row_due(stop, row) and (row.at == stop.at or not matched.has(row)) }
+  any row in rows {
+    @has_row_due(stop, row) and (row.at == stop.at or not matched.has(row))
+  }
 }
 
 // Says whether a route from the entry sends just this history, and is then at `place`.
