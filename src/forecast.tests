@@ -137,6 +137,15 @@ test "the 2 hours move neither a click's deadline nor the moment when an email i
   expect outlook(steps, "x", [sent("a", 9).later_by(-1s)]) == :doubtful(:overdue("b"))
 }
 
+test "a late entered row neither dates a click nor makes the first email too soon" {
+  late_entry = entered(9).later_by(1m)
+  on_click = if_clicked("a", [send("a"), send("b")], [send("a"), wait(2), send("c")])
+  expect outlook([on_click], "", [sent("a", 9), clicked("a", 9), late_entry]) == coming([("c", 11)])
+
+  on_interest = if_interest("x", [wait(3), send("a"), wait(2), send("c")], [send("a")])
+  expect outlook([on_interest], "x", [sent("a", 9), late_entry]) == coming([("c", 11)])
+}
+
 test "an answer that the history disproves isn't believed at a branch since the last email" {
   steps = [
     if_interest("x", [send("a")], [send("b")]),

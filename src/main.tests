@@ -305,3 +305,29 @@ test "a weekly reader is held if a lesson came a minute early for the daily side
     expect first_sends() == ["bo@example.com l2 2027-01-10T09:00:00.000Z"]
   })
 }
+
+test "a lone entered row may be 2 hours late, and any other holds the reader" with scenarios {
+  everyone = ann_and_bo + ["cy@example.com,active,none", "dee@example.com,active,none"]
+  with_example(() => {
+    counts = move_welcome([send("hello"), wait(2), send("tips")], everyone, [
+      "ann@example.com,sent,welcome,hello,2027-01-09T09:00:00Z",
+      "ann@example.com,entered,welcome,,2027-01-09T09:01:00Z",
+      "bo@example.com,sent,welcome,hello,2027-01-09T09:00:00Z",
+      "bo@example.com,entered,welcome,,2027-01-09T11:00:00Z",
+      "bo@example.com,entered,welcome,,2027-01-09T11:00:00Z",
+      "cy@example.com,sent,welcome,hello,2027-01-09T09:00:00Z",
+      "cy@example.com,entered,welcome,,2027-01-09T11:00:01Z",
+      "dee@example.com,sent,welcome,hello,2027-01-09T09:00:00Z",
+      "dee@example.com,entered,welcome,,2027-01-09T09:00:00Z",
+      "dee@example.com,entered,welcome,,2027-01-09T09:01:00Z",
+    ])
+
+    expect counts == "- Readers: 2 enrolled, 2 held, 0 finished, 0 unsubscribed"
+    expect lines_of("report.md").last()
+      == "- 2 readers in welcome: they entered the automation more than once."
+    expect first_sends() == [
+      "ann@example.com tips 2027-01-11T09:00:00.000Z",
+      "bo@example.com tips 2027-01-11T09:00:00.000Z",
+    ]
+  })
+}
