@@ -44,6 +44,11 @@ pub fn forecast(automation: Automation, reader: Reader, cutover: Moment) -> Fore
   // Nobody is held without cause: the reason that's given is true of their rows.
   claim if result is :doubtful(doubt) { Journey(automation, reader, cutover).has_cause(doubt) }
 
+  // Everyone who entered more than once is held for it.
+  claim if Journey(automation, reader, cutover).has_entered_again() {
+    result is :doubtful(:restarted)
+  }
+
   // A reason for an unknown branch is never blank, and only names what this automation asks.
   claim if result is :doubtful(:undetermined(questions)) { names_branches(automation, questions) }
 
@@ -116,6 +121,7 @@ fn Journey.remaining(self) -> List<Delivery> {
   claim if succeeds { @is_all_that_is_left(result) }
   claim if succeeds and not result.is_empty() { @may_resume() }
   claim if fails doubt { @has_cause(doubt) }
+  claim if @has_entered_again() { fails Doubt.restarted }
   claim if fails Doubt.undetermined(questions) { names_branches(@automation, questions) }
   claim if succeeds {
     every due in result { due.at >= @cutover }

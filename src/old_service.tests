@@ -107,6 +107,7 @@ pub data Person {
   changed_at: Int? = none,  // They had their former interests until this minute.
   are_interests_exported: Bool,
   keeps_entry_rows: Bool,  // If not, the export drops such a row once an email has been sent.
+  entry_row_delay: Int?,   // Or else it stamps the row this long after the first email.
   copied: List<Text>,      // The export has two rows for the last sending of each of these.
   broadcasts: List<Text>,
   clicks_after: Map<Text, Int>,  // They click these emails, this long after first getting each.
@@ -122,6 +123,7 @@ pub fn random_person(edit rng: Rng, address: Str) -> Person {
     interests: topics.filter(_ => rng.chance(0.5)),
     are_interests_exported: rng.chance(0.7),
     keeps_entry_rows: rng.chance(0.5),
+    entry_row_delay: if rng.chance(0.5) { [1, 120][rng.below(2)] } else { none },
     copied: emails.filter(_ => rng.chance(0.15)),
     broadcasts: emails.filter(_ => rng.chance(0.1)),
     clicks_after: Map.of(

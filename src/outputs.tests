@@ -34,6 +34,8 @@ fn history_rows(person: Person, course: Course, evidence: Evidence) -> List<Text
   var rows = List<Text>()
   if evidence.entry_minute is some(minute) {
     rows.push("{person.address},entered,{course.name},,{moment(minute)}")
+  } else if person.entry_row_delay is some(delay) {
+    rows.push("{person.address},entered,{course.name},,{moment(evidence.sent[0].0 + delay)}")
   }
 
   for (minute, email) in evidence.sent {

@@ -81,9 +81,24 @@ spec fn Journey.history(self) -> [[Delivery]] {
   oldest_first(@without_copies(sent_rows(@own_events()))).chunks_by(row => row.at)
 }
 
+// An `entered` row only says when they entered if no row comes before it.
 spec fn Journey.entry(self) -> Point {
-  row = @own_events().first_where(event => event.action is :entered)
-  Point { step: @automation.start, at: row?.at else long_ago }
+  events = @own_events()
+  if events.first_where(event => event.action is :entered) is some(row)
+      and every event in events { row.at <= event.at } {
+    return Point { step: @automation.start, at: row.at }
+  }
+
+  Point { step: @automation.start, at: long_ago }
+}
+
+// Says that two `entered` rows have different times, or that one is over 2 hours after another row.
+spec fn Journey.has_entered_again(self) -> Bool {
+  any entry in @own_events() {
+    entry.action is :entered and any other in @own_events() {
+      (other.action is :entered and other.at != entry.at) or entry.at - other.at > 2h
+    }
+  }
 }
 
 // Says whether a route from this stop sends a whole batch, in any order but with none too soon
@@ -194,12 +209,9 @@ spec fn Journey.is_late_on_every_route(self) -> Bool {
 
 // Says whether a reason for holding the reader is true.
 spec fn Journey.has_cause(self, doubt: Doubt) -> Bool {
-  events = @own_events()
   match doubt {
-    :restarted => any entry in events {
-      entry.action is :entered and any event in events { event.at < entry.at }
-    }
-    :unsent_click(email) => has_unsent_click(events, email)
+    :restarted => @has_entered_again()
+    :unsent_click(email) => has_unsent_click(@own_events(), email)
     :off_route(email) => @leaves_every_route(:unanswered, @history(), email)
     :undetermined(_) => every due: List<Delivery> {
       any place: Point { @may_be_at(place) and not @sends_just(place, due, 0) }
