@@ -2,7 +2,6 @@
 
 ## Open questions about the spec
 - **If the history contradicts one of a reader's interests, should the others still be believed at the branches that the reader has passed?** Before their last email they aren't, and nor are clicks, so such a reader can be held for an interest that their row gives. Since that email they are, so one who changed two interests at once can get the other side's emails.
-- **Is an `entered` row's time exact?** It's taken to be. So an `entered` row that's a second later than the first email holds the reader as having entered twice.
 - **Should a new reader who's tagged into two automations be kept from getting an email that both send?** They aren't, since a tag can't know their history. The report could list the emails that automations share.
 - **Should the report's lines about a click leave out earlier clicks that no longer matter?** They list them all, so a reminder after each of 10 lessons takes 2,046 lines where 20 would do, and a much longer course runs out of memory. That would also change the count of routes that stop at a click.
 

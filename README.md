@@ -33,7 +33,7 @@ The exit code is 0 for a plan, even with held readers, 1 for a mistake in a file
 
 **Subscribers** are CSV with the columns `address`, `status` (active, unsubscribed, bounced or complained) and `interests` (separated by `;` or `,`). Blank interests are unknown, so write `none` for a reader who has none.
 
-**The history** is CSV with the columns `address`, `event` (entered, sent, clicked or unsubscribed), `automation`, `email` and `at` (a time with its zone, as in the cutover). Leave `automation` blank for an email from a broadcast or a retired automation. An `entered` row is only needed until the reader's first email. An automation that sent after the cutover is refused, since the export may be out of date.
+**The history** is CSV with the columns `address`, `event` (entered, sent, clicked or unsubscribed), `automation`, `email` and `at` (a time with its zone, as in the cutover). Leave `automation` blank for an email from a broadcast or a retired automation. An `entered` row is only needed until the reader's first email. If a reader's only one in an automation comes up to 2 hours after their earliest row there, it's ignored. A later one, or two at different times, holds them as having entered more than once. An automation that sent after the cutover is refused, since the export may be out of date.
 
 ## What it writes
 The `--out` folder has to be new or empty, and appears whole or not at all.
@@ -70,7 +70,8 @@ The proofs cover runs that finish. They don't show that a run can't crash or go 
 **Proved of the forecast,** which says what one automation had left for one reader. It's measured against [src/route_rules.stet](src/route_rules.stet), which describes the old service one route at a time. The routes that a reader "may be on" are those that fit their history, and go by their interests as described above.
 - A forecast has just the emails that are left, apart from repeats, at just their times, on every route that the reader may be on. An overdue email goes out at the cutover, and the rest count from then. So none comes earlier than it would have, and if two of those routes differ, the forecast is in doubt.
 - A reader with emails left is in doubt if the next one is over 14 days late on any of those routes. They are also in doubt if it's late at all and another branch had nothing due.
-- A doubt's reason is true of the reader's rows. For example, a branch is only called unknown if routes that they may be on really differ. "Entered more than once" means just that an `entered` row is later than another of their rows.
+- A doubt's reason is true of the reader's rows. For example, a branch is only called unknown if routes that they may be on really differ.
+- A reader is in doubt for having "entered more than once" exactly when two `entered` rows have different times, or one is over 2 hours later than another of their rows.
 - A reason for an unknown branch names at least one interest or click, and only ones that the automation asks about.
 
 **Proved of the plan:**

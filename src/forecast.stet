@@ -128,8 +128,8 @@ fn Journey.remaining(self) -> List<Delivery> {
   }
 
   events = @events()
-  first = events.min_by(event => event.at) else return []
-  if events.any(event => event.action is :entered and event.at > first.at) { fail Doubt.restarted }
+  if events.is_empty() { return [] }
+  if has_restarted(events) { fail Doubt.restarted }
   if unsent_click(events) is some(email) { fail Doubt.unsent_click(email) }
 
   (start, sent) = (@start(events), @sent_emails(events))
@@ -186,10 +186,23 @@ fn Journey.events(self) -> List<Event> {
   @reader.events.filter(event => event.automation == @automation.name)
 }
 
-// Without a row for it, all that's known of their entry is that it came before any click.
+// Without a row for it, all that's known of their entry is that it came before any click. A row
+// that was stamped late is ignored.
 fn Journey.start(self, events: [Event]) -> Position {
-  entry = events.first_where(event => event.action is :entered)
-  Position { step: @automation.start, at: entry?.at else long_ago, leg: trails.first_leg }
+  stamped = events.first_where(event => event.action is :entered)?.at else long_ago
+  at = if events.any(event => event.at < stamped) { long_ago } else { stamped }
+  Position { step: @automation.start, at, leg: trails.first_leg }
+}
+
+fn has_restarted(events: [Event]) -> Bool {
+  entry = events.first_where(event => event.action is :entered) else return false
+  events.any(event => {
+    if event.action is :entered {
+      event.at != entry.at
+    } else {
+      entry.at - event.at > max_time_error
+    }
+  })
 }
 
 // Returns an email that was clicked on but never sent, if there is one.
