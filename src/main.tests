@@ -2,7 +2,7 @@
 import server/scenarios {
   CommandResult, check_all_or_nothing, check_concurrent, read_file, run_command, write_file,
 }
-import ./fixtures { if_interest, send, wait }
+import ./fixtures { if_clicked, if_interest, send, wait }
 
 const example_automations: Str = embed "../example/automations.json"
 const example_subscribers: Str = embed "../example/subscribers.csv"
@@ -328,6 +328,38 @@ test "a lone entered row may be 2 hours late, and any other holds the reader" wi
     expect first_sends() == [
       "ann@example.com tips 2027-01-11T09:00:00.000Z",
       "bo@example.com tips 2027-01-11T09:00:00.000Z",
+    ]
+  })
+}
+
+test "a reader who dropped an interest isn't held for a click, or for a missing one"
+    with scenarios {
+  steps = [
+    send("hello"),
+    wait(1),
+    if_interest("fiction", [send("plot")], [send("essays")]),
+    wait(1),
+    if_clicked(
+      "hello",
+      [send("tips"), wait(2), send("offer")],
+      [send("tips"), wait(2), send("bye")],
+    ),
+  ]
+  with_example(() => {
+    counts = move_welcome(steps, ann_and_bo, [
+      "ann@example.com,sent,welcome,hello,2027-01-07T09:00:00Z",
+      "ann@example.com,sent,welcome,plot,2027-01-08T09:00:00Z",
+      "ann@example.com,sent,welcome,tips,2027-01-09T09:00:00Z",
+      "bo@example.com,sent,welcome,hello,2027-01-07T09:00:00Z",
+      "bo@example.com,sent,welcome,plot,2027-01-08T09:00:00Z",
+      "bo@example.com,sent,welcome,tips,2027-01-09T09:00:00Z",
+      "ann@example.com,clicked,welcome,hello,2027-01-07T12:00:00Z",
+    ])
+
+    expect counts == "- Readers: 2 enrolled, 0 held, 0 finished, 0 unsubscribed"
+    expect first_sends() == [
+      "ann@example.com offer 2027-01-11T09:00:00.000Z",
+      "bo@example.com bye 2027-01-11T09:00:00.000Z",
     ]
   })
 }
