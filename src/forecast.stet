@@ -61,8 +61,8 @@ data Journey {
   automation: read Automation,
   reader: read Reader,
   cutover: Moment,
-  has_changed: Bool = false,       // The history contradicts the reader's interests or clicks.
-  disproved: List<Question> = [],  // It contradicts each of these answers by itself.
+  behind: View = :answered,  // This says what's believed at the branches before their last email.
+  disproved: List<Question> = [],  // The history contradicts each of these answers by itself.
 }
 
 // Finds which of the reader's answers can be believed.
@@ -70,14 +70,24 @@ fn Journey.new(automation: Automation, reader: Reader, cutover: Moment) -> Journ
   spec believed = Journey { automation, reader, cutover }
   claim identical(result, Journey {
     ..believed,
-    has_changed: result.has_changed,
+    behind: result.behind,
     disproved: result.disproved,
   })
 
-  claim result.has_changed == believed.is_contradicted(:answered)
+  claim (result.behind is :answered) == not believed.is_contradicted(:answered)
+
+  // Clicks are believed unless the history contradicts them too, with the interests unknown.
+  claim if result.behind is not :answered {
+    if believed.is_contradicted(:clicks) {
+      result.behind is :unanswered
+    } else {
+      result.behind is :clicks
+    }
+  }
+
   claim every question: Question {
     result.disproved.has(question)
-      == (result.has_changed
+      == (believed.is_contradicted(:answered)
         and asks(automation, question)
         and believed.is_contradicted(:only(question)))
   }
@@ -98,7 +108,7 @@ fn Journey.new(automation: Automation, reader: Reader, cutover: Moment) -> Journ
     if journey.contradicts(start, sent, :only(question)) { disproved.push(question) }
   }
 
-  Journey { ..journey, has_changed: true, disproved }
+  Journey { ..journey, behind: :unanswered, disproved }
 }
 
 // A step, and when the reader gets to it.
@@ -113,11 +123,12 @@ fn Position.point(self) -> Point { Point { step: @step, at: @at } }
 type View =
   | unanswered         // Both sides of every branch are tried.
   | only(Question)     // Just the reader's answer to this question is believed.
+  | clicks             // Just the reader's clicks and missing clicks are believed.
   | answered           // The reader's interests and clicks are believed, unless they're disproved.
   | ahead([Delivery])  // So they are here, and an email is skipped if it's been had or is listed.
 
 fn Journey.remaining(self) -> List<Delivery> {
-  proved require @has_changed or not @is_contradicted(:answered)
+  proved require @behind is :unanswered or not @is_contradicted(@behind)
   claim if succeeds { @is_all_that_is_left(result) }
   claim if succeeds and not result.is_empty() { @may_resume() }
   claim if fails doubt { @has_cause(doubt) }
@@ -258,16 +269,15 @@ fn oldest_first(take rows: List<Delivery>) -> List<Delivery> {
 // Interests change, so where they contradict the history, the history is believed.
 fn Journey.best_fit(self, start: Position, sent: [Delivery], edit trail: Trail) -> List<Position> {
   proved require @is_history(start, sent)
-  proved require @has_changed or not @is_contradicted(:answered)
+  proved require @behind is :unanswered or not @is_contradicted(@behind)
   claim if succeeds {
     result.size > 0 and @is_located(result) and @is_tracked(result, trail)
   }
 
   claim if fails doubt { doubt is :off_route(_) and @has_cause(doubt) }
 
-  prove @has_changed or any place: Point { @can_reach(:answered, @history(), place) }
-  view: View = if @has_changed { :unanswered } else { :answered }
-  @locate(start, sent, edit trail, view).positions
+  prove @behind is :unanswered or any place: Point { @can_reach(@behind, @history(), place) }
+  @locate(start, sent, edit trail, @behind).positions
 }
 
 // Says whether the history has an email that this view doesn't send, or that came too soon for it.

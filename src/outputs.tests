@@ -274,6 +274,11 @@ fn random_old_reader(edit rng: Rng, address: Str, courses: [Course]) -> Member {
     member.person.interests = random_person(edit rng, address).interests
   }
 
+  // The export may lack some of their clicks.
+  if rng.chance(0.2) {
+    for edit stay in member.stays { stay.trip.clicks.retain((_, _) => rng.chance(0.5)) }
+  }
+
   member
 }
 

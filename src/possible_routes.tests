@@ -13,7 +13,25 @@ pub data Evidence {
 }
 
 // The branches at which the exported interests and clicks are believed.
-pub type Trust = everywhere | after_last_email | about(question: Text) | nowhere
+pub type Trust =
+  | everywhere
+  | after_last_email
+  | about_clicks
+  | about_clicks_or_after_last_email
+  | about(question: Text)
+  | nowhere
+
+fn Trust.covers(self, question: Text, is_ahead: Bool) -> Bool {
+  is_click = question.starts_with("a click on ")
+  match self {
+    :everywhere => true
+    :after_last_email => is_ahead
+    :about_clicks => is_click
+    :about_clicks_or_after_last_email => is_click or is_ahead
+    :about(trusted) => trusted == question
+    :nowhere => false
+  }
+}
 
 pub data PossibleRoute {
   minute: Int,
@@ -57,7 +75,13 @@ pub fn Evidence.believed_routes(self, course: Course) -> List<PossibleRoute> {
   if not @contradicts(course, :everywhere) { return @routes(course, :everywhere) }
   asked = Set.of(questions_in(course.nodes)).keys()
   disproved = asked.filter(question => @contradicts(course, :about(question)))
-  Evidence { ..self, disproved }.routes(course, :after_last_email)
+  trust: Trust = if @contradicts(course, :about_clicks) {
+    :after_last_email
+  } else {
+    :about_clicks_or_after_last_email
+  }
+
+  Evidence { ..self, disproved }.routes(course, trust)
 }
 
 fn questions_in(nodes: [Node]) -> List<Text> {
@@ -129,8 +153,7 @@ fn Evidence.fork(
 ) -> List<PossibleRoute> {
   (question, answer) = asked
   is_ahead = route.unmatched.is_empty()
-  is_trusted =
-    trust is :everywhere or trust == :about(question) or (trust is :after_last_email and is_ahead)
+  is_trusted = trust.covers(question, is_ahead)
   is_believed = is_trusted and not (route.minute < cutover and @disproved.has(question))
   var routes = List<PossibleRoute>()
   for is_yes in [true, false] {

@@ -12,6 +12,7 @@ spec fn Journey.has_email(self, view: View, email: Name) -> Bool {
 spec fn Journey.may_answer(self, view: View, question: Question, at: Moment, is_yes: Bool) -> Bool {
   is_open = view is :unanswered
     or (view is :only(believed) and believed != question)
+    or (view is :clicks and question is :interest(_))
     or (at < @cutover and @disproved.has(question))
   is_open or match question {
     :interest(interest) => if @reader.interests is some(listed) {
@@ -172,10 +173,8 @@ spec fn Journey.is_contradicted(self, view: View) -> Bool {
 }
 
 // Says whether the reader may be at this place. Their interests and clicks are believed, unless the
-// history contradicts them.
-spec fn Journey.may_be_at(self, place: Point) -> Bool {
-  @can_reach(if @has_changed { :unanswered } else { :answered }, @history(), place)
-}
+// history contradicts them, as `Journey.new` claims.
+spec fn Journey.may_be_at(self, place: Point) -> Bool { @can_reach(@behind, @history(), place) }
 
 // Says that the reader has a place, and that every route from any such place sends just `due`.
 spec fn Journey.is_all_that_is_left(self, due: [Delivery]) -> Bool {
