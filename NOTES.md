@@ -1,7 +1,7 @@
 # Notes
 
 ## Open questions about the spec
-- **If the history contradicts one of a reader's interests, should the others still be believed at the branches that the reader has passed?** Before their last email they aren't, and nor are clicks, so such a reader can be held for an interest that their row gives. Since that email they are, so one who changed two interests at once can get the other side's emails.
+- **Should an interest count as disproved when the history only contradicts it given the reader's clicks?** It doesn't, since which interests are believed was to stay as it is. But that can bring an email forward. Say `tips` goes to those who clicked or like fiction, and then waits 9 days for fiction or else 2. Ann got it without clicking, and has since dropped fiction. She's booked after 2 days, where she'd have waited 9. Counting it as disproved would hold her.
 - **Should a new reader who's tagged into two automations be kept from getting an email that both send?** They aren't, since a tag can't know their history. The report could list the emails that automations share.
 - **Should the report's lines about a click leave out earlier clicks that no longer matter?** They list them all, so a reminder after each of 10 lessons takes 2,046 lines where 20 would do, and a much longer course runs out of memory. That would also change the count of routes that stop at a click.
 
@@ -28,6 +28,7 @@
 - An email that came too soon only counts against a reader's interests if some other route had it due. It doesn't rule a route out, since a wait may have been edited.
 - Emails with the same time can have gone out in any order, but only on a route that waits 2 hours or less from each to the next.
 - An interest or click is disproved if the history contradicts it whatever the other answers were. It's then unknown at every branch before the cutover, and believed from the cutover on.
+- Once the history contradicts a reader's answers, none of their interests is believed before their last email, so they can be held for one that their row gives.
 - An unknown answer doesn't hold a reader if both sides send them the same emails at the same times.
 - A reason for an unknown branch is about the first email on which the reader's routes differ. It names every branch that decides that email, behind or ahead. If those are all ahead, it may also name other unknown branches on the way there.
 - An unknown interest isn't guessed from the side that the reader took at an earlier branch.

@@ -53,6 +53,8 @@ A reader is held if what's left depends on an unknown interest or a future click
 
 **Interests have no dates.** Where the history can't show which side of a branch a reader took, today's interests are believed, unless the history contradicts them. It does if it has an email that their side doesn't send, or one that came too soon for that side. A late email shows nothing. At a branch since the reader's last email, only a contradiction of that branch's own interest counts. So someone whose interests changed after a branch can still get the other side's emails, at that side's times.
 
+**A changed interest doesn't put clicks in doubt.** A reader's clicks and missing clicks are still believed if the history agrees with all of them once interests are taken as unknown. If it doesn't, none is believed before their last email.
+
 **Times may be off by 2 hours.** An email came too soon for a route only if it was more than 2 hours early, counting from the email before it or the `entered` row. Otherwise that route had it due. So times can't tell apart two sides whose waits are within 2 hours of each other, and an email that's over 2 hours early for every side shows nothing. The allowance moves no booked time, no click's deadline and no limit on lateness: the next wait counts from the time in the history, even if that time is off.
 
 **A click is looked for just when the wait ends.** If the old service really looked later, a click in between isn't counted, and if it looked sooner, one in between is. That reader can get the other side's emails, at that side's times.
@@ -67,7 +69,7 @@ The proofs cover runs that finish. They don't show that a run can't crash or go 
 - An active row never unsubscribes its reader, and an automation's email from after the cutover is never accepted.
 - Every reader comes out of the rows once, with all that was recorded for them.
 
-**Proved of the forecast,** which says what one automation had left for one reader. It's measured against [src/route_rules.stet](src/route_rules.stet), which describes the old service one route at a time. The routes that a reader "may be on" are those that fit their history, and go by their interests as described above.
+**Proved of the forecast,** which says what one automation had left for one reader. It's measured against [src/route_rules.stet](src/route_rules.stet), which describes the old service one route at a time. The routes that a reader "may be on" are those that fit their history, and go by their interests, clicks and times as described above.
 - A forecast has just the emails that are left, apart from repeats, at just their times, on every route that the reader may be on. An overdue email goes out at the cutover, and the rest count from then. So none comes earlier than it would have, and if two of those routes differ, the forecast is in doubt.
 - A reader with emails left is in doubt if the next one is over 14 days late on any of those routes. They are also in doubt if it's late at all and another branch had nothing due.
 - A doubt's reason is true of the reader's rows. For example, a branch is only called unknown if routes that they may be on really differ.

@@ -61,7 +61,7 @@ data Journey {
   automation: read Automation,
   reader: read Reader,
   cutover: Moment,
-  behind: View = :answered,  // This says what's believed at the branches before their last email.
+  behind: View = :answered,        // This says what's believed before their last email.
   disproved: List<Question> = [],  // The history contradicts each of these answers by itself.
 }
 
@@ -92,6 +92,14 @@ fn Journey.new(automation: Automation, reader: Reader, cutover: Moment) -> Journ
         and believed.is_contradicted(:only(question)))
   }
 
+  // If clicks are believed, every one of them is.
+  claim if result.behind is :clicks {
+    every email: Name { not result.disproved.has(:clicked(email)) }
+  }
+
+  // What's believed never leaves the reader without a place.
+  claim result.behind is :unanswered or any place: Point { result.may_be_at(place) }
+
   journey = Journey { automation, reader, cutover }
   events = journey.events()
   (start, sent) = (journey.start(events), journey.sent_emails(events))
@@ -108,7 +116,10 @@ fn Journey.new(automation: Automation, reader: Reader, cutover: Moment) -> Journ
     if journey.contradicts(start, sent, :only(question)) { disproved.push(question) }
   }
 
-  Journey { ..journey, behind: :unanswered, disproved }
+  behind: View = if journey.contradicts(start, sent, :clicks) { :unanswered } else { :clicks }
+  changed = Journey { ..journey, behind, disproved }
+  proof may_believe_clicks(journey, changed)
+  changed
 }
 
 // A step, and when the reader gets to it.
@@ -128,7 +139,7 @@ type View =
   | ahead([Delivery])  // So they are here, and an email is skipped if it's been had or is listed.
 
 fn Journey.remaining(self) -> List<Delivery> {
-  proved require @behind is :unanswered or not @is_contradicted(@behind)
+  proved require @behind is :unanswered or any place: Point { @may_be_at(place) }
   claim if succeeds { @is_all_that_is_left(result) }
   claim if succeeds and not result.is_empty() { @may_resume() }
   claim if fails doubt { @has_cause(doubt) }
@@ -269,14 +280,13 @@ fn oldest_first(take rows: List<Delivery>) -> List<Delivery> {
 // Interests change, so where they contradict the history, the history is believed.
 fn Journey.best_fit(self, start: Position, sent: [Delivery], edit trail: Trail) -> List<Position> {
   proved require @is_history(start, sent)
-  proved require @behind is :unanswered or not @is_contradicted(@behind)
+  proved require @behind is :unanswered or any place: Point { @may_be_at(place) }
   claim if succeeds {
     result.size > 0 and @is_located(result) and @is_tracked(result, trail)
   }
 
   claim if fails doubt { doubt is :off_route(_) and @has_cause(doubt) }
 
-  prove @behind is :unanswered or any place: Point { @can_reach(@behind, @history(), place) }
   @locate(start, sent, edit trail, @behind).positions
 }
 
@@ -511,6 +521,7 @@ fn Journey.answer(self, question: Question, at: Moment, view: View) -> Bool? {
     _ if view is :unanswered => none
     _ if view is :only(believed) and believed != question => none
     _ if at < @cutover and @disproved.has(question) => none
+    :interest(_) if view is :clicks => none
     :interest(interest) => @reader.interests?.has(interest)
     :clicked(email) if @has_clicked(email, at) => true
     :clicked(email) if at >= @cutover and @will_have(email, view) => none

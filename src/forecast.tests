@@ -297,6 +297,19 @@ test "once the history contradicts the interests, a known answer can be the one 
   expect outlook([contradicted, wait(2), opens_alike("x")], "x", history) == depends_on(["x"])
 
   on_click = if_clicked("a", [send("intro"), wait(2), send("p")], [send("intro")])
-  expect outlook([contradicted, wait(2), on_click], "x", history)
-    == :doubtful(:undetermined([:clicked("a")]))
+  expect outlook([contradicted, wait(2), on_click], "x", history) == coming([])
+}
+
+test "no click is believed once the history contradicts one, by an email or by its time" {
+  contradicted = if_clicked("a", [send("b")], each([send("c")], [wait(5), send("b")]))
+  on_click = if_clicked("b", [send("intro"), wait(2), send("p")], [send("intro")])
+  history = [sent("a", 6), sent("b", 7), clicked("b", 8), sent("intro", 9)]
+  expect outlook([send("a"), wait(1), contradicted, wait(2), on_click], "none", history)
+    == :doubtful(:undetermined([:clicked("b")]))
+}
+
+test "believing the clicks disproves no interest" {
+  by_x = if_interest("x", [send("b"), if_interest("x", [wait(9)], [wait(2)]), send("q")])
+  steps = [send("a"), wait(1), if_clicked("a", [send("b")], [by_x])]
+  expect outlook(steps, "none", [sent("a", 8), sent("b", 9)]) == coming([("q", 11)])
 }

@@ -332,3 +332,126 @@ spec fn spares_other_legs(from: [Position], before: Trail, to: [Position], after
     if before.is_open(leg) and not is_on(leg, from) { after.is_open(leg) and not is_on(leg, to) }
   }
 }
+
+// Says that this view allows every answer that the other journey's does, of the same rows.
+spec fn Journey.allows_all_of(self, view: View, other: Journey, other_view: View) -> Bool {
+  identical(@automation, other.automation)
+    and identical(@reader, other.reader)
+    and view is not :ahead(_)
+    and other_view is not :ahead(_)
+    and every question: Question {
+      every at: Moment {
+        every is_yes: Bool {
+          if other.may_answer(other_view, question, at, is_yes) {
+            @may_answer(view, question, at, is_yes)
+          }
+        }
+      }
+    }
+}
+
+proof fn keeps_stops(loose: Journey, view: View, strict: Journey, strict_view: View, from: Point) {
+  require loose.allows_all_of(view, strict, strict_view)
+  claim every stop in strict.stops_from(strict_view, from) {
+    loose.stops_from(view, from).has(stop)
+  }
+}
+
+proof fn keeps_sending(
+  loose: Journey,
+  view: View,
+  strict: Journey,
+  strict_view: View,
+  stop: Point,
+  batch: [Delivery],
+  matched: [Delivery],
+  place: Point,
+) {
+  require loose.allows_all_of(view, strict, strict_view)
+  claim if strict.can_send(strict_view, stop, batch, matched, place) {
+    loose.can_send(view, stop, batch, matched, place)
+  }
+
+  decreases batch.size
+
+  some(:send(email, next)) = strict.automation.steps.get(stop.step) else return
+  index = batch.find_where(row => row.email == email) else return
+  after = Point { step: next, at: batch[index].at }
+  keeps_stops(loose, view, strict, strict_view, after)
+  (rest, sent) = (batch.without(index), matched + [batch[index]])
+  prove every later: Point {
+    if strict.can_send(strict_view, later, rest, sent, place) {
+      loose.can_send(view, later, rest, sent, place)
+    }
+  } by {
+    keeps_sending(loose, view, strict, strict_view, later, rest, sent, place)
+  }
+}
+
+// A route that fits the history still does when fewer answers are believed.
+proof fn keeps_places(
+  loose: Journey,
+  view: View,
+  strict: Journey,
+  strict_view: View,
+  history: [[Delivery]],
+) {
+  require loose.allows_all_of(view, strict, strict_view)
+  claim every place: Point {
+    if strict.can_reach(strict_view, history, place) { loose.can_reach(view, history, place) }
+  }
+
+  decreases history.size
+
+  batch = history.last() else return
+  keeps_places(loose, view, strict, strict_view, history[..history.size - 1])
+  prove every from: Point {
+    every stop in strict.stops_from(strict_view, from) { loose.stops_from(view, from).has(stop) }
+  } by {
+    keeps_stops(loose, view, strict, strict_view, from)
+  }
+
+  prove every stop: Point {
+    every place: Point {
+      if strict.can_send(strict_view, stop, batch, [], place) {
+        loose.can_send(view, stop, batch, [], place)
+      }
+    }
+  } by {
+    keeps_sending(loose, view, strict, strict_view, stop, batch, [], place)
+  }
+}
+
+proof fn agrees_with_each_click(journey: Journey, email: Name) {
+  require not journey.is_contradicted(:clicks)
+  claim not journey.is_contradicted(:only(:clicked(email)))
+
+  view: View = :only(:clicked(email))
+  history = journey.history()
+  keeps_places(journey, view, journey, :clicks, history)
+  prove every index in 0..history.size {
+    if journey.was_due(:clicks, index) { journey.was_due(view, index) }
+  } by {
+    keeps_places(journey, view, journey, :clicks, history[..index])
+    prove every from: Point {
+      every stop in journey.stops_from(:clicks, from) { journey.stops_from(view, from).has(stop) }
+    } by {
+      keeps_stops(journey, view, journey, :clicks, from)
+    }
+  }
+}
+
+// If the history agrees with all the clicks, it does with each, and with some answers disproved.
+proof fn may_believe_clicks(journey: Journey, changed: Journey) {
+  require changed.allows_all_of(:clicks, journey, :clicks)
+  claim journey.is_contradicted(:clicks)
+    or any place: Point { changed.can_reach(:clicks, changed.history(), place) }
+  claim journey.is_contradicted(:clicks)
+    or every email: Name { not journey.is_contradicted(:only(:clicked(email))) }
+
+  if journey.is_contradicted(:clicks) { return }
+  keeps_places(changed, :clicks, journey, :clicks, journey.history())
+  prove every email: Name { not journey.is_contradicted(:only(:clicked(email))) } by {
+    agrees_with_each_click(journey, email)
+  }
+}
