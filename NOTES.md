@@ -2,8 +2,6 @@
 
 ## Open questions about the spec
 - **Should an interest count as disproved when the history only contradicts it given the reader's clicks?** It doesn't, since which interests are believed was to stay as it is. But that can bring an email forward. Say `tips` goes to those who clicked or like fiction, and then waits 9 days for fiction or else 2. Ann got it without clicking, and has since dropped fiction. She's booked after 2 days, where she'd have waited 9. Counting it as disproved would hold her.
-- **Should a new reader who's tagged into two automations be kept from getting an email that both send?** They aren't, since a tag can't know their history. The report could list the emails that automations share.
-- **Should the report's lines about a click leave out earlier clicks that no longer matter?** They list them all, so a reminder after each of 10 lessons takes 2,046 lines where 20 would do, and a much longer course runs out of memory. That would also change the count of routes that stop at a click.
 
 ## Rules that must always hold
 1. Nobody is scheduled to receive an email they already got, or the same email twice.
@@ -14,6 +12,7 @@
 6. Nobody is lost: every reader is enrolled, held, finished or unsubscribed, and only one of those.
 7. Nobody is enrolled whose next email was due more than 14 days before the cutover.
 8. When a reader is held for an unknown branch, the reason names an interest or click that it depends on.
+9. A new reader who stops at a click fits exactly one of the report's lines for that stop, and gets the emails that the old service would have sent, at the same times.
 
 ## Other rules
 - Addresses ignore case, outer spaces and the form of a domain (`bücher.de` is `xn--bcher-kva.de`). `ann+news@` and `ann@` are different readers, and so are `weiß@` and `weiss@`. An address is written as it was first spelled.
@@ -34,7 +33,10 @@
 - An unknown interest isn't guessed from the side that the reader took at an earlier branch.
 - A skipped repeat keeps its wait, so the emails after it stay where they were.
 - If two of a reader's automations would send the same email, the earlier sending is kept, or in a tie the first automation's.
-- A new reader's route never repeats an email.
+- A new reader's route never repeats an email. Two automations' routes can, so the report lists each email that they share, even one that follows a click. Those are sorted character by character, so l10 comes before l2.
+- A click line leaves out an earlier click or interest if both answers lead to the same lines from that stop to the end, with the same times and tags. An answer stays if it changes any of those lines, or decides whether the reader gets there.
+- In each automation, click lines that leave out more answers come later, so a course reads lesson by lesson.
+- If a click is looked for more than once, a line gives the answers from the first look on, and can leave out the later ones. The report says so where a reader who clicked late could seem to fit two lines.
 - A wait counts from when the email before it really went out, even if that was late. For an overdue email, that's the cutover.
 - Lateness is only given as the reason if that automation has no other. If several routes are too late, the email that was due first is named.
 - An email that another automation has yet to send still counts as left to get in the late one, so the reader is held.
