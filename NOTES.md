@@ -36,7 +36,7 @@
 - A new reader's route never repeats an email. Two automations' routes can, so the report lists each email that they share, even one that follows a click. Those are sorted character by character, so l10 comes before l2.
 - A click line leaves out an earlier click or interest if both answers lead to the same lines from that stop to the end, with the same times and tags. An answer stays if it changes any of those lines, or decides whether the reader gets there.
 - In each automation, click lines that leave out more answers come later, so a course reads lesson by lesson.
-- If a click is looked for more than once, a line gives the answers from the first look on, and can leave out the later ones. The report says so where a reader who clicked late could seem to fit two lines.
+- If a click is looked for more than once, a line gives the answers from the first look on, and can leave out the later ones. A report says so if it has such a click and leaves out any answer.
 - A wait counts from when the email before it really went out, even if that was late. For an overdue email, that's the cutover.
 - Lateness is only given as the reason if that automation has no other. If several routes are too late, the email that was due first is named.
 - An email that another automation has yet to send still counts as left to get in the late one, so the reader is held.

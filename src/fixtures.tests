@@ -19,6 +19,15 @@ fn branch(kind: Str, name: Str, yes: [Text], no: [Text]) -> Text {
   "\{\"if\":\{\"{kind}\":\"{name}\",\"then\":[{yes.join(",")}],\"else\":[{no.join(",")}]}}"
 }
 
+// A lesson, and two days later a reminder for those who haven't clicked on it.
+pub fn lesson(number: Int) -> List<Text> {
+  [send("l{number}"), wait(2), if_clicked("l{number}", [], [send("r{number}")]), wait(1)]
+}
+
+pub fn lessons(count: Size) -> List<Text> {
+  List.filled_by(count, index => index + 1).flat_map(lesson)
+}
+
 pub fn named(name: Str, steps: [Text]) -> Text {
   "\{\"name\":\"{name}\",\"steps\":[{steps.join(",")}]}"
 }

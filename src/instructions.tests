@@ -14,6 +14,19 @@ pub fn Instruction.suits(self, interests: [Text]) -> Bool {
   @interests.all(((topic, is_yes)) => interests.has(topic) == is_yes)
 }
 
+// A line may leave out a click, or the later looks for it.
+pub fn Instruction.fits(self, clicks: [(Text, Bool)]) -> Bool {
+  @clicks.all(((email, _)) => {
+    given = @clicks.filter(click => click.0 == email)
+    given == clicks.filter(click => click.0 == email).first_items(given.size)
+  })
+}
+
+// Says whether it's for this look for a click on that email, counting from 1.
+pub fn Instruction.is_for_stop(self, email: Str, look: Int) -> Bool {
+  @clicks.last()?.0 == email and @clicks.count(click => click.0 == email) == look
+}
+
 pub fn under(report: Str, heading: Str) -> List<Instruction> {
   (_, rest) = split_at(report, "## {heading}\n")
   (section, _) = split_at(rest, "\n## ")

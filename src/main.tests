@@ -2,7 +2,7 @@
 import server/scenarios {
   CommandResult, check_all_or_nothing, check_concurrent, read_file, run_command, write_file,
 }
-import ./fixtures { if_clicked, if_interest, send, wait }
+import ./fixtures { if_clicked, if_interest, lessons, send, wait }
 
 const example_automations: Str = embed "../example/automations.json"
 const example_subscribers: Str = embed "../example/subscribers.csv"
@@ -361,5 +361,67 @@ test "a reader who dropped an interest isn't held for a click, or for a missing 
       "ann@example.com offer 2027-01-11T09:00:00.000Z",
       "bo@example.com bye 2027-01-11T09:00:00.000Z",
     ]
+  })
+}
+
+fn click_lines() -> List<Text> {
+  lines_of("report.md").filter(line => line.contains("clicked on"))
+}
+
+test "a reminder after each lesson takes two lines, in the order of the lessons" with scenarios {
+  with_example(() => {
+    _ = move_welcome(lessons(10) + [send("bye")], [], [])
+    expect click_lines().size == 20
+    expect click_lines()[..4] == [
+      "- welcome (clicked on l1): 2d after l1, add the tag `start-welcome-2`."
+        + " What follows depends on a click on l2.",
+      "- welcome (hadn't clicked on l1): 2d after l1, add the tag `start-welcome-21`."
+        + " What follows depends on a click on l2.",
+      "- welcome (clicked on l2): 2d after l2, add the tag `start-welcome-3`."
+        + " What follows depends on a click on l3.",
+      "- welcome (hadn't clicked on l2): 2d after l2, add the tag `start-welcome-20`."
+        + " What follows depends on a click on l3.",
+    ]
+  })
+}
+
+fn expect_counts(sequences: Int, stops: Int) {
+  lines = lines_of("report.md")
+  expect lines[2..4]
+    == ["- Sequences: {sequences}", "- Routes that stop at a future click: {stops}"]
+  expect lines.count(line => line.contains("What follows depends on")) == stops
+}
+
+test "an interest that only matters before the lessons doesn't add to the stops" with scenarios {
+  opening = [
+    send("hello"),
+    wait(1),
+    if_interest("fiction", [send("plot")], [send("essays")]),
+    wait(1),
+  ]
+  with_example(() => {
+    _ = move_welcome(opening + lessons(2) + [send("bye")], [], [])
+    expect_counts(sequences: 7, stops: 4)
+  })
+}
+
+test "an interest that matters again after the lessons doubles the stops" with scenarios {
+  opening = [if_interest("fiction", [send("plot")], [send("essays")]), wait(1)]
+  ending = if_interest("fiction", [send("novel")], [send("memoir")])
+  with_example(() => {
+    _ = move_welcome(opening + lessons(2) + [ending], [], [])
+    expect_counts(sequences: 9, stops: 6)
+  })
+}
+
+test "the report says how to read a line that leaves out a second look for a click" with scenarios {
+  second_look = if_clicked("a", [send("thanks")])
+  steps = [send("a"), wait(1), if_clicked("a", [send("r1")], [wait(1), second_look])]
+  with_example(() => {
+    _ = move_welcome(steps + lessons(1), [], [])
+    expect click_lines()
+      .has("- welcome (hadn't clicked on a, clicked on l1): 2d after l1, add no tag.")
+    expect lines_of("report.md")
+      .has("Where you look for a click more than once, a line's answers start with the first look.")
   })
 }

@@ -386,23 +386,26 @@ fn NewService.sends_to_new_reader(self, person: Person, automation: Str) -> Send
     if line.tag is some(tag) { sent += @sends_for_tag(tag, minute) }
     email = line.stops_at_click_on else return sent
 
-    // The report has a line for each answer, and both say when to look.
+    // The report has just one line for each answer, and both say when to look.
+    look = 1 + clicks.count(click => click.0 == email)
     sides = instructions.under(@report, "Branches that depend on future clicks").filter(side => {
       side.automation == automation
         and side.suits(person.interests)
-        and (side.clicks == clicks + [(email, true)] or side.clicks == clicks + [(email, false)])
+        and side.is_for_stop(email, look)
     })
 
-    expect sides.size == 2 and sides[0].clicks != sides[1].clicks
-    expect sides[0].deadline == sides[1].deadline
-    (wait, after) = sides[0].deadline else panic("it says when to look")
+    if_yes = sides.filter(side => side.fits(clicks + [(email, true)]))
+    if_no = sides.filter(side => side.fits(clicks + [(email, false)]))
+    expect if_yes.size == 1 and if_no.size == 1
+    expect if_yes[0].deadline == if_no[0].deadline
+    (wait, after) = if_yes[0].deadline else panic("it says when to look")
     minute = sent_at(sent, after) + wait
     expect sent.all(((at, _)) => at <= minute)
 
     has_clicked =
       person.clicks_after.get(email) is some(delay) and sent_at(sent, email) + delay <= minute
     clicks.push((email, has_clicked))
-    line = if sides[0].clicks == clicks { sides[0] } else { sides[1] }
+    line = if has_clicked { if_yes[0] } else { if_no[0] }
   }
 }
 
@@ -425,4 +428,29 @@ test "a new reader who's tagged as the report says gets all that the old service
       expect service.sends_to_new_reader(person, course.name) == owed
     }
   }
+}
+
+// Lists each click line without its tag, whose number can differ, and what that tag sends.
+fn click_advice(course: Course) -> List<(instructions.Instruction, Sends?)> {
+  service = NewService(convert([course], [], [], can_chain: true))
+  instructions.under(service.report, "Branches that depend on future clicks").map(line => {
+    (
+      instructions.Instruction { ..line, tag: none },
+      line.tag.map(tag => service.sends_for_tag(tag, 0)),
+    )
+  })
+}
+
+test "branches that are over before a course starts don't change its click lines" (seed: u64) {
+  var rng = random.new(seed)
+  course = random_course(edit rng, "one")
+  opening: List<old_service.Node> = [
+    :email("hello"),
+    :on_click("hello", [], [:email("reminder")]),
+    :on_interest("fiction", [:email("plot")], [:pause(day)]),
+    :email("start"),
+  ]
+  plain = click_advice(Course { ..course, nodes: opening[3..] + course.nodes })
+  longer = click_advice(Course { ..course, nodes: opening + course.nodes })
+  expect longer.filter(((line, _)) => not line.is_for_stop("hello", 1)) == plain
 }

@@ -37,9 +37,9 @@ pub fn markdown(move: Plan) -> Text {
 
     ## Branches that depend on future clicks
 
-    A sequence can't wait for a click, so a new reader stops there until you tag them.
+    A sequence can't wait for a click, so a new reader stops there until you tag them.{late_click_note(move)}
 
-    {bullets(move.entries.filter_map(entry => click_line(entry, move)))}
+    {bullets(click_lines(move))}
 
     ## Readers who need a manual decision
 
@@ -59,8 +59,31 @@ fn signup_line(entry: Entry, move: Plan) -> Text? {
   "{audience(entry)}: {instruction(entry, move)}"
 }
 
+// A line that several routes lead to goes after theirs, so that a course reads lesson by lesson.
+fn click_lines(move: Plan) -> List<Text> {
+  move.entries.chunks_by(entry => entry.automation).flat_map(entries => {
+    entries
+      .sorted_by(entry => entry.route.answers_left_out)
+      .filter_map(entry => click_line(entry, move))
+  })
+}
+
+// If lines leave out a second look for a click, someone who clicked late could seem to fit two.
+fn late_click_note(move: Plan) -> Text {
+  is_shortened = move.entries.any(entry => entry.route.answers_left_out > 0)
+  if not is_shortened or not move.entries.any(entry => asks_twice(entry.route.answers)) {
+    return ""
+  }
+
+  "\nWhere you look for a click more than once, a line's answers start with the first look."
+}
+
+fn asks_twice(answers: [Answer]) -> Bool {
+  Set.of(answers.map(answer => answer.question)).size < answers.size
+}
+
 fn click_line(entry: Entry, move: Plan) -> Text? {
-  deadline = try entry.route.starts_at
+  deadline = try entry.route.starts_at?.deadline
   when = "{wording.wait(deadline.wait)} after {deadline.after}"
   "{audience(entry)}: {when}, {instruction(entry, move)}"
 }

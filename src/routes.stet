@@ -9,10 +9,14 @@ pub data Answer { question: Question, is_yes: Bool }
 // When the old service looked for a click: this long after it sent that email.
 pub data ClickDeadline { wait: Duration, after: Name }
 
+// Two stops have the same id if they have the same deadline, and the same routes to the end.
+pub data ClickStop { id: Size, deadline: ClickDeadline }
+
 // A sequence can't wait for a click, so a route ends at such a branch, and new ones start there.
 pub data Route {
   answers: List<Answer> = [],
-  starts_at: ClickDeadline? = none,
+  answers_left_out: Size = 0,  // This many earlier answers make no difference from here on.
+  starts_at: ClickStop? = none,
   drips: List<Drip> = [],
   ends_at_click_on: Name? = none,
 }
@@ -30,6 +34,7 @@ data Unfolding {
   automation: read Automation,
   last_asked: Map<Question, StepId> = Map(),         // No step with a lower id asks that question.
   latest: Map<StepId, (Past, List<Route>)> = Map(),  // This is how each branch last came out.
+  stop_ids: Map<(ClickDeadline, List<Route>), Size> = Map(),
 }
 
 // What has happened on the way to a step. `waited` is the time since the last email.
@@ -92,13 +97,13 @@ fn Unfolding.unfold_branch(edit self, branch: Branch, past: Past) -> List<Route>
   no = @unfold_side(branch, false, past)
   if yes == no { return yes }
 
-  var routes = with_answer(yes, Answer { question: branch.question, is_yes: true })
-    + with_answer(no, Answer { question: branch.question, is_yes: false })
-
+  var routes = join_sides(branch.question, yes, no)
   if branch.question is :clicked(email) {
     after = past.emails.last() else panic("a click is only in doubt once its email is sent")
+    deadline = ClickDeadline { wait: past.waited, after }
+    id = @stop_ids.get_or_insert((deadline, routes), @stop_ids.size)
     for edit route in routes {
-      if route.starts_at is none { route.start_at(ClickDeadline { wait: past.waited, after }) }
+      if route.starts_at is none { route.start_at(ClickStop { id, deadline }) }
     }
 
     routes.insert(0, Route { ends_at_click_on: email })
@@ -113,13 +118,40 @@ fn Unfolding.unfold_side(edit self, branch: Branch, is_yes: Bool, take past: Pas
   @routes_from(branch.side(is_yes), past)
 }
 
-fn with_answer(take routes: List<Route>, answer: Answer) -> List<Route> {
-  for edit route in routes { route.answers.insert(0, answer) }
-  routes
+// A route from a later stop is listed once, without this answer, if both sides come to it alike.
+// It keeps its first place, since sequences are numbered in the order of their routes.
+fn join_sides(question: Question, take yes: List<Route>, take no: List<Route>) -> List<Route> {
+  var only_no = Set.of(no.filter_map(route => route.click_audience()))
+  for edit route in yes {
+    if route.click_audience() is some(audience) and only_no.swap_remove(audience) {
+      route.answers_left_out += 1
+    } else {
+      route.answers.insert(0, Answer { question, is_yes: true })
+    }
+  }
+
+  for route in take no {
+    if route.click_audience() is some(audience) and not only_no.has(audience) { continue }
+    yes.push(Route { ..route, answers: [Answer { question, is_yes: false }] + route.answers })
+  }
+
+  yes
+}
+
+// Says who takes a route that starts at a click. Two sides may ask their questions in different
+// orders, so only answers to the same question keep theirs.
+fn Route.click_audience(self) -> (Size, List<Answer>)? {
+  stop = try @starts_at
+  answers = @answers.sorted_by(answer => match answer.question {
+    :interest(name) => (0, name[..])
+    :clicked(name) => (1, name[..])
+  })
+
+  (stop.id, answers)
 }
 
 // The part of the first wait that comes before the deadline is over by the time the route starts.
-fn Route.start_at(edit self, deadline: ClickDeadline) {
-  if not @drips.is_empty() { @drips[0].wait -= deadline.wait }
-  @starts_at = deadline
+fn Route.start_at(edit self, stop: ClickStop) {
+  if not @drips.is_empty() { @drips[0].wait -= stop.deadline.wait }
+  @starts_at = stop
 }

@@ -1,4 +1,4 @@
-import ./fixtures { if_clicked, if_interest, send, stop, wait }
+import ./fixtures { if_clicked, if_interest, lesson, lessons, send, stop, wait }
 
 // Shows a route as its answers, its start, each email after its days of waiting, and its end.
 fn shown(route: Route) -> Text {
@@ -10,7 +10,10 @@ fn shown(route: Route) -> Text {
     }
   })
 
-  if route.starts_at is some(start) { words.push("from:{start.after}+{start.wait / 24h}") }
+  if route.starts_at?.deadline is some(start) {
+    words.push("from:{start.after}+{start.wait / 24h}")
+  }
+
   for drip in route.drips { words.push("{drip.wait / 24h}{drip.email}") }
   if route.ends_at_click_on is some(email) { words.push("until:{email}") }
   words.join(" ")
@@ -60,6 +63,46 @@ test "nobody clicks on an email that their route didn't send" {
     if_interest("x", [send("a"), stop()]),
     if_clicked("a", [send("b")], [send("c")]),
   ]) == ["+x 0a", "-x 0c"]
+}
+
+test "an earlier answer is left out if the routes from that stop on are the same" {
+  expect unfolded([if_interest("x", [send("a")])] + lessons(2)) == [
+    "+x 0a 0l1 until:l1",
+    "+click:l1 from:l1+2 1l2 until:l2",
+    "+click:l2 from:l2+2",
+    "-click:l2 from:l2+2 0r2",
+    "-click:l1 from:l1+2 0r1 1l2 until:l2",
+    "-x 0l1 until:l1",
+  ]
+}
+
+// Lists the answers of each route for those who clicked on l1.
+fn ways_past_l1(steps: [Text]) -> List<Text> {
+  unfolded(steps).filter_map(route => {
+    (earlier, some(_)) = route.cut_text("+click:l1 from:") else return none
+    Text(earlier.trim())
+  })
+}
+
+test "an earlier answer stays if it changes a deadline, or any route to the end" {
+  expect ways_past_l1([send("l1"), if_interest("x", [wait(1)])] + lessons(2)) == ["+x", "-x"]
+  expect ways_past_l1([if_interest("x", [send("r2")])] + lessons(2)) == ["+x", "-x"]
+  expect ways_past_l1(
+    [if_interest("x", [send("a")])] + lessons(2) + [if_interest("x", [send("b")])]
+  ) == ["+x", "-x"]
+}
+
+test "an earlier answer stays if it decides whether the reader gets there" {
+  expect ways_past_l1([if_interest("x", [send("r1")])] + lessons(2)) == ["-x"]
+  expect ways_past_l1([if_interest("x", [send("a")]), if_interest("y", [stop()])] + lesson(1))
+    == ["-y"]
+  expect ways_past_l1([if_interest("x", [if_interest("y", [stop()])])] + lesson(1))
+    == ["+x -y", "-x"]
+}
+
+test "an earlier answer is left out if it only changes the order of other questions" {
+  (y, z) = (if_interest("y", [stop()]), if_interest("z", [stop()]))
+  expect ways_past_l1([if_interest("x", [y, z], [z, y])] + lesson(1)) == ["-y -z"]
 }
 
 test "a long course that resends each lesson to those who didn't click is one route" {
