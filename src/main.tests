@@ -392,6 +392,15 @@ fn expect_counts(sequences: Int, stops: Int) {
   expect lines.count(line => line.contains("What follows depends on")) == stops
 }
 
+test "forty lessons with reminders make 79 stops" with scenarios {
+  with_example(() => {
+    history: List<Text> = ["ann@example.com,sent,welcome,l1,2027-01-09T09:00:00Z"]
+    counts = move_welcome(lessons(40) + [send("bye")], ann_and_bo, history)
+    expect counts == "- Readers: 0 enrolled, 1 held, 1 finished, 0 unsubscribed"
+    expect_counts(sequences: 81, stops: 79)
+  })
+}
+
 test "an interest that only matters before the lessons doesn't add to the stops" with scenarios {
   opening = [
     send("hello"),

@@ -23,27 +23,56 @@ pub data Route {
 
 pub fn unfold(automation: Automation) -> List<Route> {
   var unfolding = Unfolding { automation }
-  for id, step in automation.steps {
-    if step is :branch(branch) { _ = unfolding.last_asked.get_or_insert(branch.question, id) }
-  }
-
   unfolding.routes_from(automation.start, Past {})
 }
 
 data Unfolding {
   automation: read Automation,
-  last_asked: Map<Question, StepId> = Map(),         // No step with a lower id asks that question.
-  latest: Map<StepId, (Past, List<Route>)> = Map(),  // This is how each branch last came out.
+  known: Map<StepId, Map<Past, List<Route>>> = Map(),  // This is how each branch has come out.
   stop_ids: Map<(ClickDeadline, List<Route>), Size> = Map(),
 }
 
 // What has happened on the way to a step. `waited` is the time since the last email.
-data Past { answers: Map<Question, Bool> = Map(), emails: List<Name> = [], waited: Duration = 0s }
+data Past {
+  answers: List<Answer> = [],
+  emails: List<Name> = [],
+  last_email: Name? = none,
+  waited: Duration = 0s,
+}
 
 // Returns the answer that every reader who came this way must give, if there is one.
 fn Past.settled_answer(self, question: Question) -> Bool? {
   if question is :clicked(email) and not @emails.has(email) { return false }
-  @answers.get(question)
+  @answer_to(question)?.is_yes
+}
+
+fn Past.answer_to(self, question: Question) -> Answer? {
+  @answers.first_where(answer => answer.question == question)
+}
+
+// Keeps just the answers and emails that a route from this step may come to again.
+fn Past.needed_from(self, start: StepId, automation: Automation) -> Past {
+  var needed = Past { last_email: @last_email, waited: @waited }
+  var is_ahead = List.filled_by(start + 1, id => id == start)
+  for id in reverse 0..=start {
+    if not is_ahead[id] { continue }
+    match automation.steps[id] {
+      :send(email, next) => {
+        if @emails.has(email) { needed.emails.push_unique(email) }
+        is_ahead[next] = true
+      }
+      :wait(_, next) => is_ahead[next] = true
+      :branch(Branch { question, yes, no }) => {
+        if @answer_to(question) is some(answer) { needed.answers.push_unique(answer) }
+        if question is :clicked(email) and @emails.has(email) { needed.emails.push_unique(email) }
+        is_ahead[yes] = true
+        is_ahead[no] = true
+      }
+      :end => {}
+    }
+  }
+
+  needed
 }
 
 fn Unfolding.routes_from(edit self, start: StepId, take past: Past) -> List<Route> {
@@ -55,6 +84,7 @@ fn Unfolding.routes_from(edit self, start: StepId, take past: Past) -> List<Rout
         if not past.emails.has(email) {
           drips.push(Drip { wait: replace(edit past.waited, 0s), email })
           past.emails.push(email)
+          past.last_email = email
         }
 
         at = next
@@ -63,6 +93,8 @@ fn Unfolding.routes_from(edit self, start: StepId, take past: Past) -> List<Rout
         past.waited += length
         at = next
       }
+      :branch(branch) if past.settled_answer(branch.question) is some(is_yes) =>
+        at = branch.side(is_yes)
       :branch(branch) => {
         var routes = @recall_branch(at, branch, past)
         for edit route in routes {
@@ -76,30 +108,29 @@ fn Unfolding.routes_from(edit self, start: StepId, take past: Past) -> List<Rout
   }
 }
 
-// After a branch that makes no difference, both sides come to the next one with the same past,
-// apart from answers that are never needed again. Unfolding it twice would double the work each
-// time.
-fn Unfolding.recall_branch(edit self, id: StepId, branch: Branch, take past: Past) -> List<Route> {
-  past.answers.retain((question, _) => @last_asked.get(question) is some(last) and last <= id)
-  if @latest.get(id) is some((earlier, known)) and earlier == past { return known }
+// Routes often come to a branch with pasts that only differ in what's never needed again. Unfolding
+// it for each of them would double the work at every branch.
+fn Unfolding.recall_branch(edit self, id: StepId, branch: Branch, whole_past: Past) -> List<Route> {
+  past = whole_past.needed_from(id, @automation)
+  if @known.get(id)?.get(past) is some(routes) { return routes }
 
   routes = @unfold_branch(branch, past)
-  @latest[id] = (past, routes)
+
+  // If many answers are needed again, there are too many pasts to keep, and they seldom recur.
+  edit by_past = @known.get_or_insert(id, Map())
+  if by_past.size > @automation.steps.size { by_past.clear() }
+  by_past[past] = routes
   routes
 }
 
 fn Unfolding.unfold_branch(edit self, branch: Branch, past: Past) -> List<Route> {
-  if past.settled_answer(branch.question) is some(is_yes) {
-    return @unfold_side(branch, is_yes, past)
-  }
-
   yes = @unfold_side(branch, true, past)
   no = @unfold_side(branch, false, past)
   if yes == no { return yes }
 
   var routes = join_sides(branch.question, yes, no)
   if branch.question is :clicked(email) {
-    after = past.emails.last() else panic("a click is only in doubt once its email is sent")
+    after = past.last_email else panic("a click is only in doubt once its email is sent")
     deadline = ClickDeadline { wait: past.waited, after }
     id = @stop_ids.get_or_insert((deadline, routes), @stop_ids.size)
     for edit route in routes {
@@ -114,7 +145,10 @@ fn Unfolding.unfold_branch(edit self, branch: Branch, past: Past) -> List<Route>
 
 fn Unfolding.unfold_side(edit self, branch: Branch, is_yes: Bool, take past: Past) -> List<Route> {
   // A reader who hasn't clicked yet may do so before the next branch asks.
-  if is_yes or branch.question is :interest(_) { past.answers[branch.question] = is_yes }
+  if is_yes or branch.question is :interest(_) {
+    past.answers.push(Answer { question: branch.question, is_yes })
+  }
+
   @routes_from(branch.side(is_yes), past)
 }
 

@@ -113,6 +113,11 @@ test "a long course that resends each lesson to those who didn't click is one ro
   expect unfolded(steps).size == 1
 }
 
+test "reminders that the other side of a branch sends too don't multiply the work" {
+  sides = if_interest("x", lessons(40) + [send("a")], lessons(40) + [send("b")])
+  expect unfolded([sides]).size == 2 * 81
+}
+
 type IdleBranch = empty | same_sides | resend | resend_twice | nested_resend
 
 fn IdleBranch.after(self, lesson: Str) -> List<Text> {
