@@ -40,7 +40,7 @@ The `--out` folder has to be new or empty, and appears whole or not at all.
 
 | File | Contents |
 |-|-|
-| report.md | What to set up, the entry tags for new readers, the branches that depend on future clicks, and why readers are held ([example](example/report.md)). |
+| report.md | What to set up, the entry tags for new readers, any emails that automations share, the branches that depend on future clicks, and why readers are held ([example](example/report.md)). |
 | sequences.json | Each sequence's entry tag, its waits and emails, and any tag to add at its end. A *catch-up* sequence is for readers who have to skip an email that they've had. |
 | enrollments.csv | For each reader and automation: the sequence, the step (from 1), and when to send it. That time replaces the step's own wait. |
 | held.csv | Readers who need a manual decision, and why. |

@@ -2,7 +2,7 @@
 import server/scenarios {
   CommandResult, check_all_or_nothing, check_concurrent, read_file, run_command, write_file,
 }
-import ./fixtures { if_clicked, if_interest, lessons, send, wait }
+import ./fixtures { if_clicked, if_interest, lessons, named, send, wait }
 
 const example_automations: Str = embed "../example/automations.json"
 const example_subscribers: Str = embed "../example/subscribers.csv"
@@ -126,7 +126,7 @@ test "of two runs into one folder, only one writes it" with scenarios {
 
 // Runs the command on an automation named welcome, and returns its line that counts the readers.
 fn move_welcome(steps: [Text], subscribers: [Text], history: [Text]) -> Text {
-  write_file("a.json", fixtures.file_of([fixtures.named("welcome", steps)]))
+  write_file("a.json", fixtures.file_of([named("welcome", steps)]))
   write_file("s.csv", "address,status,interests\n{subscribers.join("\n")}\n")
   write_file("h.csv", "address,event,automation,email,at\n{history.join("\n")}\n")
   result = run_command(command)
@@ -432,5 +432,55 @@ test "the report says how to read a line that leaves out a second look for a cli
       .has("- welcome (hadn't clicked on a, clicked on l1): 2d after l1, add no tag.")
     expect lines_of("report.md")
       .has("Where you look for a click more than once, a line's answers start with the first look.")
+  })
+}
+
+test "the report warns of a shared email, after the entry tags" with scenarios {
+  welcome = named("welcome", [send("hello"), wait(2), send("tips")])
+  editing = named("editing", [send("checklist"), wait(3), send("tips")])
+  with_example(() => {
+    write_file("a.json", fixtures.file_of([welcome, editing]))
+    write_file("s.csv", "address,status,interests\nann@example.com,active,none\n")
+    write_file(
+      "h.csv",
+      """
+        address,event,automation,email,at
+        ann@example.com,sent,welcome,hello,2027-01-09T09:00:00Z
+        ann@example.com,sent,editing,checklist,2027-01-09T09:00:00Z
+        """,
+    )
+    expect run_command(command).exit_code == 0
+    expect_counts(sequences: 2, stops: 0)
+    expect first_sends() == ["ann@example.com tips 2027-01-11T09:00:00.000Z"]
+    expect lines_of("report.md")[18..27] == [
+      "- editing (everyone): add the tag `start-editing-1`.",
+      "",
+      "## Emails that automations share",
+      "",
+      "A tag can't keep a new reader in two automations from getting a shared email twice.",
+      "",
+      "- tips: welcome, editing.",
+      "",
+      "## Branches that depend on future clicks",
+    ]
+  })
+}
+
+test "shared emails are sorted, and include any after a click but none that's never sent"
+    with scenarios {
+  unreachable = if_interest("x", [if_interest("x", [], [send("unsent")])])
+  courses: List<Text> = [
+    named("two", [send("z"), wait(1), if_clicked("z", [send("a-b")], [send("a"), send("a-b")])]),
+    named("one", [send("a-b"), send("z"), send("unsent")]),
+    named("three", [send("own"), if_interest("x", [send("a")]), unreachable, send("z")]),
+  ]
+  with_example(() => {
+    write_file("a.json", fixtures.file_of(courses))
+    write_file("h.csv", "address,event,automation,email,at\n")
+    expect run_command(command).exit_code == 0
+    lines = lines_of("report.md")
+    heading = lines.find("## Emails that automations share") else panic("it has the section")
+    expect lines[heading + 4..heading + 8]
+      == ["- a: two, three.", "- a-b: two, one.", "- z: two, one, three.", ""]
   })
 }

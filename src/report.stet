@@ -1,4 +1,5 @@
 // The report for the writer: what to set up, and what the new service can't do by itself.
+import ./automations { Name }
 import ./plan { Entry, Plan }
 import ./routes { Answer }
 import ./wording
@@ -34,7 +35,7 @@ pub fn markdown(move: Plan) -> Text {
     ## Entry tags for new readers
 
     {bullets(move.entries.filter_map(entry => signup_line(entry, move)))}
-
+    {shared_emails_section(move)}
     ## Branches that depend on future clicks
 
     A sequence can't wait for a click, so a new reader stops there until you tag them.{late_click_note(move)}
@@ -57,6 +58,27 @@ fn bullets(lines: [Text]) -> Text {
 fn signup_line(entry: Entry, move: Plan) -> Text? {
   if entry.route.starts_at is not none { return none }
   "{audience(entry)}: {instruction(entry, move)}"
+}
+
+fn shared_emails_section(move: Plan) -> Text {
+  var senders = Map<Name, List<Name>>()
+  for entry in move.entries {
+    for drip in entry.route.drips {
+      senders.get_or_insert(drip.email, []).push_unique(entry.automation)
+    }
+  }
+
+  emails = senders.keys().filter(email => senders[email].size > 1).sorted()
+  if emails.is_empty() { return "" }
+  """
+
+    ## Emails that automations share
+
+    A tag can't keep a new reader in two automations from getting a shared email twice.
+
+    {bullets(emails.map(email => "{email}: {senders[email].join(", ")}."))}
+
+    """
 }
 
 // A line that several routes lead to goes after theirs, so that a course reads lesson by lesson.
