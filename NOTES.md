@@ -2,6 +2,7 @@
 
 ## Open questions about the spec
 - **Should an interest count as disproved when the history only contradicts it given the reader's clicks?** It doesn't, since which interests are believed was to stay as it is. But that can bring an email forward. Say `tips` goes to those who clicked or like fiction, and then waits 9 days for fiction or else 2. Ann got it without clicking, and has since dropped fiction. She's booked after 2 days, where she'd have waited 9. Counting it as disproved would hold her.
+- **Should a click line leave out an earlier interest that only changes later lines?** It doesn't. So if each reminder depends on an interest, the lines also keep the clicks up to the first reminder, and 10 such lessons take 210 lines where 30 would do.
 
 ## Rules that must always hold
 1. Nobody is scheduled to receive an email they already got, or the same email twice.
@@ -22,7 +23,7 @@
 - An unsubscribe in either file wins over any other row, even a later one. Bounced and complained count as unsubscribed.
 - Two active rows for one reader that list different interests make those interests unknown.
 - A click shows that its email was received. It answers a branch only if it's in the same automation, and no later than the moment that the reader reaches the branch.
-- With no `entered` row, no click answers a branch that comes before the reader's first email.
+- With no `entered` row, or one that's ignored for being late, no click answers a branch that comes before the reader's first email.
 - At a branch from the cutover on, a click that hasn't been made is unknown if the reader has had that email from anywhere, or this automation will have sent it by then. Otherwise the answer is no.
 - An email that came too soon only counts against a reader's interests if some other route had it due. It doesn't rule a route out, since a wait may have been edited.
 - Emails with the same time can have gone out in any order, but only on a route that waits 2 hours or less from each to the next.

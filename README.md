@@ -49,6 +49,8 @@ The `--out` folder has to be new or empty, and appears whole or not at all.
 
 A reader is held if what's left depends on an unknown interest or a future click, if their history doesn't fit the automation or leaves their branch in doubt, if their next email is too late, or if they aren't in the subscribers file. A held reader is enrolled in nothing, in any automation. Once you've corrected their rows, run it again into another folder, and import only those readers, since the others will have moved on.
 
+A new reader who stops at a click fits just one of the report's lines for that stop. A line only names the earlier clicks and interests that change what follows, or that decide whether the reader gets there. Where a click is looked for more than once, a line's answers start with the first look, so someone who clicked late fits "hadn't clicked".
+
 **Too late means more than 14 days.** The exports can't tell a late email from one that was added after the reader finished. So a reader is held if the next email on any route that they may be on was due more than 14 days before the cutover. That counts even if it's their first email, or one that they'd skip, but not if they have nothing left to get in that automation. At 14 days or less it goes out at the cutover, so someone who finished just before you extended a course can still get the new emails.
 
 **Interests have no dates.** Where the history can't show which side of a branch a reader took, today's interests are believed, unless the history contradicts them. It does if it has an email that their side doesn't send, or one that came too soon for that side. A late email shows nothing. At a branch since the reader's last email, only a contradiction of that branch's own interest counts. So someone whose interests changed after a branch can still get the other side's emails, at that side's times.
@@ -59,7 +61,7 @@ A reader is held if what's left depends on an unknown interest or a future click
 
 **A click is looked for just when the wait ends.** If the old service really looked later, a click in between isn't counted, and if it looked sooner, one in between is. That reader can get the other side's emails, at that side's times.
 
-100,000 readers with 1.5 million rows of history take about 2 seconds and 400 MB. Each independent interest can double the number of sequences, and the time and memory that they take: 16 in one automation made 131,071. Each click branch whose sides differ doubles the report in the same way: a reminder after each of 10 lessons made 2,046 lines about clicks, and 17 made 96 MB.
+100,000 readers with 1.5 million rows of history take about 2 seconds and 400 MB. Each independent interest can double the number of sequences, and the time and memory that they take: 16 in one automation made 131,071. A reminder after each of 40 lessons makes 80 lines about clicks, in a few milliseconds. But each click that still matters later can double those lines, and each that's asked about again much later can double the time.
 
 ## How sure it is
 The proofs cover runs that finish. They don't show that a run can't crash or go on forever.
@@ -71,6 +73,7 @@ The proofs cover runs that finish. They don't show that a run can't crash or go 
 
 **Proved of the forecast,** which says what one automation had left for one reader. It's measured against [src/route_rules.stet](src/route_rules.stet), which describes the old service one route at a time. The routes that a reader "may be on" are those that fit their history, and go by their interests, clicks and times as described above.
 - A forecast has just the emails that are left, apart from repeats, at just their times, on every route that the reader may be on. An overdue email goes out at the cutover, and the rest count from then. So none comes earlier than it would have, and if two of those routes differ, the forecast is in doubt.
+- An email counts as too soon only if it was over 2 hours early. Clicks are believed unless the history still contradicts them with the interests unknown.
 - A reader with emails left is in doubt if the next one is over 14 days late on any of those routes. They are also in doubt if it's late at all and another branch had nothing due.
 - A doubt's reason is true of the reader's rows. For example, a branch is only called unknown if routes that they may be on really differ.
 - A reader is in doubt for having "entered more than once" exactly when two `entered` rows have different times, or one is over 2 hours later than another of their rows.
@@ -90,6 +93,6 @@ The proofs cover runs that finish. They don't show that a run can't crash or go 
 - **Which equal `sent` rows can only be copies.** Those are dropped first, and the proofs cover the rest.
 - **Which automation keeps an email** that two of them would send.
 - **The files.** That covers parsing them, accepting and handing on every valid row, turning the JSON's nested steps into routes, telling which spellings are the same address or name, wording the reasons, and writing the folder.
-- **New readers.** Nothing is proved of their routes or entry tags.
+- **New readers.** Nothing is proved of their routes, their entry tags, the lines about clicks or the list of shared emails.
 
-The tests compare the written files with a separate model of the old service, and with one that lists every route that a reader may be on. They generate up to two automations, and readers with late emails, clicks on any email, missing `entered` rows, copied rows and changed interests. New readers are tagged as report.md says, through each click to the end.
+The tests compare the written files with a separate model of the old service, and with one that lists every route that a reader may be on. They generate up to two automations, and readers with early and late emails, clicks on any email, missing clicks, missing or late `entered` rows, copied rows and changed interests. New readers are tagged as report.md says, through each click to the end.
