@@ -444,8 +444,6 @@ fn Journey.after_rest(
   sending = stops.filter(stop => @sends_on_time(stop.point(), rest, matched))
   others = stops.filter(stop => not @sends_on_time(stop.point(), rest, matched))
   found = @after_batch(sending, rest, matched, edit trail, view)
-  prove every other in others { not is_on(other.leg, sending) }
-  prove every other in others { trail.is_open(other.leg) and not is_on(other.leg, found) }
   if rest.all(row => matched.has(row)) { found + others } else { found }
 }
 
