@@ -38,7 +38,7 @@ pub fn markdown(move: Plan) -> Text {
     {shared_emails_section(move)}
     ## Branches that depend on future clicks
 
-    A sequence can't wait for a click, so a new reader stops there until you tag them.{late_click_note(move)}
+    {click_introduction(move)}
 
     {bullets(click_lines(move))}
 
@@ -90,14 +90,18 @@ fn click_lines(move: Plan) -> List<Text> {
   })
 }
 
-// If lines leave out a second look for a click, someone who clicked late could seem to fit two.
-fn late_click_note(move: Plan) -> Text {
+fn click_introduction(move: Plan) -> Text {
+  var text = "A sequence can't wait for a click, so a new reader stops there until you tag them."
+
+  // If lines leave out a second look for a click, someone who clicked late could seem to fit two.
   is_shortened = move.entries.any(entry => entry.route.answers_left_out > 0)
-  if not is_shortened or not move.entries.any(entry => asks_twice(entry.route.answers)) {
-    return ""
+  if is_shortened and move.entries.any(entry => asks_twice(entry.route.answers)) {
+    text.add(
+      "\nWhere you look for a click more than once, a line's answers start with the first look."
+    )
   }
 
-  "\nWhere you look for a click more than once, a line's answers start with the first look."
+  text
 }
 
 fn asks_twice(answers: [Answer]) -> Bool {
