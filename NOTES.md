@@ -1,19 +1,22 @@
 # Notes
 
 ## Open questions about the spec
-- **Should an interest count as disproved when the history only contradicts it given the reader's clicks?** It doesn't, since which interests are believed was to stay as it is. But that can bring an email forward. Say `tips` goes to those who clicked or like fiction, and then waits 9 days for fiction or else 2. Ann got it without clicking, and has since dropped fiction. She's booked after 2 days, where she'd have waited 9. Counting it as disproved would hold her.
-- **Should a click line leave out an earlier interest that only changes later lines?** It doesn't. So if each reminder depends on an interest, the lines also keep the clicks up to the first reminder, and 10 such lessons take 210 lines where 30 would do.
+- **Does a history that fits no route disprove a reader's interests?** It's taken not to, since it contradicts both answers alike. So `resume at tips; not interested in fiction`, for everyone who finished an older welcome, only guesses for those whose interests are blank. To overrule a row, correct it in the subscribers file.
+- **May a guess hurry a reader who was held for something other than an unknown branch?** It may not. The ticket only delays emails after an unknown branch, but replacing a disproved interest could also bring forward the next email of a reader who was held for a late one. Rule 3 is kept there, by the same delay.
 
 ## Rules that must always hold
 1. Nobody is scheduled to receive an email they already got, or the same email twice.
 2. Anyone who unsubscribed stays unsubscribed.
-3. No reader's next email comes earlier than it would have, and nor does any later one. Where the history can't show which side they took, that goes by today's interests.
-4. A reader whose branch can't be determined is held, and isn't enrolled in anything.
-5. An enrolled reader gets every email that was still to come and that they haven't had, and no other.
+3. No reader's next email comes earlier than it would have, and nor does any later one. Where the history can't show which side they took, that goes by today's interests. In an automation where a decision releases them, rule 12 holds instead.
+4. A reader whose branch can't be determined, from their rows or a decision, is held, and isn't enrolled in anything.
+5. An enrolled reader gets every email that was still to come and that they haven't had, and no other. A decision can change what's to come.
 6. Nobody is lost: every reader is enrolled, held, finished or unsubscribed, and only one of those.
-7. Nobody is enrolled whose next email was due more than 14 days before the cutover.
+7. Nobody is enrolled whose next email was due more than 14 days before the cutover, unless a decision finishes or resumes that automation.
 8. When a reader is held for an unknown branch, the reason names an interest or click that it depends on.
 9. A new reader who stops at a click fits exactly one of the report's lines for that stop, and gets the emails that the old service would have sent, at the same times.
+10. Decisions change no email or time for a reader who wasn't held.
+11. Nobody is released without a row for each of their holds.
+12. No decision about an unknown branch brings a reader's next email forward. Only `resume at` can, after a hold for another reason.
 
 ## Other rules
 - Addresses ignore case, outer spaces and the form of a domain (`bücher.de` is `xn--bcher-kva.de`). `ann+news@` and `ann@` are different readers, and so are `weiß@` and `weiss@`. An address is written as it was first spelled.
@@ -27,7 +30,7 @@
 - At a branch from the cutover on, a click that hasn't been made is unknown if the reader has had that email from anywhere, or this automation will have sent it by then. Otherwise the answer is no.
 - An email that came too soon only counts against a reader's interests if some other route had it due. It doesn't rule a route out, since a wait may have been edited.
 - Emails with the same time can have gone out in any order, but only on a route that waits 2 hours or less from each to the next.
-- An interest or click is disproved if the history contradicts it whatever the other answers were. It's then unknown at every branch before the cutover, and believed from the cutover on.
+- An interest or click is disproved if the history contradicts it whatever the other answers were. Where clicks are believed, an interest is disproved if the history contradicts it given those clicks, whatever the other interests were. It's then unknown at every branch before the cutover, and believed from the cutover on.
 - Once the history contradicts a reader's answers, none of their interests is believed before their last email, so they can be held for one that their row gives.
 - An unknown answer doesn't hold a reader if both sides send them the same emails at the same times.
 - A reason for an unknown branch is about the first email on which the reader's routes differ. It names every branch that decides that email, behind or ahead. If those are all ahead, it may also name other unknown branches on the way there.
@@ -43,5 +46,12 @@
 - An email that another automation has yet to send still counts as left to get in the late one, so the reader is held.
 - Rows can be in any order. Equal `sent` rows count once, except on a route that sends that email twice with no wait between. So they never show which side a reader took.
 - A history has to fit its automation as it's written now. A reader of an older version is held if it doesn't fit, or by rule 7.
+- A row that matches a hold but loses to another row isn't listed as matching no hold. A row for someone who unsubscribed, or who isn't in the subscribers file, is.
+- Rows are matched once, against the holds without the file. A reason that remains isn't matched again, and held.csv leaves out the holds that were settled.
+- In the decisions file, the `'` that held.csv puts before a cell that looks like a formula is ignored.
+- A decision may give the same answer twice. An empty part, as after a final `;`, is malformed, and an email with `;` in its name can't be named.
+- A guess that the history contradicts is disproved, as a row's interest would be.
+- A guess's delay is worked out for each automation alone, before emails that two of them share are dropped.
+- For `resume at`, a route can take either side of every branch. A step that no route reaches still counts as sending its email, and has no wait before it.
 - The routes' sequences and their names depend only on the automations file and `--no-chaining`. A catch-up is named by its emails and waits.
 - Only their owner can read the written files, since they hold addresses.
