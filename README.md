@@ -49,13 +49,13 @@ The `--out` folder has to be new or empty, and appears whole or not at all.
 
 A reader is held if what's left depends on an unknown interest or a future click, if their history doesn't fit the automation or leaves their branch in doubt, if their next email is too late, or if they aren't in the subscribers file. A held reader is enrolled in nothing, in any automation. Once you've corrected their rows, run it again into another folder, and import only those readers, since the others will have moved on.
 
-A new reader who stops at a click fits just one of the report's lines for that stop. A line only names the earlier clicks and interests that change what follows, or that decide whether the reader gets there. Where a click is looked for more than once, a line's answers start with the first look, so someone who clicked late fits "hadn't clicked".
+A new reader who stops at a click fits just one of the report's lines for that stop. A line only names the earlier clicks and interests that change what follows, or that decide whether the reader gets there. Where a click is looked for more than once, a line's answers start with the first look, so someone who clicked late fits "hadn't clicked". A line keeps an earlier interest even if that only changes later lines. So if each reminder depends on an interest, the lines also keep the clicks up to the first reminder, and 10 such lessons take 210 lines where 30 would do.
 
 **Too late means more than 14 days.** The exports can't tell a late email from one that was added after the reader finished. So a reader is held if the next email on any route that they may be on was due more than 14 days before the cutover. That counts even if it's their first email, or one that they'd skip, but not if they have nothing left to get in that automation. At 14 days or less it goes out at the cutover, so someone who finished just before you extended a course can still get the new emails.
 
 **Interests have no dates.** Where the history can't show which side of a branch a reader took, today's interests are believed, unless the history contradicts them. It does if it has an email that their side doesn't send, or one that came too soon for that side. A late email shows nothing. At a branch since the reader's last email, only a contradiction of that branch's own interest counts. So someone whose interests changed after a branch can still get the other side's emails, at that side's times.
 
-**A changed interest doesn't put clicks in doubt.** A reader's clicks and missing clicks are still believed if the history agrees with all of them once interests are taken as unknown. If it doesn't, none is believed before their last email.
+**A changed interest doesn't put clicks in doubt.** A reader's clicks and missing clicks are still believed if the history agrees with all of them once interests are taken as unknown. If it doesn't, none is believed before their last email. Where clicks are believed, an interest is *disproved* if the history contradicts it given those clicks, whatever the other interests were. It's then unknown at every branch before the cutover.
 
 **Times may be off by 2 hours.** An email came too soon for a route only if it was more than 2 hours early, counting from the email before it or the `entered` row. Otherwise that route had it due. So times can't tell apart two sides whose waits are within 2 hours of each other, and an email that's over 2 hours early for every side shows nothing. The allowance moves no booked time, no click's deadline and no limit on lateness: the next wait counts from the time in the history, even if that time is off.
 

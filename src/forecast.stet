@@ -62,7 +62,7 @@ data Journey {
   reader: read Reader,
   cutover: Moment,
   behind: View = :answered,        // This says what's believed before their last email.
-  disproved: List<Question> = [],  // The history contradicts each of these answers by itself.
+  disproved: List<Question> = [],  // The history contradicts each, whatever else is in doubt.
 }
 
 // Finds which of the reader's answers can be believed.
@@ -85,11 +85,12 @@ fn Journey.new(automation: Automation, reader: Reader, cutover: Moment) -> Journ
     }
   }
 
+  // An answer is disproved if the history contradicts it, given the clicks if those are believed.
   claim every question: Question {
     result.disproved.has(question)
       == (believed.is_contradicted(:answered)
         and asks(automation, question)
-        and believed.is_contradicted(:only(question)))
+        and believed.disproves(question))
   }
 
   // If clicks are believed, every one of them is.
@@ -105,18 +106,18 @@ fn Journey.new(automation: Automation, reader: Reader, cutover: Moment) -> Journ
   (start, sent) = (journey.start(events), journey.sent_emails(events))
   if not journey.contradicts(start, sent, :answered) { return journey }
 
+  behind: View = if journey.contradicts(start, sent, :clicks) { :unanswered } else { :clicks }
   questions = automation.questions()
   var disproved = List<Question>()
   for done, question in questions {
     invariant every other: Question {
-      disproved.has(other)
-        == (questions[..done].has(other) and journey.is_contradicted(:only(other)))
+      disproved.has(other) == (questions[..done].has(other) and journey.disproves(other))
     }
 
-    if journey.contradicts(start, sent, :only(question)) { disproved.push(question) }
+    view: View = if behind is :clicks { :clicks_and(question) } else { :only(question) }
+    if journey.contradicts(start, sent, view) { disproved.push(question) }
   }
 
-  behind: View = if journey.contradicts(start, sent, :clicks) { :unanswered } else { :clicks }
   changed = Journey { ..journey, behind, disproved }
   proof may_believe_clicks(journey, changed)
   changed
@@ -132,10 +133,11 @@ fn Position.point(self) -> Point { Point { step: @step, at: @at } }
 
 // How a walk treats branches and repeats.
 type View =
-  | unanswered         // Both sides of every branch are tried.
-  | only(Question)     // Just the reader's answer to this question is believed.
-  | clicks             // Just the reader's clicks and missing clicks are believed.
-  | answered           // The reader's interests and clicks are believed, unless they're disproved.
+  | unanswered  // Both sides of every branch are tried.
+  | only(Question)  // Just the reader's answer to this question is believed.
+  | clicks  // Just the reader's clicks and missing clicks are believed.
+  | clicks_and(Question)  // So is their answer to this question.
+  | answered  // The reader's interests and clicks are believed, unless they're disproved.
   | ahead([Delivery])  // So they are here, and an email is skipped if it's been had or is listed.
 
 fn Journey.remaining(self) -> List<Delivery> {
@@ -520,6 +522,7 @@ fn Journey.answer(self, question: Question, at: Moment, view: View) -> Bool? {
     _ if view is :only(believed) and believed != question => none
     _ if at < @cutover and @disproved.has(question) => none
     :interest(_) if view is :clicks => none
+    :interest(_) if view is :clicks_and(believed) and believed != question => none
     :interest(interest) => @reader.interests?.has(interest)
     :clicked(email) if @has_clicked(email, at) => true
     :clicked(email) if at >= @cutover and @will_have(email, view) => none

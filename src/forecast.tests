@@ -308,8 +308,18 @@ test "no click is believed once the history contradicts one, by an email or by i
     == :doubtful(:undetermined([:clicked("b")]))
 }
 
-test "believing the clicks disproves no interest" {
+test "an interest is disproved if the history contradicts it given the clicks" {
   by_x = if_interest("x", [send("b"), if_interest("x", [wait(9)], [wait(2)]), send("q")])
   steps = [send("a"), wait(1), if_clicked("a", [send("b")], [by_x])]
+  history = [sent("a", 8), sent("b", 9)]
+  expect outlook(steps, "none", history) == depends_on(["x"])
+  expect outlook(steps, "x", history) == coming([("q", 18)])
+  expect outlook(steps, "none", history + [clicked("a", 8)]) == coming([])
+}
+
+test "the clicks disprove no interest that another interest could excuse, or if they're in doubt" {
+  by_x = if_interest("x", [send("b")])
+  opening = each(if_interest("y", [send("b")], [by_x]), if_clicked("a", [send("b")]))
+  steps = [send("a"), wait(1), opening, if_interest("x", [wait(9)], [wait(2)]), send("q")]
   expect outlook(steps, "none", [sent("a", 8), sent("b", 9)]) == coming([("q", 11)])
 }

@@ -364,6 +364,38 @@ test "a reader who dropped an interest isn't held for a click, or for a missing 
   })
 }
 
+test "a reader is held if only a dropped interest explains an email that she didn't click for"
+    with scenarios {
+  by_interest = if_interest("fiction", [send("tips")], [send("essays")])
+  steps = [
+    send("hello"),
+    wait(1),
+    if_clicked("hello", [send("tips")], [by_interest]),
+    if_interest("fiction", [wait(9)], [wait(2)]),
+    send("bye"),
+  ]
+  with_example(() => {
+    counts = move_welcome(
+      steps,
+      [ann_and_bo[0], "bo@example.com,active,fiction"],
+      [
+        "ann@example.com,sent,welcome,hello,2027-01-08T09:00:00Z",
+        "ann@example.com,sent,welcome,tips,2027-01-09T09:00:00Z",
+        "bo@example.com,sent,welcome,hello,2027-01-08T09:00:00Z",
+        "bo@example.com,sent,welcome,tips,2027-01-09T09:00:00Z",
+      ],
+    )
+
+    expect counts == "- Readers: 1 enrolled, 1 held, 0 finished, 0 unsubscribed"
+    expect_counts(sequences: 5, stops: 1)
+    expect_only_hold(
+      "ann@example.com",
+      "their branch isn't known: it depends on an interest in fiction",
+    )
+    expect first_sends() == ["bo@example.com bye 2027-01-18T09:00:00.000Z"]
+  })
+}
+
 fn click_lines() -> List<Text> {
   lines_of("report.md").filter(line => line.contains("clicked on"))
 }

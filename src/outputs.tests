@@ -306,7 +306,7 @@ fn could_be_unchanged(evidence: Evidence, stay: Stay) -> Bool {
   if evidence.contradicts(stay.course, :everywhere) {
     return stay.trip.outdated_turns.any(((count, topic)) => {
       count >= before_cutover(stay.trip.sent).size
-        and not evidence.contradicts(stay.course, :about("an interest in {topic}"))
+        and not evidence.disproves(stay.course, "an interest in {topic}")
     })
   }
 

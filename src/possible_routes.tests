@@ -19,6 +19,7 @@ pub type Trust =
   | about_clicks
   | about_clicks_or_after_last_email
   | about(question: Text)
+  | about_clicks_and(question: Text)
   | nowhere
 
 fn Trust.covers(self, question: Text, is_ahead: Bool) -> Bool {
@@ -29,6 +30,7 @@ fn Trust.covers(self, question: Text, is_ahead: Bool) -> Bool {
     :about_clicks => is_click
     :about_clicks_or_after_last_email => is_click or is_ahead
     :about(trusted) => trusted == question
+    :about_clicks_and(trusted) => is_click or trusted == question
     :nowhere => false
   }
 }
@@ -74,7 +76,7 @@ fn most_at_once(nodes: [Node], email: Text, count: Int) -> Int {
 pub fn Evidence.believed_routes(self, course: Course) -> List<PossibleRoute> {
   if not @contradicts(course, :everywhere) { return @routes(course, :everywhere) }
   asked = Set.of(questions_in(course.nodes)).keys()
-  disproved = asked.filter(question => @contradicts(course, :about(question)))
+  disproved = asked.filter(question => @disproves(course, question))
   trust: Trust = if @contradicts(course, :about_clicks) {
     :after_last_email
   } else {
@@ -82,6 +84,13 @@ pub fn Evidence.believed_routes(self, course: Course) -> List<PossibleRoute> {
   }
 
   Evidence { ..self, disproved }.routes(course, trust)
+}
+
+// Where clicks are believed, an answer is judged given those clicks.
+pub fn Evidence.disproves(self, course: Course, question: Text) -> Bool {
+  @contradicts(course, :about(question))
+    or (not @contradicts(course, :about_clicks)
+      and @contradicts(course, :about_clicks_and(question)))
 }
 
 fn questions_in(nodes: [Node]) -> List<Text> {

@@ -13,6 +13,7 @@ spec fn Journey.may_answer(self, view: View, question: Question, at: Moment, is_
   is_open = view is :unanswered
     or (view is :only(believed) and believed != question)
     or (view is :clicks and question is :interest(_))
+    or (view is :clicks_and(believed) and question is :interest(_) and believed != question)
     or (at < @cutover and @disproved.has(question))
   is_open or match question {
     :interest(interest) => if @reader.interests is some(listed) {
@@ -170,6 +171,16 @@ spec fn Journey.was_due(self, view: View, index: Int) -> Bool {
 spec fn Journey.is_contradicted(self, view: View) -> Bool {
   (every place: Point { not @can_reach(view, @history(), place) })
     or any index: Int { @was_due(:unanswered, index) and not @was_due(view, index) }
+}
+
+// Says that the history contradicts this answer, whatever the other interests were. The clicks are
+// taken as given, unless it contradicts those too.
+spec fn Journey.disproves(self, question: Question) -> Bool {
+  if @is_contradicted(:clicks) {
+    @is_contradicted(:only(question))
+  } else {
+    @is_contradicted(:clicks_and(question))
+  }
 }
 
 // Says whether the reader may be at this place. Their interests and clicks are believed, unless the

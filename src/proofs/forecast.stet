@@ -424,9 +424,9 @@ proof fn keeps_places(
 
 proof fn agrees_with_each_click(journey: Journey, email: Name) {
   require not journey.is_contradicted(:clicks)
-  claim not journey.is_contradicted(:only(:clicked(email)))
+  claim not journey.is_contradicted(:clicks_and(:clicked(email)))
 
-  view: View = :only(:clicked(email))
+  view: View = :clicks_and(:clicked(email))
   history = journey.history()
   keeps_places(journey, view, journey, :clicks, history)
   prove every index in 0..history.size {
@@ -447,11 +447,11 @@ proof fn may_believe_clicks(journey: Journey, changed: Journey) {
   claim journey.is_contradicted(:clicks)
     or any place: Point { changed.can_reach(:clicks, changed.history(), place) }
   claim journey.is_contradicted(:clicks)
-    or every email: Name { not journey.is_contradicted(:only(:clicked(email))) }
+    or every email: Name { not journey.is_contradicted(:clicks_and(:clicked(email))) }
 
   if journey.is_contradicted(:clicks) { return }
   keeps_places(changed, :clicks, journey, :clicks, journey.history())
-  prove every email: Name { not journey.is_contradicted(:only(:clicked(email))) } by {
+  prove every email: Name { not journey.is_contradicted(:clicks_and(:clicked(email))) } by {
     agrees_with_each_click(journey, email)
   }
 }
