@@ -44,12 +44,12 @@ fn enrollments_csv(move: Plan) -> Text {
   rows.write_row([
     "address", "automation", "sequence", "step", "email", "send_at", "remaining_wait",
   ])
-  for decision in move.decisions {
-    :enrolled(enrollments) = decision.outcome else continue
+  for verdict in move.verdicts {
+    :enrolled(enrollments) = verdict.outcome else continue
     for enrollment in enrollments {
       sequence = move.sequences[enrollment.place.sequence]
       rows.write_row([
-        decision.address,
+        verdict.address,
         enrollment.automation,
         sequence.name,
         "{enrollment.place.position + 1}",
@@ -67,11 +67,11 @@ fn enrollments_csv(move: Plan) -> Text {
 fn held_csv(move: Plan) -> Text {
   var rows = csv.Writer.for_people(',', line_ending: :lf)
   rows.write_row(["address", "automation", "reason"])
-  for decision in move.decisions {
-    :held(holds) = decision.outcome else continue
+  for verdict in move.verdicts {
+    :held(holds) = verdict.outcome else continue
     for hold in holds {
       automation = if hold is :doubt(name, _) { name } else { "" }
-      rows.write_row([decision.address, automation, wording.hold(hold)])
+      rows.write_row([verdict.address, automation, wording.hold(hold)])
     }
   }
 
@@ -81,8 +81,8 @@ fn held_csv(move: Plan) -> Text {
 fn addresses_csv(move: Plan, outcome: Outcome) -> Text {
   var rows = csv.Writer.for_programs(',', line_ending: :lf)
   rows.write_row(["address"])
-  for decision in move.decisions {
-    if decision.outcome == outcome { rows.write_row([decision.address]) }
+  for verdict in move.verdicts {
+    if verdict.outcome == outcome { rows.write_row([verdict.address]) }
   }
 
   rows.take_text()

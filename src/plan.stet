@@ -13,22 +13,22 @@ pub data Entry { automation: Name, route: Route, sequence: SequenceId? }
 pub data Enrollment { automation: Name, place: Place, at: Moment }
 
 pub type Outcome = enrolled(List<Enrollment>) | held(List<Hold>) | finished | unsubscribed
-pub data Decision { address: Text, outcome: Outcome }
+pub data Verdict { address: Text, outcome: Outcome }
 
 pub data Plan {
   cutover: Moment,
   sequences: List<Sequence>,
   entries: List<Entry>,
-  decisions: List<Decision>,
+  verdicts: List<Verdict>,
 }
 
 pub fn make(courses: [Automation], everyone: [Reader], cutover: Moment, can_chain: Bool) -> Plan {
-  // Each reader gets one decision, which carries out their placement.
-  claim result.decisions.size == everyone.size
+  // Each reader gets one verdict, which carries out their placement.
+  claim result.verdicts.size == everyone.size
   claim every index, reader in everyone {
-    result.decisions[index].address == reader.address
+    result.verdicts[index].address == reader.address
       and carries_out(
-        result.decisions[index].outcome,
+        result.verdicts[index].outcome,
         placement.place(reader, courses, cutover),
         result.sequences,
       )
@@ -36,7 +36,7 @@ pub fn make(courses: [Automation], everyone: [Reader], cutover: Moment, can_chai
 
   // The sequences send an enrolled reader nothing that they've had, and nothing if they've left.
   claim every index, reader in everyone {
-    if result.decisions[index].outcome is :enrolled(enrollments) {
+    if result.verdicts[index].outcome is :enrolled(enrollments) {
       reader.status is :active
         and placement.has_no_repeats(play(enrollments, result.sequences), reader)
     }
@@ -51,15 +51,15 @@ pub fn make(courses: [Automation], everyone: [Reader], cutover: Moment, can_chai
   placements = everyone.map(reader => placement.place(reader, courses, cutover))
   catalog.add_catch_ups(needed_runs(placements))
 
-  var decisions = List<Decision>()
+  var verdicts = List<Verdict>()
   for index, reader in everyone {
-    decisions.push(Decision {
+    verdicts.push(Verdict {
       address: reader.address,
       outcome: carry_out(placements[index], catalog),
     })
   }
 
-  Plan { cutover, sequences: catalog.sequences, entries, decisions }
+  Plan { cutover, sequences: catalog.sequences, entries, verdicts }
 }
 
 spec fn carries_out(outcome: Outcome, placed: Placement, all: [Sequence]) -> Bool {

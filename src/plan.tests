@@ -26,7 +26,7 @@ test "readers join the routes' own sequences partway" {
 
   expect result.sequences.map(sequence => sequence.name) == ["c-1", "c-2", "c-3"]
   expect result.entries.map(entry => entry.sequence) == [0, 2]
-  expect result.decisions.map(decision => decision.outcome)
+  expect result.verdicts.map(verdict => verdict.outcome)
     == [enrolled(0, 1, 11), enrolled(2, 1, 10), enrolled(1, 0, 13), :finished]
 }
 
@@ -38,6 +38,5 @@ test "readers who had a later email share a catch-up that leaves it out" {
 
   drips: List<Drip> = [Drip { wait: 0s, email: "x1" }, Drip { wait: 24h * 6, email: "z" }]
   expect result.sequences[3..] == [Sequence { name: "catch-up-61cecbfc80-1", drips }]
-  expect result.decisions.map(decision => decision.outcome)
-    == [enrolled(3, 0, 11), enrolled(3, 0, 10)]
+  expect result.verdicts.map(verdict => verdict.outcome) == [enrolled(3, 0, 11), enrolled(3, 0, 10)]
 }

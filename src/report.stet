@@ -5,10 +5,10 @@ import ./routes { Answer }
 import ./wording
 
 pub fn summary(move: Plan) -> Text {
-  enrolled = move.decisions.count(decision => decision.outcome is :enrolled(_))
-  held = move.decisions.count(decision => decision.outcome is :held(_))
-  finished = move.decisions.count(decision => decision.outcome is :finished)
-  unsubscribed = move.decisions.count(decision => decision.outcome is :unsubscribed)
+  enrolled = move.verdicts.count(verdict => verdict.outcome is :enrolled(_))
+  held = move.verdicts.count(verdict => verdict.outcome is :held(_))
+  finished = move.verdicts.count(verdict => verdict.outcome is :finished)
+  unsubscribed = move.verdicts.count(verdict => verdict.outcome is :unsubscribed)
   stopped = move.entries.count(entry => entry.route.ends_at_click_on is not none)
   """
     - Sequences: {move.sequences.size}
@@ -143,8 +143,8 @@ fn instruction(entry: Entry, move: Plan) -> Text {
 
 fn hold_lines(move: Plan) -> List<Text> {
   var counts = Map<Text, Int>()
-  for decision in move.decisions {
-    :held(holds) = decision.outcome else continue
+  for verdict in move.verdicts {
+    :held(holds) = verdict.outcome else continue
     for hold in holds {
       place = if hold is :doubt(automation, _) { " in {automation}" } else { "" }
       counts.increment("{place}: {wording.hold(hold)}")
