@@ -2,12 +2,9 @@
 import csv
 import time
 import unicode
-import ./addresses
 import ./automations { Automation, Name, read_name }
 import ./readers { Action, Event, Roster }
-
-pub data InvalidExport { message: Text }
-data InvalidRow { message: Text }
+import ./csv_files { for_each_row, invalid, read_address }
 
 data SubscriberRow { address: Text, status: Text, interests: Text }
 data HistoryRow { address: Text, event: Text, automation: Text, email: Text, at: Text }
@@ -120,52 +117,4 @@ fn check_event(event: Event, known: [Automation], cutover: Moment) {
   }
 }
 
-fn invalid(message: Str) -> InvalidRow { InvalidRow { message } }
-
 fn read_email(cell: Str) -> Name { read_name(cell) else fail invalid("the email is blank") }
-
-// Refuses forms such as "Ann <ann@example.com>", which would pass for a second reader.
-fn read_address(cell: Str) -> Str {
-  address = unicode.trim(cell)
-  if address.chars.any(unicode.is_default_ignorable) {
-    fail invalid("the address has an invisible character")
-  }
-
-  if not addresses.is_bare(address) { fail invalid("the address must look like ann@example.com") }
-  address
-}
-
-fn for_each_row<Row: csv.Csv + Owned>(text: Str, handle: fn(Row) fails InvalidRow) {
-  var rows = csv.named_reader(text, ',') catch e { fail InvalidExport { message: "{e}" } }
-
-  // Without this, an empty file would pass for a history in which nothing was sent.
-  columns = csv.column_names<Row>()
-  for column in columns {
-    if not rows.names.has(column) {
-      fail InvalidExport { message: "there's no column named \"{column}\"" }
-    }
-  }
-
-  loop {
-    has_row = rows.next() catch e { fail InvalidExport { message: "{e}" } }
-    if not has_row { return }
-    row = rows.decode<Row>() catch e { fail InvalidExport { message: "{e}" } }
-    {
-      check_line_breaks(rows, columns)
-      handle(row)
-    } catch e {
-      fail InvalidExport { message: "line {rows.line}: {e.message}" }
-    }
-  }
-}
-
-// Two stray quotes make one cell of all that's between them, which may include an unsubscribe. A
-// column that isn't read may have several lines, unless they have a row's worth of commas.
-fn check_line_breaks(rows: csv.Reader, read_columns: [Text]) {
-  for index, cell in rows.row {
-    if not cell.has('\n') { continue }
-    if read_columns.has(rows.names[index]) or cell.count(",") >= rows.names.size - 1 {
-      fail invalid("a cell runs on to the next line, so look for a stray quote")
-    }
-  }
-}

@@ -139,7 +139,7 @@ test "only a column that isn't read may have several lines" {
 test "columns are found by name, and a file without them is refused" {
   var roster = Roster.new()
   add_subscribers(edit roster, "\u{feff}name,interests,status,address\r\nAnn,,active,a@x\r\n")
-  expect add_subscribers(edit roster, "") fails InvalidExport {
+  expect add_subscribers(edit roster, "") fails csv_files.InvalidFile {
     message: `there's no column named "address"`,
   }
 

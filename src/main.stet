@@ -10,6 +10,7 @@ import ./outputs
 import ./plan { Plan }
 import ./readers { Roster }
 import ./report
+import ./csv_files
 
 // Turns branching email automations into straight sequences, and finds each reader's place.
 data Options {
@@ -51,7 +52,7 @@ fn load_plan(options: Options, cutover: Moment) -> Plan {
   }
 
   var roster = Roster.new()
-  exports.add_subscribers(edit roster, read(options.subscribers)) catch exports.InvalidExport(e) {
+  exports.add_subscribers(edit roster, read(options.subscribers)) catch csv_files.InvalidFile(e) {
     fail failure(:invalid_input, options.subscribers, e.message)
   }
 

@@ -1,0 +1,55 @@
+// Reads a CSV file a row at a time, and refuses it with the line of the first row that's wrong.
+import csv
+import unicode
+import ./addresses
+
+pub data InvalidFile { message: Text }
+data InvalidRow { message: Text }
+
+pub fn invalid(message: Str) -> InvalidRow { InvalidRow { message } }
+
+// Refuses forms such as "Ann <ann@example.com>", which would pass for a second reader.
+pub fn read_address(cell: Str) -> Str {
+  address = unicode.trim(cell)
+  if address.chars.any(unicode.is_default_ignorable) {
+    fail invalid("the address has an invisible character")
+  }
+
+  if not addresses.is_bare(address) { fail invalid("the address must look like ann@example.com") }
+  address
+}
+
+pub fn for_each_row<Row: csv.Csv + Owned>(text: Str, handle: fn(Row) fails InvalidRow) {
+  var rows = csv.named_reader(text, ',') catch e { fail InvalidFile { message: "{e}" } }
+
+  // Without this, an empty file would pass for a history in which nothing was sent.
+  columns = csv.column_names<Row>()
+  for column in columns {
+    if not rows.names.has(column) {
+      fail InvalidFile { message: "there's no column named \"{column}\"" }
+    }
+  }
+
+  loop {
+    has_row = rows.next() catch e { fail InvalidFile { message: "{e}" } }
+    if not has_row { return }
+    row = rows.decode<Row>() catch e { fail InvalidFile { message: "{e}" } }
+    {
+      check_line_breaks(rows, columns)
+      handle(row)
+    } catch e {
+      fail InvalidFile { message: "line {rows.line}: {e.message}" }
+    }
+  }
+}
+
+// Two stray quotes make one cell of all that's between them, which may include an unsubscribe. A
+// column that isn't read may have several lines, unless they have a row's worth of commas.
+fn check_line_breaks(rows: csv.Reader, read_columns: [Text]) {
+  for index, cell in rows.row {
+    if not cell.has('\n') { continue }
+    if read_columns.has(rows.names[index]) or cell.count(",") >= rows.names.size - 1 {
+      fail invalid("a cell runs on to the next line, so look for a stray quote")
+    }
+  }
+}
