@@ -19,7 +19,8 @@ pub fn read_address(cell: Str) -> Str {
   address
 }
 
-pub fn for_each_row<Row: csv.Csv + Owned>(text: Str, handle: fn(Row) fails InvalidRow) {
+// Hands over each row with the line that it starts on.
+pub fn for_each_row<Row: csv.Csv + Owned>(text: Str, handle: fn(Row, Size) fails InvalidRow) {
   var rows = csv.named_reader(text, ',') catch e { fail InvalidFile { message: "{e}" } }
 
   // Without this, an empty file would pass for a history in which nothing was sent.
@@ -36,7 +37,7 @@ pub fn for_each_row<Row: csv.Csv + Owned>(text: Str, handle: fn(Row) fails Inval
     row = rows.decode<Row>() catch e { fail InvalidFile { message: "{e}" } }
     {
       check_line_breaks(rows, columns)
-      handle(row)
+      handle(row, rows.line)
     } catch e {
       fail InvalidFile { message: "line {rows.line}: {e.message}" }
     }

@@ -13,11 +13,11 @@ SubscriberRow is csv.Csv
 HistoryRow is csv.Csv
 
 pub fn add_subscribers(edit roster: Roster, text: Str) {
-  for_each_row<SubscriberRow>(text, row => add_subscriber(edit roster, row))
+  for_each_row<SubscriberRow>(text, (row, _) => add_subscriber(edit roster, row))
 }
 
 pub fn add_history(edit roster: Roster, text: Str, known: [Automation], cutover: Moment) {
-  for_each_row<HistoryRow>(text, row => add_event(edit roster, row, known, cutover))
+  for_each_row<HistoryRow>(text, (row, _) => add_event(edit roster, row, known, cutover))
 }
 
 fn add_subscriber(edit roster: Roster, row: SubscriberRow) {

@@ -1,10 +1,11 @@
-// midstream AUTOMATIONS SUBSCRIBERS HISTORY --cutover TIME --out FOLDER [--no-chaining]
+// midstream AUTOMATIONS SUBSCRIBERS HISTORY --cutover TIME --out FOLDER [OPTIONS]
 import cli
 import file_trees
 import io
 import system
 import time
 import ./automations
+import ./decisions
 import ./exports
 import ./outputs
 import ./plan { Plan }
@@ -20,6 +21,7 @@ data Options {
   cutover: Text,          // when the old service was paused, such as 2027-01-31T09:00:00Z
   out: cli.File,          // a new folder to write the plan to
   no_chaining: Bool,      // copy shared endings, if a sequence can't add a tag when it ends
+  decisions: cli.File?,   // CSV with the columns address, automation, reason and decision
 }
 
 Options is cli.Cli {
@@ -27,7 +29,8 @@ Options is cli.Cli {
   subscribers as "SUBSCRIBERS",
   history as "HISTORY",
   cutover as "--cutover TIME",
-  out as "--out FOLDER"
+  out as "--out FOLDER",
+  decisions as "--decisions FILE"
 }
 
 table Problem   | exit_code: u8 {
@@ -61,7 +64,19 @@ fn load_plan(options: Options, cutover: Moment) -> Plan {
     fail failure(:invalid_input, options.history, e.message)
   }
 
-  plan.make(courses, roster.into_readers(), cutover, can_chain: not options.no_chaining)
+  decided = options.decisions.map(file => {
+    decisions.parse(read(file), courses, roster) catch csv_files.InvalidFile(e) {
+      fail failure(:invalid_input, file, e.message)
+    }
+  })
+
+  plan.make(
+    courses,
+    roster.into_readers(),
+    cutover,
+    can_chain: not options.no_chaining,
+    decisions: decided,
+  )
 }
 
 // The folder appears whole or not at all, so enrollments are never beside another run's sequences.

@@ -516,3 +516,143 @@ test "shared emails are sorted, and include any after a click but none that's ne
       == ["- a: two, three.", "- a-b: two, one.", "- z: two, one, three.", ""]
   })
 }
+
+const deciding = command + " --decisions d.csv"
+
+// Runs the command with these rows of decisions.
+fn decide(courses: [Text], subscribers: [Text], history: [Text], rows: [Text]) -> CommandResult {
+  write_file("a.json", fixtures.file_of(courses))
+  write_file("s.csv", "address,status,interests\n{subscribers.join("\n")}\n")
+  write_file("h.csv", "address,event,automation,email,at\n{history.join("\n")}\n")
+  write_file("d.csv", "address,automation,reason,decision\n{rows.join("\n")}\n")
+  run_command(deciding)
+}
+
+fn active(names: [Str]) -> List<Text> { names.map(name => "{name}@example.com,active,none") }
+
+fn newer_welcome() -> Text {
+  named("welcome", [
+    send("hello"),
+    wait(2),
+    send("best-of"),
+    wait(3),
+    send("tips"),
+    wait(4),
+    send("bye"),
+  ])
+}
+
+// Returns the history of readers who finished the welcome before best-of was added.
+fn older_welcome(names: [Str]) -> List<Text> {
+  names.flat_map(name => {
+    [("hello", 1), ("tips", 3), ("bye", 7)].map(((email, day)) => {
+      "{name}@example.com,sent,welcome,{email},2025-01-0{day}T09:00:00Z"
+    })
+  })
+}
+
+fn course_with_offer() -> Text {
+  on_click = if_clicked("offer", [send("thanks")], [wait(2), send("nudge")])
+  named("course", [send("l1"), wait(7), send("offer"), wait(2), on_click])
+}
+
+test "one row finishes an older welcome, but not for anyone who left, is unlisted or is kept held"
+    with scenarios {
+  with_example(() => {
+    result = decide(
+      [newer_welcome(), named("poems", [send("p1"), wait(2), send("p2")])],
+      active(["ann", "bo", "cy", "dee"]) + ["eli@example.com,unsubscribed,none"],
+      older_welcome(["ann", "bo", "cy", "eli", "fay"]) + [
+        "ann@example.com,sent,poems,p1,2027-01-09T09:00:00Z",
+        "dee@example.com,sent,welcome,hello,2027-01-09T09:00:00Z",
+      ],
+      [",welcome,,finish", "cy@example.com,welcome,,hold", "eli@example.com,welcome,,finish"],
+    )
+
+    expect result.stdout.lines() == [
+      "- Sequences: 2",
+      "- Routes that stop at a future click: 0",
+      "- Readers: 2 enrolled, 2 held, 1 finished, 1 unsubscribed",
+    ]
+    expect first_sends() == [
+      "ann@example.com p2 2027-01-11T09:00:00.000Z",
+      "dee@example.com best-of 2027-01-11T09:00:00.000Z",
+    ]
+    expect lines_of("finished.csv") == ["address", "bo@example.com"]
+  })
+}
+
+test "a reader is only released once no automation holds them" with scenarios {
+  with_example(() => {
+    result = decide(
+      [newer_welcome(), course_with_offer()],
+      active(["ann", "bo", "cy"]),
+      older_welcome(["ann"])
+        + [
+          "ann@example.com,sent,course,l1,2027-01-05T09:00:00Z",
+          "bo@example.com,sent,welcome,hello,2025-01-01T09:00:00Z",
+        ]
+        + older_welcome(["cy"]),
+      [
+        ",welcome,,hold",
+        ",welcome,no route sends tips at that point in their history,finish",
+        "ann@example.com,course,their branch isn't known: it depends on a click on offer,",
+      ],
+    )
+
+    expect result.stdout.lines() == [
+      "- Sequences: 4",
+      "- Routes that stop at a future click: 1",
+      "- Readers: 0 enrolled, 2 held, 1 finished, 0 unsubscribed",
+    ]
+    expect lines_of("held.csv")[1..] == [
+      `"ann@example.com","course","their branch isn't known: it depends on a click on offer"`,
+      `"bo@example.com","welcome","best-of was due more than 14 days before the cutover"`,
+    ]
+  })
+}
+
+test "held.csv with one more column will do, even where its cells look like formulas"
+    with scenarios {
+  names: List<Str> = ["ann", "+bo", "=cy", "'dee", "'=eli"]
+  history = names.map(name => "{name}@example.com,sent,@home,a,2025-01-01T09:00:00Z")
+  with_example(() => {
+    courses: List<Text> = [named("@home", [send("a"), send("=b, or -c")])]
+    _ = decide(
+      courses,
+      active(names),
+      history + ["fay@example.com,sent,,a,2025-01-01T09:00:00Z"],
+      [],
+    )
+    held = lines_of("held.csv")
+    rows = held[1..].map(row => if row.contains("fay") { "{row}," } else { "{row},finish" })
+    write_file("d.csv", "{held[0]},decision\n{rows.join("\n")}")
+    expect run_command(deciding.replace("plan", "second")).stdout.lines()[2]
+      == "- Readers: 0 enrolled, 1 held, 5 finished, 0 unsubscribed"
+  })
+}
+
+test "a wrong or missing decisions file is named, and nothing is written" with scenarios {
+  with_example(() => {
+    expect run_command(deciding)
+      == CommandResult { exit_code: 2, stderr: "midstream: d.csv: no such file or folder\n" }
+
+    write_file("d.csv", "address,automation,reason\n")
+    expect run_command(deciding) == CommandResult {
+      exit_code: 1,
+      stderr: "midstream: d.csv: there's no column named \"decision\"\n",
+    }
+
+    rows: List<Text> = [
+      "ann@example.com,welcome,,finish",
+      "Ann@Example.com,welcome,,resume at best-of",
+    ]
+    expect decide([newer_welcome()], active(["ann"]), older_welcome(["ann"]), rows)
+      == CommandResult {
+        exit_code: 1,
+        stderr: "midstream: d.csv: line 3: it repeats an earlier row's address, automation and reason\n",
+      }
+
+    expect read_file("plan/sequences.json") is none
+  })
+}

@@ -1,6 +1,7 @@
 // Decides what happens to one reader, across all the automations that they're in.
 import ./automations { Automation, Name }
-import ./forecast { Delivery, Doubt }
+import ./decisions { Decisions }
+import ./forecast { Delivery, Doubt, Forecast }
 import ./readers { Reader }
 
 pub data Booking { automation: Name, delivery: Delivery }
@@ -9,19 +10,25 @@ pub type Hold = unlisted | doubt(automation: Name, doubt: Doubt)
 // A reader with no bookings has finished. Bookings are in order of automation, and then of time.
 pub type Placement = unsubscribed | held(List<Hold>) | booked(List<Booking>)
 
-pub fn place(reader: Reader, courses: [Automation], cutover: Moment) -> Placement {
+pub fn place(
+  reader: Reader,
+  courses: [Automation],
+  cutover: Moment,
+  decisions: Decisions? = none,
+) -> Placement {
   // Anyone who unsubscribed stays unsubscribed, and nobody else is taken for it.
   claim (result is :unsubscribed) == (reader.status is :unsubscribed)
 
   // Just those subscribers are booked whose way through every automation is certain.
   claim (result is :booked(_))
-    == (reader.status is :active
-      and every course in courses { forecast.forecast(course, reader, cutover) is :certain(_) })
+    == (reader.status is :active and every course in courses {
+      decided_forecast(course, reader, cutover, decisions) is :certain(_)
+    })
 
   // A subscriber who is held has the reason of each doubtful forecast, and no other.
   claim if result is :held(holds) and reader.status is :active {
     holds == courses.filter_map(course => {
-      if forecast.forecast(course, reader, cutover) is :doubtful(doubt) {
+      if decided_forecast(course, reader, cutover, decisions) is :doubtful(doubt) {
         Hold.doubt(course.name, doubt)
       } else {
         none
@@ -37,7 +44,7 @@ pub fn place(reader: Reader, courses: [Automation], cutover: Moment) -> Placemen
     every booking in bookings {
       booking.delivery.at >= cutover and any course in courses {
         course.name == booking.automation
-          and forecast.forecast(course, reader, cutover) is :certain(due)
+          and decided_forecast(course, reader, cutover, decisions) is :certain(due)
           and due.has(booking.delivery)
       }
     }
@@ -46,8 +53,19 @@ pub fn place(reader: Reader, courses: [Automation], cutover: Moment) -> Placemen
   // An email that was forecast is only left out if it would be a repeat.
   claim if result is :booked(bookings) {
     every course in courses {
-      if forecast.forecast(course, reader, cutover) is :certain(due) {
+      if decided_forecast(course, reader, cutover, decisions) is :certain(due) {
         every delivery in due { is_covered(delivery.email, bookings, reader) }
+      }
+    }
+  }
+
+  // Nobody is released without a row for each of their holds, and one that doesn't say hold.
+  claim if result is :booked(_) {
+    every course in courses {
+      if forecast.forecast(course, reader, cutover) is :doubtful(doubt) {
+        decisions is some(file)
+          and file.deciding_row(reader.address, course.name, doubt) is some(row)
+          and row.decision is not :hold
       }
     }
   }
@@ -60,13 +78,41 @@ pub fn place(reader: Reader, courses: [Automation], cutover: Moment) -> Placemen
 
   var wanted = List<Booking>(), holds = List<Hold>()
   for course in courses {
-    match forecast.forecast(course, reader, cutover) {
+    match decided_forecast(course, reader, cutover, decisions) {
       :certain(due) => wanted += due.map(delivery => Booking { automation: course.name, delivery })
       :doubtful(doubt) => holds.push(:doubt(course.name, doubt))
     }
   }
 
   if holds.is_empty() { :booked(without_repeats(wanted, reader)) } else { :held(holds) }
+}
+
+// Decisions change no email or time for a reader who wasn't held.
+pub proof fn only_changes_holds(
+  reader: Reader,
+  courses: [Automation],
+  cutover: Moment,
+  decisions: Decisions,
+) {
+  claim place(reader, courses, cutover) is :held(_)
+    or place(reader, courses, cutover, decisions) == place(reader, courses, cutover)
+}
+
+// Returns an automation's forecast, once any decision about its doubt has been carried out.
+fn decided_forecast(
+  course: Automation,
+  reader: Reader,
+  cutover: Moment,
+  decisions: Decisions?,
+) -> Forecast {
+  usual = forecast.forecast(course, reader, cutover)
+  :doubtful(doubt) = usual else return usual
+  file = decisions else return usual
+  row = file.deciding_row(reader.address, course.name, doubt) else return usual
+  match row.decision {
+    :hold => usual
+    :finish => :certain([])
+  }
 }
 
 pub spec fn has_no_repeats(bookings: [Booking], reader: Reader) -> Bool {

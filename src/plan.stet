@@ -1,5 +1,6 @@
 // The whole move: the new service's sequences, the ways into them, and where each reader goes.
 import ./automations { Automation, Name }
+import ./decisions { Decisions }
 import ./forecast { Delivery }
 import ./placement { Booking, Hold, Placement }
 import ./readers { Reader }
@@ -22,14 +23,20 @@ pub data Plan {
   verdicts: List<Verdict>,
 }
 
-pub fn make(courses: [Automation], everyone: [Reader], cutover: Moment, can_chain: Bool) -> Plan {
+pub fn make(
+  courses: [Automation],
+  everyone: [Reader],
+  cutover: Moment,
+  can_chain: Bool,
+  decisions: Decisions? = none,
+) -> Plan {
   // Each reader gets one verdict, which carries out their placement.
   claim result.verdicts.size == everyone.size
   claim every index, reader in everyone {
     result.verdicts[index].address == reader.address
       and carries_out(
         result.verdicts[index].outcome,
-        placement.place(reader, courses, cutover),
+        placement.place(reader, courses, cutover, decisions),
         result.sequences,
       )
   }
@@ -48,7 +55,7 @@ pub fn make(courses: [Automation], everyone: [Reader], cutover: Moment, can_chai
     Entry { automation, route, sequence: catalog.start_of(route.drips) }
   })
 
-  placements = everyone.map(reader => placement.place(reader, courses, cutover))
+  placements = everyone.map(reader => placement.place(reader, courses, cutover, decisions))
   catalog.add_catch_ups(needed_runs(placements))
 
   var verdicts = List<Verdict>()

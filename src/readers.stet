@@ -40,7 +40,7 @@ pub type Roster { readers: Map<Text, Reader> = Map() }
     }
   }
 
-pub spec fn Roster.has(self, address: Str) -> Bool { @readers.has(key_of(address)) }
+pub fn Roster.has(self, address: Str) -> Bool { @readers.has(key_of(address)) }
 
 // Returns what's known so far about the reader at this address, which may be nothing.
 pub spec fn Roster.reader(self, address: Str) -> Reader {

@@ -30,7 +30,7 @@ pub fn hold(cause: Hold) -> Text {
   }
 }
 
-fn doubt(cause: Doubt) -> Text {
+pub fn doubt(cause: Doubt) -> Text {
   match cause {
     :undetermined(open) =>
       "their branch isn't known: it depends on {open.map(question).join(" or ")}"

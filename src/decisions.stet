@@ -1,0 +1,114 @@
+// The writer's decisions about held readers, and which of them applies to a hold.
+import csv
+import unicode
+import ./addresses { key_of }
+import ./automations { Automation, Name, read_name }
+import ./csv_files { for_each_row, invalid, read_address }
+import ./forecast { Doubt }
+import ./readers { Roster }
+import ./wording
+
+pub type Decision = hold | finish
+
+// Says which holds a row is about. With no address it's about everyone, and with no reason any.
+data Scope { address_key: Text?, automation: Name, reason: Text? }
+
+pub data Row { line: Size, decision: Decision }
+pub type Decisions { rows: Map<Scope, Row> }
+
+// Returns the row that decides a reader's hold in one automation, if any matches it.
+pub fn Decisions.deciding_row(self, address: Str, automation: Name, doubt: Doubt) -> Row? {
+  claim (result is none) == every scope, _ in @rows { not scope.covers(address, automation, doubt) }
+
+  // A row with an address wins, and then one with a reason.
+  claim if result is some(winner) {
+    any scope, row in @rows {
+      identical(row, winner)
+        and scope.covers(address, automation, doubt)
+        and every other, _ in @rows {
+          not other.covers(address, automation, doubt) or other.rank() <= scope.rank()
+        }
+    }
+  }
+
+  for scope in scopes_of(address, automation, doubt) {
+    if @rows.get(scope) is some(row) { return row }
+  }
+
+  none
+}
+
+// Lists the scopes that cover a hold, starting with the one that wins.
+fn scopes_of(address: Str, automation: Name, doubt: Doubt) -> List<Scope> {
+  (address_key, reason) = (key_of(address), reason_of(doubt))
+  [
+    Scope { address_key, automation, reason },
+    Scope { address_key, automation, reason: none },
+    Scope { address_key: none, automation, reason },
+    Scope { address_key: none, automation, reason: none },
+  ]
+}
+
+// Returns held.csv's reason, as it's read from a row.
+fn reason_of(doubt: Doubt) -> Text {
+  read_name(wording.doubt(doubt)) else panic("no reason is blank")
+}
+
+spec fn Scope.covers(self, address: Str, automation: Name, doubt: Doubt) -> Bool {
+  @automation == automation
+    and (@address_key is none or @address_key == key_of(address))
+    and (@reason is none or @reason == reason_of(doubt))
+}
+
+spec fn Scope.rank(self) -> Int {
+  (if @address_key is none { 0 } else { 2 }) + (if @reason is none { 0 } else { 1 })
+}
+
+data WrittenRow { address: Text, automation: Text, reason: Text, decision: Text }
+
+WrittenRow is csv.Csv
+
+pub fn parse(text: Str, courses: [Automation], roster: Roster) -> Decisions {
+  var rows = Map<Scope, Row>()
+  for_each_row<WrittenRow>(text, (written, line) => {
+    words = read_name(written.decision) else return
+    course = read_automation(written.automation, courses)
+    scope = Scope {
+      address_key: read_address_key(written.address, roster),
+      automation: course.name,
+      reason: read_name(csv.unescape_formula(written.reason)),
+    }
+
+    if rows.has(scope) {
+      fail invalid("it repeats an earlier row's address, automation and reason")
+    }
+
+    rows[scope] = Row { line, decision: read_decision(words) }
+  })
+
+  Decisions { rows }
+}
+
+// This cell, the address and the reason may come from held.csv, which puts a ' before any that a
+// spreadsheet would run as a formula.
+fn read_automation(cell: Str, courses: [Automation]) -> read Automation {
+  name = read_name(csv.unescape_formula(cell)) else fail invalid("the automation is blank")
+  courses.first_where(course => course.name == name)
+    else fail invalid("there's no automation named \"{name}\"")
+}
+
+fn read_address_key(cell: Str, roster: Roster) -> Text? {
+  if unicode.trim(cell).is_empty() { return none }
+  unescaped = csv.unescape_formula(cell)
+  address = read_address(unescaped)
+  if not roster.has(address) { fail invalid("the address is in neither export") }
+  key_of(address)
+}
+
+fn read_decision(words: Str) -> Decision {
+  match words {
+    "hold" => :hold
+    "finish" => :finish
+    else => fail invalid("the decision must be hold or finish")
+  }
+}

@@ -1,0 +1,67 @@
+import ./fixtures { if_clicked, if_interest, send, wait }
+
+fn load(rows: [Text]) -> Decisions {
+  var roster = Roster.new()
+  roster.subscribe("ann@x", none)
+  roster.unsubscribe("bo@bücher.de")
+  on_click = if_clicked("a", [send("b"), send("twice")], [send("twice")])
+  courses = [
+    fixtures.automation("c", [send("a"), wait(1), on_click, if_interest("x", [send("z")])]),
+    fixtures.automation("d", [send("other")]),
+  ]
+  parse("address,automation,reason,decision\n{rows.join("\n")}", courses, roster)
+}
+
+fn refusal(rows: [Text]) -> Text {
+  _ = load(rows) catch e { return e.message }
+  "accepted"
+}
+
+const restarted = "they entered the automation more than once"
+
+// Returns the line of the row that decides about Ann, who entered c more than once.
+fn deciding_line(rows: [Text]) -> Size? { load(rows).deciding_row("Ann@x", "c", :restarted)?.line }
+
+test "a row with an address wins, and then one with a reason, in whatever order they come" {
+  best_first: List<Text> = [
+    "ann@x,c,{restarted},hold",
+    "ann@x,c,,finish",
+    ",c,{restarted},hold",
+    ",c,,finish",
+  ]
+  rows = best_first[each(0..4)..]
+  expect deciding_line(rows) == 2
+  expect deciding_line(rows.reversed()) == rows.size + 1
+}
+
+test "a row matches only its own reader, its own automation and a whole reason" {
+  expect deciding_line(["BO@xn--bcher-kva.de,c,,finish", ",d,,finish"]) is none
+  expect deciding_line([",c,{each("they entered", restarted + ".")},finish"]) is none
+}
+
+test "case and outer spaces are ignored" {
+  expect deciding_line([" ANN@X , C , {restarted.upper_ascii()}\u{a0}, Finish "]) == 2
+  expect deciding_line([" ,c, ,HOLD"]) == 2
+}
+
+test "a row with a blank decision is skipped, whatever else it has" {
+  expect deciding_line(["ann@x,c,,", "nobody,,, ", "", "ann@x,c,,finish", "ann@x,c,,"]) == 5
+}
+
+test "a row for an unknown automation or reader is refused with its line" {
+  expect refusal([",c,,hold", ", ,,hold"]) == "line 3: the automation is blank"
+  expect refusal([",e,,hold"]) == `line 2: there's no automation named "e"`
+  expect refusal(["cy@x,c,,hold"]) == "line 2: the address is in neither export"
+  expect refusal(["änn,c,,hold"]) == "line 2: the address must look like ann@example.com"
+  expect refusal(["\u{200b},c,,finish"]) == "line 2: the address has an invisible character"
+}
+
+test "a row that repeats another is refused, even with the same decision" {
+  expect refusal(["ann@x,c,Late,hold", ",c,late,hold", "Ann@x,C, late,{each("hold", "finish")}"])
+    == "line 4: it repeats an earlier row's address, automation and reason"
+}
+
+test "a malformed decision is refused" {
+  expect refusal([",c,,{each("release", "finish now", "hold; finish", "finish;", ";")}"])
+    .starts_with("line 2: the decision must be ")
+}
