@@ -38,6 +38,13 @@ pub fn Decisions.deciding_row(self, address: Str, automation: Name, doubt: Doubt
   none
 }
 
+// Lists the line of each row that matches a hold, even if another row wins.
+pub fn Decisions.matching_lines(self, address: Str, automation: Name, doubt: Doubt) -> List<Size> {
+  scopes_of(address, automation, doubt).filter_map(scope => @rows.get(scope)?.line)
+}
+
+pub fn Decisions.lines(self) -> List<Size> { @rows.map((_, row) => row.line) }
+
 // Lists the scopes that cover a hold, starting with the one that wins.
 fn scopes_of(address: Str, automation: Name, doubt: Doubt) -> List<Scope> {
   (address_key, reason) = (key_of(address), reason_of(doubt))

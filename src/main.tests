@@ -56,6 +56,7 @@ test "the report gives the entry tags, the click branches and the holds" with sc
       "- Readers: 3 enrolled, 2 held, 1 finished, 1 unsubscribed",
     ]
     expect read_file("plan/report.md") == example_report
+    expect read_file("plan/released.csv") is none
   })
 }
 
@@ -528,6 +529,12 @@ fn decide(courses: [Text], subscribers: [Text], history: [Text], rows: [Text]) -
   run_command(deciding)
 }
 
+fn unmatched_rows() -> List<Text> {
+  lines = lines_of("report.md")
+  heading = lines.find("## Decisions that matched no hold") else panic("it has the section")
+  lines[heading + 2..]
+}
+
 fn active(names: [Str]) -> List<Text> { names.map(name => "{name}@example.com,active,none") }
 
 fn newer_welcome() -> Text {
@@ -573,7 +580,11 @@ test "one row finishes an older welcome, but not for anyone who left, is unliste
       "- Sequences: 2",
       "- Routes that stop at a future click: 0",
       "- Readers: 2 enrolled, 2 held, 1 finished, 1 unsubscribed",
+      "- Released by decisions: 2",
     ]
+    expect lines_of("released.csv")
+      == ["address,automation,line", "ann@example.com,welcome,2", "bo@example.com,welcome,2"]
+    expect unmatched_rows() == ["- The row on line 4."]
     expect first_sends() == [
       "ann@example.com p2 2027-01-11T09:00:00.000Z",
       "dee@example.com best-of 2027-01-11T09:00:00.000Z",
@@ -604,11 +615,38 @@ test "a reader is only released once no automation holds them" with scenarios {
       "- Sequences: 4",
       "- Routes that stop at a future click: 1",
       "- Readers: 0 enrolled, 2 held, 1 finished, 0 unsubscribed",
+      "- Released by decisions: 1",
     ]
+    expect lines_of("released.csv")[1..] == ["cy@example.com,welcome,3"]
+    expect unmatched_rows() == ["None."]
     expect lines_of("held.csv")[1..] == [
       `"ann@example.com","course","their branch isn't known: it depends on a click on offer"`,
       `"bo@example.com","welcome","best-of was due more than 14 days before the cutover"`,
     ]
+  })
+}
+
+test "a reader with two holds counts once, and a row that lost to another still matched"
+    with scenarios {
+  with_example(() => {
+    result = decide(
+      [newer_welcome(), course_with_offer()],
+      active(["ann", "bo"]),
+      older_welcome(["ann", "fay"]) + ["ann@example.com,sent,course,l1,2027-01-05T09:00:00Z"],
+      [
+        "fay@example.com,welcome,,finish",
+        ",welcome,,hold",
+        ",course,,finish",
+        "bo@example.com,course,,hold",
+        "ann@example.com,welcome,,finish",
+        ",course,their branch isn't known,hold",
+      ],
+    )
+
+    expect result.stdout.lines().last() == "- Released by decisions: 1"
+    expect lines_of("released.csv")[1..]
+      == ["ann@example.com,welcome,6", "ann@example.com,course,4"]
+    expect unmatched_rows() == [2, 5, 7].map(line => "- The row on line {line}.")
   })
 }
 

@@ -3,13 +3,14 @@ import csv
 import json { Json }
 import time
 import ./plan { Outcome, Plan }
+import ./releases { Tally }
 import ./report
 import ./wording
 
 pub data File { name: Text, contents: Text }
 
 pub fn files(move: Plan) -> List<File> {
-  [
+  var all: List<File> = [
     File { name: "report.md", contents: report.markdown(move) },
     File { name: "sequences.json", contents: sequences_json(move) },
     File { name: "enrollments.csv", contents: enrollments_csv(move) },
@@ -17,6 +18,12 @@ pub fn files(move: Plan) -> List<File> {
     File { name: "finished.csv", contents: addresses_csv(move, :finished) },
     File { name: "unsubscribed.csv", contents: addresses_csv(move, :unsubscribed) },
   ]
+
+  if move.tally is some(tally) {
+    all.push(File { name: "released.csv", contents: released_csv(tally) })
+  }
+
+  all
 }
 
 data WrittenFile { sequences: List<WrittenSequence> }
@@ -72,6 +79,18 @@ fn held_csv(move: Plan) -> Text {
     for hold in holds {
       automation = if hold is :doubt(name, _) { name } else { "" }
       rows.write_row([verdict.address, automation, wording.hold(hold)])
+    }
+  }
+
+  rows.take_text()
+}
+
+fn released_csv(tally: Tally) -> Text {
+  var rows = csv.Writer.for_programs(',', line_ending: :lf)
+  rows.write_row(["address", "automation", "line"])
+  for release in tally.releases {
+    for hold in release.holds {
+      rows.write_row([release.address, hold.automation, "{hold.line}"])
     }
   }
 

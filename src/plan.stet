@@ -4,6 +4,7 @@ import ./decisions { Decisions }
 import ./forecast { Delivery }
 import ./placement { Booking, Hold, Placement }
 import ./readers { Reader }
+import ./releases { Tally }
 import ./routes { Drip, Route }
 import ./sequences { Catalog, Place, Sequence, SequenceId }
 
@@ -21,6 +22,7 @@ pub data Plan {
   sequences: List<Sequence>,
   entries: List<Entry>,
   verdicts: List<Verdict>,
+  tally: Tally?,  // This is none if there's no file of decisions.
 }
 
 pub fn make(
@@ -66,7 +68,8 @@ pub fn make(
     })
   }
 
-  Plan { cutover, sequences: catalog.sequences, entries, verdicts }
+  tally = decisions.map(file => releases.tally(file, courses, everyone, placements, cutover))
+  Plan { cutover, sequences: catalog.sequences, entries, verdicts, tally }
 }
 
 spec fn carries_out(outcome: Outcome, placed: Placement, all: [Sequence]) -> Bool {

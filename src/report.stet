@@ -10,11 +10,14 @@ pub fn summary(move: Plan) -> Text {
   finished = move.verdicts.count(verdict => verdict.outcome is :finished)
   unsubscribed = move.verdicts.count(verdict => verdict.outcome is :unsubscribed)
   stopped = move.entries.count(entry => entry.route.ends_at_click_on is not none)
-  """
+  counts = """
     - Sequences: {move.sequences.size}
     - Routes that stop at a future click: {stopped}
     - Readers: {enrolled} enrolled, {held} held, {finished} finished, {unsubscribed} unsubscribed
     """
+
+  tally = move.tally else return counts
+  "{counts}\n- Released by decisions: {tally.releases.size}"
 }
 
 pub fn markdown(move: Plan) -> Text {
@@ -47,7 +50,7 @@ pub fn markdown(move: Plan) -> Text {
     They aren't enrolled in anything, and held.csv names them.
 
     {bullets(hold_lines(move))}
-
+    {unmatched_rows_section(move)}
     """
 }
 
@@ -152,4 +155,15 @@ fn hold_lines(move: Plan) -> List<Text> {
   }
 
   counts.map((reason, count) => "{count.with_noun("reader", "readers")}{reason}.")
+}
+
+fn unmatched_rows_section(move: Plan) -> Text {
+  tally = move.tally else return ""
+  """
+
+    ## Decisions that matched no hold
+
+    {bullets(tally.unmatched_lines.map(line => "The row on line {line}."))}
+
+    """
 }
