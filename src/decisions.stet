@@ -2,13 +2,13 @@
 import csv
 import unicode
 import ./addresses { key_of }
-import ./automations { Automation, Name, read_name }
+import ./automations { Automation, Name, Question, read_name }
 import ./csv_files { for_each_row, invalid, read_address }
-import ./forecast { Doubt }
+import ./forecast { Doubt, Guidance }
 import ./readers { Roster }
 import ./wording
 
-pub type Decision = hold | finish
+pub type Decision = hold | finish | go_on(Guidance)
 
 // Says which holds a row is about. With no address it's about everyone, and with no reason any.
 data Scope { address_key: Text?, automation: Name, reason: Text? }
@@ -90,7 +90,7 @@ pub fn parse(text: Str, courses: [Automation], roster: Roster) -> Decisions {
       fail invalid("it repeats an earlier row's address, automation and reason")
     }
 
-    rows[scope] = Row { line, decision: read_decision(words) }
+    rows[scope] = Row { line, decision: read_decision(words, course) }
   })
 
   Decisions { rows }
@@ -112,10 +112,34 @@ fn read_address_key(cell: Str, roster: Roster) -> Text? {
   key_of(address)
 }
 
-fn read_decision(words: Str) -> Decision {
-  match words {
-    "hold" => :hold
-    "finish" => :finish
-    else => fail invalid("the decision must be hold or finish")
+fn read_decision(words: Str, course: Automation) -> Decision {
+  if words == "hold" { return :hold }
+  if words == "finish" { return :finish }
+
+  var guidance = Guidance {}
+  for part in words.split(';') {
+    (question, is_yes) = read_guess(unicode.trim(part)) else fail invalid(malformed)
+    if not course.questions().has(question) {
+      fail invalid("\"{course.name}\" never asks about {wording.question(question)}")
+    }
+
+    if guidance.guesses.get_or_insert(question, is_yes) != is_yes {
+      fail invalid("it gives both answers about {wording.question(question)}")
+    }
   }
+
+  :go_on(guidance)
 }
+
+const malformed = "the decision must be hold, finish, or any of these with ; between them: "
+  + "interested in X, not interested in X, clicked on X, hadn't clicked on X"
+
+fn read_guess(part: Str) -> (Question, Bool)? {
+  if name_after("interested in ", part) is some(name) { return (:interest(name), true) }
+  if name_after("not interested in ", part) is some(name) { return (:interest(name), false) }
+  if name_after("clicked on ", part) is some(name) { return (:clicked(name), true) }
+  if name_after("hadn't clicked on ", part) is some(name) { return (:clicked(name), false) }
+  none
+}
+
+fn name_after(phrase: Str, part: Str) -> Name? { read_name(try part.strip_prefix(phrase)) }

@@ -62,6 +62,36 @@ test "a row that repeats another is refused, even with the same decision" {
 }
 
 test "a malformed decision is refused" {
-  expect refusal([",c,,{each("release", "finish now", "hold; finish", "finish;", ";")}"])
-    .starts_with("line 2: the decision must be ")
+  for words in [
+    "release",
+    "finish now",
+    "hold; finish",
+    "finish;",
+    ";",
+    "interested in",
+    "interested inx",
+    "clicked on a;",
+    "finish; clicked on a",
+    "clicked a",
+  ] {
+    expect refusal([",c,,{words}"]).starts_with("line 2: the decision must be ")
+  }
+}
+
+fn decision_of(words: Str) -> Decision { load([",c,,{words}"]).rows.values()[0].decision }
+
+test "guesses are read in any case, and one may be given twice" {
+  expect decision_of(" Interested in X ;HADN'T clicked on  A; interested in x")
+    == :go_on(Guidance { guesses: Map.of_pairs([(:interest("x"), true), (:clicked("a"), false)]) })
+  expect decision_of("clicked on a; not interested in x")
+    == :go_on(Guidance { guesses: Map.of_pairs([(:interest("x"), false), (:clicked("a"), true)]) })
+}
+
+test "both answers are refused, and so is a question that the automation never asks" {
+  expect refusal([",c,,interested in x; clicked on a; not interested in X"])
+    == "line 2: it gives both answers about an interest in x"
+  expect refusal([",c,,hadn't clicked on a; clicked on a"])
+    == "line 2: it gives both answers about a click on a"
+  expect refusal([",c,,clicked on b"]) == `line 2: "c" never asks about a click on b`
+  expect refusal([",d,,interested in x"]) == `line 2: "d" never asks about an interest in x`
 }

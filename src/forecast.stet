@@ -1,5 +1,5 @@
 // Finds a reader's place in one automation, and works out what the old service would send next.
-part route_rules, proofs/forecast
+part guidance, route_rules, proofs/forecast
 
 import time
 import ./automations { Automation, Branch, Name, Question, StepId }
@@ -61,13 +61,19 @@ data Journey {
   automation: read Automation,
   reader: read Reader,
   cutover: Moment,
-  behind: View = :answered,        // This says what's believed before their last email.
+  guesses: Guesses = Map(),  // These stand in for their row's interests, and for future clicks.
+  behind: View = :answered,  // This says what's believed before their last email.
   disproved: List<Question> = [],  // The history contradicts each, whatever else is in doubt.
 }
 
 // Finds which of the reader's answers can be believed.
-fn Journey.new(automation: Automation, reader: Reader, cutover: Moment) -> Journey {
-  spec believed = Journey { automation, reader, cutover }
+fn Journey.new(
+  automation: Automation,
+  reader: Reader,
+  cutover: Moment,
+  guesses: Guesses = Map(),
+) -> Journey {
+  spec believed = Journey { automation, reader, cutover, guesses }
   claim identical(result, Journey {
     ..believed,
     behind: result.behind,
@@ -101,7 +107,7 @@ fn Journey.new(automation: Automation, reader: Reader, cutover: Moment) -> Journ
   // What's believed never leaves the reader without a place.
   claim result.behind is :unanswered or any place: Point { result.may_be_at(place) }
 
-  journey = Journey { automation, reader, cutover }
+  journey = Journey { automation, reader, cutover, guesses }
   events = journey.events()
   (start, sent) = (journey.start(events), journey.sent_emails(events))
   if not journey.contradicts(start, sent, :answered) { return journey }
@@ -119,7 +125,7 @@ fn Journey.new(automation: Automation, reader: Reader, cutover: Moment) -> Journ
   }
 
   changed = Journey { ..journey, behind, disproved }
-  proof may_believe_clicks(journey, changed)
+  proof may_believe_clicks(believed, changed)
   changed
 }
 
@@ -161,8 +167,8 @@ fn Journey.remaining(self) -> List<Delivery> {
   current = @best_fit(start, sent, edit trail)
   prove @may_be_at(current[0].point())
   deliveries = @look_ahead(current, copy trail)
-  last = deliveries.last() else return []
-  if last.at > Moment.from_ms(time.max_millis) { fail Doubt.beyond_calendar }
+  if deliveries.is_empty() { return [] }
+  if is_beyond_calendar(deliveries) { fail Doubt.beyond_calendar }
 
   stops = @next_stops(current, edit trail, :answered)
 
@@ -176,6 +182,10 @@ fn Journey.remaining(self) -> List<Delivery> {
   if @most_overdue(stops, 24h * max_days_late) is some(email) { fail Doubt.long_overdue(email) }
 
   deliveries
+}
+
+fn is_beyond_calendar(deliveries: [Delivery]) -> Bool {
+  deliveries.last() is some(last) and last.at > Moment.from_ms(time.max_millis)
 }
 
 // Of the emails that were due more than `length` before the cutover, returns the first.
@@ -523,9 +533,9 @@ fn Journey.answer(self, question: Question, at: Moment, view: View) -> Bool? {
     _ if at < @cutover and @disproved.has(question) => none
     :interest(_) if view is :clicks => none
     :interest(_) if view is :clicks_and(believed) and believed != question => none
-    :interest(interest) => @reader.interests?.has(interest)
+    :interest(interest) => @guesses.get(question) else @reader.interests?.has(interest)
     :clicked(email) if @has_clicked(email, at) => true
-    :clicked(email) if at >= @cutover and @will_have(email, view) => none
+    :clicked(email) if at >= @cutover and @will_have(email, view) => @guesses.get(question)
     :clicked(_) => false
   }
 }

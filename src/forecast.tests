@@ -323,3 +323,104 @@ test "the clicks disprove no interest that another interest could excuse, or if 
   steps = [send("a"), wait(1), opening, if_interest("x", [wait(9)], [wait(2)]), send("q")]
   expect outlook(steps, "none", [sent("a", 8), sent("b", 9)]) == coming([("q", 11)])
 }
+
+fn likes(interest: Str, is_yes: Bool = true) -> Guidance {
+  Guidance { guesses: Map.of_pairs([(:interest(interest), is_yes)]) }
+}
+
+fn clicks(email: Str, is_yes: Bool = true) -> Guidance {
+  Guidance { guesses: Map.of_pairs([(:clicked(email), is_yes)]) }
+}
+
+// Returns the forecast for a reader who'd be held without this guidance.
+fn guided(steps: [Text], interests: Str, events: [Event], guidance: Guidance) -> Forecast {
+  :doubtful(_) = outlook(steps, interests, events) else panic("they're held")
+  course = fixtures.automation("c", steps)
+  guided_forecast(course, fixtures.subscriber(interests, events), day(10), guidance)
+}
+
+test "a guess answers an unknown interest, whether its branch is ahead or behind" {
+  expect guided(by_interest(), "", [sent("a", 9)], likes("x", false))
+    == coming([("y", 11), ("z", 16)])
+  expect guided([opens_alike("x")], "", [sent("intro", 9)], likes("x")) == coming([("p", 11)])
+}
+
+test "a guess leaves the other interests unknown" {
+  steps = [send("a"), wait(2), if_interest("x", [if_interest("y", [send("b")])])]
+  expect guided(steps, "", [sent("a", 9)], likes("x")) == depends_on(["y"])
+}
+
+test "a guess replaces a disproved interest, but no other that the reader's row gives" {
+  opening = if_interest("x", [send("a")], [send("b")])
+  again = [
+    opening,
+    if_interest("x", [wait(2)], [wait(9)]),
+    send("c"),
+    if_interest("x", [send("d")]),
+  ]
+  expect guided(again, "x", [sent("b", 9)], likes("x", false)) == coming([("c", 18)])
+  expect guided(again, "x", [sent("b", 9)], likes("x")) == depends_on(["x"])
+
+  other = [opening, opens_alike("y")]
+  history = [sent("b", 9), sent("intro", 9)]
+  expect guided(other, "x;y", history, likes("y", each(true, false))) == depends_on(["y"])
+  expect guided(other, "x;y", history, likes("x", false)) == coming([("p", 11)])
+}
+
+test "a guess that the history contradicts is disproved" {
+  steps = [
+    if_interest("x", [send("a")], [send("b")]),
+    if_interest("x", [wait(2)]),
+    opens_alike("y"),
+  ]
+  guesses: Guesses = Map.of_pairs([(:interest("x"), true), (:interest("y"), true)])
+  expect guided(steps, "", [sent("b", 9)], Guidance { guesses }) == depends_on(["x"])
+}
+
+test "a guess answers a click only from the cutover on, and only if it's unknown" {
+  expect guided(by_click(), "", [sent("a", 8)], clicks("a", false)) == coming([("no", 15)])
+
+  then_x = by_click() + [if_interest("x", [send("z")])]
+  guesses: Guesses = Map.of_pairs([(:clicked("a"), each(true, false)), (:interest("x"), false)])
+  expect guided(then_x, "", [sent("a", 7)], Guidance { guesses }) == coming([("no", 14)])
+  expect guided(then_x, "", [sent("a", 9), clicked("a", 9)], Guidance { guesses })
+    == coming([("yes", 15)])
+
+  never_sent = [if_interest("x", [send("a")]), if_clicked("a", [send("yes")], [send("no")])]
+  expect guided(never_sent, "", [entered(10)], Guidance { guesses }) == coming([("no", 10)])
+}
+
+test "a guess doesn't answer a disproved click before the cutover" {
+  steps = [send("a"), wait(1), if_clicked("a", [send("b")]), if_clicked("a", [wait(9)]), send("c")]
+  expect guided(steps, "", [sent("a", 8), sent("b", 9)], clicks("a"))
+    == :doubtful(:undetermined([:clicked("a")]))
+}
+
+test "a guess moves all the emails later, until the first is no sooner than on any route" {
+  quick = [wait(2), send("p"), wait(3), send("q")]
+  slow = if_interest("y", [wait(4), send("r")], [wait(6), send("s")])
+  steps = [send("a"), if_interest("x", quick, [slow])]
+  expect guided(steps, "", [sent("a", 9)], likes("x")) == coming([("p", 15), ("q", 18)])
+
+  // An email that they've had isn't left, on the guessed route or on another.
+  expect guided(steps, "", [sent("a", 9), sent("s", 1, none)], likes("x"))
+    == coming([("p", 13), ("q", 16)])
+  expect guided(steps, "", [sent("a", 9), sent("p", 1, none)], likes("x")) == coming([("q", 15)])
+}
+
+test "a guess doesn't hurry a reader who was held for a late email either" {
+  opening = if_interest("x", [send("a")], [send("b")])
+  meeting = if_interest("x", [wait(1), send("had")], [wait(2)])
+  steps = [opening, meeting, if_interest("x", [wait(9)], [wait(2)]), send("c")]
+  history = [sent("b", 8), sent("had", 1, none)]
+  expect outlook(steps, "x", history) == :doubtful(:overdue("had"))
+  expect guided(steps, "x", history, likes("x", false)) == coming([("c", 19)])
+}
+
+test "a reader who's still in doubt after a guess is held with the reason that remains" {
+  expect guided(by_interest(), "", [sent("a", -30)], likes("x")) == :doubtful(:long_overdue("x1"))
+  expect guided(by_interest(), "", [sent("z", 9)], likes("x")) == :doubtful(:off_route("z"))
+
+  steps = [if_interest("x", [], [wait(3_000_000)]), send("a")]
+  expect guided(steps, "", [entered(10)], likes("x")) == :doubtful(:beyond_calendar)
+}

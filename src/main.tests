@@ -650,6 +650,72 @@ test "a reader with two holds counts once, and a row that lost to another still 
   })
 }
 
+test "a guess that a reader clicked doesn't send thanks before the nudge was due" with scenarios {
+  with_example(() => {
+    result = decide(
+      [course_with_offer()],
+      active(["ann", "bo", "cy"]),
+      [
+        "ann@example.com,sent,course,l1,2027-01-05T09:00:00Z",
+        "bo@example.com,sent,course,l1,2027-01-02T09:00:00Z",
+        "bo@example.com,sent,course,offer,2027-01-09T09:00:00Z",
+        "cy@example.com,sent,course,l1,2027-01-02T09:00:00Z",
+        "cy@example.com,sent,course,offer,2027-01-09T09:00:00Z",
+        "cy@example.com,clicked,course,offer,2027-01-09T10:00:00Z",
+      ],
+      [",course,,hadn't clicked on offer", "bo@example.com,course,,clicked on offer"],
+    )
+
+    expect result.stdout.lines() == [
+      "- Sequences: 4",
+      "- Routes that stop at a future click: 1",
+      "- Readers: 3 enrolled, 0 held, 0 finished, 0 unsubscribed",
+      "- Released by decisions: 2",
+    ]
+    expect first_sends() == [
+      "ann@example.com offer 2027-01-12T09:00:00.000Z",
+      "bo@example.com thanks 2027-01-13T09:00:00.000Z",
+      "cy@example.com thanks 2027-01-11T09:00:00.000Z",
+    ]
+    expect catch_up_steps() == ["0s offer", "4d nudge"]
+  })
+}
+
+// Lists the wait and the email of each step of the last sequence.
+fn catch_up_steps() -> List<Text> {
+  lines = lines_of("sequences.json")
+  name = lines.find_last_where(line => line.contains(`"name": "catch-up-`)) else panic("it has one")
+  values = lines[name..].filter(line => line.contains(`"wait"`) or line.contains(`"send"`))
+  values.map(line => line.split('"').list()[3]).chunks(2).map(step => step.join(" "))
+}
+
+test "only the deciding row's guesses count, and they have to settle every branch" with scenarios {
+  fiction = [send("plot"), wait(2), if_clicked("plot", [send("workshop")])]
+  names: List<Str> = ["ann", "bo", "cy", "dee"]
+  with_example(() => {
+    result = decide(
+      [named("welcome", [send("hello"), wait(2), if_interest("fiction", fiction)])],
+      names.map(name => "{name}@example.com,active,{if name == "bo" { "fiction" } else { "" }}"),
+      names.map(name => "{name}@example.com,sent,welcome,hello,2027-01-09T09:00:00Z"),
+      [
+        ",welcome,,not interested in fiction",
+        "cy@example.com,welcome,,interested in fiction; hadn't clicked on plot",
+        "dee@example.com,welcome,,interested in fiction",
+      ],
+    )
+
+    expect result.stdout.lines() == [
+      "- Sequences: 3",
+      "- Routes that stop at a future click: 1",
+      "- Readers: 1 enrolled, 2 held, 1 finished, 0 unsubscribed",
+      "- Released by decisions: 2",
+    ]
+    expect first_sends() == ["cy@example.com plot 2027-01-11T09:00:00.000Z"]
+    expect lines_of("report.md")
+      .has("- 2 readers in welcome: their branch isn't known: it depends on a click on plot.")
+  })
+}
+
 test "held.csv with one more column will do, even where its cells look like formulas"
     with scenarios {
   names: List<Str> = ["ann", "+bo", "=cy", "'dee", "'=eli"]

@@ -8,7 +8,8 @@ spec fn Journey.has_email(self, view: View, email: Name) -> Bool {
     or (view is :ahead(upcoming) and any due in upcoming { due.email == email })
 }
 
-// Says whether the exports allow this answer, at a branch that's reached at this time.
+// Says whether the exports and any guesses allow this answer, at a branch that's reached at this
+// time.
 spec fn Journey.may_answer(self, view: View, question: Question, at: Moment, is_yes: Bool) -> Bool {
   is_open = view is :unanswered
     or (view is :only(believed) and believed != question)
@@ -16,6 +17,7 @@ spec fn Journey.may_answer(self, view: View, question: Question, at: Moment, is_
     or (view is :clicks_and(believed) and question is :interest(_) and believed != question)
     or (at < @cutover and @disproved.has(question))
   is_open or match question {
+    :interest(_) if @guesses.has(question) => @guesses.get(question) == is_yes
     :interest(interest) => if @reader.interests is some(listed) {
       listed.has(interest) == is_yes
     } else {
@@ -27,7 +29,11 @@ spec fn Journey.may_answer(self, view: View, question: Question, at: Moment, is_
       }
 
       may_yet_click = at >= @cutover and @has_email(view, email)
-      if is_yes { has_clicked or may_yet_click } else { not has_clicked }
+      if may_yet_click and not has_clicked {
+        not @guesses.has(question) or @guesses.get(question) == is_yes
+      } else {
+        has_clicked == is_yes
+      }
     }
   }
 }
@@ -215,6 +221,20 @@ spec fn Journey.is_late_on_every_route(self) -> Bool {
   every place: Point {
     not @fits(place) or every stop in @stops_from(:unanswered, place) { @is_late(stop, 0s) }
   }
+}
+
+// Says whether, on a route that the reader may be on, the first email left goes out at this time.
+spec fn Journey.may_get_next_email_at(self, at: Moment) -> Bool {
+  any place: Point {
+    @may_be_at(place) and any stop in @stops_from(:ahead([]), place) {
+      @automation.steps.get(stop.step) is some(:send(_, _)) and at == max(stop.at, @cutover)
+    }
+  }
+}
+
+// Says that an email at this time wouldn't hurry the reader, whichever of those routes they're on.
+spec fn Journey.is_no_sooner(self, at: Moment) -> Bool {
+  at >= @cutover and every next: Moment { not @may_get_next_email_at(next) or next <= at }
 }
 
 // Says whether a reason for holding the reader is true.
