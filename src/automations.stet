@@ -89,6 +89,36 @@ pub fn Automation.most_at_once(self, email: Name) -> Size {
   counts.max() else 0
 }
 
+// Returns the step that sends this email, unless there are several or none.
+pub fn Automation.only_step_sending(self, email: Name) -> StepId? {
+  claim if result is some(found) {
+    found < @steps.size
+      and every id, step in @steps { (step is :send(sent, _) and sent == email) == (id == found) }
+  }
+
+  first = try @steps.find_where(step => step.sends(email))
+  if @steps.find_last_where(step => step.sends(email)) == first { first } else { none }
+}
+
+// Returns the longest wait that any route has between a step and the email before it, or the start.
+pub fn Automation.longest_wait_before(self, target: StepId) -> Duration {
+  var waits = Map<StepId, Duration>()  // This has each step that a route has come to so far.
+  waits[@start] = 0s
+  for id in reverse target + 1..=@start {
+    waited = waits.get(id) else continue
+    onward: List<(StepId, Duration)> = match @steps[id] {
+      :send(_, next) => [(next, 0s)]
+      :wait(length, next) => [(next, waited + length)]
+      :branch(branch) => [(branch.yes, waited), (branch.no, waited)]
+      :end => []
+    }
+
+    for (next, wait) in onward { waits[next] = max(wait, waits.get(next) else wait) }
+  }
+
+  waits.get(target) else 0s  // No route comes to a step that's after a stop.
+}
+
 pub data InvalidAutomations { message: Text }
 
 // In the file, steps are nested, and a branch's two sides meet again at the step after it.
@@ -150,9 +180,9 @@ fn link(name: Name, written: [WrittenStep]) -> Automation {
   automation
 }
 
-fn Automation.sends(self, email: Name) -> Bool {
-  @steps.any(step => step is :send(sent, _) and sent == email)
-}
+fn Automation.sends(self, email: Name) -> Bool { @steps.any(step => step.sends(email)) }
+
+fn Step.sends(self, email: Name) -> Bool { self is :send(sent, _) and sent == email }
 
 // Adds steps that lead to `after`, last one first, and returns where they start.
 fn link_steps(edit steps: List<Step>, written: [WrittenStep], after: StepId) -> StepId {

@@ -117,22 +117,37 @@ fn read_decision(words: Str, course: Automation) -> Decision {
   if words == "finish" { return :finish }
 
   var guidance = Guidance {}
-  for part in words.split(';') {
-    (question, is_yes) = read_guess(unicode.trim(part)) else fail invalid(malformed)
-    if not course.questions().has(question) {
-      fail invalid("\"{course.name}\" never asks about {wording.question(question)}")
-    }
-
-    if guidance.guesses.get_or_insert(question, is_yes) != is_yes {
-      fail invalid("it gives both answers about {wording.question(question)}")
+  for part in words.split(';').map(unicode.trim) {
+    if name_after("resume at ", part) is some(email) {
+      set_resume_step(edit guidance, email, course)
+    } else {
+      (question, is_yes) = read_guess(part) else fail invalid(malformed)
+      add_guess(edit guidance, question, is_yes, course)
     }
   }
 
   :go_on(guidance)
 }
 
+fn set_resume_step(edit guidance: Guidance, email: Name, course: Automation) {
+  if guidance.resume_at is not none { fail invalid("a decision can only resume once") }
+  step = course.only_step_sending(email)
+    else fail invalid("\"{email}\" isn't sent by exactly one step of \"{course.name}\"")
+  guidance.resume_at = step
+}
+
+fn add_guess(edit guidance: Guidance, question: Question, is_yes: Bool, course: Automation) {
+  if not course.questions().has(question) {
+    fail invalid("\"{course.name}\" never asks about {wording.question(question)}")
+  }
+
+  if guidance.guesses.get_or_insert(question, is_yes) != is_yes {
+    fail invalid("it gives both answers about {wording.question(question)}")
+  }
+}
+
 const malformed = "the decision must be hold, finish, or any of these with ; between them: "
-  + "interested in X, not interested in X, clicked on X, hadn't clicked on X"
+  + "interested in X, not interested in X, clicked on X, hadn't clicked on X, resume at X"
 
 fn read_guess(part: Str) -> (Question, Bool)? {
   if name_after("interested in ", part) is some(name) { return (:interest(name), true) }

@@ -73,6 +73,8 @@ test "a malformed decision is refused" {
     "clicked on a;",
     "finish; clicked on a",
     "clicked a",
+    "resume at",
+    "resume at a; hold",
   ] {
     expect refusal([",c,,{words}"]).starts_with("line 2: the decision must be ")
   }
@@ -94,4 +96,16 @@ test "both answers are refused, and so is a question that the automation never a
     == "line 2: it gives both answers about a click on a"
   expect refusal([",c,,clicked on b"]) == `line 2: "c" never asks about a click on b`
   expect refusal([",d,,interested in x"]) == `line 2: "d" never asks about an interest in x`
+}
+
+test "a decision resumes once at most, at an email that just one step sends" {
+  expect decision_of("interested in x; Resume at B") is :go_on(guidance)
+    and guidance.resume_at is not none
+    and guidance.guesses.size == 1
+  expect refusal([",c,,resume at a; resume at {each("a", "b")}"])
+    == "line 2: a decision can only resume once"
+  for email in ["twice", "other"] {
+    expect refusal([",c,,resume at {email}"])
+      == "line 2: \"{email}\" isn't sent by exactly one step of \"c\""
+  }
 }

@@ -334,9 +334,9 @@ fn clicks(email: Str, is_yes: Bool = true) -> Guidance {
 
 // Returns the forecast for a reader who'd be held without this guidance.
 fn guided(steps: [Text], interests: Str, events: [Event], guidance: Guidance) -> Forecast {
-  :doubtful(_) = outlook(steps, interests, events) else panic("they're held")
+  :doubtful(hold) = outlook(steps, interests, events) else panic("they're held")
   course = fixtures.automation("c", steps)
-  guided_forecast(course, fixtures.subscriber(interests, events), day(10), guidance)
+  guided_forecast(course, fixtures.subscriber(interests, events), day(10), hold, guidance)
 }
 
 test "a guess answers an unknown interest, whether its branch is ahead or behind" {
@@ -423,4 +423,73 @@ test "a reader who's still in doubt after a guess is held with the reason that r
 
   steps = [if_interest("x", [], [wait(3_000_000)]), send("a")]
   expect guided(steps, "", [entered(10)], likes("x")) == :doubtful(:beyond_calendar)
+}
+
+fn resumed(
+  steps: [Text],
+  interests: Str,
+  events: [Event],
+  email: Name,
+  guidance: Guidance = Guidance {},
+) -> Forecast {
+  resume_at = fixtures.automation("c", steps).only_step_sending(email)
+  guided(steps, interests, events, Guidance { ..guidance, resume_at })
+}
+
+test "a resumed email is due after the latest sent or entered row, or else at the cutover" {
+  expect resumed(straight(), "", [sent("a", 1), sent("old", 9)], "b")
+    == coming([("b", 12), ("c", 16)])
+  expect resumed(straight(), "", [entered(8), sent("a", 1)], "b") == coming([("b", 11), ("c", 15)])
+  expect resumed(straight(), "", [sent("a", -90)], "b") == coming([("b", 10), ("c", 14)])
+  expect resumed(straight(), "", [clicked("a", 9), sent("z", 9, "other")], "c")
+    == coming([("c", 10)])
+}
+
+test "a resumed reader skips what they've had, and keeps its wait" {
+  expect resumed(straight(), "", [sent("b", 9)], "a") == coming([("a", 11), ("c", 18)])
+  expect resumed(straight(), "", [sent("b", 9)], "b") == coming([("c", 16)])
+}
+
+test "a resumed email takes the longest wait that any route has before it" {
+  history = [sent("old", 9)]
+  sides = if_interest("x", [wait(9), send("b"), wait(1)], [if_interest("y", [wait(3)], [wait(2)])])
+  expect resumed([send("a"), wait(1), sides, wait(1), send("z")], "x", history, "z")
+    == coming([("z", 14)])
+  expect resumed([wait(2), if_interest("x", [send("a")]), send("z")], "x", history, "z")
+    == coming([("z", 11)])
+
+  stopped = if_interest("x", [wait(9), fixtures.stop(), wait(9), send("never")])
+  expect resumed([wait(2), stopped, send("z")], "", history, "z") == coming([("z", 11)])
+  expect resumed([wait(2), stopped, send("z")], "", history, "never")
+    == coming([("never", 10), ("z", 10)])
+}
+
+test "a resumed reader is held for an unknown branch ahead, unless it's guessed too" {
+  history = [sent("old", 1)]
+  expect resumed(by_interest(), "", history, "a") == depends_on(["x"])
+  expect resumed(by_interest(), "", history, "a", likes("x", false))
+    == coming([("a", 10), ("y", 12), ("z", 17)])
+  expect resumed(by_click(), "", history, "a") == :doubtful(:undetermined([:clicked("a")]))
+  expect resumed(by_click(), "", history, "a", clicks("a")) == coming([("a", 10), ("yes", 16)])
+}
+
+test "a history that fits no route doesn't let a guess overrule the reader's row" {
+  history = [sent("old", 1), entered(each(1, 5))]
+  expect resumed(by_interest(), "none", history, "a", likes("x"))
+    == coming([("a", 10), ("y", 12), ("z", 17)])
+}
+
+test "resuming doesn't hurry a reader who was held for an unknown branch" {
+  steps = [
+    send("a"),
+    if_interest("x", [wait(2), send("p")], [wait(6), send("q")]),
+    wait(1),
+    send("z"),
+  ]
+  expect resumed(steps, "", [sent("a", 9)], "p") == coming([("p", 15), ("z", 16)])
+  expect resumed(steps, "x", [sent("a", 9), entered(10)], "p") == coming([("p", 12), ("z", 13)])
+}
+
+test "a resumed email isn't booked after the year 9999" {
+  expect resumed([wait(3_000_000), send("a")], "", [entered(1)], "a") == :doubtful(:beyond_calendar)
 }

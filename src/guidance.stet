@@ -2,12 +2,13 @@
 part of forecast
 
 pub type Guesses = Map<Question, Bool>
-pub data Guidance { guesses: Guesses = Map() }
+pub data Guidance { guesses: Guesses = Map(), resume_at: StepId? = none }
 
 pub fn guided_forecast(
   automation: Automation,
   reader: Reader,
   cutover: Moment,
+  hold: Doubt,
   guidance: Guidance,
 ) -> Forecast {
   claim if result is :certain(deliveries) {
@@ -15,14 +16,21 @@ pub fn guided_forecast(
   }
 
   // Nothing comes sooner than the next email would have, on any route that they may really be on.
-  claim if result is :certain(deliveries) {
+  claim if result is :certain(deliveries)
+      and (hold is :undetermined(_) or guidance.resume_at is none) {
     every due in deliveries { Journey(automation, reader, cutover).is_no_sooner(due.at) }
   }
 
   usual = Journey(automation, reader, cutover)
   guided = Journey(automation, reader, cutover, usual.usable_guesses(guidance.guesses))
-  left = guided.remaining() catch doubt { return :doubtful(doubt) }
-  deliveries = delayed_until(usual.latest_next_email(), left)
+  left = {
+    if guidance.resume_at is some(step) { guided.remaining_from(step) } else { guided.remaining() }
+  } catch doubt {
+    return :doubtful(doubt)
+  }
+
+  is_guess = hold is :undetermined(_) or guidance.resume_at is none
+  deliveries = if is_guess { delayed_until(usual.latest_next_email(), left) } else { left }
   if is_beyond_calendar(deliveries) { :doubtful(:beyond_calendar) } else { :certain(deliveries) }
 }
 
@@ -45,6 +53,18 @@ fn Journey.usable_guesses(self, guesses: Guesses) -> Guesses {
   })
 
   usable
+}
+
+// Lists what's left from this step on, whatever the history and however late it is.
+fn Journey.remaining_from(self, step: StepId) -> List<Delivery> {
+  start = Position { step, at: @resume_time(step), leg: trails.first_leg }
+  @look_ahead([start], Trail.new())
+}
+
+fn Journey.resume_time(self, step: StepId) -> Moment {
+  rows = @events().filter(event => event.action is :sent(_) | :entered)
+  latest = rows.map(row => row.at).max() else return @cutover
+  max(latest + @automation.longest_wait_before(step), @cutover)
 }
 
 // Of the first emails left on the routes that the reader may be on, returns when the last is due.

@@ -573,7 +573,11 @@ test "one row finishes an older welcome, but not for anyone who left, is unliste
         "ann@example.com,sent,poems,p1,2027-01-09T09:00:00Z",
         "dee@example.com,sent,welcome,hello,2027-01-09T09:00:00Z",
       ],
-      [",welcome,,finish", "cy@example.com,welcome,,hold", "eli@example.com,welcome,,finish"],
+      [
+        ",welcome,,finish",
+        "cy@example.com,welcome,,hold",
+        "eli@example.com,welcome,,resume at best-of",
+      ],
     )
 
     expect result.stdout.lines() == [
@@ -713,6 +717,49 @@ test "only the deciding row's guesses count, and they have to settle every branc
     expect first_sends() == ["cy@example.com plot 2027-01-11T09:00:00.000Z"]
     expect lines_of("report.md")
       .has("- 2 readers in welcome: their branch isn't known: it depends on a click on plot.")
+  })
+}
+
+test "readers resume after the usual wait or at the cutover, and get nothing twice" with scenarios {
+  with_example(() => {
+    result = decide(
+      [newer_welcome()],
+      active(["ann", "bo", "cy"]),
+      older_welcome(["cy"]) + [
+        "ann@example.com,sent,welcome,hello,2027-01-07T09:00:00Z",
+        "ann@example.com,sent,welcome,tips,2027-01-09T09:00:00Z",
+        "bo@example.com,sent,welcome,hello,2025-01-01T09:00:00Z",
+      ],
+      [",welcome,,resume at best-of", "CY@example.com,Welcome,, Resume at Tips "],
+    )
+
+    expect result.stdout.lines() == [
+      "- Sequences: 2",
+      "- Routes that stop at a future click: 0",
+      "- Readers: 2 enrolled, 0 held, 1 finished, 0 unsubscribed",
+      "- Released by decisions: 3",
+    ]
+    expect first_sends() == [
+      "ann@example.com best-of 2027-01-11T09:00:00.000Z",
+      "bo@example.com best-of 2027-01-10T00:00:00.000Z",
+    ]
+    expect catch_up_steps() == ["0s best-of", "7d bye"]
+  })
+}
+
+test "resuming at an email that both sides send is refused" with scenarios {
+  with_example(() => {
+    result = decide(
+      [named("course", daily_or_weekly())],
+      ["ann@example.com,active,"],
+      ["ann@example.com,sent,course,hello,2027-01-09T09:00:00Z"],
+      ["ann@example.com,course,,resume at l1"],
+    )
+
+    expect result == CommandResult {
+      exit_code: 1,
+      stderr: "midstream: d.csv: line 2: \"l1\" isn't sent by exactly one step of \"course\"\n",
+    }
   })
 }
 

@@ -112,7 +112,7 @@ fn decided_forecast(
   match row.decision {
     :hold => usual
     :finish => :certain([])
-    :go_on(guidance) => forecast.guided_forecast(course, reader, cutover, guidance)
+    :go_on(guidance) => forecast.guided_forecast(course, reader, cutover, doubt, guidance)
   }
 }
 
