@@ -46,6 +46,7 @@
 - An email that another automation has yet to send still counts as left to get in the late one, so the reader is held.
 - Rows can be in any order. Equal `sent` rows count once, except on a route that sends that email twice with no wait between. So they never show which side a reader took.
 - A history has to fit its automation as it's written now. A reader of an older version is held if it doesn't fit, or by rule 7.
+- If no route sends several emails that have the same time, the reason names the one whose row comes first. So take reasons from a held.csv for the same exports.
 - A row that matches a hold but loses to another row isn't listed as matching no hold. A row for someone who unsubscribed, or who isn't in the subscribers file, is.
 - Rows are matched once, against the holds without the file. A reason that remains isn't matched again, and held.csv leaves out the holds that were settled.
 - In the decisions file, the `'` that held.csv puts before a cell that looks like a formula is ignored.

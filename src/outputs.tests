@@ -2,6 +2,8 @@
 // would. Every reader has to get just what the old service had left for them, at the same times.
 import random { Rng }
 import ./automations
+import ./decision_model { Ruling }
+import ./decisions
 import ./exports
 import ./fixtures
 import ./instructions
@@ -15,13 +17,24 @@ type Sends = List<(Int, Text)>  // Each is a minute and an email.
 
 fn moment(minute: Int) -> Moment { Moment.epoch() + 1m * minute }
 
-fn convert(courses: [Course], subscribers: [Text], history: [Text], can_chain: Bool) -> Plan {
+fn convert(
+  courses: [Course],
+  subscribers: [Text],
+  history: [Text],
+  can_chain: Bool,
+  rulings: [Ruling]? = none,
+) -> Plan {
   parsed = automations.parse(fixtures.file_of(courses.map(course => course.written())))
   var roster = Roster.new()
   exports.add_subscribers(edit roster, "address,status,interests\n{subscribers.join("\n")}")
   text = "address,event,automation,email,at\n{history.join("\n")}"
   exports.add_history(edit roster, text, parsed, moment(cutover))
-  plan.make(parsed, roster.into_readers(), moment(cutover), can_chain)
+  decided = rulings.map(all => {
+    rows = all.map(ruling => ruling.written()).join("\n")
+    decisions.parse("address,automation,reason,decision\n{rows}", parsed, roster)
+  })
+
+  plan.make(parsed, roster.into_readers(), moment(cutover), can_chain, decided)
 }
 
 fn subscriber_rows(person: Person) -> List<Text> {
@@ -131,7 +144,13 @@ fn Member.evidence(self, stay: Stay) -> Evidence {
 
 fn before_cutover(events: Sends) -> Sends { events.filter(((minute, _)) => minute < cutover) }
 
-fn migrate(edit rng: Rng, courses: [Course], members: [Member], can_chain: Bool) -> NewService {
+fn migrate(
+  edit rng: Rng,
+  courses: [Course],
+  members: [Member],
+  can_chain: Bool,
+  rulings: [Ruling]? = none,
+) -> NewService {
   var subscribers = List<Text>(), history = List<Text>()
   for member in members {
     person = member.person
@@ -144,11 +163,11 @@ fn migrate(edit rng: Rng, courses: [Course], members: [Member], can_chain: Bool)
 
   rng.shuffle(edit subscribers)
   rng.shuffle(edit history)
-  NewService(convert(courses, subscribers, history, can_chain))
+  NewService(convert(courses, subscribers, history, can_chain, rulings))
 }
 
 fn NewService.files_naming(self, person: Person) -> List<Text> {
-  @tables.keys().filter(file => @rows_about(person, file).size > 0)
+  @tables.keys().filter(file => file != "released.csv" and @rows_about(person, file).size > 0)
 }
 
 fn expect_to_get(service: NewService, person: Person, owed: Sends) {
@@ -298,6 +317,151 @@ test "readers of any age are enrolled or held as their possible routes say" (
   members = List.filled_by(24, number => random_old_reader(edit rng, "p{number}@x", courses))
   service = migrate(edit rng, courses, members, can_chain)
   for member in members { expect_right_outcome(service, member) }
+}
+
+// Checks the reasons that are left after a ruling on a hold. Returns what's owed, if there are
+// none.
+fn expect_ruling_kept(
+  ruling: Ruling,
+  hold: [Text],
+  reasons: [Text],
+  member: Member,
+  stay: Stay,
+) -> Sends {
+  (usual, course) = (member.evidence(stay), stay.course)
+  if ruling.word == "finish" {
+    expect reasons.is_empty()
+    return []
+  }
+
+  if ruling.word == "hold" or (ruling.resume_at is none and not usual.fits(course)) {
+    expect reasons == [hold[2]]
+    return []
+  }
+
+  guessed = ruling.guess(usual, course)
+  email = ruling.resume_at
+    else return unhurried(expect_right_reasons(reasons, guessed, course), usual, course)
+
+  routes = decision_model.resumed_routes(email, latest_row(member.person, usual), guessed, course)
+  owed = routes[0].owed
+  expect reasons.size == if routes.all(route => route.owed == owed) { 0 } else { 1 }
+  if reasons is [reason] { expect_helpful_reason(reason, routes) }
+  if hold[2].starts_with("their branch isn't known") {
+    unhurried(owed, usual, course)
+  } else {
+    owed
+  }
+}
+
+fn latest_row(person: Person, evidence: Evidence) -> Int {
+  entry_row = evidence.entry_minute else (evidence.sent[0].0 + (person.entry_row_delay else 0))
+  max(entry_row, evidence.sent.last()?.0 else entry_row)
+}
+
+fn unhurried(owed: Sends, usual: Evidence, course: Course) -> Sends {
+  delay = max(decision_model.latest_next_email(usual, course) - (owed.first() else return []).0, 0)
+  owed.map(((minute, email)) => (minute + delay, email))
+}
+
+// Checks a reader who'd be held without the rulings. Returns whether they were released.
+fn expect_right_release(
+  service: NewService,
+  member: Member,
+  holds: [List<Text>],
+  rulings: [Ruling],
+) -> Bool {
+  person = member.person
+  left = service.rows_about(person, "held.csv")
+  expect left.all(row => holds.any(hold => hold[1] == row[1]))
+
+  var owed = Sends(), released = List<List<Text>>()
+  for stay in member.stays {
+    reasons = left.filter(row => row[1] == stay.course.name).map(row => row[2])
+    hold = holds.first_where(row => row[1] == stay.course.name) else {
+      owed += expect_right_reasons(reasons, member.evidence(stay), stay.course)
+      continue
+    }
+
+    if decision_model.deciding_ruling(rulings, hold) is some(ruling) {
+      owed += expect_ruling_kept(ruling, hold, reasons, member, stay)
+      index = rulings.find(ruling) else panic("it's one of them")
+      released.push([hold[0], hold[1], "{index + 2}"])
+    } else {
+      expect reasons == [hold[2]]
+    }
+  }
+
+  if left.is_empty() {
+    expect_to_get(service, person, still_owed(owed, []))
+    expect service.rows_about(person, "released.csv") == released
+  } else {
+    expect service.files_naming(person) == ["held.csv"]
+    expect service.rows_about(person, "released.csv").is_empty()
+  }
+
+  left.is_empty()
+}
+
+// Some of these readers went through an older version of a course, and some have left.
+fn random_mixed_reader(edit rng: Rng, address: Str, courses: [Course]) -> Member {
+  var member = random_old_reader(edit rng, address, courses)
+  member.person.has_left = rng.chance(0.1)
+  for edit stay in member.stays {
+    if rng.chance(0.15) {
+      stay.trip = random_course(edit rng, "").trip(member.person, stay.entry_minute)
+    }
+  }
+
+  member
+}
+
+test "held readers are released as the decisions say, and nothing changes for anyone else" (
+  seed: u64,
+  can_chain: Bool,
+) {
+  set_time_limit(300s)  // The model is slow on the rare course that has thousands of routes.
+  var rng = random.new(seed)
+  var courses = [random_course(edit rng, "one"), random_course(edit rng, "two")]
+  courses[0].nodes = old_service.with_alike_openings(edit rng, courses[0].nodes)
+  members = List.filled_by(16, number => random_mixed_reader(edit rng, "p{number}@x", courses))
+
+  // Both runs get the same exports, since a reason can depend on the order of rows with one time.
+  var same_rng = copy rng
+  before = migrate(edit rng, courses, members, can_chain)
+
+  var rulings = List<Ruling>(), scopes = Set<(Text, Text, Text)>()
+  all_holds = before.tables["held.csv"][1..]
+  for hold in all_holds {
+    course = courses[if hold[1] == "one" { 0 } else { 1 }]
+    var ruling = decision_model.random_ruling(edit rng, hold, course)
+    if rng.chance(0.15) {
+      ruling.address = members[rng.below(members.size)].person.address
+    }
+
+    if scopes.add((ruling.address, ruling.automation, ruling.reason)) { rulings.push(ruling) }
+  }
+
+  after = migrate(edit same_rng, courses, members, can_chain, rulings)
+  var released = 0
+  for member in members {
+    person = member.person
+    holds = before.rows_about(person, "held.csv")
+    if holds.is_empty() {
+      expect after.files_naming(person) == before.files_naming(person)
+      expect after.sends_to(person) == before.sends_to(person)
+      expect after.rows_about(person, "released.csv").is_empty()
+    } else if expect_right_release(after, member, holds, rulings) {
+      released += 1
+    }
+  }
+
+  lines = after.report.lines()
+  expect lines.has("- Released by decisions: {released}")
+  for index, ruling in rulings {
+    expect lines.has("- The row on line {index + 2}.")
+      != all_holds.any(hold => ruling.matches(hold))
+  }
 }
 
 // Says whether the exports look just as they might if this reader had always had today's interests,

@@ -9,7 +9,8 @@ pub data Evidence {
   entry_minute: Int?,
   sent: List<(Int, Text)>,
   clicks: List<(Int, Text)>,
-  disproved: List<Text> = [],  // Before the cutover, the answers to these are never believed.
+  disproved: List<Text> = [],        // Before the cutover, the answers to these are never believed.
+  guesses: Map<Text, Bool> = Map(),  // These answer an interest, or a click that's still to come.
 }
 
 // The branches at which the exported interests and clicks are believed.
@@ -93,13 +94,15 @@ pub fn Evidence.disproves(self, course: Course, question: Text) -> Bool {
       and @contradicts(course, :about_clicks_and(question)))
 }
 
-fn questions_in(nodes: [Node]) -> List<Text> {
+pub fn questions_in(nodes: [Node]) -> List<Text> {
   nodes.flat_map(node => match node {
     :on_interest(topic, yes, no) => questions_in(yes + no) + ["an interest in {topic}"]
     :on_click(email, yes, no) => questions_in(yes + no) + ["a click on {email}"]
     else => []
   })
 }
+
+pub fn Evidence.fits(self, course: Course) -> Bool { not @routes(course, :nowhere).is_empty() }
 
 // Says that no trusted route fits the history, or that an email was only due on other routes.
 pub fn Evidence.contradicts(self, course: Course, trust: Trust) -> Bool {
@@ -137,7 +140,8 @@ fn Evidence.follow(
       }
       :pause(minutes) => route.minute += minutes
       :on_interest(topic, yes, no) => {
-        asked = ("an interest in {topic}", @interests?.has(topic))
+        question = "an interest in {topic}"
+        asked = (question, @guesses.get(question) else @interests?.has(topic))
         return @fork(asked, yes + rest, no + rest, route, trust)
       }
       :on_click(email, yes, no) => {
@@ -178,7 +182,7 @@ fn Evidence.fork(
 fn Evidence.has_clicked(self, email: Text, route: PossibleRoute) -> Bool? {
   if @clicks.any(((at, clicked)) => clicked == email and at <= route.minute) { return true }
   has_email = @had.has(email) or route.owed.any(((_, other)) => other == email)
-  if has_email and route.minute >= cutover { none } else { false }
+  if has_email and route.minute >= cutover { @guesses.get("a click on {email}") } else { false }
 }
 
 // Emails with the same time can be in any order, but only the first can be too soon. Equal rows
