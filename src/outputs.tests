@@ -403,9 +403,21 @@ fn expect_right_release(
   left.is_empty()
 }
 
-// Some of these readers went through an older version of a course, and some have left.
+// Half of these readers have just begun, so that unknown branches are still ahead of them. Some
+// went through an older version of a course, and some have left.
 fn random_mixed_reader(edit rng: Rng, address: Str, courses: [Course]) -> Member {
   var member = random_old_reader(edit rng, address, courses)
+  if rng.chance(0.5) {
+    member = Member {
+      person: Person { ..random_person(edit rng, address), are_interests_exported: false },
+    }
+
+    for course in courses {
+      days_ago = rng.below(4)
+      member.enter(course, random_entry(edit rng, days_ago))
+    }
+  }
+
   member.person.has_left = rng.chance(0.1)
   for edit stay in member.stays {
     if rng.chance(0.15) {
@@ -423,7 +435,10 @@ test "held readers are released as the decisions say, and nothing changes for an
   set_time_limit(300s)  // The model is slow on the rare course that has thousands of routes.
   var rng = random.new(seed)
   var courses = [random_course(edit rng, "one"), random_course(edit rng, "two")]
-  courses[0].nodes = old_service.with_alike_openings(edit rng, courses[0].nodes)
+  if rng.chance(0.3) {
+    courses[0].nodes = old_service.with_alike_openings(edit rng, courses[0].nodes)
+  }
+
   members = List.filled_by(16, number => random_mixed_reader(edit rng, "p{number}@x", courses))
 
   // Both runs get the same exports, since a reason can depend on the order of rows with one time.
