@@ -76,11 +76,40 @@ pub fn place(
     :active => {}
   }
 
+  forecasts =
+    courses.map(course => (course.name, decided_forecast(course, reader, cutover, decisions)))
+  settle(reader, forecasts)
+}
+
+// Books all that these automations have left, unless any of them is in doubt.
+fn settle(reader: Reader, forecasts: [(Name, Forecast)]) -> Placement {
+  claim result is not :unsubscribed
+  claim (result is :booked(_)) == every entry in forecasts { entry.1 is :certain(_) }
+  claim if result is :booked(bookings) {
+    has_no_repeats(bookings, reader)
+      and every booking in bookings { is_forecast(booking, forecasts) }
+  }
+
+  claim if result is :booked(bookings) {
+    every entry in forecasts {
+      if entry.1 is :certain(due) {
+        every delivery in due { is_covered(delivery.email, bookings, reader) }
+      }
+    }
+  }
+
   var wanted = List<Booking>(), holds = List<Hold>()
-  for course in courses {
-    match decided_forecast(course, reader, cutover, decisions) {
-      :certain(due) => wanted += due.map(delivery => Booking { automation: course.name, delivery })
-      :doubtful(doubt) => holds.push(:doubt(course.name, doubt))
+  for done, (automation, outlook) in forecasts {
+    invariant every booking in wanted { is_forecast(booking, forecasts) }
+    invariant every entry in forecasts[..done] {
+      if entry.1 is :certain(due) {
+        every delivery in due { wanted.has(Booking { automation: entry.0, delivery }) }
+      }
+    }
+
+    match outlook {
+      :certain(due) => wanted += due.map(delivery => Booking { automation, delivery })
+      :doubtful(doubt) => holds.push(:doubt(automation, doubt))
     }
   }
 
@@ -94,8 +123,11 @@ pub proof fn only_changes_holds(
   cutover: Moment,
   decisions: Decisions,
 ) {
-  claim place(reader, courses, cutover) is :held(_)
-    or place(reader, courses, cutover, decisions) == place(reader, courses, cutover)
+  claim if place(reader, courses, cutover) returns usual {
+    if place(reader, courses, cutover, decisions) returns decided {
+      usual is :held(_) or decided == usual
+    }
+  }
 }
 
 // Returns an automation's forecast, once any decision about its doubt has been carried out.
@@ -105,6 +137,18 @@ fn decided_forecast(
   cutover: Moment,
   decisions: Decisions?,
 ) -> Forecast {
+  spec undecided = forecast.forecast(course, reader, cutover)
+  claim if result is :certain(deliveries) {
+    every due in deliveries { due.at >= cutover }
+  }
+
+  claim if undecided is :certain(_) { result == undecided }
+
+  // No decision about an unknown branch brings the reader's next email forward.
+  claim if undecided is :doubtful(:undetermined(_)) and result is :certain(deliveries) {
+    forecast.is_unhurried(course, reader, cutover, deliveries)
+  }
+
   usual = forecast.forecast(course, reader, cutover)
   :doubtful(doubt) = usual else return usual
   file = decisions else return usual
@@ -120,6 +164,12 @@ pub spec fn has_no_repeats(bookings: [Booking], reader: Reader) -> Bool {
   every index, booking in bookings {
     not reader.has_received(booking.delivery.email)
       and every earlier in 0..index { bookings[earlier].delivery.email != booking.delivery.email }
+  }
+}
+
+spec fn is_forecast(booking: Booking, forecasts: [(Name, Forecast)]) -> Bool {
+  any entry in forecasts {
+    entry.0 == booking.automation and entry.1 is :certain(due) and due.has(booking.delivery)
   }
 }
 

@@ -1,6 +1,7 @@
 // What the old service does, one route at a time, for the forecast's claims to be measured against.
 // None of this runs. The only functions that it shares with the code are `has_received`,
-// `without_copies`, `oldest_first` and `Journey.new`, and those have claims of their own.
+// `without_copies`, `oldest_first`, `resume_time` and `Journey.new`, and those have claims of their
+// own.
 part of forecast
 
 spec fn Journey.has_email(self, view: View, email: Name) -> Bool {
@@ -235,6 +236,22 @@ spec fn Journey.may_get_next_email_at(self, at: Moment) -> Bool {
 // Says that an email at this time wouldn't hurry the reader, whichever of those routes they're on.
 spec fn Journey.is_no_sooner(self, at: Moment) -> Bool {
   at >= @cutover and every next: Moment { not @may_get_next_email_at(next) or next <= at }
+}
+
+// Says that the reader has just these emails left, from where they are or from a step to resume at.
+spec fn Journey.has_left(self, resume_at: StepId?, due: [Delivery]) -> Bool {
+  step = resume_at else return @is_all_that_is_left(due) and (due.is_empty() or @may_resume())
+  @sends_just(Point { step, at: @resume_time(step) }, due, 0)
+}
+
+// Says that these are the same emails, and that all of them are later by the same amount.
+spec fn is_moved_later(before: [Delivery], after: [Delivery]) -> Bool {
+  any delay: Duration { delay > 0s and is_moved_by(delay, before, after) }
+}
+
+spec fn is_moved_by(delay: Duration, before: [Delivery], after: [Delivery]) -> Bool {
+  before.size == after.size
+    and every index, due in before { after[index] == Delivery { ..due, at: due.at + delay } }
 }
 
 // Says whether a reason for holding the reader is true.

@@ -455,3 +455,32 @@ proof fn may_believe_clicks(journey: Journey, changed: Journey) {
     agrees_with_each_click(journey, email)
   }
 }
+
+proof fn lists_next_emails(journey: Journey, positions: [Position], stops: [Position]) {
+  require journey.is_located(positions)
+  require every point: Point {
+    is_among(point, stops) == journey.is_next_stop(:ahead([]), positions, point)
+  }
+
+  claim every stop in stops {
+    if journey.automation.steps.get(stop.step) is some(:send(_, _)) {
+      journey.may_get_next_email_at(max(stop.at, journey.cutover))
+    }
+  }
+
+  claim every at: Moment {
+    if journey.may_get_next_email_at(at) {
+      any stop in stops {
+        journey.automation.steps.get(stop.step) is some(:send(_, _))
+          and max(stop.at, journey.cutover) == at
+      }
+    }
+  }
+
+  prove every stop in stops { is_among(stop.point(), stops) }
+  prove every place: Point {
+    if journey.may_be_at(place) {
+      every stop in journey.stops_from(:ahead([]), place) { is_among(stop, stops) }
+    }
+  }
+}
