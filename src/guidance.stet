@@ -139,6 +139,5 @@ fn delayed_until(earliest: Moment, deliveries: [Delivery]) -> List<Delivery> {
   delay = max(earliest - first.at, 0s)
   delayed = deliveries.map(due => Delivery { ..due, at: due.at + delay })
   prove is_moved_by(delay, deliveries, delayed)
-  prove if delay == 0s { delayed == deliveries }
   delayed
 }

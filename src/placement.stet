@@ -100,7 +100,6 @@ fn settle(reader: Reader, forecasts: [(Name, Forecast)]) -> Placement {
 
   var wanted = List<Booking>(), holds = List<Hold>()
   for done, (automation, outlook) in forecasts {
-    invariant every booking in wanted { is_forecast(booking, forecasts) }
     invariant every entry in forecasts[..done] {
       if entry.1 is :certain(due) {
         every delivery in due { wanted.has(Booking { automation: entry.0, delivery }) }

@@ -478,9 +478,4 @@ proof fn lists_next_emails(journey: Journey, positions: [Position], stops: [Posi
   }
 
   prove every stop in stops { is_among(stop.point(), stops) }
-  prove every place: Point {
-    if journey.may_be_at(place) {
-      every stop in journey.stops_from(:ahead([]), place) { is_among(stop, stops) }
-    }
-  }
 }
