@@ -14,7 +14,7 @@ That prints:
     - Routes that stop at a future click: 1
     - Readers: 3 enrolled, 2 held, 1 finished, 1 unsubscribed
 
-The plan starts each reader at a given step and time, and reaches a shared ending by adding a tag when a sequence ends. To copy shared endings instead, add `--no-chaining`.
+The plan starts each reader at a given step and time, and reaches a shared ending by adding a tag when a sequence ends. To copy shared endings instead, add `--no-chaining`. To release held readers, add [`--decisions FILE`](#releasing-held-readers).
 
 The exit code is 0 for a plan, even with held readers, 1 for a mistake in a file, 2 for a wrong option or an unreadable file, and 3 if the plan couldn't be written. If only the summary couldn't be printed, it's 101, or 141 for a closed pipe, and the plan is whole.
 
@@ -46,8 +46,9 @@ The `--out` folder has to be new or empty, and appears whole or not at all.
 | held.csv | Readers who need a manual decision, and why. |
 | finished.csv | Active readers with nothing left to get. |
 | unsubscribed.csv | Addresses to suppress. |
+| released.csv | Only with `--decisions`: each hold of a released reader, and the line of the row that decided it. |
 
-A reader is held if what's left depends on an unknown interest or a future click, if their history doesn't fit the automation or leaves their branch in doubt, if their next email is too late, or if they aren't in the subscribers file. A held reader is enrolled in nothing, in any automation. Once you've corrected their rows, run it again into another folder, and import only those readers, since the others will have moved on.
+A reader is held if what's left depends on an unknown interest or a future click, if their history doesn't fit the automation or leaves their branch in doubt, if their next email is too late, or if they aren't in the subscribers file. A held reader is enrolled in nothing, in any automation. Once you've corrected their rows or decided about them, run it again into another folder, and import only those readers, since the others will have moved on.
 
 A new reader who stops at a click fits just one of the report's lines for that stop. A line only names the earlier clicks and interests that change what follows, or that decide whether the reader gets there. Where a click is looked for more than once, a line's answers start with the first look, so someone who clicked late fits "hadn't clicked". A line keeps an earlier interest even if that only changes later lines. So if each reminder depends on an interest, the lines also keep the clicks up to the first reminder, and 10 such lessons take 210 lines where 30 would do.
 
@@ -63,6 +64,36 @@ A new reader who stops at a click fits just one of the report's lines for that s
 
 100,000 readers with 1.5 million rows of history take about 2 seconds and 400 MB. Each independent interest can double the number of sequences, and the time and memory that they take: 16 in one automation made 131,071. A reminder after each of 40 lessons makes 80 lines about clicks, in a few milliseconds. But each click that still matters later can double those lines, and each that's asked about again much later can double the time.
 
+## Releasing held readers
+`--decisions FILE` is CSV with the columns `address`, `automation`, `reason` and `decision`. Rows with a blank decision are skipped, so held.csv with one more column will do.
+
+    address,automation,reason,decision
+    ,welcome,no route sends tips at that point in their history,finish
+    cy@example.com,welcome,,interested in fiction
+    ,editing,,hadn't clicked on checklist
+
+A row only applies where a reader would be held in that automation without the file. A blank address matches everyone, and a blank reason any reason. Otherwise the reason has to be held.csv's, whole. Reasons and decisions ignore case and outer spaces. One row decides each hold: a row with an address wins, and then one with a reason.
+
+| Decision | Meaning |
+|-|-|
+| `hold` | No change. |
+| `finish` | Nothing more from that automation. |
+| `interested in X`, `not interested in X` | Replaces an unknown or disproved interest, in that automation, as though their row gave it. A history that fits no route disproves none. |
+| `clicked on X`, `hadn't clicked on X` | Answers the branches, from the cutover on, where that click is unknown. |
+| `resume at X` | Goes on from the step that sends X, whatever their history or lateness. Take the longest wait that any route has between X and the email before it, or the start. X is due that long after their latest `sent` or `entered` row there, or at the cutover if that's later or there's no such row. |
+
+The last three can be combined, with `;` between them, and `resume at` once at most. The usual rules then apply, including those on repeats, and a reader who's still in doubt is held with the reason that remains. A reader is released once no automation holds them. Unsubscribed readers, and those missing from the subscribers file, never are.
+
+**A guess hurries nobody.** Take the first email left on each route that the reader may be on without the file. Their first email from that automation comes no sooner than the latest of those, and if need be all its emails move later by the same amount. The one exception is `resume at`, for a hold that wasn't for an unknown branch.
+
+The summary then ends with `- Released by decisions: N`, which counts readers, whether enrolled or finished. report.md lists the lines of the rows that matched no hold. 100,000 held readers, with a row for each, take about 5 seconds.
+
+The file is refused, with exit code 1 and the row's line, if a row:
+- has an unknown or blank automation, or an address in neither export;
+- has a malformed decision, both answers to a question, or a question that the automation never asks;
+- resumes at an email that isn't sent by exactly one step there;
+- repeats an earlier row's address, automation and reason.
+
 ## How sure it is
 The proofs cover runs that finish. They don't show that a run can't crash or go on forever.
 
@@ -73,13 +104,20 @@ The proofs cover runs that finish. They don't show that a run can't crash or go 
 
 **Proved of the forecast,** which says what one automation had left for one reader. It's measured against [src/route_rules.stet](src/route_rules.stet), which describes the old service one route at a time. The routes that a reader "may be on" are those that fit their history, and go by their interests, clicks and times as described above.
 - A forecast has just the emails that are left, apart from repeats, at just their times, on every route that the reader may be on. An overdue email goes out at the cutover, and the rest count from then. So none comes earlier than it would have, and if two of those routes differ, the forecast is in doubt.
-- An email counts as too soon only if it was over 2 hours early. Clicks are believed unless the history still contradicts them with the interests unknown.
+- An email counts as too soon only if it was over 2 hours early. Clicks are believed unless the history still contradicts them with the interests unknown. An interest is disproved exactly when the history contradicts it, given any clicks that are believed.
 - A reader with emails left is in doubt if the next one is over 14 days late on any of those routes. They are also in doubt if it's late at all and another branch had nothing due.
 - A doubt's reason is true of the reader's rows. For example, a branch is only called unknown if routes that they may be on really differ.
 - A reader is in doubt for having "entered more than once" exactly when two `entered` rows have different times, or one is over 2 hours later than another of their rows.
 - A reason for an unknown branch names at least one interest or click, and only ones that the automation asks about.
 
-**Proved of the plan:**
+**Proved of the decisions,** once they've been parsed:
+- A reader who wasn't held is booked for the same emails at the same times, or stays finished or unsubscribed.
+- Nobody is released unless each of their holds has a deciding row, and none of those says `hold`. The deciding row matches the hold, and no row that matches outranks it.
+- After a hold for an unknown branch, no email from that automation comes sooner than the next one would have, on any route that the reader may be on without the file.
+- A guess only replaces an unknown or disproved interest, or an unknown click from the cutover on.
+- A forecast with guesses, or from a step to resume at, has just the emails that are left on every route that those allow. If they're delayed, it's all by the same amount, and no further than the rule calls for.
+
+**Proved of the plan,** with or without decisions. Here a forecast is the one that any decision leaves.
 - No reader is booked for an email that their history shows they got, or for one email twice.
 - An unsubscribed reader comes out as unsubscribed and is never enrolled.
 - Each email is booked for exactly the time that was forecast for it, and never before the cutover. A forecast email is only left out if it would be a repeat.
@@ -92,7 +130,8 @@ The proofs cover runs that finish. They don't show that a run can't crash or go 
 - **Which question a reason names.** That it's one on which the reader's emails depend isn't proved.
 - **Which equal `sent` rows can only be copies.** Those are dropped first, and the proofs cover the rest.
 - **Which automation keeps an email** that two of them would send.
+- **Carrying out a row.** That covers reading its words, acting on `finish`, handing its guesses and its step to the forecast, and finding the longest wait for `resume at`. It also covers released.csv, the count of released readers and the list of rows that matched no hold.
 - **The files.** That covers parsing them, accepting and handing on every valid row, turning the JSON's nested steps into routes, telling which spellings are the same address or name, wording the reasons, and writing the folder.
 - **New readers.** Nothing is proved of their routes, their entry tags, the lines about clicks or the list of shared emails.
 
-The tests compare the written files with a separate model of the old service, and with one that lists every route that a reader may be on. They generate up to two automations, and readers with early and late emails, clicks on any email, missing clicks, missing or late `entered` rows, copied rows and changed interests. New readers are tagged as report.md says, through each click to the end.
+The tests compare the written files with a separate model of the old service, and with one that lists every route that a reader may be on. They generate up to two automations, and readers with early and late emails, clicks on any email, missing clicks, missing or late `entered` rows, copied rows and changed interests. A third model applies generated decisions to the held readers. New readers are tagged as report.md says, through each click to the end.
