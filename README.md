@@ -104,7 +104,7 @@ The proofs cover runs that finish. They don't show that a run can't crash or go 
 
 **Proved of the forecast,** which says what one automation had left for one reader. It's measured against [src/route_rules.stet](src/route_rules.stet), which describes the old service one route at a time. The routes that a reader "may be on" are those that fit their history, and go by their interests, clicks and times as described above.
 - A forecast has just the emails that are left, apart from repeats, at just their times, on every route that the reader may be on. An overdue email goes out at the cutover, and the rest count from then. So none comes earlier than it would have, and if two of those routes differ, the forecast is in doubt.
-- An email counts as too soon only if it was over 2 hours early. Clicks are believed unless the history still contradicts them with the interests unknown. An interest is disproved exactly when the history contradicts it, given any clicks that are believed.
+- An email counts as too soon only if it was over 2 hours early. Clicks are believed unless the history still contradicts them with the interests unknown. Once the history contradicts a reader's answers, just those interests are disproved that it contradicts given any believed clicks.
 - A reader with emails left is in doubt if the next one is over 14 days late on any of those routes. They are also in doubt if it's late at all and another branch had nothing due.
 - A doubt's reason is true of the reader's rows. For example, a branch is only called unknown if routes that they may be on really differ.
 - A reader is in doubt for having "entered more than once" exactly when two `entered` rows have different times, or one is over 2 hours later than another of their rows.
