@@ -1,8 +1,7 @@
 # Notes
 
 ## Open questions about the spec
-- **Does a history that fits no route disprove a reader's interests?** It's taken not to, since it contradicts both answers alike. So `resume at tips; not interested in fiction`, for everyone who finished an older welcome, only guesses for those whose interests are blank. To overrule a row, correct it in the subscribers file.
-- **May a guess hurry a reader who was held for something other than an unknown branch?** It may not. The ticket only delays emails after an unknown branch, but replacing a disproved interest could also bring forward the next email of a reader who was held for a late one. Rule 3 is kept there, by the same delay.
+- **May `--start-time` bring an email forward?** It's taken not to. The ticket starts an enrollment on the day that its email is due, but with `17:00` that would send an email that's due at 18:00 an hour early, against SPEC.md and rule 3. So one that's due after the chosen time starts at that time on the *next* day, and a day's readers can take two imports. That goes for resumed readers too, and for overdue emails if the cutover is after the chosen time. `23:59` keeps everyone on their day, unless they're due in its last minute.
 
 ## Rules that must always hold
 1. Nobody is scheduled to receive an email they already got, or the same email twice.
@@ -16,7 +15,9 @@
 9. A new reader who stops at a click fits exactly one of the report's lines for that stop, and gets the emails that the old service would have sent, at the same times.
 10. Decisions change no email or time for a reader who wasn't held.
 11. Nobody is released without a row for each of their holds.
-12. No decision about an unknown branch brings a reader's next email forward. Only `resume at` can, after a hold for another reason.
+12. No decision about an unknown branch brings a reader's next email forward, and nor does a guess, whatever the hold. Only `resume at` can, after a hold for another reason.
+13. With `--start-time`, every enrollment starts at the chosen time of day.
+14. `--start-time` changes nobody's outcome, and each enrollment has the same emails, in the same order, with the same waits between them.
 
 ## Other rules
 - Addresses ignore case, outer spaces and the form of a domain (`bücher.de` is `xn--bcher-kva.de`). `ann+news@` and `ann@` are different readers, and so are `weiß@` and `weiss@`. An address is written as it was first spelled.
@@ -54,5 +55,6 @@
 - A guess that the history contradicts is disproved, as a row's interest would be.
 - A guess's delay is worked out for each automation alone, before emails that two of them share are dropped.
 - For `resume at`, a route can take either side of every branch. A step that no route reaches still counts as sending its email, and has no wait before it.
+- `--start-time` can move an email that's due on the last day of 9999 to the day after, which is written as 10000-01-01. By rule 14, that reader isn't held.
 - The routes' sequences and their names depend only on the automations file and `--no-chaining`. A catch-up is named by its emails and waits.
 - Only their owner can read the written files, since they hold addresses.
