@@ -3,7 +3,7 @@ import cli
 import file_trees
 import io
 import system
-import time
+import time { TimeOfDay }
 import ./automations
 import ./decisions
 import ./exports
@@ -12,6 +12,7 @@ import ./plan { Plan }
 import ./readers { Roster }
 import ./report
 import ./csv_files
+import ./start_times
 
 // Turns branching email automations into straight sequences, and finds each reader's place.
 data Options {
@@ -22,6 +23,7 @@ data Options {
   out: cli.File,          // a new folder to write the plan to
   no_chaining: Bool,      // copy shared endings, if a sequence can't add a tag when it ends
   decisions: cli.File?,   // CSV with the columns address, automation, reason and decision
+  start_time: Text?,      // put off each enrollment until this time of day, in UTC
 }
 
 Options is cli.Cli {
@@ -30,7 +32,8 @@ Options is cli.Cli {
   history as "HISTORY",
   cutover as "--cutover TIME",
   out as "--out FOLDER",
-  decisions as "--decisions FILE"
+  decisions as "--decisions FILE",
+  start_time as "--start-time HH:MM"
 }
 
 table Problem   | exit_code: u8 {
@@ -93,8 +96,9 @@ fn save(files: [outputs.File], folder: cli.File) {
   }
 }
 
-fn run(options: Options, cutover: Moment) {
-  move = load_plan(options, cutover)
+fn run(options: Options, cutover: Moment, start_time: TimeOfDay?) {
+  var move = load_plan(options, cutover)
+  if start_time is some(chosen) { move.start_at(chosen) }
   save(outputs.files(move), options.out)
   Console.print(report.summary(move))
 }
@@ -105,7 +109,15 @@ fn main() -> u8 {
     cli.invalid("midstream", "--cutover must look like 2027-01-31T09:00:00Z")
   )
 
-  run(options, cutover) catch e {
+  start_time = if options.start_time is some(text) {
+    start_times.parse(text) else return cli.report(
+      cli.invalid("midstream", "--start-time must be HH:MM, from 00:00 to 23:59")
+    )
+  } else {
+    none
+  }
+
+  run(options, cutover, start_time) catch e {
     return io.report(e.problem.exit_code, "midstream: {system.unquoted_line(e.message)}")
   }
 

@@ -61,13 +61,21 @@ fn enrollments_csv(move: Plan) -> Text {
         sequence.name,
         "{enrollment.place.position + 1}",
         sequence.drips[enrollment.place.position].email,
-        time.format(enrollment.at),
+        send_at(enrollment.at),
         wording.wait(enrollment.at - move.cutover),
       ])
     }
   }
 
   rows.take_text()
+}
+
+// A start time can put an email off until the day after 9999 ends, which time.format would clamp.
+fn send_at(at: Moment) -> Text {
+  require (at - 24h).ms() <= time.max_millis
+
+  if at.ms() <= time.max_millis { return time.format(at) }
+  time.format(at - 24h).replace("9999-12-31", "10000-01-01")
 }
 
 // The writer works through this one in a spreadsheet, which mustn't run an address as a formula.

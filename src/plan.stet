@@ -1,4 +1,5 @@
 // The whole move: the new service's sequences, the ways into them, and where each reader goes.
+import time { TimeOfDay }
 import ./automations { Automation, Name }
 import ./decisions { Decisions }
 import ./forecast { Delivery }
@@ -7,6 +8,7 @@ import ./readers { Reader }
 import ./releases { Tally }
 import ./routes { Drip, Route }
 import ./sequences { Catalog, Place, Sequence, SequenceId }
+import ./start_times
 
 // A route for new readers. It has no sequence if it sends nothing.
 pub data Entry { automation: Name, route: Route, sequence: SequenceId? }
@@ -22,7 +24,8 @@ pub data Plan {
   sequences: List<Sequence>,
   entries: List<Entry>,
   verdicts: List<Verdict>,
-  tally: Tally?,  // This is none if there's no file of decisions.
+  tally: Tally?,                  // This is none if there's no file of decisions.
+  start_time: TimeOfDay? = none,  // This is none if each enrollment starts just when it's due.
 }
 
 pub fn make(
@@ -70,6 +73,18 @@ pub fn make(
 
   tally = decisions.map(file => releases.tally(file, courses, everyone, placements, cutover))
   Plan { cutover, sequences: catalog.sequences, entries, verdicts, tally }
+}
+
+// Puts off each enrollment until this time of day, once all else is settled.
+pub fn Plan.start_at(edit self, start_time: TimeOfDay) {
+  @start_time = start_time
+  for edit verdict in @verdicts {
+    if edit verdict.outcome is :enrolled(enrollments) {
+      for edit enrollment in enrollments {
+        enrollment.at = start_times.first_from(enrollment.at, start_time)
+      }
+    }
+  }
 }
 
 spec fn carries_out(outcome: Outcome, placed: Placement, all: [Sequence]) -> Bool {
