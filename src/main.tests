@@ -844,6 +844,7 @@ test "a day's readers start together" with scenarios {
       "- Sequences: 1",
       "- Routes that stop at a future click: 0",
       "- Readers: 4 enrolled, 0 held, 0 finished, 0 unsubscribed",
+      "- Imports: 2",
     ]
     expect lines_of("enrollments.csv") == [
       "address,automation,sequence,step,email,send_at,remaining_wait",
@@ -870,6 +871,7 @@ test "each of a reader's automations starts on its own day, in UTC" with scenari
       "- Sequences: 2",
       "- Routes that stop at a future click: 0",
       "- Readers: 3 enrolled, 0 held, 0 finished, 0 unsubscribed",
+      "- Imports: 3",
     ]
     expect first_sends() == [
       "ann@example.com tips 2027-01-11T23:59:00.000Z",
@@ -895,6 +897,7 @@ test "an overdue email starts on the cutover's day, and lateness is judged first
       "- Sequences: 1",
       "- Routes that stop at a future click: 0",
       "- Readers: 3 enrolled, 1 held, 1 finished, 1 unsubscribed",
+      "- Imports: 1",
     ]
     expect first_sends()
       == ["ann", "bo", "dee"].map(name => "{name}@example.com tips 2027-01-10T09:30:00.000Z")
@@ -919,6 +922,7 @@ test "clicks and shared emails are settled before the start time applies" with s
       "- Sequences: 4",
       "- Routes that stop at a future click: 1",
       "- Readers: 3 enrolled, 0 held, 0 finished, 0 unsubscribed",
+      "- Imports: 2",
     ]
     expect first_sends() == [
       "ann@example.com workshop 2027-01-10T17:00:00.000Z",
@@ -946,6 +950,7 @@ test "a released reader starts with the others" with scenarios {
       "- Sequences: 3",
       "- Routes that stop at a future click: 0",
       "- Readers: 2 enrolled, 1 held, 0 finished, 0 unsubscribed",
+      "- Imports: 1",
       "- Released by decisions: 1",
     ]
     expect first_sends()
@@ -965,6 +970,7 @@ test "a start time needs no enrollments" with scenarios {
       "- Sequences: 3",
       "- Routes that stop at a future click: 0",
       "- Readers: 0 enrolled, 1 held, 1 finished, 0 unsubscribed",
+      "- Imports: 0",
     ]
   })
 }
@@ -979,7 +985,7 @@ test "a start time sends nothing before it's due, or before the cutover" with sc
     ])
     write_file("d.csv", "address,automation,reason,decision\n,welcome,,resume at bye\n")
 
-    _ = start_at("17:00", deciding.replace("T00:00", "T18:00"))
+    expect start_at("17:00", deciding.replace("T00:00", "T18:00"))[3] == "- Imports: 3"
     expect lines_of("enrollments.csv")[1..] == [
       "ann@example.com,welcome,welcome-1,2,tips,2027-01-11T17:00:00.000Z,23h",
       "bo@example.com,welcome,welcome-1,2,tips,2027-01-12T17:00:00.000Z,1d23h",

@@ -2,6 +2,7 @@
 import ./automations { Name }
 import ./plan { Entry, Plan }
 import ./routes { Answer }
+import ./sequences { Place }
 import ./wording
 
 pub fn summary(move: Plan) -> Text {
@@ -10,14 +11,26 @@ pub fn summary(move: Plan) -> Text {
   finished = move.verdicts.count(verdict => verdict.outcome is :finished)
   unsubscribed = move.verdicts.count(verdict => verdict.outcome is :unsubscribed)
   stopped = move.entries.count(entry => entry.route.ends_at_click_on is not none)
-  counts = """
+  var text = """
     - Sequences: {move.sequences.size}
     - Routes that stop at a future click: {stopped}
     - Readers: {enrolled} enrolled, {held} held, {finished} finished, {unsubscribed} unsubscribed
     """
 
-  tally = move.tally else return counts
-  "{counts}\n- Released by decisions: {tally.releases.size}"
+  if move.start_time is not none { text.add("\n- Imports: {import_count(move)}") }
+  if move.tally is some(tally) { text.add("\n- Released by decisions: {tally.releases.size}") }
+  text
+}
+
+// One import starts any number of readers, at one step of one sequence and at one time.
+fn import_count(move: Plan) -> Size {
+  var imports = Set<(Place, Moment)>()
+  for verdict in move.verdicts {
+    :enrolled(enrollments) = verdict.outcome else continue
+    for enrollment in enrollments { imports.add((enrollment.place, enrollment.at)) }
+  }
+
+  imports.size
 }
 
 pub fn markdown(move: Plan) -> Text {
