@@ -23,6 +23,7 @@ fn convert(
   history: [Text],
   can_chain: Bool,
   rulings: [Ruling]? = none,
+  start_time: time.TimeOfDay? = none,
 ) -> Plan {
   parsed = automations.parse(fixtures.file_of(courses.map(course => course.written())))
   var roster = Roster.new()
@@ -34,7 +35,9 @@ fn convert(
     decisions.parse("address,automation,reason,decision\n{rows}", parsed, roster)
   })
 
-  plan.make(parsed, roster.into_readers(), moment(cutover), can_chain, decided)
+  var move = plan.make(parsed, roster.into_readers(), moment(cutover), can_chain, decided)
+  if start_time is some(chosen) { move.start_at(chosen) }
+  move
 }
 
 fn subscriber_rows(person: Person) -> List<Text> {
@@ -150,6 +153,7 @@ fn migrate(
   members: [Member],
   can_chain: Bool,
   rulings: [Ruling]? = none,
+  start_time: time.TimeOfDay? = none,
 ) -> NewService {
   var subscribers = List<Text>(), history = List<Text>()
   for member in members {
@@ -163,7 +167,7 @@ fn migrate(
 
   rng.shuffle(edit subscribers)
   rng.shuffle(edit history)
-  NewService(convert(courses, subscribers, history, can_chain, rulings))
+  NewService(convert(courses, subscribers, history, can_chain, rulings, start_time))
 }
 
 fn NewService.files_naming(self, person: Person) -> List<Text> {
@@ -428,6 +432,26 @@ fn random_mixed_reader(edit rng: Rng, address: Str, courses: [Course]) -> Member
   member
 }
 
+fn random_rulings(
+  edit rng: Rng,
+  holds: [List<Text>],
+  courses: [Course],
+  members: [Member],
+) -> List<Ruling> {
+  var rulings = List<Ruling>(), scopes = Set<(Text, Text, Text)>()
+  for hold in holds {
+    course = courses[if hold[1] == "one" { 0 } else { 1 }]
+    var ruling = decision_model.random_ruling(edit rng, hold, course)
+    if rng.chance(0.15) {
+      ruling.address = members[rng.below(members.size)].person.address
+    }
+
+    if scopes.add((ruling.address, ruling.automation, ruling.reason)) { rulings.push(ruling) }
+  }
+
+  rulings
+}
+
 test "held readers are released as the decisions say, and nothing changes for anyone else" (
   seed: u64,
   can_chain: Bool,
@@ -445,18 +469,8 @@ test "held readers are released as the decisions say, and nothing changes for an
   var same_rng = copy rng
   before = migrate(edit rng, courses, members, can_chain)
 
-  var rulings = List<Ruling>(), scopes = Set<(Text, Text, Text)>()
   all_holds = before.tables["held.csv"][1..]
-  for hold in all_holds {
-    course = courses[if hold[1] == "one" { 0 } else { 1 }]
-    var ruling = decision_model.random_ruling(edit rng, hold, course)
-    if rng.chance(0.15) {
-      ruling.address = members[rng.below(members.size)].person.address
-    }
-
-    if scopes.add((ruling.address, ruling.automation, ruling.reason)) { rulings.push(ruling) }
-  }
-
+  rulings = random_rulings(edit rng, all_holds, courses, members)
   after = migrate(edit same_rng, courses, members, can_chain, rulings)
   var released = 0
   for member in members {
@@ -476,6 +490,50 @@ test "held readers are released as the decisions say, and nothing changes for an
   for index, ruling in rulings {
     expect lines.has("- The row on line {index + 2}.")
       != all_holds.any(hold => ruling.matches(hold))
+  }
+}
+
+// Returns a row of enrollments.csv as it would be after waiting for the clock to show this time.
+fn put_off(row: [Text], start_time: time.TimeOfDay) -> List<Text> {
+  var at = time.parse(row[5]) else panic("it's a time")
+  while time.time_of_day(at) != start_time { at += 1m }
+  row[..5] + [time.format(at), wording.wait(at - moment(cutover))]
+}
+
+test "a start time puts off each enrollment until that time of day, and changes nothing else" (
+  seed: u64,
+  can_chain: Bool,
+  hour: time.Hour,
+  minute: time.MinuteOrSecond,
+) {
+  var rng = random.new(seed)
+  courses = [random_course(edit rng, "one"), random_course(edit rng, "two")]
+  members = List.filled_by(16, number => random_mixed_reader(edit rng, "p{number}@x", courses))
+  undecided = migrate(edit rng, courses, members, can_chain)
+  rulings = random_rulings(edit rng, undecided.tables["held.csv"][1..], courses, members)
+
+  start_time = time.TimeOfDay { hour, minute, second: 0, ms: 0 }
+  var same_rng = copy rng
+  before = migrate(edit rng, courses, members, can_chain, rulings)
+  after = migrate(edit same_rng, courses, members, can_chain, rulings, start_time)
+
+  rows = after.tables["enrollments.csv"][1..]
+  expect rows == before.tables["enrollments.csv"][1..].map(row => put_off(row, start_time))
+  expect after.sequences == before.sequences
+  for file, contents in before.tables {
+    expect file == "enrollments.csv" or after.tables[file] == contents
+  }
+
+  imports = Set.of(rows.map(row => "{row[2]},{row[3]},{row[5]}")).size
+  expect after.report == before.report.replace("- Released", "- Imports: {imports}\n- Released")
+
+  // No email comes sooner, whether or not it's an enrollment's first.
+  for member in members {
+    (due, sent) = (before.sends_to(member.person), after.sends_to(member.person))
+    expect sent.size == due.size
+    for index, (at, email) in sent {
+      expect email == due[index].1 and 0 <= at - due[index].0 < day
+    }
   }
 }
 
