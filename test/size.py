@@ -45,8 +45,15 @@ with open("s.csv", "w") as subscribers, open("h.csv", "w") as history:
         if status == "active" and had < lessons:
             expected.append((address, lesson(reader, had), "1d"))
 
-options = ["--cutover", f"{cutover.isoformat()}Z", "--out", "plan"]
-subprocess.run([os.environ["PROGRAM"], "a.json", "s.csv", "h.csv", *options], check=True)
-with open("plan/enrollments.csv") as file:
-    found = [(row["address"], row["email"], row["remaining_wait"]) for row in csv.DictReader(file)]
-assert found == expected, "the enrollments aren't the expected ones"
+
+def enrollments(folder, *options):
+    files = ["a.json", "s.csv", "h.csv", "--cutover", f"{cutover.isoformat()}Z", "--out", folder]
+    subprocess.run([os.environ["PROGRAM"], *files, *options], check=True)
+    with open(f"{folder}/enrollments.csv") as file:
+        rows = csv.DictReader(file)
+        return [(row["address"], row["email"], row["remaining_wait"]) for row in rows]
+
+
+assert enrollments("plan") == expected, "the enrollments aren't the expected ones"
+put_off = [(address, email, "1d17h") for address, email, _ in expected]
+assert enrollments("together", "--start-time", "17:00") == put_off, "they don't start at 17:00"
