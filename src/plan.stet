@@ -77,11 +77,51 @@ pub fn make(
 
 // Puts off each enrollment until this time of day, once all else is settled.
 pub fn Plan.start_at(edit self, start_time: TimeOfDay) {
+  // Every enrollment starts at the chosen time of day.
+  claim every verdict in @verdicts {
+    if verdict.outcome is :enrolled(enrollments) {
+      every enrollment in enrollments { start_times.is_at(enrollment.at, start_time) }
+    }
+  }
+
+  // Nothing changes but the enrollments' times, so each has the same emails and the same waits.
+  claim identical(self, Plan { ..old self, verdicts: @verdicts, start_time })
+  claim @verdicts.size == (old @verdicts).size
+  claim every index, before in old @verdicts {
+    @verdicts[index].address == before.address
+      and is_only_put_off(before.outcome, @verdicts[index].outcome)
+  }
+
   @start_time = start_time
-  for edit verdict in @verdicts {
-    if edit verdict.outcome is :enrolled(enrollments) {
-      for edit enrollment in enrollments {
-        enrollment.at = start_times.first_from(enrollment.at, start_time)
+  for edit verdict in @verdicts { verdict.outcome = put_off(verdict.outcome, start_time) }
+}
+
+fn put_off(outcome: Outcome, start_time: TimeOfDay) -> Outcome {
+  :enrolled(enrollments) = outcome else return outcome
+  :enrolled(enrollments.map(enrollment => {
+    Enrollment { ..enrollment, at: start_times.first_from(enrollment.at, start_time) }
+  }))
+}
+
+// Says that the outcome is the same, except that each enrollment may start under a day later.
+spec fn is_only_put_off(before: Outcome, after: Outcome) -> Bool {
+  :enrolled(due) = before else return after == before
+  after is :enrolled(started) and started.size == due.size and every index, enrollment in due {
+    started[index].automation == enrollment.automation
+      and started[index].place == enrollment.place
+      and 0s <= started[index].at - enrollment.at < 24h
+  }
+}
+
+// An enrollment that starts later sends the same emails in the same order, and none of them sooner.
+pub proof fn later_start_hurries_nothing(enrollment: Enrollment, at: Moment, all: [Sequence]) {
+  require at >= enrollment.at
+
+  claim if play([enrollment], all) returns due {
+    if play([Enrollment { ..enrollment, at }], all) returns sent {
+      sent.size == due.size and every index, booking in due {
+        sent[index].delivery.email == booking.delivery.email
+          and sent[index].delivery.at >= booking.delivery.at
       }
     }
   }
