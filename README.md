@@ -14,7 +14,7 @@ That prints:
     - Routes that stop at a future click: 1
     - Readers: 3 enrolled, 2 held, 1 finished, 1 unsubscribed
 
-The plan starts each reader at a given step and time, and reaches a shared ending by adding a tag when a sequence ends. To copy shared endings instead, add `--no-chaining`. To release held readers, add [`--decisions FILE`](#releasing-held-readers).
+The plan starts each reader at a given step and time, and reaches a shared ending by adding a tag when a sequence ends. To copy shared endings instead, add `--no-chaining`. To release held readers, add [`--decisions FILE`](#releasing-held-readers). To import a day's readers together, add [`--start-time HH:MM`](#starting-a-days-readers-together).
 
 The exit code is 0 for a plan, even with held readers, 1 for a mistake in a file, 2 for a wrong option or an unreadable file, and 3 if the plan couldn't be written. If only the summary couldn't be printed, it's 101, or 141 for a closed pipe, and the plan is whole.
 
@@ -94,6 +94,15 @@ The file is refused, with exit code 1 and the row's line, if a row:
 - resumes at an email that isn't sent by exactly one step there;
 - repeats an earlier row's address, automation and reason.
 
+## Starting a day's readers together
+`--start-time HH:MM` is a time of day in UTC, from `00:00` to `23:59`. Each enrollment starts at that time on the day that its email is due, and its later emails keep their waits. An overdue email counts as due at the cutover. That goes for released readers too, and for each of a reader's automations alone.
+
+**An email that's due after that time waits for the next day,** since no email may come early. With `17:00`, one that's due at 18:00 on Monday goes out at 17:00 on Tuesday. So the delay is always under 24 hours, and nothing starts before the cutover.
+
+All else on this page is settled first, just as without the option: who is held and why, which clicks count, which automation keeps a shared email, and the sequences.
+
+enrollments.csv then has the new `send_at`, and the `remaining_wait` up to it. The summary has `- Imports: N` after the line about readers, which counts the different combinations of sequence, step and `send_at`.
+
 ## How sure it is
 The proofs cover runs that finish. They don't show that a run can't crash or go on forever.
 
@@ -117,21 +126,27 @@ The proofs cover runs that finish. They don't show that a run can't crash or go 
 - A guess only replaces an unknown or disproved interest, or an unknown click from the cutover on.
 - A forecast with guesses, or from a step to resume at, has just the emails that are left on every route that those allow. If they're delayed, it's all by the same amount, and no further than the rule calls for.
 
-**Proved of the plan,** with or without decisions. Here a forecast is the one that any decision leaves.
+**Proved of the plan,** with or without decisions, before any start time is applied. Here a forecast is the one that any decision leaves.
 - No reader is booked for an email that their history shows they got, or for one email twice.
 - An unsubscribed reader comes out as unsubscribed and is never enrolled.
 - Each email is booked for exactly the time that was forecast for it, and never before the cutover. A forecast email is only left out if it would be a repeat.
 - An active reader is held, with no enrollment, exactly when one of their forecasts is in doubt, and with each such forecast's reason.
 - Each reader gets exactly one outcome.
 
-**Checked on every run,** before anything is written: each reader's enrollments, played through the sequences, send exactly what was booked, at the booked times.
+**Proved of applying a start time,** once it's been parsed:
+- Every enrollment starts at that time of day, no sooner than it would have, and less than 24 hours later.
+- Nothing else changes: each reader has the same outcome, reasons, sequences and steps, in the same order, and the sequences have the same emails and waits.
+- An enrollment that starts later sends the same emails in the same order, and none of them sooner.
+
+**Checked on every run,** before any start time is applied or anything is written: each reader's enrollments, played through the sequences, send exactly what was booked, at the booked times.
 
 **Where the proofs stop.** These are only tested:
 - **Which question a reason names.** That it's one on which the reader's emails depend isn't proved.
 - **Which equal `sent` rows can only be copies.** Those are dropped first, and the proofs cover the rest.
 - **Which automation keeps an email** that two of them would send.
 - **Carrying out a row.** That covers reading its words, acting on `finish`, handing its guesses and its step to the forecast, and finding the longest wait for `resume at`. It also covers released.csv, the count of released readers and the list of rows that matched no hold.
+- **The `--start-time` option.** That covers reading it, handing it to the plan, writing the new times and counting the imports.
 - **The files.** That covers parsing them, accepting and handing on every valid row, turning the JSON's nested steps into routes, telling which spellings are the same address or name, wording the reasons, and writing the folder.
 - **New readers.** Nothing is proved of their routes, their entry tags, the lines about clicks or the list of shared emails.
 
-The tests compare the written files with a separate model of the old service, and with one that lists every route that a reader may be on. They generate up to two automations, and readers with early and late emails, clicks on any email, missing clicks, missing or late `entered` rows, copied rows and changed interests. A third model applies generated decisions to the held readers. New readers are tagged as report.md says, through each click to the end.
+The tests compare the written files with a separate model of the old service, and with one that lists every route that a reader may be on. They generate up to two automations, and readers with early and late emails, clicks on any email, missing clicks, missing or late `entered` rows, copied rows and changed interests. A third model applies generated decisions to the held readers. Plans with a generated start time are compared with those without, by waiting a minute at a time for the clock to show it. New readers are tagged as report.md says, through each click to the end.
