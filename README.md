@@ -104,49 +104,51 @@ All else on this page is settled first, just as without the option: who is held 
 enrollments.csv then has the new `send_at`, and the `remaining_wait` up to it. The summary has `- Imports: N` after the line about readers, which counts the different combinations of sequence, step and `send_at`.
 
 ## How sure it is
-The proofs cover runs that finish. They don't show that a run can't crash or go on forever.
+The proofs cover runs that finish. They don't show that a run can't crash or go on forever. They also take the exports to be complete, and each address and name to have been recognized. So a row that's missing, or a spelling that's taken for another reader or email, can still cause a repeat or lose an unsubscribe.
 
-**Proved of the rows,** once they've been parsed:
+**Proved of the exports' rows,** once they've been read:
 - A history row that's accepted is kept, and a subscriber row that's accepted lists its reader. No later row drops a reader or an event, or undoes an unsubscribe.
-- An active row never unsubscribes its reader, and an automation's email from after the cutover is never accepted.
+- An active row never unsubscribes its reader.
+- A row that says an automation sent an email after the cutover is never accepted.
 - Every reader comes out of the rows once, with all that was recorded for them.
 
-**Proved of the forecast,** which says what one automation had left for one reader. It's measured against [src/route_rules.stet](src/route_rules.stet), which describes the old service one route at a time. The routes that a reader "may be on" are those that fit their history, and go by their interests, clicks and times as described above.
-- A forecast has just the emails that are left, apart from repeats, at just their times, on every route that the reader may be on. An overdue email goes out at the cutover, and the rest count from then. So none comes earlier than it would have, and if two of those routes differ, the forecast is in doubt.
-- An email counts as too soon only if it was over 2 hours early. Clicks are believed unless the history still contradicts them with the interests unknown. Once the history contradicts a reader's answers, just those interests are disproved that it contradicts given any believed clicks.
-- A reader with emails left is in doubt if the next one is over 14 days late on any of those routes. They are also in doubt if it's late at all and another branch had nothing due.
-- A doubt's reason is true of the reader's rows. For example, a branch is only called unknown if routes that they may be on really differ.
-- A reader is in doubt for having "entered more than once" exactly when two `entered` rows have different times, or one is over 2 hours later than another of their rows.
+**Proved of the forecast,** before any decision. A forecast says what one automation had left for one reader, or else is *in doubt*, which holds them. The routes that a reader *may be on* are those that fit their history and whichever of their interests and clicks are believed, as described above. Their real route may not be among them, for example if an interest has changed, and then an email can come early. [src/route_rules.stet](src/route_rules.stet) says how the old service is taken to work.
+- A forecast has exactly the emails and times that are left, apart from repeats, on every route that the reader may be on. So no email comes earlier than it would on those routes, and if two of them differ, the forecast is in doubt. An overdue email goes out at the cutover, and the rest count from then.
+- An email in the history counts as too soon only if it was over 2 hours early.
+- Clicks are believed unless the history contradicts them whatever the reader's interests were. An interest is disproved exactly when the history contradicts it, given any believed clicks.
+- A reader with emails left is held if the next one is over 14 days late on any route that they may be on. They're also held if it's late at all, and another route that fits their history had nothing due.
+- A forecast is only in doubt for a cause that's in the reader's rows. For example, a branch is only called unknown if routes that they may be on really differ.
+- A reader is held for having "entered more than once" exactly when two `entered` rows have different times, or one is over 2 hours later than another of their rows in that automation.
 - A reason for an unknown branch names at least one interest or click, and only ones that the automation asks about.
 
-**Proved of the decisions,** once they've been parsed:
+**Proved of the decisions,** once they've been read:
 - A reader who wasn't held is booked for the same emails at the same times, or stays finished or unsubscribed.
-- Nobody is released unless each of their holds has a deciding row, and none of those says `hold`. The deciding row matches the hold, and no row that matches outranks it.
-- After a hold for an unknown branch, no email from that automation comes sooner than the next one would have, on any route that the reader may be on without the file.
+- Nobody is released unless a row decides each of their holds, and none of those rows says `hold`. Of the rows that match a hold, one with an address wins, and then one with a reason.
+- After a hold because "their branch isn't known", no email from that automation comes sooner than its next one would have, on any route that the reader may be on without the file. Only that next email's time is protected: after a wrong guess, later ones can come sooner than they would have.
 - A guess only replaces an unknown or disproved interest, or an unknown click from the cutover on.
-- A forecast with guesses, or from a step to resume at, has just the emails that are left on every route that those allow. If they're delayed, it's all by the same amount, and no further than the rule calls for.
+- After a guess or `resume at`, a forecast has exactly the emails that are left on every route that the decision allows. If they're delayed, it's all by the same amount, and only as far as is needed not to hurry the reader.
 
-**Proved of the plan,** with or without decisions, before any start time is applied. Here a forecast is the one that any decision leaves.
+**Proved of the plan,** after any decisions and before any start time:
 - No reader is booked for an email that their history shows they got, or for one email twice.
 - An unsubscribed reader comes out as unsubscribed and is never enrolled.
 - Each email is booked for exactly the time that was forecast for it, and never before the cutover. A forecast email is only left out if it would be a repeat.
-- An active reader is held, with no enrollment, exactly when one of their forecasts is in doubt, and with each such forecast's reason.
+- An active reader is held, with no enrollment, exactly when one of their forecasts is in doubt. They get the reason of each such forecast.
 - Each reader gets exactly one outcome.
 
-**Proved of applying a start time,** once it's been parsed:
+**Proved of a start time,** once it's been read:
 - Every enrollment starts at that time of day, no sooner than it would have, and less than 24 hours later.
-- Nothing else changes: each reader has the same outcome, reasons, sequences and steps, in the same order, and the sequences have the same emails and waits.
-- An enrollment that starts later sends the same emails in the same order, and none of them sooner.
+- Each reader keeps their outcome, reasons, sequences and steps, and the sequences don't change.
+- Each enrollment sends the same emails in the same order, and none of them sooner. Emails from two of a reader's automations can change places.
 
 **Checked on every run,** before any start time is applied or anything is written: each reader's enrollments, played through the sequences, send exactly what was booked, at the booked times.
 
-**Where the proofs stop.** These are only tested:
-- **Which question a reason names.** That it's one on which the reader's emails depend isn't proved.
-- **Which equal `sent` rows can only be copies.** Those are dropped first, and the proofs cover the rest.
+**Where the proofs stop.** These are only tested, and [REVIEWS.md](REVIEWS.md) has the faults that were found in them:
+- **What a reason names.** It isn't proved that the interests and clicks that it names matter, or that it names all that do. And if several emails have the same time, "no route sends" names the first row's, which may not be the one at fault.
+- **Telling a copied `sent` row from a resend.** Rows that are taken for copies are dropped first, and the proofs cover the rest.
 - **Which automation keeps an email** that two of them would send.
-- **Carrying out a row.** That covers reading its words, acting on `finish`, handing its guesses and its step to the forecast, and finding the longest wait for `resume at`. It also covers released.csv, the count of released readers and the list of rows that matched no hold.
+- **Carrying out a decision.** That covers reading its words, acting on `finish`, handing its guesses and its step to the forecast, and finding the longest wait for `resume at`. It also covers released.csv, the count of released readers and the list of rows that matched no hold.
 - **The `--start-time` option.** That covers reading it, handing it to the plan, writing the new times and counting the imports.
-- **The files.** That covers parsing them, accepting and handing on every valid row, turning the JSON's nested steps into routes, telling which spellings are the same address or name, wording the reasons, and writing the folder.
+- **The files.** That covers reading them, accepting and handing on every valid row, refusing a malformed address, turning the JSON's nested steps into routes, telling which spellings are the same address or name, wording the reasons, and writing the folder.
 - **New readers.** Nothing is proved of their routes, their entry tags, the lines about clicks or the list of shared emails.
 
 The tests compare the written files with a separate model of the old service, and with one that lists every route that a reader may be on. They generate up to two automations, and readers with early and late emails, clicks on any email, missing clicks, missing or late `entered` rows, copied rows and changed interests. A third model applies generated decisions to the held readers. Plans with a generated start time are compared with those without, by waiting a minute at a time for the clock to show it. New readers are tagged as report.md says, through each click to the end.
