@@ -54,3 +54,60 @@ Each of these was seen, and may be deliberate, but could hurt a reader.
 **With `--start-time 17:00`,** an email that's due at 18:00 waits for the next day, which is NOTES.md's open question. A reader's two automations can start at the same moment, though they were 6 hours apart.
 
 **A certificate can make the report unusable.** Take bug 3's lessons, and end with a certificate for those who clicked on all of them. 8 lessons make 2,558 click lines, and 12 make 57,342 in about 1 GB. 14 were stopped at 5 GB, so current readers get no plan either. Should such a course be refused, or its lines be left out?
+
+## 2027-01-08, a second review, of e159e1d
+Three more bugs were found. The code hasn't changed since the review above, so its four are still open. Times are written as they are there.
+
+### What was tried
+- 2,000 generated plans of 25 readers, played through sequences.json. No reader's emails, times or outcome changed with `--no-chaining`, with shuffled rows in mixed time zones, or with half the readers left out. A sequence's name meant the same emails in each run, and held.csv with `finish` added released everyone, by the right lines.
+- 8,116 `resume at` decisions, which all agreed with a separate model. It didn't check the length of the delay after an unknown branch.
+- Case outside English, cells that look like formulas, byte-order marks, other encodings and line ends, stray quotes, and repeated columns, JSON keys and options.
+- Six runs into one `--out` at once, a write that fails, the files' permissions, and running again days later.
+- 300 automations, 500,000 clicks by one reader, 500 broadcasts to each of 5,000 readers, and many emails with one time.
+
+### Bugs, worst first
+**5. Turkish capitals lose an unsubscribe, repeat an email, or pick the wrong side.**
+- Input: send `hello`, wait 2d, send `tips`. `ipek@example.com` is active, and got hello on the 9th. Another row says that `İpek@example.com` unsubscribed. İ (U+0130) is the capital of i on a Turkish keyboard.
+- Right answer: one reader, who is unsubscribed, since NOTES.md says that addresses and names ignore case. Its only exception is ß in an address.
+- The program: exit 0. She's enrolled for tips on the 11th, and unsubscribed.csv has `İpek@example.com` as another reader. `ANN@GMAİL.COM` and `ann@gmail.com` are two readers too.
+- Likewise for names. A reader who got `YAZI` or `ilk ders` by broadcast is booked for `Yazı` or `İlk ders`. One who lists `iş` takes the other side of a branch on `İş`, so her next email came on the 11th, where it was due on the 16th. And `İlk ders` is written with a stray combining dot after its i.
+
+**6. Twelve emails that go out together take 3 minutes for 10,000 readers.**
+- Input: send `hello`. For each N from 1 to 12, send `gN` if they're interested in `tN`. Then wait 2d, and send `bye`. Each of 10,000 readers got hello and all twelve at 09:00:00 on the 9th, and now lists t1 to t11.
+- Right answer: all are enrolled, within seconds. With each reader's rows a second apart, that takes 1.2 s.
+- The program: that answer, after 183 s. Each further topic more than doubles the time for each reader. This isn't the doubling of sequences that README.md warns of, since both runs write the same number.
+- A mixed list of 100,000 took 146 s, against 3 s with the rows a second apart. In it, 30% chose every topic, the rest chose at random, and 20% had since changed one. Blank interests and an overdue email are slow in the same way, but less so.
+
+**7. A stray quote in the header hides rows, even an unsubscribe.**
+- Input: bug 5's course, with Ann active, and this history:
+
+      address,event,automation,email,at,"note
+      ann@example.com,unsubscribed,,,2027-01-09T09:00:00Z,bye"
+      ann@example.com,sent,w,hello,2027-01-09T09:00:00Z,
+
+- Right answer: exit 1, since NOTES.md refuses a cell that has a line break and a whole row's worth of commas. Without the two quotes, Ann is unsubscribed.
+- The program: exit 0, and Ann is enrolled for tips on the 11th. The subscribers file has the same fault.
+
+### For the owner to decide
+Each of these was seen, and may be deliberate, but could hurt a reader.
+
+**Releasing held readers.**
+
+11. *Which cutover should a later run use?* README.md says to run again once you've decided. With the first cutover, released readers can get a `send_at` that has passed. With a later one, a click whose deadline fell during the pause counts as not made. And Ann, whom the first plan enrolled for tips on the 11th, is too late by the 26th. So `,w,,resume at tips` books tips again and lists her in released.csv, as one to import.
+12. *Should a second `--decisions` be refused?* Only the last is read, with no warning. With Cy's `hold` in the first file and a guess for everyone in the second, Cy is enrolled. The last `--cutover` and `--start-time` win too.
+13. *Should a reason name the guess that would release the reader?* Ann took the fiction side, but now lists only poetry. She's past a later branch on poetry, whose sides both open with `intro` and then differ. She's held for `an interest in poetry`, but neither guess about poetry changes that, and the report doesn't say that the guess was ignored. `interested in fiction` releases her.
+14. *Should `resume at` for everyone pass over a reader's known interests?* A course stops for those interested in `customer`, and sends the rest `offer`. `,w,,resume at offer` books it for a held customer too.
+
+**Mistakes in the files that pass without warning.**
+
+15. *Should the report list a branch's interest that no reader has?* With `fictoin` in the branch, a fiction reader who had plot to come is listed as finished.
+16. *Should a click be asked about before any route has sent its email?* That's accepted, and counts as no click.
+17. *Should an `entered` row long after the cutover be refused?* One with 2072 for 2027 books hello for 2072.
+18. *Are `what’s next` and `what's next` one email, and `ａｎｎ@` and `ann@` one reader?* They're taken as two, which repeated that email and lost an unsubscribe.
+19. *Is counting commas enough to catch stray quotes?* Two of them in a column that isn't read still hide an unsubscribe, if its row is one cell short. Yet a well-quoted postal address, of two lines and three commas, gets a file of four columns refused.
+
+**More work than the writer may expect.**
+
+20. *Should the 2 hours' allowance cover the order of emails?* A course sends hello and gift with no wait between. If gift is stamped one second before hello, the reader is held, since "no route sends gift".
+21. *Should the report warn of many catch-ups?* One straight course of 52 emails made 1,015 sequences, when each of 5,000 readers had got a random half of 10 of them by broadcast.
+22. *Is a renamed email allowed to be slow?* 50,000 readers finished 40 lessons, each with a reminder unless it was clicked. That takes 6 s, but 104 s once the last email is renamed and a decision resumes them at it.
