@@ -1,9 +1,11 @@
 # Notes
 
 ## Open questions about the spec
-- **May `--start-time` bring an email forward?** It's taken not to. The ticket starts an enrollment on the day that its email is due, but with `17:00` that would send an email that's due at 18:00 an hour early, against SPEC.md and rule 3. So one that's due after the chosen time starts at that time on the *next* day, and a day's readers can take two imports. That goes for resumed readers too, and for overdue emails if the cutover is after the chosen time. `23:59` keeps everyone on their day, unless they're due in its last minute.
+None.
 
 ## Rules that must always hold
+These go by the exports as they're read. A missing row isn't noticed, and nor is a misspelled interest, or an earlier plan that has since been imported.
+
 1. Nobody is scheduled to receive an email they already got, or the same email twice.
 2. Anyone who unsubscribed stays unsubscribed.
 3. No reader's next email comes earlier than it would have, and nor does any later one. Where the history can't show which side they took, that goes by today's interests. In an automation where a decision releases them, rule 12 holds instead.
@@ -15,15 +17,15 @@
 9. A new reader who stops at a click fits exactly one of the report's lines for that stop, and gets the emails that the old service would have sent, at the same times.
 10. Decisions change no email or time for a reader who wasn't held.
 11. Nobody is released without a row for each of their holds.
-12. No decision about an unknown branch brings a reader's next email forward, and nor does a guess, whatever the hold. Only `resume at` can, after a hold for another reason.
+12. No decision about an unknown branch brings a reader's next email forward, and nor does a guess, whatever the hold. Only `resume at` can, after a hold for another reason, even "they may be on another branch". That's judged for each automation alone, before emails that two of them share are dropped.
 13. With `--start-time`, every enrollment starts at the chosen time of day.
 14. `--start-time` changes nobody's outcome, and each enrollment has the same emails, in the same order, with the same waits between them.
 
 ## Other rules
-- Addresses ignore case, outer spaces and the form of a domain (`bücher.de` is `xn--bcher-kva.de`). `ann+news@` and `ann@` are different readers, and so are `weiß@` and `weiss@`. An address is written as it was first spelled.
+- Addresses ignore case, outer spaces and the form of a domain (`bücher.de` is `xn--bcher-kva.de`). `ann+news@` and `ann@` are different readers, and so are `weiß@` and `weiss@`, and `ａｎｎ@` and `ann@`. An address is written as it was first spelled.
 - An address is refused if it has an invisible character, a malformed domain, or anything around it, such as a name, quotes or a full stop.
 - Names ignore case, outer spaces and invisible characters. They're written without those and in lower case, with ss for ß.
-- A CSV cell with a line break is refused, since stray quotes could hide rows in it. In a column that isn't read, that's only if it has a whole row's worth of commas.
+- A CSV cell with a line break is refused, since stray quotes could hide rows in it. In a column that isn't read, that's only if it has a whole row's worth of commas, so a row that's a cell short can still be hidden.
 - An unsubscribe in either file wins over any other row, even a later one. Bounced and complained count as unsubscribed.
 - Two active rows for one reader that list different interests make those interests unknown.
 - A click shows that its email was received. It answers a branch only if it's in the same automation, and no later than the moment that the reader reaches the branch.
@@ -34,7 +36,7 @@
 - An interest or click is disproved if the history contradicts it whatever the other answers were. Where clicks are believed, an interest is disproved if the history contradicts it given those clicks, whatever the other interests were. It's then unknown at every branch before the cutover, and believed from the cutover on.
 - Once the history contradicts a reader's answers, none of their interests is believed before their last email, so they can be held for one that their row gives.
 - An unknown answer doesn't hold a reader if both sides send them the same emails at the same times.
-- A reason for an unknown branch is about the first email on which the reader's routes differ. It names every branch that decides that email, behind or ahead. If those are all ahead, it may also name other unknown branches on the way there.
+- A reason for an unknown branch is about the first email on which the reader's routes differ. It names at least one branch that decides that email, behind or ahead, but can leave out others. If those that it finds are all ahead, it may also name other unknown branches on the way there. So a decision that answers all that it names can still leave the reader held.
 - An unknown interest isn't guessed from the side that the reader took at an earlier branch.
 - A skipped repeat keeps its wait, so the emails after it stay where they were.
 - If two of a reader's automations would send the same email, the earlier sending is kept, or in a tie the first automation's.
@@ -53,8 +55,8 @@
 - In the decisions file, the `'` that held.csv puts before a cell that looks like a formula is ignored.
 - A decision may give the same answer twice. An empty part, as after a final `;`, is malformed, and an email with `;` in its name can't be named.
 - A guess that the history contradicts is disproved, as a row's interest would be.
-- A guess's delay is worked out for each automation alone, before emails that two of them share are dropped.
 - For `resume at`, a route can take either side of every branch. A step that no route reaches still counts as sending its email, and has no wait before it.
+- If an option is given twice, only the last counts, even for `--decisions`.
 - `--start-time` can move an email that's due on the last day of 9999 to the day after, which is written as 10000-01-01. By rule 14, that reader isn't held.
 - The routes' sequences and their names depend only on the automations file and `--no-chaining`. A catch-up is named by its emails and waits.
 - Only their owner can read the written files, since they hold addresses.
