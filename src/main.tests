@@ -1017,3 +1017,38 @@ test "a wrong start time is named, and nothing is written" with scenarios {
     expect read_file("plan/sequences.json") is none
   })
 }
+
+fn hello_then_tips() -> Text { named("welcome", [send("hello"), wait(2), send("tips")]) }
+
+const ninth = "2027-01-09T09:00:00Z"
+
+fn expect_refusal(result: CommandResult, message: Str) {
+  expect result == CommandResult { exit_code: 1, stderr: "midstream: {message}\n" }
+  expect read_file("plan/sequences.json") is none
+}
+
+test "an address with a stray mark is refused in any file, and not taken for another reader"
+    with scenarios {
+  address = each(
+    "“ann@example.com”",
+    "«ann@example.com»",
+    "ann@example.com’",
+    "•ann@example.com",
+    ".ann@example.com",
+    "'ann@example.com",
+    "'ann1@example.com",
+  )
+  (courses, listed) = ([hello_then_tips()], active(["ann", "zoë", "o'neil"]))
+  history = [hello("ann", ninth), hello("ann1", ninth)]
+  problem = "the address must look like ann@example.com"
+  with_example(() => {
+    write_exports(courses, listed + ["{address},unsubscribed,"], history)
+    expect_refusal(run_command(command), "s.csv: line 5: {problem}")
+
+    write_exports(courses, listed, history + ["{address},sent,,tips,2027-01-01T09:00:00Z"])
+    expect_refusal(run_command(command), "h.csv: line 4: {problem}")
+
+    result = decide(courses, listed, history, ["{address},welcome,,hold"])
+    expect_refusal(result, "d.csv: line 2: {problem}")
+  })
+}
