@@ -255,8 +255,32 @@ test "an address that only looks like another, or that mail would take for it, i
     "(Ann)ann@x.org",
   ]
 
-  for address in hidden + dressed {
-    expect refusal(["{address},unsubscribed,"]).starts_with("line 2: the address ")
-    expect refusal([], ["{address},unsubscribed,,,"]).starts_with("line 2: the address ")
+  for address in hidden + dressed { expect is_refused(address) }
+}
+
+fn is_refused(address: Str) -> Bool {
+  refusal(["{address},unsubscribed,"]).starts_with("line 2: the address ")
+    and refusal([], ["{address},unsubscribed,,,"]).starts_with("line 2: the address ")
+}
+
+// Returns the first and last character of each of Unicode's ranges of this kind, outside ASCII.
+fn characters(category: Str) -> List<Char> {
+  bounds = unicode.category_ranges(category) else panic("it's a category")
+  bounds.filter(code => code > 127).filter_map(code => Char.of(u32(code)))
+}
+
+test "outside ASCII, an address has only letters, digits and combining marks, of any script" {
+  allowed = ["L", "Nd", "M"].flat_map(characters).filter(c => not unicode.is_default_ignorable(c))
+  expect allowed.filter(c => is_refused("a{c}@x.org")) == []
+
+  for c in ["P", "S", "Nl", "No", "Cf", "Co", "Cn"].flat_map(characters) {
+    marked: List<Text> = ["{c}ann@x.org", "a{c}nn@x.org", "ann@x{c}.org", "ann@x.org{c}"]
+    expect marked.filter(address => not is_refused(address)) == []
   }
+}
+
+test "an address may have a full stop or an apostrophe, but not at its start" {
+  mark = each(".", "'")
+  expect is_refused("{each("", " ")}{mark}{each("ann", "zoë", "1", "+a", "")}@x.org")
+  expect not is_refused("o{mark}neil@x.org")
 }
