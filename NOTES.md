@@ -23,7 +23,7 @@ These go by the exports as they're read. A missing row isn't noticed, and nor is
 
 ## Other rules
 - Addresses ignore case, outer spaces and the form of a domain (`bücher.de` is `xn--bcher-kva.de`). `ann+news@` and `ann@` are different readers, and so are `weiß@` and `weiss@`, and `ａｎｎ@` and `ann@`. An address is written as it was first spelled.
-- An address is refused if it has an invisible character, a malformed domain, or anything around it, such as a name, quotes or a full stop.
+- An address is refused if it begins with `.` or `'`, or has a malformed domain, an invisible character, a space, any of `<>()",;:`, or any character outside ASCII but a letter, a decimal digit or a combining mark. Other marks are part of it, so `*ann@` and `ann@` are different readers.
 - Names ignore case, outer spaces and invisible characters. They're written without those and in lower case, with ss for ß.
 - A CSV cell with a line break is refused, since stray quotes could hide rows in it. In a column that isn't read, that's only if it has a whole row's worth of commas, so a row that's a cell short can still be hidden.
 - An unsubscribe in either file wins over any other row, even a later one. Bounced and complained count as unsubscribed.
@@ -52,7 +52,7 @@ These go by the exports as they're read. A missing row isn't noticed, and nor is
 - If no route sends several emails that have the same time, the reason names the one whose row comes first. So take reasons from a held.csv for the same exports.
 - A row that matches a hold but loses to another row isn't listed as matching no hold. A row for someone who unsubscribed, or who isn't in the subscribers file, is.
 - Rows are matched once, against the holds without the file. A reason that remains isn't matched again, and held.csv leaves out the holds that were settled.
-- In the decisions file, the `'` that held.csv puts before a cell that looks like a formula is ignored.
+- In the decisions file, the `'` that held.csv puts before a cell that looks like a formula is ignored. Any other at the start of a cell counts.
 - A decision may give the same answer twice. An empty part, as after a final `;`, is malformed, and an email with `;` in its name can't be named.
 - A guess that the history contradicts is disproved, as a row's interest would be.
 - For `resume at`, a route can take either side of every branch. A step that no route reaches still counts as sending its email, and has no wait before it.

@@ -14,9 +14,20 @@ pub fn key_of(address: Str) -> Text {
 // Says that this is just an address, with no name, comment, quotes or full stop around it.
 pub fn is_bare(address: Str) -> Bool {
   (name, some(domain)) = address.cut('@') else return false
-  not name.is_empty() and ascii_domain(domain) is not none and not address.chars.any(c => {
-    c.is_space() or c.is_unsafe_to_print() or c is '<' | '>' | '(' | ')' | '"' | ',' | ';' | ':'
-  })
+  if name.is_empty() or name[0] is '.' | '\'' { return false }
+  ascii_domain(domain) is not none and address.chars.all(is_allowed)
+}
+
+fn is_allowed(c: Char) -> Bool {
+  match c {
+    '<' | '>' | '(' | ')' | '"' | ',' | ';' | ':' => false
+    '!'..='~' => true
+    else => unicode.is_letter(c) or unicode.is_digit(c) or is_combining_mark(c)
+  }
+}
+
+fn is_combining_mark(c: Char) -> Bool {
+  unicode.category(c) is :nonspacing_mark | :spacing_mark | :enclosing_mark
 }
 
 // Returns the domain as mail spells it, or none if it isn't one. The library only converts the

@@ -83,7 +83,7 @@ pub fn parse(text: Str, courses: [Automation], roster: Roster) -> Decisions {
     scope = Scope {
       address_key: read_address_key(written.address, roster),
       automation: course.name,
-      reason: read_name(csv.unescape_formula(written.reason)),
+      reason: read_name(unescaped(written.reason)),
     }
 
     if rows.has(scope) {
@@ -96,18 +96,30 @@ pub fn parse(text: Str, courses: [Automation], roster: Roster) -> Decisions {
   Decisions { rows }
 }
 
-// This cell, the address and the reason may come from held.csv, which puts a ' before any that a
-// spreadsheet would run as a formula.
+// The address, automation and reason may come from held.csv, which puts a ' before any cell that a
+// spreadsheet would run as a formula. The library also drops a ' that held.csv wouldn't have put
+// there, as in 'ann1@x or '90s, so that one is kept.
+fn unescaped(cell: Str) -> Text {
+  plain = csv.unescape_formula(cell)
+  if cell.starts_with("'") and not is_escaped_in_held_csv(plain) { Text(cell) } else { plain }
+}
+
+fn is_escaped_in_held_csv(cell: Str) -> Bool {
+  var row = csv.Writer.for_people(',')
+  row.write_cell(cell)
+  row.take_text().trim_prefix("\"").starts_with("'")
+}
+
 fn read_automation(cell: Str, courses: [Automation]) -> read Automation {
-  name = read_name(csv.unescape_formula(cell)) else fail invalid("the automation is blank")
+  name = read_name(unescaped(cell)) else fail invalid("the automation is blank")
   courses.first_where(course => course.name == name)
     else fail invalid("there's no automation named \"{name}\"")
 }
 
 fn read_address_key(cell: Str, roster: Roster) -> Text? {
   if unicode.trim(cell).is_empty() { return none }
-  unescaped = csv.unescape_formula(cell)
-  address = read_address(unescaped)
+  written = unescaped(cell)
+  address = read_address(written)
   if not roster.has(address) { fail invalid("the address is in neither export") }
   key_of(address)
 }

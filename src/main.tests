@@ -769,7 +769,7 @@ test "resuming at an email that both sides send is refused" with scenarios {
 
 test "held.csv with one more column will do, even where its cells look like formulas"
     with scenarios {
-  names: List<Str> = ["ann", "+bo", "=cy", "'dee", "'=eli"]
+  names: List<Str> = ["ann", "+bo", "=cy", "-dee", "=o'eli"]
   history = names.map(name => "{name}@example.com,sent,@home,a,2025-01-01T09:00:00Z")
   with_example(() => {
     courses: List<Text> = [named("@home", [send("a"), send("=b, or -c")])]
