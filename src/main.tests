@@ -1052,3 +1052,40 @@ test "an address with a stray mark is refused in any file, and not taken for ano
     expect_refusal(result, "d.csv: line 2: {problem}")
   })
 }
+
+test "a Turkish capital loses no unsubscribe, but dotless ı is another letter" with scenarios {
+  subscribers = active(["ipek", "ilgin"]) + [
+    "İpek@example.com,unsubscribed,",
+    "ann@mail.example.com,active,none",
+    "ANN@MAİL.EXAMPLE.COM,unsubscribed,",
+    "ılgın@example.com,bounced,",
+  ]
+  history: List<Text> = [
+    hello("ipek", ninth),
+    hello("ilgin", ninth),
+    "ann@mail.example.com,sent,welcome,hello,{ninth}",
+  ]
+  with_example(() => {
+    expect move_welcome([send("hello"), wait(2), send("tips")], subscribers, history)
+      == "- Readers: 1 enrolled, 0 held, 0 finished, 3 unsubscribed"
+    expect first_sends() == ["ilgin@example.com tips 2027-01-11T09:00:00.000Z"]
+  })
+}
+
+// Returns the rows of a reader who got hello on the 9th, and this email by an earlier broadcast.
+fn hello_and_broadcast(name: Str, email: Str) -> List<Text> {
+  [hello(name, ninth), "{name}@example.com,sent,,{email},2027-01-01T09:00:00Z"]
+}
+
+test "a Turkish capital in a name repeats no email, and picks no wrong side" with scenarios {
+  steps = [send("hello"), wait(2), if_interest("İş", [send("Yazı")], [send("İlk ders")])]
+  subscribers = ["ann@example.com,active,iş", "cy@example.com,active,IŞ"] + active(["bo"])
+  history = hello_and_broadcast("ann", "YAZI")
+    + hello_and_broadcast("bo", "ilk ders")
+    + hello_and_broadcast("cy", "İlk ders")
+  with_example(() => {
+    expect move_welcome(steps, subscribers, history)
+      == "- Readers: 1 enrolled, 0 held, 2 finished, 0 unsubscribed"
+    expect first_sends() == ["cy@example.com yazi 2027-01-11T09:00:00.000Z"]
+  })
+}
