@@ -1,4 +1,4 @@
-import ./fixtures
+import ./fixtures { pick }
 import ./readers { Reader }
 
 fn load(subscribers: [Text], history: [Text] = []) -> List<Reader> {
@@ -218,6 +218,11 @@ const local_parts: List<List<Text>> = [
   ["zoe"],
   ["weiß", "Weiß"],
   ["weiss", "WEISS"],
+  ["ipek", "IPEK", "İpek", "I\u{307}PEK", "i\u{307}pek", "İ\u{307}pek"],
+  ["ıpek", "ıPEK"],
+  ["ịpek", "İ\u{323}pek", "i\u{323}\u{307}pek"],
+  ["ipeż", "İPEZ\u{307}"],
+  ["ipez"],
 ]
 
 const domains: List<List<Text>> = [
@@ -226,9 +231,10 @@ const domains: List<List<Text>> = [
   ["bucher.de"],
   ["straße.de", "xn--strae-oqa.de"],
   ["strasse.de"],
+  ["mail.tr", "MAİL.TR", "mai\u{307}l.tr", "MA\u{ff29}\u{307}L.tr", "xn--mail-swc.tr"],
+  ["maıl.tr", "xn--mal-kua.tr"],
+  ["a.iş.tr", "A.İŞ.TR", "a.xn--i-1ma.tr", "a.XN--I-1MA58J.tr"],
 ]
-
-fn pick<T: Copy>(choices: [T], number: u8) -> T { choices[Int(number) % choices.size] }
 
 test "rows are about one reader just when they're about one mailbox" (
   rows: List<(u8, u8, u8, u8)>,
@@ -240,6 +246,11 @@ test "rows are about one reader just when they're about one mailbox" (
     subscribers.push("{pick(names, name_spelling)}@{pick(hosts, host_spelling)},active,")
     expect load(subscribers).size == mailboxes.size
   }
+}
+
+test "each spelling of a name or of a domain is the same reader" {
+  for names in local_parts { expect load(names.map(name => "{name}@x,active,")).size == 1 }
+  for hosts in domains { expect load(hosts.map(host => "a@{host},active,")).size == 1 }
 }
 
 test "an address that only looks like another, or that mail would take for it, is refused" {

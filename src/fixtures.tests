@@ -61,3 +61,5 @@ pub fn subscriber(interests: Str, events: [Event]) -> Reader {
     events,
   }
 }
+
+pub fn pick<T: Copy>(choices: [T], number: u8) -> T { choices[Int(number) % choices.size] }
