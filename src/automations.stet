@@ -2,6 +2,7 @@
 import json { Json }
 import time
 import unicode
+import ./letters
 
 // The name of an automation, an email or an interest, as `read_name` spells it.
 pub type Name = Text
@@ -14,8 +15,14 @@ pub fn read_name(text: Str) -> Name? {
     if not unicode.is_default_ignorable(c) { visible.push_char(c) }
   }
 
-  name = unicode.name_key(visible)
+  name = with_plain_i(unicode.name_key(visible))
   if name.is_empty() { none } else { name }
+}
+
+// I is the capital of both i and the Turkish ı, so ignoring case makes them one letter.
+fn with_plain_i(take name: Text) -> Text {
+  if name.is_ascii() { return name }
+  unicode.nfc(letters.without_dots_on_i(name.replace("ı", "i")))
 }
 
 const interest_separators = ascii_set(";,")

@@ -1,5 +1,7 @@
 // Reads the ASCII form of a domain's label (RFC 3492), which the library can only write.
 
+pub const prefix = "xn--"
+
 // The RFC gives these.
 const base = 36
 const min_threshold = 1
@@ -13,7 +15,7 @@ const max_code = 0x10_ffff
 
 // Returns bücher for xn--bcher-kva, or none if the label doesn't have that form.
 pub fn decode(label: Str) -> Text? {
-  encoded = try label.strip_prefix("xn--")
+  encoded = try label.strip_prefix(prefix)
   (plain, digits) = match encoded.cut_last('-') {
     (before, some(after)) => (before, after)
     (all, none) => (all[..0], all)
