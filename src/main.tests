@@ -1089,3 +1089,23 @@ test "a Turkish capital in a name repeats no email, and picks no wrong side" wit
     expect first_sends() == ["cy@example.com yazi 2027-01-11T09:00:00.000Z"]
   })
 }
+
+test "a stray quote in any file's header is refused with its line, and hides no row"
+    with scenarios {
+  (file, header, hidden) = each(
+    ("h.csv", "address,event,automation,email,at", "ann@example.com,unsubscribed,,,{ninth}"),
+    ("s.csv", "address,status,interests", "ann@example.com,unsubscribed,"),
+    ("d.csv", "address,automation,reason,decision", "ann@example.com,welcome,,hold"),
+  )
+  (start, line) = each(("", 1), ("\u{feff}\r\n\n", 3))
+  with_example(() => {
+    write_exports([hello_then_tips()], active(["ann"]), [hello("ann", ninth)])
+    write_file("d.csv", "address,automation,reason,decision\n,welcome,,finish\n")
+    rows = (read_file(file) else panic("it was written")).lines()
+    write_file(file, "{start}{header},\"note\n{hidden},bye\"\n{rows[1]},\n")
+    expect_refusal(
+      run_command(deciding),
+      "{file}: line {line}: a cell runs on to the next line, so look for a stray quote",
+    )
+  })
+}
