@@ -111,16 +111,15 @@ fn files_with_notes() -> List<List<List<Text>>> {
   })
 }
 
-test "no row is lost to a quote that opens in one row and closes in another" {
+test "no row is lost to a quote that opens on one line and closes on another" {
+  (first_row, last_row) = each((0, 1), (0, 2), (0, 3), (1, 2), (1, 3), (2, 3))
   for file in files_with_notes() {
     for opening in 0..file[0].size {
       for closing in 0..file[0].size {
-        for last_row in 2..=3 {
-          var rows = copy file
-          rows[1][opening].insert(0, "\"")
-          rows[last_row][closing].push('"')
-          expect reader_count(rows) is none
-        }
+        var rows = copy file
+        rows[first_row][opening].insert(0, "\"")
+        rows[last_row][closing].push('"')
+        expect reader_count(rows) is none
       }
     }
   }
@@ -129,6 +128,7 @@ test "no row is lost to a quote that opens in one row and closes in another" {
 test "only a column that isn't read may have several lines" {
   var rows = copy files_with_notes()[each(0..3)]
   note = rows[0].size - 1
+  rows[0][note] = "\"Notes,\nif any\""
   rows[1][note] = "\"Met at the fair,\nand is @ann there\""
   expect reader_count(rows) == 3
 
