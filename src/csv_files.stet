@@ -8,6 +8,10 @@ data InvalidRow { message: Text }
 
 pub fn invalid(message: Str) -> InvalidRow { InvalidRow { message } }
 
+fn InvalidRow.on_line(self, line: Size) -> InvalidFile {
+  InvalidFile { message: "line {line}: {@message}" }
+}
+
 // Refuses forms such as "Ann <ann@example.com>", which would pass for a second reader.
 pub fn read_address(cell: Str) -> Str {
   address = unicode.trim(cell)
@@ -22,9 +26,10 @@ pub fn read_address(cell: Str) -> Str {
 // Hands over each row with the line that it starts on.
 pub fn for_each_row<Row: csv.Csv + Owned>(text: Str, handle: fn(Row, Size) fails InvalidRow) {
   var rows = csv.named_reader(text, ',') catch e { fail InvalidFile { message: "{e}" } }
+  columns = csv.column_names<Row>()
+  check_line_breaks(rows.names, rows.names, columns) catch e { fail e.on_line(rows.line) }
 
   // Without this, an empty file would pass for a history in which nothing was sent.
-  columns = csv.column_names<Row>()
   for column in columns {
     if not rows.names.has(column) {
       fail InvalidFile { message: "there's no column named \"{column}\"" }
@@ -36,20 +41,20 @@ pub fn for_each_row<Row: csv.Csv + Owned>(text: Str, handle: fn(Row, Size) fails
     if not has_row { return }
     row = rows.decode<Row>() catch e { fail InvalidFile { message: "{e}" } }
     {
-      check_line_breaks(rows, columns)
+      check_line_breaks(rows.row, rows.names, columns)
       handle(row, rows.line)
     } catch e {
-      fail InvalidFile { message: "line {rows.line}: {e.message}" }
+      fail e.on_line(rows.line)
     }
   }
 }
 
 // Two stray quotes make one cell of all that's between them, which may include an unsubscribe. A
 // column that isn't read may have several lines, unless they have a row's worth of commas.
-fn check_line_breaks(rows: csv.Reader, read_columns: [Text]) {
-  for index, cell in rows.row {
+fn check_line_breaks(cells: [Text], header: [Text], read_columns: [Text]) {
+  for index, cell in cells {
     if not cell.has('\n') { continue }
-    if read_columns.has(rows.names[index]) or cell.count(",") >= rows.names.size - 1 {
+    if read_columns.has(header[index]) or cell.count(",") >= header.size - 1 {
       fail invalid("a cell runs on to the next line, so look for a stray quote")
     }
   }
