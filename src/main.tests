@@ -1109,3 +1109,18 @@ test "a stray quote in any file's header is refused with its line, and hides no 
     )
   })
 }
+
+test "an odd space in a name repeats no email, and picks no wrong side" with scenarios {
+  sides = if_interest("science fiction", [send("reading list")], [send("essays")])
+  subscribers = ["ann", "cy", "dee"].map(name => "{name}@example.com,active,science fiction")
+    + ["bo@example.com,active,science\u{a0}fiction"]
+  history = hello_and_broadcast("ann", "reading\u{a0}list")
+    + hello_and_broadcast("bo", "reading list")
+    + hello_and_broadcast("cy", "reading \tlist")
+    + hello_and_broadcast("dee", "readinglist")
+  with_example(() => {
+    expect move_welcome([send("hello"), wait(2), sides], subscribers, history)
+      == "- Readers: 1 enrolled, 0 held, 3 finished, 0 unsubscribed"
+    expect first_sends() == ["dee@example.com reading list 2027-01-11T09:00:00.000Z"]
+  })
+}
