@@ -61,6 +61,7 @@ const parts: List<List<Text>> = [
   ["ị", "İ\u{323}", "ı\u{323}"],
   ["fi", "ﬁ", "ﬁ\u{307}"],
   ["ż", "Z\u{307}"],
+  ["a a", "a\u{a0}a", "a  a", "a\r\n\ta", "a \u{200b} a"],
 ]
 
 test "a name is written in one way, however it's typed" (choices: List<(u8, u8)>) {
@@ -70,6 +71,17 @@ test "a name is written in one way, however it's typed" (choices: List<(u8, u8)>
     typed.add(fixtures.pick(spellings, spelling))
     written.add(spellings[0])
     expect read_name(typed) == written
+  }
+}
+
+test "any run of any white space inside a name is one ordinary space" {
+  spaces = List.filled_by(0x1_0000, code => Char.of(u32(code))).filter_map(c => c).filter(c => {
+    c.is_space()
+  })
+
+  for one in spaces {
+    expect read_name("a{one}b") == "a b"
+    for other in spaces { expect read_name("{one}a{one}{other}b{other}") == "a b" }
   }
 }
 

@@ -44,6 +44,14 @@ test "case and outer spaces are ignored" {
   expect deciding_line([" ,c, ,HOLD"]) == 2
 }
 
+test "a reason or a decision is read as a name is" {
+  (plain, typed) = each((" ", "\u{a0}"), (" ", " \t "), ("i", "İ"), ("i", "ı"))
+  expect deciding_line([",c,{restarted.replace(plain, typed)},finish"]) == 2
+
+  words = "hadn't clicked on a; not interested in x; resume at b"
+  expect decision_of(words.replace(plain, typed)) == decision_of(words)
+}
+
 test "a row with a blank decision is skipped, whatever else it has" {
   expect deciding_line(["ann@x,c,,", "nobody,,, ", "", "ann@x,c,,finish", "ann@x,c,,"]) == 5
 }
