@@ -35,7 +35,9 @@ The exit code is 0 for a plan, even with held readers, 1 for a mistake in a file
 
 **The history** is CSV with the columns `address`, `event` (entered, sent, clicked or unsubscribed), `automation`, `email` and `at` (a time with its zone, as in the cutover). Leave `automation` blank for an email from a broadcast or a retired automation. An `entered` row is only needed until the reader's first email. If a reader's only one in an automation comes up to 2 hours after their earliest row there, it's ignored. A later one, or two at different times, holds them as having entered more than once. An automation that sent after the cutover is refused, since the export may be out of date.
 
-**Addresses ignore case,** and İ is a capital i. But dotless ı is a different letter from i, as ß is from ss. So `ılgın@example.com` and `ILGIN@example.com` are two readers, and an unsubscribe by one doesn't count for the other. In a name, İ, I, ı and i are all one letter.
+**Addresses ignore case,** and İ is a capital i. But dotless ı is a different letter from i, as ß is from ss. So `ılgın@example.com` and `ILGIN@example.com` are two readers, and an unsubscribe by one doesn't count for the other.
+
+**Names ignore case and outer spaces.** In a name, İ, I, ı and i are all one letter, and any run of white space is one ordinary space.
 
 ## What it writes
 The `--out` folder has to be new or empty, and appears whole or not at all.
@@ -74,7 +76,7 @@ A new reader who stops at a click fits just one of the report's lines for that s
     cy@example.com,welcome,,interested in fiction
     ,editing,,hadn't clicked on checklist
 
-A row only applies where a reader would be held in that automation without the file. A blank address matches everyone, and a blank reason any reason. Otherwise the reason has to be held.csv's, whole. Reasons and decisions ignore case and outer spaces. One row decides each hold: a row with an address wins, and then one with a reason.
+A row only applies where a reader would be held in that automation without the file. A blank address matches everyone, and a blank reason any reason. Otherwise the reason has to be held.csv's, whole. Reasons and decisions are read as names are. One row decides each hold: a row with an address wins, and then one with a reason.
 
 | Decision | Meaning |
 |-|-|

@@ -8,11 +8,14 @@ import ./letters
 pub type Name = Text
 
 // Ignores case, outer spaces and invisible characters, so that "Hello " in the history is the email
-// "hello".
+// "hello". Any run of white space is one ordinary space.
 pub fn read_name(text: Str) -> Name? {
   var visible = ""
   for c in text.chars {
-    if not unicode.is_default_ignorable(c) { visible.push_char(c) }
+    match c {
+      _ if c.is_space() => if not visible.ends_with(" ") { visible.push(' ') }
+      else => if not unicode.is_default_ignorable(c) { visible.push_char(c) }
+    }
   }
 
   name = with_plain_i(unicode.name_key(visible))

@@ -75,9 +75,10 @@ test "a name is written in one way, however it's typed" (choices: List<(u8, u8)>
 }
 
 test "any run of any white space inside a name is one ordinary space" {
-  spaces = List.filled_by(0x1_0000, code => Char.of(u32(code))).filter_map(c => c).filter(c => {
-    c.is_space()
-  })
+  spaces = List
+    .filled_by(0x1_0000, code => Char.of(u32(code)))
+    .filter_map(c => c)
+    .filter(c => { c.is_space() })
 
   for one in spaces {
     expect read_name("a{one}b") == "a b"
