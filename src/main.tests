@@ -1124,3 +1124,23 @@ test "an odd space in a name repeats no email, and picks no wrong side" with sce
     expect first_sends() == ["dee@example.com reading list 2027-01-11T09:00:00.000Z"]
   })
 }
+
+test "a decision with a spreadsheet's curly apostrophes releases the reader" with scenarios {
+  sides = if_clicked("what's new", [send("offer")], [send("nudge")])
+  reason = "their branch isn’t known: it depends on a click on what’s new"
+  with_example(() => {
+    result = decide(
+      [named("welcome", [send("what's new"), wait(2), sides])],
+      active(["ann"]),
+      ["ann@example.com,sent,welcome,what's new,{ninth}"],
+      [",welcome,{reason},hadn’t clicked on what’s new"],
+    )
+    expect result.stdout.lines() == [
+      "- Sequences: 3",
+      "- Routes that stop at a future click: 1",
+      "- Readers: 1 enrolled, 0 held, 0 finished, 0 unsubscribed",
+      "- Released by decisions: 1",
+    ]
+    expect first_sends() == ["ann@example.com nudge 2027-01-11T09:00:00.000Z"]
+  })
+}
