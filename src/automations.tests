@@ -61,6 +61,7 @@ const parts: List<List<Text>> = [
   ["ị", "İ\u{323}", "ı\u{323}"],
   ["fi", "ﬁ", "ﬁ\u{307}"],
   ["ż", "Z\u{307}"],
+  ["'", "‘", "’"],
   ["a a", "a\u{a0}a", "a  a", "a\r\n\ta", "a \u{200b} a"],
 ]
 

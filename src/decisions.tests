@@ -45,11 +45,23 @@ test "case and outer spaces are ignored" {
 }
 
 test "a reason or a decision is read as a name is" {
-  (plain, typed) = each((" ", "\u{a0}"), (" ", " \t "), ("i", "İ"), ("i", "ı"))
-  expect deciding_line([",c,{restarted.replace(plain, typed)},finish"]) == 2
+  (plain, typed) =
+    each((" ", "\u{a0}"), (" ", " \t "), ("i", "İ"), ("i", "ı"), ("'", "‘"), ("'", "’"))
+  unknown = Doubt.undetermined([:clicked("it's here")])
+  reason = wording.doubt(unknown).replace(plain, typed)
+  expect load([",c,{reason},finish"]).deciding_row("ann@x", "c", unknown) is not none
 
   words = "hadn't clicked on a; not interested in x; resume at b"
   expect decision_of(words.replace(plain, typed)) == decision_of(words)
+}
+
+test "an apostrophe that starts a name is kept, whether it's typed or comes from held.csv" {
+  (name, cell) =
+    each(("'90s", "'90s"), ("'90s", "’90s"), ("'90s", "''90s"), ("'=a", "‘=a"), ("'=a", "''=a"))
+  reason = wording.doubt(:long_overdue(cell))
+  text = "address,automation,reason,decision\n,{cell},{reason},finish"
+  found = parse(text, [fixtures.automation(name, [])], Roster.new())
+  expect found.deciding_row("ann@x", name, :long_overdue(name)) is not none
 }
 
 test "a row with a blank decision is skipped, whatever else it has" {
