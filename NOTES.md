@@ -24,7 +24,7 @@ These go by the exports as they're read. A missing row isn't noticed, and nor is
 ## Other rules
 - Addresses ignore case, outer spaces and the form of a domain (`bücher.de` is `xn--bcher-kva.de`). `ann+news@` and `ann@` are different readers, and so are `weiß@` and `weiss@`, and `ａｎｎ@` and `ann@`. İ is a capital i, even in a domain or its `xn--` form, and a dot above an i is ignored. An address is written as it was first spelled.
 - An address is refused if it begins with `.` or `'`, or has a malformed domain, an invisible character, a space, any of `<>()",;:`, or any character outside ASCII but a letter, a decimal digit or a combining mark. Other marks are part of it, so `*ann@` and `ann@` are different readers.
-- Names ignore case, outer spaces and invisible characters. They're written without those and in lower case, with ss for ß, and i for İ, ı and an i with a dot above. Any run of white space inside one is one ordinary space, but `readinglist` isn't `reading list`. Reasons and decisions are read in the same way.
+- Names ignore case, outer spaces and invisible characters. They're written without those and in lower case, with ss for ß, `'` for `‘` and `’`, and i for İ, ı and an i with a dot above. Any run of white space inside one is one ordinary space, but `readinglist` isn't `reading list`. Reasons and decisions are read in the same way.
 - A CSV cell with a line break is refused, since stray quotes could hide rows in it. In the header, or a column that isn't read, that's only if it has a whole row's worth of commas. So a row that's a cell short can still be hidden, and so can a file's only row.
 - An unsubscribe in either file wins over any other row, even a later one. Bounced and complained count as unsubscribed.
 - Two active rows for one reader that list different interests make those interests unknown.

@@ -37,7 +37,7 @@ The exit code is 0 for a plan, even with held readers, 1 for a mistake in a file
 
 **Addresses ignore case,** and İ is a capital i. But dotless ı is a different letter from i, as ß is from ss. So `ılgın@example.com` and `ILGIN@example.com` are two readers, and an unsubscribe by one doesn't count for the other.
 
-**Names ignore case and outer spaces.** In a name, İ, I, ı and i are all one letter, and any run of white space is one ordinary space.
+**Names ignore case and outer spaces.** In a name, İ, I, ı and i are all one letter, `‘` and `’` are `'`, and any run of white space is one ordinary space.
 
 ## What it writes
 The `--out` folder has to be new or empty, and appears whole or not at all.

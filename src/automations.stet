@@ -8,11 +8,12 @@ import ./letters
 pub type Name = Text
 
 // Ignores case, outer spaces and invisible characters, so that "Hello " in the history is the email
-// "hello". Any run of white space is one ordinary space.
+// "hello". Any run of white space is one ordinary space, and a curly apostrophe is a straight one.
 pub fn read_name(text: Str) -> Name? {
   var visible = ""
   for c in text.chars {
     match c {
+      '‘' | '’' => visible.push('\'')
       _ if c.is_space() => if not visible.ends_with(" ") { visible.push(' ') }
       else => if not unicode.is_default_ignorable(c) { visible.push_char(c) }
     }
