@@ -1144,3 +1144,40 @@ test "a decision with a spreadsheet's curly apostrophes releases the reader" wit
     expect first_sends() == ["ann@example.com nudge 2027-01-11T09:00:00.000Z"]
   })
 }
+
+test "a row that's copied up to 10 minutes later isn't a resend, and gives the time"
+    with scenarios {
+  resend = if_clicked("hello", [], [send("hello")])
+  courses = [
+    named("welcome", [send("hello"), wait(2), resend, wait(3), send("tips")]),
+    named("poems", [send("p1"), wait(2), send("p2")]),
+  ]
+  sendings: List<(Str, Str, List<Str>)> = [
+    ("ann", "welcome,hello", ["00:00", "00:01"]),
+    ("bo", "welcome,hello", ["00:00"]),
+    ("cy", "welcome,hello", ["20:00", "00:00", "10:00"]),
+    ("dee", "poems,p1", ["00:00", "10:00"]),
+    ("eli", "poems,p1", ["00:00", "10:01"]),
+  ]
+  history = sendings.flat_map(((name, email, times)) => {
+    times.map(at => "{name}@example.com,sent,{email},2027-01-09T09:{at}Z")
+  })
+
+  with_example(() => {
+    write_exports(courses, active(["ann", "bo", "cy", "dee", "eli"]), history)
+    expect run_command(command).exit_code == 0
+    expect first_sends() == [
+      "ann@example.com tips 2027-01-14T09:00:01.000Z",
+      "bo@example.com tips 2027-01-14T09:00:00.000Z",
+      "cy@example.com tips 2027-01-14T09:20:00.000Z",
+      "dee@example.com p2 2027-01-11T09:10:00.000Z",
+    ]
+
+    expect start_at("17:00", command.replace("plan", "second")) == [
+      "- Sequences: 2",
+      "- Routes that stop at a future click: 0",
+      "- Readers: 4 enrolled, 1 held, 0 finished, 0 unsubscribed",
+      "- Imports: 2",
+    ]
+  })
+}
