@@ -3,6 +3,7 @@ part guidance, route_rules, proofs/forecast
 
 import time
 import ./automations { Automation, Branch, Name, Question, StepId }
+import ./copies
 import ./readers { Event, Reader }
 import ./trails { LegId, Trail }
 
@@ -216,6 +217,7 @@ fn Journey.is_always_late(self, start: Position, sent: [Delivery], edit trail: T
 
 fn Journey.events(self) -> List<Event> {
   claim result == @own_events()
+  claim copies.has_no_near_copy(result)
 
   @reader.events.filter(event => event.automation == @automation.name)
 }

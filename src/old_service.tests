@@ -108,7 +108,8 @@ pub data Person {
   are_interests_exported: Bool,
   keeps_entry_rows: Bool,  // If not, the export drops such a row once an email has been sent.
   entry_row_delay: Int?,   // Or else it stamps the row this long after the first email.
-  copied: List<Text>,      // The export has two rows for the last sending of each of these.
+  copied: List<Text>,      // The export copies the row for the last sending of each of these.
+  copy_lags: List<Int> = [0],  // Each copy is stamped this long after that row.
   broadcasts: List<Text>,
   clicks_after: Map<Text, Int>,  // They click these emails, this long after first getting each.
   stalls_at: Int,                // From this minute, their emails are stuck until the cutover.
@@ -136,6 +137,11 @@ pub fn random_person(edit rng: Rng, address: Str) -> Person {
 }
 
 fn random_delay(edit rng: Rng) -> Int { [0, 3, 6, -2, -120][rng.below(5)] }
+
+pub fn random_copy_lags(edit rng: Rng) -> List<Int> {
+  choices: List<List<Int>> = [[0], [1], [3], [10], [10, 20], [0, 6]]
+  choices[rng.below(choices.size)]
+}
 
 // Some enter just before the cutover's time of day, so that a short delay carries an email past it.
 pub fn random_entry(edit rng: Rng, days_ago: Int) -> Int {
@@ -194,8 +200,11 @@ fn Trip.send(edit self, email: Text, person: Person) {
     delay = person.delays[@sent.size % person.delays.size]
     @minute = max(@minute + delay, @sent.last()?.0 else @minute)
 
-    // A resend is never so early that its row equals the first, since that reads as a copy.
-    if @sent[..@sent_before_wait].has((@minute, email)) { @minute += 1 }
+    // A resend after a wait never comes within 10 minutes, since that reads as a copy.
+    if @sent[..@sent_before_wait].last_where(row => row.1 == email) is some((earlier, _)) {
+      @minute = max(@minute, earlier + 11)
+    }
+
     if @minute >= min(person.stalls_at, cutover) {
       @minute = cutover
       @was_stalled = true

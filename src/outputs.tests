@@ -54,7 +54,7 @@ fn history_rows(person: Person, course: Course, evidence: Evidence) -> List<Text
     rows.push("{person.address},entered,{course.name},,{moment(evidence.sent[0].0 + delay)}")
   }
 
-  for (minute, email) in evidence.sent {
+  for (minute, email) in evidence.exported {
     rows.push("{person.address},sent,{course.name},{email},{moment(minute)}")
   }
 
@@ -132,14 +132,17 @@ fn Member.enter(edit self, course: Course, entry_minute: Int) {
 
 // Returns what the exports say about one stay.
 fn Member.evidence(self, stay: Stay) -> Evidence {
-  copies = @person.copied.filter_map(email => copy stay.trip.sent.last_where(row => row.1 == email))
-  sent = before_cutover(stay.trip.sent + copies).sorted()
+  copied = @person.copied.filter_map(email => copy stay.trip.sent.last_where(row => row.1 == email))
+  copies = copied.flat_map(((minute, email)) => @person.copy_lags.map(lag => (minute + lag, email)))
+  exported = before_cutover(stay.trip.sent + copies).sorted()
+  sent = possible_routes.at_last_times(exported)
   all_sent = @stays.flat_map(other => before_cutover(other.trip.sent))
   has_entry_row = @person.keeps_entry_rows or sent.is_empty()
   Evidence {
     interests: if @person.are_interests_exported { @person.interests } else { none },
     had: @person.broadcasts + all_sent.map(((_, email)) => email),
     entry_minute: if has_entry_row { stay.entry_minute } else { none },
+    exported,
     sent,
     clicks: before_cutover(stay.trip.clicks.map((email, minute) => (minute, email))),
   }
@@ -197,6 +200,14 @@ fn expect_helpful_reason(reason: Str, routes: [PossibleRoute]) {
 
 // Checks one automation's reasons for holding a reader. Returns what it owes them, if it has none.
 fn expect_right_reasons(reasons: [Text], evidence: Evidence, course: Course) -> Sends {
+  if not evidence.fits(course) {
+    expect evidence.sent.any(((_, email)) => {
+      reasons == ["no route sends {email} at that point in their history"]
+    })
+
+    return []
+  }
+
   routes = evidence.believed_routes(course)
   owed = routes[0].owed
   overdue = routes.filter_map(route => route.late_email(0))
@@ -291,6 +302,8 @@ fn random_old_reader(edit rng: Rng, address: Str, courses: [Course]) -> Member {
     member.person.stalls_at = entry_minute + day * rng.below(days_ago + 1)
     member.enter(course, entry_minute)
   }
+
+  member.person.copy_lags = old_service.random_copy_lags(edit rng)
 
   // Their interests may have changed since.
   if rng.chance(0.3) {

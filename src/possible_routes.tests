@@ -7,10 +7,21 @@ pub data Evidence {
   interests: List<Text>?,
   had: List<Text>,  // These came from any automation or broadcast.
   entry_minute: Int?,
-  sent: List<(Int, Text)>,
+  exported: List<(Int, Text)>,  // These are the `sent` rows, as they're stamped.
+  sent: List<(Int, Text)>,      // These are the same, as they count.
   clicks: List<(Int, Text)>,
   disproved: List<Text> = [],        // Before the cutover, the answers to these are never believed.
   guesses: Map<Text, Bool> = Map(),  // These answer an interest, or a click that's still to come.
+}
+
+// Rows for one email, each at most 10 minutes after the one before, have the last one's time.
+pub fn at_last_times(rows: [(Int, Text)]) -> List<(Int, Text)> {
+  rows.map(row => (last_minute(rows, row), row.1)).sorted()
+}
+
+fn last_minute(rows: [(Int, Text)], row: (Int, Text)) -> Int {
+  next = rows.first_where(other => other.1 == row.1 and 0 < other.0 - row.0 <= 10) else return row.0
+  last_minute(rows, next)
 }
 
 // The branches at which the exported interests and clicks are believed.
