@@ -20,6 +20,7 @@ These go by the exports as they're read. A missing row isn't noticed, and nor is
 12. No decision about an unknown branch brings a reader's next email forward, and nor does a guess, whatever the hold. Only `resume at` can, after a hold for another reason, even "they may be on another branch". That's judged for each automation alone, before emails that two of them share are dropped.
 13. With `--start-time`, every enrollment starts at the chosen time of day.
 14. `--start-time` changes nobody's outcome, and each enrollment has the same emails, in the same order, with the same waits between them.
+15. A `sent` row that's copied, up to 10 minutes later, is never taken for a resend that follows a wait.
 
 ## Other rules
 - Addresses ignore case, outer spaces and the form of a domain (`bücher.de` is `xn--bcher-kva.de`). `ann+news@` and `ann@` are different readers, and so are `weiß@` and `weiss@`, and `ａｎｎ@` and `ann@`. İ is a capital i, even in a domain or its `xn--` form, and a dot above an i is ignored. An address is written as it was first spelled.
@@ -47,7 +48,8 @@ These go by the exports as they're read. A missing row isn't noticed, and nor is
 - A wait counts from when the email before it really went out, even if that was late. For an overdue email, that's the cutover.
 - Lateness is only given as the reason if that automation has no other. If several routes are too late, the email that was due first is named.
 - An email that another automation has yet to send still counts as left to get in the late one, so the reader is held.
-- Rows can be in any order. Equal `sent` rows count once, except on a route that sends that email twice with no wait between. So they never show which side a reader took.
+- Rows can be in any order. Equal `sent` rows count once, except on a route that sends that email again at once, or straight after another email that has the same time. So they never show which side a reader took.
+- Near copies take their last time before anything else is judged, including a click's deadline, a late `entered` row and the order of emails.
 - A history has to fit its automation as it's written now. A reader of an older version is held if it doesn't fit, or by rule 7.
 - If no route sends several emails that have the same time, the reason names the one whose row comes first. So take reasons from a held.csv for the same exports.
 - A row that matches a hold but loses to another row isn't listed as matching no hold. A row for someone who unsubscribed, or who isn't in the subscribers file, is.

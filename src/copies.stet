@@ -1,9 +1,61 @@
-// Tells which `sent` rows are one sending that was exported more than once, a little apart.
+// Tells which `sent` rows are one sending that was exported more than once, a little apart. A *run*
+// is rows for one email, each at most `max_gap` after the one before.
 import ./readers { Event }
+
+const max_gap = 10m  // The owner chose this limit, which README.md gives.
+
+// Gives each of a reader's rows in one automation the last time of its run.
+pub fn at_last_times(take rows: List<Event>) -> List<Event> {
+  claim result.size == old rows.size and every index, row in old rows {
+    result[index] == Event { ..row, at: result[index].at }
+      and ends_run(old rows, row, result[index].at)
+  }
+
+  claim has_no_near_copy(result)
+
+  lasts = last_times(rows)
+  if lasts.is_empty() { return rows }
+  rows.map(row => Event { ..row, at: lasts.get(row) else row.at })
+}
+
+// Returns the last time of the run, for each row that another follows.
+fn last_times(rows: [Event]) -> Map<Event, Moment> {
+  claim every row in rows { ends_run(rows, row, result.get(row) else row.at) }
+
+  oldest_first = rows.sorted_by(row => row.at)
+  var lasts = Map<Event, Moment>()
+  for index, row in reverse oldest_first {
+    invariant every done in oldest_first[index..] {
+      ends_run(rows, done, lasts.get(done) else done.at)
+    }
+
+    invariant every moved, _ in lasts { oldest_first[index..].has(moved) }
+
+    if row.action is not :sent(_) { continue }
+    later = oldest_first[index + 1..]
+    found = later.find_where(other => other.action == row.action or other.at - row.at > max_gap)
+    next = later[found else continue]
+    if next.at - row.at <= max_gap { lasts[row] = lasts.get(next) else next.at }
+  }
+
+  lasts
+}
 
 // Says that `other` sends the same email as this row, later by no more than 10 minutes.
 spec fn is_followed_by(row: Event, other: Event) -> Bool {
   row.action is :sent(_) and other.action == row.action and 0s < other.at - row.at <= 10m
+}
+
+// Says that the rows for this email go on, from this one, until just that time.
+spec fn ends_run(rows: [Event], first: Event, last: Moment) -> Bool {
+  if first.action is not :sent(_) { return last == first.at }
+  first.at <= last
+    and (any row in rows { row.action == first.action and row.at == last })
+    and every row in rows {
+      if row.action == first.action and first.at <= row.at <= last {
+        (row.at < last) == any other in rows { is_followed_by(row, other) }
+      }
+    }
 }
 
 // Says that no row is just after another for its email, where it could pass for a resend.

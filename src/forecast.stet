@@ -219,7 +219,7 @@ fn Journey.events(self) -> List<Event> {
   claim result == @own_events()
   claim copies.has_no_near_copy(result)
 
-  @reader.events.filter(event => event.automation == @automation.name)
+  copies.at_last_times(@reader.events.filter(event => event.automation == @automation.name))
 }
 
 // Without a row for it, all that's known of their entry is that it came before any click. A row

@@ -1173,7 +1173,7 @@ test "a row that's copied up to 10 minutes later isn't a resend, and gives the t
       "dee@example.com p2 2027-01-11T09:10:00.000Z",
     ]
 
-    expect start_at("17:00", command.replace("plan", "second")) == [
+    expect run_command(command.replace("plan", "second --start-time 17:00")).stdout.lines() == [
       "- Sequences: 2",
       "- Routes that stop at a future click: 0",
       "- Readers: 4 enrolled, 1 held, 0 finished, 0 unsubscribed",

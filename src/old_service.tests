@@ -106,9 +106,9 @@ pub data Person {
   former_interests: List<Text> = [],
   changed_at: Int? = none,  // They had their former interests until this minute.
   are_interests_exported: Bool,
-  keeps_entry_rows: Bool,  // If not, the export drops such a row once an email has been sent.
-  entry_row_delay: Int?,   // Or else it stamps the row this long after the first email.
-  copied: List<Text>,      // The export copies the row for the last sending of each of these.
+  keeps_entry_rows: Bool,      // If not, the export drops such a row once an email has been sent.
+  entry_row_delay: Int?,       // Or else it stamps the row this long after the first email.
+  copied: List<Text>,          // The export copies the row for the last sending of each of these.
   copy_lags: List<Int> = [0],  // Each copy is stamped this long after that row.
   broadcasts: List<Text>,
   clicks_after: Map<Text, Int>,  // They click these emails, this long after first getting each.
@@ -155,6 +155,7 @@ pub data Trip {
   sent_before_wait: Size = 0,  // This many of those came before the latest wait.
   clicks: Map<Text, Int> = Map(),
   has_future_click_branch: Bool = false,
+  has_just_missed_click: Bool = false,  // It came no later after its branch than a copy can.
   was_stalled: Bool = false,
   // At these branches, today's interests give the other side. Each has the count of emails that
   // were sent before it, and its topic.
@@ -187,6 +188,10 @@ fn Trip.follow(edit self, nodes: [Node], person: Person) {
       :on_click(email, yes, no) => {
         if @minute >= cutover { @has_future_click_branch = true }
         has_clicked = @clicks.get(email) is some(at) and at <= @minute
+        if @clicks.get(email) is some(at) and 0 < at - @minute <= 20 {
+          @has_just_missed_click = true
+        }
+
         @follow(if has_clicked { yes } else { no }, person)
       }
       :halt => @has_halted = true

@@ -46,12 +46,16 @@ fn subscriber_rows(person: Person) -> List<Text> {
   if person.has_left { [row, "{person.address.upper_ascii()},unsubscribed,"] } else { [row] }
 }
 
+fn late_entry_row(person: Person, exported: Sends) -> Int? {
+  exported[0].0 + (try person.entry_row_delay)
+}
+
 fn history_rows(person: Person, course: Course, evidence: Evidence) -> List<Text> {
   var rows = List<Text>()
   if evidence.entry_minute is some(minute) {
     rows.push("{person.address},entered,{course.name},,{moment(minute)}")
-  } else if person.entry_row_delay is some(delay) {
-    rows.push("{person.address},entered,{course.name},,{moment(evidence.sent[0].0 + delay)}")
+  } else if late_entry_row(person, evidence.exported) is some(minute) {
+    rows.push("{person.address},entered,{course.name},,{moment(minute)}")
   }
 
   for (minute, email) in evidence.exported {
@@ -137,14 +141,25 @@ fn Member.evidence(self, stay: Stay) -> Evidence {
   exported = before_cutover(stay.trip.sent + copies).sorted()
   sent = possible_routes.at_last_times(exported)
   all_sent = @stays.flat_map(other => before_cutover(other.trip.sent))
-  has_entry_row = @person.keeps_entry_rows or sent.is_empty()
+  clicks = before_cutover(stay.trip.clicks.map((email, minute) => (minute, email)))
+
+  // A late row for entering still counts if copies put every other row after it.
+  entry_minute = if @person.keeps_entry_rows or sent.is_empty() {
+    stay.entry_minute
+  } else if late_entry_row(@person, exported) is some(minute)
+      and (sent + clicks).all(row => row.0 >= minute) {
+    minute
+  } else {
+    none
+  }
+
   Evidence {
     interests: if @person.are_interests_exported { @person.interests } else { none },
     had: @person.broadcasts + all_sent.map(((_, email)) => email),
-    entry_minute: if has_entry_row { stay.entry_minute } else { none },
+    entry_minute,
     exported,
     sent,
-    clicks: before_cutover(stay.trip.clicks.map((email, minute) => (minute, email))),
+    clicks,
   }
 }
 
@@ -252,6 +267,22 @@ fn expect_right_outcome(service: NewService, member: Member) {
   }
 }
 
+// Says whether a copy, or a resend within 10 minutes, gives one of their rows a later time.
+fn Member.has_near_rows(self) -> Bool {
+  @stays.map(stay => @evidence(stay)).any(evidence => evidence.sent != evidence.exported)
+}
+
+// Near rows may put an email off. They only change which are left by moving a click's deadline.
+fn expect_what_was_really_left(service: NewService, member: Member) {
+  owed = still_owed(member.stays.flat_map(stay => stay.trip.sent), member.person.broadcasts)
+  if not member.has_near_rows() { return expect_to_get(service, member.person, owed) }
+  if member.stays.any(stay => stay.trip.has_just_missed_click) { return }
+
+  sent = service.sends_to(member.person)
+  expect sent.map(row => row.1).sorted() == owed.map(row => row.1).sorted()
+  expect owed.all(((due, email)) => sent_at(sent, email) >= due)
+}
+
 test "readers get what the old service had left for them, or are held for a reason" (
   seed: u64,
   can_chain: Bool,
@@ -277,16 +308,15 @@ test "readers get what the old service had left for them, or are held for a reas
     }
 
     expect_right_outcome(service, member)
-    trips = member.stays.map(stay => stay.trip)
     if service.files_naming(person) == ["held.csv"] {
-      expect trips.any(
-        trip => not person.are_interests_exported
-          or trip.has_future_click_branch
-          or trip.was_stalled
-      )
+      expect member.has_near_rows()
+        or member.stays.any(
+          stay => not person.are_interests_exported
+            or stay.trip.has_future_click_branch
+            or stay.trip.was_stalled
+        )
     } else {
-      really_sent = trips.flat_map(trip => trip.sent)
-      expect_to_get(service, person, still_owed(really_sent, person.broadcasts))
+      expect_what_was_really_left(service, member)
     }
   }
 }
@@ -372,7 +402,7 @@ fn expect_ruling_kept(
 }
 
 fn latest_row(person: Person, evidence: Evidence) -> Int {
-  entry_row = evidence.entry_minute else (evidence.sent[0].0 + (person.entry_row_delay else 0))
+  entry_row = evidence.entry_minute else (evidence.exported[0].0 + (person.entry_row_delay else 0))
   max(entry_row, evidence.sent.last()?.0 else entry_row)
 }
 
@@ -589,7 +619,7 @@ test "a reader whose interests changed gets what was really left, if the history
     expect_right_outcome(service, member)
     if service.files_naming(person) == ["held.csv"] { continue }
     if evidence.interests is none or not could_be_unchanged(evidence, stays[0]) {
-      expect_to_get(service, person, still_owed(stays[0].trip.sent, person.broadcasts))
+      expect_what_was_really_left(service, member)
     }
   }
 }

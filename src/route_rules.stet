@@ -1,7 +1,7 @@
 // What the old service does, one route at a time, for the forecast's claims to be measured against.
 // None of this runs. The only functions that it shares with the code are `has_received`,
-// `without_copies`, `oldest_first`, `resume_time` and `Journey.new`, and those have claims of their
-// own.
+// `at_last_times`, `without_copies`, `oldest_first`, `resume_time` and `Journey.new`, and those
+// have claims of their own.
 part of forecast
 
 spec fn Journey.has_email(self, view: View, email: Name) -> Bool {
@@ -76,7 +76,7 @@ spec fn Journey.sends_just(self, from: Point, due: [Delivery], done: Int) -> Boo
 }
 
 spec fn Journey.own_events(self) -> [Event] {
-  @reader.events.filter(event => event.automation == @automation.name)
+  copies.at_last_times(@reader.events.filter(event => event.automation == @automation.name))
 }
 
 spec fn sent_rows(events: [Event]) -> [Delivery] {
