@@ -1181,3 +1181,18 @@ test "a row that's copied up to 10 minutes later isn't a resend, and gives the t
     ]
   })
 }
+
+test "a copy that's stamped after the next email isn't taken for a later sending" with scenarios {
+  opening: List<Text> = [if_interest("fiction", [send("guide")]), send("hello"), wait(2)]
+  steps = opening + [send("guide"), wait(3), send("tips")]
+  history: List<Text> = [
+    "ann@example.com,sent,welcome,guide,{ninth}",
+    hello("ann", ninth),
+    "ann@example.com,sent,welcome,guide,2027-01-09T09:00:01Z",
+  ]
+  with_example(() => {
+    expect move_welcome(steps, ["ann@example.com,active,fiction"], history)
+      == "- Readers: 0 enrolled, 1 held, 0 finished, 0 unsubscribed"
+    expect_only_hold("ann@example.com", "a copied row leaves the order of their emails in doubt")
+  })
+}
