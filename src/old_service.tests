@@ -35,6 +35,22 @@ pub fn random_course(edit rng: Rng, name: Str) -> Course {
   Course { name, nodes: opening + random_nodes(edit rng, 9, edit palette) }
 }
 
+// Each side sends a few of the same emails, most of them at once, and a last email follows.
+pub fn random_reordering_course(edit rng: Rng, name: Str) -> Course {
+  var nodes = List<Node>()
+  for topic in topics {
+    nodes.push(:on_interest(topic, random_burst(edit rng), random_burst(edit rng)))
+  }
+
+  Course { name, nodes: nodes + [:pause(2 * day), :email("h")] }
+}
+
+fn random_burst(edit rng: Rng) -> List<Node> {
+  List.filled_by(rng.below(4), _ => {
+    if rng.chance(0.25) { :pause(day) } else { :email(pick(edit rng, emails[..3])) }
+  })
+}
+
 // A branch can ask about a click on any email that's been drawn, even on a side that it isn't on.
 fn random_nodes(edit rng: Rng, count: Int, edit palette: Palette) -> List<Node> {
   var nodes = List<Node>()

@@ -321,6 +321,30 @@ test "readers get what the old service had left for them, or are held for a reas
   }
 }
 
+test "a copied row hurries nobody, even where routes send the same emails in other orders" (
+  seed: u64,
+) {
+  var rng = random.new(seed), members = List<Member>()
+  course = old_service.random_reordering_course(edit rng, "one")
+  for number in 0..24 {
+    var member = Member { person: random_person(edit rng, "p{number}@x") }
+    days_ago = rng.below(3)
+    member.person.has_left = false
+    member.person.copied = ["a", "b", "c"].filter(_ => rng.chance(0.4)).map(email => Text(email))
+    member.person.copy_lags = old_service.random_copy_lags(edit rng)
+    member.enter(course, random_entry(edit rng, days_ago))
+    members.push(member)
+  }
+
+  service = migrate(edit rng, [course], members, can_chain: true)
+  for member in members {
+    expect_right_outcome(service, member)
+    if service.files_naming(member.person) != ["held.csv"] {
+      expect_what_was_really_left(service, member)
+    }
+  }
+}
+
 // Returns someone who entered up to a month ago, and whose emails may have stopped on any day
 // since. The exports can't tell that from a course that was extended after they finished it.
 fn random_old_reader(edit rng: Rng, address: Str, courses: [Course]) -> Member {
