@@ -18,6 +18,38 @@ pub fn at_last_times(take rows: List<Event>) -> List<Event> {
   rows.map(row => Event { ..row, at: lasts.get(row) else row.at })
 }
 
+// Gives each row the first time of its run, as if every copy had been exact.
+pub fn at_first_times(rows: [Event]) -> List<Event> {
+  at_last = at_last_times(rows)
+  var firsts = Map<Event, Moment>()
+  for index, row in rows {
+    edit first = firsts.get_or_insert(at_last[index], row.at)
+    first = min(first, row.at)
+  }
+
+  at_last.map(row => Event { ..row, at: firsts[row] })
+}
+
+// Says whether two emails have one order by their first times, and another by their last. Having
+// the same time counts as an order.
+pub fn change_order(rows: [Event]) -> Bool {
+  if last_times(rows).is_empty() { return false }
+  (at_first, at_last) = (at_first_times(rows), at_last_times(rows))
+  var spans = List<(Moment, Moment)>()
+  for index, row in rows {
+    if row.action is :sent(_) { spans.push((at_first[index].at, at_last[index].at)) }
+  }
+
+  spans.sort()
+  spans.dedup()
+  for index in 1..spans.size {
+    (earlier, later) = (spans[index - 1], spans[index])
+    if earlier.0 == later.0 or earlier.1 >= later.1 { return true }
+  }
+
+  false
+}
+
 // Returns the last time of the run, for each row that another follows.
 fn last_times(rows: [Event]) -> Map<Event, Moment> {
   claim every row in rows { ends_run(rows, row, result.get(row) else row.at) }

@@ -18,6 +18,7 @@ pub type Doubt =
   | off_route(email: Name)        // No route sends this email where the history has it.
   | unsent_click(email: Name)     // The history has a click on this email, but didn't send it.
   | restarted                     // The reader entered the automation when already in it.
+  | unclear_order                 // A copied row's time may hide the route that they're on.
   | overdue(email: Name)          // This never went out, which another branch would explain.
   | long_overdue(email: Name)     // This was due more than `max_days_late` before the cutover.
   | beyond_calendar               // An email is due too late for its time to be written.
@@ -168,6 +169,7 @@ fn Journey.remaining(self) -> List<Delivery> {
   current = @best_fit(start, sent, edit trail)
   prove @may_be_at(current[0].point())
   deliveries = @look_ahead(current, copy trail)
+  if @has_misleading_copy(deliveries) { fail Doubt.unclear_order }
   if deliveries.is_empty() { return [] }
   if is_beyond_calendar(deliveries) { fail Doubt.beyond_calendar }
 
@@ -183,6 +185,28 @@ fn Journey.remaining(self) -> List<Delivery> {
   if @most_overdue(stops, 24h * max_days_late) is some(email) { fail Doubt.long_overdue(email) }
 
   deliveries
+}
+
+// A copy's time can put its email after another, so that the history looks like some other route's.
+// Says whether, at its first times, it fits a route with other emails left than these, or later
+// ones.
+fn Journey.has_misleading_copy(self, left: [Delivery]) -> Bool {
+  claim if result { copies.change_order(@exported_events()) }
+
+  exported = @exported_events()
+  if not copies.change_order(exported) { return false }
+
+  elsewhere = @reader.events.filter(event => event.automation != @automation.name)
+  reader = Reader { ..@reader, events: copies.at_first_times(exported) + elsewhere }
+  original = Journey(@automation, reader, @cutover, @guesses)
+  events = original.events()
+  (start, sent) = (original.start(events), original.sent_emails(events))
+  var trail = Trail.new()
+  current = original.best_fit(start, sent, edit trail) catch _ { return false }
+  others = original.look_ahead(current, trail) catch _ { return true }
+  others.size != left.size or others.any(other => {
+    not left.any(due => due.email == other.email and due.at >= other.at)
+  })
 }
 
 fn is_beyond_calendar(deliveries: [Delivery]) -> Bool {
@@ -219,7 +243,11 @@ fn Journey.events(self) -> List<Event> {
   claim result == @own_events()
   claim copies.has_no_near_copy(result)
 
-  copies.at_last_times(@reader.events.filter(event => event.automation == @automation.name))
+  copies.at_last_times(@exported_events())
+}
+
+fn Journey.exported_events(self) -> List<Event> {
+  @reader.events.filter(event => event.automation == @automation.name)
 }
 
 // Without a row for it, all that's known of their entry is that it came before any click. A row

@@ -493,3 +493,29 @@ test "resuming doesn't hurry a reader who was held for an unknown branch" {
 test "a resumed email isn't booked after the year 9999" {
   expect resumed([wait(3_000_000), send("a")], "", [entered(1)], "a") == :doubtful(:beyond_calendar)
 }
+
+test "a copy that changes the order only holds a reader if the first times leave something else" {
+  history = [sent("a", 9), sent("b", 9), sent("a", 9).later_by(1s)]
+  (a_first, b_first) = ([send("a"), send("b")], [send("b"), send("a")])
+  booked = Forecast.certain([Delivery { email: "c", at: day(11) + 1s }])
+  expect outlook([if_interest("x", a_first, b_first), wait(2), send("c")], "", history) == booked
+
+  steps = [if_interest("x", [send("a"), send("b"), wait(1)], b_first), wait(2), send("c")]
+  expect outlook(steps, "none", history) == booked
+  expect outlook(steps, each("x", ""), history) == :doubtful(:unclear_order)
+  expect outlook([send("a"), send("b"), wait(2), send("c")], "", history)
+    == :doubtful(:off_route("b"))
+}
+
+test "a click's deadline and a late entered row go by the last of the near copies" {
+  copied = [sent("a", 6), sent("a", 6).later_by(10m), clicked("a", 8).later_by(5m)]
+  expect outlook(by_click(), "", copied) == :certain([Delivery { email: "yes", at: day(12) + 10m }])
+
+  late_entry = [sent("a", 9), sent("a", 9).later_by(10m), entered(9).later_by(130m)]
+  expect outlook(straight(), "", late_entry) is :certain(_)
+}
+
+test "rows aren't copies if they're for other emails or automations" {
+  others = [sent("a", 9, none), sent("a", 9, "other"), clicked("a", 9)].map(row => row.later_by(1m))
+  expect outlook(straight(), "", others + [sent("a", 9)]) == coming([("b", 12), ("c", 16)])
+}

@@ -1196,3 +1196,21 @@ test "a copy that's stamped after the next email isn't taken for a later sending
     expect_only_hold("ann@example.com", "a copied row leaves the order of their emails in doubt")
   })
 }
+
+test "a reader whose emails' order is in doubt can be resumed, but no guess releases her"
+    with scenarios {
+  sides = if_interest("x", [send("a"), send("b"), wait(3)], [send("b"), send("a")])
+  courses = [named("welcome", [sides, wait(2), send("c")])]
+  history = ["a,{ninth}", "b,{ninth}", "a,2027-01-09T09:00:01Z"].map(
+    cells => "ann@example.com,sent,welcome,{cells}"
+  )
+  (words, sends) = each(
+    ("not interested in x", List<Text>()),
+    ("resume at c", ["ann@example.com c 2027-01-14T09:00:01.000Z"]),
+  )
+  with_example(() => {
+    expect decide(courses, ["ann@example.com,active,"], history, [",welcome,,{words}"]).exit_code
+      == 0
+    expect first_sends() == sends
+  })
+}

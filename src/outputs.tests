@@ -213,6 +213,8 @@ fn expect_helpful_reason(reason: Str, routes: [PossibleRoute]) {
   expect Set.of(named).size == named.size
 }
 
+const unclear_order = "a copied row leaves the order of their emails in doubt"
+
 // Checks one automation's reasons for holding a reader. Returns what it owes them, if it has none.
 fn expect_right_reasons(reasons: [Text], evidence: Evidence, course: Course) -> Sends {
   if not evidence.fits(course) {
@@ -231,6 +233,8 @@ fn expect_right_reasons(reasons: [Text], evidence: Evidence, course: Course) -> 
   if routes.any(route => route.owed != owed) {
     expect reasons.size == 1
     expect_helpful_reason(reasons[0], routes)
+  } else if evidence.has_misleading_copy(course, owed) {
+    expect reasons == [unclear_order]
   } else if owed.is_empty() {
     expect reasons.is_empty()
   } else if not overdue.is_empty()
@@ -405,7 +409,8 @@ fn expect_ruling_kept(
     return []
   }
 
-  if ruling.word == "hold" or (ruling.resume_at is none and not usual.fits(course)) {
+  is_past_guessing = not usual.fits(course) or hold[2] == unclear_order
+  if ruling.word == "hold" or (ruling.resume_at is none and is_past_guessing) {
     expect reasons == [hold[2]]
     return []
   }

@@ -155,6 +155,8 @@ fn decided_forecast(
   match row.decision {
     :hold => usual
     :finish => :certain([])
+    // A guess's delay only allows for the routes that fit the copies' times.
+    :go_on(guidance) if doubt is :unclear_order and guidance.resume_at is none => usual
     :go_on(guidance) => forecast.guided_forecast(course, reader, cutover, doubt, guidance)
   }
 }

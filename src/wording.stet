@@ -37,6 +37,7 @@ pub fn doubt(cause: Doubt) -> Text {
     :off_route(email) => "no route sends {email} at that point in their history"
     :unsent_click(email) => "they clicked on {email}, but the history never sends it"
     :restarted => "they entered the automation more than once"
+    :unclear_order => "a copied row leaves the order of their emails in doubt"
     :overdue(email) => "{email} was due but never sent, so they may be on another branch"
     :long_overdue(email) =>
       "{email} was due more than {forecast.max_days_late} days before the cutover"
