@@ -1,7 +1,7 @@
 # Notes
 
 ## Open questions about the spec
-- **Should a copy's time be allowed to reorder a reader's emails?** The ticket gives near copies the last one's time, which can put an email after the next one. If that fits no route, the reader is held, as the ticket implies. But if it fits another route, the copy can pass for a later sending, against rules 3 and 15. So a reader is also held if the order changes, and the first times fit a route that leaves other emails, or later ones. `finish` or `resume at` releases them, and a guess doesn't. Using the first times for the order would enroll most of these readers.
+- **Should a copy's time be allowed to reorder a reader's emails?** The ticket gives near copies the last one's time, which can put an email after the next one. If that fits no route, the reader is held, as the ticket implies. But if it fits another route, the copy can pass for a later sending, against rules 3 and 15. So where the rows for different emails overlap in time, a reader is also held if another order of those emails leaves something else. `finish` or `resume at` releases them, and a guess doesn't. Letting such emails fit in any order would enroll most of these readers.
 - **Should a copy move a click's deadline?** It's taken to, since the ticket gives the email the copy's time. So a click that missed its branch by less than the copy's lag counts, and that reader gets the other side's emails, which may be sooner.
 
 ## Rules that must always hold

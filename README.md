@@ -64,7 +64,7 @@ A new reader who stops at a click fits just one of the report's lines for that s
 
 **Times may be off by 2 hours.** An email came too soon for a route only if it was more than 2 hours early, counting from the email before it or the `entered` row. Otherwise that route had it due. So times can't tell apart two sides whose waits are within 2 hours of each other, and an email that's over 2 hours early for every side shows nothing. The allowance moves no booked time, no click's deadline and no limit on lateness: the next wait counts from the time in the history, even if that time is off.
 
-**A copied row may be up to 10 minutes late.** A reader's `sent` rows for one email in one automation, each at most 10 minutes after the one before, count as equal rows that have the last one's time. Those are one sending, unless the route sends it twice at once. Rows further apart are separate sendings, so a later copy holds the reader, or passes for a resend and brings their next email forward. A real resend within 10 minutes is read as a copy, which can hold them too. So can a copy whose time changes the order of their emails: they're held if that order fits no route, or if the first times leave other emails or later ones. No guess releases them from that.
+**A copied row may be up to 10 minutes late.** A reader's `sent` rows for one email in one automation, each at most 10 minutes after the one before, count as equal rows that have the last one's time. Those are one sending, unless the route sends it twice at once. Rows further apart are separate sendings, so a later copy holds the reader, or passes for a resend and brings their next email forward. A real resend within 10 minutes is read as a copy, which can hold them too, or make their history fit another side. A copy's time can also put its email after the next one. The reader is then held if that order fits no route, or if another order would leave them something else, and no guess releases them.
 
 **A click is looked for just when the wait ends.** If the old service really looked later, a click in between isn't counted, and if it looked sooner, one in between is. That reader can get the other side's emails, at that side's times.
 

@@ -18,36 +18,28 @@ pub fn at_last_times(take rows: List<Event>) -> List<Event> {
   rows.map(row => Event { ..row, at: lasts.get(row) else row.at })
 }
 
-// Gives each row the first time of its run, as if every copy had been exact.
-pub fn at_first_times(rows: [Event]) -> List<Event> {
-  at_last = at_last_times(rows)
-  var firsts = Map<Event, Moment>()
-  for index, row in rows {
-    edit first = firsts.get_or_insert(at_last[index], row.at)
-    first = min(first, row.at)
+// Where runs for different emails overlap, their rows don't show which went out first. This gives
+// them all their last time, so that they fit in any order. It returns none if that moves no run.
+pub fn with_overlaps_joined(rows: [Event]) -> List<Event>? {
+  lasts = last_times(rows)
+  if lasts.is_empty() { return none }
+
+  var ends = List<Moment>()  // This has the last time of each group of runs, oldest first.
+  for row in rows.filter(row => row.action is :sent(_)).sorted_by(row => row.at) {
+    last = lasts.get(row) else row.at
+    if edit ends.last() is some(end) and row.at <= end {
+      end = max(end, last)
+    } else {
+      ends.push(last)
+    }
   }
 
-  at_last.map(row => Event { ..row, at: firsts[row] })
-}
+  joined = rows.map(row => {
+    if row.action is not :sent(_) { return row }
+    Event { ..row, at: ends[ends.partition_point(end => end < row.at)] }
+  })
 
-// Says whether two emails have one order by their first times, and another by their last. Having
-// the same time counts as an order.
-pub fn change_order(rows: [Event]) -> Bool {
-  if last_times(rows).is_empty() { return false }
-  (at_first, at_last) = (at_first_times(rows), at_last_times(rows))
-  var spans = List<(Moment, Moment)>()
-  for index, row in rows {
-    if row.action is :sent(_) { spans.push((at_first[index].at, at_last[index].at)) }
-  }
-
-  spans.sort()
-  spans.dedup()
-  for index in 1..spans.size {
-    (earlier, later) = (spans[index - 1], spans[index])
-    if earlier.0 == later.0 or earlier.1 >= later.1 { return true }
-  }
-
-  false
+  if joined == at_last_times(rows) { none } else { joined }
 }
 
 // Returns the last time of the run, for each row that another follows.

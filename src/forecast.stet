@@ -188,25 +188,24 @@ fn Journey.remaining(self) -> List<Delivery> {
 }
 
 // A copy's time can put its email after another, so that the history looks like some other route's.
-// Says whether, at its first times, it fits a route with other emails left than these, or later
-// ones.
+// Says whether anything else may be left, if the emails that overlap went out in another order.
 fn Journey.has_misleading_copy(self, left: [Delivery]) -> Bool {
-  claim if result { copies.change_order(@exported_events()) }
+  claim if result { copies.with_overlaps_joined(@exported_events()) is not none }
 
-  exported = @exported_events()
-  if not copies.change_order(exported) { return false }
+  var joined = copies.with_overlaps_joined(@exported_events()) else return false
 
+  // An `entered` row that was ignored for being late mustn't count now that others are later.
+  entry = @start(@events())
+  joined.retain(event => event.action is not :entered or event.at == entry.at)
   elsewhere = @reader.events.filter(event => event.automation != @automation.name)
-  reader = Reader { ..@reader, events: copies.at_first_times(exported) + elsewhere }
-  original = Journey(@automation, reader, @cutover, @guesses)
-  events = original.events()
-  (start, sent) = (original.start(events), original.sent_emails(events))
+  reader = Reader { ..@reader, events: joined + elsewhere }
+  unordered = Journey(@automation, reader, @cutover, @guesses)
+  events = unordered.events()
+  (start, sent) = (unordered.start(events), unordered.sent_emails(events))
   var trail = Trail.new()
-  current = original.best_fit(start, sent, edit trail) catch _ { return false }
-  others = original.look_ahead(current, trail) catch _ { return true }
-  others.size != left.size or others.any(other => {
-    not left.any(due => due.email == other.email and due.at >= other.at)
-  })
+  current = unordered.best_fit(start, sent, edit trail) catch _ { return false }
+  deliveries = unordered.look_ahead(current, trail) catch _ { return true }
+  deliveries != left
 }
 
 fn is_beyond_calendar(deliveries: [Delivery]) -> Bool {

@@ -494,7 +494,7 @@ test "a resumed email isn't booked after the year 9999" {
   expect resumed([wait(3_000_000), send("a")], "", [entered(1)], "a") == :doubtful(:beyond_calendar)
 }
 
-test "a copy that changes the order only holds a reader if the first times leave something else" {
+test "a copy that changes the order only holds a reader if another order leaves something else" {
   history = [sent("a", 9), sent("b", 9), sent("a", 9).later_by(1s)]
   (a_first, b_first) = ([send("a"), send("b")], [send("b"), send("a")])
   booked = Forecast.certain([Delivery { email: "c", at: day(11) + 1s }])
@@ -505,6 +505,20 @@ test "a copy that changes the order only holds a reader if the first times leave
   expect outlook(steps, each("x", ""), history) == :doubtful(:unclear_order)
   expect outlook([send("a"), send("b"), wait(2), send("c")], "", history)
     == :doubtful(:off_route("b"))
+}
+
+test "a quick resend that's read as a copy doesn't put the reader on the other side" {
+  steps = [send("b"), send("a"), if_interest("x", [send("b"), send("c"), wait(1)], [send("c")])]
+  rows = [("b", 0m), ("a", 6m), ("b", 6m), ("c", 6m), ("a", 16m), ("c", 16m)]
+  history = rows.map(((email, lag)) => sent(email, 9).later_by(lag))
+  expect outlook(steps[..] + [wait(2), send("d")], "x", history) == :doubtful(:unclear_order)
+}
+
+test "a late entered row is still ignored when other orders are tried" {
+  opening = if_interest("x", [send("a"), send("b")], [wait(1), send("b"), send("a"), wait(1)])
+  history = [sent("b", 9), sent("a", 9), entered(9).later_by(1m), sent("a", 9).later_by(6m)]
+  expect outlook([opening, wait(2), send("c")], "none", history)
+    == :certain([Delivery { email: "c", at: day(12) + 6m }])
 }
 
 test "a click's deadline and a late entered row go by the last of the near copies" {

@@ -24,25 +24,17 @@ fn last_minute(rows: [(Int, Text)], row: (Int, Text)) -> Int {
   last_minute(rows, next)
 }
 
-fn first_minute(rows: [(Int, Text)], row: (Int, Text)) -> Int {
-  before = rows.first_where(other => other.1 == row.1 and 0 < row.0 - other.0 <= 10)
-  first_minute(rows, before else return row.0)
+// Returns the first minute, from this one on, that no rows for one email run past.
+fn end_of_overlaps(rows: [(Int, Text)], minute: Int) -> Int {
+  is_passed = rows.any(row => row.0 <= minute < last_minute(rows, row))
+  if is_passed { end_of_overlaps(rows, minute + 1) } else { minute }
 }
 
-// Says that copies change the order of two emails, and that with exact copies the reader may not be
-// owed just these emails by these times.
+// Says that something else may be owed, if emails whose rows overlap can have come in any order.
 pub fn Evidence.has_misleading_copy(self, course: Course, owed: [(Int, Text)]) -> Bool {
-  times = @exported.map(row => (first_minute(@exported, row), last_minute(@exported, row)))
-  if times.all(a => times.all(b => (a.0 < b.0) == (a.1 < b.1))) { return false }
-
-  sent = @exported.map(row => (first_minute(@exported, row), row.1)).sorted()
-  entry_minute = if @entry_minute is some(minute) and minute <= sent[0].0 { minute } else { none }
-  routes = Evidence { ..self, sent, entry_minute }.believed_routes(course)
-  routes.any(route => {
-    route.owed != routes[0].owed
-      or route.owed.size != owed.size
-      or route.owed.any(((due, email)) => owed.all(row => row.1 != email or row.0 < due))
-  })
+  sent = at_last_times(@exported.map(row => (end_of_overlaps(@exported, row.0), row.1)))
+  sent != @sent
+    and Evidence { ..self, sent }.believed_routes(course).any(route => route.owed != owed)
 }
 
 // The branches at which the exported interests and clicks are believed.

@@ -1,7 +1,7 @@
 // What the old service does, one route at a time, for the forecast's claims to be measured against.
 // None of this runs. The only functions that it shares with the code are `has_received`,
 // `at_last_times`, `without_copies`, `oldest_first`, `resume_time` and `Journey.new`, and those
-// have claims of their own. `change_order` is shared too, and is only tested.
+// have claims of their own. `with_overlaps_joined` is shared too, and is only tested.
 part of forecast
 
 spec fn Journey.has_email(self, view: View, email: Name) -> Bool {
@@ -258,7 +258,7 @@ spec fn is_moved_by(delay: Duration, before: [Delivery], after: [Delivery]) -> B
 spec fn Journey.has_cause(self, doubt: Doubt) -> Bool {
   match doubt {
     :restarted => @has_entered_again()
-    :unclear_order => copies.change_order(@exported_events())
+    :unclear_order => copies.with_overlaps_joined(@exported_events()) is not none
     :unsent_click(email) => has_unsent_click(@own_events(), email)
     :off_route(email) => @leaves_every_route(:unanswered, @history(), email)
     :undetermined(_) => every due: List<Delivery> {
