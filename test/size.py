@@ -57,3 +57,11 @@ def enrollments(folder, *options):
 assert enrollments("plan") == expected, "the enrollments aren't the expected ones"
 put_off = [(address, email, "1d17h") for address, email, _ in expected]
 assert enrollments("together", "--start-time", "17:00") == put_off, "they don't start at 17:00"
+
+# An export that has each row again, 10 minutes later, puts everyone off by just that.
+with open("h.csv") as history:
+    copies = [row.replace("T00:00:00Z", "T00:10:00Z") for row in history][1:]
+with open("h.csv", "a") as history:
+    history.writelines(copies)
+copied = [(address, email, "1d10m") for address, email, _ in expected]
+assert enrollments("copied") == copied, "the copies don't count as one row"
