@@ -25,7 +25,7 @@ pub fn with_overlaps_joined(rows: [Event]) -> List<Event>? {
   if lasts.is_empty() { return none }
 
   var ends = List<Moment>()  // This has the last time of each group of runs, oldest first.
-  for row in rows.filter(row => row.action is :sent(_)).sorted_by(row => row.at) {
+  for row in sent_oldest_first(rows) {
     last = lasts.get(row) else row.at
     if edit ends.last() is some(end) and row.at <= end {
       end = max(end, last)
@@ -46,7 +46,7 @@ pub fn with_overlaps_joined(rows: [Event]) -> List<Event>? {
 fn last_times(rows: [Event]) -> Map<Event, Moment> {
   claim every row in rows { ends_run(rows, row, result.get(row) else row.at) }
 
-  oldest_first = rows.sorted_by(row => row.at)
+  oldest_first = sent_oldest_first(rows)
   var lasts = Map<Event, Moment>()
   for index, row in reverse oldest_first {
     invariant every done in oldest_first[index..] {
@@ -55,7 +55,6 @@ fn last_times(rows: [Event]) -> Map<Event, Moment> {
 
     invariant every moved, _ in lasts { oldest_first[index..].has(moved) }
 
-    if row.action is not :sent(_) { continue }
     later = oldest_first[index + 1..]
     found = later.find_where(other => other.action == row.action or other.at - row.at > max_gap)
     next = later[found else continue]
@@ -63,6 +62,12 @@ fn last_times(rows: [Event]) -> Map<Event, Moment> {
   }
 
   lasts
+}
+
+fn sent_oldest_first(rows: [Event]) -> List<Event> {
+  var sent = rows.filter(row => row.action is :sent(_))
+  sent.sort_by(row => row.at)
+  sent
 }
 
 // Says that `other` sends the same email as this row, later by no more than 10 minutes.
