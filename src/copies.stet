@@ -46,6 +46,8 @@ pub fn with_overlaps_joined(rows: [Event]) -> List<Event>? {
 fn last_times(rows: [Event]) -> Map<Event, Moment> {
   claim every row in rows { ends_run(rows, row, result.get(row) else row.at) }
 
+  if not has_near_times(rows) { return Map() }
+
   oldest_first = sent_oldest_first(rows)
   var lasts = Map<Event, Moment>()
   for index, row in reverse oldest_first {
@@ -62,6 +64,23 @@ fn last_times(rows: [Event]) -> Map<Event, Moment> {
   }
 
   lasts
+}
+
+// Most readers have no two rows so close, which is quicker to see without their emails' names.
+fn has_near_times(rows: [Event]) -> Bool {
+  claim result or has_no_near_copy(rows)
+
+  var times = rows.filter_map(row => if row.action is :sent(_) { row.at } else { none })
+  times.sort()
+  for index, at in times {
+    invariant every early in times[..index] {
+      every late in times[..index] { not (0s < late - early <= max_gap) }
+    }
+
+    if index > 0 and 0s < at - times[index - 1] <= max_gap { return true }
+  }
+
+  false
 }
 
 fn sent_oldest_first(rows: [Event]) -> List<Event> {
