@@ -35,6 +35,8 @@ The exit code is 0 for a plan, even with held readers, 1 for a mistake in a file
 
 **The history** is CSV with the columns `address`, `event` (entered, sent, clicked or unsubscribed), `automation`, `email` and `at` (a time with its zone, as in the cutover). Leave `automation` blank for an email from a broadcast or a retired automation. An `entered` row is only needed until the reader's first email. If a reader's only one in an automation comes up to 2 hours after their earliest row there, it's ignored. A later one, or two at different times, holds them as having entered more than once. An automation that sent after the cutover is refused, since the export may be out of date.
 
+**An address is refused** if it begins with `.` or `'`, or has a character outside ASCII that isn't a letter, a digit or a combining mark, such as a curly quote.
+
 **Addresses ignore case,** and İ is a capital i. But dotless ı is a different letter from i, as ß is from ss. So `ılgın@example.com` and `ILGIN@example.com` are two readers, and an unsubscribe by one doesn't count for the other.
 
 **Names ignore case and outer spaces.** In a name, İ, I, ı and i are all one letter, `‘` and `’` are `'`, and any run of white space is one ordinary space.
@@ -52,7 +54,7 @@ The `--out` folder has to be new or empty, and appears whole or not at all.
 | unsubscribed.csv | Addresses to suppress. |
 | released.csv | Only with `--decisions`: each hold of a released reader, and the line of the row that decided it. |
 
-A reader is held if what's left depends on an unknown interest or a future click, if their history doesn't fit the automation or leaves their branch in doubt, if their next email is too late, or if they aren't in the subscribers file. A held reader is enrolled in nothing, in any automation. Once you've corrected their rows or decided about them, run it again into another folder, and import only those readers, since the others will have moved on.
+A reader is held if what's left depends on an unknown interest or a future click, if their history doesn't fit the automation or leaves their branch or their emails' order in doubt, if their next email is too late, or if they aren't in the subscribers file. A held reader is enrolled in nothing, in any automation. Once you've corrected their rows or decided about them, run it again into another folder, and import only those readers, since the others will have moved on.
 
 A new reader who stops at a click fits just one of the report's lines for that stop. A line only names the earlier clicks and interests that change what follows, or that decide whether the reader gets there. Where a click is looked for more than once, a line's answers start with the first look, so someone who clicked late fits "hadn't clicked". A line keeps an earlier interest even if that only changes later lines. So if each reminder depends on an interest, the lines also keep the clicks up to the first reminder, and 10 such lessons take 210 lines where 30 would do.
 
@@ -68,7 +70,7 @@ A new reader who stops at a click fits just one of the report's lines for that s
 
 **A click is looked for just when the wait ends.** If the old service really looked later, a click in between isn't counted, and if it looked sooner, one in between is. That reader can get the other side's emails, at that side's times.
 
-100,000 readers with 1.5 million rows of history take about 2 seconds and 400 MB. Each independent interest can double the number of sequences, and the time and memory that they take: 16 in one automation made 131,071. A reminder after each of 40 lessons makes 80 lines about clicks, in a few milliseconds. But each click that still matters later can double those lines, and each that's asked about again much later can double the time.
+100,000 readers with 1.5 million rows of history take about 2 seconds and 400 MB, or about 7 seconds and 600 MB if every row has a near copy. Each independent interest can double the number of sequences, and the time and memory that they take: 16 in one automation made 131,071. A reminder after each of 40 lessons makes 80 lines about clicks, in a few milliseconds. But each click that still matters later can double those lines, and each that's asked about again much later can double the time.
 
 ## Releasing held readers
 `--decisions FILE` is CSV with the columns `address`, `automation`, `reason` and `decision`. Rows with a blank decision are skipped, so held.csv with one more column will do.
@@ -119,6 +121,7 @@ The proofs cover runs that finish. They don't show that a run can't crash or go 
 - Every reader comes out of the rows once, with all that was recorded for them.
 
 **Proved of the forecast,** before any decision. A forecast says what one automation had left for one reader, or else is *in doubt*, which holds them. The routes that a reader *may be on* are those that fit their history and whichever of their interests and clicks are believed, as described above. Their real route may not be among them, for example if an interest has changed, and then an email can come early. [src/route_rules.stet](src/route_rules.stet) says how the old service is taken to work.
+- Each `sent` row is read at the last time of its near copies, and no other row is moved or lost by that. So two rows for one email are read as either equal or over 10 minutes apart. The rest of this list goes by those times.
 - A forecast has exactly the emails and times that are left, apart from repeats, on every route that the reader may be on. So no email comes earlier than it would on those routes, and if two of them differ, the forecast is in doubt. An overdue email goes out at the cutover, and the rest count from then.
 - An email in the history counts as too soon only if it was over 2 hours early.
 - Clicks are believed unless the history contradicts them whatever the reader's interests were. An interest is disproved exactly when the history contradicts it, given any believed clicks.
@@ -150,11 +153,12 @@ The proofs cover runs that finish. They don't show that a run can't crash or go 
 
 **Where the proofs stop.** These are only tested, and [REVIEWS.md](REVIEWS.md) has the faults that were found in them:
 - **What a reason names.** It isn't proved that the interests and clicks that it names matter, or that it names all that do. And if several emails have the same time, "no route sends" names the first row's, which may not be the one at fault.
-- **Telling a copied `sent` row from a resend.** Rows that are taken for copies are dropped first, and the proofs cover the rest.
+- **Telling an equal `sent` row from a resend.** Rows that are taken for copies are dropped first, and the proofs cover the rest.
+- **Holding a reader because a copy leaves the order of their emails in doubt.** That covers finding the rows that overlap, and whether another order leaves something else.
 - **Which automation keeps an email** that two of them would send.
 - **Carrying out a decision.** That covers reading its words, acting on `finish`, handing its guesses and its step to the forecast, and finding the longest wait for `resume at`. It also covers released.csv, the count of released readers and the list of rows that matched no hold.
 - **The `--start-time` option.** That covers reading it, handing it to the plan, writing the new times and counting the imports.
 - **The files.** That covers reading them, accepting and handing on every valid row, refusing a malformed address, turning the JSON's nested steps into routes, telling which spellings are the same address or name, wording the reasons, and writing the folder.
 - **New readers.** Nothing is proved of their routes, their entry tags, the lines about clicks or the list of shared emails.
 
-The tests compare the written files with a separate model of the old service, and with one that lists every route that a reader may be on. They generate up to two automations, and readers with early and late emails, clicks on any email, missing clicks, missing or late `entered` rows, copied rows and changed interests. A third model applies generated decisions to the held readers. Plans with a generated start time are compared with those without, by waiting a minute at a time for the clock to show it. New readers are tagged as report.md says, through each click to the end.
+The tests compare the written files with a separate model of the old service, and with one that lists every route that a reader may be on. They generate up to two automations, and readers with early and late emails, clicks on any email, missing clicks, missing or late `entered` rows, rows copied up to 10 minutes apart, and changed interests. A third model applies generated decisions to the held readers. Plans with a generated start time are compared with those without, by waiting a minute at a time for the clock to show it. New readers are tagged as report.md says, through each click to the end.

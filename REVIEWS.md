@@ -1,4 +1,5 @@
 # Reviews
+Bugs 1, 2, 5 and 7 have since been fixed, as have question 1 and the apostrophe in question 18. For the rest, the owner has decided that the program stays as it is.
 
 ## 2027-01-08, of d977f34
 Four bugs were found. Below, the cutover is 2027-01-10T00:00:00Z, and a time is 09:00Z in January 2027 unless it says otherwise.
