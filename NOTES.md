@@ -1,9 +1,5 @@
 # Notes
 
-## Open questions about the spec
-- **Should a copy's time be allowed to reorder a reader's emails?** The ticket gives near copies the last one's time, which can put an email after the next one. If that fits no route, the reader is held, as the ticket implies. But if it fits another route, the copy can pass for a later sending, against rules 3 and 15. So where the rows for different emails overlap in time, a reader is also held if another order of those emails leaves something else. `finish` or `resume at` releases them, and a guess doesn't. Letting such emails fit in any order would enroll most of these readers.
-- **Should a copy move a click's deadline?** It's taken to, since the ticket gives the email the copy's time. So a click that missed its branch by less than the copy's lag counts, and that reader gets the other side's emails, which may be sooner.
-
 ## Rules that must always hold
 These go by the exports as they're read. A missing row isn't noticed, and nor is a misspelled interest, or an earlier plan that has since been imported.
 
@@ -51,6 +47,7 @@ These go by the exports as they're read. A missing row isn't noticed, and nor is
 - An email that another automation has yet to send still counts as left to get in the late one, so the reader is held.
 - Rows can be in any order. Equal `sent` rows count once, except on a route that sends that email again at once, or straight after another email that has the same time. So they never show which side a reader took.
 - Near copies take their last time before anything else is judged, including a click's deadline, a late `entered` row and the order of emails.
+- Where a reader's rows for different emails overlap in time, they're held if another order of those emails leaves something else. `finish` or `resume at` releases them, and a guess doesn't.
 - A history has to fit its automation as it's written now. A reader of an older version is held if it doesn't fit, or by rule 7.
 - If no route sends several emails that have the same time, the reason names the one whose row comes first. So take reasons from a held.csv for the same exports.
 - A row that matches a hold but loses to another row isn't listed as matching no hold. A row for someone who unsubscribed, or who isn't in the subscribers file, is.
