@@ -2,9 +2,10 @@
 import csv
 import unicode
 import ./addresses { key_of }
-import ./automations { Automation, Name, Question, read_name }
+import ./automations { Automation, Question }
 import ./csv_files { for_each_row, invalid, read_address }
 import ./forecast { Doubt, Guidance }
+import ./names { Name, read_name }
 import ./readers { Roster }
 import ./wording
 

@@ -2,9 +2,10 @@
 import csv
 import time
 import unicode
-import ./automations { Automation, Name, read_name }
-import ./readers { Action, Event, Roster }
+import ./automations { Automation }
 import ./csv_files { for_each_row, invalid, read_address }
+import ./names { Name, read_interests, read_name }
+import ./readers { Action, Event, Roster }
 
 data SubscriberRow { address: Text, status: Text, interests: Text }
 data HistoryRow { address: Text, event: Text, automation: Text, email: Text, at: Text }
@@ -35,12 +36,12 @@ fn add_subscriber(edit roster: Roster, row: SubscriberRow) {
   claim if succeeds and keyword(row.status) == "active" {
     address = unicode.trim(row.address)
     (old roster).reader(address).status is not :unlisted
-      or identical(roster.reader(address).interests, automations.read_interests(row.interests))
+      or identical(roster.reader(address).interests, read_interests(row.interests))
   }
 
   address = read_address(row.address)
   match keyword(row.status) {
-    "active" => roster.subscribe(address, automations.read_interests(row.interests))
+    "active" => roster.subscribe(address, read_interests(row.interests))
     "unsubscribed" | "bounced" | "complained" => roster.unsubscribe(address)
     else => fail invalid("the status must be active, unsubscribed, bounced or complained")
   }

@@ -1,5 +1,6 @@
 // Short ways for tests to write automations and readers.
 import ./automations { Automation }
+import ./names
 import ./readers { Event, Reader }
 
 pub fn send(email: Str) -> Text { "\{\"send\":\"{email}\"}" }
@@ -54,12 +55,7 @@ pub fn clicked(email: Str, on_day: Int, name: Text? = "c") -> Event {
 }
 
 pub fn subscriber(interests: Str, events: [Event]) -> Reader {
-  Reader {
-    address: "a@x",
-    status: :active,
-    interests: automations.read_interests(interests),
-    events,
-  }
+  Reader { address: "a@x", status: :active, interests: names.read_interests(interests), events }
 }
 
 pub fn pick<T: Copy>(choices: [T], number: u8) -> T { choices[Int(number) % choices.size] }

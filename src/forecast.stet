@@ -2,8 +2,9 @@
 part guidance, route_rules, proofs/forecast
 
 import time
-import ./automations { Automation, Branch, Name, Question, StepId }
+import ./automations { Automation, Branch, Question, StepId }
 import ./copies
+import ./names { Name }
 import ./readers { Event, Reader }
 import ./trails { LegId, Trail }
 

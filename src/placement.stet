@@ -1,7 +1,8 @@
 // Decides what happens to one reader, across all the automations that they're in.
-import ./automations { Automation, Name }
+import ./automations { Automation }
 import ./decisions { Decisions }
 import ./forecast { Delivery, Doubt, Forecast }
+import ./names { Name }
 import ./readers { Reader }
 
 pub data Booking { automation: Name, delivery: Delivery }

@@ -1,8 +1,9 @@
 // The whole move: the new service's sequences, the ways into them, and where each reader goes.
 import time { TimeOfDay }
-import ./automations { Automation, Name }
+import ./automations { Automation }
 import ./decisions { Decisions }
 import ./forecast { Delivery }
+import ./names { Name }
 import ./placement { Booking, Hold, Placement }
 import ./readers { Reader }
 import ./releases { Tally }

@@ -1,6 +1,6 @@
 // What's known about each reader, gathered from rows that can come in any order.
 import ./addresses { key_of }
-import ./automations { Name }
+import ./names { Name }
 
 // A reader is unlisted if only the history mentions them.
 pub type Status = unlisted | active | unsubscribed

@@ -1,6 +1,7 @@
 // What came of the writer's decisions: who was released by which rows, and which rows had no use.
-import ./automations { Automation, Name }
+import ./automations { Automation }
 import ./decisions { Decisions }
+import ./names { Name }
 import ./placement { Placement }
 import ./readers { Reader }
 

@@ -1,5 +1,5 @@
 // The report for the writer: what to set up, and what the new service can't do by itself.
-import ./automations { Name }
+import ./names { Name }
 import ./plan { Entry, Plan }
 import ./routes { Answer }
 import ./sequences { Place }

@@ -1,5 +1,6 @@
 // Unfolds an automation into the straight routes that a new reader can take through it.
-import ./automations { Automation, Branch, Name, Question, StepId }
+import ./automations { Automation, Branch, Question, StepId }
+import ./names { Name }
 
 // An email, and the wait that comes before it.
 pub data Drip { wait: Duration, email: Name }

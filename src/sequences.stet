@@ -2,7 +2,7 @@
 // can't share a beginning, since a sequence sends everyone on to the same next one.
 import codec
 import sha256
-import ./automations { Name }
+import ./names { Name }
 import ./routes { Drip }
 
 pub type SequenceId = Size  // A position in a catalog's sequences.
