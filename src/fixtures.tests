@@ -1,4 +1,5 @@
 // Short ways for tests to write automations and readers.
+import ./automation_files
 import ./automations { Automation }
 import ./names
 import ./readers { Event, Reader }
@@ -36,7 +37,7 @@ pub fn named(name: Str, steps: [Text]) -> Text {
 pub fn file_of(written: [Text]) -> Text { "\{\"automations\":[{written.join(",")}]}" }
 
 pub fn automation(name: Str, steps: [Text]) -> Automation {
-  parsed = automations.parse(file_of([named(name, steps)])) catch e { panic("{e.message}") }
+  parsed = automation_files.parse(file_of([named(name, steps)])) catch e { panic("{e.message}") }
   parsed[0]
 }
 

@@ -4,7 +4,7 @@ import file_trees
 import io
 import system
 import time { TimeOfDay }
-import ./automations
+import ./automation_files { InvalidAutomations }
 import ./decisions
 import ./exports
 import ./outputs
@@ -53,7 +53,7 @@ fn read(file: cli.File) -> Text {
 }
 
 fn load_plan(options: Options, cutover: Moment) -> Plan {
-  courses = automations.parse(read(options.automations)) catch automations.InvalidAutomations(e) {
+  courses = automation_files.parse(read(options.automations)) catch InvalidAutomations(e) {
     fail failure(:invalid_input, options.automations, e.message)
   }
 

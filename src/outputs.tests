@@ -1,7 +1,7 @@
 // Exports the model of the old service midstream, and plays the written files as the new service
 // would. Every reader has to get just what the old service had left for them, at the same times.
 import random { Rng }
-import ./automations
+import ./automation_files
 import ./decision_model { Ruling }
 import ./decisions
 import ./exports
@@ -25,7 +25,7 @@ fn convert(
   rulings: [Ruling]? = none,
   start_time: time.TimeOfDay? = none,
 ) -> Plan {
-  parsed = automations.parse(fixtures.file_of(courses.map(course => course.written())))
+  parsed = automation_files.parse(fixtures.file_of(courses.map(course => course.written())))
   var roster = Roster.new()
   exports.add_subscribers(edit roster, "address,status,interests\n{subscribers.join("\n")}")
   text = "address,event,automation,email,at\n{history.join("\n")}"
