@@ -5,7 +5,7 @@ import ./addresses { key_of }
 import ./automations { Automation, Question }
 import ./csv_files { for_each_row, invalid, read_address }
 import ./forecast { Doubt, Guidance }
-import ./names { Name, read_name }
+import ./names { Name, name_after, read_name }
 import ./readers { Roster }
 import ./wording
 
@@ -134,7 +134,7 @@ fn read_decision(words: Str, course: Automation) -> Decision {
     if name_after("resume at ", part) is some(email) {
       set_resume_step(edit guidance, email, course)
     } else {
-      (question, is_yes) = read_guess(part) else fail invalid(malformed)
+      (question, is_yes) = wording.read_answer(part) else fail invalid(malformed())
       add_guess(edit guidance, question, is_yes, course)
     }
   }
@@ -159,15 +159,11 @@ fn add_guess(edit guidance: Guidance, question: Question, is_yes: Bool, course: 
   }
 }
 
-const malformed = "the decision must be hold, finish, or any of these with ; between them: "
-  + "interested in X, not interested in X, clicked on X, hadn't clicked on X, resume at X"
+fn malformed() -> Text {
+  guesses = [Question.interest("X"), :clicked("X")].flat_map(question => {
+    [true, false].map(is_yes => wording.answer(question, is_yes))
+  })
 
-fn read_guess(part: Str) -> (Question, Bool)? {
-  if name_after("interested in ", part) is some(name) { return (:interest(name), true) }
-  if name_after("not interested in ", part) is some(name) { return (:interest(name), false) }
-  if name_after("clicked on ", part) is some(name) { return (:clicked(name), true) }
-  if name_after("hadn't clicked on ", part) is some(name) { return (:clicked(name), false) }
-  none
+  "the decision must be hold, finish, or any of these with ; between them: "
+    + "{guesses.join(", ")}, resume at X"
 }
-
-fn name_after(phrase: Str, part: Str) -> Name? { read_name(try part.strip_prefix(phrase)) }

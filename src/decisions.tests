@@ -96,7 +96,9 @@ test "a malformed decision is refused" {
     "resume at",
     "resume at a; hold",
   ] {
-    expect refusal([",c,,{words}"]).starts_with("line 2: the decision must be ")
+    expect refusal([",c,,{words}"])
+      == "line 2: the decision must be hold, finish, or any of these with ; between them: "
+        + "interested in X, not interested in X, clicked on X, hadn't clicked on X, resume at X"
   }
 }
 

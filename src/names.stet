@@ -28,6 +28,9 @@ fn with_plain_i(take name: Text) -> Text {
   unicode.nfc(letters.without_dots_on_i(name.replace("ı", "i")))
 }
 
+// Reads the rest of a text as a name, if the text starts with this phrase.
+pub fn name_after(phrase: Str, text: Str) -> Name? { read_name(try text.strip_prefix(phrase)) }
+
 const interest_separators = ascii_set(";,")
 
 // Reads a subscriber's list of interests. A blank one isn't known, and "none" is known to be empty.

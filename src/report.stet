@@ -131,17 +131,8 @@ fn click_line(entry: Entry, move: Plan) -> Text? {
 }
 
 fn audience(entry: Entry) -> Text {
-  conditions = entry.route.answers.map(condition).join(", ")
-  "{entry.automation} ({if conditions.is_empty() { "everyone" } else { conditions }})"
-}
-
-fn condition(answer: Answer) -> Text {
-  match (answer.question, answer.is_yes) {
-    (:interest(interest), true) => "interested in {interest}"
-    (:interest(interest), false) => "not interested in {interest}"
-    (:clicked(email), true) => "clicked on {email}"
-    (:clicked(email), false) => "hadn't clicked on {email}"
-  }
+  conditions = entry.route.answers.map(answer => wording.answer(answer.question, answer.is_yes))
+  "{entry.automation} ({if conditions.is_empty() { "everyone" } else { conditions.join(", ") }})"
 }
 
 fn instruction(entry: Entry, move: Plan) -> Text {

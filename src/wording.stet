@@ -1,6 +1,7 @@
-// How waits, branches and holds are put to the writer.
+// How waits, branches, answers and holds are put to the writer.
 import ./automations { Question }
 import ./forecast { Doubt }
+import ./names { name_after }
 import ./placement { Hold }
 
 // Writes a wait as an automations file does, such as 2d12h. Part of a second is rounded up.
@@ -21,6 +22,33 @@ pub fn question(asked: Question) -> Text {
     :interest(interest) => "an interest in {interest}"
     :clicked(email) => "a click on {email}"
   }
+}
+
+// The report gives an answer in the same words as a decision guesses it.
+pub fn answer(asked: Question, is_yes: Bool) -> Text {
+  match asked {
+    :interest(interest) => interest_phrase(is_yes) + interest
+    :clicked(email) => click_phrase(is_yes) + email
+  }
+}
+
+pub fn read_answer(text: Str) -> (Question, Bool)? {
+  for is_yes in [true, false] {
+    if name_after(interest_phrase(is_yes), text) is some(name) { return (:interest(name), is_yes) }
+    if name_after(click_phrase(is_yes), text) is some(name) { return (:clicked(name), is_yes) }
+  }
+
+  none
+}
+
+table interest_phrase(is_yes: Bool) -> Str {
+  true  => "interested in "
+  false => "not interested in "
+}
+
+table click_phrase(is_yes: Bool) -> Str {
+  true  => "clicked on "
+  false => "hadn't clicked on "
 }
 
 pub fn hold(cause: Hold) -> Text {
