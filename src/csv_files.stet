@@ -2,6 +2,8 @@
 import csv
 import unicode
 import ./addresses
+import ./automations { Automation }
+import ./names { Name }
 
 pub data InvalidFile { message: Text }
 data InvalidRow { message: Text }
@@ -21,6 +23,12 @@ pub fn read_address(cell: Str) -> Str {
 
   if not addresses.is_bare(address) { fail invalid("the address must look like ann@example.com") }
   address
+}
+
+// Returns the automation that a row names, or refuses the row.
+pub fn automation_named(name: Name, known: [Automation]) -> read Automation {
+  known.first_where(automation => automation.name == name)
+    else fail invalid("there's no automation named \"{name}\"")
 }
 
 // Hands over each row with the line that it starts on.

@@ -3,7 +3,7 @@ import csv
 import unicode
 import ./addresses { key_of }
 import ./automations { Automation, Question }
-import ./csv_files { for_each_row, invalid, read_address }
+import ./csv_files { automation_named, for_each_row, invalid, read_address }
 import ./forecast { Doubt, Guidance }
 import ./names { Name, name_after, read_name }
 import ./readers { Roster }
@@ -113,8 +113,7 @@ fn is_escaped_in_held_csv(cell: Str) -> Bool {
 
 fn read_automation(cell: Str, courses: [Automation]) -> read Automation {
   name = read_name(unescaped(cell)) else fail invalid("the automation is blank")
-  courses.first_where(course => course.name == name)
-    else fail invalid("there's no automation named \"{name}\"")
+  automation_named(name, courses)
 }
 
 fn read_address_key(cell: Str, roster: Roster) -> Text? {

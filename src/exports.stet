@@ -3,7 +3,7 @@ import csv
 import time
 import unicode
 import ./automations { Automation }
-import ./csv_files { for_each_row, invalid, read_address }
+import ./csv_files { automation_named, for_each_row, invalid, read_address }
 import ./names { Name, read_interests, read_name }
 import ./readers { Action, Event, Roster }
 
@@ -108,13 +108,11 @@ fn check_event(event: Event, known: [Automation], cutover: Moment) {
     return
   }
 
-  if not known.any(automation => automation.name == name) {
-    fail invalid("there's no automation named \"{name}\"")
-  }
+  automation = automation_named(name, known)
 
   // If the old service is still sending, any plan made from this export would repeat its emails.
   if event.action is :sent(_) and event.at > cutover {
-    fail invalid("\"{name}\" was still sending after the cutover")
+    fail invalid("\"{automation.name}\" was still sending after the cutover")
   }
 }
 
