@@ -4,12 +4,10 @@ import unicode
 import ./addresses { key_of }
 import ./automations { Automation, Question }
 import ./csv_files { automation_named, for_each_row, invalid, read_address }
-import ./forecast { Doubt, Guidance }
+import ./forecast { Decision, Doubt, Guidance }
 import ./names { Name, name_after, read_name }
 import ./readers { Roster }
 import ./wording
-
-pub type Decision = hold | finish | go_on(Guidance)
 
 // Says which holds a row is about. With no address it's about everyone, and with no reason any.
 data Scope { address_key: Text?, automation: Name, reason: Text? }

@@ -336,7 +336,7 @@ fn clicks(email: Str, is_yes: Bool = true) -> Guidance {
 fn guided(steps: [Text], interests: Str, events: [Event], guidance: Guidance) -> Forecast {
   :doubtful(hold) = outlook(steps, interests, events) else panic("they're held")
   course = fixtures.automation("c", steps)
-  guided_forecast(course, fixtures.subscriber(interests, events), day(10), hold, guidance)
+  after_decision(course, fixtures.subscriber(interests, events), day(10), hold, :go_on(guidance))
 }
 
 test "a guess answers an unknown interest, whether its branch is ahead or behind" {

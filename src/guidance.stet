@@ -1,10 +1,28 @@
-// Forecasts again for a reader who was held, going by what the writer has decided.
+// What each of the writer's decisions does to the forecast for a reader who was held.
 part of forecast
 
 pub type Guesses = Map<Question, Bool>
 pub data Guidance { guesses: Guesses = Map(), resume_at: StepId? = none }
+pub type Decision = hold | finish | go_on(Guidance)
 
-pub fn guided_forecast(
+pub fn after_decision(
+  automation: Automation,
+  reader: Reader,
+  cutover: Moment,
+  hold: Doubt,
+  decision: Decision,
+) -> Forecast {
+  match decision {
+    :hold => :doubtful(hold)
+    :finish => :certain([])
+    // A guess can't settle the order of their emails. Its delay only allows for the routes that fit
+    // the copies' times, so it could hurry them.
+    :go_on(guidance) if hold is :unclear_order and guidance.resume_at is none => :doubtful(hold)
+    :go_on(guidance) => guided_forecast(automation, reader, cutover, hold, guidance)
+  }
+}
+
+fn guided_forecast(
   automation: Automation,
   reader: Reader,
   cutover: Moment,
@@ -51,8 +69,9 @@ pub fn guided_forecast(
     return :doubtful(doubt)
   }
 
-  is_guess = hold is :undetermined(_) or guidance.resume_at is none
-  deliveries = if is_guess { delayed_until(usual.latest_next_email(), left) } else { left }
+  // Only `resume at` may bring the next email forward, and not after a hold for an unknown branch.
+  may_hurry = guidance.resume_at is not none and hold is not :undetermined(_)
+  deliveries = if may_hurry { left } else { delayed_until(usual.latest_next_email(), left) }
   if is_beyond_calendar(deliveries) { :doubtful(:beyond_calendar) } else { :certain(deliveries) }
 }
 

@@ -153,13 +153,7 @@ fn decided_forecast(
   :doubtful(doubt) = usual else return usual
   file = decisions else return usual
   row = file.deciding_row(reader.address, course.name, doubt) else return usual
-  match row.decision {
-    :hold => usual
-    :finish => :certain([])
-    // A guess's delay only allows for the routes that fit the copies' times.
-    :go_on(guidance) if doubt is :unclear_order and guidance.resume_at is none => usual
-    :go_on(guidance) => forecast.guided_forecast(course, reader, cutover, doubt, guidance)
-  }
+  forecast.after_decision(course, reader, cutover, doubt, row.decision)
 }
 
 pub spec fn has_no_repeats(bookings: [Booking], reader: Reader) -> Bool {
