@@ -1,6 +1,15 @@
-// Tells which `sent` rows are one sending that was exported more than once, a little apart. A *run*
-// is rows for one email, each at most `max_gap` after the one before.
-import ./readers { Event }
+// An export can have a `sent` row more than once, at the same time or a little later. A copy
+// mustn't pass for a resend, which would bring the next email forward. That takes four steps:
+// 1. `at_last_times` gives near copies one time, so that from then on a copy is an equal row.
+// 2. `without_surplus` drops the equal rows that no route can have sent.
+// 3. Any that are left are copies on some routes and resends on others, so the forecast judges them
+//    for each route as it fits the history, in `Journey.after_rest_or_copies`.
+// 4. Step 1 can move an email past the next one. `with_overlaps_joined` finds such emails, and
+//    `Journey.has_misleading_copy` says whether their order matters. If so, the reader is held.
+//
+// A *run* is rows for one email, each at most `max_gap` after the one before.
+import ./automations { Automation }
+import ./readers { Delivery, Event }
 
 const max_gap = 10m  // The owner chose this limit, which README.md gives.
 
@@ -16,6 +25,24 @@ pub fn at_last_times(take rows: List<Event>) -> List<Event> {
   lasts = last_times(rows)
   if lasts.is_empty() { return rows }
   rows.map(row => Event { ..row, at: lasts.get(row) else row.at })
+}
+
+// Equal rows that no route can have sent are one email that was exported twice.
+pub fn without_surplus(automation: Automation, rows: [Delivery]) -> List<Delivery> {
+  claim every row: Delivery { result.has(row) == rows.has(row) }
+  claim if rows.all_distinct(row => row) { result == rows }
+
+  var kept = List<Delivery>(), counts = Map<Delivery, Int>()
+  for row in rows {
+    invariant every other, _ in counts { kept.has(other) }
+
+    count = counts.get(row) else 0
+    if count > 0 and count >= automation.most_at_once(row.email) { continue }
+    counts[row] = count + 1
+    kept.push(row)
+  }
+
+  kept
 }
 
 // Where runs for different emails overlap, their rows don't show which went out first. This gives

@@ -5,14 +5,12 @@ import time
 import ./automations { Automation, Branch, Question, StepId }
 import ./copies
 import ./names { Name }
-import ./readers { Event, Reader }
+import ./readers { Delivery, Event, Reader }
 import ./trails { LegId, Trail }
 
 pub const max_days_late = 14  // The owner chose this limit, which README.md gives.
 const max_time_error = 2h  // The owner takes the old service's times to be right to within this.
 const long_ago = Moment.from_seconds(-500_000_000_000)  // This is far before any time in a file.
-
-pub data Delivery { email: Name, at: Moment }
 
 pub type Doubt =
   | undetermined(List<Question>)  // What's left depends on at least one of these.
@@ -284,31 +282,13 @@ fn unsent_click(events: [Event]) -> Name? {
 
 // Returns what was sent, oldest first.
 fn Journey.sent_emails(self, events: [Event]) -> List<Delivery> {
-  claim result == oldest_first(@without_copies(sent_rows(events)))
+  claim result == oldest_first(copies.without_surplus(@automation, sent_rows(events)))
 
   sent = events.filter_map(event => {
     if event.action is :sent(email) { Delivery { email, at: event.at } } else { none }
   })
 
-  oldest_first(@without_copies(sent))
-}
-
-// Equal rows that no route can have sent are one email that was exported twice.
-fn Journey.without_copies(self, rows: [Delivery]) -> List<Delivery> {
-  claim every row: Delivery { result.has(row) == rows.has(row) }
-  claim if rows.all_distinct(row => row) { result == rows }
-
-  var kept = List<Delivery>(), counts = Map<Delivery, Int>()
-  for row in rows {
-    invariant every other, _ in counts { kept.has(other) }
-
-    count = counts.get(row) else 0
-    if count > 0 and count >= @automation.most_at_once(row.email) { continue }
-    counts[row] = count + 1
-    kept.push(row)
-  }
-
-  kept
+  oldest_first(copies.without_surplus(@automation, sent))
 }
 
 fn oldest_first(take rows: List<Delivery>) -> List<Delivery> {
@@ -459,7 +439,7 @@ fn Journey.after_batch(
     rest = batch[..index] + batch[index + 1..]
     prove rest == batch.without(index)
     proof sends_one_then_rest(self, view, stops, batch, matched, index, after, later)
-    found = @after_rest(later, rest, matched + [delivery], edit trail, view)
+    found = @after_rest_or_copies(later, rest, matched + [delivery], edit trail, view)
     prove every position in positions { not is_on(position.leg, found) }
     positions += found
   }
@@ -468,7 +448,7 @@ fn Journey.after_batch(
 }
 
 // A route that doesn't go on with a batch still fits, if the rest of its rows may be copies.
-fn Journey.after_rest(
+fn Journey.after_rest_or_copies(
   self,
   stops: [Position],
   rest: [Delivery],

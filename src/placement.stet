@@ -1,9 +1,9 @@
 // Decides what happens to one reader, across all the automations that they're in.
 import ./automations { Automation }
 import ./decisions { Decisions }
-import ./forecast { Delivery, Doubt, Forecast }
+import ./forecast { Doubt, Forecast }
 import ./names { Name }
-import ./readers { Reader }
+import ./readers { Delivery, Reader }
 
 pub data Booking { automation: Name, delivery: Delivery }
 pub type Hold = unlisted | doubt(automation: Name, doubt: Doubt)

@@ -2,10 +2,9 @@
 import time { TimeOfDay }
 import ./automations { Automation }
 import ./decisions { Decisions }
-import ./forecast { Delivery }
 import ./names { Name }
 import ./placement { Booking, Hold, Placement }
-import ./readers { Reader }
+import ./readers { Delivery, Reader }
 import ./releases { Tally }
 import ./routes { Drip, Route }
 import ./sequences { Catalog, Place, Sequence, SequenceId }

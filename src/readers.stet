@@ -10,6 +10,9 @@ pub type Action = entered | sent(Name) | clicked(Name)
 // An event with no automation belongs to a broadcast.
 pub data Event { action: Action, automation: Name?, at: Moment }
 
+// An email, and when it went out or is due to.
+pub data Delivery { email: Name, at: Moment }
+
 pub data Reader {
   address: Text,
   status: Status = :unlisted,

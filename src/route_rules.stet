@@ -1,6 +1,6 @@
 // What the old service does, one route at a time, for the forecast's claims to be measured against.
 // None of this runs. The only functions that it shares with the code are `has_received`,
-// `at_last_times`, `without_copies`, `oldest_first`, `resume_time` and `Journey.new`, and those
+// `at_last_times`, `without_surplus`, `oldest_first`, `resume_time` and `Journey.new`, and those
 // have claims of their own. `with_overlaps_joined` is shared too, and is only tested.
 part of forecast
 
@@ -87,7 +87,8 @@ spec fn sent_rows(events: [Event]) -> [Delivery] {
 
 // Lists what this automation sent, oldest first, with the emails that have the same time together.
 spec fn Journey.history(self) -> [[Delivery]] {
-  oldest_first(@without_copies(sent_rows(@own_events()))).chunks_by(row => row.at)
+  oldest_first(copies.without_surplus(@automation, sent_rows(@own_events())))
+    .chunks_by(row => row.at)
 }
 
 // An `entered` row only says when they entered if no row comes before it.
