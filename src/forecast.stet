@@ -3,14 +3,12 @@ part guidance, route_rules, proofs/forecast
 
 import time
 import ./automations { Automation, Branch, Question, StepId }
-import ./copies
+import ./histories { History, exported_rows, max_time_error }
 import ./names { Name }
-import ./readers { Delivery, Event, Reader }
+import ./readers { Delivery, Reader }
 import ./trails { LegId, Trail }
 
 pub const max_days_late = 14  // The owner chose this limit, which README.md gives.
-const max_time_error = 2h  // The owner takes the old service's times to be right to within this.
-const long_ago = Moment.from_seconds(-500_000_000_000)  // This is far before any time in a file.
 
 pub type Doubt =
   | undetermined(List<Question>)  // What's left depends on at least one of these.
@@ -61,20 +59,38 @@ pub fn forecast(automation: Automation, reader: Reader, cutover: Moment) -> Fore
 data Journey {
   automation: read Automation,
   reader: read Reader,
+  history: History,
   cutover: Moment,
   guesses: Guesses = Map(),  // These stand in for their row's interests, and for future clicks.
   behind: View = :answered,  // This says what's believed before their last email.
   disproved: List<Question> = [],  // The history contradicts each, whatever else is in doubt.
 }
 
-// Finds which of the reader's answers can be believed.
 fn Journey.new(
   automation: Automation,
   reader: Reader,
   cutover: Moment,
   guesses: Guesses = Map(),
 ) -> Journey {
-  spec believed = Journey { automation, reader, cutover, guesses }
+  spec rows = reader.events.filter(event => event.automation == automation.name)
+  claim identical(
+    result,
+    Journey.judged_by(History(automation, rows), automation, reader, cutover, guesses),
+  )
+
+  history = History(automation, exported_rows(automation, reader))
+  Journey.judged_by(history, automation, reader, cutover, guesses)
+}
+
+// Finds which of the reader's answers can be believed, given this history.
+fn Journey.judged_by(
+  take history: History,
+  automation: Automation,
+  reader: Reader,
+  cutover: Moment,
+  guesses: Guesses,
+) -> Journey {
+  spec believed = Journey { automation, reader, history: old history, cutover, guesses }
   claim identical(result, Journey {
     ..believed,
     behind: result.behind,
@@ -108,12 +124,10 @@ fn Journey.new(
   // What's believed never leaves the reader without a place.
   claim result.behind is :unanswered or any place: Point { result.may_be_at(place) }
 
-  journey = Journey { automation, reader, cutover, guesses }
-  events = journey.events()
-  (start, sent) = (journey.start(events), journey.sent_emails(events))
-  if not journey.contradicts(start, sent, :answered) { return journey }
+  journey = Journey { automation, reader, history, cutover, guesses }
+  if not journey.contradicts(:answered) { return journey }
 
-  behind: View = if journey.contradicts(start, sent, :clicks) { :unanswered } else { :clicks }
+  behind: View = if journey.contradicts(:clicks) { :unanswered } else { :clicks }
   questions = automation.questions()
   var disproved = List<Question>()
   for done, question in questions {
@@ -122,7 +136,7 @@ fn Journey.new(
     }
 
     view: View = if behind is :clicks { :clicks_and(question) } else { :only(question) }
-    if journey.contradicts(start, sent, view) { disproved.push(question) }
+    if journey.contradicts(view) { disproved.push(question) }
   }
 
   changed = Journey { ..journey, behind, disproved }
@@ -158,14 +172,12 @@ fn Journey.remaining(self) -> List<Delivery> {
     every due in result { due.at >= @cutover }
   }
 
-  events = @events()
-  if events.is_empty() { return [] }
-  if has_restarted(events) { fail Doubt.restarted }
-  if unsent_click(events) is some(email) { fail Doubt.unsent_click(email) }
+  if @history.retimed_rows.is_empty() { return [] }
+  if @history.has_restarted() { fail Doubt.restarted }
+  if @history.unsent_click() is some(email) { fail Doubt.unsent_click(email) }
 
-  (start, sent) = (@start(events), @sent_emails(events))
   var trail = Trail.new()
-  current = @best_fit(start, sent, edit trail)
+  current = @best_fit(edit trail)
   prove @may_be_at(current[0].point())
   deliveries = @look_ahead(current, copy trail)
   if @has_misleading_copy(deliveries) { fail Doubt.unclear_order }
@@ -176,7 +188,7 @@ fn Journey.remaining(self) -> List<Delivery> {
 
   // The old service may just have been late with an email. But if another branch had nothing due,
   // the reader may be on that one, where their next email would come later or never.
-  if @most_overdue(stops, 0s) is some(email) and not @is_always_late(start, sent, edit trail) {
+  if @most_overdue(stops, 0s) is some(email) and not @is_always_late(edit trail) {
     fail Doubt.overdue(email)
   }
 
@@ -189,20 +201,17 @@ fn Journey.remaining(self) -> List<Delivery> {
 // A copy's time can put its email after another, so that the history looks like some other route's.
 // Says whether anything else may be left, if the emails that overlap went out in another order.
 fn Journey.has_misleading_copy(self, left: [Delivery]) -> Bool {
-  claim if result { copies.with_overlaps_joined(@exported_events()) is not none }
+  claim if result { @has_overlaps() }
 
-  var joined = copies.with_overlaps_joined(@exported_events()) else return false
-
-  // An `entered` row that was ignored for being late mustn't count now that others are later.
-  entry = @start(@events())
-  joined.retain(event => event.action is not :entered or event.at == entry.at)
-  elsewhere = @reader.events.filter(event => event.automation != @automation.name)
-  reader = Reader { ..@reader, events: joined + elsewhere }
-  unordered = Journey(@automation, reader, @cutover, @guesses)
-  events = unordered.events()
-  (start, sent) = (unordered.start(events), unordered.sent_emails(events))
+  history =
+    @history.in_any_order(@automation, exported_rows(@automation, @reader)) else return false
+  unordered = Journey.judged_by(history, @automation, @reader, @cutover, @guesses)
   var trail = Trail.new()
-  current = unordered.best_fit(start, sent, edit trail) catch _ { return false }
+
+  // If no route fits these emails in any order, there's no other order that could leave anything.
+  current = unordered.best_fit(edit trail) catch _ { return false }
+
+  // If the routes that do fit leave different things, one of those isn't `left`.
   deliveries = unordered.look_ahead(current, trail) catch _ { return true }
   deliveries != left
 }
@@ -226,82 +235,18 @@ fn Journey.most_overdue(self, stops: [Position], length: Duration) -> Name? {
 }
 
 // Says whether an email is overdue on every route that fits the history, whatever the answers.
-fn Journey.is_always_late(self, start: Position, sent: [Delivery], edit trail: Trail) -> Bool {
-  proved require @is_history(start, sent)
+fn Journey.is_always_late(self, edit trail: Trail) -> Bool {
   claim if succeeds { result == @is_late_on_every_route() }
   claim if fails doubt { doubt is :off_route(_) and @has_cause(doubt) }
 
-  possible = @locate(start, sent, edit trail, :unanswered).positions
+  possible = @locate(edit trail, :unanswered).positions
   stops = @next_stops(possible, edit trail, :unanswered)
   prove every stop in stops { is_among(stop.point(), stops) }
   stops.all(stop => stop.at < @cutover and @delivery_at(stop) is not none)
 }
 
-fn Journey.events(self) -> List<Event> {
-  claim result == @own_events()
-  claim copies.has_no_near_copy(result)
-
-  copies.at_last_times(@exported_events())
-}
-
-fn Journey.exported_events(self) -> List<Event> {
-  @reader.events.filter(event => event.automation == @automation.name)
-}
-
-// Without a row for it, all that's known of their entry is that it came before any click. A row
-// that was stamped late is ignored.
-fn Journey.start(self, events: [Event]) -> Position {
-  stamped = events.first_where(event => event.action is :entered)?.at else long_ago
-  at = if events.any(event => event.at < stamped) { long_ago } else { stamped }
-  Position { step: @automation.start, at, leg: trails.first_leg }
-}
-
-fn has_restarted(events: [Event]) -> Bool {
-  entry = events.first_where(event => event.action is :entered) else return false
-  events.any(event => {
-    if event.action is :entered {
-      event.at != entry.at
-    } else {
-      entry.at - event.at > max_time_error
-    }
-  })
-}
-
-// Returns an email that was clicked on but never sent, if there is one.
-fn unsent_click(events: [Event]) -> Name? {
-  claim if result is some(email) { has_unsent_click(events, email) }
-
-  sent = events.filter(event => event.action is :sent(_))
-  for event in events {
-    :clicked(email) = event.action else continue
-    if not sent.any(other => other.action == :sent(email)) { return email }
-  }
-
-  none
-}
-
-// Returns what was sent, oldest first.
-fn Journey.sent_emails(self, events: [Event]) -> List<Delivery> {
-  claim result == oldest_first(copies.without_surplus(@automation, sent_rows(events)))
-
-  sent = events.filter_map(event => {
-    if event.action is :sent(email) { Delivery { email, at: event.at } } else { none }
-  })
-
-  oldest_first(copies.without_surplus(@automation, sent))
-}
-
-fn oldest_first(take rows: List<Delivery>) -> List<Delivery> {
-  claim is_permutation(result, old rows)
-  claim every index in 1..result.size { result[index - 1].at <= result[index].at }
-
-  rows.sort_by(row => row.at)
-  rows
-}
-
 // Interests change, so where they contradict the history, the history is believed.
-fn Journey.best_fit(self, start: Position, sent: [Delivery], edit trail: Trail) -> List<Position> {
-  proved require @is_history(start, sent)
+fn Journey.best_fit(self, edit trail: Trail) -> List<Position> {
   proved require @behind is :unanswered or any place: Point { @may_be_at(place) }
   claim if succeeds {
     result.size > 0 and @is_located(result) and @is_tracked(result, trail)
@@ -309,19 +254,18 @@ fn Journey.best_fit(self, start: Position, sent: [Delivery], edit trail: Trail) 
 
   claim if fails doubt { doubt is :off_route(_) and @has_cause(doubt) }
 
-  @locate(start, sent, edit trail, @behind).positions
+  @locate(edit trail, @behind).positions
 }
 
 // Says whether the history has an email that this view doesn't send, or that came too soon for it.
-fn Journey.contradicts(self, start: Position, sent: [Delivery], view: View) -> Bool {
-  proved require @is_history(start, sent)
+fn Journey.contradicts(self, view: View) -> Bool {
   claim result == @is_contradicted(view)
 
   var trail = Trail.new()
-  believed = @locate(start, sent, edit trail, view) catch _ { return true }
-  prove @can_reach(view, @history(), believed.positions[0].point())
+  believed = @locate(edit trail, view) catch _ { return true }
+  prove @can_reach(view, @batches(), believed.positions[0].point())
   if believed.too_soon.is_empty() { return false }
-  possible = @locate(start, sent, edit trail, :unanswered) catch _ {
+  possible = @locate(edit trail, :unanswered) catch _ {
     panic("a route that fits still does with its answers unknown")
   }
 
@@ -334,11 +278,10 @@ data Fit {
   too_soon: List<Int>,  // These batches of the history, counted from 0, weren't yet due.
 }
 
-// Finds every position at which the reader could be just after these emails. A route is kept even
+// Finds every position at which the reader could be just after their history. A route is kept even
 // if an email came too soon for it, since a wait may have been edited.
-fn Journey.locate(self, start: Position, sent: [Delivery], edit trail: Trail, view: View) -> Fit {
-  proved require @is_history(start, sent)
-  spec history = @history()
+fn Journey.locate(self, edit trail: Trail, view: View) -> Fit {
+  spec history = @batches()
   claim if succeeds {
     result.positions.size > 0
       and @are_all_places(view, history, result.positions)
@@ -356,8 +299,9 @@ fn Journey.locate(self, start: Position, sent: [Delivery], edit trail: Trail, vi
   }
 
   trail = Trail.new()
+  start = Position { step: @automation.start, at: @history.entered_at, leg: trails.first_leg }
   var positions: List<Position> = [start], too_soon = List<Int>()
-  for done, batch in sent.chunks_by(delivery => delivery.at) {
+  for done, batch in @history.sent.chunks_by(delivery => delivery.at) {
     invariant @is_tracked(positions, trail)
     invariant positions.size > 0 and @are_all_places(view, history[..done], positions)
     invariant @are_only_places(view, history[..done], positions)

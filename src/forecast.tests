@@ -1,4 +1,5 @@
 import ./fixtures { clicked, day, entered, if_clicked, if_interest, send, sent, wait, wait_minutes }
+import ./readers { Event }
 
 // The cutover is on day 10.
 fn outlook(steps: [Text], interests: Str, events: [Event]) -> Forecast {

@@ -95,8 +95,7 @@ fn Journey.usable_guesses(self, guesses: Guesses) -> Guesses {
     result.get(question) == if is_usable { guesses.get(question) } else { none }
   }
 
-  events = @events()
-  fits_a_route = not @contradicts(@start(events), @sent_emails(events), :unanswered)
+  fits_a_route = not @contradicts(:unanswered)
   var usable = copy guesses
   usable.retain((question, _) => match question {
     :interest(_) => @reader.interests is none or (@disproved.has(question) and fits_a_route)
@@ -122,11 +121,12 @@ fn Journey.remaining_from(self, step: StepId) -> List<Delivery> {
 
 fn Journey.resume_time(self, step: StepId) -> Moment {
   spec wait = @automation.longest_wait_before(step)
-  spec times = @own_events().filter(row => row.action is :sent(_) | :entered).map(row => row.at)
+  spec times =
+    @history.retimed_rows.filter(row => row.action is :sent(_) | :entered).map(row => row.at)
   claim result >= @cutover and every at in times { result >= at + wait }
   claim result == @cutover or any at in times { result == at + wait }
 
-  rows = @events().filter(event => event.action is :sent(_) | :entered)
+  rows = @history.retimed_rows.filter(event => event.action is :sent(_) | :entered)
   latest = rows.map(row => row.at).max() else return @cutover
   max(latest + @automation.longest_wait_before(step), @cutover)
 }
@@ -138,9 +138,8 @@ fn Journey.latest_next_email(self) -> Moment {
   claim @is_no_sooner(result)
   claim result == @cutover or @may_get_next_email_at(result)
 
-  events = @events()
   var trail = Trail.new()
-  current = @best_fit(@start(events), @sent_emails(events), edit trail) catch _ { return @cutover }
+  current = @best_fit(edit trail) catch _ { return @cutover }
   stops = @next_stops(current, edit trail, :ahead([]))
   proof lists_next_emails(self, current, stops)
   stops.filter_map(stop => @delivery_at(stop)?.at).max() else @cutover

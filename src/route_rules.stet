@@ -1,8 +1,11 @@
 // What the old service does, one route at a time, for the forecast's claims to be measured against.
 // None of this runs. The only functions that it shares with the code are `has_received`,
-// `at_last_times`, `without_surplus`, `oldest_first`, `resume_time` and `Journey.new`, and those
-// have claims of their own. `with_overlaps_joined` is shared too, and is only tested.
+// `resume_time`, `History.new` and `Journey.new`, and those have claims of their own, as do the
+// helpers that those claims name. `with_overlaps_joined` is shared too, and is only tested.
 part of forecast
+
+import ./copies
+import ./histories { has_unsent_click }
 
 spec fn Journey.has_email(self, view: View, email: Name) -> Bool {
   @reader.has_received(email)
@@ -75,37 +78,20 @@ spec fn Journey.sends_just(self, from: Point, due: [Delivery], done: Int) -> Boo
   }
 }
 
-spec fn Journey.own_events(self) -> [Event] {
-  copies.at_last_times(@reader.events.filter(event => event.automation == @automation.name))
-}
-
-spec fn sent_rows(events: [Event]) -> [Delivery] {
-  events.filter_map(event => {
-    if event.action is :sent(email) { Delivery { email, at: event.at } } else { none }
-  })
-}
-
 // Lists what this automation sent, oldest first, with the emails that have the same time together.
-spec fn Journey.history(self) -> [[Delivery]] {
-  oldest_first(copies.without_surplus(@automation, sent_rows(@own_events())))
-    .chunks_by(row => row.at)
-}
+spec fn Journey.batches(self) -> [[Delivery]] { @history.sent.chunks_by(row => row.at) }
 
-// An `entered` row only says when they entered if no row comes before it.
-spec fn Journey.entry(self) -> Point {
-  events = @own_events()
-  if events.first_where(event => event.action is :entered) is some(row)
-      and every event in events { row.at <= event.at } {
-    return Point { step: @automation.start, at: row.at }
-  }
+spec fn Journey.entry(self) -> Point { Point { step: @automation.start, at: @history.entered_at } }
 
-  Point { step: @automation.start, at: long_ago }
+// Says that a copy's time leaves the order of two emails open.
+spec fn Journey.has_overlaps(self) -> Bool {
+  copies.with_overlaps_joined(exported_rows(@automation, @reader)) is not none
 }
 
 // Says that two `entered` rows have different times, or that one is over 2 hours after another row.
 spec fn Journey.has_entered_again(self) -> Bool {
-  any entry in @own_events() {
-    entry.action is :entered and any other in @own_events() {
+  any entry in @history.retimed_rows {
+    entry.action is :entered and any other in @history.retimed_rows {
       (other.action is :entered and other.at != entry.at) or entry.at - other.at > 2h
     }
   }
@@ -168,7 +154,7 @@ spec fn Journey.has_due(self, stop: Point, batch: [Delivery]) -> Bool {
 
 // Says whether a route that sent the history's earlier batches had this one due.
 spec fn Journey.was_due(self, view: View, index: Int) -> Bool {
-  history = @history()
+  history = @batches()
   0 <= index < history.size and any place: Point {
     @can_reach(view, history[..index], place)
       and any stop in @stops_from(view, place) { @has_due(stop, history[index]) }
@@ -177,7 +163,7 @@ spec fn Journey.was_due(self, view: View, index: Int) -> Bool {
 
 // Says that none of this view's routes sends the history, or that an email was only due on others.
 spec fn Journey.is_contradicted(self, view: View) -> Bool {
-  (every place: Point { not @can_reach(view, @history(), place) })
+  (every place: Point { not @can_reach(view, @batches(), place) })
     or any index: Int { @was_due(:unanswered, index) and not @was_due(view, index) }
 }
 
@@ -193,11 +179,11 @@ spec fn Journey.disproves(self, question: Question) -> Bool {
 
 // Says whether the reader may be at this place. Their interests and clicks are believed, unless the
 // history contradicts them, as `Journey.new` claims.
-spec fn Journey.may_be_at(self, place: Point) -> Bool { @can_reach(@behind, @history(), place) }
+spec fn Journey.may_be_at(self, place: Point) -> Bool { @can_reach(@behind, @batches(), place) }
 
 // Says that the reader has a place, and that every route from any such place sends just `due`.
 spec fn Journey.is_all_that_is_left(self, due: [Delivery]) -> Bool {
-  if @own_events().is_empty() { return due.is_empty() }
+  if @history.retimed_rows.is_empty() { return due.is_empty() }
   has_place = any place: Point { @may_be_at(place) }
   has_place and every place: Point {
     if @may_be_at(place) { @sends_just(place, due, 0) }
@@ -259,9 +245,9 @@ spec fn is_moved_by(delay: Duration, before: [Delivery], after: [Delivery]) -> B
 spec fn Journey.has_cause(self, doubt: Doubt) -> Bool {
   match doubt {
     :restarted => @has_entered_again()
-    :unclear_order => copies.with_overlaps_joined(@exported_events()) is not none
-    :unsent_click(email) => has_unsent_click(@own_events(), email)
-    :off_route(email) => @leaves_every_route(:unanswered, @history(), email)
+    :unclear_order => @has_overlaps()
+    :unsent_click(email) => has_unsent_click(@history.retimed_rows, email)
+    :off_route(email) => @leaves_every_route(:unanswered, @batches(), email)
     :undetermined(_) => every due: List<Delivery> {
       any place: Point { @may_be_at(place) and not @sends_just(place, due, 0) }
     }
@@ -275,7 +261,7 @@ spec fn Journey.has_cause(self, doubt: Doubt) -> Bool {
   }
 }
 
-spec fn Journey.fits(self, place: Point) -> Bool { @can_reach(:unanswered, @history(), place) }
+spec fn Journey.fits(self, place: Point) -> Bool { @can_reach(:unanswered, @batches(), place) }
 
 spec fn Journey.sends(self, stop: Point, email: Name) -> Bool {
   @automation.steps.get(stop.step) is some(:send(sent, _)) and sent == email
@@ -288,11 +274,6 @@ spec fn Journey.may_await(self, email: Name, length: Duration) -> Bool {
       @sends(stop, email) and @is_late(stop, length)
     }
   }
-}
-
-spec fn has_unsent_click(events: [Event], email: Name) -> Bool {
-  (any event in events { event.action == :clicked(email) })
-    and every event in events { event.action != :sent(email) }
 }
 
 // Says that no route sends the history up to and including a batch that starts with this email.

@@ -137,13 +137,6 @@ spec fn Journey.is_located(self, positions: [Position]) -> Bool {
   }
 }
 
-// Says that this is where the reader entered, and what they were sent.
-spec fn Journey.is_history(self, start: Position, sent: [Delivery]) -> Bool {
-  start.point() == @entry()
-    and start.leg == trails.first_leg
-    and sent.chunks_by(row => row.at) == @history()
-}
-
 // Says whether one of these stops sends that email, and is then at this point.
 spec fn Journey.is_after(self, stops: [Position], delivery: Delivery, point: Point) -> Bool {
   point.at == delivery.at and any stop in stops {
@@ -302,15 +295,15 @@ proof fn is_due_at_a_stop(
   positions: [Position],
   stops: [Position],
 ) {
-  require 0 <= done < journey.history().size
-  require journey.are_all_places(view, journey.history()[..done], positions)
-  require journey.are_only_places(view, journey.history()[..done], positions)
+  require 0 <= done < journey.batches().size
+  require journey.are_all_places(view, journey.batches()[..done], positions)
+  require journey.are_only_places(view, journey.batches()[..done], positions)
   require every point: Point {
     is_among(point, stops) == journey.is_next_stop(view, positions, point)
   }
 
   claim journey.was_due(view, done)
-    == any stop in stops { journey.has_due(stop.point(), journey.history()[done]) }
+    == any stop in stops { journey.has_due(stop.point(), journey.batches()[done]) }
 
   prove every stop in stops { is_among(stop.point(), stops) }
 }
@@ -337,6 +330,7 @@ spec fn spares_other_legs(from: [Position], before: Trail, to: [Position], after
 spec fn Journey.allows_all_of(self, view: View, other: Journey, other_view: View) -> Bool {
   identical(@automation, other.automation)
     and identical(@reader, other.reader)
+    and identical(@history, other.history)
     and view is not :ahead(_)
     and other_view is not :ahead(_)
     and every question: Question {
@@ -427,7 +421,7 @@ proof fn agrees_with_each_click(journey: Journey, email: Name) {
   claim not journey.is_contradicted(:clicks_and(:clicked(email)))
 
   view: View = :clicks_and(:clicked(email))
-  history = journey.history()
+  history = journey.batches()
   keeps_places(journey, view, journey, :clicks, history)
   prove every index in 0..history.size {
     if journey.was_due(:clicks, index) { journey.was_due(view, index) }
@@ -445,12 +439,12 @@ proof fn agrees_with_each_click(journey: Journey, email: Name) {
 proof fn may_believe_clicks(journey: Journey, changed: Journey) {
   require changed.allows_all_of(:clicks, journey, :clicks)
   claim journey.is_contradicted(:clicks)
-    or any place: Point { changed.can_reach(:clicks, changed.history(), place) }
+    or any place: Point { changed.can_reach(:clicks, changed.batches(), place) }
   claim journey.is_contradicted(:clicks)
     or every email: Name { not journey.is_contradicted(:clicks_and(:clicked(email))) }
 
   if journey.is_contradicted(:clicks) { return }
-  keeps_places(changed, :clicks, journey, :clicks, journey.history())
+  keeps_places(changed, :clicks, journey, :clicks, journey.batches())
   prove every email: Name { not journey.is_contradicted(:clicks_and(:clicked(email))) } by {
     agrees_with_each_click(journey, email)
   }
