@@ -120,7 +120,7 @@ The proofs cover runs that finish. They don't show that a run can't crash or go 
 - A row that says an automation sent an email after the cutover is never accepted.
 - Every reader comes out of the rows once, with all that was recorded for them.
 
-**Proved of the forecast,** before any decision. A forecast says what one automation had left for one reader, or else is *in doubt*, which holds them. The routes that a reader *may be on* are those that fit their history and whichever of their interests and clicks are believed, as described above. Their real route may not be among them, for example if an interest has changed, and then an email can come early. [src/route_rules.stet](src/route_rules.stet) says how the old service is taken to work.
+**Proved of the forecast,** before any decision. A forecast says what one automation had left for one reader, or else is *in doubt*, which holds them. The routes that a reader *may be on* are those that fit their history and whichever of their interests and clicks are believed, as described above. Their real route may not be among them, for example if an interest has changed, and then an email can come early. [src/forecast/route_rules.stet](src/forecast/route_rules.stet) says how the old service is taken to work.
 - Each `sent` row is read at the last time of its near copies, and no other row is moved or lost by that. So two rows for one email are read as either equal or over 10 minutes apart. The rest of this list goes by those times.
 - A forecast has exactly the emails and times that are left, apart from repeats, on every route that the reader may be on. So no email comes earlier than it would on those routes, and if two of them differ, the forecast is in doubt. An overdue email goes out at the cutover, and the rest count from then.
 - An email in the history counts as too soon only if it was over 2 hours early.

@@ -1,4 +1,4 @@
-// Terms and lemmas for the proofs in forecast.stet. Its promises don't depend on what these say.
+// Terms and lemmas for the forecast's proofs. Its promises don't depend on what these say.
 part of forecast
 
 spec fn is_among(point: Point, positions: [Position]) -> Bool {

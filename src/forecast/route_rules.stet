@@ -4,9 +4,6 @@
 // helpers that those claims name. `with_overlaps_joined` is shared too, and is only tested.
 part of forecast
 
-import ./copies
-import ./histories { has_unsent_click }
-
 spec fn Journey.has_email(self, view: View, email: Name) -> Bool {
   @reader.has_received(email)
     or (view is :ahead(upcoming) and any due in upcoming { due.email == email })
