@@ -1,4 +1,4 @@
-// These tests run the real main on a simulated machine, mostly with the files in example/.
+// These tests run the real main on a simulated machine.
 import server/scenarios {
   CommandResult, check_all_or_nothing, check_concurrent, read_file, run_command, write_file,
 }
@@ -9,6 +9,8 @@ const example_subscribers: Str = embed "../example/subscribers.csv"
 const example_history: Str = embed "../example/history.csv"
 const example_report: Str = embed "../example/report.md"
 const command = "a.json s.csv h.csv --cutover 2027-01-10T00:00:00Z --out plan"
+
+fn with_empty_disk(scene: fn()) { scenarios.run(main, autostart: false, scene) }
 
 fn with_example(scene: fn()) {
   scenarios.run(
@@ -70,12 +72,12 @@ test "only --no-chaining keeps sequences from adding tags" with scenarios {
 
 test "bad input is named, and nothing is written" with scenarios {
   with_example(() => {
-    expect run_command(command.replace("s.csv", "x"))
-      == CommandResult { exit_code: 2, stderr: "midstream: x: no such file or folder\n" }
-    expect run_command(command.replace("01-10", "01-09")) == CommandResult {
-      exit_code: 1,
-      stderr: "midstream: h.csv: line 5: \"welcome\" was still sending after the cutover\n",
-    }
+    missing = run_command(command.replace("s.csv", "x"))
+    expect_refusal(missing, "x: no such file or folder", exit_code: 2)
+    expect_refusal(
+      run_command(command.replace("01-10", "01-09")),
+      `h.csv: line 5: "welcome" was still sending after the cutover`,
+    )
 
     expect run_command(command.replace("a.json", "s.csv")).exit_code == 1
     expect run_command(command.replace("s.csv", "h.csv")).exit_code == 1
@@ -87,8 +89,7 @@ test "bad input is named, and nothing is written" with scenarios {
 test "a folder that's in use is left alone" with scenarios {
   with_example(() => {
     write_file("plan/held.csv", "my decisions")
-    expect run_command(command)
-      == CommandResult { exit_code: 3, stderr: "midstream: plan: it already exists\n" }
+    expect_refusal(run_command(command), "plan: it already exists", exit_code: 3)
     expect lines_of("held.csv") == ["my decisions"]
   })
 }
@@ -127,9 +128,7 @@ test "of two runs into one folder, only one writes it" with scenarios {
 
 // Runs the command on an automation named welcome, and returns its line that counts the readers.
 fn move_welcome(steps: [Text], subscribers: [Text], history: [Text]) -> Text {
-  write_file("a.json", fixtures.file_of([named("welcome", steps)]))
-  write_file("s.csv", "address,status,interests\n{subscribers.join("\n")}\n")
-  write_file("h.csv", "address,event,automation,email,at\n{history.join("\n")}\n")
+  write_exports([named("welcome", steps)], subscribers, history)
   result = run_command(command)
   expect result.exit_code == 0
   result.stdout.lines()[2]
@@ -139,8 +138,8 @@ fn move_welcome(steps: [Text], subscribers: [Text], history: [Text]) -> Text {
 fn first_sends() -> List<Text> {
   rows = lines_of("enrollments.csv")
   rows[1..].map(row => {
-    cells = row.split(',').list()
-    "{cells[0]} {cells[4]} {cells[5]}"
+    [address, _, _, _, email, send_at, _] = row.split(',').list() else panic("{row} has 7 cells")
+    "{address} {email} {send_at}"
   })
 }
 
@@ -153,11 +152,9 @@ fn extended_course() -> List<Text> {
   [send("hello"), wait(2), send("tips"), wait(2), send("archive"), wait(2), send("bye")]
 }
 
-const ann_and_bo: List<Text> = ["ann@example.com,active,none", "bo@example.com,active,none"]
-
 test "a reader who finished before the course was extended is held" with scenarios {
-  with_example(() => {
-    counts = move_welcome(extended_course(), ann_and_bo, [
+  with_empty_disk(() => {
+    counts = move_welcome(extended_course(), active(["ann", "bo"]), [
       "ann@example.com,sent,welcome,hello,2025-01-01T09:00:00Z",
       "ann@example.com,sent,welcome,tips,2025-01-03T09:00:00Z",
       "bo@example.com,sent,welcome,hello,2027-01-09T09:00:00Z",
@@ -170,8 +167,8 @@ test "a reader who finished before the course was extended is held" with scenari
 }
 
 test "an email that's 14 days late goes out, and one second more holds the reader" with scenarios {
-  with_example(() => {
-    counts = move_welcome(extended_course(), ann_and_bo, [
+  with_empty_disk(() => {
+    counts = move_welcome(extended_course(), active(["ann", "bo"]), [
       "ann@example.com,sent,welcome,hello,2026-12-23T00:00:00Z",
       "ann@example.com,sent,welcome,tips,2026-12-25T00:00:00Z",
       "bo@example.com,sent,welcome,hello,2026-12-22T23:59:59Z",
@@ -185,8 +182,9 @@ test "an email that's 14 days late goes out, and one second more holds the reade
 }
 
 test "a late email that came by broadcast holds a reader who has more to get" with scenarios {
-  with_example(() => {
-    counts = move_welcome(extended_course(), ann_and_bo + ["cy@example.com,unsubscribed,none"], [
+  with_empty_disk(() => {
+    subscribers = active(["ann", "bo"]) + ["cy@example.com,unsubscribed,none"]
+    counts = move_welcome(extended_course(), subscribers, [
       "ann@example.com,sent,welcome,hello,2025-01-01T09:00:00Z",
       "ann@example.com,sent,welcome,tips,2025-01-03T09:00:00Z",
       "bo@example.com,sent,welcome,hello,2025-01-01T09:00:00Z",
@@ -206,8 +204,8 @@ test "a late email that came by broadcast holds a reader who has more to get" wi
 }
 
 test "a reader who entered long ago and was never sent anything is held" with scenarios {
-  with_example(() => {
-    counts = move_welcome(extended_course(), ann_and_bo, [
+  with_empty_disk(() => {
+    counts = move_welcome(extended_course(), active(["ann", "bo"]), [
       "ann@example.com,entered,welcome,,2026-11-01T09:00:00Z",
       "bo@example.com,entered,welcome,,2027-01-02T09:00:00Z",
     ])
@@ -219,8 +217,8 @@ test "a reader who entered long ago and was never sent anything is held" with sc
 }
 
 test "lateness counts from when an email was due, and not from the one before" with scenarios {
-  with_example(() => {
-    counts = move_welcome([send("hello"), wait(60), send("check-in")], ann_and_bo, [
+  with_empty_disk(() => {
+    counts = move_welcome([send("hello"), wait(60), send("check-in")], active(["ann", "bo"]), [
       "ann@example.com,sent,welcome,hello,2026-11-20T09:00:00Z",
       "bo@example.com,sent,welcome,hello,2026-10-20T09:00:00Z",
     ])
@@ -235,7 +233,7 @@ test "a reason names the interest of a branch that's behind the reader" with sce
   fiction = [send("intro"), wait(2), send("plot")]
   other = [send("intro"), wait(2), send("essays")]
   steps = [send("hello"), wait(1), if_interest("fiction", fiction, other)]
-  with_example(() => {
+  with_empty_disk(() => {
     counts = move_welcome(
       steps,
       ["cy@example.com,active,", "dee@example.com,active,fiction"],
@@ -263,8 +261,8 @@ fn daily_or_weekly() -> List<Text> {
 }
 
 test "a lesson may be 2 hours early, and one second more holds the reader" with scenarios {
-  with_example(() => {
-    counts = move_welcome(daily_or_weekly(), ann_and_bo + ["cy@example.com,active,none"], [
+  with_empty_disk(() => {
+    counts = move_welcome(daily_or_weekly(), active(["ann", "bo", "cy"]), [
       "ann@example.com,sent,welcome,hello,2027-01-02T09:02:00Z",
       "ann@example.com,sent,welcome,l1,2027-01-09T09:00:00Z",
       "bo@example.com,sent,welcome,hello,2027-01-02T11:00:00Z",
@@ -286,17 +284,13 @@ test "a lesson may be 2 hours early, and one second more holds the reader" with 
 }
 
 test "a weekly reader is held if a lesson came a minute early for the daily side" with scenarios {
-  with_example(() => {
-    counts = move_welcome(
-      daily_or_weekly(),
-      [ann_and_bo[0], "bo@example.com,active,daily"],
-      [
-        "ann@example.com,sent,welcome,hello,2027-01-08T09:01:00Z",
-        "ann@example.com,sent,welcome,l1,2027-01-09T09:00:00Z",
-        "bo@example.com,sent,welcome,hello,2027-01-08T09:01:00Z",
-        "bo@example.com,sent,welcome,l1,2027-01-09T09:00:00Z",
-      ],
-    )
+  with_empty_disk(() => {
+    counts = move_welcome(daily_or_weekly(), active(["ann"]) + ["bo@example.com,active,daily"], [
+      "ann@example.com,sent,welcome,hello,2027-01-08T09:01:00Z",
+      "ann@example.com,sent,welcome,l1,2027-01-09T09:00:00Z",
+      "bo@example.com,sent,welcome,hello,2027-01-08T09:01:00Z",
+      "bo@example.com,sent,welcome,l1,2027-01-09T09:00:00Z",
+    ])
 
     expect counts == "- Readers: 1 enrolled, 1 held, 0 finished, 0 unsubscribed"
     expect_only_hold(
@@ -308,8 +302,8 @@ test "a weekly reader is held if a lesson came a minute early for the daily side
 }
 
 test "a lone entered row may be 2 hours late, and any other holds the reader" with scenarios {
-  everyone = ann_and_bo + ["cy@example.com,active,none", "dee@example.com,active,none"]
-  with_example(() => {
+  everyone = active(["ann", "bo", "cy", "dee"])
+  with_empty_disk(() => {
     counts = move_welcome([send("hello"), wait(2), send("tips")], everyone, [
       "ann@example.com,sent,welcome,hello,2027-01-09T09:00:00Z",
       "ann@example.com,entered,welcome,,2027-01-09T09:01:00Z",
@@ -346,8 +340,8 @@ test "a reader who dropped an interest isn't held for a click, or for a missing 
       [send("tips"), wait(2), send("bye")],
     ),
   ]
-  with_example(() => {
-    counts = move_welcome(steps, ann_and_bo, [
+  with_empty_disk(() => {
+    counts = move_welcome(steps, active(["ann", "bo"]), [
       "ann@example.com,sent,welcome,hello,2027-01-07T09:00:00Z",
       "ann@example.com,sent,welcome,plot,2027-01-08T09:00:00Z",
       "ann@example.com,sent,welcome,tips,2027-01-09T09:00:00Z",
@@ -375,17 +369,13 @@ test "a reader is held if only a dropped interest explains an email that she did
     if_interest("fiction", [wait(9)], [wait(2)]),
     send("bye"),
   ]
-  with_example(() => {
-    counts = move_welcome(
-      steps,
-      [ann_and_bo[0], "bo@example.com,active,fiction"],
-      [
-        "ann@example.com,sent,welcome,hello,2027-01-08T09:00:00Z",
-        "ann@example.com,sent,welcome,tips,2027-01-09T09:00:00Z",
-        "bo@example.com,sent,welcome,hello,2027-01-08T09:00:00Z",
-        "bo@example.com,sent,welcome,tips,2027-01-09T09:00:00Z",
-      ],
-    )
+  with_empty_disk(() => {
+    counts = move_welcome(steps, active(["ann"]) + ["bo@example.com,active,fiction"], [
+      "ann@example.com,sent,welcome,hello,2027-01-08T09:00:00Z",
+      "ann@example.com,sent,welcome,tips,2027-01-09T09:00:00Z",
+      "bo@example.com,sent,welcome,hello,2027-01-08T09:00:00Z",
+      "bo@example.com,sent,welcome,tips,2027-01-09T09:00:00Z",
+    ])
 
     expect counts == "- Readers: 1 enrolled, 1 held, 0 finished, 0 unsubscribed"
     expect_counts(sequences: 5, stops: 1)
@@ -402,7 +392,7 @@ fn click_lines() -> List<Text> {
 }
 
 test "a reminder after each lesson takes two lines, in the order of the lessons" with scenarios {
-  with_example(() => {
+  with_empty_disk(() => {
     _ = move_welcome(lessons(10) + [send("bye")], [], [])
     expect click_lines().size == 20
     expect click_lines()[..4] == [
@@ -426,9 +416,9 @@ fn expect_counts(sequences: Int, stops: Int) {
 }
 
 test "forty lessons with reminders make 79 stops" with scenarios {
-  with_example(() => {
+  with_empty_disk(() => {
     history: List<Text> = ["ann@example.com,sent,welcome,l1,2027-01-09T09:00:00Z"]
-    counts = move_welcome(lessons(40) + [send("bye")], ann_and_bo, history)
+    counts = move_welcome(lessons(40) + [send("bye")], active(["ann", "bo"]), history)
     expect counts == "- Readers: 0 enrolled, 1 held, 1 finished, 0 unsubscribed"
     expect_counts(sequences: 81, stops: 79)
   })
@@ -441,7 +431,7 @@ test "an interest that only matters before the lessons doesn't add to the stops"
     if_interest("fiction", [send("plot")], [send("essays")]),
     wait(1),
   ]
-  with_example(() => {
+  with_empty_disk(() => {
     _ = move_welcome(opening + lessons(2) + [send("bye")], [], [])
     expect_counts(sequences: 7, stops: 4)
   })
@@ -450,7 +440,7 @@ test "an interest that only matters before the lessons doesn't add to the stops"
 test "an interest that matters again after the lessons doubles the stops" with scenarios {
   opening = [if_interest("fiction", [send("plot")], [send("essays")]), wait(1)]
   ending = if_interest("fiction", [send("novel")], [send("memoir")])
-  with_example(() => {
+  with_empty_disk(() => {
     _ = move_welcome(opening + lessons(2) + [ending], [], [])
     expect_counts(sequences: 9, stops: 6)
   })
@@ -459,7 +449,7 @@ test "an interest that matters again after the lessons doubles the stops" with s
 test "the report says how to read a line that leaves out a second look for a click" with scenarios {
   second_look = if_clicked("a", [send("thanks")])
   steps = [send("a"), wait(1), if_clicked("a", [send("r1")], [wait(1), second_look])]
-  with_example(() => {
+  with_empty_disk(() => {
     _ = move_welcome(steps + lessons(1), [], [])
     expect click_lines()
       .has("- welcome (hadn't clicked on a, clicked on l1): 2d after l1, add no tag.")
@@ -471,17 +461,12 @@ test "the report says how to read a line that leaves out a second look for a cli
 test "the report warns of a shared email, after the entry tags" with scenarios {
   welcome = named("welcome", [send("hello"), wait(2), send("tips")])
   editing = named("editing", [send("checklist"), wait(3), send("tips")])
-  with_example(() => {
-    write_file("a.json", fixtures.file_of([welcome, editing]))
-    write_file("s.csv", "address,status,interests\nann@example.com,active,none\n")
-    write_file(
-      "h.csv",
-      """
-        address,event,automation,email,at
-        ann@example.com,sent,welcome,hello,2027-01-09T09:00:00Z
-        ann@example.com,sent,editing,checklist,2027-01-09T09:00:00Z
-        """,
-    )
+  with_empty_disk(() => {
+    write_exports([welcome, editing], active(["ann"]), [
+      "ann@example.com,sent,welcome,hello,2027-01-09T09:00:00Z",
+      "ann@example.com,sent,editing,checklist,2027-01-09T09:00:00Z",
+    ])
+
     expect run_command(command).exit_code == 0
     expect_counts(sequences: 2, stops: 0)
     expect first_sends() == ["ann@example.com tips 2027-01-11T09:00:00.000Z"]
@@ -507,9 +492,8 @@ test "shared emails are sorted, and include any after a click but none that's ne
     named("one", [send("a-b"), send("z"), send("unsent")]),
     named("three", [send("own"), if_interest("x", [send("a")]), unreachable, send("z")]),
   ]
-  with_example(() => {
-    write_file("a.json", fixtures.file_of(courses))
-    write_file("h.csv", "address,event,automation,email,at\n")
+  with_empty_disk(() => {
+    write_exports(courses, active(["ann"]), [])
     expect run_command(command).exit_code == 0
     lines = lines_of("report.md")
     heading = lines.find("## Emails that automations share") else panic("it has the section")
@@ -526,10 +510,14 @@ fn write_exports(courses: [Text], subscribers: [Text], history: [Text]) {
   write_file("h.csv", "address,event,automation,email,at\n{history.join("\n")}\n")
 }
 
+fn write_decisions(rows: [Text]) {
+  write_file("d.csv", "address,automation,reason,decision\n{rows.join("\n")}\n")
+}
+
 // Runs the command with these rows of decisions.
 fn decide(courses: [Text], subscribers: [Text], history: [Text], rows: [Text]) -> CommandResult {
   write_exports(courses, subscribers, history)
-  write_file("d.csv", "address,automation,reason,decision\n{rows.join("\n")}\n")
+  write_decisions(rows)
   run_command(deciding)
 }
 
@@ -569,7 +557,7 @@ fn course_with_offer() -> Text {
 
 test "one row finishes an older welcome, but not for anyone who left, is unlisted or is kept held"
     with scenarios {
-  with_example(() => {
+  with_empty_disk(() => {
     result = decide(
       [newer_welcome(), named("poems", [send("p1"), wait(2), send("p2")])],
       active(["ann", "bo", "cy", "dee"]) + ["eli@example.com,unsubscribed,none"],
@@ -602,7 +590,7 @@ test "one row finishes an older welcome, but not for anyone who left, is unliste
 }
 
 test "a reader is only released once no automation holds them" with scenarios {
-  with_example(() => {
+  with_empty_disk(() => {
     result = decide(
       [newer_welcome(), course_with_offer()],
       active(["ann", "bo", "cy"]),
@@ -636,7 +624,7 @@ test "a reader is only released once no automation holds them" with scenarios {
 
 test "a reader with two holds counts once, and a row that lost to another still matched"
     with scenarios {
-  with_example(() => {
+  with_empty_disk(() => {
     result = decide(
       [newer_welcome(), course_with_offer()],
       active(["ann", "bo"]),
@@ -659,7 +647,7 @@ test "a reader with two holds counts once, and a row that lost to another still 
 }
 
 test "a guess that a reader clicked doesn't send thanks before the nudge was due" with scenarios {
-  with_example(() => {
+  with_empty_disk(() => {
     result = decide(
       [course_with_offer()],
       active(["ann", "bo", "cy"]),
@@ -700,7 +688,7 @@ fn catch_up_steps() -> List<Text> {
 test "only the deciding row's guesses count, and they have to settle every branch" with scenarios {
   fiction = [send("plot"), wait(2), if_clicked("plot", [send("workshop")])]
   names: List<Str> = ["ann", "bo", "cy", "dee"]
-  with_example(() => {
+  with_empty_disk(() => {
     result = decide(
       [named("welcome", [send("hello"), wait(2), if_interest("fiction", fiction)])],
       names.map(name => "{name}@example.com,active,{if name == "bo" { "fiction" } else { "" }}"),
@@ -725,7 +713,7 @@ test "only the deciding row's guesses count, and they have to settle every branc
 }
 
 test "readers resume after the usual wait or at the cutover, and get nothing twice" with scenarios {
-  with_example(() => {
+  with_empty_disk(() => {
     result = decide(
       [newer_welcome()],
       active(["ann", "bo", "cy"]),
@@ -752,7 +740,7 @@ test "readers resume after the usual wait or at the cutover, and get nothing twi
 }
 
 test "resuming at an email that both sides send is refused" with scenarios {
-  with_example(() => {
+  with_empty_disk(() => {
     result = decide(
       [named("course", daily_or_weekly())],
       ["ann@example.com,active,"],
@@ -760,10 +748,7 @@ test "resuming at an email that both sides send is refused" with scenarios {
       ["ann@example.com,course,,resume at l1"],
     )
 
-    expect result == CommandResult {
-      exit_code: 1,
-      stderr: "midstream: d.csv: line 2: \"l1\" isn't sent by exactly one step of \"course\"\n",
-    }
+    expect_refusal(result, `d.csv: line 2: "l1" isn't sent by exactly one step of "course"`)
   })
 }
 
@@ -771,7 +756,7 @@ test "held.csv with one more column will do, even where its cells look like form
     with scenarios {
   names: List<Str> = ["ann", "+bo", "=cy", "-dee", "=o'eli"]
   history = names.map(name => "{name}@example.com,sent,@home,a,2025-01-01T09:00:00Z")
-  with_example(() => {
+  with_empty_disk(() => {
     courses: List<Text> = [named("@home", [send("a"), send("=b, or -c")])]
     _ = decide(
       courses,
@@ -788,27 +773,21 @@ test "held.csv with one more column will do, even where its cells look like form
 }
 
 test "a wrong or missing decisions file is named, and nothing is written" with scenarios {
-  with_example(() => {
-    expect run_command(deciding)
-      == CommandResult { exit_code: 2, stderr: "midstream: d.csv: no such file or folder\n" }
+  with_empty_disk(() => {
+    write_exports([newer_welcome()], active(["ann"]), older_welcome(["ann"]))
+    expect_refusal(run_command(deciding), "d.csv: no such file or folder", exit_code: 2)
 
     write_file("d.csv", "address,automation,reason\n")
-    expect run_command(deciding) == CommandResult {
-      exit_code: 1,
-      stderr: "midstream: d.csv: there's no column named \"decision\"\n",
-    }
+    expect_refusal(run_command(deciding), `d.csv: there's no column named "decision"`)
 
-    rows: List<Text> = [
+    write_decisions([
       "ann@example.com,welcome,,finish",
       "Ann@Example.com,welcome,,resume at best-of",
-    ]
-    expect decide([newer_welcome()], active(["ann"]), older_welcome(["ann"]), rows)
-      == CommandResult {
-        exit_code: 1,
-        stderr: "midstream: d.csv: line 3: it repeats an earlier row's address, automation and reason\n",
-      }
-
-    expect read_file("plan/sequences.json") is none
+    ])
+    expect_refusal(
+      run_command(deciding),
+      "d.csv: line 3: it repeats an earlier row's address, automation and reason",
+    )
   })
 }
 
@@ -832,7 +811,7 @@ fn branching_welcome() -> Text {
 fn hello(name: Str, at: Str) -> Text { "{name}@example.com,sent,welcome,hello,{at}" }
 
 test "a day's readers start together" with scenarios {
-  with_example(() => {
+  with_empty_disk(() => {
     write_exports([short_welcome()], active(["ann", "bo", "cy", "dee"]), [
       hello("ann", "2027-01-09T00:00:00Z"),
       hello("bo", "2027-01-09T08:45:30Z"),
@@ -858,7 +837,7 @@ test "a day's readers start together" with scenarios {
 
 test "each of a reader's automations starts on its own day, in UTC" with scenarios {
   poems = named("poems", [send("p1"), wait(2), send("p2")])
-  with_example(() => {
+  with_empty_disk(() => {
     write_exports([short_welcome(), poems], active(["ann", "bo", "cy"]), [
       hello("ann", "2027-01-09T06:00:00Z"),
       "ann@example.com,sent,poems,p1,2027-01-09T22:00:00Z",
@@ -884,7 +863,7 @@ test "each of a reader's automations starts on its own day, in UTC" with scenari
 
 test "an overdue email starts on the cutover's day, and lateness is judged first" with scenarios {
   subscribers = active(["ann", "bo", "cy", "dee", "fay"]) + ["eli@example.com,unsubscribed,none"]
-  with_example(() => {
+  with_empty_disk(() => {
     write_exports([short_welcome()], subscribers, [
       hello("ann", "2027-01-05T04:00:00Z"),
       hello("bo", "2026-12-25T00:00:00Z"),
@@ -908,7 +887,7 @@ test "clicks and shared emails are settled before the start time applies" with s
   on_click = if_clicked("checklist", [wait(1), send("workshop")], [wait(1), send("nudge")])
   editing = named("editing", [send("checklist"), wait(2), on_click])
   poems = named("poems", [send("p1"), wait(2), send("workshop")])
-  with_example(() => {
+  with_empty_disk(() => {
     write_exports([editing, poems], active(["ann", "bo", "cy"]), [
       "ann@example.com,sent,editing,checklist,2027-01-07T10:00:00Z",
       "ann@example.com,clicked,editing,checklist,2027-01-07T11:00:00Z",
@@ -937,14 +916,13 @@ test "a released reader starts with the others" with scenarios {
   subscribers: List<Text> = [
     "ann@example.com,active,", "bo@example.com,active,none", "cy@example.com,active,",
   ]
-  with_example(() => {
+  with_empty_disk(() => {
     write_exports([branching_welcome()], subscribers, [
       hello("ann", "2027-01-09T09:00:00Z"),
       hello("bo", "2027-01-09T13:00:00Z"),
       hello("cy", "2027-01-09T10:00:00Z"),
     ])
-    row = "ann@example.com,welcome,,not interested in fiction"
-    write_file("d.csv", "address,automation,reason,decision\n{row}\n")
+    write_decisions(["ann@example.com,welcome,,not interested in fiction"])
 
     expect start_at("17:00", deciding) == [
       "- Sequences: 3",
@@ -959,7 +937,7 @@ test "a released reader starts with the others" with scenarios {
 }
 
 test "a start time needs no enrollments" with scenarios {
-  with_example(() => {
+  with_empty_disk(() => {
     write_exports(
       [branching_welcome()],
       ["ann@example.com,active,", "bo@example.com,active,none"],
@@ -976,14 +954,14 @@ test "a start time needs no enrollments" with scenarios {
 }
 
 test "a start time sends nothing before it's due, or before the cutover" with scenarios {
-  with_example(() => {
+  with_empty_disk(() => {
     write_exports([short_welcome()], active(["ann", "bo", "cy", "dee"]), [
       hello("ann", "2027-01-09T17:00:00Z"),
       hello("bo", "2027-01-09T17:00:01Z"),
       hello("cy", "2027-01-05T04:00:00Z"),
       hello("dee", "2025-01-01T09:00:00Z"),
     ])
-    write_file("d.csv", "address,automation,reason,decision\n,welcome,,resume at bye\n")
+    write_decisions([",welcome,,resume at bye"])
 
     expect start_at("17:00", deciding.replace("T00:00", "T18:00"))[3] == "- Imports: 3"
     expect lines_of("enrollments.csv")[1..] == [
@@ -996,9 +974,13 @@ test "a start time sends nothing before it's due, or before the cutover" with sc
 }
 
 test "a reader who's due as 9999 ends still starts at the chosen time" with scenarios {
-  with_example(() => {
+  with_empty_disk(() => {
     history = [hello("ann", "9999-12-29T17:00:00Z"), hello("bo", "9999-12-29T23:59:59.999Z")]
-    write_exports([named("welcome", [send("hello"), wait(2), send("tips")])], ann_and_bo, history)
+    write_exports(
+      [named("welcome", [send("hello"), wait(2), send("tips")])],
+      active(["ann", "bo"]),
+      history,
+    )
 
     _ = start_at("17:00", command.replace("2027-01-10", "9999-12-30"))
     expect lines_of("enrollments.csv")[1..] == [
@@ -1022,8 +1004,8 @@ fn hello_then_tips() -> Text { named("welcome", [send("hello"), wait(2), send("t
 
 const ninth = "2027-01-09T09:00:00Z"
 
-fn expect_refusal(result: CommandResult, message: Str) {
-  expect result == CommandResult { exit_code: 1, stderr: "midstream: {message}\n" }
+fn expect_refusal(result: CommandResult, message: Str, exit_code: u8 = 1) {
+  expect result == CommandResult { exit_code, stderr: "midstream: {message}\n" }
   expect read_file("plan/sequences.json") is none
 }
 
@@ -1041,7 +1023,7 @@ test "an address with a stray mark is refused in any file, and not taken for ano
   (courses, listed) = ([hello_then_tips()], active(["ann", "zoë", "o'neil"]))
   history = [hello("ann", ninth), hello("ann1", ninth)]
   problem = "the address must look like ann@example.com"
-  with_example(() => {
+  with_empty_disk(() => {
     write_exports(courses, listed + ["{address},unsubscribed,"], history)
     expect_refusal(run_command(command), "s.csv: line 5: {problem}")
 
@@ -1065,7 +1047,7 @@ test "a Turkish capital loses no unsubscribe, but dotless ı is another letter" 
     hello("ilgin", ninth),
     "ann@mail.example.com,sent,welcome,hello,{ninth}",
   ]
-  with_example(() => {
+  with_empty_disk(() => {
     expect move_welcome([send("hello"), wait(2), send("tips")], subscribers, history)
       == "- Readers: 1 enrolled, 0 held, 0 finished, 3 unsubscribed"
     expect first_sends() == ["ilgin@example.com tips 2027-01-11T09:00:00.000Z"]
@@ -1083,7 +1065,7 @@ test "a Turkish capital in a name repeats no email, and picks no wrong side" wit
   history = hello_and_broadcast("ann", "YAZI")
     + hello_and_broadcast("bo", "ilk ders")
     + hello_and_broadcast("cy", "İlk ders")
-  with_example(() => {
+  with_empty_disk(() => {
     expect move_welcome(steps, subscribers, history)
       == "- Readers: 1 enrolled, 0 held, 2 finished, 0 unsubscribed"
     expect first_sends() == ["cy@example.com yazi 2027-01-11T09:00:00.000Z"]
@@ -1098,9 +1080,9 @@ test "a stray quote in any file's header is refused with its line, and hides no 
     ("d.csv", "address,automation,reason,decision", "ann@example.com,welcome,,hold"),
   )
   (start, line) = each(("", 1), ("\u{feff}\r\n\n", 3))
-  with_example(() => {
+  with_empty_disk(() => {
     write_exports([hello_then_tips()], active(["ann"]), [hello("ann", ninth)])
-    write_file("d.csv", "address,automation,reason,decision\n,welcome,,finish\n")
+    write_decisions([",welcome,,finish"])
     rows = (read_file(file) else panic("it was written")).lines()
     write_file(file, "{start}{header},\"note\n{hidden},bye\"\n{rows[1]},\n")
     expect_refusal(
@@ -1118,7 +1100,7 @@ test "an odd space in a name repeats no email, and picks no wrong side" with sce
     + hello_and_broadcast("bo", "reading list")
     + hello_and_broadcast("cy", "reading \tlist")
     + hello_and_broadcast("dee", "readinglist")
-  with_example(() => {
+  with_empty_disk(() => {
     expect move_welcome([send("hello"), wait(2), sides], subscribers, history)
       == "- Readers: 1 enrolled, 0 held, 3 finished, 0 unsubscribed"
     expect first_sends() == ["dee@example.com reading list 2027-01-11T09:00:00.000Z"]
@@ -1128,7 +1110,7 @@ test "an odd space in a name repeats no email, and picks no wrong side" with sce
 test "a decision with a spreadsheet's curly apostrophes releases the reader" with scenarios {
   sides = if_clicked("what's new", [send("offer")], [send("nudge")])
   reason = "their branch isn’t known: it depends on a click on what’s new"
-  with_example(() => {
+  with_empty_disk(() => {
     result = decide(
       [named("welcome", [send("what's new"), wait(2), sides])],
       active(["ann"]),
@@ -1163,7 +1145,7 @@ test "a row that's copied up to 10 minutes later isn't a resend, and gives the t
     times.map(at => "{name}@example.com,sent,{email},2027-01-09T09:{at}Z")
   })
 
-  with_example(() => {
+  with_empty_disk(() => {
     write_exports(courses, active(["ann", "bo", "cy", "dee", "eli"]), history)
     expect run_command(command).exit_code == 0
     expect first_sends() == [
@@ -1190,7 +1172,7 @@ test "a copy that's stamped after the next email isn't taken for a later sending
     hello("ann", ninth),
     "ann@example.com,sent,welcome,guide,2027-01-09T09:00:01Z",
   ]
-  with_example(() => {
+  with_empty_disk(() => {
     expect move_welcome(steps, ["ann@example.com,active,fiction"], history)
       == "- Readers: 0 enrolled, 1 held, 0 finished, 0 unsubscribed"
     expect_only_hold("ann@example.com", "a copied row leaves the order of their emails in doubt")
@@ -1208,7 +1190,7 @@ test "a reader whose emails' order is in doubt can be resumed, but no guess rele
     ("not interested in x", List<Text>()),
     ("resume at c", ["ann@example.com c 2027-01-14T09:00:01.000Z"]),
   )
-  with_example(() => {
+  with_empty_disk(() => {
     expect decide(courses, ["ann@example.com,active,"], history, [",welcome,,{words}"]).exit_code
       == 0
     expect first_sends() == sends
