@@ -1,6 +1,12 @@
-// These tests run the real main on a simulated machine.
+// These tests run the real main on a simulated machine, with the files in example/. Those that
+// bring their own files are in command/, by subject.
 import server/scenarios {
   CommandResult, check_all_or_nothing, check_concurrent, read_file, run_command, write_file,
+}
+import ./command/helpers {
+  active, catch_up_steps, command, daily_or_weekly, decide, deciding, expect_counts,
+  expect_only_hold, expect_refusal, first_sends, hello, hello_then_tips, lines_of, move_welcome,
+  ninth, write_decisions, write_exports,
 }
 import ./fixtures { if_clicked, if_interest, lessons, named, send, wait }
 
@@ -8,11 +14,10 @@ const example_automations: Str = embed "../example/automations.json"
 const example_subscribers: Str = embed "../example/subscribers.csv"
 const example_history: Str = embed "../example/history.csv"
 const example_report: Str = embed "../example/report.md"
-const command = "a.json s.csv h.csv --cutover 2027-01-10T00:00:00Z --out plan"
 
-fn with_empty_disk(scene: fn()) { scenarios.run(main, autostart: false, scene) }
+pub fn with_empty_disk(scene: fn()) { scenarios.run(main, autostart: false, scene) }
 
-fn with_example(scene: fn()) {
+pub fn with_example(scene: fn()) {
   scenarios.run(
     main,
     autostart: false,
@@ -23,11 +28,6 @@ fn with_example(scene: fn()) {
     ],
     scene,
   )
-}
-
-fn lines_of(name: Str) -> List<Text> {
-  contents = read_file("plan/{name}") else panic("the plan has no {name}")
-  contents.lines().map(line => Text(line))
 }
 
 test "every reader of the example is in one file" with scenarios {
@@ -126,267 +126,6 @@ test "of two runs into one folder, only one writes it" with scenarios {
   with_example(() => check_concurrent(command, command + " --no-chaining", busy: ["busy"]))
 }
 
-// Runs the command on an automation named welcome, and returns its line that counts the readers.
-fn move_welcome(steps: [Text], subscribers: [Text], history: [Text]) -> Text {
-  write_exports([named("welcome", steps)], subscribers, history)
-  result = run_command(command)
-  expect result.exit_code == 0
-  result.stdout.lines()[2]
-}
-
-// Returns the address, email and time of each enrollment.
-fn first_sends() -> List<Text> {
-  rows = lines_of("enrollments.csv")
-  rows[1..].map(row => {
-    [address, _, _, _, email, send_at, _] = row.split(',').list() else panic("{row} has 7 cells")
-    "{address} {email} {send_at}"
-  })
-}
-
-fn expect_only_hold(address: Str, reason: Str) {
-  expect lines_of("held.csv")[1..] == ["\"{address}\",\"welcome\",\"{reason}\""]
-  expect lines_of("report.md").has("- 1 reader in welcome: {reason}.")
-}
-
-fn extended_course() -> List<Text> {
-  [send("hello"), wait(2), send("tips"), wait(2), send("archive"), wait(2), send("bye")]
-}
-
-test "a reader who finished before the course was extended is held" with scenarios {
-  with_empty_disk(() => {
-    counts = move_welcome(extended_course(), active(["ann", "bo"]), [
-      "ann@example.com,sent,welcome,hello,2025-01-01T09:00:00Z",
-      "ann@example.com,sent,welcome,tips,2025-01-03T09:00:00Z",
-      "bo@example.com,sent,welcome,hello,2027-01-09T09:00:00Z",
-    ])
-
-    expect counts == "- Readers: 1 enrolled, 1 held, 0 finished, 0 unsubscribed"
-    expect_only_hold("ann@example.com", "archive was due more than 14 days before the cutover")
-    expect first_sends() == ["bo@example.com tips 2027-01-11T09:00:00.000Z"]
-  })
-}
-
-test "an email that's 14 days late goes out, and one second more holds the reader" with scenarios {
-  with_empty_disk(() => {
-    counts = move_welcome(extended_course(), active(["ann", "bo"]), [
-      "ann@example.com,sent,welcome,hello,2026-12-23T00:00:00Z",
-      "ann@example.com,sent,welcome,tips,2026-12-25T00:00:00Z",
-      "bo@example.com,sent,welcome,hello,2026-12-22T23:59:59Z",
-      "bo@example.com,sent,welcome,tips,2026-12-24T23:59:59Z",
-    ])
-
-    expect counts == "- Readers: 1 enrolled, 1 held, 0 finished, 0 unsubscribed"
-    expect_only_hold("bo@example.com", "archive was due more than 14 days before the cutover")
-    expect first_sends() == ["ann@example.com archive 2027-01-10T00:00:00.000Z"]
-  })
-}
-
-test "a late email that came by broadcast holds a reader who has more to get" with scenarios {
-  with_empty_disk(() => {
-    subscribers = active(["ann", "bo"]) + ["cy@example.com,unsubscribed,none"]
-    counts = move_welcome(extended_course(), subscribers, [
-      "ann@example.com,sent,welcome,hello,2025-01-01T09:00:00Z",
-      "ann@example.com,sent,welcome,tips,2025-01-03T09:00:00Z",
-      "bo@example.com,sent,welcome,hello,2025-01-01T09:00:00Z",
-      "bo@example.com,sent,welcome,tips,2025-01-03T09:00:00Z",
-      "cy@example.com,sent,welcome,hello,2025-01-01T09:00:00Z",
-      "cy@example.com,sent,welcome,tips,2025-01-03T09:00:00Z",
-      "ann@example.com,sent,,archive,2026-06-01T09:00:00Z",
-      "bo@example.com,sent,,archive,2026-06-01T09:00:00Z",
-      "bo@example.com,sent,,bye,2026-07-01T09:00:00Z",
-    ])
-
-    expect counts == "- Readers: 0 enrolled, 1 held, 1 finished, 1 unsubscribed"
-    expect_only_hold("ann@example.com", "archive was due more than 14 days before the cutover")
-    expect lines_of("finished.csv") == ["address", "bo@example.com"]
-    expect lines_of("unsubscribed.csv") == ["address", "cy@example.com"]
-  })
-}
-
-test "a reader who entered long ago and was never sent anything is held" with scenarios {
-  with_empty_disk(() => {
-    counts = move_welcome(extended_course(), active(["ann", "bo"]), [
-      "ann@example.com,entered,welcome,,2026-11-01T09:00:00Z",
-      "bo@example.com,entered,welcome,,2027-01-02T09:00:00Z",
-    ])
-
-    expect counts == "- Readers: 1 enrolled, 1 held, 0 finished, 0 unsubscribed"
-    expect_only_hold("ann@example.com", "hello was due more than 14 days before the cutover")
-    expect first_sends() == ["bo@example.com hello 2027-01-10T00:00:00.000Z"]
-  })
-}
-
-test "lateness counts from when an email was due, and not from the one before" with scenarios {
-  with_empty_disk(() => {
-    counts = move_welcome([send("hello"), wait(60), send("check-in")], active(["ann", "bo"]), [
-      "ann@example.com,sent,welcome,hello,2026-11-20T09:00:00Z",
-      "bo@example.com,sent,welcome,hello,2026-10-20T09:00:00Z",
-    ])
-
-    expect counts == "- Readers: 1 enrolled, 1 held, 0 finished, 0 unsubscribed"
-    expect_only_hold("bo@example.com", "check-in was due more than 14 days before the cutover")
-    expect first_sends() == ["ann@example.com check-in 2027-01-19T09:00:00.000Z"]
-  })
-}
-
-test "a reason names the interest of a branch that's behind the reader" with scenarios {
-  fiction = [send("intro"), wait(2), send("plot")]
-  other = [send("intro"), wait(2), send("essays")]
-  steps = [send("hello"), wait(1), if_interest("fiction", fiction, other)]
-  with_empty_disk(() => {
-    counts = move_welcome(
-      steps,
-      ["cy@example.com,active,", "dee@example.com,active,fiction"],
-      [
-        "cy@example.com,sent,welcome,hello,2027-01-08T09:00:00Z",
-        "cy@example.com,sent,welcome,intro,2027-01-09T09:00:00Z",
-        "dee@example.com,sent,welcome,hello,2027-01-08T09:00:00Z",
-        "dee@example.com,sent,welcome,intro,2027-01-09T09:00:00Z",
-      ],
-    )
-
-    expect counts == "- Readers: 1 enrolled, 1 held, 0 finished, 0 unsubscribed"
-    expect_only_hold(
-      "cy@example.com",
-      "their branch isn't known: it depends on an interest in fiction",
-    )
-    expect first_sends() == ["dee@example.com plot 2027-01-11T09:00:00.000Z"]
-  })
-}
-
-fn daily_or_weekly() -> List<Text> {
-  daily = [wait(1), send("l1"), wait(1), send("l2"), wait(1), send("l3")]
-  weekly = [wait(7), send("l1"), wait(7), send("l2"), wait(7), send("l3")]
-  [send("hello"), if_interest("daily", daily, weekly)]
-}
-
-test "a lesson may be 2 hours early, and one second more holds the reader" with scenarios {
-  with_empty_disk(() => {
-    counts = move_welcome(daily_or_weekly(), active(["ann", "bo", "cy"]), [
-      "ann@example.com,sent,welcome,hello,2027-01-02T09:02:00Z",
-      "ann@example.com,sent,welcome,l1,2027-01-09T09:00:00Z",
-      "bo@example.com,sent,welcome,hello,2027-01-02T11:00:00Z",
-      "bo@example.com,sent,welcome,l1,2027-01-09T09:00:00Z",
-      "cy@example.com,sent,welcome,hello,2027-01-02T11:00:01Z",
-      "cy@example.com,sent,welcome,l1,2027-01-09T09:00:00Z",
-    ])
-
-    expect counts == "- Readers: 2 enrolled, 1 held, 0 finished, 0 unsubscribed"
-    expect_only_hold(
-      "cy@example.com",
-      "their branch isn't known: it depends on an interest in daily",
-    )
-    expect first_sends() == [
-      "ann@example.com l2 2027-01-16T09:00:00.000Z",
-      "bo@example.com l2 2027-01-16T09:00:00.000Z",
-    ]
-  })
-}
-
-test "a weekly reader is held if a lesson came a minute early for the daily side" with scenarios {
-  with_empty_disk(() => {
-    counts = move_welcome(daily_or_weekly(), active(["ann"]) + ["bo@example.com,active,daily"], [
-      "ann@example.com,sent,welcome,hello,2027-01-08T09:01:00Z",
-      "ann@example.com,sent,welcome,l1,2027-01-09T09:00:00Z",
-      "bo@example.com,sent,welcome,hello,2027-01-08T09:01:00Z",
-      "bo@example.com,sent,welcome,l1,2027-01-09T09:00:00Z",
-    ])
-
-    expect counts == "- Readers: 1 enrolled, 1 held, 0 finished, 0 unsubscribed"
-    expect_only_hold(
-      "ann@example.com",
-      "their branch isn't known: it depends on an interest in daily",
-    )
-    expect first_sends() == ["bo@example.com l2 2027-01-10T09:00:00.000Z"]
-  })
-}
-
-test "a lone entered row may be 2 hours late, and any other holds the reader" with scenarios {
-  everyone = active(["ann", "bo", "cy", "dee"])
-  with_empty_disk(() => {
-    counts = move_welcome([send("hello"), wait(2), send("tips")], everyone, [
-      "ann@example.com,sent,welcome,hello,2027-01-09T09:00:00Z",
-      "ann@example.com,entered,welcome,,2027-01-09T09:01:00Z",
-      "bo@example.com,sent,welcome,hello,2027-01-09T09:00:00Z",
-      "bo@example.com,entered,welcome,,2027-01-09T11:00:00Z",
-      "bo@example.com,entered,welcome,,2027-01-09T11:00:00Z",
-      "cy@example.com,sent,welcome,hello,2027-01-09T09:00:00Z",
-      "cy@example.com,entered,welcome,,2027-01-09T11:00:01Z",
-      "dee@example.com,sent,welcome,hello,2027-01-09T09:00:00Z",
-      "dee@example.com,entered,welcome,,2027-01-09T09:00:00Z",
-      "dee@example.com,entered,welcome,,2027-01-09T09:01:00Z",
-    ])
-
-    expect counts == "- Readers: 2 enrolled, 2 held, 0 finished, 0 unsubscribed"
-    expect lines_of("report.md").last()
-      == "- 2 readers in welcome: they entered the automation more than once."
-    expect first_sends() == [
-      "ann@example.com tips 2027-01-11T09:00:00.000Z",
-      "bo@example.com tips 2027-01-11T09:00:00.000Z",
-    ]
-  })
-}
-
-test "a reader who dropped an interest isn't held for a click, or for a missing one"
-    with scenarios {
-  steps = [
-    send("hello"),
-    wait(1),
-    if_interest("fiction", [send("plot")], [send("essays")]),
-    wait(1),
-    if_clicked(
-      "hello",
-      [send("tips"), wait(2), send("offer")],
-      [send("tips"), wait(2), send("bye")],
-    ),
-  ]
-  with_empty_disk(() => {
-    counts = move_welcome(steps, active(["ann", "bo"]), [
-      "ann@example.com,sent,welcome,hello,2027-01-07T09:00:00Z",
-      "ann@example.com,sent,welcome,plot,2027-01-08T09:00:00Z",
-      "ann@example.com,sent,welcome,tips,2027-01-09T09:00:00Z",
-      "bo@example.com,sent,welcome,hello,2027-01-07T09:00:00Z",
-      "bo@example.com,sent,welcome,plot,2027-01-08T09:00:00Z",
-      "bo@example.com,sent,welcome,tips,2027-01-09T09:00:00Z",
-      "ann@example.com,clicked,welcome,hello,2027-01-07T12:00:00Z",
-    ])
-
-    expect counts == "- Readers: 2 enrolled, 0 held, 0 finished, 0 unsubscribed"
-    expect first_sends() == [
-      "ann@example.com offer 2027-01-11T09:00:00.000Z",
-      "bo@example.com bye 2027-01-11T09:00:00.000Z",
-    ]
-  })
-}
-
-test "a reader is held if only a dropped interest explains an email that she didn't click for"
-    with scenarios {
-  by_interest = if_interest("fiction", [send("tips")], [send("essays")])
-  steps = [
-    send("hello"),
-    wait(1),
-    if_clicked("hello", [send("tips")], [by_interest]),
-    if_interest("fiction", [wait(9)], [wait(2)]),
-    send("bye"),
-  ]
-  with_empty_disk(() => {
-    counts = move_welcome(steps, active(["ann"]) + ["bo@example.com,active,fiction"], [
-      "ann@example.com,sent,welcome,hello,2027-01-08T09:00:00Z",
-      "ann@example.com,sent,welcome,tips,2027-01-09T09:00:00Z",
-      "bo@example.com,sent,welcome,hello,2027-01-08T09:00:00Z",
-      "bo@example.com,sent,welcome,tips,2027-01-09T09:00:00Z",
-    ])
-
-    expect counts == "- Readers: 1 enrolled, 1 held, 0 finished, 0 unsubscribed"
-    expect_counts(sequences: 5, stops: 1)
-    expect_only_hold(
-      "ann@example.com",
-      "their branch isn't known: it depends on an interest in fiction",
-    )
-    expect first_sends() == ["bo@example.com bye 2027-01-18T09:00:00.000Z"]
-  })
-}
-
 fn click_lines() -> List<Text> {
   lines_of("report.md").filter(line => line.contains("clicked on"))
 }
@@ -406,13 +145,6 @@ test "a reminder after each lesson takes two lines, in the order of the lessons"
         + " What follows depends on a click on l3.",
     ]
   })
-}
-
-fn expect_counts(sequences: Int, stops: Int) {
-  lines = lines_of("report.md")
-  expect lines[2..4]
-    == ["- Sequences: {sequences}", "- Routes that stop at a future click: {stops}"]
-  expect lines.count(line => line.contains("What follows depends on")) == stops
 }
 
 test "forty lessons with reminders make 79 stops" with scenarios {
@@ -502,32 +234,11 @@ test "shared emails are sorted, and include any after a click but none that's ne
   })
 }
 
-const deciding = command + " --decisions d.csv"
-
-fn write_exports(courses: [Text], subscribers: [Text], history: [Text]) {
-  write_file("a.json", fixtures.file_of(courses))
-  write_file("s.csv", "address,status,interests\n{subscribers.join("\n")}\n")
-  write_file("h.csv", "address,event,automation,email,at\n{history.join("\n")}\n")
-}
-
-fn write_decisions(rows: [Text]) {
-  write_file("d.csv", "address,automation,reason,decision\n{rows.join("\n")}\n")
-}
-
-// Runs the command with these rows of decisions.
-fn decide(courses: [Text], subscribers: [Text], history: [Text], rows: [Text]) -> CommandResult {
-  write_exports(courses, subscribers, history)
-  write_decisions(rows)
-  run_command(deciding)
-}
-
 fn unmatched_rows() -> List<Text> {
   lines = lines_of("report.md")
   heading = lines.find("## Decisions that matched no hold") else panic("it has the section")
   lines[heading + 2..]
 }
-
-fn active(names: [Str]) -> List<Text> { names.map(name => "{name}@example.com,active,none") }
 
 fn newer_welcome() -> Text {
   named("welcome", [
@@ -677,14 +388,6 @@ test "a guess that a reader clicked doesn't send thanks before the nudge was due
   })
 }
 
-// Lists the wait and the email of each step of the last sequence.
-fn catch_up_steps() -> List<Text> {
-  lines = lines_of("sequences.json")
-  name = lines.find_last_where(line => line.contains(`"name": "catch-up-`)) else panic("it has one")
-  values = lines[name..].filter(line => line.contains(`"wait"`) or line.contains(`"send"`))
-  values.map(line => line.split('"').list()[3]).chunks(2).map(step => step.join(" "))
-}
-
 test "only the deciding row's guesses count, and they have to settle every branch" with scenarios {
   fiction = [send("plot"), wait(2), if_clicked("plot", [send("workshop")])]
   names: List<Str> = ["ann", "bo", "cy", "dee"]
@@ -807,8 +510,6 @@ fn branching_welcome() -> Text {
   branch = if_interest("fiction", [send("plot")], [wait(3), send("essays")])
   named("welcome", [send("hello"), wait(2), branch, fixtures.wait_minutes(36 * 60), send("bye")])
 }
-
-fn hello(name: Str, at: Str) -> Text { "{name}@example.com,sent,welcome,hello,{at}" }
 
 test "a day's readers start together" with scenarios {
   with_empty_disk(() => {
@@ -998,15 +699,6 @@ test "a wrong start time is named, and nothing is written" with scenarios {
     expect result.stderr.lines()[0].contains("--start-time")
     expect read_file("plan/sequences.json") is none
   })
-}
-
-fn hello_then_tips() -> Text { named("welcome", [send("hello"), wait(2), send("tips")]) }
-
-const ninth = "2027-01-09T09:00:00Z"
-
-fn expect_refusal(result: CommandResult, message: Str, exit_code: u8 = 1) {
-  expect result == CommandResult { exit_code, stderr: "midstream: {message}\n" }
-  expect read_file("plan/sequences.json") is none
 }
 
 test "an address with a stray mark is refused in any file, and not taken for another reader"
