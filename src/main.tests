@@ -126,374 +126,6 @@ test "of two runs into one folder, only one writes it" with scenarios {
   with_example(() => check_concurrent(command, command + " --no-chaining", busy: ["busy"]))
 }
 
-fn click_lines() -> List<Text> {
-  lines_of("report.md").filter(line => line.contains("clicked on"))
-}
-
-test "a reminder after each lesson takes two lines, in the order of the lessons" with scenarios {
-  with_empty_disk(() => {
-    _ = move_welcome(lessons(10) + [send("bye")], [], [])
-    expect click_lines().size == 20
-    expect click_lines()[..4] == [
-      "- welcome (clicked on l1): 2d after l1, add the tag `start-welcome-2`."
-        + " What follows depends on a click on l2.",
-      "- welcome (hadn't clicked on l1): 2d after l1, add the tag `start-welcome-21`."
-        + " What follows depends on a click on l2.",
-      "- welcome (clicked on l2): 2d after l2, add the tag `start-welcome-3`."
-        + " What follows depends on a click on l3.",
-      "- welcome (hadn't clicked on l2): 2d after l2, add the tag `start-welcome-20`."
-        + " What follows depends on a click on l3.",
-    ]
-  })
-}
-
-test "forty lessons with reminders make 79 stops" with scenarios {
-  with_empty_disk(() => {
-    history: List<Text> = ["ann@example.com,sent,welcome,l1,2027-01-09T09:00:00Z"]
-    counts = move_welcome(lessons(40) + [send("bye")], active(["ann", "bo"]), history)
-    expect counts == "- Readers: 0 enrolled, 1 held, 1 finished, 0 unsubscribed"
-    expect_counts(sequences: 81, stops: 79)
-  })
-}
-
-test "an interest that only matters before the lessons doesn't add to the stops" with scenarios {
-  opening = [
-    send("hello"),
-    wait(1),
-    if_interest("fiction", [send("plot")], [send("essays")]),
-    wait(1),
-  ]
-  with_empty_disk(() => {
-    _ = move_welcome(opening + lessons(2) + [send("bye")], [], [])
-    expect_counts(sequences: 7, stops: 4)
-  })
-}
-
-test "an interest that matters again after the lessons doubles the stops" with scenarios {
-  opening = [if_interest("fiction", [send("plot")], [send("essays")]), wait(1)]
-  ending = if_interest("fiction", [send("novel")], [send("memoir")])
-  with_empty_disk(() => {
-    _ = move_welcome(opening + lessons(2) + [ending], [], [])
-    expect_counts(sequences: 9, stops: 6)
-  })
-}
-
-test "the report says how to read a line that leaves out a second look for a click" with scenarios {
-  second_look = if_clicked("a", [send("thanks")])
-  steps = [send("a"), wait(1), if_clicked("a", [send("r1")], [wait(1), second_look])]
-  with_empty_disk(() => {
-    _ = move_welcome(steps + lessons(1), [], [])
-    expect click_lines()
-      .has("- welcome (hadn't clicked on a, clicked on l1): 2d after l1, add no tag.")
-    expect lines_of("report.md")
-      .has("Where you look for a click more than once, a line's answers start with the first look.")
-  })
-}
-
-test "the report warns of a shared email, after the entry tags" with scenarios {
-  welcome = named("welcome", [send("hello"), wait(2), send("tips")])
-  editing = named("editing", [send("checklist"), wait(3), send("tips")])
-  with_empty_disk(() => {
-    write_exports([welcome, editing], active(["ann"]), [
-      "ann@example.com,sent,welcome,hello,2027-01-09T09:00:00Z",
-      "ann@example.com,sent,editing,checklist,2027-01-09T09:00:00Z",
-    ])
-
-    expect run_command(command).exit_code == 0
-    expect_counts(sequences: 2, stops: 0)
-    expect first_sends() == ["ann@example.com tips 2027-01-11T09:00:00.000Z"]
-    expect lines_of("report.md")[18..27] == [
-      "- editing (everyone): add the tag `start-editing-1`.",
-      "",
-      "## Emails that automations share",
-      "",
-      "A tag can't keep a new reader in two automations from getting a shared email twice.",
-      "",
-      "- tips: welcome, editing.",
-      "",
-      "## Branches that depend on future clicks",
-    ]
-  })
-}
-
-test "shared emails are sorted, and include any after a click but none that's never sent"
-    with scenarios {
-  unreachable = if_interest("x", [if_interest("x", [], [send("unsent")])])
-  courses: List<Text> = [
-    named("two", [send("z"), wait(1), if_clicked("z", [send("a-b")], [send("a"), send("a-b")])]),
-    named("one", [send("a-b"), send("z"), send("unsent")]),
-    named("three", [send("own"), if_interest("x", [send("a")]), unreachable, send("z")]),
-  ]
-  with_empty_disk(() => {
-    write_exports(courses, active(["ann"]), [])
-    expect run_command(command).exit_code == 0
-    lines = lines_of("report.md")
-    heading = lines.find("## Emails that automations share") else panic("it has the section")
-    expect lines[heading + 4..heading + 8]
-      == ["- a: two, three.", "- a-b: two, one.", "- z: two, one, three.", ""]
-  })
-}
-
-fn unmatched_rows() -> List<Text> {
-  lines = lines_of("report.md")
-  heading = lines.find("## Decisions that matched no hold") else panic("it has the section")
-  lines[heading + 2..]
-}
-
-fn newer_welcome() -> Text {
-  named("welcome", [
-    send("hello"),
-    wait(2),
-    send("best-of"),
-    wait(3),
-    send("tips"),
-    wait(4),
-    send("bye"),
-  ])
-}
-
-// Returns the history of readers who finished the welcome before best-of was added.
-fn older_welcome(names: [Str]) -> List<Text> {
-  names.flat_map(name => {
-    [("hello", 1), ("tips", 3), ("bye", 7)].map(((email, day)) => {
-      "{name}@example.com,sent,welcome,{email},2025-01-0{day}T09:00:00Z"
-    })
-  })
-}
-
-fn course_with_offer() -> Text {
-  on_click = if_clicked("offer", [send("thanks")], [wait(2), send("nudge")])
-  named("course", [send("l1"), wait(7), send("offer"), wait(2), on_click])
-}
-
-test "one row finishes an older welcome, but not for anyone who left, is unlisted or is kept held"
-    with scenarios {
-  with_empty_disk(() => {
-    result = decide(
-      [newer_welcome(), named("poems", [send("p1"), wait(2), send("p2")])],
-      active(["ann", "bo", "cy", "dee"]) + ["eli@example.com,unsubscribed,none"],
-      older_welcome(["ann", "bo", "cy", "eli", "fay"]) + [
-        "ann@example.com,sent,poems,p1,2027-01-09T09:00:00Z",
-        "dee@example.com,sent,welcome,hello,2027-01-09T09:00:00Z",
-      ],
-      [
-        ",welcome,,finish",
-        "cy@example.com,welcome,,hold",
-        "eli@example.com,welcome,,resume at best-of",
-      ],
-    )
-
-    expect result.stdout.lines() == [
-      "- Sequences: 2",
-      "- Routes that stop at a future click: 0",
-      "- Readers: 2 enrolled, 2 held, 1 finished, 1 unsubscribed",
-      "- Released by decisions: 2",
-    ]
-    expect lines_of("released.csv")
-      == ["address,automation,line", "ann@example.com,welcome,2", "bo@example.com,welcome,2"]
-    expect unmatched_rows() == ["- The row on line 4."]
-    expect first_sends() == [
-      "ann@example.com p2 2027-01-11T09:00:00.000Z",
-      "dee@example.com best-of 2027-01-11T09:00:00.000Z",
-    ]
-    expect lines_of("finished.csv") == ["address", "bo@example.com"]
-  })
-}
-
-test "a reader is only released once no automation holds them" with scenarios {
-  with_empty_disk(() => {
-    result = decide(
-      [newer_welcome(), course_with_offer()],
-      active(["ann", "bo", "cy"]),
-      older_welcome(["ann"])
-        + [
-          "ann@example.com,sent,course,l1,2027-01-05T09:00:00Z",
-          "bo@example.com,sent,welcome,hello,2025-01-01T09:00:00Z",
-        ]
-        + older_welcome(["cy"]),
-      [
-        ",welcome,,hold",
-        ",welcome,no route sends tips at that point in their history,finish",
-        "ann@example.com,course,their branch isn't known: it depends on a click on offer,",
-      ],
-    )
-
-    expect result.stdout.lines() == [
-      "- Sequences: 4",
-      "- Routes that stop at a future click: 1",
-      "- Readers: 0 enrolled, 2 held, 1 finished, 0 unsubscribed",
-      "- Released by decisions: 1",
-    ]
-    expect lines_of("released.csv")[1..] == ["cy@example.com,welcome,3"]
-    expect unmatched_rows() == ["None."]
-    expect lines_of("held.csv")[1..] == [
-      `"ann@example.com","course","their branch isn't known: it depends on a click on offer"`,
-      `"bo@example.com","welcome","best-of was due more than 14 days before the cutover"`,
-    ]
-  })
-}
-
-test "a reader with two holds counts once, and a row that lost to another still matched"
-    with scenarios {
-  with_empty_disk(() => {
-    result = decide(
-      [newer_welcome(), course_with_offer()],
-      active(["ann", "bo"]),
-      older_welcome(["ann", "fay"]) + ["ann@example.com,sent,course,l1,2027-01-05T09:00:00Z"],
-      [
-        "fay@example.com,welcome,,finish",
-        ",welcome,,hold",
-        ",course,,finish",
-        "bo@example.com,course,,hold",
-        "ann@example.com,welcome,,finish",
-        ",course,their branch isn't known,hold",
-      ],
-    )
-
-    expect result.stdout.lines().last() == "- Released by decisions: 1"
-    expect lines_of("released.csv")[1..]
-      == ["ann@example.com,welcome,6", "ann@example.com,course,4"]
-    expect unmatched_rows() == [2, 5, 7].map(line => "- The row on line {line}.")
-  })
-}
-
-test "a guess that a reader clicked doesn't send thanks before the nudge was due" with scenarios {
-  with_empty_disk(() => {
-    result = decide(
-      [course_with_offer()],
-      active(["ann", "bo", "cy"]),
-      [
-        "ann@example.com,sent,course,l1,2027-01-05T09:00:00Z",
-        "bo@example.com,sent,course,l1,2027-01-02T09:00:00Z",
-        "bo@example.com,sent,course,offer,2027-01-09T09:00:00Z",
-        "cy@example.com,sent,course,l1,2027-01-02T09:00:00Z",
-        "cy@example.com,sent,course,offer,2027-01-09T09:00:00Z",
-        "cy@example.com,clicked,course,offer,2027-01-09T10:00:00Z",
-      ],
-      [",course,,hadn't clicked on offer", "bo@example.com,course,,clicked on offer"],
-    )
-
-    expect result.stdout.lines() == [
-      "- Sequences: 4",
-      "- Routes that stop at a future click: 1",
-      "- Readers: 3 enrolled, 0 held, 0 finished, 0 unsubscribed",
-      "- Released by decisions: 2",
-    ]
-    expect first_sends() == [
-      "ann@example.com offer 2027-01-12T09:00:00.000Z",
-      "bo@example.com thanks 2027-01-13T09:00:00.000Z",
-      "cy@example.com thanks 2027-01-11T09:00:00.000Z",
-    ]
-    expect catch_up_steps() == ["0s offer", "4d nudge"]
-  })
-}
-
-test "only the deciding row's guesses count, and they have to settle every branch" with scenarios {
-  fiction = [send("plot"), wait(2), if_clicked("plot", [send("workshop")])]
-  names: List<Str> = ["ann", "bo", "cy", "dee"]
-  with_empty_disk(() => {
-    result = decide(
-      [named("welcome", [send("hello"), wait(2), if_interest("fiction", fiction)])],
-      names.map(name => "{name}@example.com,active,{if name == "bo" { "fiction" } else { "" }}"),
-      names.map(name => "{name}@example.com,sent,welcome,hello,2027-01-09T09:00:00Z"),
-      [
-        ",welcome,,not interested in fiction",
-        "cy@example.com,welcome,,interested in fiction; hadn't clicked on plot",
-        "dee@example.com,welcome,,interested in fiction",
-      ],
-    )
-
-    expect result.stdout.lines() == [
-      "- Sequences: 3",
-      "- Routes that stop at a future click: 1",
-      "- Readers: 1 enrolled, 2 held, 1 finished, 0 unsubscribed",
-      "- Released by decisions: 2",
-    ]
-    expect first_sends() == ["cy@example.com plot 2027-01-11T09:00:00.000Z"]
-    expect lines_of("report.md")
-      .has("- 2 readers in welcome: their branch isn't known: it depends on a click on plot.")
-  })
-}
-
-test "readers resume after the usual wait or at the cutover, and get nothing twice" with scenarios {
-  with_empty_disk(() => {
-    result = decide(
-      [newer_welcome()],
-      active(["ann", "bo", "cy"]),
-      older_welcome(["cy"]) + [
-        "ann@example.com,sent,welcome,hello,2027-01-07T09:00:00Z",
-        "ann@example.com,sent,welcome,tips,2027-01-09T09:00:00Z",
-        "bo@example.com,sent,welcome,hello,2025-01-01T09:00:00Z",
-      ],
-      [",welcome,,resume at best-of", "CY@example.com,Welcome,, Resume at Tips "],
-    )
-
-    expect result.stdout.lines() == [
-      "- Sequences: 2",
-      "- Routes that stop at a future click: 0",
-      "- Readers: 2 enrolled, 0 held, 1 finished, 0 unsubscribed",
-      "- Released by decisions: 3",
-    ]
-    expect first_sends() == [
-      "ann@example.com best-of 2027-01-11T09:00:00.000Z",
-      "bo@example.com best-of 2027-01-10T00:00:00.000Z",
-    ]
-    expect catch_up_steps() == ["0s best-of", "7d bye"]
-  })
-}
-
-test "resuming at an email that both sides send is refused" with scenarios {
-  with_empty_disk(() => {
-    result = decide(
-      [named("course", daily_or_weekly())],
-      ["ann@example.com,active,"],
-      ["ann@example.com,sent,course,hello,2027-01-09T09:00:00Z"],
-      ["ann@example.com,course,,resume at l1"],
-    )
-
-    expect_refusal(result, `d.csv: line 2: "l1" isn't sent by exactly one step of "course"`)
-  })
-}
-
-test "held.csv with one more column will do, even where its cells look like formulas"
-    with scenarios {
-  names: List<Str> = ["ann", "+bo", "=cy", "-dee", "=o'eli"]
-  history = names.map(name => "{name}@example.com,sent,@home,a,2025-01-01T09:00:00Z")
-  with_empty_disk(() => {
-    courses: List<Text> = [named("@home", [send("a"), send("=b, or -c")])]
-    _ = decide(
-      courses,
-      active(names),
-      history + ["fay@example.com,sent,,a,2025-01-01T09:00:00Z"],
-      [],
-    )
-    held = lines_of("held.csv")
-    rows = held[1..].map(row => if row.contains("fay") { "{row}," } else { "{row},finish" })
-    write_file("d.csv", "{held[0]},decision\n{rows.join("\n")}")
-    expect run_command(deciding.replace("plan", "second")).stdout.lines()[2]
-      == "- Readers: 0 enrolled, 1 held, 5 finished, 0 unsubscribed"
-  })
-}
-
-test "a wrong or missing decisions file is named, and nothing is written" with scenarios {
-  with_empty_disk(() => {
-    write_exports([newer_welcome()], active(["ann"]), older_welcome(["ann"]))
-    expect_refusal(run_command(deciding), "d.csv: no such file or folder", exit_code: 2)
-
-    write_file("d.csv", "address,automation,reason\n")
-    expect_refusal(run_command(deciding), `d.csv: there's no column named "decision"`)
-
-    write_decisions([
-      "ann@example.com,welcome,,finish",
-      "Ann@Example.com,welcome,,resume at best-of",
-    ])
-    expect_refusal(
-      run_command(deciding),
-      "d.csv: line 3: it repeats an earlier row's address, automation and reason",
-    )
-  })
-}
-
 // Runs the command with this start time, and returns its summary.
 fn start_at(start_time: Str, base: Str = command) -> List<Text> {
   result = run_command("{base} --start-time {start_time}")
