@@ -105,13 +105,10 @@ pub fn Ruling.guess(self, evidence: Evidence, course: Course) -> Evidence {
   Evidence { ..evidence, guesses }
 }
 
-// Lists the routes from an email on, for a reader whose latest row in the course has this time.
-pub fn resumed_routes(
-  email: Text,
-  latest_row: Int,
-  evidence: Evidence,
-  course: Course,
-) -> List<PossibleRoute> {
+// Lists the routes from an email on, which counts from the reader's latest `sent` or `entered` row.
+pub fn resumed_routes(email: Text, evidence: Evidence, course: Course) -> List<PossibleRoute> {
+  times = [evidence.entered_row, evidence.sent.last()?.0].filter_map(minute => minute)
+  latest_row = times.max() else panic("everyone who entered has a row")
   [nodes] =
     sendings(course.nodes).filter(from => from[0] == :email(email)) else panic("one sends it")
   wait = waits_before(email, course.nodes).max() else 0

@@ -3,8 +3,8 @@
 import random { Rng }
 import ./fixtures
 
-pub const day = 24 * 60
-pub const cutover = 5 * day
+pub const minutes_per_day = 24 * 60
+pub const cutover = 5 * minutes_per_day
 const emails: List<Text> = ["a", "b", "c", "d", "e", "f", "g", "h"]
 const topics: List<Text> = ["x", "y"]
 
@@ -30,7 +30,7 @@ fn Palette.draw(edit self, edit rng: Rng) -> Node {
 
 pub fn random_course(edit rng: Rng, name: Str) -> Course {
   var palette = Palette { emails: emails[..if rng.chance(0.3) { 3 } else { emails.size }] }
-  var opening: List<Node> = [:pause(day * rng.below(2))]
+  var opening: List<Node> = [:pause(minutes_per_day * rng.below(2))]
   if rng.chance(0.5) { opening.push(palette.draw(edit rng)) }
   Course { name, nodes: opening + random_nodes(edit rng, 9, edit palette) }
 }
@@ -42,12 +42,12 @@ pub fn random_reordering_course(edit rng: Rng, name: Str) -> Course {
     nodes.push(:on_interest(topic, random_burst(edit rng), random_burst(edit rng)))
   }
 
-  Course { name, nodes: nodes + [:pause(2 * day), :email("h")] }
+  Course { name, nodes: nodes + [:pause(2 * minutes_per_day), :email("h")] }
 }
 
 fn random_burst(edit rng: Rng) -> List<Node> {
   List.filled_by(rng.below(4), _ => {
-    if rng.chance(0.25) { :pause(day) } else { :email(pick(edit rng, emails[..3])) }
+    if rng.chance(0.25) { :pause(minutes_per_day) } else { :email(pick(edit rng, emails[..3])) }
   })
 }
 
@@ -57,7 +57,8 @@ fn random_nodes(edit rng: Rng, count: Int, edit palette: Palette) -> List<Node> 
   for _ in 0..count {
     nodes.push(match rng.below(22) {
       0..=7 => palette.draw(edit rng)
-      8..=13 => :pause([0, 120, day, 2 * day, 3 * day][rng.below(5)])
+      8..=13 =>
+        :pause([0, 120, minutes_per_day, 2 * minutes_per_day, 3 * minutes_per_day][rng.below(5)])
       14..=17 => :on_interest(
         pick(edit rng, topics),
         random_side(edit rng, count, edit palette),
@@ -84,7 +85,7 @@ fn random_side(edit rng: Rng, outer_count: Int, edit palette: Palette) -> List<N
 // Has both sides of each branch open with the same email, so a history can stop before they differ.
 pub fn with_alike_openings(edit rng: Rng, nodes: [Node]) -> List<Node> {
   nodes.map(node => {
-    opening: List<Node> = [:email(pick(edit rng, emails)), :pause(day * rng.below(3))]
+    opening: List<Node> = [:email(pick(edit rng, emails)), :pause(minutes_per_day * rng.below(3))]
     match node {
       :on_interest(topic, yes, no) => {
         yes_side = random_lead(edit rng) + opening + with_alike_openings(edit rng, yes)
@@ -99,7 +100,7 @@ pub fn with_alike_openings(edit rng: Rng, nodes: [Node]) -> List<Node> {
 
 // One side may wait before that email, so that only its time tells the two apart.
 fn random_lead(edit rng: Rng) -> List<Node> {
-  if rng.chance(0.25) { [:pause(day)] } else { [] }
+  if rng.chance(0.25) { [:pause(minutes_per_day)] } else { [] }
 }
 
 pub fn Course.written(self) -> Text { fixtures.named(@name, @written_steps(@nodes)) }
@@ -145,23 +146,25 @@ pub fn random_person(edit rng: Rng, address: Str) -> Person {
     broadcasts: emails.filter(_ => rng.chance(0.1)),
     clicks_after: Map.of(
       clicked,
-      email => (email, [1, 60, day][rng.below(3)] + day * rng.below(3)),
+      email => (email, [1, 60, minutes_per_day][rng.below(3)] + minutes_per_day * rng.below(3)),
     ),
-    stalls_at: if rng.chance(0.2) { 3 * day } else { cutover },
+    stalls_at: if rng.chance(0.2) { 3 * minutes_per_day } else { cutover },
     delays: if rng.chance(0.5) { [0] } else { List.filled_by(5, _ => random_delay(edit rng)) },
   }
 }
 
 fn random_delay(edit rng: Rng) -> Int { [0, 3, 6, -2, -120][rng.below(5)] }
 
+const copy_lag_choices: List<List<Int>> = [[0], [1], [3], [10], [10, 20], [0, 6]]
+const longest_copy_lag = copy_lag_choices.flat_map(lags => lags).max() else panic("there are some")
+
 pub fn random_copy_lags(edit rng: Rng) -> List<Int> {
-  choices: List<List<Int>> = [[0], [1], [3], [10], [10, 20], [0, 6]]
-  choices[rng.below(choices.size)]
+  copy_lag_choices[rng.below(copy_lag_choices.size)]
 }
 
 // Some enter just before the cutover's time of day, so that a short delay carries an email past it.
 pub fn random_entry(edit rng: Rng, days_ago: Int) -> Int {
-  cutover - day * days_ago - [0, 0, 4, 60][rng.below(4)]
+  cutover - minutes_per_day * days_ago - [0, 0, 4, 60][rng.below(4)]
 }
 
 // One person's whole way through one automation, as if it had never been moved.
@@ -204,7 +207,7 @@ fn Trip.follow(edit self, nodes: [Node], person: Person) {
       :on_click(email, yes, no) => {
         if @minute >= cutover { @has_future_click_branch = true }
         has_clicked = @clicks.get(email) is some(at) and at <= @minute
-        if @clicks.get(email) is some(at) and 0 < at - @minute <= 20 {
+        if @clicks.get(email) is some(at) and 0 < at - @minute <= longest_copy_lag {
           @has_just_missed_click = true
         }
 

@@ -8,7 +8,7 @@ import ./exports
 import ./fixtures
 import ./instructions
 import ./old_service {
-  Course, Person, Trip, cutover, day, random_course, random_entry, random_person,
+  Course, Person, Trip, cutover, minutes_per_day, random_course, random_entry, random_person,
 }
 import ./possible_routes { Evidence, PossibleRoute }
 import ./readers { Roster }
@@ -46,15 +46,9 @@ fn subscriber_rows(person: Person) -> List<Text> {
   if person.has_left { [row, "{person.address.upper_ascii()},unsubscribed,"] } else { [row] }
 }
 
-fn late_entry_row(person: Person, exported: Sends) -> Int? {
-  exported[0].0 + (try person.entry_row_delay)
-}
-
 fn history_rows(person: Person, course: Course, evidence: Evidence) -> List<Text> {
   var rows = List<Text>()
-  if evidence.entry_minute is some(minute) {
-    rows.push("{person.address},entered,{course.name},,{moment(minute)}")
-  } else if late_entry_row(person, evidence.exported) is some(minute) {
+  if evidence.entered_row is some(minute) {
     rows.push("{person.address},entered,{course.name},,{moment(minute)}")
   }
 
@@ -143,20 +137,22 @@ fn Member.evidence(self, stay: Stay) -> Evidence {
   all_sent = @stays.flat_map(other => before_cutover(other.trip.sent))
   clicks = before_cutover(stay.trip.clicks.map((email, minute) => (minute, email)))
 
-  // A late row for entering still counts if copies put every other row after it.
-  entry_minute = if @person.keeps_entry_rows or sent.is_empty() {
+  is_entry_on_time = @person.keeps_entry_rows or sent.is_empty()
+  entered_row: Int? = if is_entry_on_time {
     stay.entry_minute
-  } else if late_entry_row(@person, exported) is some(minute)
-      and (sent + clicks).all(row => row.0 >= minute) {
-    minute
   } else {
-    none
+    @person.entry_row_delay.map(delay => exported[0].0 + delay)
   }
+
+  // A late row for entering still counts if copies put every other row after it.
+  does_entry_count = is_entry_on_time
+    or (entered_row is some(minute) and (sent + clicks).all(row => row.0 >= minute))
 
   Evidence {
     interests: if @person.are_interests_exported { @person.interests } else { none },
     had: @person.broadcasts + all_sent.map(((_, email)) => email),
-    entry_minute,
+    entered_row,
+    entry_minute: if does_entry_count { entered_row } else { none },
     exported,
     sent,
     clicks,
@@ -228,7 +224,7 @@ fn expect_right_reasons(reasons: [Text], evidence: Evidence, course: Course) -> 
   routes = evidence.believed_routes(course)
   owed = routes[0].owed
   overdue = routes.filter_map(route => route.late_email(0))
-  long_overdue = routes.filter_map(route => route.late_email(14 * day))
+  long_overdue = routes.filter_map(route => route.late_email(14 * minutes_per_day))
 
   if routes.any(route => route.owed != owed) {
     expect reasons.size == 1
@@ -357,7 +353,7 @@ fn random_old_reader(edit rng: Rng, address: Str, courses: [Course]) -> Member {
     if rng.chance(0.3) { continue }
     days_ago = rng.below(30)
     entry_minute = random_entry(edit rng, days_ago)
-    member.person.stalls_at = entry_minute + day * rng.below(days_ago + 1)
+    member.person.stalls_at = entry_minute + minutes_per_day * rng.below(days_ago + 1)
     member.enter(course, entry_minute)
   }
 
@@ -419,7 +415,7 @@ fn expect_ruling_kept(
   email = ruling.resume_at
     else return unhurried(expect_right_reasons(reasons, guessed, course), usual, course)
 
-  routes = decision_model.resumed_routes(email, latest_row(member.person, usual), guessed, course)
+  routes = decision_model.resumed_routes(email, guessed, course)
   owed = routes[0].owed
   expect reasons.size == if routes.all(route => route.owed == owed) { 0 } else { 1 }
   if reasons is [reason] { expect_helpful_reason(reason, routes) }
@@ -428,11 +424,6 @@ fn expect_ruling_kept(
   } else {
     owed
   }
-}
-
-fn latest_row(person: Person, evidence: Evidence) -> Int {
-  entry_row = evidence.entry_minute else (evidence.exported[0].0 + (person.entry_row_delay else 0))
-  max(entry_row, evidence.sent.last()?.0 else entry_row)
 }
 
 fn unhurried(owed: Sends, usual: Evidence, course: Course) -> Sends {
@@ -604,7 +595,7 @@ test "a start time puts off each enrollment until that time of day, and changes 
     (due, sent) = (before.sends_to(member.person), after.sends_to(member.person))
     expect sent.size == due.size
     for index, (at, email) in sent {
-      expect email == due[index].1 and 0 <= at - due[index].0 < day
+      expect email == due[index].1 and 0 <= at - due[index].0 < minutes_per_day
     }
   }
 }
@@ -636,7 +627,7 @@ test "a reader whose interests changed gets what was really left, if the history
     member.person.has_left = false
     member.person.former_interests = random_person(edit rng, "").interests
     if rng.chance(0.3) { member.person.delays = [[-1, -120, -121][rng.below(3)]] }
-    member.person.changed_at = cutover - day * rng.below(days_ago + 1)
+    member.person.changed_at = cutover - minutes_per_day * rng.below(days_ago + 1)
     member.enter(course, random_entry(edit rng, days_ago))
     members.push(member)
   }
@@ -756,7 +747,7 @@ test "branches that are over before a course starts don't change its click lines
   opening: List<old_service.Node> = [
     :email("hello"),
     :on_click("hello", [], [:email("reminder")]),
-    :on_interest("fiction", [:email("plot")], [:pause(day)]),
+    :on_interest("fiction", [:email("plot")], [:pause(minutes_per_day)]),
     :email("start"),
   ]
   plain = click_advice(Course { ..course, nodes: opening[3..] + course.nodes })

@@ -1,12 +1,13 @@
 // A slow model that lists, one by one, every route that a reader's exported rows allow. It calls
 // nothing of the program's. Times are in minutes.
-import ./old_service { Course, Node, cutover, day }
+import ./old_service { Course, Node, cutover, minutes_per_day }
 
 // What the exports say of one reader in one automation.
 pub data Evidence {
   interests: List<Text>?,
-  had: List<Text>,  // These came from any automation or broadcast.
-  entry_minute: Int?,
+  had: List<Text>,              // These came from any automation or broadcast.
+  entered_row: Int?,            // This is the `entered` row's time, as it's stamped.
+  entry_minute: Int?,           // This is the same, unless that row is ignored for being late.
   exported: List<(Int, Text)>,  // These are the `sent` rows, as they're stamped.
   sent: List<(Int, Text)>,      // These are the same, as they count.
   clicks: List<(Int, Text)>,
@@ -75,7 +76,7 @@ pub data Turn { question: Text, is_yes: Bool, is_ahead: Bool }
 
 pub fn Evidence.routes(self, course: Course, trust: Trust) -> List<PossibleRoute> {
   // With no row for their entry, it may have been any time before.
-  minute = @entry_minute else (-1000 * day)
+  minute = @entry_minute else (-1000 * minutes_per_day)
   var unmatched = List<(Int, Text)>()
   for row in @sent {
     count = unmatched.count(other => other == row)
