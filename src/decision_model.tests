@@ -1,6 +1,7 @@
 // A slow model of the writer's decisions, which goes through every row and every route. It calls
 // nothing of the program's. Times are in minutes.
 import random { Rng }
+import ./new_service { HeldRow }
 import ./old_service { Course, Node, cutover }
 import ./possible_routes { Evidence, PossibleRoute, questions_in }
 
@@ -15,11 +16,11 @@ pub data Ruling {
 }
 
 // Returns a row that matches this row of held.csv.
-pub fn random_ruling(edit rng: Rng, hold: [Text], course: Course) -> Ruling {
+pub fn random_ruling(edit rng: Rng, hold: HeldRow, course: Course) -> Ruling {
   var ruling = Ruling {
-    address: if rng.chance(0.7) { hold[0] } else { "" },
-    automation: hold[1],
-    reason: if rng.chance(0.5) { hold[2] } else { "" },
+    address: if rng.chance(0.7) { hold.address } else { "" },
+    automation: hold.automation,
+    reason: if rng.chance(0.5) { hold.reason } else { "" },
   }
 
   if rng.chance(0.8) {
@@ -53,13 +54,13 @@ pub fn Ruling.written(self) -> Text {
   "{@address},{@automation},\"{@reason}\",{@word else parts.join("; ")}"
 }
 
-pub fn Ruling.matches(self, hold: [Text]) -> Bool {
-  @automation == hold[1]
-    and (@address.is_empty() or @address == hold[0])
-    and (@reason.is_empty() or @reason == hold[2])
+pub fn Ruling.matches(self, hold: HeldRow) -> Bool {
+  @automation == hold.automation
+    and (@address.is_empty() or @address == hold.address)
+    and (@reason.is_empty() or @reason == hold.reason)
 }
 
-pub fn deciding_ruling(rulings: [Ruling], hold: [Text]) -> Ruling? {
+pub fn deciding_ruling(rulings: [Ruling], hold: HeldRow) -> Ruling? {
   matching = rulings.filter(ruling => ruling.matches(hold))
   copy matching.max_by(ruling => (not ruling.address.is_empty(), not ruling.reason.is_empty()))
 }

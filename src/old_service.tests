@@ -8,6 +8,10 @@ pub const cutover = 5 * minutes_per_day
 const emails: List<Text> = ["a", "b", "c", "d", "e", "f", "g", "h"]
 const topics: List<Text> = ["x", "y"]
 
+pub type Sends = List<(Int, Text)>  // Each is a minute and an email.
+
+pub fn moment(minute: Int) -> Moment { Moment.epoch() + 1m * minute }
+
 pub type Node =
   | email(Text)
   | pause(minutes: Int)

@@ -7,15 +7,13 @@ import ./decisions
 import ./exports
 import ./fixtures
 import ./instructions
+import ./new_service { EnrollmentRow, HeldRow, NewService, ReleasedRow, sent_at }
 import ./old_service {
-  Course, Person, Trip, cutover, minutes_per_day, random_course, random_entry, random_person,
+  Course, Person, Sends, Trip, cutover, moment, minutes_per_day, random_course, random_entry,
+  random_person,
 }
 import ./possible_routes { Evidence, PossibleRoute }
 import ./readers { Roster }
-
-type Sends = List<(Int, Text)>  // Each is a minute and an email.
-
-fn moment(minute: Int) -> Moment { Moment.epoch() + 1m * minute }
 
 fn convert(
   courses: [Course],
@@ -67,57 +65,6 @@ fn history_rows(person: Person, course: Course, evidence: Evidence) -> List<Text
 fn still_owed(sent: Sends, had: [Text]) -> Sends {
   var seen = Set.of(had)
   sent.sorted().filter(((minute, email)) => seen.add(email) and minute >= cutover)
-}
-
-data NewService {
-  sequences: List<WrittenSequence> = [],
-  tables: Map<Text, List<List<Text>>> = Map(),
-  report: Text = "",
-}
-
-fn NewService.new(move: Plan) -> NewService {
-  var service = NewService {}
-  for file in files(move) {
-    if file.name.ends_with(".csv") { service.tables[file.name] = csv.rows(file.contents, ',') }
-    if file.name == "report.md" { service.report = file.contents }
-    if file.name == "sequences.json" {
-      service.sequences = json.decode<WrittenFile>(file.contents).sequences
-    }
-  }
-
-  service
-}
-
-fn NewService.sends_for_tag(self, tag: Str, minute: Int) -> Sends {
-  [sequence] = @sequences.filter(other => other.entry_tag == tag) else panic("one has the tag")
-  @sends(sequence, 0, minute + minutes_of(sequence.steps[0]))
-}
-
-fn NewService.sends(self, sequence: WrittenSequence, step: Int, minute: Int) -> Sends {
-  first: Sends = [(minute, sequence.steps[step].send)]
-  if sequence.steps.get(step + 1) is some(next) {
-    return first + @sends(sequence, step + 1, minute + minutes_of(next))
-  }
-
-  if sequence.then_add_tag is some(tag) { first + @sends_for_tag(tag, minute) } else { first }
-}
-
-fn minutes_of(step: WrittenStep) -> Int {
-  (time.parse_duration(step.wait) else panic("it's a wait")) / 1m
-}
-
-fn NewService.rows_about(self, person: Person, file: Str) -> List<List<Text>> {
-  rows = @tables.get(file) else panic("{file} is written")
-  rows.filter(row => row[0].lower_ascii() == person.address)
-}
-
-fn NewService.sends_to(self, person: Person) -> Sends {
-  @rows_about(person, "enrollments.csv").flat_map(row => {
-    sequence = @sequences.first_where(other => other.name == row[2]) else panic("it's a sequence")
-    step = row[3].to_int() else panic("it's a number")
-    at = time.parse(row[5]) else panic("it's a time")
-    @sends(sequence, step - 1, (at - Moment.epoch()) / 1m)
-  })
 }
 
 // Someone on the list, and their time in each automation that they entered.
@@ -181,11 +128,7 @@ fn migrate(
 
   rng.shuffle(edit subscribers)
   rng.shuffle(edit history)
-  NewService(convert(courses, subscribers, history, can_chain, rulings, start_time))
-}
-
-fn NewService.files_naming(self, person: Person) -> List<Text> {
-  @tables.keys().filter(file => file != "released.csv" and @rows_about(person, file).size > 0)
+  NewService(files(convert(courses, subscribers, history, can_chain, rulings, start_time)))
 }
 
 fn expect_to_get(service: NewService, person: Person, owed: Sends) {
@@ -251,12 +194,12 @@ fn expect_right_reasons(reasons: [Text], evidence: Evidence, course: Course) -> 
 
 // A reader is held by just those automations whose possible routes call for it.
 fn expect_right_outcome(service: NewService, member: Member) {
-  holds = service.rows_about(member.person, "held.csv")
-  expect holds.all(row => member.stays.any(stay => stay.course.name == row[1]))
+  holds = service.holds_of(member.person)
+  expect holds.all(row => member.stays.any(stay => stay.course.name == row.automation))
 
   var owed = Sends()
   for stay in member.stays {
-    reasons = holds.filter(row => row[1] == stay.course.name).map(row => row[2])
+    reasons = holds.filter(row => row.automation == stay.course.name).map(row => row.reason)
     owed += expect_right_reasons(reasons, member.evidence(stay), stay.course)
   }
 
@@ -394,7 +337,7 @@ test "readers of any age are enrolled or held as their possible routes say" (
 // none.
 fn expect_ruling_kept(
   ruling: Ruling,
-  hold: [Text],
+  hold: HeldRow,
   reasons: [Text],
   member: Member,
   stay: Stay,
@@ -405,9 +348,9 @@ fn expect_ruling_kept(
     return []
   }
 
-  is_past_guessing = not usual.fits(course) or hold[2] == unclear_order
+  is_past_guessing = not usual.fits(course) or hold.reason == unclear_order
   if ruling.word == "hold" or (ruling.resume_at is none and is_past_guessing) {
-    expect reasons == [hold[2]]
+    expect reasons == [hold.reason]
     return []
   }
 
@@ -419,7 +362,7 @@ fn expect_ruling_kept(
   owed = routes[0].owed
   expect reasons.size == if routes.all(route => route.owed == owed) { 0 } else { 1 }
   if reasons is [reason] { expect_helpful_reason(reason, routes) }
-  if hold[2].starts_with("their branch isn't known") {
+  if hold.reason.starts_with("their branch isn't known") {
     unhurried(owed, usual, course)
   } else {
     owed
@@ -435,17 +378,17 @@ fn unhurried(owed: Sends, usual: Evidence, course: Course) -> Sends {
 fn expect_right_release(
   service: NewService,
   member: Member,
-  holds: [List<Text>],
+  holds: [HeldRow],
   rulings: [Ruling],
 ) -> Bool {
   person = member.person
-  left = service.rows_about(person, "held.csv")
-  expect left.all(row => holds.any(hold => hold[1] == row[1]))
+  left = service.holds_of(person)
+  expect left.all(row => holds.any(hold => hold.automation == row.automation))
 
-  var owed = Sends(), released = List<List<Text>>()
+  var owed = Sends(), released = List<ReleasedRow>()
   for stay in member.stays {
-    reasons = left.filter(row => row[1] == stay.course.name).map(row => row[2])
-    hold = holds.first_where(row => row[1] == stay.course.name) else {
+    reasons = left.filter(row => row.automation == stay.course.name).map(row => row.reason)
+    hold = holds.first_where(row => row.automation == stay.course.name) else {
       owed += expect_right_reasons(reasons, member.evidence(stay), stay.course)
       continue
     }
@@ -453,18 +396,22 @@ fn expect_right_release(
     if decision_model.deciding_ruling(rulings, hold) is some(ruling) {
       owed += expect_ruling_kept(ruling, hold, reasons, member, stay)
       index = rulings.find(ruling) else panic("it's one of them")
-      released.push([hold[0], hold[1], "{index + 2}"])
+      released.push(ReleasedRow {
+        address: hold.address,
+        automation: hold.automation,
+        line: index + 2,
+      })
     } else {
-      expect reasons == [hold[2]]
+      expect reasons == [hold.reason]
     }
   }
 
   if left.is_empty() {
     expect_to_get(service, person, still_owed(owed, []))
-    expect service.rows_about(person, "released.csv") == released
+    expect service.releases_of(person) == released
   } else {
     expect service.files_naming(person) == ["held.csv"]
-    expect service.rows_about(person, "released.csv").is_empty()
+    expect service.releases_of(person).is_empty()
   }
 
   left.is_empty()
@@ -497,13 +444,13 @@ fn random_mixed_reader(edit rng: Rng, address: Str, courses: [Course]) -> Member
 
 fn random_rulings(
   edit rng: Rng,
-  holds: [List<Text>],
+  holds: [HeldRow],
   courses: [Course],
   members: [Member],
 ) -> List<Ruling> {
   var rulings = List<Ruling>(), scopes = Set<(Text, Text, Text)>()
   for hold in holds {
-    course = courses[if hold[1] == "one" { 0 } else { 1 }]
+    course = courses.first_where(other => other.name == hold.automation) else panic("it's a course")
     var ruling = decision_model.random_ruling(edit rng, hold, course)
     if rng.chance(0.15) {
       ruling.address = members[rng.below(members.size)].person.address
@@ -532,17 +479,17 @@ test "held readers are released as the decisions say, and nothing changes for an
   var same_rng = copy rng
   before = migrate(edit rng, courses, members, can_chain)
 
-  all_holds = before.tables["held.csv"][1..]
+  all_holds = before.holds
   rulings = random_rulings(edit rng, all_holds, courses, members)
   after = migrate(edit same_rng, courses, members, can_chain, rulings)
   var released = 0
   for member in members {
     person = member.person
-    holds = before.rows_about(person, "held.csv")
+    holds = before.holds_of(person)
     if holds.is_empty() {
       expect after.files_naming(person) == before.files_naming(person)
       expect after.sends_to(person) == before.sends_to(person)
-      expect after.rows_about(person, "released.csv").is_empty()
+      expect after.releases_of(person).is_empty()
     } else if expect_right_release(after, member, holds, rulings) {
       released += 1
     }
@@ -557,10 +504,11 @@ test "held readers are released as the decisions say, and nothing changes for an
 }
 
 // Returns a row of enrollments.csv as it would be after waiting for the clock to show this time.
-fn put_off(row: [Text], start_time: time.TimeOfDay) -> List<Text> {
-  var at = time.parse(row[5]) else panic("it's a time")
+fn put_off(row: EnrollmentRow, start_time: time.TimeOfDay) -> EnrollmentRow {
+  var at = time.parse(row.send_at) else panic("it's a time")
   while time.time_of_day(at) != start_time { at += 1m }
-  row[..5] + [time.format(at), wording.wait(at - moment(cutover))]
+  remaining_wait = wording.wait(at - moment(cutover))
+  EnrollmentRow { ..row, send_at: time.format(at), remaining_wait }
 }
 
 test "a start time puts off each enrollment until that time of day, and changes nothing else" (
@@ -573,21 +521,20 @@ test "a start time puts off each enrollment until that time of day, and changes 
   courses = [random_course(edit rng, "one"), random_course(edit rng, "two")]
   members = List.filled_by(16, number => random_mixed_reader(edit rng, "p{number}@x", courses))
   undecided = migrate(edit rng, courses, members, can_chain)
-  rulings = random_rulings(edit rng, undecided.tables["held.csv"][1..], courses, members)
+  rulings = random_rulings(edit rng, undecided.holds, courses, members)
 
   start_time = time.TimeOfDay { hour, minute, second: 0, ms: 0 }
   var same_rng = copy rng
   before = migrate(edit rng, courses, members, can_chain, rulings)
   after = migrate(edit same_rng, courses, members, can_chain, rulings, start_time)
 
-  rows = after.tables["enrollments.csv"][1..]
-  expect rows == before.tables["enrollments.csv"][1..].map(row => put_off(row, start_time))
-  expect after.sequences == before.sequences
-  for file, contents in before.tables {
-    expect file == "enrollments.csv" or after.tables[file] == contents
+  rows = after.enrollments
+  expect rows == before.enrollments.map(row => put_off(row, start_time))
+  for file, contents in before.files {
+    expect file is "enrollments.csv" | "report.md" or after.files[file] == contents
   }
 
-  imports = Set.of(rows.map(row => "{row[2]},{row[3]},{row[5]}")).size
+  imports = Set.of(rows.map(row => (row.sequence, row.step, row.send_at))).size
   expect after.report == before.report.replace("- Released", "- Imports: {imports}\n- Released")
 
   // No email comes sooner, whether or not it's an enrollment's first.
@@ -660,7 +607,7 @@ test "a new reader has one entry, which sends what the old service did up to a c
 
   expect fitting.size == 1
   sent: Sends = match fitting[0].sequence {
-    some(id) => NewService(move).sends_for_tag(move.sequences[id].entry_tag(), cutover)
+    some(id) => NewService(files(move)).sends_for_tag(move.sequences[id].entry_tag(), cutover)
     none => []
   }
 
@@ -674,52 +621,13 @@ test "a new reader has one entry, which sends what the old service did up to a c
   }
 }
 
-// Follows report.md for someone who signs up at the cutover, and returns what they're sent.
-fn NewService.sends_to_new_reader(self, person: Person, automation: Str) -> Sends {
-  var lines = instructions.under(@report, "Entry tags for new readers")
-  var sent = Sends(), clicks = List<(Text, Bool)>()
-  lines.retain(line => line.automation == automation and line.suits(person.interests))
-  expect lines.size == 1 and lines[0].clicks.is_empty() and lines[0].deadline is none
-
-  var line = lines[0], minute = cutover
-  loop {
-    if line.tag is some(tag) { sent += @sends_for_tag(tag, minute) }
-    email = line.stops_at_click_on else return sent
-
-    // The report has just one line for each answer, and both say when to look.
-    look = 1 + clicks.count(click => click.0 == email)
-    sides = instructions.under(@report, "Branches that depend on future clicks").filter(side => {
-      side.automation == automation
-        and side.suits(person.interests)
-        and side.is_for_stop(email, look)
-    })
-
-    if_yes = sides.filter(side => side.fits(clicks + [(email, true)]))
-    if_no = sides.filter(side => side.fits(clicks + [(email, false)]))
-    expect if_yes.size == 1 and if_no.size == 1
-    expect if_yes[0].deadline == if_no[0].deadline
-    (wait, after) = if_yes[0].deadline else panic("it says when to look")
-    minute = sent_at(sent, after) + wait
-    expect sent.all(((at, _)) => at <= minute)
-
-    has_clicked =
-      person.clicks_after.get(email) is some(delay) and sent_at(sent, email) + delay <= minute
-    clicks.push((email, has_clicked))
-    line = if has_clicked { if_yes[0] } else { if_no[0] }
-  }
-}
-
-fn sent_at(sent: Sends, email: Str) -> Int {
-  (sent.first_where(((_, other)) => other == email) else panic("they were sent {email}")).0
-}
-
 test "a new reader who's tagged as the report says gets all that the old service sent" (
   seed: u64,
   can_chain: Bool,
 ) {
   var rng = random.new(seed)
   courses = [random_course(edit rng, "one"), random_course(edit rng, "two")]
-  service = NewService(convert(courses, [], [], can_chain))
+  service = NewService(files(convert(courses, [], [], can_chain)))
   for _ in 0..4 {
     person = random_person(edit rng, "p@x")
     for course in courses {
@@ -732,7 +640,7 @@ test "a new reader who's tagged as the report says gets all that the old service
 
 // Lists each click line without its tag, whose number can differ, and what that tag sends.
 fn click_advice(course: Course) -> List<(instructions.Instruction, Sends?)> {
-  service = NewService(convert([course], [], [], can_chain: true))
+  service = NewService(files(convert([course], [], [], can_chain: true)))
   instructions.under(service.report, "Branches that depend on future clicks").map(line => {
     (
       instructions.Instruction { ..line, tag: none },
