@@ -2,17 +2,17 @@
 // would. Every reader has to get just what the old service had left for them, at the same times.
 import random { Rng }
 import ./automation_files
-import ./decision_model { Ruling }
+import ./models/decision_model { Ruling }
 import ./decisions
 import ./exports
 import ./fixtures
-import ./instructions
-import ./new_service { EnrollmentRow, HeldRow, NewService, ReleasedRow, sent_at }
-import ./old_service {
+import ./models/instructions
+import ./models/new_service { EnrollmentRow, HeldRow, NewService, ReleasedRow, sent_at }
+import ./models/old_service {
   Course, Person, Sends, Trip, cutover, moment, minutes_per_day, random_course, random_entry,
   random_person,
 }
-import ./possible_routes { Evidence, PossibleRoute }
+import ./models/possible_routes { Evidence, PossibleRoute }
 import ./readers { Roster }
 
 fn convert(

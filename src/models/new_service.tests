@@ -4,7 +4,7 @@ import json { Json }
 import time
 import ./instructions
 import ./old_service { Person, Sends, cutover }
-import ./outputs { File }
+import ../outputs { File }
 
 data WrittenFile { sequences: List<WrittenSequence> }
 pub data WrittenStep { wait: Text, send: Text }

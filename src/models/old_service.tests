@@ -1,7 +1,7 @@
 // A model of the old service, which runs made-up automations for made-up people. It knows their
 // real interests and their future clicks, and calls nothing of the program's. Times are in minutes.
 import random { Rng }
-import ./fixtures
+import ../fixtures
 
 pub const minutes_per_day = 24 * 60
 pub const cutover = 5 * minutes_per_day
