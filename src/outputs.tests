@@ -1,134 +1,21 @@
 // Exports the model of the old service midstream, and plays the written files as the new service
 // would. Every reader has to get just what the old service had left for them, at the same times.
 import random { Rng }
-import ./automation_files
 import ./models/decision_model { Ruling }
-import ./decisions
-import ./exports
-import ./fixtures
+import ./models/exporter { Member, Stay, before_cutover, convert, migrate }
 import ./models/instructions
 import ./models/new_service { EnrollmentRow, HeldRow, NewService, ReleasedRow, sent_at }
 import ./models/old_service {
-  Course, Person, Sends, Trip, cutover, moment, minutes_per_day, random_course, random_entry,
+  Course, Person, Sends, cutover, moment, minutes_per_day, random_course, random_entry,
   random_person,
 }
 import ./models/possible_routes { Evidence, PossibleRoute }
-import ./readers { Roster }
-
-fn convert(
-  courses: [Course],
-  subscribers: [Text],
-  history: [Text],
-  can_chain: Bool,
-  rulings: [Ruling]? = none,
-  start_time: time.TimeOfDay? = none,
-) -> Plan {
-  parsed = automation_files.parse(fixtures.file_of(courses.map(course => course.written())))
-  var roster = Roster.new()
-  exports.add_subscribers(edit roster, "address,status,interests\n{subscribers.join("\n")}")
-  text = "address,event,automation,email,at\n{history.join("\n")}"
-  exports.add_history(edit roster, text, parsed, moment(cutover))
-  decided = rulings.map(all => {
-    rows = all.map(ruling => ruling.written()).join("\n")
-    decisions.parse("address,automation,reason,decision\n{rows}", parsed, roster)
-  })
-
-  var move = plan.make(parsed, roster.into_readers(), moment(cutover), can_chain, decided)
-  if start_time is some(chosen) { move.start_at(chosen) }
-  move
-}
-
-fn subscriber_rows(person: Person) -> List<Text> {
-  listed = if person.interests.is_empty() { "none" } else { person.interests.join(";") }
-  row = "{person.address},active,{if person.are_interests_exported { listed } else { "" }}"
-  if person.has_left { [row, "{person.address.upper_ascii()},unsubscribed,"] } else { [row] }
-}
-
-fn history_rows(person: Person, course: Course, evidence: Evidence) -> List<Text> {
-  var rows = List<Text>()
-  if evidence.entered_row is some(minute) {
-    rows.push("{person.address},entered,{course.name},,{moment(minute)}")
-  }
-
-  for (minute, email) in evidence.exported {
-    rows.push("{person.address},sent,{course.name},{email},{moment(minute)}")
-  }
-
-  for (minute, email) in evidence.clicks {
-    rows.push("{person.address},clicked,{course.name},{email},{moment(minute)}")
-  }
-
-  rows
-}
+import ./models/random_members { random_mixed_reader, random_old_reader, random_rulings }
 
 // Returns the first sending of each email, if that's still to come.
 fn still_owed(sent: Sends, had: [Text]) -> Sends {
   var seen = Set.of(had)
   sent.sorted().filter(((minute, email)) => seen.add(email) and minute >= cutover)
-}
-
-// Someone on the list, and their time in each automation that they entered.
-data Member { person: Person, stays: List<Stay> = [] }
-data Stay { course: Course, entry_minute: Int, trip: Trip }
-
-fn Member.enter(edit self, course: Course, entry_minute: Int) {
-  @stays.push(Stay { course, entry_minute, trip: course.trip(@person, entry_minute) })
-}
-
-// Returns what the exports say about one stay.
-fn Member.evidence(self, stay: Stay) -> Evidence {
-  copied = @person.copied.filter_map(email => copy stay.trip.sent.last_where(row => row.1 == email))
-  copies = copied.flat_map(((minute, email)) => @person.copy_lags.map(lag => (minute + lag, email)))
-  exported = before_cutover(stay.trip.sent + copies).sorted()
-  sent = possible_routes.at_last_times(exported)
-  all_sent = @stays.flat_map(other => before_cutover(other.trip.sent))
-  clicks = before_cutover(stay.trip.clicks.map((email, minute) => (minute, email)))
-
-  is_entry_on_time = @person.keeps_entry_rows or sent.is_empty()
-  entered_row: Int? = if is_entry_on_time {
-    stay.entry_minute
-  } else {
-    @person.entry_row_delay.map(delay => exported[0].0 + delay)
-  }
-
-  // A late row for entering still counts if copies put every other row after it.
-  does_entry_count = is_entry_on_time
-    or (entered_row is some(minute) and (sent + clicks).all(row => row.0 >= minute))
-
-  Evidence {
-    interests: if @person.are_interests_exported { @person.interests } else { none },
-    had: @person.broadcasts + all_sent.map(((_, email)) => email),
-    entered_row,
-    entry_minute: if does_entry_count { entered_row } else { none },
-    exported,
-    sent,
-    clicks,
-  }
-}
-
-fn before_cutover(events: Sends) -> Sends { events.filter(((minute, _)) => minute < cutover) }
-
-fn migrate(
-  edit rng: Rng,
-  courses: [Course],
-  members: [Member],
-  can_chain: Bool,
-  rulings: [Ruling]? = none,
-  start_time: time.TimeOfDay? = none,
-) -> NewService {
-  var subscribers = List<Text>(), history = List<Text>()
-  for member in members {
-    person = member.person
-    subscribers += subscriber_rows(person)
-    history += person.broadcasts.map(email => "{person.address},sent,,{email},{moment(0)}")
-    for stay in member.stays {
-      history += history_rows(person, stay.course, member.evidence(stay))
-    }
-  }
-
-  rng.shuffle(edit subscribers)
-  rng.shuffle(edit history)
-  NewService(files(convert(courses, subscribers, history, can_chain, rulings, start_time)))
 }
 
 fn expect_to_get(service: NewService, person: Person, owed: Sends) {
@@ -210,11 +97,6 @@ fn expect_right_outcome(service: NewService, member: Member) {
   }
 }
 
-// Says whether a copy, or a resend within 10 minutes, gives one of their rows a later time.
-fn Member.has_near_rows(self) -> Bool {
-  @stays.map(stay => @evidence(stay)).any(evidence => evidence.sent != evidence.exported)
-}
-
 // Near rows may put an email off. They only change which are left by moving a click's deadline.
 fn expect_what_was_really_left(service: NewService, member: Member) {
   owed = still_owed(member.stays.flat_map(stay => stay.trip.sent), member.person.broadcasts)
@@ -286,33 +168,6 @@ test "a copied row hurries nobody, even where routes send the same emails in oth
       expect_what_was_really_left(service, member)
     }
   }
-}
-
-// Returns someone who entered up to a month ago, and whose emails may have stopped on any day
-// since. The exports can't tell that from a course that was extended after they finished it.
-fn random_old_reader(edit rng: Rng, address: Str, courses: [Course]) -> Member {
-  var member = Member { person: Person { ..random_person(edit rng, address), has_left: false } }
-  for course in courses {
-    if rng.chance(0.3) { continue }
-    days_ago = rng.below(30)
-    entry_minute = random_entry(edit rng, days_ago)
-    member.person.stalls_at = entry_minute + minutes_per_day * rng.below(days_ago + 1)
-    member.enter(course, entry_minute)
-  }
-
-  member.person.copy_lags = old_service.random_copy_lags(edit rng)
-
-  // Their interests may have changed since.
-  if rng.chance(0.3) {
-    member.person.interests = random_person(edit rng, address).interests
-  }
-
-  // The export may lack some of their clicks.
-  if rng.chance(0.2) {
-    for edit stay in member.stays { stay.trip.clicks.retain((_, _) => rng.chance(0.5)) }
-  }
-
-  member
 }
 
 test "readers of any age are enrolled or held as their possible routes say" (
@@ -415,51 +270,6 @@ fn expect_right_release(
   }
 
   left.is_empty()
-}
-
-// Half of these readers have just begun, so that unknown branches are still ahead of them. Some
-// went through an older version of a course, and some have left.
-fn random_mixed_reader(edit rng: Rng, address: Str, courses: [Course]) -> Member {
-  var member = random_old_reader(edit rng, address, courses)
-  if rng.chance(0.5) {
-    member = Member {
-      person: Person { ..random_person(edit rng, address), are_interests_exported: false },
-    }
-
-    for course in courses {
-      days_ago = rng.below(4)
-      member.enter(course, random_entry(edit rng, days_ago))
-    }
-  }
-
-  member.person.has_left = rng.chance(0.1)
-  for edit stay in member.stays {
-    if rng.chance(0.15) {
-      stay.trip = random_course(edit rng, "").trip(member.person, stay.entry_minute)
-    }
-  }
-
-  member
-}
-
-fn random_rulings(
-  edit rng: Rng,
-  holds: [HeldRow],
-  courses: [Course],
-  members: [Member],
-) -> List<Ruling> {
-  var rulings = List<Ruling>(), scopes = Set<(Text, Text, Text)>()
-  for hold in holds {
-    course = courses.first_where(other => other.name == hold.automation) else panic("it's a course")
-    var ruling = decision_model.random_ruling(edit rng, hold, course)
-    if rng.chance(0.15) {
-      ruling.address = members[rng.below(members.size)].person.address
-    }
-
-    if scopes.add((ruling.address, ruling.automation, ruling.reason)) { rulings.push(ruling) }
-  }
-
-  rulings
 }
 
 test "held readers are released as the decisions say, and nothing changes for anyone else" (
