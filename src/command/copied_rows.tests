@@ -3,7 +3,8 @@ import server/scenarios { run_command }
 import ../fixtures { if_clicked, if_interest, named, send, wait }
 import ../main { with_empty_disk }
 import ./helpers {
-  active, command, decide, expect_only_hold, first_sends, hello, move_welcome, ninth, write_exports,
+  active, command, decide, expect_only_hold, first_sends, hello, lines_of, move_welcome, ninth,
+  write_exports,
 }
 
 test "a row that's copied up to 10 minutes later isn't a resend, and gives the time"
@@ -73,5 +74,50 @@ test "a reader whose emails' order is in doubt can be resumed, but no guess rele
     expect decide(courses, ["ann@example.com,active,"], history, [",welcome,,{words}"]).exit_code
       == 0
     expect first_sends() == sends
+  })
+}
+
+test "of three readers whose order is in doubt, only the guessed one stays held" with scenarios {
+  sides = if_interest("fiction", [send("a"), send("b"), wait(3)], [send("b"), send("a")])
+  names: List<Str> = ["ann", "bo", "cy"]
+  rows = ["a,{ninth}", "b,{ninth}", "a,2027-01-09T09:00:01Z"]
+  reason = "a copied row leaves the order of their emails in doubt"
+  with_empty_disk(() => {
+    result = decide(
+      [named("welcome", [sides, wait(2), send("c")])],
+      names.map(name => "{name}@example.com,active,"),
+      names.flat_map(name => rows.map(cells => "{name}@example.com,sent,welcome,{cells}")),
+      [
+        "ann@example.com,welcome,,not interested in fiction",
+        "bo@example.com,welcome,,resume at c",
+        ",welcome,{reason},finish",
+      ],
+    )
+
+    expect result.stdout.lines() == [
+      "- Sequences: 2",
+      "- Routes that stop at a future click: 0",
+      "- Readers: 1 enrolled, 1 held, 1 finished, 0 unsubscribed",
+      "- Released by decisions: 2",
+    ]
+    expect_only_hold("ann@example.com", reason)
+    expect first_sends() == ["bo@example.com c 2027-01-14T09:00:01.000Z"]
+  })
+}
+
+test "a copy moves a click's deadline" with scenarios {
+  steps = [send("hello"), wait(2), if_clicked("hello", [], [wait(3), send("nudge")])]
+  with_empty_disk(() => {
+    counts = move_welcome(steps, active(["ann", "bo"]), [
+      hello("ann", "2027-01-07T09:00:00Z"),
+      hello("ann", "2027-01-07T09:10:00Z"),
+      "ann@example.com,clicked,welcome,hello,2027-01-09T09:05:00Z",
+      hello("bo", "2027-01-07T09:00:00Z"),
+      "bo@example.com,clicked,welcome,hello,2027-01-09T09:05:00Z",
+    ])
+
+    expect counts == "- Readers: 1 enrolled, 0 held, 1 finished, 0 unsubscribed"
+    expect first_sends() == ["bo@example.com nudge 2027-01-12T09:00:00.000Z"]
+    expect lines_of("finished.csv") == ["address", "ann@example.com"]
   })
 }

@@ -1,9 +1,75 @@
-// What a reader's history shows of their place, where interests changed or times are a little off.
-import server/scenarios
-import ../fixtures { if_clicked, if_interest, send, wait }
+// Finding a reader's place from their rows, even if interests changed or times are a little off.
+import server/scenarios { run_command }
+import ../fixtures { if_clicked, if_interest, named, send, stop, wait }
 import ../main { with_empty_disk }
 import ./helpers {
-  active, daily_or_weekly, expect_counts, expect_only_hold, first_sends, lines_of, move_welcome,
+  active, catch_up_steps, command, daily_or_weekly, expect_counts, expect_only_hold, expect_refusal,
+  first_sends, hello, hello_then_tips, lines_of, move_welcome, ninth, write_exports,
+}
+
+fn plot_or_essays() -> List<Text> {
+  sides = if_interest("fiction", [send("plot")], [send("essays")])
+  [send("hello"), wait(2), sides, wait(3), send("tips"), `{"wait": "1w"}`, send("bye")]
+}
+
+test "without chaining, each reader joins the one sequence for their side" with scenarios {
+  with_empty_disk(() => {
+    write_exports(
+      [named("welcome", plot_or_essays())],
+      ["ann@example.com,active,fiction", "bo@example.com,active,none"],
+      [hello("ann", ninth), hello("bo", ninth)],
+    )
+
+    expect run_command(command + " --no-chaining").exit_code == 0
+    expect_counts(sequences: 2, stops: 0)
+    expect lines_of("enrollments.csv")[1..] == [
+      "ann@example.com,welcome,welcome-1,2,plot,2027-01-11T09:00:00.000Z,1d9h",
+      "bo@example.com,welcome,welcome-2,2,essays,2027-01-11T09:00:00.000Z,1d9h",
+    ]
+  })
+}
+
+test "a branch that stops finishes a reader, and holds one whose interest is unknown"
+    with scenarios {
+  steps = [send("hello"), wait(2), if_interest("customer", [stop()]), send("offer")]
+  subscribers = ["ann@example.com,active,customer", "cy@example.com,active,"] + active(["bo"])
+  with_empty_disk(() => {
+    counts = move_welcome(steps, subscribers, ["ann", "bo", "cy"].map(name => hello(name, ninth)))
+    expect counts == "- Readers: 1 enrolled, 1 held, 1 finished, 0 unsubscribed"
+    expect_counts(sequences: 2, stops: 0)
+    expect first_sends() == ["bo@example.com offer 2027-01-11T09:00:00.000Z"]
+    expect lines_of("finished.csv") == ["address", "ann@example.com"]
+  })
+}
+
+test "rows that disagree hold a reader, and a catch-up skips a broadcast" with scenarios {
+  subscribers = ["ann@example.com,active,fiction", "ann@example.com,active,poetry"]
+    + active(["bo"])
+    + ["cy@example.com,active,fiction"]
+  with_empty_disk(() => {
+    counts = move_welcome(plot_or_essays(), subscribers, [
+      hello("ann", ninth),
+      "bo@example.com,clicked,welcome,hello,{ninth}",
+      hello("cy", ninth),
+      "cy@example.com,sent,,tips,2026-12-01T09:00:00Z",
+    ])
+
+    expect counts == "- Readers: 1 enrolled, 2 held, 0 finished, 0 unsubscribed"
+    expect_counts(sequences: 4, stops: 0)
+    expect first_sends() == ["cy@example.com plot 2027-01-11T09:00:00.000Z"]
+    expect catch_up_steps() == ["0s plot", "10d bye"]
+  })
+}
+
+test "an email may have gone out at the cutover, but not a second later" with scenarios {
+  history = [hello("ann", "2027-01-10T00:00:00Z"), hello("bo", "2027-01-10T00:00:01Z")]
+  with_empty_disk(() => {
+    write_exports([hello_then_tips()], active(["ann", "bo"]), history)
+    expect_refusal(
+      run_command(command),
+      `h.csv: line 3: "welcome" was still sending after the cutover`,
+    )
+  })
 }
 
 test "a reason names the interest of a branch that's behind the reader" with scenarios {

@@ -38,6 +38,24 @@ test "an address with a stray mark is refused in any file, and not taken for ano
   })
 }
 
+test "an unsubscribe counts from either file and either form of a domain, but not a + address"
+    with scenarios {
+  subscribers = ["ann@bücher.de,active,none", "ann@xn--bcher-kva.de,complained,"]
+    + active(["bo", "cy"])
+    + ["cy+news@example.com,bounced,"]
+  with_empty_disk(() => {
+    counts = move_welcome([send("hello"), wait(2), send("tips")], subscribers, [
+      "bo@example.com,unsubscribed,,,2027-01-01T09:00:00Z",
+      "ann@bücher.de,sent,welcome,hello,{ninth}",
+      hello("bo", ninth),
+      hello("cy", ninth),
+    ])
+
+    expect counts == "- Readers: 1 enrolled, 0 held, 0 finished, 3 unsubscribed"
+    expect first_sends() == ["cy@example.com tips 2027-01-11T09:00:00.000Z"]
+  })
+}
+
 test "a Turkish capital loses no unsubscribe, but dotless ı is another letter" with scenarios {
   subscribers = active(["ipek", "ilgin"]) + [
     "İpek@example.com,unsubscribed,",
