@@ -1,164 +1,193 @@
 # midstream
 
-Moves branching email courses to a service that has only straight sequences and entry tags. It unfolds the branches, writes shared endings once, and uses each reader's history to find their place and their remaining wait. It sends nothing itself.
+midstream is for a writer who is moving a newsletter to another service. The old service runs *automations*, such as welcome emails and short courses, which branch on a reader's interests and clicks. The new one has only straight *sequences*, which a tag starts. Some readers are halfway through a course, and they shouldn't have to start again.
 
-Pause the old service, export from it, and give the time of the pause as the cutover:
+You give midstream the automations, the subscribers and the sending history. It writes a plan, with the sequences to set up and the step and time at which each reader carries on. The plan aims to repeat no email, to send none early, and to keep everyone unsubscribed who has left. If the files can't show where a reader is, that reader is *held* for you to decide about. midstream sends nothing itself.
+
+This page goes through [a move](#making-a-move), and then gives [the reference](#reference), [the limits](#limits) and [what is proved](#what-is-proved-and-what-is-only-tested). [NOTES.md](NOTES.md) has the finer rules.
+
+## Making a move
+These steps use the files in [example/](example), and run from the top of this project.
+
+**1. Pause the old service, and export from it.** The time of the pause is the *cutover*. You need [three files](#the-files-that-it-reads), like the example's automations.json, subscribers.csv and history.csv.
+
+**2. Make a plan.**
 
     stet build
     tmp/main example/automations.json example/subscribers.csv example/history.csv \
       --cutover 2027-01-10T00:00:00Z --out tmp/plan
 
-That prints:
+That writes the folder tmp/plan, and prints a summary:
 
     - Sequences: 7
     - Routes that stop at a future click: 1
     - Readers: 3 enrolled, 2 held, 1 finished, 1 unsubscribed
 
-The plan starts each reader at a given step and time, and reaches a shared ending by adding a tag when a sequence ends. To copy shared endings instead, add `--no-chaining`. To release held readers, add [`--decisions FILE`](#releasing-held-readers). To import a day's readers together, add [`--start-time HH:MM`](#starting-a-days-readers-together).
+**3. See who is held.** tmp/plan/held.csv names two readers. Cy's interests are blank, and Fay still has time to click.
 
-The exit code is 0 for a plan, even with held readers, 1 for a mistake in a file, 2 for a wrong option or an unreadable file, and 3 if the plan couldn't be written. If only the summary couldn't be printed, it's 101, or 141 for a closed pipe, and the plan is whole.
+    address,automation,reason
+    "cy@example.com","welcome","their branch isn't known: it depends on an interest in fiction"
+    "fay@example.com","editing","their branch isn't known: it depends on a click on checklist"
 
-## What it reads
-[example/](example) has one of each file.
+**4. Release those you can decide about.** You can correct a reader's rows, or write down a [decision](#decisions). Suppose that you know that Cy writes fiction. example/decisions.csv says so:
 
-**Automations** are JSON. Each has a `name` and `steps`. An email has the same name wherever it's sent.
+    address,automation,reason,decision
+    cy@example.com,welcome,,interested in fiction
+
+Run the command again with that file, the same cutover and a new folder:
+
+    tmp/main example/automations.json example/subscribers.csv example/history.csv \
+      --cutover 2027-01-10T00:00:00Z --out tmp/final --decisions example/decisions.csv
+
+Fay is still held, but Cy is released:
+
+    - Sequences: 7
+    - Routes that stop at a future click: 1
+    - Readers: 4 enrolled, 1 held, 1 finished, 1 unsubscribed
+    - Released by decisions: 1
+
+tmp/final/enrollments.csv now has this row, which starts Cy at the second step of a sequence, two days after the first email:
+
+    address,automation,sequence,step,email,send_at,remaining_wait
+    cy@example.com,welcome,welcome-1,2,plot,2027-01-11T10:00:00.000Z,1d10h
+
+**5. Set up the new service,** as the plan's report.md says ([here is the first plan's](example/report.md)). Import unsubscribed.csv as its suppression list, create the sequences in sequences.json, and start each reader in enrollments.csv at their step and time. Keep the old service paused. If you release more readers later, import only those, since the others will have moved on.
+
+**6. Tag new readers.** The report says which entry tag each new reader gets. A sequence can't wait for a click, so a new reader stops at such a branch, and the report says when to look for the click and which tag to add then.
+
+## Reference
+    tmp/main AUTOMATIONS SUBSCRIBERS HISTORY --cutover TIME --out FOLDER [OPTIONS]
+
+| Option | Meaning |
+|-|-|
+| `--cutover TIME` | The old service was paused at this time, which needs its zone. |
+| `--out FOLDER` | The plan goes here. The folder has to be new or empty, and it appears whole or not at all. |
+| `--no-chaining` | An ending that routes share is copied into each. Otherwise it's written once, and a sequence leads to it by adding a tag when it ends. |
+| `--decisions FILE` | Held readers are released as [this file](#decisions) says. |
+| `--start-time HH:MM` | A day's readers [start together](#a-start-time). |
+
+The exit code is 0 for a plan, even with held readers. It's 1 for a mistake in a file, 2 for a wrong option or an unreadable file, and 3 if the plan couldn't be written. If only the summary couldn't be printed, it's 101, or 141 for a closed pipe, and the plan is whole.
+
+### The files that it reads
+**The automations** are JSON, and each has a `name` and `steps`. An email has the same name wherever it's sent.
 
 | Step | Meaning |
 |-|-|
 | `{"send": "hello"}` | Send that email. |
 | `{"wait": "2d"}` | Wait, as in `1w`, `36h` or `1h30m`. A day is 24 hours. |
 | `{"if": {"interest": "fiction", "then": […], "else": […]}}` | Branch, and then go on with the next step. Either side can be left out. |
-| `{"if": {"clicked": "hello", "then": […], "else": […]}}` | The same, on whether that email has been clicked by now. |
+| `{"if": {"clicked": "hello", "then": […], "else": […]}}` | Branch in the same way, on whether that email has been clicked by now. |
 | `"stop"` | Leave the automation. |
 
-**Subscribers** are CSV with the columns `address`, `status` (active, unsubscribed, bounced or complained) and `interests` (separated by `;` or `,`). Blank interests are unknown, so write `none` for a reader who has none.
+**The subscribers** are CSV with the columns `address`, `status` and `interests`. The status is active, unsubscribed, bounced or complained, and the last three all count as unsubscribed. Interests are separated by `;` or `,`. Blank interests are unknown, so write `none` for a reader who has none.
 
-**The history** is CSV with the columns `address`, `event` (entered, sent, clicked or unsubscribed), `automation`, `email` and `at` (a time with its zone, as in the cutover). Leave `automation` blank for an email from a broadcast or a retired automation. An `entered` row is only needed until the reader's first email. If a reader's only one in an automation comes up to 2 hours after their earliest row there, it's ignored. A later one, or two at different times, holds them as having entered more than once. An automation that sent after the cutover is refused, since the export may be out of date.
+**The history** is CSV with the columns `address`, `event`, `automation`, `email` and `at`. The event is entered, sent, clicked or unsubscribed, and the time is written like the cutover. Leave `automation` blank for an email from a broadcast or a retired automation. A reader only needs an `entered` row until their first email. The file is refused if an automation sent an email after the cutover, since the export may be out of date.
 
-**An address is refused** if it begins with `.` or `'`, or has a character outside ASCII that isn't a letter, a digit or a combining mark, such as a curly quote.
+Addresses and names ignore case and outer spaces. An address is refused if it has a name, quotes or a full stop around it.
 
-**Addresses ignore case,** and İ is a capital i. But dotless ı is a different letter from i, as ß is from ss. So `ılgın@example.com` and `ILGIN@example.com` are two readers, and an unsubscribe by one doesn't count for the other.
-
-**Names ignore case and outer spaces.** In a name, İ, I, ı and i are all one letter, `‘` and `’` are `'`, and any run of white space is one ordinary space.
-
-## What it writes
-The `--out` folder has to be new or empty, and appears whole or not at all.
-
+### The files that it writes
 | File | Contents |
 |-|-|
-| report.md | What to set up, the entry tags for new readers, any emails that automations share, the branches that depend on future clicks, and why readers are held ([example](example/report.md)). |
-| sequences.json | Each sequence's entry tag, its waits and emails, and any tag to add at its end. A *catch-up* sequence is for readers who have to skip an email that they've had. |
-| enrollments.csv | For each reader and automation: the sequence, the step (from 1), and when to send it. That time replaces the step's own wait. |
-| held.csv | Readers who need a manual decision, and why. |
-| finished.csv | Active readers with nothing left to get. |
-| unsubscribed.csv | Addresses to suppress. |
-| released.csv | Only with `--decisions`: each hold of a released reader, and the line of the row that decided it. |
+| report.md | What to set up, how to tag new readers, which emails automations share, and why readers are held. |
+| sequences.json | Each sequence's entry tag, waits and emails, and any tag to add at its end. A *catch-up* is for readers who have to skip an email that they've had. |
+| enrollments.csv | Each reader's sequence, step (from 1) and time, for each automation. The time replaces the step's own wait. |
+| held.csv | The readers who need a decision, and why. |
+| finished.csv | The active readers who have nothing left to get. |
+| unsubscribed.csv | The addresses to suppress. |
+| released.csv | With `--decisions`, each hold of a released reader, and the line of the row that decided it. |
 
-A reader is held if what's left depends on an unknown interest or a future click, if their history doesn't fit the automation or leaves their branch or their emails' order in doubt, if their next email is too late, or if they aren't in the subscribers file. A held reader is enrolled in nothing, in any automation. Once you've corrected their rows or decided about them, run it again into another folder, and import only those readers, since the others will have moved on.
+### How a reader is placed
+A *route* is one way through an automation's branches. midstream finds the routes that fit a reader's history, interests and clicks, which are the ones that the reader *may be on*. If those all have the same emails left, at the same times, the reader is enrolled for them. An overdue email goes out at the cutover, and the later waits count from then.
 
-A new reader who stops at a click fits just one of the report's lines for that stop. A line only names the earlier clicks and interests that change what follows, or that decide whether the reader gets there. Where a click is looked for more than once, a line's answers start with the first look, so someone who clicked late fits "hadn't clicked". A line keeps an earlier interest even if that only changes later lines. So if each reminder depends on an interest, the lines also keep the clicks up to the first reminder, and 10 such lessons take 210 lines where 30 would do.
+Interests change, so today's are only believed if the history doesn't contradict them. It does if it has an email that their side doesn't send, or one that came too soon for that side. Times may be a little off, so an email only came too soon if it was over 2 hours early. An interest that the history contradicts, whatever the other interests were, is *disproved*, and counts as unknown before the cutover. Clicks are still believed, unless the history contradicts them too.
 
-**Too late means more than 14 days.** The exports can't tell a late email from one that was added after the reader finished. So a reader is held if the next email on any route that they may be on was due more than 14 days before the cutover. That counts even if it's their first email, or one that they'd skip, but not if they have nothing left to get in that automation. At 14 days or less it goes out at the cutover, so someone who finished just before you extended a course can still get the new emails.
+An export may have a row twice. So a reader's `sent` rows for one email in one automation, each at most 10 minutes after the one before, are read as *copies* that have the last one's time. They count as one sending, unless the route sends that email twice at once.
 
-**Interests have no dates.** Where the history can't show which side of a branch a reader took, today's interests are believed, unless the history contradicts them. It does if it has an email that their side doesn't send, or one that came too soon for that side. A late email shows nothing. At a branch since the reader's last email, only a contradiction of that branch's own interest counts. So someone whose interests changed after a branch can still get the other side's emails, at that side's times.
+A reader is held, and enrolled in no automation at all, if any of these is true:
+- What's left depends on an unknown interest or a future click.
+- Their history fits no route, or has a click on an email that it never sends.
+- They entered an automation more than once.
+- A copied row leaves the order of their emails in doubt, and another order would leave them something else. `finish` or `resume at` releases them, but a guess doesn't.
+- An email is overdue, and another branch would explain why it never came.
+- Their next email was due more than 14 days before the cutover, so it may have been added after they finished.
+- An email is due after the year 9999.
+- They aren't in the subscribers file.
 
-**A changed interest doesn't put clicks in doubt.** A reader's clicks and missing clicks are still believed if the history agrees with all of them once interests are taken as unknown. If it doesn't, none is believed before their last email. Where clicks are believed, an interest is *disproved* if the history contradicts it given those clicks, whatever the other interests were. It's then unknown at every branch before the cutover.
+### Decisions
+The decisions are CSV with the columns `address`, `automation`, `reason` and `decision`. Rows with a blank decision are skipped, so held.csv with one more column will do.
 
-**Times may be off by 2 hours.** An email came too soon for a route only if it was more than 2 hours early, counting from the email before it or the `entered` row. Otherwise that route had it due. So times can't tell apart two sides whose waits are within 2 hours of each other, and an email that's over 2 hours early for every side shows nothing. The allowance moves no booked time, no click's deadline and no limit on lateness: the next wait counts from the time in the history, even if that time is off.
-
-**A copied row may be up to 10 minutes late.** A reader's `sent` rows for one email in one automation, each at most 10 minutes after the one before, count as equal rows that have the last one's time. Those are one sending, unless the route sends it twice at once. Rows further apart are separate sendings, so a later copy holds the reader, or passes for a resend and brings their next email forward. A real resend within 10 minutes is read as a copy, which can hold them too, or make their history fit another side. A copy's time can also put its email after the next one. The reader is then held if that order fits no route, or if another order would leave them something else, and no guess releases them.
-
-**A click is looked for just when the wait ends.** If the old service really looked later, a click in between isn't counted, and if it looked sooner, one in between is. That reader can get the other side's emails, at that side's times.
-
-100,000 readers with 1.5 million rows of history take about 2 seconds and 400 MB, or about 7 seconds and 600 MB if every row has a near copy. Each independent interest can double the number of sequences, and the time and memory that they take: 16 in one automation made 131,071. A reminder after each of 40 lessons makes 80 lines about clicks, in a few milliseconds. But each click that still matters later can double those lines, and each that's asked about again much later can double the time.
-
-## Releasing held readers
-`--decisions FILE` is CSV with the columns `address`, `automation`, `reason` and `decision`. Rows with a blank decision are skipped, so held.csv with one more column will do.
-
-    address,automation,reason,decision
-    ,welcome,no route sends tips at that point in their history,finish
-    cy@example.com,welcome,,interested in fiction
-    ,editing,,hadn't clicked on checklist
-
-A row only applies where a reader would be held in that automation without the file. A blank address matches everyone, and a blank reason any reason. Otherwise the reason has to be held.csv's, whole. Reasons and decisions are read as names are. One row decides each hold: a row with an address wins, and then one with a reason.
+A row only applies where a reader would be held in that automation without the file. A blank address matches everyone, and a blank reason matches any reason. Otherwise the reason has to be the whole of held.csv's. One row decides each hold: a row with an address wins, and then one with a reason.
 
 | Decision | Meaning |
 |-|-|
-| `hold` | No change. |
-| `finish` | Nothing more from that automation. |
-| `interested in X`, `not interested in X` | Replaces an unknown or disproved interest, in that automation, as though their row gave it. A history that fits no route disproves none. |
-| `clicked on X`, `hadn't clicked on X` | Answers the branches, from the cutover on, where that click is unknown. |
-| `resume at X` | Goes on from the step that sends X, whatever their history or lateness. Take the longest wait that any route has between X and the email before it, or the start. X is due that long after their latest `sent` or `entered` row there, or at the cutover if that's later or there's no such row. |
+| `hold` | The reader stays held. |
+| `finish` | They get nothing more from that automation. |
+| `interested in X`, `not interested in X` | This guess replaces an unknown or disproved interest in that automation, as though their row gave it. |
+| `clicked on X`, `hadn't clicked on X` | This guess answers the branches, from the cutover on, where that click is unknown. |
+| `resume at X` | They go on from the step that sends X, whatever their history or lateness. X is due after the longest wait that any route has just before it, counted from their latest `sent` or `entered` row there. It's due at the cutover if that's later, or if there's no such row. |
 
-The last three can be combined, with `;` between them, and `resume at` once at most. The usual rules then apply, including those on repeats, and a reader who's still in doubt is held with the reason that remains. A reader is released once no automation holds them. Unsubscribed readers, and those missing from the subscribers file, never are.
+Guesses and one `resume at` can be combined, with `;` between them. The usual rules then apply, so nothing is repeated, and a reader who's still in doubt is held with the reason that remains. A reader is released once no automation holds them. Those who unsubscribed, or who are missing from the subscribers file, never are.
 
-**A guess hurries nobody.** Take the first email left on each route that the reader may be on without the file. Their first email from that automation comes no sooner than the latest of those, and if need be all its emails move later by the same amount. The one exception is `resume at`, for a hold that wasn't for an unknown branch.
+A guess may be wrong, so it doesn't bring the next email forward. If need be, that automation's emails all move later by the same amount, until the first is no sooner than on any route that the reader may be on without the file. The same goes for `resume at`, but only after a hold because "their branch isn't known".
 
-The summary then ends with `- Released by decisions: N`, which counts readers, whether enrolled or finished. report.md lists the lines of the rows that matched no hold. 100,000 held readers, with a row for each, take about 5 seconds.
+report.md lists the rows that matched no hold. A row with a mistake, such as an unknown reader or a question that the automation never asks, gets the file refused with its line.
 
-The file is refused, with exit code 1 and the row's line, if a row:
-- has an unknown or blank automation, or an address in neither export;
-- has a malformed decision, both answers to a question, or a question that the automation never asks;
-- resumes at an email that isn't sent by exactly one step there;
-- repeats an earlier row's address, automation and reason.
+### A start time
+`--start-time` takes a time of day in UTC, from `00:00` to `23:59`. Each enrollment then starts at that time on the day that its email is due, and its later emails keep their waits. An email that's due after that time waits for the next day, since none may come early. So with `17:00`, one that's due at 18:00 on Monday goes out at 17:00 on Tuesday. An overdue email counts as due at the cutover.
 
-## Starting a day's readers together
-`--start-time HH:MM` is a time of day in UTC, from `00:00` to `23:59`. Each enrollment starts at that time on the day that its email is due, and its later emails keep their waits. An overdue email counts as due at the cutover. That goes for released readers too, and for each of a reader's automations alone.
+Everything else is settled first, just as without the option. The summary gains the line `- Imports: N`, which counts the different combinations of sequence, step and `send_at`.
 
-**An email that's due after that time waits for the next day,** since no email may come early. With `17:00`, one that's due at 18:00 on Monday goes out at 17:00 on Tuesday. So the delay is always under 24 hours, and nothing starts before the cutover.
+## Limits
+**It trusts the exports.**
+- There's no warning of an interest that's misspelled, in a branch or in a reader's row, or of interests that are oddly separated, as in `fiction|poetry`. The reader counts as not interested.
+- There's no warning of a click with no automation, which answers no branch.
+- There's no warning of a history that's cut short. A reader who lost all their rows is listed as finished, and one who lost the later ones is booked for those emails again.
+- A spelling that's taken for another reader or email can lose an unsubscribe or cause a repeat. For example, `ılgın@example.com` and `ILGIN@example.com` are two readers.
+- Stray quotes in a CSV file are refused, but they can still hide a row that's a cell short, or a file's only row.
 
-All else on this page is settled first, just as without the option: who is held and why, which clicks count, which automation keeps a shared email, and the sequences.
+**It can put a reader on the wrong side of a branch,** where they get the other side's emails at that side's times, which may be sooner.
+- Interests have no dates, so the history may not show that one changed after its branch. Times can't tell apart two sides whose waits are within 2 hours of each other.
+- A click is looked for just when the wait ends. If the old service really looked earlier or later, a click in between is misjudged.
+- A copy moves a click's deadline. So a click counts if it missed its branch by no more than the copy's lag.
+- A copy that's over 10 minutes late holds the reader, or passes for a resend and brings their next email forward. A real resend within 10 minutes is read as a copy, which can hold them too, or make their history fit another side.
 
-enrollments.csv then has the new `send_at`, and the `remaining_wait` up to it. The summary has `- Imports: N` after the line about readers, which counts the different combinations of sequence, step and `send_at`.
+**It can't tell a late email from a new one.** Someone who finished just before you extended a course gets the new emails, if the first was due at most 14 days before the cutover.
 
-## How sure it is
-The proofs cover runs that finish. They don't show that a run can't crash or go on forever. They also take the exports to be complete, and each address and name to have been recognized. So a row that's missing, or a spelling that's taken for another reader or email, can still cause a repeat or lose an unsubscribe.
+**Decisions need care.**
+- Only the last `--decisions` is read, as with any option that's given twice.
+- A `hold` row whose reason doesn't match is passed over, so a row for everyone can still release that reader.
+- `resume at` can pass a branch that would have stopped the reader.
+- A reason can leave out a branch that matters, so a reader can still be held after you've answered all that it names.
+- A run knows nothing of earlier plans. With a later cutover, readers whom the first plan enrolled can count as too late, and a decision can then release them for the same emails again. With the same cutover, a released reader's `send_at` may have passed.
 
-**Proved of the exports' rows,** once they've been read:
-- A history row that's accepted is kept, and a subscriber row that's accepted lists its reader. No later row drops a reader or an event, or undoes an unsubscribe.
-- An active row never unsubscribes its reader.
-- A row that says an automation sent an email after the cutover is never accepted.
-- Every reader comes out of the rows once, with all that was recorded for them.
+**Some courses are large or slow.** 100,000 readers with 1.5 million rows of history take about 2 seconds and 400 MB, or about 7 seconds and 600 MB if every row has a near copy. Releasing them, with a row for each, takes about 5 seconds.
+- Each independent interest can double the sequences, the time and the memory. 16 in one automation made 131,071 sequences.
+- Each click that still matters later can double the report's lines, and each that's asked about again much later can double the time.
+- A certificate for clicking on every lesson can be very slow. With 14 lessons, a run was stopped at 5 GB.
+- Many emails with one time can be very slow. Twelve that each depend on an interest took 3 minutes for 10,000 readers.
+- Resuming after a rename can be very slow. It took 104 seconds for 50,000 readers of 40 lessons.
 
-**Proved of the forecast,** before any decision. A forecast says what one automation had left for one reader, or else is *in doubt*, which holds them. The routes that a reader *may be on* are those that fit their history and whichever of their interests and clicks are believed, as described above. Their real route may not be among them, for example if an interest has changed, and then an email can come early. [src/forecast/route_rules.stet](src/forecast/route_rules.stet) says how the old service is taken to work.
-- Each `sent` row is read at the last time of its near copies, and no other row is moved or lost by that. So two rows for one email are read as either equal or over 10 minutes apart. The rest of this list goes by those times.
-- A forecast has exactly the emails and times that are left, apart from repeats, on every route that the reader may be on. So no email comes earlier than it would on those routes, and if two of them differ, the forecast is in doubt. An overdue email goes out at the cutover, and the rest count from then.
-- An email in the history counts as too soon only if it was over 2 hours early.
-- Clicks are believed unless the history contradicts them whatever the reader's interests were. An interest is disproved exactly when the history contradicts it, given any believed clicks.
-- A reader with emails left is held if the next one is over 14 days late on any route that they may be on. They're also held if it's late at all, and another route that fits their history had nothing due.
-- A forecast is only in doubt for a cause that's in the reader's rows. For example, a branch is only called unknown if routes that they may be on really differ.
-- A reader is held for having "entered more than once" exactly when two `entered` rows have different times, or one is over 2 hours later than another of their rows in that automation.
-- A reason for an unknown branch names at least one interest or click, and only ones that the automation asks about.
+## What is proved and what is only tested
+The proofs cover runs that finish, and don't show that a run can't crash or go on forever. They start from rows that have been read, and take the exports to be complete. They speak of the routes that a reader may be on, and the [limits](#limits) say when their real route isn't among those. [route_rules.stet](src/forecast/route_rules.stet) says how the old service is taken to work.
 
-**Proved of the decisions,** once they've been read:
-- A reader who wasn't held is booked for the same emails at the same times, or stays finished or unsubscribed.
-- Nobody is released unless a row decides each of their holds, and none of those rows says `hold`. Of the rows that match a hold, one with an address wins, and then one with a reason.
-- After a hold because "their branch isn't known", no email from that automation comes sooner than its next one would have, on any route that the reader may be on without the file. Only that next email's time is protected: after a wrong guess, later ones can come sooner than they would have.
-- A guess only replaces an unknown or disproved interest, or an unknown click from the cutover on.
-- After a guess or `resume at`, a forecast has exactly the emails that are left on every route that the decision allows. If they're delayed, it's all by the same amount, and only as far as is needed not to hurry the reader.
+**These are proved:**
+- Nobody is booked for an email that their history shows they got, or for one email twice.
+- No later row undoes an unsubscribe or drops a reader or an event. An unsubscribed reader is never enrolled, and each reader gets exactly one outcome.
+- Without a decision or a start time, a reader is booked for exactly the emails and times that are left, apart from repeats, on every route that they may be on. If two of those differ, the reader is held. Near copies are read at their last time, and nothing is booked before the cutover.
+- Interests and clicks are believed or disproved as described above. A reader is held if they entered twice, or if emails are left and the next is too late. Nobody is held without a cause in their rows.
+- Decisions change no email or time for a reader who wasn't held. Nobody is released unless a row decides each of their holds, and none of those says `hold`. A row with an address wins, and then one with a reason.
+- A guess only replaces an unknown or disproved interest, or an unknown click. After a guess or `resume at`, an automation has just the emails left that the decision allows, delayed no more than is needed.
+- After a hold for an unknown branch, no decision brings that automation's next email forward. After a wrong guess, later ones can still come sooner than they would have.
+- With a start time, every enrollment starts at that time of day, no sooner than it would have and less than 24 hours later. Nothing else changes, though emails from two of a reader's automations can change places.
 
-**Proved of the plan,** after any decisions and before any start time:
-- No reader is booked for an email that their history shows they got, or for one email twice.
-- An unsubscribed reader comes out as unsubscribed and is never enrolled.
-- Each email is booked for exactly the time that was forecast for it, and never before the cutover. A forecast email is only left out if it would be a repeat.
-- An active reader is held, with no enrollment, exactly when one of their forecasts is in doubt. They get the reason of each such forecast.
-- Each reader gets exactly one outcome.
+**This is checked on every run,** before a start time is applied or anything is written: each reader's enrollments, played through the sequences, send exactly what was booked.
 
-**Proved of a start time,** once it's been read:
-- Every enrollment starts at that time of day, no sooner than it would have, and less than 24 hours later.
-- Each reader keeps their outcome, reasons, sequences and steps, and the sequences don't change.
-- Each enrollment sends the same emails in the same order, and none of them sooner. Emails from two of a reader's automations can change places.
+**These are only tested:**
+- Reading and writing the files and options, which includes telling spellings apart, turning the JSON into steps, and the summary's counts.
+- Telling an equal `sent` row from a resend, and holding a reader whose order a copy leaves in doubt.
+- How a reason is worded, and that the branches it names matter.
+- Which automation keeps an email that two of them would send.
+- Carrying out a decision, which is acting on `finish`, handing on its guesses and its step, and finding the wait for `resume at`.
+- Everything about new readers, from their routes and tags to the report's lines.
 
-**Checked on every run,** before any start time is applied or anything is written: each reader's enrollments, played through the sequences, send exactly what was booked, at the booked times.
-
-**Where the proofs stop.** These are only tested, and [REVIEWS.md](REVIEWS.md) has the faults that were found in them:
-- **What a reason names.** It isn't proved that the interests and clicks that it names matter, or that it names all that do. And if several emails have the same time, "no route sends" names the first row's, which may not be the one at fault.
-- **Telling an equal `sent` row from a resend.** Rows that are taken for copies are dropped first, and the proofs cover the rest.
-- **Holding a reader because a copy leaves the order of their emails in doubt.** That covers finding the rows that overlap, and whether another order leaves something else.
-- **Which automation keeps an email** that two of them would send.
-- **Carrying out a decision.** That covers reading its words, acting on `finish`, handing its guesses and its step to the forecast, and finding the longest wait for `resume at`. It also covers released.csv, the count of released readers and the list of rows that matched no hold.
-- **The `--start-time` option.** That covers reading it, handing it to the plan, writing the new times and counting the imports.
-- **The files.** That covers reading them, accepting and handing on every valid row, refusing a malformed address, turning the JSON's nested steps into routes, telling which spellings are the same address or name, wording the reasons, and writing the folder.
-- **New readers.** Nothing is proved of their routes, their entry tags, the lines about clicks or the list of shared emails.
-
-The tests compare the written files with a separate model of the old service, and with one that lists every route that a reader may be on. They generate up to two automations, and readers with early and late emails, clicks on any email, missing clicks, missing or late `entered` rows, rows copied up to 10 minutes apart, and changed interests. A third model applies generated decisions to the held readers. Plans with a generated start time are compared with those without, by waiting a minute at a time for the clock to show it. New readers are tagged as report.md says, through each click to the end.
+The tests in [src/command](src/command) run the whole command on cases that were written by hand. Those in [src/model_checks](src/model_checks) generate courses, readers and decisions, and compare the written files with the slow models in [src/models](src/models). To check it all, run `stet prove --thorough` and `stet test --thorough --scripts`.

@@ -3,11 +3,12 @@
 import server/scenarios {
   check_all_or_nothing, check_concurrent, read_file, run_command, write_file,
 }
-import ./command/helpers { command, expect_refusal, lines_of }
+import ./command/helpers { command, deciding, expect_refusal, lines_of }
 
 const example_automations: Str = embed "../example/automations.json"
 const example_subscribers: Str = embed "../example/subscribers.csv"
 const example_history: Str = embed "../example/history.csv"
+const example_decisions: Str = embed "../example/decisions.csv"
 const example_report: Str = embed "../example/report.md"
 
 pub fn with_empty_disk(scene: fn()) { scenarios.run(main, autostart: false, scene) }
@@ -54,6 +55,21 @@ test "the report gives the entry tags, the click branches and the holds" with sc
     ]
     expect read_file("plan/report.md") == example_report
     expect read_file("plan/released.csv") is none
+  })
+}
+
+test "the example's decision releases Cy, as README.md shows" with scenarios {
+  with_example(() => {
+    write_file("d.csv", example_decisions)
+    expect run_command(deciding).stdout.lines() == [
+      "- Sequences: 7",
+      "- Routes that stop at a future click: 1",
+      "- Readers: 4 enrolled, 1 held, 1 finished, 1 unsubscribed",
+      "- Released by decisions: 1",
+    ]
+    expect lines_of("enrollments.csv")
+      .has("cy@example.com,welcome,welcome-1,2,plot,2027-01-11T10:00:00.000Z,1d10h")
+    expect lines_of("released.csv") == ["address,automation,line", "cy@example.com,welcome,2"]
   })
 }
 

@@ -1,0 +1,2 @@
+address,automation,reason,decision
+cy@example.com,welcome,,interested in fiction
