@@ -16,6 +16,7 @@ fn Journey.look_ahead(self, current: [Position], take trail: Trail) -> List<Deli
 
   var positions = copy current, deliveries = List<Delivery>(), open = Set<Question>()
   loop {
+    // These let a reason be traced back to branches that this automation has.
     invariant @is_tracked(positions, trail)
       and every question in open { asks(@automation, question) }
     invariant every due: List<Delivery> {

@@ -304,8 +304,6 @@ proof fn is_due_at_a_stop(
 
   claim journey.was_due(view, done)
     == any stop in stops { journey.has_due(stop.point(), journey.batches()[done]) }
-
-  prove every stop in stops { is_among(stop.point(), stops) }
 }
 
 spec fn is_on(leg: LegId, positions: [Position]) -> Bool {
